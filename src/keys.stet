@@ -1,0 +1,68 @@
+// Keys, packed so that most comparisons take one instruction and follow no pointer.
+
+const inline_bytes = 15
+
+// `head` and `rest` hold the first 15 bytes, big-endian and padded with zeros. The low byte of
+// `rest` is the size, or 16 for any longer key, which puts "a" before "a\0". Only a longer key has
+// `whole`, so nearly all words need no allocation.
+pub type Key { head: u64, rest: u64, whole: Frozen<List<u8>>? }
+
+// The key of no bytes, which comes before all others.
+pub fn Key.lowest() -> Key { Key { head: 0, rest: 0, whole: none } }
+
+pub inline fn Key.of(bytes: [u8]) -> Key {
+  size = bytes.size
+  if size > inline_bytes {
+    rest = (bytes.load_be64(8) & ~0xff) | (inline_bytes + 1)
+    return Key { head: bytes.load_be64(0), rest, whole: Frozen.of(copy bytes) }
+  }
+
+  if size <= 8 {
+    return Key { head: left_aligned(bytes), rest: u64(size), whole: none }
+  }
+
+  Key { head: bytes.load_be64(0), rest: left_aligned(bytes[8..]) | u64(size), whole: none }
+}
+
+// Reads up to eight bytes into the top of a number. The loads overlap, which saves a loop.
+inline fn left_aligned(bytes: [u8]) -> u64 {
+  require bytes.size <= 8
+
+  size = bytes.size
+  if size >= 4 {
+    return (u64(bytes.load_be32(0)) << 32) | (u64(bytes.load_be32(size - 4)) << (64 - 8 * size))
+  }
+
+  if size == 0 { return 0 }
+  middle = size / 2
+  (u64(bytes[0]) << 56)
+    | (u64(bytes[middle]) << (56 - 8 * middle))
+    | (u64(bytes[size - 1]) << (64 - 8 * size))
+}
+
+// Lends `visit` the bytes that the key was made of.
+pub inline fn Key.lend_bytes<E>(self, visit: fn([u8]) fails E) fails E {
+  if @whole is some(whole) { return visit(whole.value) }
+
+  var packed = [u8(0); 16]
+  packed.store_be64(0, @head)
+  packed.store_be64(8, @rest)
+  visit(packed[..Int(packed[15])])
+}
+
+// Compares keys in the order of their bytes.
+pub inline fn Key.is_before(self, other: Key) -> Bool {
+  if @head != other.head { return @head < other.head }
+  if @rest != other.rest { return @rest < other.rest }
+  @whole is some(mine) and other.whole is some(theirs) and mine.value < theirs.value
+}
+
+// Returns how many of the sorted `keys` come before `key`.
+pub inline fn count_before(keys: [Key], key: Key) -> Size {
+  keys.partition_point(each => each.is_before(key))
+}
+
+// Returns how many of the sorted `keys` come before `key` or equal it.
+pub inline fn count_through(keys: [Key], key: Key) -> Size {
+  keys.partition_point(each => not key.is_before(each))
+}

@@ -1,0 +1,37 @@
+fn unpacked(key: Key) -> List<u8> {
+  var bytes = List<u8>()
+  key.lend_bytes(lent => bytes.extend(lent))
+  bytes
+}
+
+fn expect_same_order(a: [u8], b: [u8]) {
+  expect Key.of(a).is_before(Key.of(b)) == (a < b)
+  expect Key.of(b).is_before(Key.of(a)) == (b < a)
+  expect (Key.of(a) == Key.of(b)) == (a == b)
+}
+
+test "a key gives back its bytes" (bytes: List<u8>) { expect unpacked(Key.of(bytes)) == bytes }
+
+test "a key of each size gives back its bytes" {
+  bytes = List.filled_by(each(0..=20), i => u8(255 - i))
+  expect unpacked(Key.of(bytes)) == bytes
+}
+
+test "keys compare as their bytes do" (prefix: List<u8>, a: List<u8>, b: List<u8>) {
+  expect_same_order(prefix + a, prefix + b)
+}
+
+test "padding and the size byte don't disturb the order" {
+  endings: List<List<u8>> = [[], [0], [0, 0], [1], [0, 1], [16], [255], [255, 0]]
+  prefix = List.filled(each(0..=18), each(u8(0), 'a', 255))
+  for a in endings {
+    for b in endings { expect_same_order(prefix + a, prefix + b) }
+  }
+}
+
+test "searches count the keys on one side" {
+  keys = ["b", "d", "f"].map(word => Key.of(word))
+  expect ["a", "b", "c", "f", "g"].map(word => count_before(keys, Key.of(word))) == [0, 0, 1, 2, 3]
+  expect ["a", "b", "c", "f", "g"].map(word => count_through(keys, Key.of(word))) == [0, 1, 1, 3, 3]
+  expect Key.lowest() == Key.of("")
+}
