@@ -1,0 +1,103 @@
+// The sorted entries of one leaf, for one thread at a time.
+
+import ./keys { Key }
+
+// A block is cut in two when it has more entries than this. Two is the least that leaves both
+// halves with something in them.
+pub type BlockCapacity = Int where it >= 2
+
+// What a call does to one key. An `add` that would overflow leaves the value as it is.
+pub type Request = get | put(Int) | add(Int) | remove
+
+// Values are kept apart from keys, so that counting a word on one core doesn't evict the cache
+// lines that other cores search.
+type Block { keys: List<Key> = [], values: List<Int> = [] }
+
+// A B-tree of two levels. `fences[i]` is above every key of `blocks[i]`, and no key of a later
+// block is below it. There's always a block, and it can be empty only if it's the only one.
+pub type Entries {
+  capacity: BlockCapacity,
+  fences: List<Key> = [],
+  blocks: List<Frozen<Block>>,
+  pub readonly size: Int = 0,
+}
+
+pub fn Entries.new(capacity: BlockCapacity) -> Entries {
+  Entries { capacity, blocks: [Frozen.of(Block {})] }
+}
+
+// Carries out the request, and returns the value that the key had before.
+pub fn Entries.apply(edit self, key: Key, request: Request) -> Int? {
+  (index, at) = @locate(key)
+  if at == @blocks[index].keys.size or key.is_before(@blocks[index].keys[at]) {
+    if request is :put(value) | :add(value) { @insert(index, at, key, value) }
+    return none
+  }
+
+  previous = @blocks[index].values[at]
+  match request {
+    :get => {}
+    :put(value) => @set(index, at, value)
+    :add(amount) => if previous.checked_add(amount) is some(sum) { @set(index, at, sum) }
+    :remove => @remove(index, at)
+  }
+
+  previous
+}
+
+// Returns the block where `key` belongs, and how many of that block's keys come before it.
+inline fn Entries.locate(self, key: Key) -> (Size, Size) {
+  index = keys.count_through(@fences, key)
+  (index, keys.count_before(@blocks[index].keys, key))
+}
+
+inline fn Entries.set(edit self, index: Size, at: Size, value: Int) {
+  @blocks[index].edit_value(block => { block.values[at] = value })
+}
+
+fn Entries.insert(edit self, index: Size, at: Size, key: Key, value: Int) {
+  @blocks[index].edit_value(block => {
+    block.keys.insert(at, key)
+    block.values.insert(at, value)
+  })
+
+  @size += 1
+
+  size = @blocks[index].keys.size
+  if size > @capacity { @cut_block(index, size / 2) }
+}
+
+fn Entries.remove(edit self, index: Size, at: Size) {
+  @blocks[index].edit_value(block => {
+    _ = block.keys.remove(at)
+    _ = block.values.remove(at)
+  })
+
+  @size -= 1
+
+  if index < @fences.size { @merge_if_sparse(index) }
+  if index > 0 { @merge_if_sparse(index - 1) }
+}
+
+// Moves a block's entries from `at` on into a new block after it.
+fn Entries.cut_block(edit self, index: Size, at: Size) {
+  upper = @blocks[index].edit_value(block => {
+    Block { keys: block.keys.split_off(at), values: block.values.split_off(at) }
+  })
+
+  @fences.insert(index, upper.keys[0])
+  @blocks.insert(index + 1, Frozen.of(upper))
+}
+
+// Merges a block with the next if either is empty, or if together they fill at most half a block.
+fn Entries.merge_if_sparse(edit self, index: Size) {
+  (lower_size, upper_size) = (@blocks[index].keys.size, @blocks[index + 1].keys.size)
+  if lower_size > 0 and upper_size > 0 and lower_size + upper_size > @capacity / 2 { return }
+
+  _ = @fences.remove(index)
+  upper = @blocks.remove(index + 1)
+  @blocks[index].edit_value(block => {
+    block.keys.extend(upper.keys)
+    block.values.extend(upper.values)
+  })
+}

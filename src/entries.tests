@@ -1,0 +1,67 @@
+// Few keys, so that steps often meet. Every third is too long to be packed.
+type Number = Int where 0 <= it < 24
+
+data Step { number: Number, request: Request }
+
+fn key_of(number: Int) -> Key {
+  Key.of(if number % 3 == 0 { "{number.zero_pad(3)} is a long key" } else { number.zero_pad(3) })
+}
+
+fn Entries.pairs(self) -> List<(Key, Int)> {
+  @blocks.flat_map(block => List.filled_by(block.keys.size, i => (block.keys[i], block.values[i])))
+}
+
+fn Entries.expect_sound(self) {
+  expect @blocks.size == @fences.size + 1
+  expect @size == @blocks.sum(block => block.keys.size)
+  for index, block in @blocks {
+    expect block.keys.size == block.values.size and block.keys.size <= @capacity
+    expect block.keys.size > 0 or @blocks.size == 1
+    for at, key in block.keys {
+      expect at == 0 or block.keys[at - 1].is_before(key)
+      expect index == 0 or not key.is_before(@fences[index - 1])
+      expect index == @fences.size or key.is_before(@fences[index])
+    }
+  }
+}
+
+fn filled(capacity: BlockCapacity, numbers: [Int]) -> Entries {
+  var entries = Entries.new(capacity)
+  for number in numbers { _ = entries.apply(key_of(number), :put(number)) }
+  entries
+}
+
+test "entries agree with a plain array" (steps: List<Step>) {
+  var entries = Entries.new(each(2, 4)), model = List<Int?>.filled(24, none)
+  for step in steps {
+    previous = model[step.number]
+    expect entries.apply(key_of(step.number), step.request) == previous
+    model[step.number] = match step.request {
+      :get => previous
+      :put(value) => value
+      :add(amount) => (previous else 0).checked_add(amount) else previous
+      :remove => none
+    }
+
+    entries.expect_sound()
+    var expected = List<(Key, Int)>()
+    for number, held in model {
+      if held is some(value) { expected.push((key_of(number), value)) }
+    }
+
+    expect entries.pairs() == expected
+  }
+}
+
+test "blocks go away as their keys are removed" {
+  var entries = filled(8, List.filled_by(200, i => i * 37 % 200))
+  expect entries.blocks.size >= 25
+
+  stride = each(1, 199, 73)
+  for i in 0..200 {
+    number = i * stride % 200
+    expect entries.apply(key_of(number), :remove) == number
+    entries.expect_sound()
+    expect entries.blocks.size <= entries.size / 2 + 1
+  }
+}
