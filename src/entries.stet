@@ -15,12 +15,7 @@ type Block { keys: List<Key> = [], values: List<Int> = [] }
 
 // A B-tree of two levels. `fences[i]` is above every key of `blocks[i]`, and no key of a later
 // block is below it. There's always a block, and it can be empty only if it's the only one.
-pub type Entries {
-  capacity: BlockCapacity,
-  fences: List<Key> = [],
-  blocks: List<Frozen<Block>>,
-  pub readonly size: Int = 0,
-}
+pub type Entries { capacity: BlockCapacity, fences: List<Key> = [], blocks: List<Frozen<Block>> }
 
 pub fn Entries.new(capacity: BlockCapacity) -> Entries {
   Entries { capacity, blocks: [Frozen.of(Block {})] }
@@ -45,6 +40,42 @@ pub fn Entries.apply(edit self, key: Key, request: Request) -> Int? {
   previous
 }
 
+// The size is counted and not stored, since a split would have to visit every block to mend it.
+pub fn Entries.size(self) -> Int { @blocks.sum(block => block.keys.size) }
+
+pub fn Entries.has_two_keys(self) -> Bool { @blocks.size > 1 or @blocks[0].keys.size > 1 }
+
+// Removes and returns the entries from `key` on, with the first of their keys. The cut moves by one
+// entry if it would leave either side empty.
+pub fn Entries.split_near(edit self, key: Key) -> (Key, Entries) {
+  require @has_two_keys()
+
+  var (index, at) = @locate(key)
+  if index == 0 and at == 0 { at = 1 }
+  if index == @fences.size and at == @blocks[index].keys.size { at -= 1 }
+
+  if 0 < at < @blocks[index].keys.size { @cut_block(index, at) }
+  if at > 0 { index += 1 }
+
+  upper = Entries {
+    capacity: @capacity,
+    fences: @fences.split_off(index),
+    blocks: @blocks.split_off(index),
+  }
+
+  @fences.truncate(index - 1)
+  (upper.blocks[0].keys[0], upper)
+}
+
+// Adds the entries of `upper`. None of them is below `fence`, and all of these are.
+pub fn Entries.append(edit self, fence: Key, take upper: Entries) {
+  seam = @fences.size
+  @fences.push(fence)
+  @fences.append(take upper.fences)
+  @blocks.append(take upper.blocks)
+  @merge_if_sparse(seam)
+}
+
 // Returns the block where `key` belongs, and how many of that block's keys come before it.
 inline fn Entries.locate(self, key: Key) -> (Size, Size) {
   index = keys.count_through(@fences, key)
@@ -61,8 +92,6 @@ fn Entries.insert(edit self, index: Size, at: Size, key: Key, value: Int) {
     block.values.insert(at, value)
   })
 
-  @size += 1
-
   size = @blocks[index].keys.size
   if size > @capacity { @cut_block(index, size / 2) }
 }
@@ -72,8 +101,6 @@ fn Entries.remove(edit self, index: Size, at: Size) {
     _ = block.keys.remove(at)
     _ = block.values.remove(at)
   })
-
-  @size -= 1
 
   if index < @fences.size { @merge_if_sparse(index) }
   if index > 0 { @merge_if_sparse(index - 1) }

@@ -13,7 +13,6 @@ fn Entries.pairs(self) -> List<(Key, Int)> {
 
 fn Entries.expect_sound(self) {
   expect @blocks.size == @fences.size + 1
-  expect @size == @blocks.sum(block => block.keys.size)
   for index, block in @blocks {
     expect block.keys.size == block.values.size and block.keys.size <= @capacity
     expect block.keys.size > 0 or @blocks.size == 1
@@ -62,6 +61,35 @@ test "blocks go away as their keys are removed" {
     number = i * stride % 200
     expect entries.apply(key_of(number), :remove) == number
     entries.expect_sound()
-    expect entries.blocks.size <= entries.size / 2 + 1
+    expect entries.blocks.size <= entries.size() / 2 + 1
   }
+}
+
+test "a split and a join keep every entry" (numbers: List<Number>, near: Number) {
+  var lower = filled(each(2, 4, 32), numbers.map(number => number))
+  before = lower.pairs()
+  expect lower.size() == before.size and lower.has_two_keys() == (before.size >= 2)
+  if before.size < 2 { return }
+
+  (fence, upper) = lower.split_near(key_of(near))
+  lower.expect_sound()
+  upper.expect_sound()
+  expect lower.pairs() + upper.pairs() == before
+  expect fence == upper.pairs()[0].0
+
+  below = before.count(((key, _)) => key.is_before(key_of(near)))
+  expect lower.size() == below.clamp(1, before.size - 1)
+
+  lower.append(fence, upper)
+  lower.expect_sound()
+  expect lower.pairs() == before
+}
+
+test "either side of a join may be empty" {
+  var lower = filled(2, List.filled_by(each(0, 1, 5), i => i))
+  upper = filled(2, List.filled_by(each(0, 1, 5), i => 10 + i))
+  both = lower.pairs() + upper.pairs()
+  lower.append(key_of(8), upper)
+  lower.expect_sound()
+  expect lower.pairs() == both
 }
