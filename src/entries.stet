@@ -1,6 +1,6 @@
 // The sorted entries of one leaf, for one thread at a time.
 
-import ./keys { Key }
+import ./keys { Key, Span }
 
 // A block is cut in two when it has more entries than this. Two is the least that leaves both
 // halves with something in them.
@@ -76,6 +76,21 @@ pub fn Entries.append(edit self, fence: Key, take upper: Entries) {
   @merge_if_sparse(seam)
 }
 
+// Returns the entries in `span`, in order, without copying any.
+pub fn Entries.pieces(self, span: Span) -> List<Piece> {
+  require not span.is_empty()
+
+  (first, last) = keys.parts_touched(@fences, span)
+  var pieces =
+    @blocks[first..last + 1].map(block => Piece { block, start: 0, end: block.keys.size })
+  pieces[0].start = keys.count_before(@blocks[first].keys, span.low)
+  if span.high is some(high) {
+    pieces[last - first].end = keys.count_before(@blocks[last].keys, high)
+  }
+
+  pieces
+}
+
 // Returns the block where `key` belongs, and how many of that block's keys come before it.
 inline fn Entries.locate(self, key: Key) -> (Size, Size) {
   index = keys.count_through(@fences, key)
@@ -127,4 +142,14 @@ fn Entries.merge_if_sparse(edit self, index: Size) {
     block.keys.extend(upper.keys)
     block.values.extend(upper.values)
   })
+}
+
+// Some consecutive entries of a block. It shares the block, and never changes, because an update
+// copies a block that's shared before it writes to it.
+pub type Piece { block: Frozen<Block>, start: Size, end: Size }
+
+pub fn Piece.size(self) -> Int { @end - @start }
+
+pub inline fn Piece.each<E>(self, visit: fn(Key, Int) fails E) fails E {
+  for at in @start..@end { visit(@block.keys[at], @block.values[at]) }
 }

@@ -93,3 +93,23 @@ test "either side of a join may be empty" {
   lower.expect_sound()
   expect lower.pairs() == both
 }
+
+test "pieces hold a span's entries as they were" (
+  numbers: List<Number>,
+  low: Number,
+  high: Number?,
+  later: List<Step>,
+) {
+  var entries = filled(each(2, 4), numbers.map(number => number))
+  span = Span { low: key_of(low), high: high.map(number => key_of(number)) }
+  if span.is_empty() { return }
+
+  expected = entries.pairs().filter(((_, number)) => low <= number < (high else 24))
+  pieces = entries.pieces(span)
+  for step in later { _ = entries.apply(key_of(step.number), step.request) }
+
+  var found = List<(Key, Int)>()
+  for piece in pieces { piece.each((key, value) => found.push((key, value))) }
+  expect found == expected
+  expect pieces.sum(piece => piece.size()) == expected.size
+}

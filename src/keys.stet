@@ -66,3 +66,23 @@ pub inline fn count_before(keys: [Key], key: Key) -> Size {
 pub inline fn count_through(keys: [Key], key: Key) -> Size {
   keys.partition_point(each => not key.is_before(each))
 }
+
+// The keys from `low` up to `high`, which is left out. With no `high`, it has no end.
+pub data Span { low: Key, high: Key? }
+
+pub fn Span.everything() -> Span { Span { low: Key.lowest(), high: none } }
+
+pub inline fn Span.has(self, key: Key) -> Bool {
+  not key.is_before(@low) and (@high is not some(high) or key.is_before(high))
+}
+
+pub fn Span.is_empty(self) -> Bool { not @has(@low) }
+
+// Returns the first and last of the parts that `span` touches, where the sorted `fences` cut all
+// keys into `fences.size + 1` parts and each fence belongs to the part above it.
+pub fn parts_touched(fences: [Key], span: Span) -> (Size, Size) {
+  require not span.is_empty()
+
+  last = if span.high is some(high) { count_before(fences, high) } else { fences.size }
+  (count_through(fences, span.low), last)
+}

@@ -35,3 +35,19 @@ test "searches count the keys on one side" {
   expect ["a", "b", "c", "f", "g"].map(word => count_through(keys, Key.of(word))) == [0, 1, 1, 3, 3]
   expect Key.lowest() == Key.of("")
 }
+
+fn span_of(low: Str, high: Str) -> Span { Span { low: Key.of(low), high: Key.of(high) } }
+
+test "a span has its low end and not its high end" {
+  found = ["a", "b", "c", "d", "e"].filter(word => span_of("b", "d").has(Key.of(word)))
+  expect found == ["b", "c"]
+  expect span_of("b", "b").is_empty() and span_of("c", "b").is_empty()
+  expect Span.everything().has(Key.of(each("", "zzz")))
+}
+
+test "a span that ends at a fence doesn't touch the part above it" {
+  fences = ["b", "d"].map(word => Key.of(word))
+  expect parts_touched(fences, span_of("b", "d")) == (1, 1)
+  expect parts_touched(fences, span_of("a", "da")) == (0, 2)
+  expect parts_touched(fences, Span.everything()) == (0, 2)
+}
