@@ -11,15 +11,19 @@
 pub module
 
 import ./src/entries { Request }
-import ./src/keys { Key }
+import ./src/keys { Key, Span }
 import ./src/routes { Routes, root_slot }
+import ./src/scans
 import ./src/slots { Slots }
+import ./src/snapshots
 import ./src/tuning
 
 pub type BlockCapacity = entries.BlockCapacity
 
 pub type LeafLimit = tuning.LeafLimit
 
+pub type Entry = snapshots.Entry
+pub type Snapshot = snapshots.Snapshot
 pub type Tuning = tuning.Tuning
 
 // Provide this around the call that starts the threads. The map lasts until the `with` ends.
@@ -62,6 +66,19 @@ pub fn Handle.add(edit self, key: Str, amount: Int) -> Int fails Overflow uses S
 // Removes the key, and returns the value that it had.
 pub fn Handle.remove(edit self, key: Str) -> Int? uses Slots { @call(key, :remove) }
 
+// Returns the entries from `start` up to `end`, which is left out, as they stood at one instant
+// during the call. With no `end` it reads to the last key, so `range("")` reads the whole map.
+pub fn Handle.range(edit self, start: Str, end: Str? = none) -> Snapshot uses Slots {
+  @read(Span { low: Key.of(start), high: end.map(text => Key.of(text)) })
+}
+
+// Like `range`, for the keys that start with `prefix`.
+pub fn Handle.with_prefix(edit self, prefix: Str) -> Snapshot uses Slots {
+  // UTF-8 has no byte 0xff, so this comes after all of those keys, and before any later one.
+  end = concat([prefix, [0xff]])
+  @read(Span { low: Key.of(prefix), high: Key.of(end) })
+}
+
 // Takes a request to the key's leaf, and returns the value that the key had before.
 fn Handle.call(edit self, text: Str, request: Request) -> Int? {
   key = Key.of(text)
@@ -70,5 +87,13 @@ fn Handle.call(edit self, text: Str, request: Request) -> Int? {
       :served(previous) => return previous
       :retry => @routes = Slots.routes(root_slot)
     }
+  }
+}
+
+fn Handle.read(edit self, span: Span) -> Snapshot {
+  if span.is_empty() { return snapshots.of([]) }
+  loop {
+    if scans.try_read(span, @routes.slots_of(span)) is some(snapshot) { return snapshot }
+    @routes = Slots.routes(root_slot)
   }
 }

@@ -86,3 +86,24 @@ pub fn parts_touched(fences: [Key], span: Span) -> (Size, Size) {
   last = if span.high is some(high) { count_before(fences, high) } else { fences.size }
   (count_through(fences, span.low), last)
 }
+
+// Returns whether `parts` follow each other with no gap or overlap, the first has the start of
+// `span`, and the last has its end.
+pub fn Span.is_tiled_by(self, parts: [Span]) -> Bool {
+  [first, ..] = parts else return false
+  for i in 1..parts.size {
+    if parts[i - 1].high != parts[i].low { return false }
+  }
+
+  last = parts[parts.size - 1]
+  first.has(@low) and @has_start_of(last) and @ends_by(last.high)
+}
+
+fn Span.has_start_of(self, part: Span) -> Bool {
+  @high is not some(high) or part.low.is_before(high)
+}
+
+fn Span.ends_by(self, limit: Key?) -> Bool {
+  end = limit else return true
+  @high is some(high) and not end.is_before(high)
+}

@@ -51,3 +51,17 @@ test "a span that ends at a fence doesn't touch the part above it" {
   expect parts_touched(fences, span_of("a", "da")) == (0, 2)
   expect parts_touched(fences, Span.everything()) == (0, 2)
 }
+
+test "a span is tiled only by the parts that it touches, in order" {
+  (ac, ce, eg) = (span_of("a", "c"), span_of("c", "e"), span_of("e", "g"))
+  expect span_of("b", "g").is_tiled_by([ac, ce, eg]) and span_of("c", "d").is_tiled_by([ce])
+  expect Span.everything().is_tiled_by([span_of("", "c"), Span { low: Key.of("c"), high: none }])
+
+  expect not span_of("b", "f").is_tiled_by([])
+  expect not span_of("b", "f").is_tiled_by([ac, eg])
+  expect not span_of("b", "f").is_tiled_by([ce, eg])
+  expect not span_of("b", "f").is_tiled_by([ac, ce])
+  expect not span_of("b", "f").is_tiled_by([ac, span_of("b", "g")])
+  expect not span_of("b", "e").is_tiled_by([ac, ce, eg])
+  expect not Span.everything().is_tiled_by([span_of("", "z")])
+}

@@ -21,3 +21,35 @@ test "a sum that doesn't fit changes nothing" with SplitMap = splitmap.new() {
   expect words.add("heron", amount) fails splitmap.Overflow {}
   expect words.get("heron") == limit
 }
+
+fn keys_of(snapshot: splitmap.Snapshot) -> List<Text> { snapshot.entries().map(entry => entry.key) }
+
+test "a range has its start and not its end" with SplitMap = splitmap.new() {
+  var words = Handle.new()
+  expect words.range("").size() == 0
+  for word in ["tern", "", "gull", "élan", "heron", "Zebra"] { _ = words.put(word, 1) }
+  expect keys_of(words.range("")) == ["", "Zebra", "gull", "heron", "tern", "élan"]
+  expect keys_of(words.range("gull", "tern")) == ["gull", "heron"]
+  expect keys_of(words.range("gulls")) == ["heron", "tern", "élan"]
+  expect words.range("gull", "gull").size() == 0 and words.range("tern", "gull").size() == 0
+}
+
+test "a prefix finds the keys that start with it" (
+  prefix: Text,
+  endings: List<Text>,
+  others: List<Text>,
+) with SplitMap = splitmap.new() {
+  var words = Handle.new()
+  all = Set.of(endings.map(ending => prefix + ending) + others + ["{prefix}\u{10ffff}z"]).keys()
+  for word in all { _ = words.put(word, 1) }
+  expect keys_of(words.with_prefix(prefix)) == all.filter(word => word.starts_with(prefix)).sorted()
+}
+
+test "later updates don't change a snapshot" with SplitMap = splitmap.new() {
+  var words = Handle.new()
+  _ = words.put("heron", 1)
+  snapshot = words.range("")
+  _ = words.add("heron", 1)
+  _ = words.put("gull", 1)
+  expect snapshot.entries() == [splitmap.Entry { key: "heron", value: 1 }]
+}
