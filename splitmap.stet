@@ -83,8 +83,9 @@ pub fn Handle.with_prefix(edit self, prefix: Str) -> Snapshot uses Slots {
 fn Handle.call(edit self, text: Str, request: Request) -> Int? {
   key = Key.of(text)
   loop {
-    match Slots.serve(@routes.slot_of(key), key, request) {
-      :served(previous) => return previous
+    slot = @routes.slot_of(key)
+    match Slots.serve(slot, Slots.ticket(slot), key, request) {
+      :served(previous, _) => return previous
       :retry => @routes = Slots.routes(root_slot)
     }
   }

@@ -1,14 +1,19 @@
-// A leaf, which holds all of the map's entries in one span of keys.
+// A leaf, which holds all of the map's entries in one span of keys, and scores the calls on them.
 
 import ./entries { Entries, Request }
 import ./keys { Key, Span }
-import ./tuning { Tuning }
+import ./tuning { Event, Pressure, Tuning }
 
-pub type Leaf { pub readonly span: Span, pub readonly entries: Entries }
+pub type Leaf {
+  pub readonly span: Span,
+  pub readonly entries: Entries,
+  pub readonly score: Int = 0,
+  pub readonly tuning: Tuning,
+}
 
 // Returns the only leaf of an empty map.
 pub fn Leaf.new(tuning: Tuning) -> Leaf {
-  Leaf { span: Span.everything(), entries: Entries.new(tuning.block_capacity) }
+  Leaf { span: Span.everything(), entries: Entries.new(tuning.block_capacity), tuning }
 }
 
 // Carries out the request, and returns the value that the key had before.
@@ -17,3 +22,21 @@ pub fn Leaf.serve(edit self, key: Key, request: Request) -> Int? {
 
   @entries.apply(key, request)
 }
+
+pub fn Leaf.pressure(self) -> Pressure { @tuning.pressure_at(@score) }
+
+// Scores an event, and says whether the leaf should now split or join. A leaf that can't do so
+// starts again from 0, so that its callers don't keep trying.
+pub fn Leaf.record(edit self, event: Event) -> Pressure {
+  @score += @tuning.points_for(event)
+  is_stuck = match @pressure() {
+    :crowded => not @entries.has_two_keys()
+    :steady => false
+    :quiet => @span == Span.everything()
+  }
+
+  if is_stuck { @reset_score() }
+  @pressure()
+}
+
+pub fn Leaf.reset_score(edit self) { @score = 0 }

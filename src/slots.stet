@@ -7,15 +7,19 @@ import ./entries { Piece, Request }
 import ./keys { Key, Span }
 import ./leaves { Leaf }
 import ./routes { Routes, first_leaf_slot, root_slot }
-import ./tuning { Tuning }
+import ./tuning { Event, Pressure, Tuning }
 
-pub locked port Slots = Slot { routes, serve, span, scan }
+pub locked port Slots = Slot { routes, ticket, serve, span, scan }
 
 // The root slot has only `routes`. Any other has a leaf, or nothing once its leaf has retired.
-pub type Slot { routes: Frozen<Routes>? = none, leaf: Leaf? = none }
+pub type Slot { routes: Frozen<Routes>? = none, leaf: Leaf? = none, turns: Ticket = 0 }
+
+// How many turns a slot had given when a caller arrived. A lock doesn't say whether it was free, so
+// a caller takes a ticket first. If the count has moved on by its own turn, it waited for another.
+pub type Ticket = u64
 
 // `retry` means that the leaf which the caller was routed to has retired or given up the key.
-pub type Reply = retry | served(Int?)
+pub type Reply = retry | served(Int?, Pressure)
 
 // Returns the slots of an empty map.
 pub fn new(tuning: Tuning) -> List<Slot> {
@@ -29,16 +33,29 @@ fn Slot.routes(self, _slot: Int) -> Frozen<Routes> {
   @routes else panic("only the root slot is asked for the routes")
 }
 
-fn Slot.serve(edit self, _slot: Int, key: Key, request: Request) -> Reply {
+fn Slot.ticket(self, _slot: Int) -> Ticket { @turns }
+
+fn Slot.serve(edit self, _slot: Int, ticket: Ticket, key: Key, request: Request) -> Reply {
   edit leaf = @leaf else return :retry
   if not leaf.span.has(key) { return :retry }
-  :served(leaf.serve(key, request))
+  :served(leaf.serve(key, request), leaf.record(take_turn(edit @turns, ticket)))
+}
+
+fn take_turn(edit turns: Ticket, ticket: Ticket?) -> Event {
+  event: Event = match ticket {
+    none => :scanned_with_others
+    some(seen) => if seen == turns { :went_straight_in } else { :waited }
+  }
+
+  turns = turns +% 1
+  event
 }
 
 // Returns the keys that this slot's leaf is for, or none if it has retired.
 fn Slot.span(self, _slot: Int) -> Span? { @leaf?.span }
 
-fn Slot.scan(self, _slot: Int, span: Span) -> List<Piece> {
-  leaf = @leaf else panic("a scan checks its leaves, under the same locks")
-  leaf.entries.pieces(span)
+// Returns the leaf's entries in `span`. A read of several leaves has no ticket.
+fn Slot.scan(edit self, _slot: Int, ticket: Ticket?, span: Span) -> (List<Piece>, Pressure) {
+  edit leaf = @leaf else panic("a scan checks its leaves, under the same locks")
+  (leaf.entries.pieces(span), leaf.record(take_turn(edit @turns, ticket)))
 }

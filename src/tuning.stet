@@ -1,4 +1,4 @@
-// The numbers that decide how a map adapts.
+// The numbers that decide how a map adapts, and the rules that read them.
 
 import ./entries { BlockCapacity }
 
@@ -6,7 +6,30 @@ import ./entries { BlockCapacity }
 pub type LeafLimit = Int where 1 <= it <= 127
 
 pub data Tuning {
+  // A leaf is crowded when its score is above this, and quiet when it's below minus this.
+  threshold: u32 = 4000,
+  // What a call that had to wait adds to its leaf's score. One that didn't subtracts 1.
+  wait_points: u32 = 400,
+  // What a range read of several leaves subtracts from each.
+  scan_points: u32 = 100,
   max_leaves: LeafLimit = 127,
   // How many entries are stored side by side in a leaf.
   block_capacity: BlockCapacity = 63,
+}
+
+// What changes a leaf's score.
+pub type Event = waited | went_straight_in | scanned_with_others
+
+pub type Pressure = crowded | steady | quiet
+
+internal fn Tuning.points_for(self, event: Event) -> Int {
+  match event {
+    :waited => @wait_points
+    :went_straight_in => -1
+    :scanned_with_others => -Int(@scan_points)
+  }
+}
+
+internal fn Tuning.pressure_at(self, score: Int) -> Pressure {
+  if score > @threshold { :crowded } else if score < -Int(@threshold) { :quiet } else { :steady }
 }

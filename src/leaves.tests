@@ -1,0 +1,28 @@
+const small = Tuning { threshold: 10, wait_points: 5, scan_points: 4, block_capacity: 2 }
+
+fn leaf_of(words: [Str]) -> Leaf {
+  var leaf = Leaf.new(small)
+  for word in words { _ = leaf.serve(Key.of(word), :put(1)) }
+  leaf
+}
+
+test "each event has its points" {
+  var leaf = leaf_of(["a", "b"])
+  scores = [Event.waited, :went_straight_in, :scanned_with_others].map(event => {
+    _ = leaf.record(event)
+    leaf.score
+  })
+
+  expect scores == [5, 4, 0]
+}
+
+test "a leaf is crowded only once its score is past the threshold" {
+  var leaf = leaf_of(["a", "b"])
+  expect List.filled_by(3, _ => leaf.record(:waited)) == [:steady, :steady, :crowded]
+}
+
+test "a leaf with one key is never crowded, and the only leaf is never quiet" {
+  var leaf = leaf_of(["a"])
+  event = each(Event.all)
+  for _ in 0..50 { expect leaf.record(event) == :steady }
+}
