@@ -12,6 +12,7 @@ pub module
 
 import ./src/entries { Request }
 import ./src/keys { Key, Span }
+import ./src/reshaping
 import ./src/routes { Routes, root_slot }
 import ./src/scans
 import ./src/slots { Slots }
@@ -79,13 +80,36 @@ pub fn Handle.with_prefix(edit self, prefix: Str) -> Snapshot uses Slots {
   @read(Span { low: Key.of(prefix), high: Key.of(end) })
 }
 
+// How the map is divided, and how many splits and joins brought it there.
+pub data Shape { leaves: List<LeafShape>, splits: Int, joins: Int }
+
+// A leaf has `size` keys, from `start` up to the start of the next.
+pub data LeafShape { start: Text, size: Int }
+
+// Returns the map's shape at one instant. It holds every lock meanwhile, and changes no score.
+pub fn shape() -> Shape uses Slots {
+  atomic Slots {
+    routes = Slots.routes(root_slot)
+    leaves = routes.slots.map(slot => {
+      (some(span), some(size)) =
+        (Slots.span(slot), Slots.size(slot)) else panic("the current tree leads only to leaves")
+      LeafShape { start: span.low.text(), size }
+    })
+
+    Shape { leaves, splits: routes.splits, joins: routes.joins }
+  }
+}
+
 // Takes a request to the key's leaf, and returns the value that the key had before.
 fn Handle.call(edit self, text: Str, request: Request) -> Int? {
   key = Key.of(text)
   loop {
     slot = @routes.slot_of(key)
     match Slots.serve(slot, Slots.ticket(slot), key, request) {
-      :served(previous, _) => return previous
+      :served(previous, pressure) => {
+        reshaping.relieve(slot, key, pressure)
+        return previous
+      }
       :retry => @routes = Slots.routes(root_slot)
     }
   }

@@ -50,6 +50,17 @@ pub inline fn Key.lend_bytes<E>(self, visit: fn([u8]) fails E) fails E {
   visit(packed[..Int(packed[15])])
 }
 
+// Lends `visit` the text that the key was made of.
+pub inline fn Key.lend_text<E>(self, visit: fn(Str) fails E) fails E {
+  @lend_bytes(bytes => visit(bytes.utf8() else panic("every stored key came from text")))
+}
+
+pub fn Key.text(self) -> Text {
+  var text = ""
+  @lend_text(lent => text.add(lent))
+  text
+}
+
 // Compares keys in the order of their bytes.
 pub inline fn Key.is_before(self, other: Key) -> Bool {
   if @head != other.head { return @head < other.head }

@@ -40,3 +40,14 @@ pub fn Leaf.record(edit self, event: Event) -> Pressure {
 }
 
 pub fn Leaf.reset_score(edit self) { @score = 0 }
+
+// If this leaf is crowded, moves its keys from about `key` on into a new leaf, and returns that.
+pub fn Leaf.split_if_crowded(edit self, key: Key) -> Leaf? {
+  if @pressure() is not :crowded or not @entries.has_two_keys() { return none }
+
+  (fence, entries) = @entries.split_near(key)
+  upper = Leaf { span: Span { low: fence, high: @span.high }, entries, tuning: @tuning }
+  @span.high = fence
+  @reset_score()
+  upper
+}

@@ -26,3 +26,16 @@ test "a leaf with one key is never crowded, and the only leaf is never quiet" {
   event = each(Event.all)
   for _ in 0..50 { expect leaf.record(event) == :steady }
 }
+
+test "a leaf splits only when it's crowded, and both halves start again from 0" {
+  var leaf = leaf_of(["a", "b", "c"])
+  for _ in 0..3 {
+    expect leaf.split_if_crowded(Key.of("b")) is none
+    _ = leaf.record(:waited)
+  }
+
+  upper = leaf.split_if_crowded(Key.of("b")) else panic("it's crowded")
+  expect leaf.span == Span { low: Key.lowest(), high: Key.of("b") }
+  expect upper.span == Span { low: Key.of("b"), high: none }
+  expect (leaf.entries.size(), upper.entries.size(), leaf.score, upper.score) == (1, 2, 0, 0)
+}

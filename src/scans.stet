@@ -2,20 +2,28 @@
 
 import ./entries { Piece }
 import ./keys { Span }
+import ./reshaping
 import ./slots { Slots }
 import ./snapshots { Snapshot }
+import ./tuning { Pressure }
 
 // Reads `span` from the leaves in `path`, while holding all of their locks. Returns none, without
 // reading any entry, if those aren't the span's leaves any more.
 pub fn try_read(span: Span, path: [Int]) -> Snapshot? {
   ticket = if path is [only] { some(Slots.ticket(only)) } else { none }
+  var pieces = List<Piece>(), pressures = List<Pressure>()
   atomic Slots[..path] {
     var spans = List<Span>()
     for slot in path { spans.push(try Slots.span(slot)) }
     if not span.is_tiled_by(spans) { return none }
 
-    var pieces = List<Piece>()
-    for slot in path { pieces.append(Slots.scan(slot, ticket, span).0) }
-    snapshots.of(pieces)
+    for slot in path {
+      (found, pressure) = Slots.scan(slot, ticket, span)
+      pieces.append(found)
+      pressures.push(pressure)
+    }
   }
+
+  for at, pressure in pressures { reshaping.relieve(path[at], span.low, pressure) }
+  snapshots.of(pieces)
 }

@@ -7,12 +7,26 @@ import ./entries { Piece, Request }
 import ./keys { Key, Span }
 import ./leaves { Leaf }
 import ./routes { Routes, first_leaf_slot, root_slot }
-import ./tuning { Event, Pressure, Tuning }
+import ./tuning { Event, LeafLimit, Pressure, Tuning }
 
-pub locked port Slots = Slot { routes, ticket, serve, span, scan }
+pub locked port Slots = Slot {
+  routes,
+  publish,
+  spare_slot,
+  ticket,
+  serve,
+  span,
+  scan,
+  size,
+  reset_score,
+  split,
+  install,
+}
 
-// The root slot has only `routes`. Any other has a leaf, or nothing once its leaf has retired.
-pub type Slot { routes: Frozen<Routes>? = none, leaf: Leaf? = none, turns: Ticket = 0 }
+// The root slot has only `root`. Any other has a leaf, or nothing once its leaf has retired.
+pub type Slot { root: Root? = none, leaf: Leaf? = none, turns: Ticket = 0 }
+
+type Root { routes: Frozen<Routes>, max_leaves: LeafLimit }
 
 // How many turns a slot had given when a caller arrived. A lock doesn't say whether it was free, so
 // a caller takes a ticket first. If the count has moved on by its own turn, it waited for another.
@@ -24,14 +38,20 @@ pub type Reply = retry | served(Int?, Pressure)
 // Returns the slots of an empty map.
 pub fn new(tuning: Tuning) -> List<Slot> {
   var slots = List.filled_by(first_leaf_slot + tuning.max_leaves, _ => Slot {})
-  slots[root_slot].routes = Frozen.of(Routes.new())
+  slots[root_slot].root = Root { routes: Frozen.of(Routes.new()), max_leaves: tuning.max_leaves }
   slots[first_leaf_slot].leaf = Leaf.new(tuning)
   slots
 }
 
-fn Slot.routes(self, _slot: Int) -> Frozen<Routes> {
-  @routes else panic("only the root slot is asked for the routes")
+fn Slot.as_root(self) -> edit Root { @root else panic("only the root slot is asked about routes") }
+
+fn Slot.routes(self, _slot: Int) -> Frozen<Routes> { @as_root().routes }
+
+fn Slot.publish(edit self, _slot: Int, take routes: Routes) {
+  @as_root().routes = Frozen.of(routes)
 }
+
+fn Slot.spare_slot(self, _slot: Int) -> Int? { @as_root().routes.spare_slot(@as_root().max_leaves) }
 
 fn Slot.ticket(self, _slot: Int) -> Ticket { @turns }
 
@@ -58,4 +78,21 @@ fn Slot.span(self, _slot: Int) -> Span? { @leaf?.span }
 fn Slot.scan(edit self, _slot: Int, ticket: Ticket?, span: Span) -> (List<Piece>, Pressure) {
   edit leaf = @leaf else panic("a scan checks its leaves, under the same locks")
   (leaf.entries.pieces(span), leaf.record(take_turn(edit @turns, ticket)))
+}
+
+fn Slot.size(self, _slot: Int) -> Int? { @leaf?.entries.size() }
+
+fn Slot.reset_score(edit self, _slot: Int) {
+  if edit @leaf is some(leaf) { leaf.reset_score() }
+}
+
+fn Slot.split(edit self, _slot: Int, key: Key) -> Leaf? {
+  edit leaf = @leaf else return none
+  leaf.split_if_crowded(key)
+}
+
+fn Slot.install(edit self, _slot: Int, take leaf: Leaf) {
+  require @leaf is none
+
+  @leaf = leaf
 }

@@ -1,0 +1,29 @@
+// Splitting and joining leaves.
+//
+// A call reshapes the map after it has let go of its leaf. It picks the slots that it needs, locks
+// them along with the root, and checks that its choice still holds. So no thread ever sees entries
+// on their way between leaves, or a tree that disagrees with them. If the choice is out of date, it
+// does nothing, and the leaf's next caller tries again.
+
+import ./keys { Key }
+import ./routes { root_slot }
+import ./slots { Slots }
+import ./tuning { Pressure }
+
+// Acts on the pressure that a call for `key` found at the leaf in `slot`.
+pub inline fn relieve(slot: Int, key: Key, pressure: Pressure) {
+  if pressure is :crowded { split(slot, key) }
+}
+
+// Splits a crowded leaf at the key of the call that found it so. That key is a sample of the leaf's
+// traffic, so it divides the traffic better than the middle key would, and one busy key has a leaf
+// to itself after two splits.
+fn split(slot: Int, key: Key) {
+  spare = Slots.spare_slot(root_slot) else return Slots.reset_score(slot)
+  atomic Slots[root_slot, slot, spare] {
+    if Slots.span(spare) is not none { return }
+    upper = Slots.split(slot, key) else return
+    Slots.publish(root_slot, Slots.routes(root_slot).after_split(upper.span.low, spare))
+    Slots.install(spare, upper)
+  }
+}
