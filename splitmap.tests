@@ -72,3 +72,85 @@ test "a handle from one map works in another" with SplitMap = new(touchy) {
 
   expect has_every_letter(edit words)
 }
+
+// Returns a handle whose tree has the leaves from "", "c" and "f", each with a score of 0.
+fn three_leaves() -> Handle {
+  _ = filled()
+  crowd("c")
+  crowd("f")
+  Handle { routes: Slots.routes(root_slot) }
+}
+
+test "a quiet leaf joins its quieter neighbor, once its score crosses" with SplitMap = new(touchy) {
+  var words = three_leaves()
+  (busy, fence) = each(("a", "c"), ("g", "f"))
+  collide_at(busy)
+  for _ in 0..10 { _ = words.get("d") }
+  expect starts() == ["", "c", "f"]
+
+  _ = words.get("d")
+  expect starts() == ["", fence] and shape().joins == 1
+  expect has_every_letter(edit words)
+}
+
+test "leaves that are often scanned together join" with SplitMap = new(touchy) {
+  var words = three_leaves()
+  for _ in 0..2 { _ = words.range("d") }
+  expect starts() == ["", "c", "f"]
+
+  expect words.range("d").size() == 5
+  expect starts() == ["", "c"]
+}
+
+test "a call that reaches a retired leaf retries at its heir" with SplitMap = new(touchy) {
+  var words = three_leaves()
+  var (writer, reader) = (copy words, copy words)
+  for _ in 0..11 { _ = words.get("g") }
+  expect Slots.span(writer.routes.slot_of(Key.of("g"))) is none
+
+  // The retired leaf's slot may be in use again, for other keys.
+  if each(false, true) { crowd("b") }
+  expect has_every_letter(edit reader)
+  expect writer.add("g", 10) == 16 and words.get("g") == 16
+}
+
+type Letter = Int where 0 <= it < 8
+type Step = call(Letter, Request) | scan(Letter, Letter) | collide(Letter)
+
+test "the map agrees with a plain Map, however it's reshaped" (steps: List<Step>) {
+  with SplitMap = new(Tuning { ..touchy, threshold: 2, max_leaves: each(2, 8) }) {
+    // The handles take turns, so that each often has an old tree.
+    var handles = [filled(), Handle.new(), Handle.new()]
+    var model = Map.of_pairs(List.filled_by(8, at => (Text(letters[at]), at)))
+    for turn, step in steps {
+      edit words = handles[turn % 3]
+      match step {
+        :call(at, request) => {
+          (key, previous) = (letters[at], copy model.get(letters[at]))
+          expect words.call(key, request) == previous
+          match request {
+            :get => {}
+            :put(value) => model[key] = value
+            :add(amount) => if (previous else 0).checked_add(amount) is some(sum) {
+              model[key] = sum
+            }
+            :remove => _ = model.swap_remove(key)
+          }
+        }
+        :scan(low, high) => {
+          (start, end) = (letters[low], letters[high])
+          expected = model.keys().sorted().filter(key => start <= key < end)
+          expect words.range(start, end).entries()
+            == expected.map(key => Entry { key, value: model.get(key) else panic("it was listed") })
+        }
+        :collide(at) => collide_at(letters[at])
+      }
+
+      now = shape()
+      expect now.leaves.sum(leaf => leaf.size) == model.size
+      expect now.leaves.size == 1 + now.splits - now.joins
+    }
+
+    for key in letters { expect handles[0].get(key) == model.get(key) }
+  }
+}

@@ -51,3 +51,14 @@ pub fn Leaf.split_if_crowded(edit self, key: Key) -> Leaf? {
   @reset_score()
   upper
 }
+
+// Takes over the keys of a leaf that has retired next to this one.
+pub fn Leaf.absorb(edit self, take retired: Leaf) {
+  require @span.high == retired.span.low or retired.span.high == @span.low
+
+  var upper = retired
+  if upper.span.low.is_before(@span.low) { swap(edit self, edit upper) }
+  @span.high = upper.span.high
+  @entries.append(upper.span.low, take upper.entries)
+  @reset_score()
+}

@@ -39,3 +39,16 @@ test "a leaf splits only when it's crowded, and both halves start again from 0" 
   expect upper.span == Span { low: Key.of("b"), high: none }
   expect (leaf.entries.size(), upper.entries.size(), leaf.score, upper.score) == (1, 2, 0, 0)
 }
+
+test "a leaf absorbs a neighbor from either side" {
+  var lower = leaf_of(["a", "b", "c"])
+  for _ in 0..3 { _ = lower.record(:waited) }
+  var upper = lower.split_if_crowded(Key.of("b")) else panic("it's crowded")
+  _ = (lower.record(:waited), upper.record(:waited))
+
+  var (heir, retired) = if each(true, false) { (lower, upper) } else { (upper, lower) }
+  heir.absorb(retired)
+  expect heir.span == Span.everything() and heir.score == 0
+  expect heir.entries.size() == 3
+  for word in ["a", "b", "c"] { expect heir.serve(Key.of(word), :get) == 1 }
+}

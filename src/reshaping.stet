@@ -12,7 +12,11 @@ import ./tuning { Pressure }
 
 // Acts on the pressure that a call for `key` found at the leaf in `slot`.
 pub inline fn relieve(slot: Int, key: Key, pressure: Pressure) {
-  if pressure is :crowded { split(slot, key) }
+  match pressure {
+    :crowded => split(slot, key)
+    :steady => {}
+    :quiet => join(slot)
+  }
 }
 
 // Splits a crowded leaf at the key of the call that found it so. That key is a sample of the leaf's
@@ -26,4 +30,22 @@ fn split(slot: Int, key: Key) {
     Slots.publish(root_slot, Slots.routes(root_slot).after_split(upper.span.low, spare))
     Slots.install(spare, upper)
   }
+}
+
+// Retires a quiet leaf, and gives its keys to the neighbor with the lower score. That's the quieter
+// one, or the one that it's been scanned with.
+fn join(slot: Int) {
+  neighbors = Slots.routes(root_slot).neighbors_of(slot)
+  atomic Slots[root_slot, slot, ..neighbors] {
+    routes = Slots.routes(root_slot)
+    if routes.neighbors_of(slot) != neighbors { return }
+    heir = neighbors.min_by(neighbor => score_in(neighbor)) else return
+    retired = Slots.retire(slot) else return
+    Slots.absorb(heir, retired)
+    Slots.publish(root_slot, routes.after_join(slot, heir))
+  }
+}
+
+inline fn score_in(slot: Int) -> Int {
+  Slots.score(slot) else panic("the current tree leads only to leaves")
 }

@@ -23,9 +23,6 @@ pub type Routes {
 // Returns the tree of a map that has one leaf.
 pub fn Routes.new() -> Routes { Routes {} }
 
-// Every change to the tree raises this.
-pub fn Routes.version(self) -> Int { @splits + @joins }
-
 pub inline fn Routes.slot_of(self, key: Key) -> Int { @slots[keys.count_through(@fences, key)] }
 
 // Returns the slots of the leaves that `span` touches, in key order.

@@ -10,7 +10,7 @@ fn Routes.samples(self) -> List<Int> {
 test "a split sends the keys from its fence on to the spare slot" {
   expect Routes.new().samples() == [1, 1, 1, 1, 1, 1]
   expect three_leaves().samples() == [1, 1, 3, 3, 2, 2]
-  expect three_leaves().version() == 2
+  expect three_leaves().splits == 2
 }
 
 test "a join sends the retired leaf's keys to its heir" {
@@ -18,7 +18,7 @@ test "a join sends the retired leaf's keys to its heir" {
   expect three_leaves().after_join(3, 2).samples() == [1, 1, 2, 2, 2, 2]
   expect three_leaves().after_join(1, 3).samples() == [3, 3, 3, 3, 2, 2]
   expect three_leaves().after_join(2, 3).samples() == [1, 1, 3, 3, 3, 3]
-  expect three_leaves().after_join(2, 3).version() == 3
+  expect three_leaves().after_join(2, 3).joins == 1
 }
 
 test "a span is routed to each leaf that it touches" {

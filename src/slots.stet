@@ -18,9 +18,12 @@ pub locked port Slots = Slot {
   span,
   scan,
   size,
+  score,
   reset_score,
   split,
   install,
+  retire,
+  absorb,
 }
 
 // The root slot has only `root`. Any other has a leaf, or nothing once its leaf has retired.
@@ -82,6 +85,8 @@ fn Slot.scan(edit self, _slot: Int, ticket: Ticket?, span: Span) -> (List<Piece>
 
 fn Slot.size(self, _slot: Int) -> Int? { @leaf?.entries.size() }
 
+fn Slot.score(self, _slot: Int) -> Int? { @leaf?.score }
+
 fn Slot.reset_score(edit self, _slot: Int) {
   if edit @leaf is some(leaf) { leaf.reset_score() }
 }
@@ -95,4 +100,14 @@ fn Slot.install(edit self, _slot: Int, take leaf: Leaf) {
   require @leaf is none
 
   @leaf = leaf
+}
+
+// If the leaf is quiet, takes it out of the slot and returns it.
+fn Slot.retire(edit self, _slot: Int) -> Leaf? {
+  if @leaf?.pressure() == :quiet { @leaf.take() } else { none }
+}
+
+fn Slot.absorb(edit self, _slot: Int, take retired: Leaf) {
+  edit leaf = @leaf else panic("a join checks its heir, under the same locks")
+  leaf.absorb(retired)
 }
