@@ -1,6 +1,13 @@
 // Splits and joins on one thread, where a test can stage each collision.
 
-const touchy = Tuning { threshold: 10, wait_points: 6, scan_points: 4, block_capacity: 2 }
+const touchy = Tuning {
+  threshold: 10,
+  wait_points: 6,
+  scan_points: 4,
+  age_points: 6,
+  block_capacity: 2,
+}
+
 const letters = ["a", "b", "c", "d", "e", "f", "g", "h"]
 
 fn filled() -> Handle {
@@ -112,6 +119,34 @@ test "a call that reaches a retired leaf retries at its heir" with SplitMap = ne
   if each(false, true) { crowd("b") }
   expect has_every_letter(edit reader)
   expect writer.add("g", 10) == 16 and words.get("g") == 16
+}
+
+test "at the limit, idle leaves give up their locks to a busy one" {
+  with SplitMap = new(Tuning { ..touchy, max_leaves: 3 }) {
+    var words = three_leaves()
+    crowd("h")
+    expect starts() == ["", "c", "f"]
+
+    // The second crossing ages the idle leaves past their threshold, and the third finds room.
+    crowd("h")
+    expect starts() == ["", "f"]
+    crowd("h")
+    expect starts() == ["", "f", "h"]
+    expect has_every_letter(edit words)
+  }
+}
+
+test "a map that has used all of its locks still follows the traffic" with SplitMap = new(touchy) {
+  var words = Handle.new()
+  names = List.filled_by(300, n => n.zero_pad(3))
+  for name in names { _ = words.put(name, 1) }
+  for name in names[1..127] { crowd(name) }
+  expect shape().leaves.size == 127
+  expect words.range("").entries().map(entry => entry.key) == names
+
+  for _ in 0..6 { crowd("250") }
+  expect shape().leaves.has(LeafShape { start: "250", size: 1 })
+  expect words.range("").entries().map(entry => entry.key) == names
 }
 
 type Letter = Int where 0 <= it < 8

@@ -1,4 +1,10 @@
-const small = Tuning { threshold: 10, wait_points: 5, scan_points: 4, block_capacity: 2 }
+const small = Tuning {
+  threshold: 10,
+  wait_points: 5,
+  scan_points: 4,
+  age_points: 7,
+  block_capacity: 2,
+}
 
 fn leaf_of(words: [Str]) -> Leaf {
   var leaf = Leaf.new(small)
@@ -8,12 +14,12 @@ fn leaf_of(words: [Str]) -> Leaf {
 
 test "each event has its points" {
   var leaf = leaf_of(["a", "b"])
-  scores = [Event.waited, :went_straight_in, :scanned_with_others].map(event => {
+  scores = Event.all.map(event => {
     _ = leaf.record(event)
     leaf.score
   })
 
-  expect scores == [5, 4, 0]
+  expect scores == [5, 4, 0, -7]
 }
 
 test "a leaf is crowded only once its score is past the threshold" {

@@ -23,12 +23,22 @@ pub inline fn relieve(slot: Int, key: Key, pressure: Pressure) {
 // traffic, so it divides the traffic better than the middle key would, and one busy key has a leaf
 // to itself after two splits.
 fn split(slot: Int, key: Key) {
-  spare = Slots.spare_slot(root_slot) else return Slots.reset_score(slot)
+  spare = Slots.spare_slot(root_slot) else return make_room(slot)
   atomic Slots[root_slot, slot, spare] {
     if Slots.span(spare) is not none { return }
     upper = Slots.split(slot, key) else return
     Slots.publish(root_slot, Slots.routes(root_slot).after_split(upper.span.low, spare))
     Slots.install(spare, upper)
+  }
+}
+
+// Nobody visits the leaves that the traffic has left, so nothing else would ever lower their scores
+// and free their locks. Busy leaves soon win their points back. The crowded leaf starts again from
+// 0, so that this happens once for each crossing and not on every call.
+fn make_room(crowded_slot: Int) {
+  Slots.reset_score(crowded_slot)
+  for slot in Slots.routes(root_slot).slots {
+    if slot != crowded_slot and Slots.age(slot) is :quiet { join(slot) }
   }
 }
 

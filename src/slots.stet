@@ -20,6 +20,7 @@ pub locked port Slots = Slot {
   size,
   score,
   reset_score,
+  age,
   split,
   install,
   retire,
@@ -89,6 +90,11 @@ fn Slot.score(self, _slot: Int) -> Int? { @leaf?.score }
 
 fn Slot.reset_score(edit self, _slot: Int) {
   if edit @leaf is some(leaf) { leaf.reset_score() }
+}
+
+fn Slot.age(edit self, _slot: Int) -> Pressure {
+  edit leaf = @leaf else return :steady
+  leaf.record(:aged)
 }
 
 fn Slot.split(edit self, _slot: Int, key: Key) -> Leaf? {

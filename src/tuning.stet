@@ -12,13 +12,15 @@ pub data Tuning {
   wait_points: u32 = 400,
   // What a range read of several leaves subtracts from each.
   scan_points: u32 = 100,
+  // What every leaf loses when a crowded one can't split because there are `max_leaves` already.
+  age_points: u32 = 1000,
   max_leaves: LeafLimit = 127,
   // How many entries are stored side by side in a leaf.
   block_capacity: BlockCapacity = 63,
 }
 
 // What changes a leaf's score.
-pub type Event = waited | went_straight_in | scanned_with_others
+pub type Event = waited | went_straight_in | scanned_with_others | aged
 
 pub type Pressure = crowded | steady | quiet
 
@@ -27,6 +29,7 @@ internal fn Tuning.points_for(self, event: Event) -> Int {
     :waited => @wait_points
     :went_straight_in => -1
     :scanned_with_others => -Int(@scan_points)
+    :aged => -Int(@age_points)
   }
 }
 
