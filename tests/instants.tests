@@ -1,0 +1,60 @@
+// Checks that the calls of several threads can be put in one order, in which a plain list gives
+// the same answers. That order has to respect every call that ended before another began.
+
+import concurrency_check { Call, Timing }
+import cores
+import splitmap { Entry, Handle, SplitMap, Tuning }
+
+const letters = ["a", "b", "c", "d"]
+
+type Letter = Int where 0 <= it < 4
+type Step = get(Letter) | put(Letter, u8) | add(Letter) | remove(Letter) | range(Letter, Letter?)
+type Steps = List<Step> where it.size <= 6
+type Answer = value(Int?) | entries(List<Entry>)
+
+fn run(step: Step) -> Answer {
+  var words = Handle.new()
+  match step {
+    :get(at) => :value(words.get(letters[at]))
+    :put(at, value) => :value(words.put(letters[at], value))
+    :add(at) => :value(words.add(letters[at], 1) catch _ { panic("the counts are small") })
+    :remove(at) => :value(words.remove(letters[at]))
+    :range(low, high) => :entries(words.range(letters[low], high.map(at => letters[at])).entries())
+  }
+}
+
+fn run_plainly(edit values: List<Int?>, step: Step) -> Answer {
+  match step {
+    :get(at) => :value(values[at])
+    :put(at, value) => :value(replace(edit values[at], value))
+    :add(at) => {
+      values[at] = (values[at] else 0) + 1
+      :value(values[at])
+    }
+    :remove(at) => :value(values[at].take())
+    :range(low, high) => {
+      var entries = List<Entry>()
+      for at in low..(high else 4) {
+        if values[at] is some(value) { entries.push(Entry { key: letters[at], value }) }
+      }
+
+      :entries(entries)
+    }
+  }
+}
+
+test "every call takes effect at one instant" (a: Steps, b: Steps, c: Steps) {
+  with SplitMap =
+      splitmap.new(Tuning { threshold: 3, wait_points: 8, scan_points: 1, block_capacity: 2 }) {
+    var words = Handle.new()
+    for letter in letters { _ = words.put(letter, 0) }
+    calls = concurrency_check.merge(simulate(only: [], () => cores.map([a, b, c], steps => {
+      steps.map(step => concurrency_check.call(step, Timing {}, run))
+    })))
+
+    expect calls.all(call => call.result is not none)
+    expect concurrency_check.find_violation(List<Int?>.filled(4, 0), calls, (edit values, call) => {
+      call.result == run_plainly(edit values, call.request)
+    }) is none
+  }
+}
