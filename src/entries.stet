@@ -94,7 +94,11 @@ pub fn Entries.pieces(self, span: Span) -> List<Piece> {
 // Returns the block where `key` belongs, and how many of that block's keys come before it.
 inline fn Entries.locate(self, key: Key) -> (Size, Size) {
   index = keys.count_through(@fences, key)
-  (index, keys.count_before(@blocks[index].keys, key))
+  block = @blocks[index]
+
+  // The values load, a cache line at a time, while the keys are searched.
+  for at in 0..block.values.size by 8 { block.values.prefetch(at) }
+  (index, keys.count_before(block.keys, key))
 }
 
 inline fn Entries.set(edit self, index: Size, at: Size, value: Int) {

@@ -1,6 +1,7 @@
 // Keys, packed so that most comparisons take one instruction and follow no pointer.
 
 const inline_bytes = 15
+const search_ways = 8
 
 // `head` and `rest` hold the first 15 bytes, big-endian and padded with zeros. The low byte of
 // `rest` is the size, or 16 for any longer key, which puts "a" before "a\0". Only a longer key has
@@ -70,12 +71,38 @@ pub inline fn Key.is_before(self, other: Key) -> Bool {
 
 // Returns how many of the sorted `keys` come before `key`.
 pub inline fn count_before(keys: [Key], key: Key) -> Size {
-  keys.partition_point(each => each.is_before(key))
+  if key.whole is not none { return keys.partition_point(each => each.is_before(key)) }
+  count_packed_below(keys, key.head, key.rest)
 }
 
 // Returns how many of the sorted `keys` come before `key` or equal it.
 pub inline fn count_through(keys: [Key], key: Key) -> Size {
-  keys.partition_point(each => not key.is_before(each))
+  if key.whole is not none { return keys.partition_point(each => not key.is_before(each)) }
+  count_packed_below(keys, key.head, key.rest + 1)
+}
+
+// Searches the packed words alone, which is exact unless they're those of a long key. Each round
+// probes seven keys at once, so that their cache misses overlap, and no branch depends on them.
+inline fn count_packed_below(keys: [Key], head: u64, rest: u64) -> Size {
+  var low = 0, size = keys.size
+  while size >= search_ways {
+    step = size / search_ways
+    var passed = 0
+    for way in 1..search_ways {
+      passed += Int(keys[low + way * step - 1].packs_below(head, rest))
+    }
+
+    low += passed * step
+    size -= (search_ways - 1) * step
+  }
+
+  var passed = 0
+  for each in keys[low..low + size] { passed += Int(each.packs_below(head, rest)) }
+  low + passed
+}
+
+inline fn Key.packs_below(self, head: u64, rest: u64) -> Bool {
+  (@head < head) | ((@head == head) & (@rest < rest))
 }
 
 // The keys from `low` up to `high`, which is left out. With no `high`, it has no end.

@@ -65,3 +65,18 @@ test "a span is tiled only by the parts that it touches, in order" {
   expect not span_of("b", "e").is_tiled_by([ac, ce, eg])
   expect not Span.everything().is_tiled_by([span_of("", "z")])
 }
+
+test "searches agree with counting, at every size and place" {
+  prefix = each("", "eight by", "a prefix that's too long to pack")
+  keys = List.filled_by(each(0..=70), i => Key.of("{prefix}{(2 * i + 1).zero_pad(3)}"))
+  for n in 0..=2 * keys.size {
+    key = Key.of("{prefix}{n.zero_pad(3)}")
+    expect (count_before(keys, key), count_through(keys, key)) == (n / 2, (n + 1) / 2)
+  }
+}
+
+test "searches agree with counting, for any keys" (all: List<List<u8>>, sought: List<u8>) {
+  keys = all.sorted().map(bytes => Key.of(bytes))
+  expect count_before(keys, Key.of(sought)) == all.count(bytes => bytes < sought)
+  expect count_through(keys, Key.of(sought)) == all.count(bytes => bytes <= sought)
+}

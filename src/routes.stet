@@ -1,9 +1,9 @@
 // The routing tree, which leads from a key to the slot that holds its leaf.
 //
-// It's a balanced search tree with no pointers: the root is the middle fence, and its subtrees are
-// the fences on each side. A tree is never edited once it's published, so each thread searches the
-// last one that it saw, with no lock. That one may be out of date, so it only says where to look,
-// and the leaf decides whether the call has come to the right place.
+// It's a balanced search tree with no pointers: a node is a few evenly spaced fences, and its
+// subtrees are the fences between them. A tree is never edited once it's published, so each thread
+// searches the last one that it saw, with no lock. That one may be out of date, so it only says
+// where to look, and the leaf decides whether the call has come to the right place.
 
 import ./keys { Key, Span }
 
