@@ -9,16 +9,17 @@ pub type BlockCapacity = Int where it >= 2
 // What a call does to one key. An `add` that would overflow leaves the value as it is.
 pub type Request = get | put(Int) | add(Int) | remove
 
-// Values are kept apart from keys, so that counting a word on one core doesn't evict the cache
-// lines that other cores search.
-type Block { keys: List<Key> = [], values: List<Int> = [] }
+// Keys seldom change, so snapshots share them, and they're copied only if they change meanwhile.
+// Values change all the time, so a snapshot copies them. Counting a word then writes to just one
+// cache line, and not to one that other cores search.
+type Block { keys: Frozen<List<Key>>, values: List<Int> }
 
 // A B-tree of two levels. `fences[i]` is above every key of `blocks[i]`, and no key of a later
 // block is below it. There's always a block, and it can be empty only if it's the only one.
-pub type Entries { capacity: BlockCapacity, fences: List<Key> = [], blocks: List<Frozen<Block>> }
+pub type Entries { capacity: BlockCapacity, fences: List<Key> = [], blocks: List<Block> }
 
 pub fn Entries.new(capacity: BlockCapacity) -> Entries {
-  Entries { capacity, blocks: [Frozen.of(Block {})] }
+  Entries { capacity, blocks: [Block { keys: Frozen.of(List<Key>()), values: [] }] }
 }
 
 // Carries out the request, and returns the value that the key had before.
@@ -32,8 +33,8 @@ pub fn Entries.apply(edit self, key: Key, request: Request) -> Int? {
   previous = @blocks[index].values[at]
   match request {
     :get => {}
-    :put(value) => @set(index, at, value)
-    :add(amount) => if previous.checked_add(amount) is some(sum) { @set(index, at, sum) }
+    :put(value) => @blocks[index].values[at] = value
+    :add(amount) => if previous.checked_add(amount) is some(sum) { @blocks[index].values[at] = sum }
     :remove => @remove(index, at)
   }
 
@@ -76,19 +77,19 @@ pub fn Entries.append(edit self, fence: Key, take upper: Entries) {
   @merge_if_sparse(seam)
 }
 
-// Returns the entries in `span`, in order, without copying any.
+// Returns the entries in `span`, in order.
 pub fn Entries.pieces(self, span: Span) -> List<Piece> {
   require not span.is_empty()
 
   (first, last) = keys.parts_touched(@fences, span)
-  var pieces =
-    @blocks[first..last + 1].map(block => Piece { block, start: 0, end: block.keys.size })
-  pieces[0].start = keys.count_before(@blocks[first].keys, span.low)
-  if span.high is some(high) {
-    pieces[last - first].end = keys.count_before(@blocks[last].keys, high)
-  }
-
-  pieces
+  List.filled_by(last + 1 - first, offset => {
+    index = first + offset
+    block = @blocks[index]
+    var start = 0, end = block.keys.size
+    if index == first { start = keys.count_before(block.keys.value, span.low) }
+    if index == last and span.high is some(high) { end = keys.count_before(block.keys.value, high) }
+    Piece { keys: block.keys, start, values: block.values[start..end] }
+  })
 }
 
 // Returns the block where `key` belongs, and how many of that block's keys come before it.
@@ -98,28 +99,22 @@ inline fn Entries.locate(self, key: Key) -> (Size, Size) {
 
   // The values load, a cache line at a time, while the keys are searched.
   for at in 0..block.values.size by 8 { block.values.prefetch(at) }
-  (index, keys.count_before(block.keys, key))
-}
-
-inline fn Entries.set(edit self, index: Size, at: Size, value: Int) {
-  @blocks[index].edit_value(block => { block.values[at] = value })
+  (index, keys.count_before(block.keys.value, key))
 }
 
 fn Entries.insert(edit self, index: Size, at: Size, key: Key, value: Int) {
-  @blocks[index].edit_value(block => {
-    block.keys.insert(at, key)
-    block.values.insert(at, value)
-  })
+  edit block = @blocks[index]
+  block.keys.edit_value(list => list.insert(at, key))
+  block.values.insert(at, value)
 
-  size = @blocks[index].keys.size
+  size = block.keys.size
   if size > @capacity { @cut_block(index, size / 2) }
 }
 
 fn Entries.remove(edit self, index: Size, at: Size) {
-  @blocks[index].edit_value(block => {
-    _ = block.keys.remove(at)
-    _ = block.values.remove(at)
-  })
+  edit block = @blocks[index]
+  _ = block.keys.edit_value(list => list.remove(at))
+  _ = block.values.remove(at)
 
   if index < @fences.size { @merge_if_sparse(index) }
   if index > 0 { @merge_if_sparse(index - 1) }
@@ -127,12 +122,14 @@ fn Entries.remove(edit self, index: Size, at: Size) {
 
 // Moves a block's entries from `at` on into a new block after it.
 fn Entries.cut_block(edit self, index: Size, at: Size) {
-  upper = @blocks[index].edit_value(block => {
-    Block { keys: block.keys.split_off(at), values: block.values.split_off(at) }
-  })
+  edit lower = @blocks[index]
+  upper = Block {
+    keys: Frozen.of(lower.keys.edit_value(list => list.split_off(at))),
+    values: lower.values.split_off(at),
+  }
 
   @fences.insert(index, upper.keys[0])
-  @blocks.insert(index + 1, Frozen.of(upper))
+  @blocks.insert(index + 1, upper)
 }
 
 // Merges a block with the next if either is empty, or if together they fill at most half a block.
@@ -142,18 +139,16 @@ fn Entries.merge_if_sparse(edit self, index: Size) {
 
   _ = @fences.remove(index)
   upper = @blocks.remove(index + 1)
-  @blocks[index].edit_value(block => {
-    block.keys.extend(upper.keys)
-    block.values.extend(upper.values)
-  })
+  edit lower = @blocks[index]
+  lower.keys.edit_value(list => list.extend(upper.keys.value))
+  lower.values.extend(upper.values)
 }
 
-// Some consecutive entries of a block. It shares the block, and never changes, because an update
-// copies a block that's shared before it writes to it.
-pub type Piece { block: Frozen<Block>, start: Size, end: Size }
+// Some consecutive entries of a block, from its key at `start`. Later updates don't change it.
+pub type Piece { keys: Frozen<List<Key>>, start: Size, values: List<Int> }
 
-pub fn Piece.size(self) -> Int { @end - @start }
+pub fn Piece.size(self) -> Int { @values.size }
 
 pub inline fn Piece.each<E>(self, visit: fn(Key, Int) fails E) fails E {
-  for at in @start..@end { visit(@block.keys[at], @block.values[at]) }
+  for at, value in @values { visit(@keys[@start + at], value) }
 }

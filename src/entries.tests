@@ -16,7 +16,7 @@ fn Entries.expect_sound(self) {
   for index, block in @blocks {
     expect block.keys.size == block.values.size and block.keys.size <= @capacity
     expect block.keys.size > 0 or @blocks.size == 1
-    for at, key in block.keys {
+    for at, key in block.keys.value {
       expect at == 0 or block.keys[at - 1].is_before(key)
       expect index == 0 or not key.is_before(@fences[index - 1])
       expect index == @fences.size or key.is_before(@fences[index])

@@ -16,7 +16,7 @@ pub data Tuning {
   age_points: u32 = 1000,
   max_leaves: LeafLimit = 127,
   // How many entries are stored side by side in a leaf.
-  block_capacity: BlockCapacity = 63,
+  block_capacity: BlockCapacity = 127,
 }
 
 // What changes a leaf's score.
