@@ -18,6 +18,9 @@ import ./src/scans
 import ./src/slots { Slots }
 import ./src/snapshots
 import ./src/tuning
+import ./src/waits { Sampler }
+
+pub type SampleGap = tuning.SampleGap
 
 pub type BlockCapacity = entries.BlockCapacity
 
@@ -40,7 +43,7 @@ pub fn new(tuning: Tuning = Tuning {}) -> NewMap { NewMap { tuning } }
 
 // One thread's way into the map of the nearest `with`. It remembers the routing tree, so keep it
 // for many calls. It holds no data and no lock, and is never too old to use.
-pub type Handle { routes: Frozen<Routes> }
+pub type Handle { routes: Frozen<Routes>, sampler: Sampler = Sampler.new() }
 
 pub fn Handle.new() -> Handle { Handle { routes: Frozen.of(Routes.new()) } }
 
@@ -52,29 +55,31 @@ Overflow is Shown {
 }
 
 // Returns the key's value, or none if it isn't in the map.
-pub fn Handle.get(edit self, key: Str) -> Int? uses Slots { @call(key, :get) }
+pub fn Handle.get(edit self, key: Str) -> Int? uses Slots, Clock { @call(key, :get) }
 
 // Sets the key's value, and returns the one that it replaces.
-pub fn Handle.put(edit self, key: Str, value: Int) -> Int? uses Slots { @call(key, :put(value)) }
+pub fn Handle.put(edit self, key: Str, value: Int) -> Int? uses Slots, Clock {
+  @call(key, :put(value))
+}
 
 // Adds to the key's value in one step, and returns the sum. A new key starts from 0. If the sum
 // doesn't fit, the value stays as it was.
-pub fn Handle.add(edit self, key: Str, amount: Int) -> Int fails Overflow uses Slots {
+pub fn Handle.add(edit self, key: Str, amount: Int) -> Int fails Overflow uses Slots, Clock {
   previous = @call(key, :add(amount)) else 0
   previous.checked_add(amount) else fail Overflow {}
 }
 
 // Removes the key, and returns the value that it had.
-pub fn Handle.remove(edit self, key: Str) -> Int? uses Slots { @call(key, :remove) }
+pub fn Handle.remove(edit self, key: Str) -> Int? uses Slots, Clock { @call(key, :remove) }
 
 // Returns the entries from `start` up to `end`, which is left out, as they stood at one instant
 // during the call. With no `end` it reads to the last key, so `range("")` reads the whole map.
-pub fn Handle.range(edit self, start: Str, end: Str? = none) -> Snapshot uses Slots {
+pub fn Handle.range(edit self, start: Str, end: Str? = none) -> Snapshot uses Slots, Clock {
   @read(Span { low: Key.of(start), high: end.map(text => Key.of(text)) })
 }
 
 // Like `range`, for the keys that start with `prefix`.
-pub fn Handle.with_prefix(edit self, prefix: Str) -> Snapshot uses Slots {
+pub fn Handle.with_prefix(edit self, prefix: Str) -> Snapshot uses Slots, Clock {
   // UTF-8 has no byte 0xff, so this comes after all of those keys, and before any later one.
   end = concat([prefix, [0xff]])
   @read(Span { low: Key.of(prefix), high: Key.of(end) })
@@ -105,7 +110,7 @@ fn Handle.call(edit self, text: Str, request: Request) -> Int? {
   key = Key.of(text)
   loop {
     slot = @routes.slot_of(key)
-    match Slots.serve(slot, Slots.ticket(slot), key, request) {
+    match Slots.serve(slot, @sampler.observe(slot), key, request) {
       :served(previous, pressure) => {
         reshaping.relieve(slot, key, pressure)
         return previous
@@ -118,7 +123,10 @@ fn Handle.call(edit self, text: Str, request: Request) -> Int? {
 fn Handle.read(edit self, span: Span) -> Snapshot {
   if span.is_empty() { return snapshots.of([]) }
   loop {
-    if scans.try_read(span, @routes.slots_of(span)) is some(snapshot) { return snapshot }
+    if scans.try_read(span, @routes.slots_of(span), edit @sampler) is some(snapshot) {
+      return snapshot
+    }
+
     @routes = Slots.routes(root_slot)
   }
 }

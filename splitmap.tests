@@ -1,8 +1,11 @@
 // Splits and joins on one thread, where a test can stage each collision.
 
+import ./tests/clocks { TickingClock }
+
 const touchy = Tuning {
+  sample_every: 1,
   threshold: 10,
-  wait_points: 6,
+  wait_points: 5,
   scan_points: 4,
   age_points: 6,
   block_capacity: 2,
@@ -17,13 +20,10 @@ fn filled() -> Handle {
   words
 }
 
-// Makes a lookup that another overtakes between its ticket and its turn. That adds 5 to the score.
+// Makes a lookup that has to wait, which adds 5 to the score.
 fn collide_at(text: Str) {
-  key = Key.of(text)
-  slot = Slots.routes(root_slot).slot_of(key)
-  tickets = [Slots.ticket(slot), Slots.ticket(slot)]
-  replies = tickets.map(ticket => Slots.serve(slot, ticket, key, :get))
-  if replies[1] is :served(_, pressure) { reshaping.relieve(slot, key, pressure) }
+  var words = Handle { routes: Slots.routes(root_slot) }
+  with Clock = TickingClock { step: 2 } { _ = words.get(text) }
 }
 
 // Makes just enough collisions to take a score of 0 past the threshold.
@@ -51,6 +51,15 @@ test "a leaf splits where threads collide, once its score crosses" with SplitMap
   }
 
   expect has_every_letter(edit words)
+}
+
+test "range reads of one leaf split it if they have to wait" with SplitMap = new(touchy) {
+  var words = filled()
+  with Clock = TickingClock { step: 2 } {
+    for _ in 0..3 { expect words.range("e", "g").size() == 2 }
+  }
+
+  expect starts() == ["", "e"]
 }
 
 test "one busy key gets a leaf to itself, and then splits stop" with SplitMap = new(touchy) {

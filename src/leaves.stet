@@ -27,8 +27,8 @@ pub fn Leaf.pressure(self) -> Pressure { @tuning.pressure_at(@score) }
 
 // Scores an event, and says whether the leaf should now split or join. A leaf that can't do so
 // starts again from 0, so that its callers don't keep trying.
-pub fn Leaf.record(edit self, event: Event) -> Pressure {
-  @score += @tuning.points_for(event)
+pub fn Leaf.record(edit self, event: Event?) -> Pressure {
+  @score += @tuning.points_for(event else return :steady)
   is_stuck = match @pressure() {
     :crowded => not @entries.has_two_keys()
     :steady => false

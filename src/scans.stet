@@ -5,12 +5,13 @@ import ./keys { Span }
 import ./reshaping
 import ./slots { Slots }
 import ./snapshots { Snapshot }
-import ./tuning { Pressure }
+import ./tuning { Event, Pressure }
+import ./waits { Sampler }
 
 // Reads `span` from the leaves in `path`, while holding all of their locks. Returns none, without
 // reading any entry, if those aren't the span's leaves any more.
-pub fn try_read(span: Span, path: [Int]) -> Snapshot? {
-  ticket = if path is [only] { some(Slots.ticket(only)) } else { none }
+pub fn try_read(span: Span, path: [Int], edit sampler: Sampler) -> Snapshot? {
+  event = if path is [only] { sampler.observe(only) } else { some(Event.scanned_with_others) }
   var pieces = List<Piece>(), pressures = List<Pressure>()
   atomic Slots[..path] {
     var spans = List<Span>()
@@ -18,7 +19,7 @@ pub fn try_read(span: Span, path: [Int]) -> Snapshot? {
     if not span.is_tiled_by(spans) { return none }
 
     for slot in path {
-      (found, pressure) = Slots.scan(slot, ticket, span)
+      (found, pressure) = Slots.scan(slot, event, span)
       pieces.append(found)
       pressures.push(pressure)
     }

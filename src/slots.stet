@@ -7,13 +7,13 @@ import ./entries { Piece, Request }
 import ./keys { Key, Span }
 import ./leaves { Leaf }
 import ./routes { Routes, first_leaf_slot, root_slot }
-import ./tuning { Event, LeafLimit, Pressure, Tuning }
+import ./tuning { Event, Pressure, SampleGap, Tuning }
 
 pub locked port Slots = Slot {
   routes,
   publish,
   spare_slot,
-  ticket,
+  knock,
   serve,
   span,
   scan,
@@ -27,61 +27,45 @@ pub locked port Slots = Slot {
   absorb,
 }
 
-// The root slot has only `root`. Any other has a leaf, or nothing once its leaf has retired.
-pub type Slot { root: Root? = none, leaf: Leaf? = none, turns: Ticket = 0 }
-
-type Root { routes: Frozen<Routes>, max_leaves: LeafLimit }
-
-// How many turns a slot had given when a caller arrived. A lock doesn't say whether it was free, so
-// a caller takes a ticket first. If the count has moved on by its own turn, it waited for another.
-pub type Ticket = u64
+// The root slot has the `tree`. Any other has a leaf, or nothing once its leaf has retired.
+pub type Slot { tuning: Tuning, tree: Frozen<Routes>? = none, leaf: Leaf? = none }
 
 // `retry` means that the leaf which the caller was routed to has retired or given up the key.
 pub type Reply = retry | served(Int?, Pressure)
 
 // Returns the slots of an empty map.
 pub fn new(tuning: Tuning) -> List<Slot> {
-  var slots = List.filled_by(first_leaf_slot + tuning.max_leaves, _ => Slot {})
-  slots[root_slot].root = Root { routes: Frozen.of(Routes.new()), max_leaves: tuning.max_leaves }
+  var slots = List.filled_by(first_leaf_slot + tuning.max_leaves, _ => Slot { tuning })
+  slots[root_slot].tree = Frozen.of(Routes.new())
   slots[first_leaf_slot].leaf = Leaf.new(tuning)
   slots
 }
 
-fn Slot.as_root(self) -> edit Root { @root else panic("only the root slot is asked about routes") }
-
-fn Slot.routes(self, _slot: Int) -> Frozen<Routes> { @as_root().routes }
-
-fn Slot.publish(edit self, _slot: Int, take routes: Routes) {
-  @as_root().routes = Frozen.of(routes)
+fn Slot.routes(self, _slot: Int) -> Frozen<Routes> {
+  @tree else panic("only the root slot is asked about routes")
 }
 
-fn Slot.spare_slot(self, _slot: Int) -> Int? { @as_root().routes.spare_slot(@as_root().max_leaves) }
+fn Slot.publish(edit self, _slot: Int, take routes: Routes) { @tree = Frozen.of(routes) }
 
-fn Slot.ticket(self, _slot: Int) -> Ticket { @turns }
+fn Slot.spare_slot(self, slot: Int) -> Int? { @routes(slot).spare_slot(@tuning.max_leaves) }
 
-fn Slot.serve(edit self, _slot: Int, ticket: Ticket, key: Key, request: Request) -> Reply {
+// This edits nothing, but says `edit` so that it waits for the same lock as `serve` does.
+fn Slot.knock(edit self, _slot: Int) -> SampleGap { @tuning.sample_every }
+
+// A call that wasn't timed has no event, and so doesn't write to the score's cache line.
+fn Slot.serve(edit self, _slot: Int, event: Event?, key: Key, request: Request) -> Reply {
   edit leaf = @leaf else return :retry
   if not leaf.span.has(key) { return :retry }
-  :served(leaf.serve(key, request), leaf.record(take_turn(edit @turns, ticket)))
-}
-
-fn take_turn(edit turns: Ticket, ticket: Ticket?) -> Event {
-  event: Event = match ticket {
-    none => :scanned_with_others
-    some(seen) => if seen == turns { :went_straight_in } else { :waited }
-  }
-
-  turns = turns +% 1
-  event
+  :served(leaf.serve(key, request), leaf.record(event))
 }
 
 // Returns the keys that this slot's leaf is for, or none if it has retired.
 fn Slot.span(self, _slot: Int) -> Span? { @leaf?.span }
 
-// Returns the leaf's entries in `span`. A read of several leaves has no ticket.
-fn Slot.scan(edit self, _slot: Int, ticket: Ticket?, span: Span) -> (List<Piece>, Pressure) {
+// Returns the leaf's entries in `span`.
+fn Slot.scan(edit self, _slot: Int, event: Event?, span: Span) -> (List<Piece>, Pressure) {
   edit leaf = @leaf else panic("a scan checks its leaves, under the same locks")
-  (leaf.entries.pieces(span), leaf.record(take_turn(edit @turns, ticket)))
+  (leaf.entries.pieces(span), leaf.record(event))
 }
 
 fn Slot.size(self, _slot: Int) -> Int? { @leaf?.entries.size() }

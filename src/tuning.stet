@@ -5,15 +5,19 @@ import ./entries { BlockCapacity }
 // The runtime gives a list of providers 128 locks, and the routing tree takes one.
 pub type LeafLimit = Int where 1 <= it <= 127
 
+pub type SampleGap = Int where 1 <= it <= 1 << 32
+
 pub data Tuning {
   // A leaf is crowded when its score is above this, and quiet when it's below minus this.
-  threshold: u32 = 4000,
-  // What a call that had to wait adds to its leaf's score. One that didn't subtracts 1.
-  wait_points: u32 = 400,
+  threshold: u32 = 1000,
+  // About one call in this many is timed, to see whether it has to wait.
+  sample_every: SampleGap = 16,
+  // What a timed call that had to wait adds to its leaf's score. One that didn't subtracts 1.
+  wait_points: u32 = 250,
   // What a range read of several leaves subtracts from each.
-  scan_points: u32 = 100,
+  scan_points: u32 = 10,
   // What every leaf loses when a crowded one can't split because there are `max_leaves` already.
-  age_points: u32 = 1000,
+  age_points: u32 = 250,
   max_leaves: LeafLimit = 127,
   // How many entries are stored side by side in a leaf.
   block_capacity: BlockCapacity = 127,

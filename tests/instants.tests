@@ -4,6 +4,9 @@
 import concurrency_check { Call, Timing }
 import cores
 import splitmap { Entry, Handle, SplitMap, Tuning }
+import ./clocks { TickingClock }
+
+with Clock = TickingClock {}
 
 const letters = ["a", "b", "c", "d"]
 
@@ -44,8 +47,13 @@ fn run_plainly(edit values: List<Int?>, step: Step) -> Answer {
 }
 
 test "every call takes effect at one instant" (a: Steps, b: Steps, c: Steps) {
-  with SplitMap =
-      splitmap.new(Tuning { threshold: 3, wait_points: 8, scan_points: 1, block_capacity: 2 }) {
+  with SplitMap = splitmap.new(Tuning {
+    sample_every: 1,
+    threshold: 3,
+    wait_points: 8,
+    scan_points: 1,
+    block_capacity: 2,
+  }) {
     var words = Handle.new()
     for letter in letters { _ = words.put(letter, 0) }
     calls = concurrency_check.merge(simulate(only: [], () => cores.map([a, b, c], steps => {

@@ -2,9 +2,19 @@
 
 import cores
 import splitmap { Handle, SplitMap, Tuning }
+import ./clocks { TickingClock }
+
+with Clock = TickingClock {}
 
 // One wait splits a leaf, so that reshaping overlaps the calls.
-const restless = Tuning { threshold: 1, wait_points: 4, scan_points: 1, block_capacity: 2 }
+const restless = Tuning {
+  sample_every: 1,
+  threshold: 1,
+  wait_points: 4,
+  scan_points: 1,
+  block_capacity: 2,
+}
+
 const letters = ["a", "b", "c", "d"]
 
 test "threads that count the same words each get their own totals"
