@@ -43,6 +43,15 @@ pub fn Leaf.reset_score(edit self) { @score = 0 }
 
 // If this leaf is crowded, moves its keys from about `key` on into a new leaf, and returns that.
 pub fn Leaf.split_if_crowded(edit self, key: Key) -> Leaf? {
+  claim (result is not none)
+    == (old @score > old @tuning.threshold and (old @entries).has_two_keys())
+  claim if result is none { identical(self, old self) }
+  claim if result is some(upper) {
+    @span.low == old @span.low
+      and @span.high == upper.span.low
+      and upper.span.high == old @span.high
+  }
+
   if @pressure() is not :crowded or not @entries.has_two_keys() { return none }
 
   (fence, entries) = @entries.split_near(key)

@@ -23,6 +23,9 @@ pub inline fn relieve(slot: Int, key: Key, pressure: Pressure) {
 // traffic, so it divides the traffic better than the middle key would, and one busy key has a leaf
 // to itself after two splits.
 fn split(slot: Int, key: Key) {
+  claim before Slots.install { Slots.split returned some(_) }
+  claim after Slots.split returned some(_) { Slots.install called }
+
   spare = Slots.spare_slot(root_slot) else return make_room(slot)
   atomic Slots[root_slot, slot, spare] {
     if Slots.span(spare) is not none { return }
@@ -45,6 +48,9 @@ fn make_room(crowded_slot: Int) {
 // Retires a quiet leaf, and gives its keys to the neighbor with the lower score. That's the quieter
 // one, or the one that it's been scanned with.
 fn join(slot: Int) {
+  claim before Slots.absorb { Slots.retire returned some(_) }
+  claim after Slots.retire returned some(_) { Slots.absorb called }
+
   neighbors = Slots.routes(root_slot).neighbors_of(slot)
   atomic Slots[root_slot, slot, ..neighbors] {
     routes = Slots.routes(root_slot)

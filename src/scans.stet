@@ -11,6 +11,10 @@ import ./waits { Sampler }
 // Reads `span` from the leaves in `path`, while holding all of their locks. Returns none, without
 // reading any entry, if those aren't the span's leaves any more.
 pub fn try_read(span: Span, path: [Int], edit sampler: Sampler) -> Snapshot? {
+  claim before Slots.scan {
+    Span.is_tiled_by returned true and Slots.span never returned none
+  }
+
   event = if path is [only] { sampler.observe(only) } else { some(Event.scanned_with_others) }
   var pieces = List<Piece>(), pressures = List<Pressure>()
   atomic Slots[..path] {

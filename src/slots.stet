@@ -54,6 +54,9 @@ fn Slot.knock(edit self, _slot: Int) -> SampleGap { @tuning.sample_every }
 
 // A call that wasn't timed has no event, and so doesn't write to the score's cache line.
 fn Slot.serve(edit self, _slot: Int, event: Event?, key: Key, request: Request) -> Reply {
+  claim (result is not :retry) == (old @leaf is some(reached) and reached.span.has(key))
+  claim if result is :retry { identical(self, old self) }
+
   edit leaf = @leaf else return :retry
   if not leaf.span.has(key) { return :retry }
   :served(leaf.serve(key, request), leaf.record(event))
@@ -82,6 +85,9 @@ fn Slot.age(edit self, _slot: Int) -> Pressure {
 }
 
 fn Slot.split(edit self, _slot: Int, key: Key) -> Leaf? {
+  claim if result is not none { old @leaf is some(was) and was.score > was.tuning.threshold }
+  claim if result is none { identical(self, old self) }
+
   edit leaf = @leaf else return none
   leaf.split_if_crowded(key)
 }
@@ -94,6 +100,13 @@ fn Slot.install(edit self, _slot: Int, take leaf: Leaf) {
 
 // If the leaf is quiet, takes it out of the slot and returns it.
 fn Slot.retire(edit self, _slot: Int) -> Leaf? {
+  claim (result is not none) == (old @leaf is some(was) and was.score < -Int(was.tuning.threshold))
+  claim if result is none {
+    identical(self, old self)
+  } else {
+    identical(result, old @leaf) and @leaf is none
+  }
+
   if @leaf?.pressure() == :quiet { @leaf.take() } else { none }
 }
 
