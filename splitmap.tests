@@ -158,6 +158,15 @@ test "a map that has used all of its locks still follows the traffic" with Split
   expect words.range("").entries().map(entry => entry.key) == names
 }
 
+test "a handle from a map with more slots works in a smaller one" with SplitMap = new(touchy) {
+  var words = three_leaves()
+  with SplitMap = new(Tuning { ..touchy, max_leaves: each(1, 2) }) {
+    _ = filled()
+    if each(false, true) { expect has_every_letter(edit words) }
+    for at in reverse 0..8 { expect words.add(letters[at], 0) == at }
+  }
+}
+
 type Letter = Int where 0 <= it < 8
 type Step = call(Letter, Request) | scan(Letter, Letter) | collide(Letter)
 
