@@ -65,6 +65,10 @@ pub fn Entries.split_near(edit self, key: Key) -> (Key, Entries) {
   }
 
   @fences.truncate(index - 1)
+
+  // Otherwise each small leaf that's split off a large one would keep room for all of its blocks.
+  @fences.shrink_to_fit()
+  @blocks.shrink_to_fit()
   (upper.blocks[0].keys[0], upper)
 }
 
