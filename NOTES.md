@@ -1,7 +1,8 @@
 # Notes
 
 ## Open questions
-- SPEC.md doesn't give the types of keys and values. They're text and Int, as its word counts need. A range read takes several locks at once, which Stet doesn't allow for a generic port.
+- Is it acceptable that a program has to add this package as `trusted`? Range reads, splits and joins hold several locks in an `atomic` block, which Stet refuses in any other package. The alternative is locks built from flags, which threads would spin on, and which a stopped task could leave held.
+- SPEC.md doesn't give the types of keys and values. They're text and Int, as its word counts need, because an `atomic` block can't hold a generic port.
 
 ## Rules that must always hold
 1. No update is lost or applied twice, however many threads make them at once.
@@ -10,3 +11,15 @@
 4. A leaf splits or joins only when its score has crossed its threshold.
 5. If my call reaches a retired leaf, it retries before it touches any data.
 6. The map keeps adapting: when the busy keys move, the locks follow them.
+
+## Other rules
+- Keys are in the order of their UTF-8 bytes, so "Zebra" comes before "apple". The empty text is a key.
+- `add` counts a new key from 0, and a key whose value returns to 0 stays in the map.
+- A range whose end isn't after its start is empty.
+- A call has waited if the clock ticks two microseconds while it takes the lock, so shorter waits don't count.
+- In a join, it's the quiet leaf's score that has to cross, whatever its neighbor's is. The leaves that come out of a split or a join start from 0.
+- A leaf with fewer than two keys doesn't split, so threads that all count one word still take turns.
+- A leaf that nobody visits stays as it is, until the map runs out of locks.
+- A range read holds up calls to its leaves while it copies their values. Reading nine million keys during updates took up to 60 ms.
+- A call retries as often as its leaves are reshaped under it, with no limit.
+- Code can use one map at a time, since an inner `with` hides an outer one. A snapshot can be carried between them.

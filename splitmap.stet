@@ -20,15 +20,14 @@ import ./src/snapshots
 import ./src/tuning
 import ./src/waits { Sampler }
 
-pub type SampleGap = tuning.SampleGap
-
-pub type BlockCapacity = entries.BlockCapacity
-
-pub type LeafLimit = tuning.LeafLimit
-
 pub type Entry = snapshots.Entry
 pub type Snapshot = snapshots.Snapshot
 pub type Tuning = tuning.Tuning
+
+// The types of Tuning's fields.
+pub type SampleGap = tuning.SampleGap
+pub type LeafLimit = tuning.LeafLimit
+pub type BlockCapacity = entries.BlockCapacity
 
 // Provide this around the call that starts the threads. The map lasts until the `with` ends.
 pub port SplitMap {}

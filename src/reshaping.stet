@@ -3,7 +3,7 @@
 // A call reshapes the map after it has let go of its leaf. It picks the slots that it needs, locks
 // them along with the root, and checks that its choice still holds. So no thread ever sees entries
 // on their way between leaves, or a tree that disagrees with them. If the choice is out of date, it
-// does nothing, and the leaf's next caller tries again.
+// does nothing, and the leaf's next timed caller tries again.
 
 import ./keys { Key }
 import ./routes { root_slot }

@@ -16,7 +16,8 @@ pub data Tuning {
   wait_points: u32 = 250,
   // What a range read of several leaves subtracts from each.
   scan_points: u32 = 10,
-  // What every leaf loses when a crowded one can't split because there are `max_leaves` already.
+  // What each other leaf loses when a crowded one can't split because there are `max_leaves`
+  // already.
   age_points: u32 = 250,
   max_leaves: LeafLimit = 127,
   // How many entries are stored side by side in a leaf.
