@@ -11,7 +11,7 @@
 pub module
 
 import ./src/entries { Request }
-import ./src/keys { Key, Span }
+import ./src/keys { Key, Probe, Span }
 import ./src/reshaping
 import ./src/routes { Routes, root_slot }
 import ./src/scans
@@ -106,7 +106,7 @@ pub fn shape() -> Shape uses Slots {
 
 // Takes a request to the key's leaf, and returns the value that the key had before.
 fn Handle.call(edit self, text: Str, request: Request) -> Int? {
-  key = Key.of(text)
+  key = Probe.of(text)
   loop {
     slot = @routes.slot_of(key)
     match Slots.serve(slot, @sampler.observe(slot), key, request) {

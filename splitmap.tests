@@ -122,7 +122,7 @@ test "a call that reaches a retired leaf retries at its heir" with SplitMap = ne
   var words = three_leaves()
   var (writer, reader) = (copy words, copy words)
   for _ in 0..11 { _ = words.get("g") }
-  expect Slots.span(writer.routes.slot_of(Key.of("g"))) is none
+  expect Slots.span(writer.routes.slot_of(Probe.of("g"))) is none
 
   // The retired leaf's slot may be in use again, for other keys.
   if each(false, true) { crowd("b") }

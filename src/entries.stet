@@ -1,6 +1,6 @@
 // The sorted entries of one leaf, for one thread at a time.
 
-import ./keys { Key, Span }
+import ./keys { Key, Probe, Span }
 
 // A block is cut in two when it has more entries than this. Two is the least that leaves both
 // halves with something in them.
@@ -23,7 +23,7 @@ pub fn Entries.new(capacity: BlockCapacity) -> Entries {
 }
 
 // Carries out the request, and returns the value that the key had before.
-pub fn Entries.apply(edit self, key: Key, request: Request) -> Int? {
+pub fn Entries.apply(edit self, key: Probe, request: Request) -> Int? {
   (index, at) = @locate(key)
   if at == @blocks[index].keys.size or key.is_before(@blocks[index].keys[at]) {
     if request is :put(value) | :add(value) { @insert(index, at, key, value) }
@@ -48,7 +48,7 @@ pub fn Entries.has_two_keys(self) -> Bool { @blocks.size > 1 or @blocks[0].keys.
 
 // Removes and returns the entries from `key` on, with the first of their keys. The cut moves by one
 // entry if it would leave either side empty.
-pub fn Entries.split_near(edit self, key: Key) -> (Key, Entries) {
+pub fn Entries.split_near(edit self, key: Probe) -> (Key, Entries) {
   require @has_two_keys()
 
   var (index, at) = @locate(key)
@@ -90,14 +90,20 @@ pub fn Entries.pieces(self, span: Span) -> List<Piece> {
     index = first + offset
     block = @blocks[index]
     var start = 0, end = block.keys.size
-    if index == first { start = keys.count_before(block.keys.value, span.low) }
-    if index == last and span.high is some(high) { end = keys.count_before(block.keys.value, high) }
+    if index == first {
+      start = keys.count_before(block.keys.value, span.low.probe())
+    }
+
+    if index == last and span.high is some(high) {
+      end = keys.count_before(block.keys.value, high.probe())
+    }
+
     Piece { keys: block.keys, start, values: block.values[start..end] }
   })
 }
 
 // Returns the block where `key` belongs, and how many of that block's keys come before it.
-inline fn Entries.locate(self, key: Key) -> (Size, Size) {
+inline fn Entries.locate(self, key: Probe) -> (Size, Size) {
   index = keys.count_through(@fences, key)
   block = @blocks[index]
 
@@ -106,9 +112,9 @@ inline fn Entries.locate(self, key: Key) -> (Size, Size) {
   (index, keys.count_before(block.keys.value, key))
 }
 
-fn Entries.insert(edit self, index: Size, at: Size, key: Key, value: Int) {
+fn Entries.insert(edit self, index: Size, at: Size, key: Probe, value: Int) {
   edit block = @blocks[index]
-  block.keys.edit_value(list => list.insert(at, key))
+  key.lend_bytes(bytes => block.keys.edit_value(list => list.insert(at, Key.of(bytes))))
   block.values.insert(at, value)
 
   size = block.keys.size

@@ -26,7 +26,7 @@ fn Entries.expect_sound(self) {
 
 fn filled(capacity: BlockCapacity, numbers: [Int]) -> Entries {
   var entries = Entries.new(capacity)
-  for number in numbers { _ = entries.apply(key_of(number), :put(number)) }
+  for number in numbers { _ = entries.apply(key_of(number).probe(), :put(number)) }
   entries
 }
 
@@ -34,7 +34,7 @@ test "entries agree with a plain array" (steps: List<Step>) {
   var entries = Entries.new(each(2, 4)), model = List<Int?>.filled(24, none)
   for step in steps {
     previous = model[step.number]
-    expect entries.apply(key_of(step.number), step.request) == previous
+    expect entries.apply(key_of(step.number).probe(), step.request) == previous
     model[step.number] = match step.request {
       :get => previous
       :put(value) => value
@@ -59,7 +59,7 @@ test "blocks go away as their keys are removed" {
   stride = each(1, 199, 73)
   for i in 0..200 {
     number = i * stride % 200
-    expect entries.apply(key_of(number), :remove) == number
+    expect entries.apply(key_of(number).probe(), :remove) == number
     entries.expect_sound()
     expect entries.blocks.size <= entries.size() / 2 + 1
   }
@@ -71,7 +71,7 @@ test "a split and a join keep every entry" (numbers: List<Number>, near: Number)
   expect lower.size() == before.size and lower.has_two_keys() == (before.size >= 2)
   if before.size < 2 { return }
 
-  (fence, upper) = lower.split_near(key_of(near))
+  (fence, upper) = lower.split_near(key_of(near).probe())
   lower.expect_sound()
   upper.expect_sound()
   expect lower.pairs() + upper.pairs() == before
@@ -106,7 +106,7 @@ test "pieces hold a span's entries as they were" (
 
   expected = entries.pairs().filter(((_, number)) => low <= number < (high else 24))
   pieces = entries.pieces(span)
-  for step in later { _ = entries.apply(key_of(step.number), step.request) }
+  for step in later { _ = entries.apply(key_of(step.number).probe(), step.request) }
 
   var found = List<(Key, Int)>()
   for piece in pieces { piece.each((key, value) => found.push((key, value))) }

@@ -1,49 +1,72 @@
 // Keys, packed so that most comparisons take one instruction and follow no pointer.
 
-const inline_bytes = 15
+const long_size = 16
+const no_bytes: [u8] = []
 const search_ways = 8
 
 // `head` and `rest` hold the first 15 bytes, big-endian and padded with zeros. The low byte of
 // `rest` is the size, or 16 for any longer key, which puts "a" before "a\0". Only a longer key has
 // `whole`, so nearly all words need no allocation.
-pub type Key { head: u64, rest: u64, whole: Frozen<List<u8>>? }
+pub type Key { pub readonly head: u64, rest: u64, whole: Frozen<List<u8>>? }
+
+// A key that's being looked for. It's packed in the same way, but borrows `whole`, so it never
+// allocates. Only a long one reads `whole`.
+pub type Probe { pub readonly head: u64, pub readonly rest: u64, whole: [u8] }
 
 // The key of no bytes, which comes before all others.
 pub fn Key.lowest() -> Key { Key { head: 0, rest: 0, whole: none } }
 
-pub inline fn Key.of(bytes: [u8]) -> Key {
-  size = bytes.size
-  if size > inline_bytes {
-    rest = (bytes.load_be64(8) & ~0xff) | (inline_bytes + 1)
-    return Key { head: bytes.load_be64(0), rest, whole: Frozen.of(copy bytes) }
-  }
-
-  if size <= 8 {
-    return Key { head: left_aligned(bytes), rest: u64(size), whole: none }
-  }
-
-  Key { head: bytes.load_be64(0), rest: left_aligned(bytes[8..]) | u64(size), whole: none }
+pub fn Key.of(bytes: [u8]) -> Key {
+  probe = Probe.of(bytes)
+  whole = if probe.is_long() { some(Frozen.of(copy bytes)) } else { none }
+  Key { head: probe.head, rest: probe.rest, whole }
 }
 
-// Reads up to eight bytes into the top of a number. The loads overlap, which saves a loop.
-inline fn left_aligned(bytes: [u8]) -> u64 {
-  require bytes.size <= 8
+pub inline fn Key.probe(self) -> Probe {
+  Probe {
+    head: @head,
+    rest: @rest,
+    whole: if @whole is some(whole) { whole.value } else { no_bytes },
+  }
+}
 
+// Words come in sizes that can't be predicted, so this takes the same path for all of four bytes or
+// more. Its loads overlap where the key is short.
+pub inline fn Probe.of(bytes: [u8]) -> Probe {
   size = bytes.size
-  if size >= 4 {
-    return (u64(bytes.load_be32(0)) << 32) | (u64(bytes.load_be32(size - 4)) << (64 - 8 * size))
+  if size < 4 {
+    var head: u64 = 0
+    if size > 0 {
+      head = placed(bytes, 0) | placed(bytes, size / 2) | placed(bytes, size - 1)
+    }
+
+    return Probe { head, rest: u64(size), whole: bytes }
   }
 
-  if size == 0 { return 0 }
-  middle = size / 2
-  (u64(bytes[0]) << 56)
-    | (u64(bytes[middle]) << (56 - 8 * middle))
-    | (u64(bytes[size - 1]) << (64 - 8 * size))
+  head = (u64(bytes.load_be32(0)) << 32) | four_at(bytes, 4)
+  rest = (four_at(bytes, 8) << 32) | (four_at(bytes, 12) & ~0xff)
+  Probe { head, rest: rest | u64(min(size, long_size)), whole: bytes }
 }
+
+inline fn placed(bytes: [u8], at: Size) -> u64 {
+  require at < bytes.size < 4
+
+  u64(bytes[at]) << (56 - 8 * at)
+}
+
+// Reads the four bytes from `at`, with zeros for any that are past the end.
+inline fn four_at(bytes: [u8], at: Size) -> u64 {
+  require bytes.size >= 4, at <= 12
+
+  start = min(at, bytes.size - 4)
+  (u64(bytes.load_be32(start)) << (8 * min(at - start, 4))) & 0xffff_ffff
+}
+
+pub inline fn Probe.is_long(self) -> Bool { @rest & 0xff == long_size }
 
 // Lends `visit` the bytes that the key was made of.
-pub inline fn Key.lend_bytes<E>(self, visit: fn([u8]) fails E) fails E {
-  if @whole is some(whole) { return visit(whole.value) }
+pub inline fn Probe.lend_bytes<E>(self, visit: fn([u8]) fails E) fails E {
+  if @is_long() { return visit(@whole) }
 
   var packed = [u8(0); 16]
   packed.store_be64(0, @head)
@@ -52,32 +75,44 @@ pub inline fn Key.lend_bytes<E>(self, visit: fn([u8]) fails E) fails E {
 }
 
 // Lends `visit` the text that the key was made of.
-pub inline fn Key.lend_text<E>(self, visit: fn(Str) fails E) fails E {
+pub inline fn Probe.lend_text<E>(self, visit: fn(Str) fails E) fails E {
   @lend_bytes(bytes => visit(bytes.utf8() else panic("every stored key came from text")))
 }
 
 pub fn Key.text(self) -> Text {
   var text = ""
-  @lend_text(lent => text.add(lent))
+  @probe().lend_text(lent => text.add(lent))
   text
 }
 
 // Compares keys in the order of their bytes.
-pub inline fn Key.is_before(self, other: Key) -> Bool {
-  if @head != other.head { return @head < other.head }
-  if @rest != other.rest { return @rest < other.rest }
-  @whole is some(mine) and other.whole is some(theirs) and mine.value < theirs.value
+pub inline fn Key.is_before(self, other: Key) -> Bool { @probe().is_before(other) }
+
+// A busy key is often a leaf's first, so there's no branch on whether the two are equal.
+pub inline fn Probe.is_before(self, key: Key) -> Bool {
+  if @is_tied_with(key) { return @whole < key.probe().whole }
+  (@head < key.head) | ((@head == key.head) & (@rest < key.rest))
+}
+
+pub inline fn Probe.is_after(self, key: Key) -> Bool {
+  if @is_tied_with(key) { return key.probe().whole < @whole }
+  key.packs_below(@head, @rest)
+}
+
+// Returns whether both keys are long, and pack alike.
+inline fn Probe.is_tied_with(self, key: Key) -> Bool {
+  (@head ^ key.head) | (@rest ^ key.rest) | (~@rest & long_size) == 0
 }
 
 // Returns how many of the sorted `keys` come before `key`.
-pub inline fn count_before(keys: [Key], key: Key) -> Size {
-  if key.whole is not none { return keys.partition_point(each => each.is_before(key)) }
+pub inline fn count_before(keys: [Key], key: Probe) -> Size {
+  if key.is_long() { return keys.partition_point(each => key.is_after(each)) }
   count_packed_below(keys, key.head, key.rest)
 }
 
 // Returns how many of the sorted `keys` come before `key` or equal it.
-pub inline fn count_through(keys: [Key], key: Key) -> Size {
-  if key.whole is not none { return keys.partition_point(each => not key.is_before(each)) }
+pub inline fn count_through(keys: [Key], key: Probe) -> Size {
+  if key.is_long() { return keys.partition_point(each => not key.is_before(each)) }
   count_packed_below(keys, key.head, key.rest + 1)
 }
 
@@ -110,19 +145,19 @@ pub data Span { low: Key, high: Key? }
 
 pub fn Span.everything() -> Span { Span { low: Key.lowest(), high: none } }
 
-pub inline fn Span.has(self, key: Key) -> Bool {
+pub inline fn Span.has(self, key: Probe) -> Bool {
   not key.is_before(@low) and (@high is not some(high) or key.is_before(high))
 }
 
-pub fn Span.is_empty(self) -> Bool { not @has(@low) }
+pub fn Span.is_empty(self) -> Bool { not @has(@low.probe()) }
 
 // Returns the first and last of the parts that `span` touches, where the sorted `fences` cut all
 // keys into `fences.size + 1` parts and each fence belongs to the part above it.
 pub fn parts_touched(fences: [Key], span: Span) -> (Size, Size) {
   require not span.is_empty()
 
-  last = if span.high is some(high) { count_before(fences, high) } else { fences.size }
-  (count_through(fences, span.low), last)
+  last = if span.high is some(high) { count_before(fences, high.probe()) } else { fences.size }
+  (count_through(fences, span.low.probe()), last)
 }
 
 // Returns whether `parts` follow each other with no gap or overlap, the first has the start of
@@ -134,7 +169,7 @@ pub fn Span.is_tiled_by(self, parts: [Span]) -> Bool {
   }
 
   last = parts[parts.size - 1]
-  first.has(@low) and @has_start_of(last) and @ends_by(last.high)
+  first.has(@low.probe()) and @has_start_of(last) and @ends_by(last.high)
 }
 
 fn Span.has_start_of(self, part: Span) -> Bool {

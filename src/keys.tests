@@ -1,12 +1,14 @@
 fn unpacked(key: Key) -> List<u8> {
   var bytes = List<u8>()
-  key.lend_bytes(lent => bytes.extend(lent))
+  key.probe().lend_bytes(lent => bytes.extend(lent))
   bytes
 }
 
 fn expect_same_order(a: [u8], b: [u8]) {
   expect Key.of(a).is_before(Key.of(b)) == (a < b)
   expect Key.of(b).is_before(Key.of(a)) == (b < a)
+  expect Probe.of(a).is_before(Key.of(b)) == (a < b)
+  expect Probe.of(a).is_after(Key.of(b)) == (b < a)
   expect (Key.of(a) == Key.of(b)) == (a == b)
 }
 
@@ -31,18 +33,20 @@ test "padding and the size byte don't disturb the order" {
 
 test "searches count the keys on one side" {
   keys = ["b", "d", "f"].map(word => Key.of(word))
-  expect ["a", "b", "c", "f", "g"].map(word => count_before(keys, Key.of(word))) == [0, 0, 1, 2, 3]
-  expect ["a", "b", "c", "f", "g"].map(word => count_through(keys, Key.of(word))) == [0, 1, 1, 3, 3]
+  expect ["a", "b", "c", "f", "g"].map(word => count_before(keys, Probe.of(word)))
+    == [0, 0, 1, 2, 3]
+  expect ["a", "b", "c", "f", "g"].map(word => count_through(keys, Probe.of(word)))
+    == [0, 1, 1, 3, 3]
   expect Key.lowest() == Key.of("")
 }
 
 fn span_of(low: Str, high: Str) -> Span { Span { low: Key.of(low), high: Key.of(high) } }
 
 test "a span has its low end and not its high end" {
-  found = ["a", "b", "c", "d", "e"].filter(word => span_of("b", "d").has(Key.of(word)))
+  found = ["a", "b", "c", "d", "e"].filter(word => span_of("b", "d").has(Probe.of(word)))
   expect found == ["b", "c"]
   expect span_of("b", "b").is_empty() and span_of("c", "b").is_empty()
-  expect Span.everything().has(Key.of(each("", "zzz")))
+  expect Span.everything().has(Probe.of(each("", "zzz")))
 }
 
 test "a span that ends at a fence doesn't touch the part above it" {
@@ -70,13 +74,14 @@ test "searches agree with counting, at every size and place" {
   prefix = each("", "eight by", "a prefix that's too long to pack")
   keys = List.filled_by(each(0..=70), i => Key.of("{prefix}{(2 * i + 1).zero_pad(3)}"))
   for n in 0..=2 * keys.size {
-    key = Key.of("{prefix}{n.zero_pad(3)}")
+    text = "{prefix}{n.zero_pad(3)}"
+    key = Probe.of(text)
     expect (count_before(keys, key), count_through(keys, key)) == (n / 2, (n + 1) / 2)
   }
 }
 
 test "searches agree with counting, for any keys" (all: List<List<u8>>, sought: List<u8>) {
   keys = all.sorted().map(bytes => Key.of(bytes))
-  expect count_before(keys, Key.of(sought)) == all.count(bytes => bytes < sought)
-  expect count_through(keys, Key.of(sought)) == all.count(bytes => bytes <= sought)
+  expect count_before(keys, Probe.of(sought)) == all.count(bytes => bytes < sought)
+  expect count_through(keys, Probe.of(sought)) == all.count(bytes => bytes <= sought)
 }

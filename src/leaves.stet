@@ -1,7 +1,7 @@
 // A leaf, which holds all of the map's entries in one span of keys, and scores the calls on them.
 
 import ./entries { Entries, Request }
-import ./keys { Key, Span }
+import ./keys { Probe, Span }
 import ./tuning { Event, Pressure, Tuning }
 
 pub type Leaf {
@@ -17,7 +17,7 @@ pub fn Leaf.new(tuning: Tuning) -> Leaf {
 }
 
 // Carries out the request, and returns the value that the key had before.
-pub fn Leaf.serve(edit self, key: Key, request: Request) -> Int? {
+pub fn Leaf.serve(edit self, key: Probe, request: Request) -> Int? {
   proved require @span.has(key)
 
   @entries.apply(key, request)
@@ -42,7 +42,7 @@ pub fn Leaf.record(edit self, event: Event?) -> Pressure {
 pub fn Leaf.reset_score(edit self) { @score = 0 }
 
 // If this leaf is crowded, moves its keys from about `key` on into a new leaf, and returns that.
-pub fn Leaf.split_if_crowded(edit self, key: Key) -> Leaf? {
+pub fn Leaf.split_if_crowded(edit self, key: Probe) -> Leaf? {
   claim (result is not none)
     == (old @score > old @tuning.threshold and (old @entries).has_two_keys())
   claim if result is none { identical(self, old self) }

@@ -1,3 +1,5 @@
+import ./keys { Key }
+
 const small = Tuning {
   threshold: 10,
   wait_points: 5,
@@ -8,7 +10,7 @@ const small = Tuning {
 
 fn leaf_of(words: [Str]) -> Leaf {
   var leaf = Leaf.new(small)
-  for word in words { _ = leaf.serve(Key.of(word), :put(1)) }
+  for word in words { _ = leaf.serve(Probe.of(word), :put(1)) }
   leaf
 }
 
@@ -36,11 +38,11 @@ test "a leaf with one key is never crowded, and the only leaf is never quiet" {
 test "a leaf splits only when it's crowded, and both halves start again from 0" {
   var leaf = leaf_of(["a", "b", "c"])
   for _ in 0..3 {
-    expect leaf.split_if_crowded(Key.of("b")) is none
+    expect leaf.split_if_crowded(Probe.of("b")) is none
     _ = leaf.record(:waited)
   }
 
-  upper = leaf.split_if_crowded(Key.of("b")) else panic("it's crowded")
+  upper = leaf.split_if_crowded(Probe.of("b")) else panic("it's crowded")
   expect leaf.span == Span { low: Key.lowest(), high: Key.of("b") }
   expect upper.span == Span { low: Key.of("b"), high: none }
   expect (leaf.entries.size(), upper.entries.size(), leaf.score, upper.score) == (1, 2, 0, 0)
@@ -49,12 +51,12 @@ test "a leaf splits only when it's crowded, and both halves start again from 0" 
 test "a leaf absorbs a neighbor from either side" {
   var lower = leaf_of(["a", "b", "c"])
   for _ in 0..3 { _ = lower.record(:waited) }
-  var upper = lower.split_if_crowded(Key.of("b")) else panic("it's crowded")
+  var upper = lower.split_if_crowded(Probe.of("b")) else panic("it's crowded")
   _ = (lower.record(:waited), upper.record(:waited))
 
   var (heir, retired) = if each(true, false) { (lower, upper) } else { (upper, lower) }
   heir.absorb(retired)
   expect heir.span == Span.everything() and heir.score == 0
   expect heir.entries.size() == 3
-  for word in ["a", "b", "c"] { expect heir.serve(Key.of(word), :get) == 1 }
+  for word in ["a", "b", "c"] { expect heir.serve(Probe.of(word), :get) == 1 }
 }

@@ -5,13 +5,13 @@
 // on their way between leaves, or a tree that disagrees with them. If the choice is out of date, it
 // does nothing, and the leaf's next timed caller tries again.
 
-import ./keys { Key }
+import ./keys { Probe }
 import ./routes { root_slot }
 import ./slots { Slots }
 import ./tuning { Pressure }
 
 // Acts on the pressure that a call for `key` found at the leaf in `slot`.
-pub inline fn relieve(slot: Int, key: Key, pressure: Pressure) {
+pub inline fn relieve(slot: Int, key: Probe, pressure: Pressure) {
   match pressure {
     :crowded => split(slot, key)
     :steady => {}
@@ -22,7 +22,7 @@ pub inline fn relieve(slot: Int, key: Key, pressure: Pressure) {
 // Splits a crowded leaf at the key of the call that found it so. That key is a sample of the leaf's
 // traffic, so it divides the traffic better than the middle key would, and one busy key has a leaf
 // to itself after two splits.
-fn split(slot: Int, key: Key) {
+fn split(slot: Int, key: Probe) {
   claim before Slots.install { Slots.split returned some(_) }
   claim after Slots.split returned some(_) { Slots.install called }
 

@@ -5,7 +5,7 @@
 // searches the last one that it saw, with no lock. That one may be out of date, so it only says
 // where to look, and the leaf decides whether the call has come to the right place.
 
-import ./keys { Key, Span }
+import ./keys { Key, Probe, Span }
 
 // Slot 0 holds the current tree, and leaves take the slots after it.
 pub const root_slot = 0
@@ -23,7 +23,7 @@ pub type Routes {
 // Returns the tree of a map that has one leaf.
 pub fn Routes.new() -> Routes { Routes {} }
 
-pub inline fn Routes.slot_of(self, key: Key) -> Int { @slots[keys.count_through(@fences, key)] }
+pub inline fn Routes.slot_of(self, key: Probe) -> Int { @slots[keys.count_through(@fences, key)] }
 
 // Returns the slots of the leaves that `span` touches, in key order.
 pub fn Routes.slots_of(self, span: Span) -> [Int] {
@@ -48,7 +48,7 @@ pub fn Routes.spare_slot(self, max_leaves: Size) -> Int? {
 
 // Returns the tree in which the keys of one leaf from `fence` on have moved to `spare`.
 pub fn Routes.after_split(self, fence: Key, spare: Int) -> Routes {
-  at = keys.count_through(@fences, fence)
+  at = keys.count_through(@fences, fence.probe())
   var next = Routes { ..self, splits: @splits + 1 }
   next.fences.insert(at, fence)
   next.slots.insert(at + 1, spare)

@@ -4,7 +4,7 @@ fn three_leaves() -> Routes {
 }
 
 fn Routes.samples(self) -> List<Int> {
-  ["", "f", "g", "o", "p", "z"].map(word => @slot_of(Key.of(word)))
+  ["", "f", "g", "o", "p", "z"].map(word => @slot_of(Probe.of(word)))
 }
 
 test "a split sends the keys from its fence on to the spare slot" {

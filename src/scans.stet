@@ -29,6 +29,6 @@ pub fn try_read(span: Span, path: [Int], edit sampler: Sampler) -> Snapshot? {
     }
   }
 
-  for at, pressure in pressures { reshaping.relieve(path[at], span.low, pressure) }
+  for at, pressure in pressures { reshaping.relieve(path[at], span.low.probe(), pressure) }
   snapshots.of(pieces)
 }

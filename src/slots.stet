@@ -4,7 +4,7 @@
 // tree is in the same list as the leaves, so that one `atomic` block can hold both.
 
 import ./entries { Piece, Request }
-import ./keys { Key, Span }
+import ./keys { Probe, Span }
 import ./leaves { Leaf }
 import ./routes { Routes, first_leaf_slot, root_slot }
 import ./tuning { Event, Pressure, SampleGap, Tuning }
@@ -53,7 +53,7 @@ fn Slot.spare_slot(self, slot: Int) -> Int? { @routes(slot).spare_slot(@tuning.m
 fn Slot.knock(edit self, _slot: Int) -> SampleGap { @tuning.sample_every }
 
 // A call that wasn't timed has no event, and so doesn't write to the score's cache line.
-fn Slot.serve(edit self, _slot: Int, event: Event?, key: Key, request: Request) -> Reply {
+fn Slot.serve(edit self, _slot: Int, event: Event?, key: Probe, request: Request) -> Reply {
   claim (result is not :retry) == (old @leaf is some(reached) and reached.span.has(key))
   claim if result is :retry { identical(self, old self) }
 
@@ -84,7 +84,7 @@ fn Slot.age(edit self, _slot: Int) -> Pressure {
   leaf.record(:aged)
 }
 
-fn Slot.split(edit self, _slot: Int, key: Key) -> Leaf? {
+fn Slot.split(edit self, _slot: Int, key: Probe) -> Leaf? {
   claim if result is not none { old @leaf is some(was) and was.score > was.tuning.threshold }
   claim if result is none { identical(self, old self) }
 
