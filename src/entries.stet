@@ -1,9 +1,10 @@
 // The sorted entries of one leaf, for one thread at a time.
 
+import ./block_keys { BlockKeys, most_keys }
 import ./keys { Key, Probe, Span }
 
-// A block is cut in two when it has more entries than this. Two is the least that leaves both
-// halves with something in them.
+// A block is cut in two before it would have more entries than this, or than `most_keys`. Two is
+// the least that leaves both halves with something in them.
 pub type BlockCapacity = Int where it >= 2
 
 // What a call does to one key. An `add` that would overflow leaves the value as it is.
@@ -12,21 +13,32 @@ pub type Request = get | put(Int) | add(Int) | remove
 // Keys seldom change, so snapshots share them, and they're copied only if they change meanwhile.
 // Values change all the time, so a snapshot copies them. Counting a word then writes to just one
 // cache line, and not to one that other cores search.
-type Block { keys: Frozen<List<Key>>, values: List<Int> }
+type Block { keys: Frozen<BlockKeys>, values: List<Int> }
+
+fn Block.new() -> Block { Block { keys: Frozen.of(BlockKeys.new()), values: [] } }
+
+fn Block.insert(edit self, at: Size, key: Str, value: Int) {
+  @keys.edit_value(held => held.insert(at, key))
+  @values.insert(at, value)
+}
+
+fn Block.part(self, low: Size, high: Size) -> Block {
+  Block { keys: Frozen.of(@keys.part(low, high)), values: @values[low..high] }
+}
 
 // A B-tree of two levels. `fences[i]` is above every key of `blocks[i]`, and no key of a later
 // block is below it. There's always a block, and it can be empty only if it's the only one.
 pub type Entries { capacity: BlockCapacity, fences: List<Key> = [], blocks: List<Block> }
 
 pub fn Entries.new(capacity: BlockCapacity) -> Entries {
-  Entries { capacity, blocks: [Block { keys: Frozen.of(List<Key>()), values: [] }] }
+  Entries { capacity: min(capacity, most_keys), blocks: [Block.new()] }
 }
 
 // Carries out the request, and returns the value that the key had before.
-pub fn Entries.apply(edit self, key: Probe, request: Request) -> Int? {
-  (index, at) = @locate(key)
-  if at == @blocks[index].keys.size or key.is_before(@blocks[index].keys[at]) {
-    if request is :put(value) | :add(value) { @insert(index, at, key, value) }
+pub inline fn Entries.apply(edit self, key: Probe, request: Request) -> Int? {
+  index = keys.count_through(@fences, key)
+  at = @blocks[index].keys.find(key) else {
+    if request is :put(value) | :add(value) { key.lend_text(text => @insert(index, text, value)) }
     return none
   }
 
@@ -51,7 +63,8 @@ pub fn Entries.has_two_keys(self) -> Bool { @blocks.size > 1 or @blocks[0].keys.
 pub fn Entries.split_near(edit self, key: Probe) -> (Key, Entries) {
   require @has_two_keys()
 
-  var (index, at) = @locate(key)
+  var index = keys.count_through(@fences, key)
+  var at = @blocks[index].keys.count_before(key)
   if index == 0 and at == 0 { at = 1 }
   if index == @fences.size and at == @blocks[index].keys.size { at -= 1 }
 
@@ -69,7 +82,7 @@ pub fn Entries.split_near(edit self, key: Probe) -> (Key, Entries) {
   // Otherwise each small leaf that's split off a large one would keep room for all of its blocks.
   @fences.shrink_to_fit()
   @blocks.shrink_to_fit()
-  (upper.blocks[0].keys[0], upper)
+  (Key.of(upper.blocks[0].keys.key_at(0)), upper)
 }
 
 // Adds the entries of `upper`. None of them is below `fence`, and all of these are.
@@ -90,40 +103,44 @@ pub fn Entries.pieces(self, span: Span) -> List<Piece> {
     index = first + offset
     block = @blocks[index]
     var start = 0, end = block.keys.size
-    if index == first {
-      start = keys.count_before(block.keys.value, span.low.probe())
-    }
+    if index == first { start = block.keys.count_before(span.low.probe()) }
 
-    if index == last and span.high is some(high) {
-      end = keys.count_before(block.keys.value, high.probe())
-    }
+    if index == last and span.high is some(high) { end = block.keys.count_before(high.probe()) }
 
     Piece { keys: block.keys, start, values: block.values[start..end] }
   })
 }
 
-// Returns the block where `key` belongs, and how many of that block's keys come before it.
-inline fn Entries.locate(self, key: Probe) -> (Size, Size) {
-  index = keys.count_through(@fences, key)
-  block = @blocks[index]
+// Adds a new key, which belongs in the block at `first_index`.
+fn Entries.insert(edit self, first_index: Size, key: Str, value: Int) {
+  var index = first_index, at = @blocks[first_index].keys.count_before(Probe.of(key))
+  while @blocks[index].keys.size == @capacity or not @blocks[index].keys.has_room_for(key) {
+    size = @blocks[index].keys.size
+    if size == 1 { return @insert_beside(index, at, key, value) }
 
-  // The values load, a cache line at a time, while the keys are searched.
-  for at in 0..block.values.size by 8 { block.values.prefetch(at) }
-  (index, keys.count_before(block.keys.value, key))
+    @cut_block(index, size / 2)
+    if not Probe.of(key).is_before(@fences[index]) { (index, at) = (index + 1, at - size / 2) }
+  }
+
+  @blocks[index].insert(at, key, value)
 }
 
-fn Entries.insert(edit self, index: Size, at: Size, key: Probe, value: Int) {
-  edit block = @blocks[index]
-  key.lend_bytes(bytes => block.keys.edit_value(list => list.insert(at, Key.of(bytes))))
-  block.values.insert(at, value)
+// Gives a key a block of its own, before or after a block of one key that it can't share.
+fn Entries.insert_beside(edit self, index: Size, at: Size, key: Str, value: Int) {
+  other = @blocks[index].keys.key_at(0)
+  @fences.insert(index, if at == 0 { fence_between(key, other) } else { fence_between(other, key) })
+  @blocks.insert(index + at, Block.new())
+  @blocks[index + at].insert(0, key, value)
+}
 
-  size = block.keys.size
-  if size > @capacity { @cut_block(index, size / 2) }
+// Returns the shortest key that's above `lower` and isn't above `upper`.
+fn fence_between(lower: [u8], upper: [u8]) -> Key {
+  Key.of(upper[..lower.common_prefix(upper).size + 1])
 }
 
 fn Entries.remove(edit self, index: Size, at: Size) {
   edit block = @blocks[index]
-  _ = block.keys.edit_value(list => list.remove(at))
+  block.keys.edit_value(held => held.remove(at))
   _ = block.values.remove(at)
 
   if index < @fences.size { @merge_if_sparse(index) }
@@ -133,32 +150,34 @@ fn Entries.remove(edit self, index: Size, at: Size) {
 // Moves a block's entries from `at` on into a new block after it.
 fn Entries.cut_block(edit self, index: Size, at: Size) {
   edit lower = @blocks[index]
-  upper = Block {
-    keys: Frozen.of(lower.keys.edit_value(list => list.split_off(at))),
-    values: lower.values.split_off(at),
-  }
-
-  @fences.insert(index, upper.keys[0])
+  fence = fence_between(lower.keys.key_at(at - 1), lower.keys.key_at(at))
+  upper = lower.part(at, lower.keys.size)
+  lower = lower.part(0, at)
+  @fences.insert(index, fence)
   @blocks.insert(index + 1, upper)
 }
 
 // Merges a block with the next if either is empty, or if together they fill at most half a block.
 fn Entries.merge_if_sparse(edit self, index: Size) {
-  (lower_size, upper_size) = (@blocks[index].keys.size, @blocks[index + 1].keys.size)
-  if lower_size > 0 and upper_size > 0 and lower_size + upper_size > @capacity / 2 { return }
+  (lower, upper) = (@blocks[index].keys, @blocks[index + 1].keys)
+  if lower.size == 0 or upper.size == 0 {
+    _ = @blocks.remove(if lower.size == 0 { index } else { index + 1 })
+  } else if lower.size + upper.size <= @capacity / 2 and lower.is_short_with(upper.value) {
+    moved = @blocks.remove(index + 1)
+    edit block = @blocks[index]
+    for at, value in moved.values { block.insert(block.keys.size, moved.keys.key_at(at), value) }
+  } else {
+    return
+  }
 
   _ = @fences.remove(index)
-  upper = @blocks.remove(index + 1)
-  edit lower = @blocks[index]
-  lower.keys.edit_value(list => list.extend(upper.keys.value))
-  lower.values.extend(upper.values)
 }
 
 // Some consecutive entries of a block, from its key at `start`. Later updates don't change it.
-pub type Piece { keys: Frozen<List<Key>>, start: Size, values: List<Int> }
+pub type Piece { keys: Frozen<BlockKeys>, start: Size, values: List<Int> }
 
 pub fn Piece.size(self) -> Int { @values.size }
 
-pub inline fn Piece.each<E>(self, visit: fn(Key, Int) fails E) fails E {
-  for at, value in @values { visit(@keys[@start + at], value) }
+pub inline fn Piece.each<E>(self, visit: fn(Str, Int) fails E) fails E {
+  for at, value in @values { visit(@keys.key_at(@start + at), value) }
 }

@@ -8,7 +8,9 @@ fn key_of(number: Int) -> Key {
 }
 
 fn Entries.pairs(self) -> List<(Key, Int)> {
-  @blocks.flat_map(block => List.filled_by(block.keys.size, i => (block.keys[i], block.values[i])))
+  @blocks.flat_map(
+    block => List.filled_by(block.keys.size, i => (Key.of(block.keys.key_at(i)), block.values[i]))
+  )
 }
 
 fn Entries.expect_sound(self) {
@@ -16,8 +18,9 @@ fn Entries.expect_sound(self) {
   for index, block in @blocks {
     expect block.keys.size == block.values.size and block.keys.size <= @capacity
     expect block.keys.size > 0 or @blocks.size == 1
-    for at, key in block.keys.value {
-      expect at == 0 or block.keys[at - 1].is_before(key)
+    for at in 0..block.keys.size {
+      key = Key.of(block.keys.key_at(at))
+      expect at == 0 or block.keys.key_at(at - 1) < block.keys.key_at(at)
       expect index == 0 or not key.is_before(@fences[index - 1])
       expect index == @fences.size or key.is_before(@fences[index])
     }
@@ -50,6 +53,21 @@ test "entries agree with a plain array" (steps: List<Step>) {
 
     expect entries.pairs() == expected
   }
+}
+
+test "keys of any size are kept, among short ones" (steps: List<Step>) {
+  words = List.filled_by(24, n => n.zero_pad(2) + "x".repeat([0, 3000, 0, 5000, 70_000][n % 5]))
+  var entries = Entries.new(64), model = List<Int?>.filled(24, none)
+  for turn, step in steps {
+    value: Int? = if step.request is :remove { none } else { turn }
+    request: Request = if value is none { :remove } else { :put(turn) }
+    expect entries.apply(Probe.of(words[step.number]), request)
+      == replace(edit model[step.number], value)
+  }
+
+  entries.expect_sound()
+  expect entries.size() == model.count(value => value is not none)
+  for number, word in words { expect entries.apply(Probe.of(word), :get) == model[number] }
 }
 
 test "blocks go away as their keys are removed" {
@@ -109,7 +127,7 @@ test "pieces hold a span's entries as they were" (
   for step in later { _ = entries.apply(key_of(step.number).probe(), step.request) }
 
   var found = List<(Key, Int)>()
-  for piece in pieces { piece.each((key, value) => found.push((key, value))) }
+  for piece in pieces { piece.each((key, value) => found.push((Key.of(key), value))) }
   expect found == expected
   expect pieces.sum(piece => piece.size()) == expected.size
 }

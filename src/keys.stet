@@ -1,8 +1,23 @@
 // Keys, packed so that most comparisons take one instruction and follow no pointer.
 
-const long_size = 16
+// How many bytes a key is packed into. A key of that size or more is long.
+pub const packed_size = 16
+
 const no_bytes: [u8] = []
 const search_ways = 8
+
+// For each size, the bits of `head` and of `rest` that hold a key's bytes.
+const byte_masks = List.filled_by(packed_size + 1, size => {
+  (top_bytes(min(size, 8)), top_bytes((size - 8).clamp(0, 7)))
+})
+
+// Odd numbers with no pattern in their bits, for hashing.
+const head_factor: u64 = 0x9e37_79b9_7f4a_7c15
+const rest_factor: u64 = 0xc2b2_ae3d_27d4_eb4f
+
+fn top_bytes(count: Int) -> u64 {
+  if count == 0 { 0 } else { ~u64(0) <<% (64 - 8 * count) }
+}
 
 // `head` and `rest` hold the first 15 bytes, big-endian and padded with zeros. The low byte of
 // `rest` is the size, or 16 for any longer key, which puts "a" before "a\0". Only a longer key has
@@ -45,7 +60,7 @@ pub inline fn Probe.of(bytes: [u8]) -> Probe {
 
   head = (u64(bytes.load_be32(0)) << 32) | four_at(bytes, 4)
   rest = (four_at(bytes, 8) << 32) | (four_at(bytes, 12) & ~0xff)
-  Probe { head, rest: rest | u64(min(size, long_size)), whole: bytes }
+  Probe { head, rest: rest | u64(min(size, packed_size)), whole: bytes }
 }
 
 inline fn placed(bytes: [u8], at: Size) -> u64 {
@@ -62,7 +77,35 @@ inline fn four_at(bytes: [u8], at: Size) -> u64 {
   (u64(bytes.load_be32(start)) << (8 * min(at - start, 4))) & 0xffff_ffff
 }
 
-pub inline fn Probe.is_long(self) -> Bool { @rest & 0xff == long_size }
+// Packs the bytes of `text` from `start` up to `end`, with no branch. It reads past a short key.
+pub inline fn Probe.within(text: [u8], start: Size, end: Size) -> Probe {
+  require start <= end <= text.size, start + packed_size <= text.size
+
+  size = min(end - start, packed_size)
+  (head_mask, rest_mask) = byte_masks[size]
+  Probe {
+    head: text.load_be64(start) & head_mask,
+    rest: (text.load_be64(start + 8) & rest_mask) | u64(size),
+    whole: text[start..end],
+  }
+}
+
+// Returns a hash of the key, which is never 0.
+pub inline fn Probe.tag(self) -> u16 {
+  var hash = @head *% head_factor +% @rest *% rest_factor
+  if @is_long() {
+    last = @whole.size - 8
+    for at in packed_size - 1..last by 8 {
+      hash = (hash.rotate_left(32) ^ @whole.load_le64(at)) *% head_factor
+    }
+
+    hash = (hash.rotate_left(32) ^ @whole.load_le64(last)) *% head_factor
+  }
+
+  u16(hash >> 48) | 1
+}
+
+pub inline fn Probe.is_long(self) -> Bool { @rest & 0xff == packed_size }
 
 // Lends `visit` the bytes that the key was made of.
 pub inline fn Probe.lend_bytes<E>(self, visit: fn([u8]) fails E) fails E {
@@ -90,18 +133,27 @@ pub inline fn Key.is_before(self, other: Key) -> Bool { @probe().is_before(other
 
 // A busy key is often a leaf's first, so there's no branch on whether the two are equal.
 pub inline fn Probe.is_before(self, key: Key) -> Bool {
-  if @is_tied_with(key) { return @whole < key.probe().whole }
+  if @is_tied_with(key.head, key.rest) { return @whole < key.probe().whole }
   (@head < key.head) | ((@head == key.head) & (@rest < key.rest))
 }
 
 pub inline fn Probe.is_after(self, key: Key) -> Bool {
-  if @is_tied_with(key) { return key.probe().whole < @whole }
+  if @is_tied_with(key.head, key.rest) { return key.probe().whole < @whole }
   key.packs_below(@head, @rest)
 }
 
+pub inline fn Probe.precedes(self, other: Probe) -> Bool {
+  if @is_tied_with(other.head, other.rest) { return @whole < other.whole }
+  (@head < other.head) | ((@head == other.head) & (@rest < other.rest))
+}
+
+pub inline fn Probe.equals(self, other: Probe) -> Bool {
+  (@head ^ other.head) | (@rest ^ other.rest) == 0 and (not @is_long() or @whole == other.whole)
+}
+
 // Returns whether both keys are long, and pack alike.
-inline fn Probe.is_tied_with(self, key: Key) -> Bool {
-  (@head ^ key.head) | (@rest ^ key.rest) | (~@rest & long_size) == 0
+inline fn Probe.is_tied_with(self, head: u64, rest: u64) -> Bool {
+  (@head ^ head) | (@rest ^ rest) | (~@rest & packed_size) == 0
 }
 
 // Returns how many of the sorted `keys` come before `key`.

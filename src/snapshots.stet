@@ -14,9 +14,7 @@ pub fn Snapshot.size(self) -> Int { @pieces.sum(piece => piece.size()) }
 
 // Lends each entry to `visit`, without allocating. It stops if `visit` fails.
 pub fn Snapshot.each<E>(self, visit: fn(Str, Int) fails E) fails E {
-  for piece in @pieces {
-    piece.each((key, value) => key.probe().lend_text(text => visit(text, value)))
-  }
+  for piece in @pieces { piece.each(visit) }
 }
 
 // Returns a copy of the entries.
