@@ -1,6 +1,7 @@
 // The sorted entries of one leaf, for one thread at a time.
 
 import ./block_keys { BlockKeys, most_keys }
+import ./fences { Fences }
 import ./keys { Key, Probe, Span }
 
 // A block is cut in two before it would have more entries than this, or than `most_keys`. Two is
@@ -26,9 +27,9 @@ fn Block.part(self, low: Size, high: Size) -> Block {
   Block { keys: Frozen.of(@keys.part(low, high)), values: @values[low..high] }
 }
 
-// A B-tree of two levels. `fences[i]` is above every key of `blocks[i]`, and no key of a later
-// block is below it. There's always a block, and it can be empty only if it's the only one.
-pub type Entries { capacity: BlockCapacity, fences: List<Key> = [], blocks: List<Block> }
+// A B-tree of two levels, in which `blocks[i]` has the keys in part `i` of `fences`. There's always
+// a block, and it can be empty only if it's the only one.
+pub type Entries { capacity: BlockCapacity, fences: Fences = Fences.new(), blocks: List<Block> }
 
 pub fn Entries.new(capacity: BlockCapacity) -> Entries {
   Entries { capacity: min(capacity, most_keys), blocks: [Block.new()] }
@@ -36,7 +37,7 @@ pub fn Entries.new(capacity: BlockCapacity) -> Entries {
 
 // Carries out the request, and returns the value that the key had before.
 pub inline fn Entries.apply(edit self, key: Probe, request: Request) -> Int? {
-  index = keys.count_through(@fences, key)
+  index = @fences.part_of(key)
   at = @blocks[index].keys.find(key) else {
     if request is :put(value) | :add(value) { key.lend_text(text => @insert(index, text, value)) }
     return none
@@ -63,10 +64,10 @@ pub fn Entries.has_two_keys(self) -> Bool { @blocks.size > 1 or @blocks[0].keys.
 pub fn Entries.split_near(edit self, key: Probe) -> (Key, Entries) {
   require @has_two_keys()
 
-  var index = keys.count_through(@fences, key)
+  var index = @fences.part_of(key)
   var at = @blocks[index].keys.count_before(key)
   if index == 0 and at == 0 { at = 1 }
-  if index == @fences.size and at == @blocks[index].keys.size { at -= 1 }
+  if index == @blocks.size - 1 and at == @blocks[index].keys.size { at -= 1 }
 
   if 0 < at < @blocks[index].keys.size { @cut_block(index, at) }
   if at > 0 { index += 1 }
@@ -77,19 +78,15 @@ pub fn Entries.split_near(edit self, key: Probe) -> (Key, Entries) {
     blocks: @blocks.split_off(index),
   }
 
-  @fences.truncate(index - 1)
-
   // Otherwise each small leaf that's split off a large one would keep room for all of its blocks.
-  @fences.shrink_to_fit()
   @blocks.shrink_to_fit()
   (Key.of(upper.blocks[0].keys.key_at(0)), upper)
 }
 
 // Adds the entries of `upper`. None of them is below `fence`, and all of these are.
 pub fn Entries.append(edit self, fence: Key, take upper: Entries) {
-  seam = @fences.size
-  @fences.push(fence)
-  @fences.append(take upper.fences)
+  seam = @blocks.size - 1
+  @fences.append(fence, take upper.fences)
   @blocks.append(take upper.blocks)
   @merge_if_sparse(seam)
 }
@@ -98,7 +95,7 @@ pub fn Entries.append(edit self, fence: Key, take upper: Entries) {
 pub fn Entries.pieces(self, span: Span) -> List<Piece> {
   require not span.is_empty()
 
-  (first, last) = keys.parts_touched(@fences, span)
+  (first, last) = @fences.parts_touched(span)
   List.filled_by(last + 1 - first, offset => {
     index = first + offset
     block = @blocks[index]
@@ -119,7 +116,9 @@ fn Entries.insert(edit self, first_index: Size, key: Str, value: Int) {
     if size == 1 { return @insert_beside(index, at, key, value) }
 
     @cut_block(index, size / 2)
-    if not Probe.of(key).is_before(@fences[index]) { (index, at) = (index + 1, at - size / 2) }
+    if not Probe.of(key).is_before(@fences.start_of(index + 1)) {
+      (index, at) = (index + 1, at - size / 2)
+    }
   }
 
   @blocks[index].insert(at, key, value)
@@ -128,7 +127,7 @@ fn Entries.insert(edit self, first_index: Size, key: Str, value: Int) {
 // Gives a key a block of its own, before or after a block of one key that it can't share.
 fn Entries.insert_beside(edit self, index: Size, at: Size, key: Str, value: Int) {
   other = @blocks[index].keys.key_at(0)
-  @fences.insert(index, if at == 0 { fence_between(key, other) } else { fence_between(other, key) })
+  @fences.cut(index, if at == 0 { fence_between(key, other) } else { fence_between(other, key) })
   @blocks.insert(index + at, Block.new())
   @blocks[index + at].insert(0, key, value)
 }
@@ -143,7 +142,7 @@ fn Entries.remove(edit self, index: Size, at: Size) {
   block.keys.edit_value(held => held.remove(at))
   _ = block.values.remove(at)
 
-  if index < @fences.size { @merge_if_sparse(index) }
+  if index < @blocks.size - 1 { @merge_if_sparse(index) }
   if index > 0 { @merge_if_sparse(index - 1) }
 }
 
@@ -153,7 +152,7 @@ fn Entries.cut_block(edit self, index: Size, at: Size) {
   fence = fence_between(lower.keys.key_at(at - 1), lower.keys.key_at(at))
   upper = lower.part(at, lower.keys.size)
   lower = lower.part(0, at)
-  @fences.insert(index, fence)
+  @fences.cut(index, fence)
   @blocks.insert(index + 1, upper)
 }
 
@@ -170,7 +169,7 @@ fn Entries.merge_if_sparse(edit self, index: Size) {
     return
   }
 
-  _ = @fences.remove(index)
+  @fences.merge(index)
 }
 
 // Some consecutive entries of a block, from its key at `start`. Later updates don't change it.

@@ -14,15 +14,15 @@ fn Entries.pairs(self) -> List<(Key, Int)> {
 }
 
 fn Entries.expect_sound(self) {
-  expect @blocks.size == @fences.size + 1
+  expect @blocks.size == @fences.parts()
   for index, block in @blocks {
     expect block.keys.size == block.values.size and block.keys.size <= @capacity
     expect block.keys.size > 0 or @blocks.size == 1
     for at in 0..block.keys.size {
       key = Key.of(block.keys.key_at(at))
       expect at == 0 or block.keys.key_at(at - 1) < block.keys.key_at(at)
-      expect index == 0 or not key.is_before(@fences[index - 1])
-      expect index == @fences.size or key.is_before(@fences[index])
+      expect not key.is_before(@fences.start_of(index))
+      expect index == @blocks.size - 1 or key.is_before(@fences.start_of(index + 1))
     }
   }
 }

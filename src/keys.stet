@@ -203,15 +203,6 @@ pub inline fn Span.has(self, key: Probe) -> Bool {
 
 pub fn Span.is_empty(self) -> Bool { not @has(@low.probe()) }
 
-// Returns the first and last of the parts that `span` touches, where the sorted `fences` cut all
-// keys into `fences.size + 1` parts and each fence belongs to the part above it.
-pub fn parts_touched(fences: [Key], span: Span) -> (Size, Size) {
-  require not span.is_empty()
-
-  last = if span.high is some(high) { count_before(fences, high.probe()) } else { fences.size }
-  (count_through(fences, span.low.probe()), last)
-}
-
 // Returns whether `parts` follow each other with no gap or overlap, the first has the start of
 // `span`, and the last has its end.
 pub fn Span.is_tiled_by(self, parts: [Span]) -> Bool {

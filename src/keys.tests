@@ -49,13 +49,6 @@ test "a span has its low end and not its high end" {
   expect Span.everything().has(Probe.of(each("", "zzz")))
 }
 
-test "a span that ends at a fence doesn't touch the part above it" {
-  fences = ["b", "d"].map(word => Key.of(word))
-  expect parts_touched(fences, span_of("b", "d")) == (1, 1)
-  expect parts_touched(fences, span_of("a", "da")) == (0, 2)
-  expect parts_touched(fences, Span.everything()) == (0, 2)
-}
-
 test "a span is tiled only by the parts that it touches, in order" {
   (ac, ce, eg) = (span_of("a", "c"), span_of("c", "e"), span_of("e", "g"))
   expect span_of("b", "g").is_tiled_by([ac, ce, eg]) and span_of("c", "d").is_tiled_by([ce])

@@ -5,16 +5,16 @@
 // searches the last one that it saw, with no lock. That one may be out of date, so it only says
 // where to look, and the leaf decides whether the call has come to the right place.
 
+import ./fences { Fences }
 import ./keys { Key, Probe, Span }
 
 // Slot 0 holds the current tree, and leaves take the slots after it.
 pub const root_slot = 0
 pub const first_leaf_slot = 1
 
-// `slots` lists the leaves in key order, and `fences[i]` is where the leaf in `slots[i + 1]`
-// begins.
+// `slots` lists the leaves in key order, and the leaf in `slots[i]` has part `i` of `fences`.
 pub type Routes {
-  fences: List<Key> = [],
+  fences: Fences = Fences.new(),
   pub readonly slots: List<Int> = [first_leaf_slot],
   pub readonly splits: Int = 0,
   pub readonly joins: Int = 0,
@@ -23,13 +23,13 @@ pub type Routes {
 // Returns the tree of a map that has one leaf.
 pub fn Routes.new() -> Routes { Routes {} }
 
-pub inline fn Routes.slot_of(self, key: Probe) -> Int { @slots[keys.count_through(@fences, key)] }
+pub inline fn Routes.slot_of(self, key: Probe) -> Int { @slots[@fences.part_of(key)] }
 
 // Returns the slots of the leaves that `span` touches, in key order.
 pub fn Routes.slots_of(self, span: Span) -> [Int] {
   require not span.is_empty()
 
-  (first, last) = keys.parts_touched(@fences, span)
+  (first, last) = @fences.parts_touched(span)
   @slots[first..last + 1]
 }
 
@@ -48,9 +48,9 @@ pub fn Routes.spare_slot(self, max_leaves: Size) -> Int? {
 
 // Returns the tree in which the keys of one leaf from `fence` on have moved to `spare`.
 pub fn Routes.after_split(self, fence: Key, spare: Int) -> Routes {
-  at = keys.count_through(@fences, fence.probe())
+  at = @fences.part_of(fence.probe())
   var next = Routes { ..self, splits: @splits + 1 }
-  next.fences.insert(at, fence)
+  next.fences.cut(at, fence)
   next.slots.insert(at + 1, spare)
   next
 }
@@ -61,7 +61,7 @@ pub fn Routes.after_join(self, retired: Int, heir: Int) -> Routes {
 
   at = @slots.find(retired) else panic("a slot that has a neighbor is in the tree")
   var next = Routes { ..self, joins: @joins + 1 }
-  _ = next.fences.remove(if @slots.get(at + 1) == heir { at } else { at - 1 })
+  next.fences.merge(if @slots.get(at + 1) == heir { at } else { at - 1 })
   _ = next.slots.remove(at)
   next
 }
