@@ -3,6 +3,7 @@
 import ./block_keys { BlockKeys, most_keys }
 import ./fences { Fences }
 import ./keys { Key, Probe, Span }
+import ./values { Values }
 
 // A block is cut in two before it would have more entries than this, or than `most_keys`. Two is
 // the least that leaves both halves with something in them.
@@ -14,9 +15,11 @@ pub type Request = get | put(Int) | add(Int) | remove
 // Keys seldom change, so snapshots share them, and they're copied only if they change meanwhile.
 // Values change all the time, so a snapshot copies them. Counting a word then writes to just one
 // cache line, and not to one that other cores search.
-type Block { keys: Frozen<BlockKeys>, values: List<Int> }
+type Block { keys: Frozen<BlockKeys>, values: Values }
 
-fn Block.new() -> Block { Block { keys: Frozen.of(BlockKeys.new()), values: [] } }
+fn Block.new() -> Block {
+  Block { keys: Frozen.of(BlockKeys.new()), values: Values.new() }
+}
 
 fn Block.insert(edit self, at: Size, key: Str, value: Int) {
   @keys.edit_value(held => held.insert(at, key))
@@ -24,7 +27,7 @@ fn Block.insert(edit self, at: Size, key: Str, value: Int) {
 }
 
 fn Block.part(self, low: Size, high: Size) -> Block {
-  Block { keys: Frozen.of(@keys.part(low, high)), values: @values[low..high] }
+  Block { keys: Frozen.of(@keys.part(low, high)), values: @values.part(low, high) }
 }
 
 // A B-tree of two levels, in which `blocks[i]` has the keys in part `i` of `fences`. There's always
@@ -43,14 +46,11 @@ pub inline fn Entries.apply(edit self, key: Probe, request: Request) -> Int? {
     return none
   }
 
-  previous = @blocks[index].values[at]
-  match request {
-    :get => {}
-    :put(value) => @blocks[index].values[at] = value
-    :add(amount) => if previous.checked_add(amount) is some(sum) { @blocks[index].values[at] = sum }
-    :remove => @remove(index, at)
-  }
+  if request is :add(amount) { return @blocks[index].values.add(at, amount) }
 
+  previous = @blocks[index].values.at(at)
+  if request is :put(value) { @blocks[index].values.set(at, value) }
+  if request is :remove { @remove(index, at) }
   previous
 }
 
@@ -104,7 +104,7 @@ pub fn Entries.pieces(self, span: Span) -> List<Piece> {
 
     if index == last and span.high is some(high) { end = block.keys.count_before(high.probe()) }
 
-    Piece { keys: block.keys, start, values: block.values[start..end] }
+    Piece { keys: block.keys, start, values: block.values.part(start, end) }
   })
 }
 
@@ -140,7 +140,7 @@ fn fence_between(lower: [u8], upper: [u8]) -> Key {
 fn Entries.remove(edit self, index: Size, at: Size) {
   edit block = @blocks[index]
   block.keys.edit_value(held => held.remove(at))
-  _ = block.values.remove(at)
+  block.values.remove(at)
 
   if index < @blocks.size - 1 { @merge_if_sparse(index) }
   if index > 0 { @merge_if_sparse(index - 1) }
@@ -164,7 +164,7 @@ fn Entries.merge_if_sparse(edit self, index: Size) {
   } else if lower.size + upper.size <= @capacity / 2 and lower.is_short_with(upper.value) {
     moved = @blocks.remove(index + 1)
     edit block = @blocks[index]
-    for at, value in moved.values { block.insert(block.keys.size, moved.keys.key_at(at), value) }
+    moved.values.each((at, value) => block.insert(block.keys.size, moved.keys.key_at(at), value))
   } else {
     return
   }
@@ -173,10 +173,10 @@ fn Entries.merge_if_sparse(edit self, index: Size) {
 }
 
 // Some consecutive entries of a block, from its key at `start`. Later updates don't change it.
-pub type Piece { keys: Frozen<BlockKeys>, start: Size, values: List<Int> }
+pub type Piece { keys: Frozen<BlockKeys>, start: Size, values: Values }
 
-pub fn Piece.size(self) -> Int { @values.size }
+pub fn Piece.size(self) -> Int { @values.size() }
 
 pub inline fn Piece.each<E>(self, visit: fn(Str, Int) fails E) fails E {
-  for at, value in @values { visit(@keys.key_at(@start + at), value) }
+  @values.each((at, value) => visit(@keys.key_at(@start + at), value))
 }
