@@ -6,7 +6,7 @@
 import masks
 import ./keys { Probe }
 
-pub const most_keys = 64
+pub const most_keys = 128
 
 // Several keys share a block only if they fit in this many bytes, so that their offsets fit in a
 // u16. One key by itself may have any size.
@@ -48,18 +48,20 @@ pub inline fn BlockKeys.find(self, key: Probe) -> Size? {
   // In a block that's seldom used, these load along with the tags and not after them.
   for at in 0..=most_keys by 32 { @starts.prefetch(at) }
 
-  var candidates = places_of(@tags, key.tag())
-  while candidates != 0 {
-    at = masks.first_set_bit(candidates)
-    if @probe_at(at).equals(key) { return at }
-    candidates = masks.clear_first_set_bit(candidates)
+  tag = key.tag()
+  first = first_tagged(@tags, tag)
+  for at in first..most_keys {
+    if @tags[at] == tag and @probe_at(at).equals(key) { return at }
   }
 
   none
 }
 
-simd fn places_of(tags: [u16; most_keys], tag: u16) -> u64 {
-  masks.bitmask_x64(at => tags[at] == tag)
+// Returns the first place that has `tag`, or `most_keys` if none does. It has no branch.
+simd fn first_tagged(tags: [u16; most_keys], tag: u16) -> Int {
+  lower = masks.first_set_bit(masks.bitmask_x64(at => tags[at] == tag))
+  upper = masks.first_set_bit(masks.bitmask_x64(at => tags[64 + at] == tag))
+  lower + (lower / 64) * upper
 }
 
 // Returns how many of the keys come before `key`.

@@ -30,7 +30,8 @@ pub inline fn Fences.part_of(self, key: Probe) -> Size {
   }
 
   part = min(low + @count_passed(low, 1, key.head), @starts.size - 1)
-  if key.is_before(@starts[part]) { keys.count_through(@starts[..part], key) - 1 } else { part }
+  if @heads[part] != key.head or not key.is_before(@starts[part]) { return part }
+  keys.count_through(@starts[..part], key) - 1
 }
 
 // Returns how many of the seven heads after `low`, at intervals of `step`, aren't above `head`.

@@ -20,8 +20,8 @@ pub data Tuning {
   // already.
   age_points: u32 = 250,
   max_leaves: LeafLimit = 127,
-  // The most entries that are stored side by side in a leaf. More than 64 is the same as 64.
-  block_capacity: BlockCapacity = 64,
+  // The most entries that are stored side by side in a leaf. More than 128 is the same as 128.
+  block_capacity: BlockCapacity = 128,
 }
 
 // What changes a leaf's score.
