@@ -1,7 +1,11 @@
-// The sorted keys of one block, laid end to end in one text.
+// The keys of one block, laid end to end in one text.
 //
 // A range read lends them straight from there, with nothing to unpack or validate. A lookup doesn't
 // search them, but compares a short hash of its key with all of theirs at once.
+//
+// Each key has a *place*, in the order that they arrived, and a *rank* in the order of their bytes.
+// Places don't shift, so a new key disturbs few of the cache lines that other cores are reading.
+// Common words also tend to arrive first, which gathers them in the same few lines.
 
 import masks
 import ./keys { Probe }
@@ -19,39 +23,47 @@ const zeros = "\0".repeat(keys.packed_size + growth)
 
 pub type Count = Int where 0 <= it <= most_keys
 
-// The key at `at` has `tags[at]`, and starts at `starts[at]`. The last one ends at `end`, and
-// after it come enough zeros to read any key as 16 bytes. Tags past the last are 0, which no key's
-// is.
+// The key in a place has `tags[place]`, and starts at `starts[place]`. The last one ends at `end`,
+// and after it come enough zeros to read any key as 16 bytes. A place that's unused, or whose key
+// was removed, has the tag 0, which no key has.
 pub type BlockKeys {
-  tags: [u16; most_keys] = [0; most_keys],
+  // This comes first because lookups don't read it, and range reads write the count of references
+  // that's next to it.
+  by_rank: [u8; most_keys] = [0; most_keys],
   pub readonly size: Count = 0,
+  places: Count = 0,
   end: Size = 0,
   text: Text = "",
+  tags: [u16; most_keys] = [0; most_keys],
   starts: [u16; most_keys + 1] = [0; most_keys + 1],
 }
 
 pub fn BlockKeys.new() -> BlockKeys { BlockKeys {} }
 
-pub inline fn BlockKeys.key_at(self, at: Size) -> Str { @text[@starts[at]..@end_of(at)] }
+pub inline fn BlockKeys.place_of(self, rank: Size) -> Size { @by_rank[rank] }
 
-inline fn BlockKeys.end_of(self, at: Size) -> Size {
-  next: Size = @starts[at + 1]
-  if at + 1 == @size { @end } else { next }
+pub inline fn BlockKeys.key_in(self, place: Size) -> Str { @text[@starts[place]..@end_of(place)] }
+
+pub inline fn BlockKeys.key_at(self, rank: Size) -> Str { @key_in(@place_of(rank)) }
+
+inline fn BlockKeys.end_of(self, place: Size) -> Size {
+  next: Size = @starts[place + 1]
+  if place + 1 == @places { @end } else { next }
 }
 
-inline fn BlockKeys.probe_at(self, at: Size) -> Probe {
-  Probe.within(@text.bytes, @starts[at], @end_of(at))
+inline fn BlockKeys.probe_in(self, place: Size) -> Probe {
+  Probe.within(@text.bytes, @starts[place], @end_of(place))
 }
 
-// Returns where `key` is, or none if it isn't here.
+// Returns the place of `key`, or none if it isn't here.
 pub inline fn BlockKeys.find(self, key: Probe) -> Size? {
   // In a block that's seldom used, these load along with the tags and not after them.
   for at in 0..=most_keys by 32 { @starts.prefetch(at) }
 
   tag = key.tag()
   first = first_tagged(@tags, tag)
-  for at in first..most_keys {
-    if @tags[at] == tag and @probe_at(at).equals(key) { return at }
+  for place in first..most_keys {
+    if @tags[place] == tag and @probe_in(place).equals(key) { return place }
   }
 
   none
@@ -70,7 +82,7 @@ pub fn BlockKeys.count_before(self, key: Probe) -> Size {
   var low = 0, size: Size = @size
   while size > 0 {
     half = size / 2
-    low += (size - half) * Int(@probe_at(low + half).precedes(key))
+    low += (size - half) * Int(@probe_in(@place_of(low + half)).precedes(key))
     size = half
   }
 
@@ -82,7 +94,7 @@ pub inline fn BlockKeys.prefetch_text(self) {
 }
 
 pub fn BlockKeys.has_room_for(self, key: Str) -> Bool {
-  @size == 0 or (@size < most_keys and @end + key.size <= most_shared_bytes)
+  @places == 0 or (@places < most_keys and @end + key.size <= most_shared_bytes)
 }
 
 // Returns whether both sets of keys would fill at most half of a block's bytes.
@@ -90,48 +102,65 @@ pub fn BlockKeys.is_short_with(self, other: BlockKeys) -> Bool {
   @end + other.end <= most_shared_bytes / 2
 }
 
-pub fn BlockKeys.insert(edit self, at: Size, key: Str) {
-  require at <= @size, @has_room_for(key)
+// Returns whether at least half of the places are those of removed keys.
+pub fn BlockKeys.is_mostly_removed(self) -> Bool { @places > 0 and 2 * @size <= @places }
+
+// Adds a key that has `rank` keys before it, and returns its place.
+pub fn BlockKeys.insert(edit self, rank: Size, key: Str) -> Size {
+  require rank <= @size, @has_room_for(key)
 
   if @text.size < @end + key.size + keys.packed_size { @text = padded(@text[..@end], key.size) }
 
-  // The key takes the place of some of the zeros, so the text isn't moved.
-  start = if at == @size { @end } else { @starts[at] }
-  @text.truncate(@text.size - key.size)
-  @text.insert(start, key)
-
-  @tags.copy_items(at, at + 1, @size - at)
-  @starts.copy_items(at, at + 1, @size - at)
-  (@tags[at], @starts[at]) = (Probe.of(key).tag(), u16(start))
+  @by_rank.copy_items(rank, rank + 1, @size - rank)
+  @by_rank[rank] = u8(@places)
   @size += 1
+  @append(key, Probe.of(key).tag())
+}
+
+// Puts a key in the next place, over some of the zeros.
+inline fn BlockKeys.append(edit self, key: Str, tag: u16) -> Size {
+  place = @places
+  @text.replace_range(@end, @end + key.size, key)
+  (@tags[place], @starts[place]) = (tag, u16(@end))
   @end += key.size
-  for edit later in @starts[at + 1..@size] { later += u16(key.size) }
+  @places += 1
+  place
 }
 
-pub fn BlockKeys.remove(edit self, at: Size) {
-  require at < @size
-
-  (start, end) = (Int(@starts[at]), @end_of(at))
-  @text.replace_range(start, end, "")
-  @text.add(zeros[..min(end - start, growth)])
-  @end -= end - start
+// The key's place and its bytes stay in use, unless it was the last to arrive.
+pub fn BlockKeys.remove(edit self, place: Size) {
+  rank = @by_rank[..@size].find(u8(place)) else panic("only a place that has a key is removed")
   @size -= 1
-  @tags.copy_items(at + 1, at, @size - at)
-  @starts.copy_items(at + 1, at, @size - at)
-  @tags[@size] = 0
-  for edit later in @starts[at..@size] { later -= u16(end - start) }
+  @by_rank.copy_items(rank + 1, rank, @size - rank)
+  @tags[place] = 0
+
+  start = @starts[place]
+  if place + 1 == @places and @end - start <= zeros.size {
+    @text.replace_range(start, @end, zeros[..@end - start])
+    (@places, @end) = (place, start)
+  }
 }
 
-// Returns a copy of the keys from `low` up to `high`.
-pub fn BlockKeys.part(self, low: Size, high: Size) -> BlockKeys {
+// Returns a copy of the keys whose ranks are from `low` up to `high`, in the order that they
+// arrived, along with the place that each has here.
+pub fn BlockKeys.part(self, low: Size, high: Size) -> (BlockKeys, List<u8>) {
   require low <= high <= @size
 
-  if low == high { return BlockKeys.new() }
-  (start, end) = (@starts[low], @end_of(high - 1))
-  var part = BlockKeys { size: high - low, end: end - start, text: padded(@text[start..end], 0) }
-  part.tags[..high - low].copy_from(@tags[low..high])
-  for at in low..high { part.starts[at - low] = @starts[at] - start }
-  part
+  var new_ranks: [u8?; most_keys] = [none; most_keys], bytes = 0
+  for rank in low..high {
+    new_ranks[@place_of(rank)] = u8(rank - low)
+    bytes += @key_at(rank).size
+  }
+
+  var part = BlockKeys { size: high - low, text: padded("", bytes) }, sources = List<u8>()
+  sources.reserve(high - low)
+  for place in 0..@places {
+    rank = new_ranks[place] else continue
+    part.by_rank[rank] = u8(part.append(@key_in(place), @tags[place]))
+    sources.push(u8(place))
+  }
+
+  (part, sources)
 }
 
 // Returns a copy of `text`, followed by zeros that leave room for at least `more` bytes.

@@ -2,17 +2,17 @@ fn BlockKeys.texts(self) -> List<Text> { List.filled_by(@size, at => Text(@key_a
 
 fn block_of(words: [Text]) -> BlockKeys {
   var block = BlockKeys.new()
-  for word in words { block.insert(block.count_before(Probe.of(word)), word) }
+  for word in words { _ = block.insert(block.count_before(Probe.of(word)), word) }
   block
 }
 
 fn BlockKeys.expect_to_hold(self, words: [Text], other: Str) {
   expect @texts() == words
   for at, word in words {
-    expect @find(Probe.of(word)) == at and @count_before(Probe.of(word)) == at
+    expect @find(Probe.of(word)) == @place_of(at) and @count_before(Probe.of(word)) == at
   }
 
-  expect @find(Probe.of(other)) == words.find_where(word => word == other)
+  expect @find(Probe.of(other)) == words.find_where(word => word == other).map(at => @place_of(at))
   expect @count_before(Probe.of(other)) == words.count(word => word < other)
 }
 
@@ -24,7 +24,7 @@ test "a block's keys agree with a sorted list" (stem: Text, endings: List<Text>,
       block.remove(at)
       model.retain(held => held != word)
     } else if block.has_room_for(word) {
-      block.insert(block.count_before(Probe.of(word)), word)
+      _ = block.insert(block.count_before(Probe.of(word)), word)
       model.push(word)
       model.sort()
     }
@@ -33,8 +33,12 @@ test "a block's keys agree with a sorted list" (stem: Text, endings: List<Text>,
   }
 
   cut = model.size / 3
-  block.part(0, cut).expect_to_hold(model[..cut], stem + other)
-  block.part(cut, model.size).expect_to_hold(model[cut..], stem + other)
+  for (low, high) in [(0, cut), (cut, model.size)] {
+    (part, sources) = block.part(low, high)
+    part.expect_to_hold(model[low..high], stem + other)
+    expect sources.size == high - low and sources.is_sorted()
+    for place, source in sources { expect part.key_in(place) == block.key_in(source) }
+  }
 }
 
 test "a key isn't confused with the zeros or the keys that follow it" {

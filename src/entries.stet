@@ -21,13 +21,21 @@ fn Block.new() -> Block {
   Block { keys: Frozen.of(BlockKeys.new()), values: Values.new() }
 }
 
-fn Block.insert(edit self, at: Size, key: Str, value: Int) {
-  @keys.edit_value(held => held.insert(at, key))
-  @values.insert(at, value)
+fn Block.insert(edit self, rank: Size, key: Str, value: Int) {
+  @values.start(@keys.edit_value(held => held.insert(rank, key)), value)
 }
 
+fn Block.remove(edit self, place: Size) {
+  @keys.edit_value(held => held.remove(place))
+  if @keys.is_mostly_removed() { self = @part(0, @keys.size) }
+}
+
+fn Block.value_at(self, rank: Size) -> Int { @values.at(@keys.place_of(rank)) }
+
+// Returns a copy of the entries whose ranks are from `low` up to `high`.
 fn Block.part(self, low: Size, high: Size) -> Block {
-  Block { keys: Frozen.of(@keys.part(low, high)), values: @values.part(low, high) }
+  (part, places) = @keys.part(low, high)
+  Block { keys: Frozen.of(part), values: @values.gather(places) }
 }
 
 // A B-tree of two levels, in which `blocks[i]` has the keys in part `i` of `fences`. There's always
@@ -41,16 +49,16 @@ pub fn Entries.new(capacity: BlockCapacity) -> Entries {
 // Carries out the request, and returns the value that the key had before.
 pub inline fn Entries.apply(edit self, key: Probe, request: Request) -> Int? {
   index = @fences.part_of(key)
-  at = @blocks[index].keys.find(key) else {
+  place = @blocks[index].keys.find(key) else {
     if request is :put(value) | :add(value) { key.lend_text(text => @insert(index, text, value)) }
     return none
   }
 
-  if request is :add(amount) { return @blocks[index].values.add(at, amount) }
+  if request is :add(amount) { return @blocks[index].values.add(place, amount) }
 
-  previous = @blocks[index].values.at(at)
-  if request is :put(value) { @blocks[index].values.set(at, value) }
-  if request is :remove { @remove(index, at) }
+  previous = @blocks[index].values.at(place)
+  if request is :put(value) { @blocks[index].values.set(place, value) }
+  if request is :remove { @remove(index, place) }
   previous
 }
 
@@ -104,7 +112,7 @@ pub fn Entries.pieces(self, span: Span) -> List<Piece> {
 
     if index == last and span.high is some(high) { end = block.keys.count_before(high.probe()) }
 
-    Piece { keys: block.keys, start, values: block.values.part(start, end) }
+    Piece { block, start, end }
   })
 }
 
@@ -137,11 +145,8 @@ fn fence_between(lower: [u8], upper: [u8]) -> Key {
   Key.of(upper[..lower.common_prefix(upper).size + 1])
 }
 
-fn Entries.remove(edit self, index: Size, at: Size) {
-  edit block = @blocks[index]
-  block.keys.edit_value(held => held.remove(at))
-  block.values.remove(at)
-
+fn Entries.remove(edit self, index: Size, place: Size) {
+  @blocks[index].remove(place)
   if index < @blocks.size - 1 { @merge_if_sparse(index) }
   if index > 0 { @merge_if_sparse(index - 1) }
 }
@@ -164,7 +169,10 @@ fn Entries.merge_if_sparse(edit self, index: Size) {
   } else if lower.size + upper.size <= @capacity / 2 and lower.is_short_with(upper.value) {
     moved = @blocks.remove(index + 1)
     edit block = @blocks[index]
-    moved.values.each((at, value) => block.insert(block.keys.size, moved.keys.key_at(at), value))
+    block = block.part(0, block.keys.size)
+    for rank in 0..moved.keys.size {
+      block.insert(block.keys.size, moved.keys.key_at(rank), moved.value_at(rank))
+    }
   } else {
     return
   }
@@ -172,11 +180,16 @@ fn Entries.merge_if_sparse(edit self, index: Size) {
   @fences.merge(index)
 }
 
-// Some consecutive entries of a block, from its key at `start`. Later updates don't change it.
-pub type Piece { keys: Frozen<BlockKeys>, start: Size, values: Values }
+// The entries of a block whose ranks are from `start` up to `end`. Later updates don't change it.
+pub type Piece { block: Block, start: Size, end: Size }
 
-pub fn Piece.size(self) -> Int { @values.size() }
+pub fn Piece.size(self) -> Int { @end - @start }
 
 pub inline fn Piece.each<E>(self, visit: fn(Str, Int) fails E) fails E {
-  @values.each((at, value) => visit(@keys.key_at(@start + at), value))
+  held = @block.keys.value
+  held.prefetch_text()
+  for rank in @start..@end {
+    place = held.place_of(rank)
+    visit(held.key_in(place), @block.values.at(place))
+  }
 }

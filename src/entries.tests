@@ -9,17 +9,14 @@ fn key_of(number: Int) -> Key {
 
 fn Entries.pairs(self) -> List<(Key, Int)> {
   @blocks.flat_map(
-    block => List.filled_by(
-      block.keys.size,
-      i => (Key.of(block.keys.key_at(i)), block.values.at(i)),
-    )
+    block => List.filled_by(block.keys.size, i => (Key.of(block.keys.key_at(i)), block.value_at(i)))
   )
 }
 
 fn Entries.expect_sound(self) {
   expect @blocks.size == @fences.parts()
   for index, block in @blocks {
-    expect block.keys.size == block.values.size() and block.keys.size <= @capacity
+    expect block.keys.size <= @capacity
     expect block.keys.size > 0 or @blocks.size == 1
     for at in 0..block.keys.size {
       key = Key.of(block.keys.key_at(at))

@@ -1,34 +1,27 @@
-// The values of one block. They take four bytes each, until one of them needs eight.
+// The values of one block, by their keys' places. They take four bytes each, until one of them
+// needs eight.
 
 import hint
 
-// A list grows by a cache line at a time, since doubling would leave a third of it unused.
+// The values grow by a cache line at a time, since doubling would leave a third of them unused.
 const growth = 16
 
-pub type Values = narrow(List<i32>) | wide(List<Int>)
+// Once there's a `wide` list, it has the values and `narrow` is empty. This isn't a variant,
+// because editing one can write its whole header back, to a cache line that other cores are
+// reading.
+pub type Values { narrow: List<i32> = [], wide: Box<List<Int>>? = none }
 
-pub fn Values.new() -> Values { :narrow([]) }
-
-pub inline fn Values.size(self) -> Size {
-  match self {
-    :narrow(items) => items.size
-    :wide(items) => items.size
-  }
-}
+pub fn Values.new() -> Values { Values {} }
 
 pub inline fn Values.at(self, at: Size) -> Int {
-  match self {
-    :narrow(items) => items[at]
-    :wide(items) => items[at]
-  }
+  if at < @narrow.size { return @narrow[at] }
+  wide = @wide else panic("every key has a value")
+  wide.value[at]
 }
 
 pub fn Values.set(edit self, at: Size, value: Int) {
-  if self is :narrow(items) and i32.of(value) is none { self = :wide(items.map(item => Int(item))) }
-  match edit self {
-    :narrow(items) => items[at] = i32(value)
-    :wide(items) => items[at] = value
-  }
+  if @wide is none and i32.of(value) is none { @wide = Box.of(@narrow.take().map(n => Int(n))) }
+  if edit @wide is some(wide) { wide.value[at] = value } else { @narrow[at] = i32(value) }
 }
 
 // Adds to a value unless the sum doesn't fit in an Int, and returns what it was before.
@@ -37,12 +30,12 @@ pub fn Values.set(edit self, at: Size, value: Int) {
 // that core, one to share the line and one to own it. So this adds in place, works back to the old
 // value, and only then checks whether the sum wrapped, in which case it starts again.
 pub inline fn Values.add(edit self, at: Size, amount: Int) -> Int {
-  if edit self is :narrow(items) and i32.of(amount) is some(step) {
-    items[at] = items[at] +% step
-    sum = read_late(items, at)
+  if at < @narrow.size and i32.of(amount) is some(step) {
+    @narrow[at] = @narrow[at] +% step
+    sum = read_late(@narrow, at)
     previous = sum -% step
     if previous + amount == sum { return previous }
-    items[at] = previous
+    @narrow[at] = previous
   }
 
   previous = @at(at)
@@ -57,42 +50,23 @@ fn read_late(items: [i32], at: Size) -> i32 {
   items[at % items.size]
 }
 
-pub fn Values.insert(edit self, at: Size, value: Int) {
-  match edit self {
-    :narrow(items) => {
-      if items.size % growth == 0 { items.reserve_exact(growth) }
-      items.insert(at, 0)
-    }
-    :wide(items) => items.insert(at, 0)
-  }
-
+// Sets the value of a new key, whose place may be the next after the last.
+pub fn Values.start(edit self, at: Size, value: Int) {
+  if edit @wide is some(wide) { wide.value.grow_to(at + 1, 0) } else { @make_room(at + 1) }
   @set(at, value)
 }
 
-pub fn Values.remove(edit self, at: Size) {
-  match edit self {
-    :narrow(items) => _ = items.remove(at)
-    :wide(items) => _ = items.remove(at)
-  }
+// Spare items are added now, so that the list's size, which other cores read, seldom changes.
+fn Values.make_room(edit self, size: Size) {
+  if size <= @narrow.size { return }
+  @narrow.reserve_exact(size.round_up(growth) - @narrow.size)
+  @narrow.grow_to(size.round_up(growth), 0)
 }
 
-// Returns a copy of the values from `low` up to `high`.
-pub inline fn Values.part(self, low: Size, high: Size) -> Values {
-  match self {
-    :narrow(items) => {
-      var part = List<i32>()
-      part.reserve_exact((high - low).round_up(growth))
-      part.extend(items[low..high])
-      :narrow(part)
-    }
-    :wide(items) => :wide(items[low..high])
-  }
-}
-
-// Lends `visit` each value, with its place.
-pub inline fn Values.each<E>(self, visit: fn(Size, Int) fails E) fails E {
-  match self {
-    :narrow(items) => for at, item in items { visit(at, item) }
-    :wide(items) => for at, item in items { visit(at, item) }
-  }
+// Returns a copy of the values in `places`, in that order.
+pub fn Values.gather(self, places: [u8]) -> Values {
+  var gathered = Values.new()
+  gathered.make_room(places.size)
+  for at, place in places { gathered.set(at, @at(place)) }
+  gathered
 }

@@ -1,19 +1,14 @@
-type Step = insert(u8, Int) | set(u8, Int) | add(u8, Int) | count(u8, i32) | remove(u8)
+type Step = start(Int) | set(u8, Int) | add(u8, Int) | count(u8, i32) | reverse_all
 
-fn Values.list(self) -> List<Int> {
-  var list = List<Int>()
-  @each((_, value) => list.push(value))
-  list
-}
+fn Values.first(self, count: Size) -> List<Int> { List.filled_by(count, at => @at(at)) }
 
 test "values agree with a list of Ints" (start: List<i32>, steps: List<Step>) {
-  var values = Values.narrow(start), model = start.map(item => Int(item))
-  for step in steps {
-    if model.is_empty() { return }
+  var values = Values.new(), model = List<Int>()
+  for step in start.map(value => Step.start(value)) + [Step.start(0)] + steps {
     match step {
-      :insert(place, value) => {
-        values.insert(place % (model.size + 1), value)
-        model.insert(place % (model.size + 1), value)
+      :start(value) => {
+        values.start(model.size, value)
+        model.push(value)
       }
       :set(place, value) => {
         values.set(place % model.size, value)
@@ -21,15 +16,13 @@ test "values agree with a list of Ints" (start: List<i32>, steps: List<Step>) {
       }
       :add(place, amount) => expect_sum(edit values, edit model, place % model.size, amount)
       :count(place, amount) => expect_sum(edit values, edit model, place % model.size, amount)
-      :remove(place) => {
-        values.remove(place % model.size)
-        _ = model.remove(place % model.size)
+      :reverse_all => {
+        places = List.filled_by(min(model.size, 256), at => u8(at)).reversed()
+        (values, model) = (values.gather(places), places.map(place => model[place]))
       }
     }
 
-    expect values.list() == model and values.size() == model.size
-    expect values.part(model.size / 3, model.size / 2).list()
-      == model[model.size / 3..model.size / 2]
+    expect values.first(model.size) == model
   }
 }
 
@@ -53,7 +46,7 @@ const edges: List<Int> = [
 
 test "a sum is exact on both sides of each width's limits" {
   var values = Values.new(), model: List<Int> = [7, each(edges), -7]
-  for at, value in model { values.insert(at, value) }
+  for at, value in model { values.start(at, value) }
   expect_sum(edit values, edit model, 1, each(edges))
-  expect values.list() == model
+  expect values.first(3) == model
 }
