@@ -10,7 +10,8 @@
 
 pub module
 
-import ./src/entries { Request }
+import ./src/entries { Outcome, Request, Spot }
+import ./src/hints { Hint, Hints }
 import ./src/keys { Key, Probe, Span }
 import ./src/reshaping
 import ./src/routes { Routes, root_slot }
@@ -40,9 +41,14 @@ pub NewMap is SplitMap { with Slots = slots.new(@tuning) }
 // Returns a provider of `SplitMap` that starts out empty.
 pub fn new(tuning: Tuning = Tuning {}) -> NewMap { NewMap { tuning } }
 
-// One thread's way into the map of the nearest `with`. It remembers the routing tree, so keep it
-// for many calls. It holds no data and no lock, and is never too old to use.
-pub type Handle { routes: Frozen<Routes>, sampler: Sampler = Sampler.new() }
+// One thread's way into the map of the nearest `with`. It remembers the routing tree and where it
+// found its keys, so keep it for many calls. It holds no data and no lock, and is never too old to
+// use.
+pub type Handle {
+  routes: Frozen<Routes>,
+  hints: Hints = Hints.new(),
+  sampler: Sampler = Sampler.new(),
+}
 
 pub fn Handle.new() -> Handle { Handle { routes: Frozen.of(Routes.new()) } }
 
@@ -105,18 +111,27 @@ pub fn shape() -> Shape uses Slots {
 }
 
 // Takes a request to the key's leaf, and returns the value that the key had before.
-fn Handle.call(edit self, text: Str, request: Request) -> Int? {
+inline fn Handle.call(edit self, text: Str, request: Request) -> Int? {
   key = Probe.of(text)
+  hash = key.hash()
+  var hint = @hints.get(hash) else Hint { slot: @routes.slot_of(key), spot: Spot.unknown() }
   loop {
-    slot = @routes.slot_of(key)
-    match Slots.serve(slot, @sampler.observe(slot), key, request) {
-      :served(previous, pressure) => {
+    slot = hint.slot
+    match Slots.serve(slot, @sampler.observe(slot), key, hint.spot, request) {
+      :served(Outcome { previous, found }, pressure) => {
+        if found is some(spot) { @hints.remember(hash, Hint { slot, spot }) }
         reshaping.relieve(slot, key, pressure)
         return previous
       }
-      :retry => @routes = Slots.routes(root_slot)
+      :retry => hint = Hint { slot: @reroute(key, slot), spot: Spot.unknown() }
     }
   }
+}
+
+// Returns another slot to try. If the tree leads to the one that was wrong, it's out of date.
+fn Handle.reroute(edit self, key: Probe, wrong_slot: Int) -> Int {
+  if @routes.slot_of(key) == wrong_slot { @routes = Slots.routes(root_slot) }
+  @routes.slot_of(key)
 }
 
 fn Handle.read(edit self, span: Span) -> Snapshot {

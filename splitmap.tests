@@ -1,5 +1,6 @@
 // Splits and joins on one thread, where a test can stage each collision.
 
+import cores
 import ./tests/clocks { TickingClock }
 
 const touchy = Tuning {
@@ -19,6 +20,9 @@ fn filled() -> Handle {
   Slots.reset_score(1)
   words
 }
+
+// Returns a handle that uses hints from its first call.
+fn hinted() -> Handle { Handle { ..Handle.new(), hints: Hints.with_table() } }
 
 // Makes a lookup that has to wait, which adds 5 to the score.
 fn collide_at(text: Str) {
@@ -167,13 +171,44 @@ test "a handle from a map with more slots works in a smaller one" with SplitMap 
   }
 }
 
+test "hints that are out of date, or from another map, still lead to the right key" {
+  var words = hinted()
+  with SplitMap = new(touchy) {
+    _ = filled()
+    for at, letter in letters { expect words.get(letter) == at }
+    crowd("c")
+    crowd("f")
+    for at, letter in letters { expect words.add(letter, 0) == at }
+    expect words.hints.get(Probe.of("g").hash())?.slot == words.routes.slot_of(Probe.of("g"))
+  }
+
+  with SplitMap = new(Tuning { ..touchy, max_leaves: each(1, 2, 8) }) {
+    for at in reverse 0..8 { expect words.put(letters[at], at) is none }
+    expect has_every_letter(edit words)
+  }
+}
+
+test "threads that follow hints lose no update as leaves split and join" {
+  restless = Tuning { sample_every: 1, threshold: 1, wait_points: 4, block_capacity: 2 }
+  with SplitMap = new(restless), Clock = TickingClock {} {
+    sums = simulate(only: [], () => cores.map([1, 2, 3], _ => {
+      var words = hinted()
+      List.filled_by(12, i => words.add(letters[i % 4], 1))
+    })).flatten()
+
+    for letter in 0..4 {
+      expect List.filled_by(9, i => sums[4 * i + letter]).sorted() == [1, 2, 3, 4, 5, 6, 7, 8, 9]
+    }
+  }
+}
+
 type Letter = Int where 0 <= it < 8
 type Step = call(Letter, Request) | scan(Letter, Letter) | collide(Letter)
 
 test "the map agrees with a plain Map, however it's reshaped" (steps: List<Step>) {
   with SplitMap = new(Tuning { ..touchy, threshold: 2, max_leaves: each(2, 8) }) {
-    // The handles take turns, so that each often has an old tree.
-    var handles = [filled(), Handle.new(), Handle.new()]
+    // The handles take turns, so that each often has an old tree, and the last has old hints.
+    var handles = [filled(), Handle.new(), hinted()]
     var model = Map.of_pairs(List.filled_by(8, at => (Text(letters[at]), at)))
     for turn, step in steps {
       edit words = handles[turn % 3]

@@ -25,13 +25,15 @@ pub type Count = Int where 0 <= it <= most_keys
 
 // The key in a place has `tags[place]`, and starts at `starts[place]`. The last one ends at `end`,
 // and after it come enough zeros to read any key as 16 bytes. A place that's unused, or whose key
-// was removed, has the tag 0, which no key has.
+// was removed, has the tag 0, which no key has, and its bit of `held` is clear.
 pub type BlockKeys {
   // This comes first because lookups don't read it, and range reads write the count of references
   // that's next to it.
   by_rank: [u8; most_keys] = [0; most_keys],
   pub readonly size: Count = 0,
   places: Count = 0,
+  // A hint is checked against this, which is beside `text`, to save reading a line of tags.
+  held: [u64; most_keys / 64] = [0; most_keys / 64],
   end: Size = 0,
   text: Text = "",
   tags: [u16; most_keys] = [0; most_keys],
@@ -53,6 +55,10 @@ inline fn BlockKeys.end_of(self, place: Size) -> Size {
 
 inline fn BlockKeys.probe_in(self, place: Size) -> Probe {
   Probe.within(@text.bytes, @starts[place], @end_of(place))
+}
+
+pub inline fn BlockKeys.has_in(self, place: Size, key: Probe) -> Bool {
+  (@held[place / 64] >> (place % 64)) & 1 == 1 and @probe_in(place).equals(key)
 }
 
 // Returns the place of `key`, or none if it isn't here.
@@ -122,6 +128,7 @@ inline fn BlockKeys.append(edit self, key: Str, tag: u16) -> Size {
   place = @places
   @text.replace_range(@end, @end + key.size, key)
   (@tags[place], @starts[place]) = (tag, u16(@end))
+  @held[place / 64] |= 1 << (place % 64)
   @end += key.size
   @places += 1
   place
@@ -133,6 +140,7 @@ pub fn BlockKeys.remove(edit self, place: Size) {
   @size -= 1
   @by_rank.copy_items(rank + 1, rank, @size - rank)
   @tags[place] = 0
+  @held[place / 64] &= ~(1 << (place % 64))
 
   start = @starts[place]
   if place + 1 == @places and @end - start <= zeros.size {

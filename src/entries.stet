@@ -1,5 +1,6 @@
 // The sorted entries of one leaf, for one thread at a time.
 
+import hint
 import ./block_keys { BlockKeys, most_keys }
 import ./fences { Fences }
 import ./keys { Key, Probe, Span }
@@ -11,6 +12,15 @@ pub type BlockCapacity = Int where it >= 2
 
 // What a call does to one key. An `add` that would overflow leaves the value as it is.
 pub type Request = get | put(Int) | add(Int) | remove
+
+// A place in one of a leaf's blocks.
+pub data Spot { block: Size, place: Size }
+
+// No leaf has this spot.
+pub inline fn Spot.unknown() -> Spot { Spot { block: 1 << 56, place: 0 } }
+
+// The value that a key had before a request, and where the key was found, if that took a search.
+pub data Outcome { previous: Int?, found: Spot? }
 
 // Keys seldom change, so snapshots share them, and they're copied only if they change meanwhile.
 // Values change all the time, so a snapshot copies them. Counting a word then writes to just one
@@ -46,19 +56,34 @@ pub fn Entries.new(capacity: BlockCapacity) -> Entries {
   Entries { capacity: min(capacity, most_keys), blocks: [Block.new()] }
 }
 
-// Carries out the request, and returns the value that the key had before.
-pub inline fn Entries.apply(edit self, key: Probe, request: Request) -> Int? {
-  index = @fences.part_of(key)
-  place = @blocks[index].keys.find(key) else {
-    if request is :put(value) | :add(value) { key.lend_text(text => @insert(index, text, value)) }
-    return none
+// Carries out the request. It looks for the key at `guess` first, which may be anywhere.
+pub inline fn Entries.apply(edit self, key: Probe, guess: Spot, request: Request) -> Outcome {
+  if guess.block < @blocks.size and @blocks[guess.block].keys.has_in(guess.place, key) {
+    return Outcome { previous: @apply_at(guess, request), found: none }
   }
 
-  if request is :add(amount) { return @blocks[index].values.add(place, amount) }
+  @search_and_apply(key, request)
+}
 
-  previous = @blocks[index].values.at(place)
-  if request is :put(value) { @blocks[index].values.set(place, value) }
-  if request is :remove { @remove(index, place) }
+fn Entries.search_and_apply(edit self, key: Probe, request: Request) -> Outcome {
+  hint.no_inline()
+  block = @fences.part_of(key)
+  if @blocks[block].keys.find(key) is some(place) {
+    spot = Spot { block, place }
+    return Outcome { previous: @apply_at(spot, request), found: spot }
+  }
+
+  if request is :put(value) | :add(value) { key.lend_text(text => @insert(block, text, value)) }
+  Outcome { previous: none, found: none }
+}
+
+// Returns the value that was at `spot`.
+inline fn Entries.apply_at(edit self, spot: Spot, request: Request) -> Int {
+  if request is :add(amount) { return @blocks[spot.block].values.add(spot.place, amount) }
+
+  previous = @blocks[spot.block].values.at(spot.place)
+  if request is :put(value) { @blocks[spot.block].values.set(spot.place, value) }
+  if request is :remove { @remove(spot.block, spot.place) }
   previous
 }
 

@@ -7,6 +7,10 @@ fn key_of(number: Int) -> Key {
   Key.of(if number % 3 == 0 { "{number.zero_pad(3)} is a long key" } else { number.zero_pad(3) })
 }
 
+fn Entries.carry_out(edit self, key: Probe, request: Request) -> Int? {
+  @apply(key, Spot.unknown(), request).previous
+}
+
 fn Entries.pairs(self) -> List<(Key, Int)> {
   @blocks.flat_map(
     block => List.filled_by(block.keys.size, i => (Key.of(block.keys.key_at(i)), block.value_at(i)))
@@ -29,7 +33,7 @@ fn Entries.expect_sound(self) {
 
 fn filled(capacity: BlockCapacity, numbers: [Int]) -> Entries {
   var entries = Entries.new(capacity)
-  for number in numbers { _ = entries.apply(key_of(number).probe(), :put(number)) }
+  for number in numbers { _ = entries.carry_out(key_of(number).probe(), :put(number)) }
   entries
 }
 
@@ -37,7 +41,7 @@ test "entries agree with a plain array" (steps: List<Step>) {
   var entries = Entries.new(each(2, 4)), model = List<Int?>.filled(24, none)
   for step in steps {
     previous = model[step.number]
-    expect entries.apply(key_of(step.number).probe(), step.request) == previous
+    expect entries.carry_out(key_of(step.number).probe(), step.request) == previous
     model[step.number] = match step.request {
       :get => previous
       :put(value) => value
@@ -55,19 +59,47 @@ test "entries agree with a plain array" (steps: List<Step>) {
   }
 }
 
+type Small = Int where 0 <= it < 5
+
+data Guessed { step: Step, block: Small, place: Small, is_remembered: Bool }
+
+test "no guess changes what a request does" (steps: List<Guessed>) {
+  var entries = filled(each(2, 4, 128), [0, 1, 2, 3]), spots = List.filled(24, Spot.unknown())
+  var plain = copy entries
+  for Guessed { step, block, place, is_remembered } in steps {
+    key = key_of(step.number)
+    guess = if is_remembered { spots[step.number] } else { Spot { block, place } }
+    outcome = entries.apply(key.probe(), guess, step.request)
+    if outcome.found is some(spot) { spots[step.number] = spot }
+    expect outcome.previous == plain.carry_out(key.probe(), step.request)
+    expect entries.pairs() == plain.pairs()
+  }
+}
+
+test "a spot saves a search until its key is removed" {
+  var entries = filled(128, [1, 2, 4])
+  key = key_of(each(2, 4))
+  spot = entries.apply(key.probe(), Spot.unknown(), :put(7)).found else panic("it was there")
+  _ = entries.carry_out(key_of(0).probe(), each(Request.get, Request.put(0)))
+  expect entries.apply(key.probe(), spot, :remove) == Outcome { previous: 7, found: none }
+  expect entries.apply(key.probe(), spot, :get) == Outcome { previous: none, found: none }
+}
+
 test "keys of any size are kept, among short ones" (steps: List<Step>) {
   words = List.filled_by(24, n => n.zero_pad(2) + "x".repeat([0, 3000, 0, 5000, 70_000][n % 5]))
   var entries = Entries.new(64), model = List<Int?>.filled(24, none)
   for turn, step in steps {
     value: Int? = if step.request is :remove { none } else { turn }
     request: Request = if value is none { :remove } else { :put(turn) }
-    expect entries.apply(Probe.of(words[step.number]), request)
+    expect entries.carry_out(Probe.of(words[step.number]), request)
       == replace(edit model[step.number], value)
   }
 
   entries.expect_sound()
   expect entries.size() == model.count(value => value is not none)
-  for number, word in words { expect entries.apply(Probe.of(word), :get) == model[number] }
+  for number, word in words {
+    expect entries.carry_out(Probe.of(word), :get) == model[number]
+  }
 }
 
 test "blocks go away as their keys are removed" {
@@ -77,7 +109,7 @@ test "blocks go away as their keys are removed" {
   stride = each(1, 199, 73)
   for i in 0..200 {
     number = i * stride % 200
-    expect entries.apply(key_of(number).probe(), :remove) == number
+    expect entries.carry_out(key_of(number).probe(), :remove) == number
     entries.expect_sound()
     expect entries.blocks.size <= entries.size() / 2 + 1
   }
@@ -124,7 +156,9 @@ test "pieces hold a span's entries as they were" (
 
   expected = entries.pairs().filter(((_, number)) => low <= number < (high else 24))
   pieces = entries.pieces(span)
-  for step in later { _ = entries.apply(key_of(step.number).probe(), step.request) }
+  for step in later {
+    _ = entries.carry_out(key_of(step.number).probe(), step.request)
+  }
 
   var found = List<(Key, Int)>()
   for piece in pieces { piece.each((key, value) => found.push((Key.of(key), value))) }

@@ -90,8 +90,11 @@ pub inline fn Probe.within(text: [u8], start: Size, end: Size) -> Probe {
   }
 }
 
-// Returns a hash of the key, which is never 0.
-pub inline fn Probe.tag(self) -> u16 {
+// Returns a short hash of the key, which is never 0.
+pub inline fn Probe.tag(self) -> u16 { u16(@hash() >> 48) | 1 }
+
+// The high bits are the best mixed.
+pub inline fn Probe.hash(self) -> u64 {
   var hash = @head *% head_factor +% @rest *% rest_factor
   if @is_long() {
     last = @whole.size - 8
@@ -102,7 +105,7 @@ pub inline fn Probe.tag(self) -> u16 {
     hash = (hash.rotate_left(32) ^ @whole.load_le64(last)) *% head_factor
   }
 
-  u16(hash >> 48) | 1
+  hash
 }
 
 pub inline fn Probe.is_long(self) -> Bool { @rest & 0xff == packed_size }

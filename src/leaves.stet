@@ -1,6 +1,6 @@
 // A leaf, which holds all of the map's entries in one span of keys, and scores the calls on them.
 
-import ./entries { Entries, Request }
+import ./entries { Entries, Outcome, Request, Spot }
 import ./keys { Probe, Span }
 import ./tuning { Event, Pressure, Tuning }
 
@@ -16,11 +16,10 @@ pub fn Leaf.new(tuning: Tuning) -> Leaf {
   Leaf { span: Span.everything(), entries: Entries.new(tuning.block_capacity), tuning }
 }
 
-// Carries out the request, and returns the value that the key had before.
-pub fn Leaf.serve(edit self, key: Probe, request: Request) -> Int? {
+pub inline fn Leaf.serve(edit self, key: Probe, guess: Spot, request: Request) -> Outcome {
   proved require @span.has(key)
 
-  @entries.apply(key, request)
+  @entries.apply(key, guess, request)
 }
 
 pub fn Leaf.pressure(self) -> Pressure { @tuning.pressure_at(@score) }

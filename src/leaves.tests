@@ -10,7 +10,7 @@ const small = Tuning {
 
 fn leaf_of(words: [Str]) -> Leaf {
   var leaf = Leaf.new(small)
-  for word in words { _ = leaf.serve(Probe.of(word), :put(1)) }
+  for word in words { _ = leaf.serve(Probe.of(word), Spot.unknown(), :put(1)) }
   leaf
 }
 
@@ -58,5 +58,7 @@ test "a leaf absorbs a neighbor from either side" {
   heir.absorb(retired)
   expect heir.span == Span.everything() and heir.score == 0
   expect heir.entries.size() == 3
-  for word in ["a", "b", "c"] { expect heir.serve(Probe.of(word), :get) == 1 }
+  for word in ["a", "b", "c"] {
+    expect heir.serve(Probe.of(word), Spot.unknown(), :get).previous == 1
+  }
 }

@@ -3,7 +3,7 @@
 // Each method runs with its slot's lock held. Its first argument only picks the slot. The routing
 // tree is in the same list as the leaves, so that one `atomic` block can hold both.
 
-import ./entries { Piece, Request }
+import ./entries { Outcome, Piece, Request, Spot }
 import ./keys { Probe, Span }
 import ./leaves { Leaf }
 import ./routes { Routes, first_leaf_slot, root_slot }
@@ -31,7 +31,7 @@ pub locked port Slots = Slot {
 pub type Slot { tuning: Tuning, tree: Frozen<Routes>? = none, leaf: Leaf? = none }
 
 // `retry` means that the leaf which the caller was routed to has retired or given up the key.
-pub type Reply = retry | served(Int?, Pressure)
+pub type Reply = retry | served(Outcome, Pressure)
 
 // Returns the slots of an empty map.
 pub fn new(tuning: Tuning) -> List<Slot> {
@@ -53,13 +53,20 @@ fn Slot.spare_slot(self, slot: Int) -> Int? { @routes(slot).spare_slot(@tuning.m
 fn Slot.knock(edit self, _slot: Int) -> SampleGap { @tuning.sample_every }
 
 // A call that wasn't timed has no event, and so doesn't write to the score's cache line.
-fn Slot.serve(edit self, _slot: Int, event: Event?, key: Probe, request: Request) -> Reply {
+inline fn Slot.serve(
+  edit self,
+  _slot: Int,
+  event: Event?,
+  key: Probe,
+  guess: Spot,
+  request: Request,
+) -> Reply {
   claim (result is not :retry) == (old @leaf is some(reached) and reached.span.has(key))
   claim if result is :retry { identical(self, old self) }
 
   edit leaf = @leaf else return :retry
   if not leaf.span.has(key) { return :retry }
-  :served(leaf.serve(key, request), leaf.record(event))
+  :served(leaf.serve(key, guess, request), leaf.record(event))
 }
 
 // Returns the keys that this slot's leaf is for, or none if it has retired.

@@ -1,19 +1,22 @@
 const touchy = Tuning { threshold: 10, wait_points: 20 }
+const new_key = Outcome { previous: none, found: none }
 
 test "only a timed call is scored" with Slots = new(touchy) {
-  expect Slots.serve(1, none, Probe.of("a"), :put(1)) == :served(none, :steady)
+  expect Slots.serve(1, none, Probe.of("a"), Spot.unknown(), :put(1)) == :served(new_key, :steady)
   expect Slots.score(1) == 0
-  expect Slots.serve(1, :waited, Probe.of("b"), :put(2)) == :served(none, :crowded)
+  expect Slots.serve(1, :waited, Probe.of("b"), Spot.unknown(), :put(2))
+    == :served(new_key, :crowded)
 }
 
 test "callers that never wait don't crowd a leaf" with Slots = new(touchy) {
   for n in 0..50 {
-    expect Slots.serve(1, :went_straight_in, Probe.of("{n}"), :put(n)) == :served(none, :steady)
+    expect Slots.serve(1, :went_straight_in, Probe.of("{n}"), Spot.unknown(), :put(n))
+      == :served(new_key, :steady)
     expect Slots.scan(1, :went_straight_in, Span.everything()).1 == :steady
   }
 }
 
 test "a slot with no leaf sends its caller back" with Slots = new(touchy) {
-  expect Slots.serve(2, :waited, Probe.of("a"), :put(1)) == :retry
+  expect Slots.serve(2, :waited, Probe.of("a"), Spot.unknown(), :put(1)) == :retry
   expect Slots.span(2) is none
 }
