@@ -135,7 +135,7 @@ fn Handle.reroute(edit self, key: Probe, wrong_slot: Int) -> Int {
 }
 
 fn Handle.read(edit self, span: Span) -> Snapshot {
-  if span.is_empty() { return snapshots.of([]) }
+  if span.is_empty() { return snapshots.empty() }
   loop {
     if scans.try_read(span, @routes.slots_of(span), edit @sampler) is some(snapshot) {
       return snapshot

@@ -95,6 +95,15 @@ pub fn BlockKeys.count_before(self, key: Probe) -> Size {
   low
 }
 
+pub inline fn BlockKeys.prefetch_ranks(self) { @by_rank.prefetch(0) }
+
+// Starts to load all that a walk reads, apart from the text.
+pub inline fn BlockKeys.prefetch_offsets(self) {
+  for at in 0..most_keys by 64 { @by_rank.prefetch(at) }
+  for at in 0..=most_keys by 32 { @starts.prefetch(at) }
+  @held.prefetch(0)
+}
+
 pub inline fn BlockKeys.prefetch_text(self) {
   for at in 0..min(@end, most_shared_bytes) by 64 { @text.bytes.prefetch(at) }
 }

@@ -1,14 +1,17 @@
 // The sorted entries of one leaf, for one thread at a time.
 
 import hint
-import ./block_keys { BlockKeys, most_keys }
+import ./block_keys { most_keys }
+import ./blocks { Block }
 import ./fences { Fences }
 import ./keys { Key, Probe, Span }
-import ./values { Values }
 
 // A block is cut in two before it would have more entries than this, or than `most_keys`. Two is
 // the least that leaves both halves with something in them.
 pub type BlockCapacity = Int where it >= 2
+
+// How many blocks a range read loads ahead of the one that it's copying.
+const lookahead = 4
 
 // What a call does to one key. An `add` that would overflow leaves the value as it is.
 pub type Request = get | put(Int) | add(Int) | remove
@@ -21,32 +24,6 @@ pub inline fn Spot.unknown() -> Spot { Spot { block: 1 << 56, place: 0 } }
 
 // The value that a key had before a request, and where the key was found, if that took a search.
 pub data Outcome { previous: Int?, found: Spot? }
-
-// Keys seldom change, so snapshots share them, and they're copied only if they change meanwhile.
-// Values change all the time, so a snapshot copies them. Counting a word then writes to just one
-// cache line, and not to one that other cores search.
-type Block { keys: Frozen<BlockKeys>, values: Values }
-
-fn Block.new() -> Block {
-  Block { keys: Frozen.of(BlockKeys.new()), values: Values.new() }
-}
-
-fn Block.insert(edit self, rank: Size, key: Str, value: Int) {
-  @values.start(@keys.edit_value(held => held.insert(rank, key)), value)
-}
-
-fn Block.remove(edit self, place: Size) {
-  @keys.edit_value(held => held.remove(place))
-  if @keys.is_mostly_removed() { self = @part(0, @keys.size) }
-}
-
-fn Block.value_at(self, rank: Size) -> Int { @values.at(@keys.place_of(rank)) }
-
-// Returns a copy of the entries whose ranks are from `low` up to `high`.
-fn Block.part(self, low: Size, high: Size) -> Block {
-  (part, places) = @keys.part(low, high)
-  Block { keys: Frozen.of(part), values: @values.gather(places) }
-}
 
 // A B-tree of two levels, in which `blocks[i]` has the keys in part `i` of `fences`. There's always
 // a block, and it can be empty only if it's the only one.
@@ -124,20 +101,22 @@ pub fn Entries.append(edit self, fence: Key, take upper: Entries) {
   @merge_if_sparse(seam)
 }
 
-// Returns the entries in `span`, in order.
-pub fn Entries.pieces(self, span: Span) -> List<Piece> {
+// Starts to load the first blocks that `blocks_for` will copy.
+pub fn Entries.prefetch_for(self, span: Span) {
+  first = @fences.part_of(span.low.probe())
+  for block in @blocks[first..].first_items(lookahead) { block.prefetch_for_copy() }
+}
+
+// Returns copies of the blocks that have the entries in `span`. The first may have some that are
+// below it, and the last some that are above it.
+pub fn Entries.blocks_for(self, span: Span) -> List<Block> {
   require not span.is_empty()
 
   (first, last) = @fences.parts_touched(span)
-  List.filled_by(last + 1 - first, offset => {
-    index = first + offset
-    block = @blocks[index]
-    var start = 0, end = block.keys.size
-    if index == first { start = block.keys.count_before(span.low.probe()) }
-
-    if index == last and span.high is some(high) { end = block.keys.count_before(high.probe()) }
-
-    Piece { block, start, end }
+  touched = @blocks[first..last + 1]
+  List.filled_by(touched.size, index => {
+    if touched.get(index + lookahead) is some(ahead) { ahead.prefetch_for_copy() }
+    touched[index]
   })
 }
 
@@ -193,28 +172,10 @@ fn Entries.merge_if_sparse(edit self, index: Size) {
     _ = @blocks.remove(if lower.size == 0 { index } else { index + 1 })
   } else if lower.size + upper.size <= @capacity / 2 and lower.is_short_with(upper.value) {
     moved = @blocks.remove(index + 1)
-    edit block = @blocks[index]
-    block = block.part(0, block.keys.size)
-    for rank in 0..moved.keys.size {
-      block.insert(block.keys.size, moved.keys.key_at(rank), moved.value_at(rank))
-    }
+    @blocks[index].append(moved)
   } else {
     return
   }
 
   @fences.merge(index)
-}
-
-// The entries of a block whose ranks are from `start` up to `end`. Later updates don't change it.
-pub type Piece { block: Block, start: Size, end: Size }
-
-pub fn Piece.size(self) -> Int { @end - @start }
-
-pub inline fn Piece.each<E>(self, visit: fn(Str, Int) fails E) fails E {
-  held = @block.keys.value
-  held.prefetch_text()
-  for rank in @start..@end {
-    place = held.place_of(rank)
-    visit(held.key_in(place), @block.values.at(place))
-  }
 }

@@ -1,3 +1,5 @@
+import ./snapshots
+
 // Few keys, so that steps often meet. Every third is too long to be packed.
 type Number = Int where 0 <= it < 24
 
@@ -13,7 +15,10 @@ fn Entries.carry_out(edit self, key: Probe, request: Request) -> Int? {
 
 fn Entries.pairs(self) -> List<(Key, Int)> {
   @blocks.flat_map(
-    block => List.filled_by(block.keys.size, i => (Key.of(block.keys.key_at(i)), block.value_at(i)))
+    block => List.filled_by(
+      block.keys.size,
+      i => (Key.of(block.keys.key_at(i)), block.values.at(block.keys.place_of(i))),
+    )
   )
 }
 
@@ -144,7 +149,7 @@ test "either side of a join may be empty" {
   expect lower.pairs() == both
 }
 
-test "pieces hold a span's entries as they were" (
+test "a snapshot holds a span's entries as they were" (
   numbers: List<Number>,
   low: Number,
   high: Number?,
@@ -155,13 +160,13 @@ test "pieces hold a span's entries as they were" (
   if span.is_empty() { return }
 
   expected = entries.pairs().filter(((_, number)) => low <= number < (high else 24))
-  pieces = entries.pieces(span)
+  snapshot = snapshots.of(entries.blocks_for(span), span)
   for step in later {
     _ = entries.carry_out(key_of(step.number).probe(), step.request)
   }
 
   var found = List<(Key, Int)>()
-  for piece in pieces { piece.each((key, value) => found.push((Key.of(key), value))) }
+  snapshot.each((key, value) => found.push((Key.of(key), value)))
   expect found == expected
-  expect pieces.sum(piece => piece.size()) == expected.size
+  expect snapshot.size() == expected.size
 }

@@ -46,8 +46,10 @@ inline fn Fences.count_passed(self, low: Size, step: Size, head: u64) -> Size {
 pub fn Fences.parts_touched(self, span: Span) -> (Size, Size) {
   require not span.is_empty()
 
-  end = if span.high is some(high) { keys.count_before(@starts, high.probe()) } else { @parts() }
-  (@part_of(span.low.probe()), end - 1)
+  first = @part_of(span.low.probe())
+  high = span.high else return (first, @parts() - 1)
+  last = @part_of(high.probe())
+  (first, last - Int(@heads[last] == high.head and @starts[last] == high))
 }
 
 // Cuts a part in two, so that the one after it begins at `start`.

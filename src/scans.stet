@@ -1,6 +1,6 @@
 // Reading a span of keys at one instant.
 
-import ./entries { Piece }
+import ./blocks { Block }
 import ./keys { Span }
 import ./reshaping
 import ./slots { Slots }
@@ -16,19 +16,21 @@ pub fn try_read(span: Span, path: [Int], edit sampler: Sampler) -> Snapshot? {
   }
 
   event = if path is [only] { sampler.observe(only) } else { some(Event.scanned_with_others) }
-  var pieces = List<Piece>(), pressures = List<Pressure>()
+  var blocks = List<Block>(), pressures = List<Pressure>()
   atomic Slots[..path] {
     var spans = List<Span>()
     for slot in path { spans.push(try Slots.span(slot)) }
     if not span.is_tiled_by(spans) { return none }
 
+    // Busy leaves are small, and their values are in other cores' caches, so all load together.
+    for slot in path { Slots.prefetch(slot, span) }
     for slot in path {
       (found, pressure) = Slots.scan(slot, event, span)
-      pieces.append(found)
+      blocks.append(found)
       pressures.push(pressure)
     }
   }
 
   for at, pressure in pressures { reshaping.relieve(path[at], span.low.probe(), pressure) }
-  snapshots.of(pieces)
+  snapshots.of(blocks, span)
 }

@@ -3,7 +3,8 @@
 // Each method runs with its slot's lock held. Its first argument only picks the slot. The routing
 // tree is in the same list as the leaves, so that one `atomic` block can hold both.
 
-import ./entries { Outcome, Piece, Request, Spot }
+import ./blocks { Block }
+import ./entries { Outcome, Request, Spot }
 import ./keys { Probe, Span }
 import ./leaves { Leaf }
 import ./routes { Routes, first_leaf_slot, root_slot }
@@ -16,6 +17,7 @@ pub locked port Slots = Slot {
   knock,
   serve,
   span,
+  prefetch,
   scan,
   size,
   score,
@@ -72,10 +74,14 @@ inline fn Slot.serve(
 // Returns the keys that this slot's leaf is for, or none if it has retired.
 fn Slot.span(self, _slot: Int) -> Span? { @leaf?.span }
 
-// Returns the leaf's entries in `span`.
-fn Slot.scan(edit self, _slot: Int, event: Event?, span: Span) -> (List<Piece>, Pressure) {
+fn Slot.prefetch(self, _slot: Int, span: Span) {
+  if @leaf is some(leaf) { leaf.entries.prefetch_for(span) }
+}
+
+// Returns copies of the leaf's blocks that `span` touches.
+fn Slot.scan(edit self, _slot: Int, event: Event?, span: Span) -> (List<Block>, Pressure) {
   edit leaf = @leaf else panic("a scan checks its leaves, under the same locks")
-  (leaf.entries.pieces(span), leaf.record(event))
+  (leaf.entries.blocks_for(span), leaf.record(event))
 }
 
 fn Slot.size(self, _slot: Int) -> Int? { @leaf?.entries.size() }

@@ -1,20 +1,58 @@
 // The answer to a range read.
 
-import ./entries { Piece }
+import ./blocks { Block }
+import ./keys { Span }
 
 pub data Entry { key: Text, value: Int }
 
 // The entries of a range as they stood at one instant, in the order of their keys' bytes. It holds
 // no lock, and later updates don't change it.
-pub type Snapshot { pieces: List<Piece> }
+pub type Snapshot {
+  blocks: List<Block> = [],
+  // The rank where the range starts in the first block, and where it ends in the last.
+  start: Size = 0,
+  end: Size = 0,
+}
 
-pub fn of(take pieces: List<Piece>) -> Snapshot { Snapshot { pieces } }
+pub fn empty() -> Snapshot { Snapshot {} }
 
-pub fn Snapshot.size(self) -> Int { @pieces.sum(piece => piece.size()) }
+// Returns the entries of `blocks` that are in `span`. Only the first and last may have others.
+pub fn of(take blocks: List<Block>, span: Span) -> Snapshot {
+  require not blocks.is_empty()
+
+  last = blocks[blocks.size - 1].keys.value
+  end = if span.high is some(high) { last.count_before(high.probe()) } else { last.size }
+  Snapshot { start: blocks[0].keys.count_before(span.low.probe()), end, blocks }
+}
+
+inline fn Snapshot.ranks_in(self, index: Size) -> (Size, Size) {
+  end = if index == @blocks.size - 1 { @end } else { @blocks[index].keys.size }
+  (if index == 0 { @start } else { 0 }, end)
+}
+
+pub fn Snapshot.size(self) -> Int {
+  var size = 0
+  for index in 0..@blocks.size {
+    (low, high) = @ranks_in(index)
+    size += high - low
+  }
+
+  size
+}
 
 // Lends each entry to `visit`, without allocating. It stops if `visit` fails.
 pub fn Snapshot.each<E>(self, visit: fn(Str, Int) fails E) fails E {
-  for piece in @pieces { piece.each(visit) }
+  for index, block in @blocks {
+    // A block's text can't be fetched until the line that points to it has come.
+    if @blocks.get(index + 2) is some(later) { later.keys.prefetch_offsets() }
+    if @blocks.get(index + 1) is some(next) {
+      next.keys.prefetch_text()
+      next.values.prefetch()
+    }
+
+    (low, high) = @ranks_in(index)
+    block.each(low, high, visit)
+  }
 }
 
 // Returns a copy of the entries.

@@ -50,6 +50,10 @@ fn read_late(items: [i32], at: Size) -> i32 {
   items[at % items.size]
 }
 
+pub inline fn Values.prefetch(self) {
+  for at in 0..@narrow.size by growth { @narrow.prefetch(at) }
+}
+
 // Sets the value of a new key, whose place may be the next after the last.
 pub fn Values.start(edit self, at: Size, value: Int) {
   if edit @wide is some(wide) { wide.value.grow_to(at + 1, 0) } else { @make_room(at + 1) }
