@@ -153,12 +153,12 @@ test "a map that has used all of its locks still follows the traffic" with Split
   var words = Handle.new()
   names = List.filled_by(300, n => n.zero_pad(3))
   for name in names { _ = words.put(name, 1) }
-  for name in names[1..127] { crowd(name) }
-  expect shape().leaves.size == 127
+  for name in names[1..255] { crowd(name) }
+  expect shape().leaves.size == 255
   expect words.range("").entries().map(entry => entry.key) == names
 
-  for _ in 0..6 { crowd("250") }
-  expect shape().leaves.has(LeafShape { start: "250", size: 1 })
+  for _ in 0..6 { crowd("280") }
+  expect shape().leaves.has(LeafShape { start: "280", size: 1 })
   expect words.range("").entries().map(entry => entry.key) == names
 }
 

@@ -7,9 +7,15 @@ import ./tuning { Event, Pressure, Tuning }
 pub type Leaf {
   pub readonly span: Span,
   pub readonly entries: Entries,
-  pub readonly score: Int = 0,
+  tally: Box<Tally> = Box.of(Tally {}),
   pub readonly tuning: Tuning,
 }
+
+// The score has a cache line to itself. Otherwise each timed call would take away the line that all
+// other threads read to find the entries.
+type Tally { score: Int = 0, padding: [Int; 7] = [0; 7] }
+
+pub fn Leaf.score(self) -> Int { @tally.score }
 
 // Returns the only leaf of an empty map.
 pub fn Leaf.new(tuning: Tuning) -> Leaf {
@@ -22,12 +28,12 @@ pub inline fn Leaf.serve(edit self, key: Probe, guess: Spot, request: Request) -
   @entries.apply(key, guess, request)
 }
 
-pub fn Leaf.pressure(self) -> Pressure { @tuning.pressure_at(@score) }
+pub fn Leaf.pressure(self) -> Pressure { @tuning.pressure_at(@score()) }
 
 // Scores an event, and says whether the leaf should now split or join. A leaf that can't do so
 // starts again from 0, so that its callers don't keep trying.
 pub fn Leaf.record(edit self, event: Event?) -> Pressure {
-  @score += @tuning.points_for(event else return :steady)
+  @tally.score += @tuning.points_for(event else return :steady)
   is_stuck = match @pressure() {
     :crowded => not @entries.has_two_keys()
     :steady => false
@@ -38,12 +44,12 @@ pub fn Leaf.record(edit self, event: Event?) -> Pressure {
   @pressure()
 }
 
-pub fn Leaf.reset_score(edit self) { @score = 0 }
+pub fn Leaf.reset_score(edit self) { @tally.score = 0 }
 
 // If this leaf is crowded, moves its keys from about `key` on into a new leaf, and returns that.
 pub fn Leaf.split_if_crowded(edit self, key: Probe) -> Leaf? {
   claim (result is not none)
-    == (old @score > old @tuning.threshold and (old @entries).has_two_keys())
+    == ((old self).score() > old @tuning.threshold and (old @entries).has_two_keys())
   claim if result is none { identical(self, old self) }
   claim if result is some(upper) {
     @span.low == old @span.low

@@ -18,7 +18,7 @@ test "each event has its points" {
   var leaf = leaf_of(["a", "b"])
   scores = Event.all.map(event => {
     _ = leaf.record(event)
-    leaf.score
+    leaf.score()
   })
 
   expect scores == [5, 4, 0, -7]
@@ -45,7 +45,7 @@ test "a leaf splits only when it's crowded, and both halves start again from 0" 
   upper = leaf.split_if_crowded(Probe.of("b")) else panic("it's crowded")
   expect leaf.span == Span { low: Key.lowest(), high: Key.of("b") }
   expect upper.span == Span { low: Key.of("b"), high: none }
-  expect (leaf.entries.size(), upper.entries.size(), leaf.score, upper.score) == (1, 2, 0, 0)
+  expect (leaf.entries.size(), upper.entries.size(), leaf.score(), upper.score()) == (1, 2, 0, 0)
 }
 
 test "a leaf absorbs a neighbor from either side" {
@@ -56,7 +56,7 @@ test "a leaf absorbs a neighbor from either side" {
 
   var (heir, retired) = if each(true, false) { (lower, upper) } else { (upper, lower) }
   heir.absorb(retired)
-  expect heir.span == Span.everything() and heir.score == 0
+  expect heir.span == Span.everything() and heir.score() == 0
   expect heir.entries.size() == 3
   for word in ["a", "b", "c"] {
     expect heir.serve(Probe.of(word), Spot.unknown(), :get).previous == 1

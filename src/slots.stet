@@ -86,7 +86,7 @@ fn Slot.scan(edit self, _slot: Int, event: Event?, span: Span) -> (List<Block>, 
 
 fn Slot.size(self, _slot: Int) -> Int? { @leaf?.entries.size() }
 
-fn Slot.score(self, _slot: Int) -> Int? { @leaf?.score }
+fn Slot.score(self, _slot: Int) -> Int? { @leaf?.score() }
 
 fn Slot.reset_score(edit self, _slot: Int) {
   if edit @leaf is some(leaf) { leaf.reset_score() }
@@ -98,7 +98,10 @@ fn Slot.age(edit self, _slot: Int) -> Pressure {
 }
 
 fn Slot.split(edit self, _slot: Int, key: Probe) -> Leaf? {
-  claim if result is not none { old @leaf is some(was) and was.score > was.tuning.threshold }
+  claim if result is not none {
+    old @leaf is some(was) and was.score() > was.tuning.threshold
+  }
+
   claim if result is none { identical(self, old self) }
 
   edit leaf = @leaf else return none
@@ -113,7 +116,8 @@ fn Slot.install(edit self, _slot: Int, take leaf: Leaf) {
 
 // If the leaf is quiet, takes it out of the slot and returns it.
 fn Slot.retire(edit self, _slot: Int) -> Leaf? {
-  claim (result is not none) == (old @leaf is some(was) and was.score < -Int(was.tuning.threshold))
+  claim (result is not none)
+    == (old @leaf is some(was) and was.score() < -Int(was.tuning.threshold))
   claim if result is none {
     identical(self, old self)
   } else {

@@ -2,24 +2,26 @@
 
 import ./entries { BlockCapacity }
 
-// The runtime gives a list of providers 128 locks, and the routing tree takes one.
-pub type LeafLimit = Int where 1 <= it <= 127
+// The runtime gives a list of providers 256 locks, and the routing tree takes one.
+pub type LeafLimit = Int where 1 <= it <= 255
 
 pub type SampleGap = Int where 1 <= it <= 1 << 32
 
 pub data Tuning {
   // A leaf is crowded when its score is above this, and quiet when it's below minus this.
-  threshold: u32 = 1000,
+  threshold: u32 = 2000,
   // About one call in this many is timed, to see whether it has to wait.
-  sample_every: SampleGap = 16,
-  // What a timed call that had to wait adds to its leaf's score. One that didn't subtracts 1.
-  wait_points: u32 = 250,
+  sample_every: SampleGap = 64,
+  // What a timed call that had to wait adds to its leaf's score. One that didn't subtracts 1. A
+  // wait that's seen stands for hundreds that were too short or weren't timed, so one is usually
+  // enough.
+  wait_points: u32 = 4000,
   // What a range read of several leaves subtracts from each.
-  scan_points: u32 = 10,
+  scan_points: u32 = 25,
   // What each other leaf loses when a crowded one can't split because there are `max_leaves`
   // already.
-  age_points: u32 = 250,
-  max_leaves: LeafLimit = 127,
+  age_points: u32 = 125,
+  max_leaves: LeafLimit = 255,
   // The most entries that are stored side by side in a leaf. More than 128 is the same as 128.
   block_capacity: BlockCapacity = 128,
 }

@@ -88,7 +88,7 @@ fn check_large_vocabulary() {
 }
 
 fn main() {
-  check_ranges_while_reshaping(127)
+  check_ranges_while_reshaping(255)
   check_ranges_while_reshaping(4)
   check_large_vocabulary()
 }
