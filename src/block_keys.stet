@@ -14,12 +14,12 @@ pub const most_keys = 128
 
 // Several keys share a block only if they fit in this many bytes, so that their offsets fit in a
 // u16. One key by itself may have any size.
-const most_shared_bytes = 8192
+const most_shared_bytes = 65_535
 
-// The text grows in steps of about this size, since doubling would leave a third of it unused.
-const growth = 64
+// This covers a block of words. Longer keys are seldom read to their ends.
+const most_prefetched_bytes = 2048
 
-const zeros = "\0".repeat(keys.packed_size + growth)
+const zeros = "\0".repeat(256)
 
 pub type Count = Int where 0 <= it <= most_keys
 
@@ -105,7 +105,7 @@ pub inline fn BlockKeys.prefetch_offsets(self) {
 }
 
 pub inline fn BlockKeys.prefetch_text(self) {
-  for at in 0..min(@end, most_shared_bytes) by 64 { @text.bytes.prefetch(at) }
+  for at in 0..min(@end, most_prefetched_bytes) by 64 { @text.bytes.prefetch(at) }
 }
 
 pub fn BlockKeys.has_room_for(self, key: Str) -> Bool {
@@ -182,7 +182,9 @@ pub fn BlockKeys.part(self, low: Size, high: Size) -> (BlockKeys, List<u8>) {
 
 // Returns a copy of `text`, followed by zeros that leave room for at least `more` bytes.
 fn padded(text: Str, more: Size) -> Text {
-  size = (text.size + more + keys.packed_size).round_up(growth)
+  // It grows by a quarter at most, since doubling would leave a third of it unused.
+  needed = text.size + more + keys.packed_size
+  size = needed.round_up(max(64, (1 << u64(needed).bit_width()) / 8))
   var padded = ""
   padded.reserve(size)
   padded.add(text)

@@ -91,7 +91,7 @@ test "a spot saves a search until its key is removed" {
 }
 
 test "keys of any size are kept, among short ones" (steps: List<Step>) {
-  words = List.filled_by(24, n => n.zero_pad(2) + "x".repeat([0, 3000, 0, 5000, 70_000][n % 5]))
+  words = List.filled_by(24, n => n.zero_pad(2) + "x".repeat([0, 25_000, 0, 40_000, 70_000][n % 5]))
   var entries = Entries.new(64), model = List<Int?>.filled(24, none)
   for turn, step in steps {
     value: Int? = if step.request is :remove { none } else { turn }
