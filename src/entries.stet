@@ -1,6 +1,5 @@
 // The sorted entries of one leaf, for one thread at a time.
 
-import hint
 import ./block_keys { most_keys }
 import ./blocks { Block }
 import ./fences { Fences }
@@ -42,8 +41,8 @@ pub inline fn Entries.apply(edit self, key: Probe, guess: Spot, request: Request
   @search_and_apply(key, request)
 }
 
-fn Entries.search_and_apply(edit self, key: Probe, request: Request) -> Outcome {
-  hint.no_inline()
+// As a `simd` function it's never inlined, which keeps the path of a right guess short.
+simd fn Entries.search_and_apply(edit self, key: Probe, request: Request) -> Outcome {
   block = @fences.part_of(key)
   if @blocks[block].keys.find(key) is some(place) {
     spot = Spot { block, place }

@@ -1,8 +1,6 @@
 // The values of one block, by their keys' places. They take four bytes each, until one of them
 // needs eight.
 
-import hint
-
 // The values grow by a cache line at a time, since doubling would leave a third of them unused.
 const growth = 16
 
@@ -43,12 +41,9 @@ pub inline fn Values.add(edit self, at: Size, amount: Int) -> Int {
   previous
 }
 
-// The remainder changes no index. It takes long enough that the processor can't start this read
-// ahead of the write before it, and as a separate call the compiler can't merge the two.
-fn read_late(items: [i32], at: Size) -> i32 {
-  hint.no_inline()
-  items[at % items.size]
-}
+// The remainder changes no index. It keeps the compiler from merging this read with the write
+// before it, and takes long enough that the processor can't start the read first.
+inline fn read_late(items: [i32], at: Size) -> i32 { items[at % items.size] }
 
 pub inline fn Values.prefetch(self) {
   for at in 0..@narrow.size by growth { @narrow.prefetch(at) }
