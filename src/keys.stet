@@ -140,11 +140,7 @@ pub inline fn Probe.is_before(self, key: Key) -> Bool {
   (@head < key.head) | ((@head == key.head) & (@rest < key.rest))
 }
 
-pub inline fn Probe.is_after(self, key: Key) -> Bool {
-  if @is_tied_with(key.head, key.rest) { return key.probe().whole < @whole }
-  key.packs_below(@head, @rest)
-}
-
+// Like `is_before`, for two probes.
 pub inline fn Probe.precedes(self, other: Probe) -> Bool {
   if @is_tied_with(other.head, other.rest) { return @whole < other.whole }
   (@head < other.head) | ((@head == other.head) & (@rest < other.rest))
@@ -157,12 +153,6 @@ pub inline fn Probe.equals(self, other: Probe) -> Bool {
 // Returns whether both keys are long, and pack alike.
 inline fn Probe.is_tied_with(self, head: u64, rest: u64) -> Bool {
   (@head ^ head) | (@rest ^ rest) | (~@rest & packed_size) == 0
-}
-
-// Returns how many of the sorted `keys` come before `key`.
-pub inline fn count_before(keys: [Key], key: Probe) -> Size {
-  if key.is_long() { return keys.partition_point(each => key.is_after(each)) }
-  count_packed_below(keys, key.head, key.rest)
 }
 
 // Returns how many of the sorted `keys` come before `key` or equal it.

@@ -8,7 +8,8 @@ fn expect_same_order(a: [u8], b: [u8]) {
   expect Key.of(a).is_before(Key.of(b)) == (a < b)
   expect Key.of(b).is_before(Key.of(a)) == (b < a)
   expect Probe.of(a).is_before(Key.of(b)) == (a < b)
-  expect Probe.of(a).is_after(Key.of(b)) == (b < a)
+  expect Probe.of(a).precedes(Probe.of(b)) == (a < b)
+  expect Probe.of(a).equals(Probe.of(b)) == (a == b)
   expect (Key.of(a) == Key.of(b)) == (a == b)
 }
 
@@ -33,8 +34,6 @@ test "padding and the size byte don't disturb the order" {
 
 test "searches count the keys on one side" {
   keys = ["b", "d", "f"].map(word => Key.of(word))
-  expect ["a", "b", "c", "f", "g"].map(word => count_before(keys, Probe.of(word)))
-    == [0, 0, 1, 2, 3]
   expect ["a", "b", "c", "f", "g"].map(word => count_through(keys, Probe.of(word)))
     == [0, 1, 1, 3, 3]
   expect Key.lowest() == Key.of("")
@@ -69,12 +68,11 @@ test "searches agree with counting, at every size and place" {
   for n in 0..=2 * keys.size {
     text = "{prefix}{n.zero_pad(3)}"
     key = Probe.of(text)
-    expect (count_before(keys, key), count_through(keys, key)) == (n / 2, (n + 1) / 2)
+    expect count_through(keys, key) == (n + 1) / 2
   }
 }
 
 test "searches agree with counting, for any keys" (all: List<List<u8>>, sought: List<u8>) {
   keys = all.sorted().map(bytes => Key.of(bytes))
-  expect count_before(keys, Probe.of(sought)) == all.count(bytes => bytes < sought)
   expect count_through(keys, Probe.of(sought)) == all.count(bytes => bytes <= sought)
 }
