@@ -20,6 +20,7 @@
 - In a join, it's the quiet leaf's score that has to cross, whatever its neighbor's is. The leaves that come out of a split or a join start from 0.
 - A leaf with fewer than two keys doesn't split, so threads that all count one word still take turns.
 - A leaf that nobody visits stays as it is, until the map runs out of locks.
-- A range read holds up calls to its leaves while it copies their values. Reading nine million keys during updates took up to 60 ms.
+- A range read holds up calls to its leaves while it copies their values. Reading nine million keys during updates took 8 to 32 ms.
+- A `block_capacity` above 128 is the same as 128.
 - A call retries as often as its leaves are reshaped under it, with no limit.
 - Code can use one map at a time, since an inner `with` hides an outer one. A snapshot can be carried between them.

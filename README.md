@@ -39,20 +39,29 @@ The demo counts the words of some files, and lists those that start with a prefi
     tmp/demo sto demo/transcripts/*.txt
 
 ## How it works
-- **Routing.** Each handle searches the last tree that it saw, with no lock. If the leaf that it reaches has retired or given up the key, it fetches the current tree and retries.
-- **Scoring.** About one call in 16 times how long its leaf's lock takes. A wait adds 250 to the leaf's score, and no wait subtracts 1. A range read of several leaves subtracts 10 from each.
-- **Reshaping.** Above 1000, a leaf splits at the key where threads collided. Below -1000, it joins its quieter neighbor. There are at most 127 leaves, and when a crowded one finds no room, the others lose points until idle ones join.
+- **Routing.** Each handle searches the last tree that it saw, with no lock. If the leaf that it reaches has retired or given up the key, it retries, with the current tree if its own is out of date.
+- **Hints.** Once a handle has found 2,000 keys, it takes 128 KB to remember where it finds them, so a common word needs no search. The leaf checks each hint under its lock.
+- **Leaves** keep their entries in blocks of up to 128. A block's keys are in one text, and are found by short hashes. Its values take four bytes each until one needs eight.
+- **Scoring.** About one call in 64 times how long its leaf's lock takes. A wait adds 4,000 to the leaf's score, and no wait subtracts 1. A range read of several leaves subtracts 25 from each.
+- **Reshaping.** Above 2,000, a leaf splits at the key where threads collided. Below -2,000, it joins its quieter neighbor. There are at most 255 leaves, and when a crowded one finds no room, the others lose points until idle ones join.
 - **Range reads** lock all of their leaves together, for just long enough to copy the values and share the keys.
 
 ## Speed
-Millions of words counted a second, with a vocabulary of a million, on a virtual machine with four cores. "One lock" is Stet's `SortedMap` behind a lock. Figures for four threads are the middle of three runs, which differed by up to half.
+These were measured on a virtual machine with four cores, where runs differ by up to half. With several threads, most of the time goes on passing locks and counts between the cores' caches.
+
+In bench/dictionary, four threads count 40 million words from a vocabulary of a million, mostly on three prefixes that keep changing, while two editors walk through 47 million entries in 20,000 ranges. That takes about 2.3 seconds. A map of a million words takes about 27 MB, and a snapshot of all of it another 5 MB.
+
+    stet build bench/dictionary/main.stet -o tmp/dictionary
+    tmp/dictionary 3
+
+The table has millions of words counted a second, with a vocabulary of a million. "One lock" is Stet's `SortedMap` behind a lock. Each figure is the middle of three runs.
 
 | Traffic | One lock, 1 thread | splitmap, 1 thread | One lock, 4 threads | splitmap, 4 threads |
 |-|-:|-:|-:|-:|
-| All words equally likely | 1.4 | 2.2 | 0.9 | 4.9 |
-| Zipf's law | 1.9 | 2.7 | 1.1 | 6.6 |
-| 90% on three prefixes that move | 3.8 | 7.1 | 2.0 | 9.3 |
-| The same, with a prefix read every 1000 words | 3.8 | 6.4 | 1.9 | 9.3 |
+| All words equally likely | 1.1 | 2.4 | 0.8 | 7.6 |
+| Zipf's law | 1.7 | 3.5 | 1.1 | 11.1 |
+| 90% on three prefixes that move | 3.8 | 8.7 | 1.9 | 19.4 |
+| The same, with a prefix read every 1000 words | 3.6 | 7.7 | 1.8 | 15.0 |
 
     stet build bench/main.stet -o tmp/bench
     tmp/bench 4 1000000
@@ -64,6 +73,6 @@ These are proved, each about one step at one leaf:
 - The two halves of a split meet, and have the old leaf's two ends. A split or a join that takes a leaf out of a slot goes on to put one in or merge one.
 - A range read takes no entry until its check of the leaves has passed, and none at all if it found one retired. That check itself is only tested.
 
-The rest is only tested: that no update is lost, that a range is sorted, distinct and from one instant, that splits and joins keep the contents, and that the locks follow the traffic. The tests compare the map with plain models, look for a single order that explains the answers of simulated threads, and run real threads through many splits and joins.
+The rest is only tested: that a search or a hint finds the right key, that no update is lost, that a range is sorted, distinct and from one instant, that splits and joins keep the contents, and that the locks follow the traffic. The tests compare the map with plain models, look for a single order that explains the answers of simulated threads, and run real threads through many splits and joins.
 
 Indexes and a few conditions, such as that only neighbors join, are checked at run time. If one failed with a lock held, it would end the process.
