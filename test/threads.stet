@@ -87,8 +87,29 @@ fn check_large_vocabulary() {
   }
 }
 
+// With the default tuning, real waits have to split the leaves, and scans have to join them again.
+fn check_default_tuning() {
+  with SplitMap = splitmap.new() {
+    keys = List.filled_by(stations, station => station_key(station, 0))
+    var rounds = 0
+    while splitmap.shape().leaves.size < 4 {
+      rounds += 1
+      if rounds > 200 { panic("threads that collide didn't split their leaf") }
+      cores.each(4, _ => {
+        var words = Handle.new()
+        for i in 0..200_000 { _ = words.add(keys[i % stations], 1) }
+      })
+    }
+
+    var words = Handle.new()
+    for _ in 0..5000 { _ = words.range("") }
+    if splitmap.shape().leaves.size > 1 { panic("leaves that were scanned together didn't join") }
+  }
+}
+
 fn main() {
   check_ranges_while_reshaping(255)
   check_ranges_while_reshaping(4)
   check_large_vocabulary()
+  check_default_tuning()
 }
