@@ -8,16 +8,26 @@ const growth = 16
 // because editing one can write its whole header back, to a cache line that other cores are
 // reading.
 pub type Values { narrow: List<i32> = [], wide: Box<List<Int>>? = none }
+  claim @wide is none or @narrow.is_empty()
+
+// The values as a plain list, which may end with some spare ones.
+pub spec fn Values.items(self) -> [Int] {
+  if @wide is some(wide) { wide.value } else { @narrow.map(n => Int(n)) }
+}
 
 pub fn Values.new() -> Values { Values {} }
 
 pub inline fn Values.at(self, at: Size) -> Int {
+  claim @items().get(at) == result
+
   if at < @narrow.size { return @narrow[at] }
   wide = @wide else panic("every key has a value")
   wide.value[at]
 }
 
 pub fn Values.set(edit self, at: Size, value: Int) {
+  claim at < @items().size and @items() == (old self).items().with_item_at(at, value)
+
   if @wide is none and i32.of(value) is none { @wide = Box.of(@narrow.take().map(n => Int(n))) }
   if edit @wide is some(wide) { wide.value[at] = value } else { @narrow[at] = i32(value) }
 }
@@ -28,6 +38,13 @@ pub fn Values.set(edit self, at: Size, value: Int) {
 // that core, one to share the line and one to own it. So this adds in place, works back to the old
 // value, and only then checks whether the sum wrapped, in which case it starts again.
 pub inline fn Values.add(edit self, at: Size, amount: Int) -> Int {
+  claim (old self).items().get(at) == result
+  claim if Int.min_value() <= result + amount <= Int.max_value() {
+    @items() == (old self).items().with_item_at(at, result + amount)
+  } else {
+    @items() == (old self).items()
+  }
+
   if at < @narrow.size and i32.of(amount) is some(step) {
     @narrow[at] = @narrow[at] +% step
     sum = read_late(@narrow, at)
@@ -51,12 +68,17 @@ pub inline fn Values.prefetch(self) {
 
 // Sets the value of a new key, whose place may be the next after the last.
 pub fn Values.start(edit self, at: Size, value: Int) {
+  claim @items().get(at) == value
+  claim every other, was in (old self).items() { other == at or @items().get(other) == was }
+
   if edit @wide is some(wide) { wide.value.grow_to(at + 1, 0) } else { @make_room(at + 1) }
   @set(at, value)
 }
 
 // Spare items are added now, so that the list's size, which other cores read, seldom changes.
 fn Values.make_room(edit self, size: Size) {
+  proved require @wide is none
+
   if size <= @narrow.size { return }
   @narrow.reserve_exact(size.round_up(growth) - @narrow.size)
   @narrow.grow_to(size.round_up(growth), 0)
@@ -64,6 +86,9 @@ fn Values.make_room(edit self, size: Size) {
 
 // Returns a copy of the values in `places`, in that order.
 pub fn Values.gather(self, places: [u8]) -> Values {
+  claim result.items().size >= places.size
+  claim every at, place in places { @items().get(place) == result.items()[at] }
+
   var gathered = Values.new()
   gathered.make_room(places.size)
   for at, place in places { gathered.set(at, @at(place)) }
