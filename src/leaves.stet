@@ -10,6 +10,8 @@ pub type Leaf {
   tally: Box<Tally> = Box.of(Tally {}),
   pub readonly tuning: Tuning,
 }
+  // Nothing but an event moves a score, except back to 0.
+  claim every method except [record] { @score() == (old self).score() or @score() == 0 }
 
 // The score has a cache line to itself. Otherwise each timed call would take away the line that all
 // other threads read to find the entries.
@@ -19,6 +21,8 @@ pub fn Leaf.score(self) -> Int { @tally.score }
 
 // Returns the only leaf of an empty map.
 pub fn Leaf.new(tuning: Tuning) -> Leaf {
+  claim result.span == Span.everything() and result.score() == 0
+
   Leaf { span: Span.everything(), entries: Entries.new(tuning.block_capacity), tuning }
 }
 
@@ -30,9 +34,37 @@ pub inline fn Leaf.serve(edit self, key: Probe, guess: Spot, request: Request) -
 
 pub fn Leaf.pressure(self) -> Pressure { @tuning.pressure_at(@score()) }
 
+spec fn points_of(event: Event, tuning: Tuning) -> Int {
+  match event {
+    :waited => tuning.wait_points
+    :went_straight_in => -1
+    :scanned_with_others => -Int(tuning.scan_points)
+    :aged => -Int(tuning.age_points)
+  }
+}
+
 // Scores an event, and says whether the leaf should now split or join. A leaf that can't do so
 // starts again from 0, so that its callers don't keep trying.
 pub fn Leaf.record(edit self, event: Event?) -> Pressure {
+  claim identical(@entries, old @entries) and @span == old @span
+  claim if event is some(seen) {
+    earned = (old self).score() + points_of(seen, @tuning)
+    is_above = earned > @tuning.threshold
+    is_below = earned < -Int(@tuning.threshold)
+    (result is :crowded) == (is_above and @entries.has_two_keys())
+      and (result is :quiet) == (is_below and @span != Span.everything())
+      and @score() == if (is_above or is_below) and result is :steady { 0 } else { earned }
+  } else {
+    result is :steady and identical(self, old self)
+  }
+
+  // Only a wait brings a leaf nearer to splitting, and a wait never brings it nearer to joining.
+  claim if event is :waited {
+    @score() >= min((old self).score(), 0)
+  } else {
+    @score() <= max((old self).score(), 0)
+  }
+
   @tally.score += @tuning.points_for(event else return :steady)
   is_stuck = match @pressure() {
     :crowded => not @entries.has_two_keys()
@@ -51,6 +83,7 @@ pub fn Leaf.split_if_crowded(edit self, key: Probe) -> Leaf? {
   claim (result is not none)
     == ((old self).score() > old @tuning.threshold and (old @entries).has_two_keys())
   claim if result is none { identical(self, old self) }
+  claim if result is some(upper) { @score() == 0 and upper.score() == 0 }
   claim if result is some(upper) {
     @span.low == old @span.low
       and @span.high == upper.span.low
@@ -69,6 +102,7 @@ pub fn Leaf.split_if_crowded(edit self, key: Probe) -> Leaf? {
 // Takes over the keys of a leaf that has retired next to this one.
 pub fn Leaf.absorb(edit self, take retired: Leaf) {
   require @span.high == retired.span.low or retired.span.high == @span.low
+  claim @score() == 0
 
   var upper = retired
   if upper.span.low.is_before(@span.low) { swap(edit self, edit upper) }
