@@ -1,5 +1,7 @@
 // Keys, packed so that most comparisons take one instruction and follow no pointer.
 
+import ./packing { four_from, head_of, rest_of }
+
 // How many bytes a key is packed into. A key of that size or more is long.
 pub const packed_size = 16
 
@@ -23,21 +25,41 @@ fn top_bytes(count: Int) -> u64 {
 // `rest` is the size, or 16 for any longer key, which puts "a" before "a\0". Only a longer key has
 // `whole`, so nearly all words need no allocation.
 pub type Key { pub readonly head: u64, rest: u64, whole: Frozen<List<u8>>? }
+  claim @head == head_of(@bytes()) and @rest == rest_of(@bytes())
+  claim (@whole is not none) == (@bytes().size >= packed_size)
 
 // A key that's being looked for. It's packed in the same way, but borrows `whole`, so it never
 // allocates. Only a long one reads `whole`.
 pub type Probe { pub readonly head: u64, pub readonly rest: u64, whole: [u8] }
+  claim @head == head_of(@bytes()) and @rest == rest_of(@bytes())
+
+// The bytes that the key was made of. All claims about order compare these.
+pub spec fn Key.bytes(self) -> [u8] {
+  packing.unpacked(@head, @rest, if @whole is some(whole) { whole.value } else { [] })
+}
+
+pub spec fn Probe.bytes(self) -> [u8] { packing.unpacked(@head, @rest, @whole) }
 
 // The key of no bytes, which comes before all others.
-pub fn Key.lowest() -> Key { Key { head: 0, rest: 0, whole: none } }
+pub fn Key.lowest() -> Key {
+  claim result.bytes().is_empty()
+
+  proof packing.unpacks([], 0, 0, [])
+  Key { head: 0, rest: 0, whole: none }
+}
 
 pub fn Key.of(bytes: [u8]) -> Key {
+  claim result.bytes() == bytes
+
   probe = Probe.of(bytes)
   whole = if probe.is_long() { some(Frozen.of(copy bytes)) } else { none }
+  proof if not probe.is_long() { packing.unpacks(bytes, probe.head, probe.rest, []) }
   Key { head: probe.head, rest: probe.rest, whole }
 }
 
 pub inline fn Key.probe(self) -> Probe {
+  claim result.bytes() == @bytes()
+
   Probe {
     head: @head,
     rest: @rest,
@@ -48,6 +70,8 @@ pub inline fn Key.probe(self) -> Probe {
 // Words come in sizes that can't be predicted, so this takes the same path for all of four bytes or
 // more. Its loads overlap where the key is short.
 pub inline fn Probe.of(bytes: [u8]) -> Probe {
+  claim result.bytes() == bytes
+
   size = bytes.size
   if size < 4 {
     var head: u64 = 0
@@ -55,12 +79,17 @@ pub inline fn Probe.of(bytes: [u8]) -> Probe {
       head = placed(bytes, 0) | placed(bytes, size / 2) | placed(bytes, size - 1)
     }
 
+    prove head == head_of(bytes) and size == rest_of(bytes)
+    proof packing.unpacks(bytes, head, u64(size), bytes)
     return Probe { head, rest: u64(size), whole: bytes }
   }
 
   head = (u64(bytes.load_be32(0)) << 32) | four_at(bytes, 4)
-  rest = (four_at(bytes, 8) << 32) | (four_at(bytes, 12) & ~0xff)
-  Probe { head, rest: rest | u64(min(size, packed_size)), whole: bytes }
+  rest = (four_at(bytes, 8) << 32) | (four_at(bytes, 12) & ~0xff) | u64(min(size, packed_size))
+  prove head == head_of(bytes)
+  prove rest == rest_of(bytes)
+  proof packing.unpacks(bytes, head, rest, bytes)
+  Probe { head, rest, whole: bytes }
 }
 
 inline fn placed(bytes: [u8], at: Size) -> u64 {
@@ -72,6 +101,7 @@ inline fn placed(bytes: [u8], at: Size) -> u64 {
 // Reads the four bytes from `at`, with zeros for any that are past the end.
 inline fn four_at(bytes: [u8], at: Size) -> u64 {
   require bytes.size >= 4, at <= 12
+  claim result == four_from(bytes, at)
 
   start = min(at, bytes.size - 4)
   (u64(bytes.load_be32(start)) << (8 * min(at - start, 4))) & 0xffff_ffff
@@ -80,14 +110,16 @@ inline fn four_at(bytes: [u8], at: Size) -> u64 {
 // Packs the bytes of `text` from `start` up to `end`, with no branch. It reads past a short key.
 pub inline fn Probe.within(text: [u8], start: Size, end: Size) -> Probe {
   require start <= end <= text.size, start + packed_size <= text.size
+  claim result.bytes() == text[start..end]
 
   size = min(end - start, packed_size)
   (head_mask, rest_mask) = byte_masks[size]
-  Probe {
-    head: text.load_be64(start) & head_mask,
-    rest: (text.load_be64(start + 8) & rest_mask) | u64(size),
-    whole: text[start..end],
-  }
+  head = text.load_be64(start) & head_mask
+  rest = (text.load_be64(start + 8) & rest_mask) | u64(size)
+  prove head == head_of(text[start..end]) by { cases size }
+  prove rest == rest_of(text[start..end]) by { cases size }
+  proof packing.unpacks(text[start..end], head, rest, text[start..end])
+  Probe { head, rest, whole: text[start..end] }
 }
 
 // Returns a short hash of the key, which is never 0.
@@ -108,7 +140,11 @@ pub inline fn Probe.hash(self) -> u64 {
   hash
 }
 
-pub inline fn Probe.is_long(self) -> Bool { @rest & 0xff == packed_size }
+pub inline fn Probe.is_long(self) -> Bool {
+  claim result == (@bytes().size >= packed_size)
+
+  @rest & 0xff == packed_size
+}
 
 // Lends `visit` the bytes that the key was made of.
 pub inline fn Probe.lend_bytes<E>(self, visit: fn([u8]) fails E) fails E {
@@ -126,32 +162,48 @@ pub inline fn Probe.lend_text<E>(self, visit: fn(Str) fails E) fails E {
 }
 
 pub fn Key.text(self) -> Text {
+  claim result.bytes == @bytes()
+
   var text = ""
   @probe().lend_text(lent => text.add(lent))
   text
 }
 
 // Compares keys in the order of their bytes.
-pub inline fn Key.is_before(self, other: Key) -> Bool { @probe().is_before(other) }
+pub inline fn Key.is_before(self, other: Key) -> Bool {
+  claim result == (@bytes() < other.bytes())
+
+  @probe().is_before(other)
+}
 
 // A busy key is often a leaf's first, so there's no branch on whether the two are equal.
 pub inline fn Probe.is_before(self, key: Key) -> Bool {
+  claim result == (@bytes() < key.bytes()) by { packing.keeps_order(@bytes(), key.bytes()) }
+
   if @is_tied_with(key.head, key.rest) { return @whole < key.probe().whole }
   (@head < key.head) | ((@head == key.head) & (@rest < key.rest))
 }
 
 // Like `is_before`, for two probes.
 pub inline fn Probe.precedes(self, other: Probe) -> Bool {
+  claim result == (@bytes() < other.bytes()) by { packing.keeps_order(@bytes(), other.bytes()) }
+
   if @is_tied_with(other.head, other.rest) { return @whole < other.whole }
   (@head < other.head) | ((@head == other.head) & (@rest < other.rest))
 }
 
 pub inline fn Probe.equals(self, other: Probe) -> Bool {
+  claim result == (@bytes() == other.bytes()) by { packing.keeps_order(@bytes(), other.bytes()) }
+
+  prove ((@head ^ other.head) | (@rest ^ other.rest) == 0)
+    == (@head == other.head and @rest == other.rest) by bits
   (@head ^ other.head) | (@rest ^ other.rest) == 0 and (not @is_long() or @whole == other.whole)
 }
 
 // Returns whether both keys are long, and pack alike.
 inline fn Probe.is_tied_with(self, head: u64, rest: u64) -> Bool {
+  claim result == (@head == head and @rest == rest and @bytes().size >= packed_size)
+
   (@head ^ head) | (@rest ^ rest) | (~@rest & packed_size) == 0
 }
 
