@@ -240,23 +240,80 @@ inline fn Key.packs_below(self, head: u64, rest: u64) -> Bool {
 // The keys from `low` up to `high`, which is left out. With no `high`, it has no end.
 pub data Span { low: Key, high: Key? }
 
-pub fn Span.everything() -> Span { Span { low: Key.lowest(), high: none } }
+// What `has` means, in terms of plain bytes.
+pub spec fn Span.covers(self, key: [u8]) -> Bool { @low.bytes() <= key and @ends_after(key) }
+
+pub spec fn Span.ends_after(self, key: [u8]) -> Bool {
+  @high is not some(high) or key < high.bytes()
+}
+
+pub fn Span.everything() -> Span {
+  claim every key: List<u8> { result.covers(key) }
+
+  Span { low: Key.lowest(), high: none }
+}
 
 pub inline fn Span.has(self, key: Probe) -> Bool {
+  claim result == @covers(key.bytes())
+
   not key.is_before(@low) and (@high is not some(high) or key.is_before(high))
 }
 
-pub fn Span.is_empty(self) -> Bool { not @has(@low.probe()) }
+pub fn Span.is_empty(self) -> Bool {
+  claim result == not @ends_after(@low.bytes())
+  claim if result {
+    every key: List<u8> { not @covers(key) }
+  }
+
+  not @has(@low.probe())
+}
+
+pub spec fn are_adjacent(parts: [Span]) -> Bool {
+  every i in 1..parts.size { parts[i - 1].high == parts[i].low }
+}
+
+proof fn one_part_covers(parts: [Span], key: [u8]) {
+  require not parts.is_empty(), are_adjacent(parts)
+  require parts[0].low.bytes() <= key, parts[parts.size - 1].ends_after(key)
+  decreases parts.size
+  claim any part in parts { part.covers(key) }
+
+  if not parts[parts.size - 1].covers(key) { one_part_covers(parts[..parts.size - 1], key) }
+}
 
 // Returns whether `parts` follow each other with no gap or overlap, the first has the start of
 // `span`, and the last has its end.
 pub fn Span.is_tiled_by(self, parts: [Span]) -> Bool {
+  claim result
+    == (not parts.is_empty()
+      and are_adjacent(parts)
+      and parts[0].covers(@low.bytes())
+      and @ends_after(parts[parts.size - 1].low.bytes())
+      and (parts[parts.size - 1].high is not some(end) or not @ends_after(end.bytes())))
+
+  // So no key of the span is left out.
+  claim if result {
+    every key: List<u8> {
+      if @covers(key) {
+        any part in parts { part.covers(key) }
+      }
+    }
+  }
+
   [first, ..] = parts else return false
   for i in 1..parts.size {
     if parts[i - 1].high != parts[i].low { return false }
   }
 
   last = parts[parts.size - 1]
+  prove every key: List<u8> {
+    if first.low.bytes() <= key and last.ends_after(key) {
+      any part in parts { part.covers(key) }
+    }
+  } by {
+    one_part_covers(parts, key)
+  }
+
   first.has(@low.probe()) and @has_start_of(last) and @ends_by(last.high)
 }
 
