@@ -1,18 +1,37 @@
 // Sorted keys that cut all keys into parts, and the search that finds a key's part.
 
 import ./keys { Key, Probe, Span }
+import ./packing
 
 const ways = 8
 
 // Part `i` has the keys from `starts[i]` up to the next start, and the first start is the lowest
 // key. A search reads only `heads`, which has the first eight bytes of each start, and then padding
 // so that it can always read `ways` of them.
-pub type Fences { heads: List<u64>, starts: List<Key> }
+pub type Fences { heads: List<u64>, pub readonly starts: List<Key> }
+  claim not @starts.is_empty() and @starts[0].bytes().is_empty() and keys.are_sorted(@starts)
+  claim @heads.size == @starts.size + ways - 1
+  claim every at, head in @heads {
+    head == if at < @starts.size { @starts[at].head } else { u64.max_value() }
+  }
+
+pub spec fn Fences.is_in_part(self, key: [u8], part: Int) -> Bool {
+  0 <= part < @starts.size
+    and @starts[part].bytes() <= key
+    and (part + 1 == @starts.size or key < @starts[part + 1].bytes())
+}
 
 // Returns fences with just one part.
-pub fn Fences.new() -> Fences { Fences.of([Key.lowest()]) }
+pub fn Fences.new() -> Fences {
+  claim result.parts() == 1
+
+  Fences.of([Key.lowest()])
+}
 
 fn Fences.of(take starts: List<Key>) -> Fences {
+  proved require not starts.is_empty(), starts[0].bytes().is_empty(), keys.are_sorted(starts)
+  claim result.starts == starts
+
   heads = List.filled_by(starts.size + ways - 1, at => starts.get(at)?.head else u64.max_value())
   Fences { heads, starts }
 }
@@ -23,8 +42,21 @@ pub fn Fences.start_of(self, part: Size) -> read Key { @starts[part] }
 
 // Each round reads its heads side by side, and no branch depends on them.
 pub inline fn Fences.part_of(self, key: Probe) -> Size {
+  claim @is_in_part(key.bytes(), result)
+
+  prove every start in @starts {
+    (start.head >= key.head or start.bytes() < key.bytes())
+      and (start.head <= key.head or key.bytes() < start.bytes())
+  } by {
+    packing.keeps_order(start.bytes(), key.bytes())
+  }
+
   var low = 0, size = @starts.size
   while size > ways {
+    invariant 0 <= low and 1 <= size and low + size <= @starts.size
+    invariant @heads[low] <= key.head
+    invariant low + size == @starts.size or key.head < @heads[low + size]
+
     size = size.ceil_div(ways)
     low = min(low + size * @count_passed(low, size, key.head), @starts.size - size)
   }
@@ -36,15 +68,42 @@ pub inline fn Fences.part_of(self, key: Probe) -> Size {
 
 // Returns how many of the seven heads after `low`, at intervals of `step`, aren't above `head`.
 inline fn Fences.count_passed(self, low: Size, step: Size, head: u64) -> Size {
+  claim result < ways
+  claim result == 0 or @heads[low + result * step] <= head
+  claim result == ways - 1 or head < @heads[low + (result + 1) * step]
+
   window = @heads[low..low + (ways - 1) * step + 1]
   var passed = 0
-  for way in 1..ways { passed += Int(window[way * step] <= head) }
+  proof heads_rise(self)
+  for way in 1..ways {
+    invariant 0 <= passed < way
+    invariant passed == 0 or @heads[low + passed * step] <= head
+    invariant passed == way - 1 or head < @heads[low + (passed + 1) * step]
+
+    passed += Int(window[way * step] <= head)
+  }
+
   passed
+}
+
+proof fn heads_rise(fences: Fences) {
+  claim every j in 0..fences.heads.size {
+    every i in 0..j { fences.heads[i] <= fences.heads[j] }
+  }
+
+  prove every j in 0..fences.starts.size {
+    every i in 0..j { fences.starts[i].head <= fences.starts[j].head }
+  } by {
+    packing.keeps_order(fences.starts[i].bytes(), fences.starts[j].bytes())
+  }
 }
 
 // Returns the first and last of the parts that `span` touches.
 pub fn Fences.parts_touched(self, span: Span) -> (Size, Size) {
   require not span.is_empty()
+  claim @is_in_part(span.low.bytes(), result.0) and result.0 <= result.1 < @parts()
+  claim span.ends_after(@starts[result.1].bytes()) or span.high == @starts[result.1]
+  claim result.1 + 1 == @parts() or not span.ends_after(@starts[result.1 + 1].bytes())
 
   first = @part_of(span.low.probe())
   high = span.high else return (first, @parts() - 1)
@@ -54,12 +113,18 @@ pub fn Fences.parts_touched(self, span: Span) -> (Size, Size) {
 
 // Cuts a part in two, so that the one after it begins at `start`.
 pub fn Fences.cut(edit self, part: Size, take start: Key) {
+  require part < @parts(), not start.is_before(@starts[part])
+  require part + 1 == @parts() or start.is_before(@starts[part + 1])
+  claim @starts == (old @starts)[..part + 1] + [start] + (old @starts)[part + 1..]
+
   @heads.insert(part + 1, start.head)
   @starts.insert(part + 1, start)
 }
 
 // Makes one part of `part` and the one after it.
 pub fn Fences.merge(edit self, part: Size) {
+  claim part + 1 < old @starts.size and @starts == (old @starts).without(part + 1)
+
   _ = @starts.remove(part + 1)
   _ = @heads.remove(part + 1)
 }
@@ -67,6 +132,8 @@ pub fn Fences.merge(edit self, part: Size) {
 // Removes and returns the parts from `part` on. The first of those then starts at the lowest key.
 pub fn Fences.split_off(edit self, part: Size) -> Fences {
   require 0 < part < @parts()
+  claim @starts == (old @starts)[..part]
+  claim result.starts[1..] == (old @starts)[part + 1..]
 
   var upper = Fences { heads: @heads.split_off(part), starts: @starts.split_off(part) }
   (upper.heads[0], upper.starts[0]) = (0, Key.lowest())
@@ -80,6 +147,10 @@ pub fn Fences.split_off(edit self, part: Size) -> Fences {
 
 // Adds the parts of `upper`, with the first of them beginning at `start`.
 pub fn Fences.append(edit self, take start: Key, take upper: Fences) {
+  require not start.is_before(@starts[@starts.size - 1])
+  require upper.parts() == 1 or not upper.starts[1].is_before(start)
+  claim @starts == old @starts + [start] + upper.starts[1..]
+
   seam = @parts()
   @heads.truncate(seam)
   @heads.append(take upper.heads)

@@ -207,20 +207,48 @@ inline fn Probe.is_tied_with(self, head: u64, rest: u64) -> Bool {
   (@head ^ head) | (@rest ^ rest) | (~@rest & packed_size) == 0
 }
 
+pub spec fn are_sorted(keys: [Key]) -> Bool {
+  every j in 0..keys.size {
+    every i in 0..j { keys[i].bytes() <= keys[j].bytes() }
+  }
+}
+
 // Returns how many of the sorted `keys` come before `key` or equal it.
 pub inline fn count_through(keys: [Key], key: Probe) -> Size {
+  proved require are_sorted(keys)
+  claim result <= keys.size
+  claim every at, each in keys { (at < result) == (each.bytes() <= key.bytes()) }
+
   if key.is_long() { return keys.partition_point(each => not key.is_before(each)) }
+  prove every each in keys {
+    each.packs_below(key.head, key.rest + 1) == (each.bytes() <= key.bytes())
+  } by {
+    packing.keeps_order(each.bytes(), key.bytes())
+  }
+
   count_packed_below(keys, key.head, key.rest + 1)
 }
 
 // Searches the packed words alone, which is exact unless they're those of a long key. Each round
 // probes seven keys at once, so that their cache misses overlap, and no branch depends on them.
 inline fn count_packed_below(keys: [Key], head: u64, rest: u64) -> Size {
+  proved require keys.is_partitioned(each => each.packs_below(head, rest))
+  claim result <= keys.size
+  claim every at, each in keys { (at < result) == each.packs_below(head, rest) }
+
   var low = 0, size = keys.size
   while size >= search_ways {
+    invariant 0 <= low and 0 <= size and low + size <= keys.size
+    invariant every at in 0..low { keys[at].packs_below(head, rest) }
+    invariant every at in low + size..keys.size { not keys[at].packs_below(head, rest) }
+
     step = size / search_ways
     var passed = 0
     for way in 1..search_ways {
+      invariant 0 <= passed < way
+      invariant passed == 0 or keys[low + passed * step - 1].packs_below(head, rest)
+      invariant passed == way - 1 or not keys[low + (passed + 1) * step - 1].packs_below(head, rest)
+
       passed += Int(keys[low + way * step - 1].packs_below(head, rest))
     }
 
@@ -229,7 +257,15 @@ inline fn count_packed_below(keys: [Key], head: u64, rest: u64) -> Size {
   }
 
   var passed = 0
-  for each in keys[low..low + size] { passed += Int(each.packs_below(head, rest)) }
+  for done, each in keys[low..low + size] {
+    invariant 0 <= passed <= done
+    invariant every at in low..low + done {
+      (at < low + passed) == keys[at].packs_below(head, rest)
+    }
+
+    passed += Int(each.packs_below(head, rest))
+  }
+
   low + passed
 }
 
