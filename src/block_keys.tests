@@ -9,10 +9,11 @@ fn block_of(words: [Text]) -> BlockKeys {
 fn BlockKeys.expect_to_hold(self, words: [Text], other: Str) {
   expect @texts() == words
   for at, word in words {
-    expect @find(Probe.of(word)) == @place_of(at) and @count_before(Probe.of(word)) == at
+    expect @places.find(Probe.of(word)) == @place_of(at) and @count_before(Probe.of(word)) == at
   }
 
-  expect @find(Probe.of(other)) == words.find_where(word => word == other).map(at => @place_of(at))
+  expect @places.find(Probe.of(other))
+    == words.find_where(word => word == other).map(at => @place_of(at))
   expect @count_before(Probe.of(other)) == words.count(word => word < other)
 }
 
@@ -20,10 +21,10 @@ test "a block's keys agree with a sorted list" (stem: Text, endings: List<Text>,
   var block = BlockKeys.new(), model = List<Text>()
   for ending in endings + endings.reversed().first_items(endings.size / 2) {
     word = stem + ending
-    if block.find(Probe.of(word)) is some(at) {
+    if block.places.find(Probe.of(word)) is some(at) {
       block.remove(at)
       model.retain(held => held != word)
-    } else if block.has_room_for(word) {
+    } else if block.places.has_room_for(word) {
       _ = block.insert(block.count_before(Probe.of(word)), word)
       model.push(word)
       model.sort()
@@ -37,7 +38,9 @@ test "a block's keys agree with a sorted list" (stem: Text, endings: List<Text>,
     (part, sources) = block.part(low, high)
     part.expect_to_hold(model[low..high], stem + other)
     expect sources.size == high - low and sources.is_sorted()
-    for place, source in sources { expect part.key_in(place) == block.key_in(source) }
+    for place, source in sources {
+      expect part.places.key_in(place) == block.places.key_in(source)
+    }
   }
 }
 
@@ -64,9 +67,10 @@ test "keys that have the same tag are told apart" {
 test "a full block has no room, and an empty one has room for any key" {
   words = List.filled_by(most_keys, n => n.zero_pad(3))
   block_of(words).expect_to_hold(words, "999")
-  expect not block_of(words).has_room_for("")
+  expect not block_of(words).places.has_room_for("")
 
   huge = "é".repeat(40_000)
   block_of([huge]).expect_to_hold([huge], huge + "e")
-  expect not block_of([huge]).has_room_for("") and not block_of([""]).has_room_for(huge)
+  expect not block_of([huge]).places.has_room_for("")
+    and not block_of([""]).places.has_room_for(huge)
 }

@@ -39,7 +39,7 @@ pub inline fn Block.each<E>(self, low: Size, high: Size, visit: fn(Str, Int) fai
   held = @keys.value
   for rank in low..high {
     place = held.place_of(rank)
-    visit(held.key_in(place), @values.at(place))
+    visit(held.places.key_in(place), @values.at(place))
   }
 }
 

@@ -1,9 +1,9 @@
 // The sorted entries of one leaf, for one thread at a time.
 
-import ./block_keys { most_keys }
 import ./blocks { Block }
 import ./fences { Fences }
 import ./keys { Key, Probe, Span }
+import ./places { most_keys }
 
 // A block is cut in two before it would have more entries than this, or than `most_keys`. Two is
 // the least that leaves both halves with something in them.
@@ -34,7 +34,7 @@ pub fn Entries.new(capacity: BlockCapacity) -> Entries {
 
 // Carries out the request. It looks for the key at `guess` first, which may be anywhere.
 pub inline fn Entries.apply(edit self, key: Probe, guess: Spot, request: Request) -> Outcome {
-  if guess.block < @blocks.size and @blocks[guess.block].keys.has_in(guess.place, key) {
+  if guess.block < @blocks.size and @blocks[guess.block].keys.places.has_in(guess.place, key) {
     return Outcome { previous: @apply_at(guess, request), found: none }
   }
 
@@ -44,7 +44,7 @@ pub inline fn Entries.apply(edit self, key: Probe, guess: Spot, request: Request
 // As a `simd` function it's never inlined, which keeps the path of a right guess short.
 simd fn Entries.search_and_apply(edit self, key: Probe, request: Request) -> Outcome {
   block = @fences.part_of(key)
-  if @blocks[block].keys.find(key) is some(place) {
+  if @blocks[block].keys.places.find(key) is some(place) {
     spot = Spot { block, place }
     return Outcome { previous: @apply_at(spot, request), found: spot }
   }
@@ -122,7 +122,7 @@ pub fn Entries.blocks_for(self, span: Span) -> List<Block> {
 // Adds a new key, which belongs in the block at `first_index`.
 fn Entries.insert(edit self, first_index: Size, key: Str, value: Int) {
   var index = first_index, at = @blocks[first_index].keys.count_before(Probe.of(key))
-  while @blocks[index].keys.size == @capacity or not @blocks[index].keys.has_room_for(key) {
+  while @blocks[index].keys.size == @capacity or not @blocks[index].keys.places.has_room_for(key) {
     size = @blocks[index].keys.size
     if size == 1 { return @insert_beside(index, at, key, value) }
 
@@ -169,7 +169,7 @@ fn Entries.merge_if_sparse(edit self, index: Size) {
   (lower, upper) = (@blocks[index].keys, @blocks[index + 1].keys)
   if lower.size == 0 or upper.size == 0 {
     _ = @blocks.remove(if lower.size == 0 { index } else { index + 1 })
-  } else if lower.size + upper.size <= @capacity / 2 and lower.is_short_with(upper.value) {
+  } else if lower.size + upper.size <= @capacity / 2 and lower.places.is_short_with(upper.places) {
     moved = @blocks.remove(index + 1)
     @blocks[index].append(moved)
   } else {

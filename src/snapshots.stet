@@ -46,7 +46,7 @@ pub fn Snapshot.each<E>(self, visit: fn(Str, Int) fails E) fails E {
     // A block's text can't be fetched until the line that points to it has come.
     if @blocks.get(index + 2) is some(later) { later.keys.prefetch_offsets() }
     if @blocks.get(index + 1) is some(next) {
-      next.keys.prefetch_text()
+      next.keys.places.prefetch_text()
       next.values.prefetch()
     }
 
