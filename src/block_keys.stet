@@ -11,18 +11,66 @@ pub type BlockKeys {
   pub readonly size: Count = 0,
   pub readonly places: Places = Places.new(),
 }
+  // The ranks lead to the keys that are held, each once and in order.
+  claim every rank in 0..@size { @places.is_held(@by_rank[rank]) }
+  claim every place in 0..most_keys {
+    if @places.is_held(place) {
+      any rank in 0..@size { @by_rank[rank] == place }
+    }
+  }
 
-pub fn BlockKeys.new() -> BlockKeys { BlockKeys {} }
+  claim every later in 0..@size {
+    every rank in 0..later {
+      @places.bytes_in(@by_rank[rank]) < @places.bytes_in(@by_rank[later])
+    }
+  }
+
+pub spec fn BlockKeys.bytes_at(self, rank: Int) -> [u8] {
+  if 0 <= rank < @size { @places.bytes_in(@by_rank[rank]) } else { [] }
+}
+
+pub spec fn BlockKeys.rank_of(self, key: [u8]) -> Int? {
+  opaque
+
+  claim if result is some(rank) { 0 <= rank < @size and @bytes_at(rank) == key }
+  claim every rank in 0..@size { (result == rank) == (@bytes_at(rank) == key) }
+
+  range_list(0, @size).find_where(rank => @bytes_at(rank) == key)
+}
+
+// Whether `key` is new, and would have `rank` keys before it.
+pub spec fn BlockKeys.has_gap_for(self, rank: Int, key: [u8]) -> Bool {
+  every other in 0..@size {
+    if other < rank { @bytes_at(other) < key } else { key < @bytes_at(other) }
+  }
+}
+
+pub fn BlockKeys.new() -> BlockKeys {
+  claim result.size == 0
+
+  BlockKeys {}
+}
 
 pub inline fn BlockKeys.place_of(self, rank: Size) -> Size { @by_rank[rank] }
 
-pub inline fn BlockKeys.key_at(self, rank: Size) -> Str { @places.key_in(@place_of(rank)) }
+pub inline fn BlockKeys.key_at(self, rank: Size) -> Str {
+  claim if rank < @size { result.bytes == @bytes_at(rank) }
+
+  @places.key_in(@place_of(rank))
+}
 
 // Returns how many of the keys come before `key`.
 pub fn BlockKeys.count_before(self, key: Probe) -> Size {
+  claim result <= @size
+  claim every rank in 0..@size { (rank < result) == (@bytes_at(rank) < key.bytes()) }
+
   @places.prefetch_text()
   var low = 0, size: Size = @size
   while size > 0 {
+    invariant 0 <= low and low + size <= @size
+    invariant every rank in 0..low { @bytes_at(rank) < key.bytes() }
+    invariant every rank in low + size..@size { @bytes_at(rank) >= key.bytes() }
+
     half = size / 2
     low += (size - half) * Int(@places.probe_in(@place_of(low + half)).precedes(key))
     size = half
@@ -45,39 +93,75 @@ pub fn BlockKeys.is_mostly_removed(self) -> Bool { @places.used > 0 and 2 * @siz
 // Adds a key that has `rank` keys before it, and returns its place.
 pub fn BlockKeys.insert(edit self, rank: Size, key: Str) -> Size {
   require rank <= @size, @places.has_room_for(key)
+  proved require @has_gap_for(rank, key.bytes)
+  claim @size == old @size + 1 and result == old @places.used
+  claim @places.holds(result, key.bytes) and @places.agrees_except_in(old @places, result)
+  claim every at in 0..@size {
+    @by_rank[at] == if at == rank { result } else { Int((old @by_rank)[at - Int(at > rank)]) }
+  }
 
   place = @places.add(key)
   @by_rank.copy_items(rank, rank + 1, @size - rank)
   @by_rank[rank] = u8(place)
   @size += 1
+  prove every at in 0..old @size { @by_rank[at + Int(at >= rank)] == (old @by_rank)[at] }
   place
 }
 
 pub fn BlockKeys.remove(edit self, place: Size) {
+  claim @size == old @size - 1
+  claim not @places.is_held(place) and @places.agrees_except_in(old @places, place)
+
   rank = @by_rank[..@size].find(u8(place)) else panic("only a place that has a key is removed")
   @size -= 1
   @by_rank.copy_items(rank + 1, rank, @size - rank)
   @places.remove(place)
+  prove every at in 0..@size { @by_rank[at] == (old @by_rank)[at + Int(at >= rank)] }
+  prove every at in 0..old @size {
+    at == rank or @by_rank[at - Int(at > rank)] == (old @by_rank)[at]
+  }
 }
 
 // Returns a copy of the keys whose ranks are from `low` up to `high`, in the order that they
 // arrived, along with the place that each has here.
 pub fn BlockKeys.part(self, low: Size, high: Size) -> (BlockKeys, List<u8>) {
   require low <= high <= @size
+  claim result.0.size == high - low and result.0.places.used == result.1.size
+  claim every rank in 0..high - low {
+    result.0.bytes_at(rank) == @bytes_at(low + rank)
+      and result.1[result.0.by_rank[rank]] == @by_rank[low + rank]
+  }
 
   var new_ranks: [u8?; most_keys] = [none; most_keys], bytes = 0
   for rank in low..high {
+    invariant every done in low..rank { new_ranks[@by_rank[done]] == u8(done - low) }
+    invariant every place in 0..most_keys {
+      if new_ranks[place] is some(new) { low + new < rank and @by_rank[low + new] == place }
+    }
+
     new_ranks[@place_of(rank)] = u8(rank - low)
     bytes += @key_at(rank).size
   }
 
-  var part = BlockKeys { size: high - low, places: Places.with_room(bytes) }, sources = List<u8>()
+  var by_rank = [u8(0); most_keys], kept = Places.with_room(bytes), sources = List<u8>()
   sources.reserve(high - low)
   for place in 0..@places.used {
+    invariant kept.used == sources.size
+    invariant every new in 0..high - low {
+      if @by_rank[low + new] < place {
+        kept.holds(by_rank[new], @bytes_at(low + new))
+          and sources[by_rank[new]] == @by_rank[low + new]
+      }
+    }
+
+    invariant every at, source in sources {
+      source < place and new_ranks[source] is some(new) and by_rank[new] == at
+    }
+
     rank = new_ranks[place] else continue
-    part.by_rank[rank] = u8(part.places.add_from(@places, place))
+    by_rank[rank] = u8(kept.add_from(@places, place))
     sources.push(u8(place))
   }
 
-  (part, sources)
+  (BlockKeys { by_rank, size: high - low, places: kept }, sources)
 }

@@ -125,6 +125,23 @@ pub inline fn Probe.within(text: [u8], start: Size, end: Size) -> Probe {
 // Returns a short hash of the key, which is never 0.
 pub inline fn Probe.tag(self) -> u16 { u16(@hash() >> 48) | 1 }
 
+pub spec fn tag_of(bytes: [u8]) -> u16 {
+  opaque
+
+  if bytes.size <= 1 << 48 { Probe.of(bytes).tag() } else { 1 }
+}
+
+// A key has the same tag, wherever its probe was made from.
+pub proof fn tag_follows_bytes(key: Probe) {
+  claim key.tag() == tag_of(key.bytes()) and key.tag() != 0
+
+  unfold tag_of(key.bytes())
+  fresh = Probe.of(key.bytes())
+  prove fresh.head == key.head and fresh.rest == key.rest
+  if key.is_long() { prove identical(fresh, key) }
+  prove fresh.hash() == key.hash()
+}
+
 // The high bits are the best mixed.
 pub inline fn Probe.hash(self) -> u64 {
   var hash = @head *% head_factor +% @rest *% rest_factor

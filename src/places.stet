@@ -34,13 +34,62 @@ pub type Places {
   tags: [u16; most_keys] = [0; most_keys],
   starts: [u16; most_keys + 1] = [0; most_keys + 1],
 }
+  claim @end <= @text.size
+  claim every later in 0..@used {
+    every place in 0..=later { @starts[place] <= @starts[later] <= @end }
+  }
 
-pub inline fn Places.new() -> Places { Places {} }
+  claim every place in 0..most_keys {
+    if @is_held(place) {
+      place < @used and @tags[place] != 0 and @tags[place] == keys.tag_of(@bytes_in(place))
+    } else {
+      @tags[place] == 0
+    }
+  }
+
+pub spec fn Places.is_held(self, place: Int) -> Bool {
+  0 <= place < most_keys and has_bit(@held[place / 64], place % 64)
+}
+
+// The key in a place that's held.
+pub spec fn Places.bytes_in(self, place: Int) -> [u8] {
+  opaque
+
+  if not (0 <= place < @used) { return [] }
+  end = if place + 1 == @used { @end } else { Int(@starts[place + 1]) }
+  if @starts[place] <= end <= @text.size { @text.bytes[@starts[place]..end] } else { [] }
+}
+
+pub spec fn Places.holds(self, place: Int, key: [u8]) -> Bool {
+  @is_held(place) and @bytes_in(place) == key
+}
+
+pub spec fn Places.agrees_except_in(self, other: Places, changed: Int) -> Bool {
+  every place in 0..most_keys {
+    place == changed
+      or (@is_held(place) == other.is_held(place)
+        and (not @is_held(place) or @bytes_in(place) == other.bytes_in(place)))
+  }
+}
+
+pub inline fn Places.new() -> Places {
+  claim result.used == 0
+
+  Places {}
+}
 
 // Returns places that can take keys of `bytes` bytes in all, without growing.
-pub inline fn Places.with_room(bytes: Size) -> Places { Places { text: padded("", bytes) } }
+pub inline fn Places.with_room(bytes: Size) -> Places {
+  claim result.used == 0
 
-pub inline fn Places.key_in(self, place: Size) -> Str { @text[@starts[place]..@end_of(place)] }
+  Places { text: padded("", bytes) }
+}
+
+pub inline fn Places.key_in(self, place: Size) -> Str {
+  claim if @is_held(place) { result.bytes == @bytes_in(place) }
+
+  @text[@starts[place]..@end_of(place)]
+}
 
 inline fn Places.end_of(self, place: Size) -> Size {
   next: Size = @starts[place + 1]
@@ -48,19 +97,30 @@ inline fn Places.end_of(self, place: Size) -> Size {
 }
 
 pub inline fn Places.probe_in(self, place: Size) -> Probe {
+  claim if @is_held(place) { result.bytes() == @bytes_in(place) }
+
   Probe.within(@text.bytes, @starts[place], @end_of(place))
 }
 
 pub inline fn Places.has_in(self, place: Size, key: Probe) -> Bool {
+  claim result == @holds(place, key.bytes())
+
   (@held[place / 64] >> (place % 64)) & 1 == 1 and @probe_in(place).equals(key)
 }
 
 // Returns the place of `key`, or none if it isn't here.
 pub inline fn Places.find(self, key: Probe) -> Size? {
+  claim if result is some(found) {
+    @holds(found, key.bytes())
+  } else {
+    every place in 0..most_keys { not @holds(place, key.bytes()) }
+  }
+
   // In a block that's seldom used, these load along with the tags and not after them.
   for at in 0..=most_keys by 32 { @starts.prefetch(at) }
 
   tag = key.tag()
+  proof keys.tag_follows_bytes(key)
   first = first_tagged(@tags, tag)
   for place in first..most_keys {
     if @tags[place] == tag and @probe_in(place).equals(key) { return place }
@@ -71,6 +131,9 @@ pub inline fn Places.find(self, key: Probe) -> Size? {
 
 // Returns the first place that has `tag`, or `most_keys` if none does. It has no branch.
 simd fn first_tagged(tags: [u16; most_keys], tag: u16) -> Int {
+  claim 0 <= result <= most_keys
+  claim every place in 0..result { tags[place] != tag }
+
   lower = masks.first_set_bit(masks.bitmask_x64(at => tags[at] == tag))
   upper = masks.first_set_bit(masks.bitmask_x64(at => tags[64 + at] == tag))
   lower + (lower / 64) * upper
@@ -95,15 +158,29 @@ pub fn Places.is_short_with(self, other: Places) -> Bool {
 }
 
 // Puts a key in the next place, and returns that.
-pub inline fn Places.add(edit self, key: Str) -> Size { @append(key, Probe.of(key).tag()) }
+pub inline fn Places.add(edit self, key: Str) -> Size {
+  claim result == old @used and @used == result + 1
+  claim @holds(result, key.bytes) and @agrees_except_in(old self, result)
+
+  proof keys.tag_follows_bytes(Probe.of(key))
+  @append(key, Probe.of(key).tag())
+}
 
 // Like `add`, for the key that `source` has in `place`.
 pub inline fn Places.add_from(edit self, source: Places, place: Size) -> Size {
+  proved require source.is_held(place)
+  claim result == old @used and @used == result + 1
+  claim @holds(result, source.bytes_in(place)) and @agrees_except_in(old self, result)
+
   @append(source.key_in(place), source.tags[place])
 }
 
 // The key goes over some of the zeros.
 inline fn Places.append(edit self, key: Str, tag: u16) -> Size {
+  proved require tag != 0 and tag == keys.tag_of(key.bytes)
+  claim result == old @used and @used == result + 1
+  claim @holds(result, key.bytes) and @agrees_except_in(old self, result)
+
   if @text.size < @end + key.size + keys.packed_size { @text = padded(@text[..@end], key.size) }
 
   place = @used
@@ -117,6 +194,8 @@ inline fn Places.append(edit self, key: Str, tag: u16) -> Size {
 
 // The key's place and its bytes stay in use, unless it was the last to arrive.
 pub inline fn Places.remove(edit self, place: Size) {
+  claim not @is_held(place) and @agrees_except_in(old self, place) and @used <= old @used
+
   @tags[place] = 0
   @held[place / 64] &= ~(1 << (place % 64))
 
@@ -129,6 +208,9 @@ pub inline fn Places.remove(edit self, place: Size) {
 
 // Returns a copy of `text`, followed by zeros that leave room for at least `more` bytes.
 fn padded(text: Str, more: Size) -> Text {
+  claim result.size >= text.size + more + keys.packed_size
+    and result.bytes[..text.size] == text.bytes
+
   // It grows by a quarter at most, since doubling would leave a third of it unused.
   needed = text.size + more + keys.packed_size
   size = needed.round_up(max(64, (1 << u64(needed).bit_width()) / 8))
