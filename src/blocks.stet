@@ -1,37 +1,156 @@
 // Some entries that are next to each other in key order.
 
 import ./block_keys { BlockKeys }
+import ./places { most_keys }
 import ./values { Values }
 
 // Keys seldom change, so a copy of a block shares them, and they're copied only if they change
 // meanwhile. Values change all the time, so each copy has its own. Counting a word then writes to
 // just one cache line, and not to one that other cores search.
-pub type Block { pub readonly keys: Frozen<BlockKeys>, pub values: Values }
+pub type Block { pub readonly keys: Frozen<BlockKeys>, pub readonly values: Values }
+  claim every place in 0..most_keys {
+    if @keys.places.is_held(place) { place < @values.items().size }
+  }
+
+pub spec fn Block.value_in(self, place: Int) -> Int { @values.items().get(place) else 0 }
+
+// The value of a key, or none if it isn't here.
+pub spec fn Block.value_of(self, key: [u8]) -> Int? {
+  opaque
+
+  claim (result is none) == (@keys.rank_of(key) is none)
+  claim if @keys.rank_of(key) is some(rank) { result == @value_in(@keys.place_of(rank)) }
+
+  @value_in(@keys.place_of(try @keys.rank_of(key)))
+}
+
+pub spec fn Block.has(self, key: [u8]) -> Bool { @value_of(key) is not none }
+
+// Whether this is `was`, except that `key` now has `value`.
+pub spec fn Block.is_update_of(self, was: Block, key: [u8], value: Int?) -> Bool {
+  every other: [u8] {
+    @value_of(other) == if other == key { value } else { was.value_of(other) }
+  }
+}
+
+// A key's value is the one in its place.
+pub proof fn found_by_place(block: Block) {
+  claim every place in 0..most_keys {
+    if block.keys.places.is_held(place) {
+      block.value_of(block.keys.places.bytes_in(place)) == block.value_in(place)
+    }
+  }
+
+  claim every later in 0..most_keys {
+    every place in 0..later {
+      if block.keys.places.is_held(place) and block.keys.places.is_held(later) {
+        block.keys.places.bytes_in(place) != block.keys.places.bytes_in(later)
+      }
+    }
+  }
+}
 
 pub fn Block.new() -> Block {
+  claim result.keys.size == 0
+
   Block { keys: Frozen.of(BlockKeys.new()), values: Values.new() }
 }
 
 // Adds a key that has `rank` keys before it.
 pub fn Block.insert(edit self, rank: Size, key: Str, value: Int) {
+  proved require @keys.has_gap_for(rank, key.bytes)
+  claim @is_update_of(old self, key.bytes, value) and @keys.size == old @keys.size + 1
+
   @values.start(@keys.edit_value(held => held.insert(rank, key)), value)
+  proof {
+    found_by_place(old self)
+    found_by_place(self)
+  }
+}
+
+pub inline fn Block.set(edit self, place: Size, value: Int) {
+  proved require @keys.places.is_held(place)
+  claim @is_update_of(old self, @keys.places.bytes_in(place), value) and identical(@keys, old @keys)
+
+  @values.set(place, value)
+  proof {
+    found_by_place(old self)
+    found_by_place(self)
+  }
+}
+
+// Adds to a value unless the sum doesn't fit in an Int, and returns what it was before.
+pub inline fn Block.add(edit self, place: Size, amount: Int) -> Int {
+  spec key = (old @keys).places.bytes_in(place)
+
+  proved require @keys.places.is_held(place)
+  claim (old self).value_of(key) == result and identical(@keys, old @keys)
+  claim @is_update_of(old self, key, result.checked_add(amount) else result)
+
+  previous = @values.add(place, amount)
+  proof {
+    found_by_place(old self)
+    found_by_place(self)
+  }
+
+  previous
 }
 
 pub fn Block.remove(edit self, place: Size) {
+  claim @is_update_of(old self, (old @keys).places.bytes_in(place), none)
+  claim @keys.size == old @keys.size - 1
+
   @keys.edit_value(held => held.remove(place))
+  proof {
+    found_by_place(old self)
+    found_by_place(self)
+  }
+
   if @keys.is_mostly_removed() { self = @part(0, @keys.size) }
 }
 
 // Returns a copy of the entries whose ranks are from `low` up to `high`.
 pub fn Block.part(self, low: Size, high: Size) -> Block {
+  claim result.keys.size == high - low
+  claim every rank in 0..high - low { result.keys.bytes_at(rank) == @keys.bytes_at(low + rank) }
+  claim every key: [u8] {
+    result.value_of(key)
+      == if @keys.rank_of(key) is some(rank) and low <= rank < high { @value_of(key) } else { none }
+  }
+
   (part, places) = @keys.part(low, high)
   Block { keys: Frozen.of(part), values: @values.gather(places) }
 }
 
 // Adds the entries of `upper`, which all come after these.
 pub fn Block.append(edit self, upper: Block) {
+  proved require every key: [u8] {
+    every later: [u8] {
+      if @has(key) and upper.has(later) { key < later }
+    }
+  }
+
+  claim @keys.size == old @keys.size + upper.keys.size
+  claim every key: [u8] {
+    @value_of(key) == (upper.value_of(key) else (old self).value_of(key))
+  }
+
   self = @part(0, @keys.size)
-  upper.each(0, upper.keys.size, (key, value) => @insert(@keys.size, key, value))
+  for rank in 0..upper.keys.size {
+    invariant @keys.size == old @keys.size + rank
+    invariant every key: [u8] {
+      @value_of(key)
+        == if upper.keys.rank_of(key) is some(at) and at < rank {
+          upper.value_of(key)
+        } else {
+          (old self).value_of(key)
+        }
+    }
+
+    prove every at in 0..@keys.size { @has(@keys.bytes_at(at)) }
+    prove upper.has(upper.keys.bytes_at(rank))
+    @insert(@keys.size, upper.keys.key_at(rank), upper.values.at(upper.keys.place_of(rank)))
+  }
 }
 
 // Lends `visit` the entries whose ranks are from `low` up to `high`.

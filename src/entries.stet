@@ -55,10 +55,10 @@ simd fn Entries.search_and_apply(edit self, key: Probe, request: Request) -> Out
 
 // Returns the value that was at `spot`.
 inline fn Entries.apply_at(edit self, spot: Spot, request: Request) -> Int {
-  if request is :add(amount) { return @blocks[spot.block].values.add(spot.place, amount) }
+  if request is :add(amount) { return @blocks[spot.block].add(spot.place, amount) }
 
   previous = @blocks[spot.block].values.at(spot.place)
-  if request is :put(value) { @blocks[spot.block].values.set(spot.place, value) }
+  if request is :put(value) { @blocks[spot.block].set(spot.place, value) }
   if request is :remove { @remove(spot.block, spot.place) }
   previous
 }
