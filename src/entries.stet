@@ -15,6 +15,19 @@ const lookahead = 4
 // What a call does to one key. An `add` that would overflow leaves the value as it is.
 pub type Request = get | put(Int) | add(Int) | remove
 
+// The value that a request leaves a key with, if it had `previous`.
+pub spec fn value_after(request: Request, previous: Int?) -> Int? {
+  match request {
+    :get => previous
+    :put(value) => value
+    :add(amount) => {
+      sum = (previous else 0) + amount
+      if Int.min_value() <= sum <= Int.max_value() { sum } else { previous }
+    }
+    :remove => none
+  }
+}
+
 // A place in one of a leaf's blocks.
 pub data Spot { block: Size, place: Size }
 
@@ -24,16 +37,50 @@ pub inline fn Spot.unknown() -> Spot { Spot { block: 1 << 56, place: 0 } }
 // The value that a key had before a request, and where the key was found, if that took a search.
 pub data Outcome { previous: Int?, found: Spot? }
 
-// A B-tree of two levels, in which `blocks[i]` has the keys in part `i` of `fences`. There's always
-// a block, and it can be empty only if it's the only one.
+// A B-tree of two levels, in which `blocks[i]` has the keys in part `i` of `fences`.
 pub type Entries { capacity: BlockCapacity, fences: Fences = Fences.new(), blocks: List<Block> }
+  claim @blocks.size == @fences.parts()
+  claim every index, block in @blocks {
+    every key: [u8] {
+      if block.has(key) { @fences.part_for(key) == index }
+    }
+  }
+
+// The value of a key, or none if it isn't here. The claims about contents are all in terms of this.
+pub spec fn Entries.value_of(self, key: [u8]) -> Int? {
+  @blocks[@fences.part_for(key)].value_of(key)
+}
+
+pub spec fn Entries.has(self, key: [u8]) -> Bool { @value_of(key) is not none }
+
+// Whether these are `was`, except that `key` now has `value`.
+pub spec fn Entries.is_update_of(self, was: Entries, key: [u8], value: Int?) -> Bool {
+  every other: [u8] {
+    @value_of(other) == if other == key { value } else { was.value_of(other) }
+  }
+}
+
+pub spec fn Entries.is_same_as(self, was: Entries) -> Bool {
+  every key: [u8] { @value_of(key) == was.value_of(key) }
+}
+
+// A block can be empty only if it's the only one. That's false partway through a merge.
+pub spec fn Entries.is_tidy(self) -> Bool {
+  @blocks.size == 1 or every block in @blocks { block.keys.size > 0 }
+}
 
 pub fn Entries.new(capacity: BlockCapacity) -> Entries {
+  claim result.is_tidy() and every key: [u8] { not result.has(key) }
+
   Entries { capacity: min(capacity, most_keys), blocks: [Block.new()] }
 }
 
 // Carries out the request. It looks for the key at `guess` first, which may be anywhere.
 pub inline fn Entries.apply(edit self, key: Probe, guess: Spot, request: Request) -> Outcome {
+  proved require @is_tidy()
+  claim @is_tidy() and result.previous == (old self).value_of(key.bytes())
+  claim @is_update_of(old self, key.bytes(), value_after(request, result.previous))
+
   if guess.block < @blocks.size and @blocks[guess.block].keys.places.has_in(guess.place, key) {
     return Outcome { previous: @apply_at(guess, request), found: none }
   }
@@ -43,6 +90,10 @@ pub inline fn Entries.apply(edit self, key: Probe, guess: Spot, request: Request
 
 // As a `simd` function it's never inlined, which keeps the path of a right guess short.
 simd fn Entries.search_and_apply(edit self, key: Probe, request: Request) -> Outcome {
+  proved require @is_tidy()
+  claim @is_tidy() and result.previous == (old self).value_of(key.bytes())
+  claim @is_update_of(old self, key.bytes(), value_after(request, result.previous))
+
   block = @fences.part_of(key)
   if @blocks[block].keys.places.find(key) is some(place) {
     spot = Spot { block, place }
@@ -55,6 +106,14 @@ simd fn Entries.search_and_apply(edit self, key: Probe, request: Request) -> Out
 
 // Returns the value that was at `spot`.
 inline fn Entries.apply_at(edit self, spot: Spot, request: Request) -> Int {
+  spec key = (old @blocks)[spot.block].keys.places.bytes_in(spot.place)
+
+  proved require @is_tidy(), spot.block < @blocks.size
+  proved require @blocks[spot.block].keys.places.is_held(spot.place)
+  claim @is_tidy() and (old self).value_of(key) == result
+  claim @is_update_of(old self, key, value_after(request, result))
+
+  proof blocks.found_by_place(@blocks[spot.block])
   if request is :add(amount) { return @blocks[spot.block].add(spot.place, amount) }
 
   previous = @blocks[spot.block].values.at(spot.place)
@@ -121,8 +180,14 @@ pub fn Entries.blocks_for(self, span: Span) -> List<Block> {
 
 // Adds a new key, which belongs in the block at `first_index`.
 fn Entries.insert(edit self, first_index: Size, key: Str, value: Int) {
+  proved require @is_tidy(), first_index == @fences.part_for(key.bytes), not @has(key.bytes)
+  claim @is_tidy() and @is_update_of(old self, key.bytes, value)
+
   var index = first_index, at = @blocks[first_index].keys.count_before(Probe.of(key))
   while @blocks[index].keys.size == @capacity or not @blocks[index].keys.places.has_room_for(key) {
+    invariant @is_tidy() and @is_same_as(old self) and index == @fences.part_for(key.bytes)
+    invariant at <= @blocks[index].keys.size and @blocks[index].keys.has_gap_for(at, key.bytes)
+
     size = @blocks[index].keys.size
     if size == 1 { return @insert_beside(index, at, key, value) }
 
@@ -137,7 +202,12 @@ fn Entries.insert(edit self, first_index: Size, key: Str, value: Int) {
 
 // Gives a key a block of its own, before or after a block of one key that it can't share.
 fn Entries.insert_beside(edit self, index: Size, at: Size, key: Str, value: Int) {
+  proved require @is_tidy(), index == @fences.part_for(key.bytes), @blocks[index].keys.size == 1
+  proved require at <= 1, @blocks[index].keys.has_gap_for(at, key.bytes)
+  claim @is_tidy() and @is_update_of(old self, key.bytes, value)
+
   other = @blocks[index].keys.key_at(0)
+  prove @blocks[index].has(other.bytes)
   @fences.cut(index, if at == 0 { fence_between(key, other) } else { fence_between(other, key) })
   @blocks.insert(index + at, Block.new())
   @blocks[index + at].insert(0, key, value)
@@ -145,10 +215,18 @@ fn Entries.insert_beside(edit self, index: Size, at: Size, key: Str, value: Int)
 
 // Returns the shortest key that's above `lower` and isn't above `upper`.
 fn fence_between(lower: [u8], upper: [u8]) -> Key {
+  proved require lower < upper
+  claim lower < result.bytes() <= upper
+
   Key.of(upper[..lower.common_prefix(upper).size + 1])
 }
 
 fn Entries.remove(edit self, index: Size, place: Size) {
+  proved require @is_tidy(), index < @blocks.size, @blocks[index].keys.places.is_held(place)
+  claim @is_tidy()
+  claim @is_update_of(old self, (old @blocks)[index].keys.places.bytes_in(place), none)
+
+  proof blocks.found_by_place(@blocks[index])
   @blocks[index].remove(place)
   if index < @blocks.size - 1 { @merge_if_sparse(index) }
   if index > 0 { @merge_if_sparse(index - 1) }
@@ -156,7 +234,25 @@ fn Entries.remove(edit self, index: Size, place: Size) {
 
 // Moves a block's entries from `at` on into a new block after it.
 fn Entries.cut_block(edit self, index: Size, at: Size) {
+  spec whole = (old @blocks)[index].keys
+
+  require index < @blocks.size, 0 < at < @blocks[index].keys.size
+  claim @is_same_as(old self) and @blocks.size == old @blocks.size + 1
+  claim if (old self).is_tidy() { @is_tidy() }
+  claim @blocks[index].keys.size == at and @blocks[index + 1].keys.size == whole.size - at
+  claim every rank in 0..at { @blocks[index].keys.bytes_at(rank) == whole.bytes_at(rank) }
+  claim every rank in 0..whole.size - at {
+    @blocks[index + 1].keys.bytes_at(rank) == whole.bytes_at(at + rank)
+  }
+
+  claim whole.bytes_at(at - 1) < @fences.starts[index + 1].bytes() <= whole.bytes_at(at)
+  claim every key: [u8] {
+    @fences.part_for(key)
+      == (old @fences).part_for(key) + Int(key >= @fences.starts[index + 1].bytes())
+  }
+
   edit lower = @blocks[index]
+  prove lower.has(lower.keys.bytes_at(at - 1)) and lower.has(lower.keys.bytes_at(at))
   fence = fence_between(lower.keys.key_at(at - 1), lower.keys.key_at(at))
   upper = lower.part(at, lower.keys.size)
   lower = lower.part(0, at)
@@ -166,6 +262,19 @@ fn Entries.cut_block(edit self, index: Size, at: Size) {
 
 // Merges a block with the next if either is empty, or if together they fill at most half a block.
 fn Entries.merge_if_sparse(edit self, index: Size) {
+  spec was = old @blocks
+
+  claim @is_same_as(old self) and index + 1 < was.size
+  claim if @blocks.size == was.size {
+    identical(self, old self) and was[index].keys.size > 0 and was[index + 1].keys.size > 0
+  } else {
+    @blocks.size == was.size - 1
+      and @blocks[index].keys.size == was[index].keys.size + was[index + 1].keys.size
+      and every at, block in @blocks {
+        at == index or block.keys.size == was[at + Int(at > index)].keys.size
+      }
+  }
+
   (lower, upper) = (@blocks[index].keys, @blocks[index + 1].keys)
   if lower.size == 0 or upper.size == 0 {
     _ = @blocks.remove(if lower.size == 0 { index } else { index + 1 })

@@ -21,6 +21,16 @@ pub spec fn Fences.is_in_part(self, key: [u8], part: Int) -> Bool {
     and (part + 1 == @starts.size or key < @starts[part + 1].bytes())
 }
 
+// The one part that has `key`.
+pub spec fn Fences.part_for(self, key: [u8]) -> Int {
+  opaque
+
+  claim @is_in_part(key, result)
+  claim every part, start in @starts { (part <= result) == (start.bytes() <= key) }
+
+  @starts.find_last_where(start => start.bytes() <= key) else 0
+}
+
 // Returns fences with just one part.
 pub fn Fences.new() -> Fences {
   claim result.parts() == 1
@@ -42,7 +52,7 @@ pub fn Fences.start_of(self, part: Size) -> read Key { @starts[part] }
 
 // Each round reads its heads side by side, and no branch depends on them.
 pub inline fn Fences.part_of(self, key: Probe) -> Size {
-  claim @is_in_part(key.bytes(), result)
+  claim result == @part_for(key.bytes())
 
   prove every start in @starts {
     (start.head >= key.head or start.bytes() < key.bytes())
@@ -101,7 +111,7 @@ proof fn heads_rise(fences: Fences) {
 // Returns the first and last of the parts that `span` touches.
 pub fn Fences.parts_touched(self, span: Span) -> (Size, Size) {
   require not span.is_empty()
-  claim @is_in_part(span.low.bytes(), result.0) and result.0 <= result.1 < @parts()
+  claim result.0 == @part_for(span.low.bytes()) and result.0 <= result.1 < @parts()
   claim span.ends_after(@starts[result.1].bytes()) or span.high == @starts[result.1]
   claim result.1 + 1 == @parts() or not span.ends_after(@starts[result.1 + 1].bytes())
 
@@ -113,8 +123,11 @@ pub fn Fences.parts_touched(self, span: Span) -> (Size, Size) {
 
 // Cuts a part in two, so that the one after it begins at `start`.
 pub fn Fences.cut(edit self, part: Size, take start: Key) {
-  require part < @parts(), not start.is_before(@starts[part])
-  require part + 1 == @parts() or start.is_before(@starts[part + 1])
+  proved require part == @part_for(start.bytes())
+  claim every key: [u8] {
+    @part_for(key) == (old self).part_for(key) + Int(key >= start.bytes())
+  }
+
   claim @starts == (old @starts)[..part + 1] + [start] + (old @starts)[part + 1..]
 
   @heads.insert(part + 1, start.head)
@@ -124,6 +137,10 @@ pub fn Fences.cut(edit self, part: Size, take start: Key) {
 // Makes one part of `part` and the one after it.
 pub fn Fences.merge(edit self, part: Size) {
   claim part + 1 < old @starts.size and @starts == (old @starts).without(part + 1)
+  claim every key: [u8] {
+    was = (old self).part_for(key)
+    @part_for(key) == was - Int(was > part)
+  }
 
   _ = @starts.remove(part + 1)
   _ = @heads.remove(part + 1)
@@ -134,6 +151,10 @@ pub fn Fences.split_off(edit self, part: Size) -> Fences {
   require 0 < part < @parts()
   claim @starts == (old @starts)[..part]
   claim result.starts[1..] == (old @starts)[part + 1..]
+  claim every key: [u8] {
+    was = (old self).part_for(key)
+    @part_for(key) == min(was, part - 1) and result.part_for(key) == max(was - part, 0)
+  }
 
   var upper = Fences { heads: @heads.split_off(part), starts: @starts.split_off(part) }
   (upper.heads[0], upper.starts[0]) = (0, Key.lowest())
@@ -147,8 +168,17 @@ pub fn Fences.split_off(edit self, part: Size) -> Fences {
 
 // Adds the parts of `upper`, with the first of them beginning at `start`.
 pub fn Fences.append(edit self, take start: Key, take upper: Fences) {
-  require not start.is_before(@starts[@starts.size - 1])
-  require upper.parts() == 1 or not upper.starts[1].is_before(start)
+  proved require @starts[@starts.size - 1].bytes() <= start.bytes()
+  proved require upper.parts() == 1 or start.bytes() <= upper.starts[1].bytes()
+  claim every key: [u8] {
+    @part_for(key)
+      == if key < start.bytes() {
+        (old self).part_for(key)
+      } else {
+        (old self).parts() + upper.part_for(key)
+      }
+  }
+
   claim @starts == old @starts + [start] + upper.starts[1..]
 
   seam = @parts()
