@@ -7,7 +7,7 @@ import ./places { Count, Places, most_keys }
 pub type BlockKeys {
   // This comes first because lookups don't read it, and range reads write the count of references
   // that's next to it.
-  by_rank: [u8; most_keys] = [0; most_keys],
+  pub readonly by_rank: [u8; most_keys] = [0; most_keys],
   pub readonly size: Count = 0,
   pub readonly places: Places = Places.new(),
 }

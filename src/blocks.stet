@@ -19,9 +19,9 @@ pub spec fn Block.value_of(self, key: [u8]) -> Int? {
   opaque
 
   claim (result is none) == (@keys.rank_of(key) is none)
-  claim if @keys.rank_of(key) is some(rank) { result == @value_in(@keys.place_of(rank)) }
+  claim if @keys.rank_of(key) is some(rank) { result == @value_in(@keys.by_rank[rank]) }
 
-  @value_in(@keys.place_of(try @keys.rank_of(key)))
+  @value_in(@keys.by_rank[try @keys.rank_of(key)])
 }
 
 pub spec fn Block.has(self, key: [u8]) -> Bool { @value_of(key) is not none }

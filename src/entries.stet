@@ -125,12 +125,40 @@ inline fn Entries.apply_at(edit self, spot: Spot, request: Request) -> Int {
 // The size is counted and not stored, since a split would have to visit every block to mend it.
 pub fn Entries.size(self) -> Int { @blocks.sum(block => block.keys.size) }
 
-pub fn Entries.has_two_keys(self) -> Bool { @blocks.size > 1 or @blocks[0].keys.size > 1 }
+pub fn Entries.has_two_keys(self) -> Bool {
+  claim if @is_tidy() {
+    result == any key: [u8] {
+      any later: [u8] { key < later and @has(key) and @has(later) }
+    }
+  }
+
+  prove every block in @blocks {
+    every rank in 0..block.keys.size { @has(block.keys.bytes_at(rank)) }
+  }
+
+  prove if @blocks.size > 1 and @is_tidy() {
+    @blocks[0].keys.bytes_at(0) < @blocks[1].keys.bytes_at(0)
+  }
+
+  prove if @blocks[0].keys.size > 1 { @blocks[0].keys.bytes_at(0) < @blocks[0].keys.bytes_at(1) }
+  @blocks.size > 1 or @blocks[0].keys.size > 1
+}
 
 // Removes and returns the entries from `key` on, with the first of their keys. The cut moves by one
 // entry if it would leave either side empty.
 pub fn Entries.split_near(edit self, key: Probe) -> (Key, Entries) {
   require @has_two_keys()
+  proved require @is_tidy()
+  claim @is_tidy() and result.1.is_tidy()
+  claim result.1.has(result.0.bytes()) and any kept: [u8] { @has(kept) }
+  claim every other: [u8] {
+    (@value_of(other), result.1.value_of(other))
+      == if other < result.0.bytes() {
+        ((old self).value_of(other), none)
+      } else {
+        (none, (old self).value_of(other))
+      }
+  }
 
   var index = @fences.part_of(key)
   var at = @blocks[index].keys.count_before(key)
@@ -140,6 +168,7 @@ pub fn Entries.split_near(edit self, key: Probe) -> (Key, Entries) {
   if 0 < at < @blocks[index].keys.size { @cut_block(index, at) }
   if at > 0 { index += 1 }
 
+  spec whole = self
   upper = Entries {
     capacity: @capacity,
     fences: @fences.split_off(index),
@@ -148,12 +177,43 @@ pub fn Entries.split_near(edit self, key: Probe) -> (Key, Entries) {
 
   // Otherwise each small leaf that's split off a large one would keep room for all of its blocks.
   @blocks.shrink_to_fit()
+  spec first = upper.blocks[0].keys.bytes_at(0)
+  prove @has(@blocks[0].keys.bytes_at(0)) and upper.has(first) and whole.blocks[index].has(first)
+  prove whole.fences.part_for(first) == index
+  prove every other: [u8] {
+    if whole.blocks[index].has(other) { first <= other }
+  }
+
+  prove every other: [u8] {
+    if whole.fences.part_for(other) > index { first < other }
+  }
+
+  prove every other: [u8] {
+    if whole.fences.part_for(other) < index { other < first }
+  }
+
   (Key.of(upper.blocks[0].keys.key_at(0)), upper)
 }
 
 // Adds the entries of `upper`. None of them is below `fence`, and all of these are.
 pub fn Entries.append(edit self, fence: Key, take upper: Entries) {
+  proved require @is_tidy(), upper.is_tidy()
+  proved require every key: [u8] {
+    if @has(key) { key < fence.bytes() }
+  }
+
+  proved require every key: [u8] {
+    if upper.has(key) { key >= fence.bytes() }
+  }
+
+  claim @is_tidy()
+  claim every key: [u8] {
+    @value_of(key) == (upper.value_of(key) else (old self).value_of(key))
+  }
+
   seam = @blocks.size - 1
+  prove seam == 0 or @has(@blocks[seam].keys.bytes_at(0))
+  prove upper.blocks.size == 1 or upper.has(upper.blocks[0].keys.bytes_at(0))
   @fences.append(fence, take upper.fences)
   @blocks.append(take upper.blocks)
   @merge_if_sparse(seam)

@@ -1,6 +1,6 @@
 // A leaf, which holds all of the map's entries in one span of keys, and scores the calls on them.
 
-import ./entries { Entries, Outcome, Request, Spot }
+import ./entries { Entries, Outcome, Request, Spot, value_after }
 import ./keys { Probe, Span }
 import ./tuning { Event, Pressure, Tuning }
 
@@ -10,6 +10,13 @@ pub type Leaf {
   tally: Box<Tally> = Box.of(Tally {}),
   pub readonly tuning: Tuning,
 }
+  claim @entries.is_tidy() and @span.ends_after(@span.low.bytes())
+
+  // It has no key that's outside its span.
+  claim every key: [u8] {
+    if @entries.has(key) { @span.covers(key) }
+  }
+
   // Nothing but an event moves a score, except back to 0.
   claim every method except [record] { @score() == (old self).score() or @score() == 0 }
 
@@ -22,12 +29,15 @@ pub fn Leaf.score(self) -> Int { @tally.score }
 // Returns the only leaf of an empty map.
 pub fn Leaf.new(tuning: Tuning) -> Leaf {
   claim result.span == Span.everything() and result.score() == 0
+  claim every key: [u8] { not result.entries.has(key) }
 
   Leaf { span: Span.everything(), entries: Entries.new(tuning.block_capacity), tuning }
 }
 
 pub inline fn Leaf.serve(edit self, key: Probe, guess: Spot, request: Request) -> Outcome {
   proved require @span.has(key)
+  claim result.previous == (old @entries).value_of(key.bytes()) and @span == old @span
+  claim @entries.is_update_of(old @entries, key.bytes(), value_after(request, result.previous))
 
   @entries.apply(key, guess, request)
 }
@@ -78,6 +88,18 @@ pub fn Leaf.record(edit self, event: Event?) -> Pressure {
 
 pub fn Leaf.reset_score(edit self) { @tally.score = 0 }
 
+// Whether each entry of `whole`, and each key of its span, is in just one of the halves, and they
+// have no others.
+pub spec fn are_halves_of(one: Leaf, other: Leaf, whole: Leaf) -> Bool {
+  every key: [u8] {
+    not (one.entries.has(key) and other.entries.has(key))
+      and whole.entries.value_of(key)
+        == (one.entries.value_of(key) else other.entries.value_of(key))
+      and not (one.span.covers(key) and other.span.covers(key))
+      and whole.span.covers(key) == (one.span.covers(key) or other.span.covers(key))
+  }
+}
+
 // If this leaf is crowded, moves its keys from about `key` on into a new leaf, and returns that.
 pub fn Leaf.split_if_crowded(edit self, key: Probe) -> Leaf? {
   claim (result is not none)
@@ -89,6 +111,8 @@ pub fn Leaf.split_if_crowded(edit self, key: Probe) -> Leaf? {
       and @span.high == upper.span.low
       and upper.span.high == old @span.high
   }
+
+  claim if result is some(upper) { are_halves_of(self, upper, old self) }
 
   if @pressure() is not :crowded or not @entries.has_two_keys() { return none }
 
@@ -102,7 +126,7 @@ pub fn Leaf.split_if_crowded(edit self, key: Probe) -> Leaf? {
 // Takes over the keys of a leaf that has retired next to this one.
 pub fn Leaf.absorb(edit self, take retired: Leaf) {
   require @span.high == retired.span.low or retired.span.high == @span.low
-  claim @score() == 0
+  claim @score() == 0 and are_halves_of(old self, retired, self)
 
   var upper = retired
   if upper.span.low.is_before(@span.low) { swap(edit self, edit upper) }

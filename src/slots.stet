@@ -4,9 +4,9 @@
 // tree is in the same list as the leaves, so that one `atomic` block can hold both.
 
 import ./blocks { Block }
-import ./entries { Outcome, Request, Spot }
+import ./entries { Outcome, Request, Spot, value_after }
 import ./keys { Probe, Span }
-import ./leaves { Leaf }
+import ./leaves { Leaf, are_halves_of }
 import ./routes { Routes, first_leaf_slot, root_slot }
 import ./tuning { Event, Pressure, SampleGap, Tuning }
 
@@ -31,6 +31,12 @@ pub locked port Slots = Slot {
 
 // The root slot has the `tree`. Any other has a leaf, or nothing once its leaf has retired.
 pub type Slot { tuning: Tuning, tree: Frozen<Routes>? = none, leaf: Leaf? = none }
+  // Only a request, a split or a join changes a leaf's entries, and only the last two its span.
+  claim every method except [serve, split, install, retire, absorb] {
+    identical(@leaf?.entries, old @leaf?.entries)
+  }
+
+  claim every method except [split, install, retire, absorb] { @leaf?.span == old @leaf?.span }
 
 // `retry` means that the leaf which the caller was routed to has retired or given up the key.
 pub type Reply = retry | served(Outcome, Pressure)
@@ -63,8 +69,16 @@ inline fn Slot.serve(
   guess: Spot,
   request: Request,
 ) -> Reply {
-  claim (result is not :retry) == (old @leaf is some(reached) and reached.span.has(key))
+  claim (result is not :retry) == (old @leaf is some(reached) and reached.span.covers(key.bytes()))
   claim if result is :retry { identical(self, old self) }
+
+  // Whatever the guess is, it answers from the key's own entry, and changes no other.
+  claim if result is :served(outcome, _) {
+    old @leaf is some(was)
+      and @leaf is some(now)
+      and outcome.previous == was.entries.value_of(key.bytes())
+      and now.entries.is_update_of(was.entries, key.bytes(), value_after(request, outcome.previous))
+  }
 
   edit leaf = @leaf else return :retry
   if not leaf.span.has(key) { return :retry }
@@ -102,6 +116,10 @@ fn Slot.split(edit self, _slot: Int, key: Probe) -> Leaf? {
     old @leaf is some(was) and was.score() > was.tuning.threshold
   }
 
+  claim if result is some(upper) {
+    old @leaf is some(was) and @leaf is some(lower) and are_halves_of(lower, upper, was)
+  }
+
   claim if result is none { identical(self, old self) }
 
   edit leaf = @leaf else return none
@@ -110,6 +128,7 @@ fn Slot.split(edit self, _slot: Int, key: Probe) -> Leaf? {
 
 fn Slot.install(edit self, _slot: Int, take leaf: Leaf) {
   require @leaf is none
+  claim identical(@leaf, some(leaf))
 
   @leaf = leaf
 }
@@ -128,6 +147,8 @@ fn Slot.retire(edit self, _slot: Int) -> Leaf? {
 }
 
 fn Slot.absorb(edit self, _slot: Int, take retired: Leaf) {
+  claim old @leaf is some(heir) and @leaf is some(joined) and are_halves_of(heir, retired, joined)
+
   edit leaf = @leaf else panic("a join checks its heir, under the same locks")
   leaf.absorb(retired)
 }
