@@ -25,6 +25,9 @@ pub type Entry = snapshots.Entry
 pub type Snapshot = snapshots.Snapshot
 pub type Tuning = tuning.Tuning
 
+// An entry as the claims about a snapshot see it.
+pub type Pair = snapshots.Pair
+
 // The types of Tuning's fields.
 pub type SampleGap = tuning.SampleGap
 pub type LeafLimit = tuning.LeafLimit

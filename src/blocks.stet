@@ -1,6 +1,7 @@
 // Some entries that are next to each other in key order.
 
 import ./block_keys { BlockKeys }
+import ./keys { Span }
 import ./places { most_keys }
 import ./values { Values }
 
@@ -30,6 +31,14 @@ pub spec fn Block.has(self, key: [u8]) -> Bool { @value_of(key) is not none }
 pub spec fn Block.is_update_of(self, was: Block, key: [u8], value: Int?) -> Bool {
   every other: [u8] {
     @value_of(other) == if other == key { value } else { was.value_of(other) }
+  }
+}
+
+pub spec fn Block.comes_before(self, upper: Block) -> Bool {
+  every key: [u8] {
+    every later: [u8] {
+      if @has(key) and upper.has(later) { key < later }
+    }
   }
 }
 
@@ -124,12 +133,7 @@ pub fn Block.part(self, low: Size, high: Size) -> Block {
 
 // Adds the entries of `upper`, which all come after these.
 pub fn Block.append(edit self, upper: Block) {
-  proved require every key: [u8] {
-    every later: [u8] {
-      if @has(key) and upper.has(later) { key < later }
-    }
-  }
-
+  proved require @comes_before(upper)
   claim @keys.size == old @keys.size + upper.keys.size
   claim every key: [u8] {
     @value_of(key) == (upper.value_of(key) else (old self).value_of(key))
@@ -153,17 +157,31 @@ pub fn Block.append(edit self, upper: Block) {
   }
 }
 
-// Lends `visit` the entries whose ranks are from `low` up to `high`.
-pub inline fn Block.each<E>(self, low: Size, high: Size, visit: fn(Str, Int) fails E) fails E {
-  held = @keys.value
-  for rank in low..high {
-    place = held.place_of(rank)
-    visit(held.places.key_in(place), @values.at(place))
-  }
-}
-
 // Starts to load what copying the block reads.
 pub inline fn Block.prefetch_for_copy(self) {
   @keys.prefetch_ranks()
   @values.prefetch()
+}
+
+// Whether every key of each block comes before all those of the later ones.
+pub spec fn are_in_order(blocks: [Block]) -> Bool {
+  every later in 0..blocks.size {
+    every index in 0..later { blocks[index].comes_before(blocks[later]) }
+  }
+}
+
+pub spec fn any_holds(blocks: [Block], key: [u8], value: Int) -> Bool {
+  any block in blocks { block.value_of(key) == value }
+}
+
+// Whether only the first block has keys below `span`, and only the last has keys above it.
+pub spec fn overhang_only_at_ends(blocks: [Block], span: Span) -> Bool {
+  every index, block in blocks {
+    every key: [u8] {
+      if block.has(key) {
+        (index == 0 or span.low.bytes() <= key)
+          and (index == blocks.size - 1 or span.ends_after(key))
+      }
+    }
+  }
 }

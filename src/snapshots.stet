@@ -1,6 +1,6 @@
 // The answer to a range read.
 
-import ./blocks { Block }
+import ./blocks { Block, any_holds, are_in_order, overhang_only_at_ends }
 import ./keys { Span }
 
 pub data Entry { key: Text, value: Int }
@@ -13,12 +13,98 @@ pub type Snapshot {
   start: Size = 0,
   end: Size = 0,
 }
+  claim are_in_order(@blocks)
+  claim @blocks.is_empty()
+    or (@start <= @blocks[0].keys.size and @end <= @blocks[@blocks.size - 1].keys.size)
+  claim @blocks.size != 1 or @start <= @end
 
-pub fn empty() -> Snapshot { Snapshot {} }
+// An entry as proofs see it.
+pub spec data Pair { key: [u8], value: Int }
 
-// Returns the entries of `blocks` that are in `span`. Only the first and last may have others.
+// The snapshot as a plain list. `each`, `entries` and `size` are proved to agree with it.
+pub spec fn Snapshot.pairs(self) -> [Pair] {
+  // The keys are sorted and distinct.
+  claim are_ascending(result)
+
+  @pairs_in_first(@blocks.size)
+}
+
+pub spec fn are_ascending(pairs: [Pair]) -> Bool {
+  every later in 0..pairs.size {
+    every at in 0..later { pairs[at].key < pairs[later].key }
+  }
+}
+
+spec fn Snapshot.pairs_in_first(self, count: Int) -> [Pair] {
+  require 0 <= count <= @blocks.size
+  claim are_ascending(result)
+  claim every pair in result {
+    any index in 0..count { @shows(index, pair) }
+  }
+
+  claim every index in 0..count {
+    every pair: Pair {
+      if @shows(index, pair) { result.has(pair) }
+    }
+  }
+
+  if count == 0 { [] } else { @pairs_in_first(count - 1) + @pairs_in(count - 1) }
+}
+
+spec fn Snapshot.pairs_in(self, index: Int) -> [Pair] {
+  opaque
+
+  require 0 <= index < @blocks.size
+  claim result.size == @high_in(index) - @low_in(index)
+  claim every at, pair in result { pair == pair_at(@blocks[index], @low_in(index) + at) }
+  claim are_ascending(result)
+  claim every pair in result { @shows(index, pair) }
+  claim every pair: Pair {
+    if @shows(index, pair) { result.has(pair) }
+  } by {
+    if @blocks[index].keys.rank_of(pair.key) is some(rank) {
+      prove result[rank - @low_in(index)] == pair
+    }
+  }
+
+  range_list(@low_in(index), @high_in(index)).map(rank => pair_at(@blocks[index], rank))
+}
+
+spec fn pair_at(block: Block, rank: Int) -> Pair {
+  key = block.keys.bytes_at(rank)
+  Pair { key, value: block.value_of(key) else 0 }
+}
+
+// Whether a block has this entry, at a rank that's in the range.
+spec fn Snapshot.shows(self, index: Int, pair: Pair) -> Bool {
+  0 <= index < @blocks.size
+    and @blocks[index].value_of(pair.key) == pair.value
+    and @blocks[index].keys.rank_of(pair.key) is some(rank)
+    and @low_in(index) <= rank < @high_in(index)
+}
+
+spec fn Snapshot.low_in(self, index: Int) -> Int {
+  if index == 0 { @start } else { 0 }
+}
+
+spec fn Snapshot.high_in(self, index: Int) -> Int {
+  if 0 <= index < @blocks.size - 1 { @blocks[index].keys.size } else { @end }
+}
+
+pub fn empty() -> Snapshot {
+  claim result.pairs().is_empty()
+
+  Snapshot {}
+}
+
+// Returns the entries of `blocks` that are in `span`.
 pub fn of(take blocks: List<Block>, span: Span) -> Snapshot {
   require not blocks.is_empty()
+  proved require are_in_order(blocks), overhang_only_at_ends(blocks, span)
+  proved require span.ends_after(span.low.bytes())
+  claim every pair: Pair {
+    result.pairs().has(pair) == (span.covers(pair.key) and any_holds(blocks, pair.key, pair.value))
+  }
 
   last = blocks[blocks.size - 1].keys.value
   end = if span.high is some(high) { last.count_before(high.probe()) } else { last.size }
@@ -31,8 +117,12 @@ inline fn Snapshot.ranks_in(self, index: Size) -> (Size, Size) {
 }
 
 pub fn Snapshot.size(self) -> Int {
+  claim result == @pairs().size
+
   var size = 0
   for index in 0..@blocks.size {
+    invariant size == @pairs_in_first(index).size
+
     (low, high) = @ranks_in(index)
     size += high - low
   }
@@ -42,22 +132,70 @@ pub fn Snapshot.size(self) -> Int {
 
 // Lends each entry to `visit`, without allocating. It stops if `visit` fails.
 pub fn Snapshot.each<E>(self, visit: fn(Str, Int) fails E) fails E {
-  for index, block in @blocks {
-    // A block's text can't be fetched until the line that points to it has come.
-    if @blocks.get(index + 2) is some(later) { later.keys.prefetch_offsets() }
-    if @blocks.get(index + 1) is some(next) {
-      next.keys.places.prefetch_text()
-      next.values.prefetch()
-    }
+  // It lends every pair, once and in order.
+  claim before lend(key, value, _) {
+    @pairs().get(lend.calls.size) == Pair { key: key.bytes, value }
+  }
 
+  claim if succeeds { lend.calls.size == @pairs().size }
+
+  for index, block in @blocks {
+    invariant lend.calls.size == @pairs_in_first(index).size
+
+    @prefetch_after(index)
     (low, high) = @ranks_in(index)
-    block.each(low, high, visit)
+    held = block.keys.value
+    proof first_pairs_come_first(self, index + 1, @blocks.size)
+    for rank in low..high {
+      invariant lend.calls.size == @pairs_in_first(index).size + rank - low
+
+      place = held.place_of(rank)
+      prove @pairs_in(index)[rank - low] == pair_at(block, rank)
+      lend(held.places.key_in(place), block.values.at(place), visit)
+    }
   }
 }
 
-// Returns a copy of the entries.
+// A claim can't name the calls of `visit`, but it can name these.
+inline fn lend<E>(key: Str, value: Int, visit: fn(Str, Int) fails E) fails E { visit(key, value) }
+
+proof fn first_pairs_come_first(snapshot: Snapshot, fewer: Int, count: Int) {
+  require 0 <= fewer <= count <= snapshot.blocks.size
+  claim snapshot.pairs_in_first(fewer).is_prefix_of(snapshot.pairs_in_first(count))
+}
+
+// Returns a copy of the entries. It has its own loops, since a proof can't follow those of `each`
+// into a closure.
 pub fn Snapshot.entries(self) -> List<Entry> {
+  claim pairs_of(result) == @pairs()
+
   var entries = List<Entry>()
-  @each((key, value) => entries.push(Entry { key, value }))
+  for index, block in @blocks {
+    invariant pairs_of(entries) == @pairs_in_first(index)
+
+    @prefetch_after(index)
+    (low, high) = @ranks_in(index)
+    for rank in low..high {
+      invariant pairs_of(entries) == @pairs_in_first(index) + @pairs_in(index)[..rank - low]
+
+      prove @pairs_in(index)[rank - low] == pair_at(block, rank)
+      value = block.values.at(block.keys.place_of(rank))
+      entries.push(Entry { key: block.keys.key_at(rank), value })
+    }
+  }
+
   entries
+}
+
+pub spec fn pairs_of(entries: [Entry]) -> [Pair] {
+  entries.map(entry => Pair { key: entry.key.bytes, value: entry.value })
+}
+
+// A block's text can't be fetched until the line that points to it has come.
+inline fn Snapshot.prefetch_after(self, index: Size) {
+  if @blocks.get(index + 2) is some(later) { later.keys.prefetch_offsets() }
+  if @blocks.get(index + 1) is some(next) {
+    next.keys.places.prefetch_text()
+    next.values.prefetch()
+  }
 }
