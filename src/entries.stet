@@ -1,6 +1,6 @@
 // The sorted entries of one leaf, for one thread at a time.
 
-import ./blocks { Block }
+import ./blocks { Block, any_holds, are_in_order, overhang_only_at_ends }
 import ./fences { Fences }
 import ./keys { Key, Probe, Span }
 import ./places { most_keys }
@@ -229,13 +229,33 @@ pub fn Entries.prefetch_for(self, span: Span) {
 // below it, and the last some that are above it.
 pub fn Entries.blocks_for(self, span: Span) -> List<Block> {
   require not span.is_empty()
+  claim not result.is_empty() and are_in_order(result) and overhang_only_at_ends(result, span)
+  claim every key: [u8] {
+    every value: Int {
+      if any_holds(result, key, value) {
+        @value_of(key) == value
+      } else {
+        not span.covers(key) or @value_of(key) != value
+      }
+    }
+  }
 
   (first, last) = @fences.parts_touched(span)
   touched = @blocks[first..last + 1]
-  List.filled_by(touched.size, index => {
+  copies = List.filled_by(touched.size, index => {
     if touched.get(index + lookahead) is some(ahead) { ahead.prefetch_for_copy() }
     touched[index]
   })
+
+  prove every index, block in copies { identical(block, @blocks[first + index]) }
+  prove every key: [u8] {
+    if span.covers(key) {
+      first <= @fences.part_for(key) <= last
+        and copies[@fences.part_for(key) - first].value_of(key) == @value_of(key)
+    }
+  }
+
+  copies
 }
 
 // Adds a new key, which belongs in the block at `first_index`.

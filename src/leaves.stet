@@ -1,5 +1,6 @@
 // A leaf, which holds all of the map's entries in one span of keys, and scores the calls on them.
 
+import ./blocks { Block, any_holds, are_in_order, overhang_only_at_ends }
 import ./entries { Entries, Outcome, Request, Spot, value_after }
 import ./keys { Probe, Span }
 import ./tuning { Event, Pressure, Tuning }
@@ -41,6 +42,47 @@ pub inline fn Leaf.serve(edit self, key: Probe, guess: Spot, request: Request) -
 
   @entries.apply(key, guess, request)
 }
+
+// Copies of the blocks that `wanted` touches, in a leaf whose span was `source`. These facts are
+// on a type because a port's callers don't see its methods' claims.
+pub type Excerpt {
+  pub readonly blocks: List<Block>,
+  pub readonly source: Span,
+  pub readonly wanted: Span,
+}
+  claim not @blocks.is_empty() and are_in_order(@blocks) and overhang_only_at_ends(@blocks, @wanted)
+  claim @source.ends_after(@source.low.bytes())
+  claim every block in @blocks {
+    every key: [u8] {
+      if block.has(key) { @source.covers(key) }
+    }
+  }
+
+// Whether this has the entries that `leaf` has in `span`, and no others in `span`.
+pub spec fn Excerpt.is_of(self, leaf: Leaf, span: Span) -> Bool {
+  @source == leaf.span and @wanted == span and every key: [u8] {
+    every value: Int {
+      if span.covers(key) {
+        any_holds(@blocks, key, value) == (leaf.entries.value_of(key) == value)
+      }
+    }
+  }
+}
+
+pub fn Leaf.excerpt(self, span: Span) -> Excerpt {
+  claim result.is_of(self, span)
+
+  blocks = @entries.blocks_for(span)
+  prove every block in blocks {
+    every key: [u8] {
+      if block.value_of(key) is some(value) { any_holds(blocks, key, value) and @span.covers(key) }
+    }
+  }
+
+  Excerpt { blocks, source: @span, wanted: span }
+}
+
+pub fn Excerpt.into_blocks(take self) -> List<Block> { @blocks }
 
 pub fn Leaf.pressure(self) -> Pressure { @tuning.pressure_at(@score()) }
 

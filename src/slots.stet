@@ -3,10 +3,9 @@
 // Each method runs with its slot's lock held. Its first argument only picks the slot. The routing
 // tree is in the same list as the leaves, so that one `atomic` block can hold both.
 
-import ./blocks { Block }
 import ./entries { Outcome, Request, Spot, value_after }
 import ./keys { Probe, Span }
-import ./leaves { Leaf, are_halves_of }
+import ./leaves { Excerpt, Leaf, are_halves_of }
 import ./routes { Routes, first_leaf_slot, root_slot }
 import ./tuning { Event, Pressure, SampleGap, Tuning }
 
@@ -86,16 +85,22 @@ inline fn Slot.serve(
 }
 
 // Returns the keys that this slot's leaf is for, or none if it has retired.
-fn Slot.span(self, _slot: Int) -> Span? { @leaf?.span }
+fn Slot.span(self, _slot: Int) -> Span? {
+  claim result == @leaf?.span
+
+  @leaf?.span
+}
 
 fn Slot.prefetch(self, _slot: Int, span: Span) {
   if @leaf is some(leaf) { leaf.entries.prefetch_for(span) }
 }
 
 // Returns copies of the leaf's blocks that `span` touches.
-fn Slot.scan(edit self, _slot: Int, event: Event?, span: Span) -> (List<Block>, Pressure) {
+fn Slot.scan(edit self, _slot: Int, event: Event?, span: Span) -> (Excerpt, Pressure) {
+  claim old @leaf is some(was) and result.0.is_of(was, span)
+
   edit leaf = @leaf else panic("a scan checks its leaves, under the same locks")
-  (leaf.entries.blocks_for(span), leaf.record(event))
+  (leaf.excerpt(span), leaf.record(event))
 }
 
 fn Slot.size(self, _slot: Int) -> Int? { @leaf?.entries.size() }
