@@ -83,14 +83,70 @@ pub fn Handle.remove(edit self, key: Str) -> Int? uses Slots, Clock { @call(key,
 // Returns the entries from `start` up to `end`, which is left out, as they stood at one instant
 // during the call. With no `end` it reads to the last key, so `range("")` reads the whole map.
 pub fn Handle.range(edit self, start: Str, end: Str? = none) -> Snapshot uses Slots, Clock {
+  // Its keys are within the bounds, and it asks for all that are. Any snapshot is sorted.
+  claim every pair in result.pairs() { is_between(pair.key, start, end) }
+  claim last Handle.read(_, span) returned snapshot
+    and identical(snapshot, result)
+    and every key: [u8] { span.covers(key) == is_between(key, start, end) }
+
   @read(Span { low: Key.of(start), high: end.map(text => Key.of(text)) })
+}
+
+spec fn is_between(key: [u8], start: Str, end: Str?) -> Bool {
+  start.bytes <= key and (end is not some(limit) or key < limit.bytes)
 }
 
 // Like `range`, for the keys that start with `prefix`.
 pub fn Handle.with_prefix(edit self, prefix: Str) -> Snapshot uses Slots, Clock {
+  claim every pair in result.pairs() { prefix.bytes.is_prefix_of(pair.key) }
+  claim last Handle.read(_, span) returned snapshot
+    and identical(snapshot, result)
+    and every key: Str {
+      span.covers(key.bytes) == prefix.bytes.is_prefix_of(key.bytes)
+    }
+
   // UTF-8 has no byte 0xff, so this comes after all of those keys, and before any later one.
   end = concat([prefix, [0xff]])
+  prove end == prefix.bytes + [0xff]
+  prove every key: [u8] {
+    if prefix.bytes <= key < end { prefix.bytes.is_prefix_of(key) }
+  } by {
+    prefix_bounds(prefix.bytes, key)
+  }
+
+  prove every key: Str {
+    if prefix.bytes.is_prefix_of(key.bytes) { prefix.bytes <= key.bytes < end }
+  } by {
+    prefix_bounds(prefix.bytes, key.bytes)
+    has_no_0xff(key.bytes, prefix.size)
+  }
+
   @read(Span { low: Key.of(prefix), high: Key.of(end) })
+}
+
+proof fn prefix_bounds(prefix: [u8], key: [u8]) {
+  claim (prefix <= key < prefix + [0xff])
+    == (prefix.is_prefix_of(key) and key.get(prefix.size) != 0xff)
+
+  if prefix.size <= key.size and key[..prefix.size] == prefix {
+    less_past(key, prefix, prefix.size)
+    less_past(key, prefix + [0xff], prefix.size)
+  } else {
+    shared = min(key.size, prefix.size)
+    if key[..shared] == prefix[..shared] {
+      less_past(key, prefix, shared)
+    } else {
+      less_before(key, prefix, shared)
+      less_before(key, prefix + [0xff], shared)
+    }
+  }
+}
+
+proof fn has_no_0xff(text: [u8], at: Int) {
+  require is_utf8(text)
+  claim text.get(at) != 0xff
+
+  if 0 <= at < text.size { prove is_continuation_byte(text, at) or utf8_whole(text, at) }
 }
 
 // How the map is divided, and how many splits and joins brought it there.
@@ -138,6 +194,13 @@ fn Handle.reroute(edit self, key: Probe, wrong_slot: Int) -> Int {
 }
 
 fn Handle.read(edit self, span: Span) -> Snapshot {
+  claim every pair in result.pairs() { span.covers(pair.key) }
+
+  // It keeps nothing from an attempt that had to be made again.
+  claim if span.ends_after(span.low.bytes()) {
+    last scans.try_read(span, _, _) returned some(snapshot) and identical(snapshot, result)
+  }
+
   if span.is_empty() { return snapshots.empty() }
   loop {
     if scans.try_read(span, @routes.slots_of(span), edit @sampler) is some(snapshot) {
