@@ -36,6 +36,10 @@ pub type BlockCapacity = entries.BlockCapacity
 // Provide this around the call that starts the threads. The map lasts until the `with` ends.
 pub port SplitMap {}
 
+// Nothing else reads or changes an entry, so the claims on these functions cover every call.
+claim never uses Slots.serve except [Handle.call]
+claim never uses Slots.scan except [scans.try_read]
+
 // What `new` returns, for a `with` to make a map from.
 pub type NewMap { tuning: Tuning }
 
@@ -63,22 +67,38 @@ Overflow is Shown {
 }
 
 // Returns the key's value, or none if it isn't in the map.
-pub fn Handle.get(edit self, key: Str) -> Int? uses Slots, Clock { @call(key, :get) }
+pub fn Handle.get(edit self, key: Str) -> Int? uses Slots, Clock {
+  claim is_one_call(key, :get) and last Handle.call returned previous and previous == result
+
+  @call(key, :get)
+}
 
 // Sets the key's value, and returns the one that it replaces.
 pub fn Handle.put(edit self, key: Str, value: Int) -> Int? uses Slots, Clock {
+  claim is_one_call(key, :put(value)) and last Handle.call returned previous and previous == result
+
   @call(key, :put(value))
 }
 
 // Adds to the key's value in one step, and returns the sum. A new key starts from 0. If the sum
 // doesn't fit, the value stays as it was.
 pub fn Handle.add(edit self, key: Str, amount: Int) -> Int fails Overflow uses Slots, Clock {
+  claim is_one_call(key, :add(amount))
+  claim any Handle.call returned previous {
+    sum = (previous else 0) + amount
+    if Int.min_value() <= sum <= Int.max_value() { succeeds and result == sum } else { fails }
+  }
+
   previous = @call(key, :add(amount)) else 0
   previous.checked_add(amount) else fail Overflow {}
 }
 
 // Removes the key, and returns the value that it had.
-pub fn Handle.remove(edit self, key: Str) -> Int? uses Slots, Clock { @call(key, :remove) }
+pub fn Handle.remove(edit self, key: Str) -> Int? uses Slots, Clock {
+  claim is_one_call(key, :remove) and last Handle.call returned previous and previous == result
+
+  @call(key, :remove)
+}
 
 // Returns the entries from `start` up to `end`, which is left out, as they stood at one instant
 // during the call. With no `end` it reads to the last key, so `range("")` reads the whole map.
@@ -169,8 +189,19 @@ pub fn shape() -> Shape uses Slots {
   }
 }
 
+spec fn is_one_call(key: Str, request: Request) -> Bool {
+  Handle.call.calls.size == 1 and Handle.call(_, key, request) called
+}
+
 // Takes a request to the key's leaf, and returns the value that the key had before.
 inline fn Handle.call(edit self, text: Str, request: Request) -> Int? {
+  // It asks until a leaf serves it, and never again, so the request is carried out just once.
+  claim before Slots.serve(_, _, probe, _, asked) {
+    probe.bytes() == text.bytes and asked == request and Slots.serve never returned :served(_, _)
+  }
+
+  claim last Slots.serve returned :served(outcome, _) and outcome.previous == result
+
   key = Probe.of(text)
   hash = key.hash()
   var hint = @hints.get(hash) else Hint { slot: @routes.slot_of(key), spot: Spot.unknown() }
