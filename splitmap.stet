@@ -39,6 +39,10 @@ pub port SplitMap {}
 // Nothing else reads or changes an entry, so the claims on these functions cover every call.
 claim never uses Slots.serve except [Handle.call]
 claim never uses Slots.scan except [scans.try_read]
+claim never uses Slots.split except [reshaping.split]
+claim never uses Slots.install except [reshaping.split]
+claim never uses Slots.retire except [reshaping.join]
+claim never uses Slots.absorb except [reshaping.join]
 
 // What `new` returns, for a `with` to make a map from.
 pub type NewMap { tuning: Tuning }
@@ -235,6 +239,7 @@ fn Handle.read(edit self, span: Span) -> Snapshot {
   if span.is_empty() { return snapshots.empty() }
   loop {
     if scans.try_read(span, @routes.slots_of(span), edit @sampler) is some(snapshot) {
+      prove every pair in snapshot.pairs() { snapshot.pairs().has(pair) and span.covers(pair.key) }
       return snapshot
     }
 

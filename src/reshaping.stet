@@ -6,7 +6,7 @@
 // does nothing, and the leaf's next timed caller tries again.
 
 import ./keys { Probe }
-import ./routes { root_slot }
+import ./routes { Routes, root_slot }
 import ./slots { Slots }
 import ./tuning { Pressure }
 
@@ -25,6 +25,16 @@ pub inline fn relieve(slot: Int, key: Probe, pressure: Pressure) {
 fn split(slot: Int, key: Probe) {
   claim before Slots.install { Slots.split returned some(_) }
   claim after Slots.split returned some(_) { Slots.install called }
+  claim Slots.split.calls.size <= 1 and Slots.install.calls.size <= 1
+
+  // The half that's cut off is the one that's put in, and the new tree leads to it.
+  claim before Slots.install(into, leaf) {
+    last Slots.split(slot, _) returned some(upper)
+      and identical(upper, leaf)
+      and last Routes.after_split(_, leaf.span.low, into) returned tree
+      and last Slots.publish(root_slot, published) returned _
+      and identical(published, tree)
+  }
 
   spare = Slots.spare_slot(root_slot) else return make_room(slot)
   atomic Slots[root_slot, slot, spare] {
@@ -50,6 +60,18 @@ fn make_room(crowded_slot: Int) {
 fn join(slot: Int) {
   claim before Slots.absorb { Slots.retire returned some(_) }
   claim after Slots.retire returned some(_) { Slots.absorb called }
+  claim Slots.retire.calls.size <= 1 and Slots.absorb.calls.size <= 1
+
+  // The leaf that retires is the one that's merged, and the new tree leads to its heir.
+  claim before Slots.absorb(_, leaf) {
+    last Slots.retire(slot) returned some(retired) and identical(retired, leaf)
+  }
+
+  claim after Slots.absorb(heir, _) returned _ {
+    last Routes.after_join(_, slot, heir) returned tree
+      and last Slots.publish(root_slot, published) returned _
+      and identical(published, tree)
+  }
 
   neighbors = Slots.routes(root_slot).neighbors_of(slot)
   atomic Slots[root_slot, slot, ..neighbors] {

@@ -19,11 +19,18 @@ pub type Routes {
   pub readonly splits: Int = 0,
   pub readonly joins: Int = 0,
 }
+  claim @slots.size == @fences.parts()
+
+pub spec fn Routes.slot_for(self, key: [u8]) -> Int { @slots[@fences.part_for(key)] }
 
 // Returns the tree of a map that has one leaf.
 pub fn Routes.new() -> Routes { Routes {} }
 
-pub inline fn Routes.slot_of(self, key: Probe) -> Int { @slots[@fences.part_of(key)] }
+pub inline fn Routes.slot_of(self, key: Probe) -> Int {
+  claim result == @slot_for(key.bytes())
+
+  @slots[@fences.part_of(key)]
+}
 
 // Returns the slots of the leaves that `span` touches, in key order.
 pub fn Routes.slots_of(self, span: Span) -> [Int] {
@@ -48,6 +55,11 @@ pub fn Routes.spare_slot(self, max_leaves: Size) -> Int? {
 
 // Returns the tree in which the keys of one leaf from `fence` on have moved to `spare`.
 pub fn Routes.after_split(self, fence: Key, spare: Int) -> Routes {
+  claim every key: [u8] {
+    has_moved = key >= fence.bytes() and @fences.part_for(key) == @fences.part_for(fence.bytes())
+    result.slot_for(key) == if has_moved { spare } else { @slot_for(key) }
+  }
+
   at = @fences.part_of(fence.probe())
   var next = Routes { ..self, splits: @splits + 1 }
   next.fences.cut(at, fence)
@@ -58,6 +70,11 @@ pub fn Routes.after_split(self, fence: Key, spare: Int) -> Routes {
 // Returns the tree in which the keys of `retired` have moved to its neighbor `heir`.
 pub fn Routes.after_join(self, retired: Int, heir: Int) -> Routes {
   require @neighbors_of(retired).has(heir)
+  claim if @slots.all_distinct(slot => slot) {
+    every key: [u8] {
+      result.slot_for(key) == if @slot_for(key) == retired { heir } else { @slot_for(key) }
+    }
+  }
 
   at = @slots.find(retired) else panic("a slot that has a neighbor is in the tree")
   var next = Routes { ..self, joins: @joins + 1 }
