@@ -11,6 +11,8 @@ pub type BlockKeys {
   pub readonly size: Count = 0,
   pub readonly places: Places = Places.new(),
 }
+  claim @size <= @places.used
+
   // The ranks lead to the keys that are held, each once and in order.
   claim every rank in 0..@size { @places.is_held(@by_rank[rank]) }
   claim every place in 0..most_keys {
@@ -45,8 +47,28 @@ pub spec fn BlockKeys.has_gap_for(self, rank: Int, key: [u8]) -> Bool {
   }
 }
 
+// How many bytes the keys below `rank` have, counting only those in the first `count` places.
+pub spec fn BlockKeys.bytes_below(self, rank: Int, count: Int) -> Int {
+  require 0 <= rank <= @size, 0 <= count <= @places.used
+  claim 0 <= result <= @places.bytes_before(count)
+  claim rank > 0 or result == 0
+
+  if count == 0 { return 0 }
+  is_below = any lower in 0..rank { @by_rank[lower] == count - 1 }
+  @bytes_below(rank, count - 1) + if is_below { @places.bytes_in(count - 1).size } else { 0 }
+}
+
+pub proof fn one_more_rank(held: BlockKeys, rank: Int, count: Int) {
+  require 0 <= rank < held.size, 0 <= count <= held.places.used
+  claim held.bytes_below(rank + 1, count)
+    == held.bytes_below(rank, count)
+      + if held.by_rank[rank] < count { held.bytes_at(rank).size } else { 0 }
+
+  if count > 0 { one_more_rank(held, rank, count - 1) }
+}
+
 pub fn BlockKeys.new() -> BlockKeys {
-  claim result.size == 0
+  claim result.size == 0 and result.places.used == 0
 
   BlockKeys {}
 }
@@ -54,13 +76,16 @@ pub fn BlockKeys.new() -> BlockKeys {
 pub inline fn BlockKeys.place_of(self, rank: Size) -> Size { @by_rank[rank] }
 
 pub inline fn BlockKeys.key_at(self, rank: Size) -> Str {
-  claim if rank < @size { result.bytes == @bytes_at(rank) }
+  proved require rank < @size
+  claim never panics
+  claim result.bytes == @bytes_at(rank)
 
   @places.key_in(@place_of(rank))
 }
 
 // Returns how many of the keys come before `key`.
 pub fn BlockKeys.count_before(self, key: Probe) -> Size {
+  claim never panics
   claim result <= @size
   claim every rank in 0..@size { (rank < result) == (@bytes_at(rank) < key.bytes()) }
 
@@ -94,7 +119,9 @@ pub fn BlockKeys.is_mostly_removed(self) -> Bool { @places.used > 0 and 2 * @siz
 pub fn BlockKeys.insert(edit self, rank: Size, key: Str) -> Size {
   require rank <= @size, @places.has_room_for(key)
   proved require @has_gap_for(rank, key.bytes)
+  claim never panics
   claim @size == old @size + 1 and result == old @places.used
+  claim @places.used == result + 1 and @places.end == old @places.end + key.size
   claim @places.holds(result, key.bytes) and @places.agrees_except_in(old @places, result)
   claim every at in 0..@size {
     @by_rank[at] == if at == rank { result } else { Int((old @by_rank)[at - Int(at > rank)]) }
@@ -109,6 +136,8 @@ pub fn BlockKeys.insert(edit self, rank: Size, key: Str) -> Size {
 }
 
 pub fn BlockKeys.remove(edit self, place: Size) {
+  proved require @places.is_held(place)
+  claim never panics
   claim @size == old @size - 1
   claim not @places.is_held(place) and @places.agrees_except_in(old @places, place)
 
@@ -126,7 +155,11 @@ pub fn BlockKeys.remove(edit self, place: Size) {
 // arrived, along with the place that each has here.
 pub fn BlockKeys.part(self, low: Size, high: Size) -> (BlockKeys, List<u8>) {
   require low <= high <= @size
-  claim result.0.size == high - low and result.0.places.used == result.1.size
+  claim never panics
+  claim result.0.size == high - low
+    and result.0.places.used == high - low
+    and result.1.size == high - low
+  claim result.0.places.end <= @places.end and every place in result.1 { @places.is_held(place) }
   claim every rank in 0..high - low {
     result.0.bytes_at(rank) == @bytes_at(low + rank)
       and result.1[result.0.by_rank[rank]] == @by_rank[low + rank]
@@ -134,6 +167,7 @@ pub fn BlockKeys.part(self, low: Size, high: Size) -> (BlockKeys, List<u8>) {
 
   var new_ranks: [u8?; most_keys] = [none; most_keys], bytes = 0
   for rank in low..high {
+    invariant 0 <= bytes <= (rank - low) * (1 << 48)
     invariant every done in low..rank { new_ranks[@by_rank[done]] == u8(done - low) }
     invariant every place in 0..most_keys {
       if new_ranks[place] is some(new) { low + new < rank and @by_rank[low + new] == place }
@@ -147,6 +181,8 @@ pub fn BlockKeys.part(self, low: Size, high: Size) -> (BlockKeys, List<u8>) {
   sources.reserve(high - low)
   for place in 0..@places.used {
     invariant kept.used == sources.size
+      and kept.used <= place
+      and kept.end <= @places.bytes_before(place)
     invariant every new in 0..high - low {
       if @by_rank[low + new] < place {
         kept.holds(by_rank[new], @bytes_at(low + new))
@@ -161,6 +197,21 @@ pub fn BlockKeys.part(self, low: Size, high: Size) -> (BlockKeys, List<u8>) {
     rank = new_ranks[place] else continue
     by_rank[rank] = u8(kept.add_from(@places, place))
     sources.push(u8(place))
+  }
+
+  proof {
+    pigeonhole_in_range(
+      range_list(0, high - low),
+      new => Int(by_rank.get(new) else 0),
+      0,
+      kept.used,
+    )
+    pigeonhole_in_range(
+      sources,
+      source => if new_ranks.get(source) is some(some(new)) { Int(new) } else { 0 },
+      0,
+      high - low,
+    )
   }
 
   (BlockKeys { by_rank, size: high - low, places: kept }, sources)

@@ -60,7 +60,7 @@ pub proof fn found_by_place(block: Block) {
 }
 
 pub fn Block.new() -> Block {
-  claim result.keys.size == 0
+  claim result.keys.size == 0 and result.keys.places.used == 0
 
   Block { keys: Frozen.of(BlockKeys.new()), values: Values.new() }
 }
@@ -68,7 +68,11 @@ pub fn Block.new() -> Block {
 // Adds a key that has `rank` keys before it.
 pub fn Block.insert(edit self, rank: Size, key: Str, value: Int) {
   proved require @keys.has_gap_for(rank, key.bytes)
+  proved require rank <= @keys.size, @keys.places.has_room_for(key)
+  claim never panics
   claim @is_update_of(old self, key.bytes, value) and @keys.size == old @keys.size + 1
+  claim @keys.places.used == old @keys.places.used + 1
+    and @keys.places.end == old @keys.places.end + key.size
 
   @values.start(@keys.edit_value(held => held.insert(rank, key)), value)
   proof {
@@ -79,6 +83,7 @@ pub fn Block.insert(edit self, rank: Size, key: Str, value: Int) {
 
 pub inline fn Block.set(edit self, place: Size, value: Int) {
   proved require @keys.places.is_held(place)
+  claim never panics
   claim @is_update_of(old self, @keys.places.bytes_in(place), value) and identical(@keys, old @keys)
 
   @values.set(place, value)
@@ -93,6 +98,7 @@ pub inline fn Block.add(edit self, place: Size, amount: Int) -> Int {
   spec key = (old @keys).places.bytes_in(place)
 
   proved require @keys.places.is_held(place)
+  claim never panics
   claim (old self).value_of(key) == result and identical(@keys, old @keys)
   claim @is_update_of(old self, key, result.checked_add(amount) else result)
 
@@ -106,8 +112,10 @@ pub inline fn Block.add(edit self, place: Size, amount: Int) -> Int {
 }
 
 pub fn Block.remove(edit self, place: Size) {
+  proved require @keys.places.is_held(place)
+  claim never panics
   claim @is_update_of(old self, (old @keys).places.bytes_in(place), none)
-  claim @keys.size == old @keys.size - 1
+  claim @keys.size == old @keys.size - 1 and (@keys.size > 0 or @keys.places.used == 0)
 
   @keys.edit_value(held => held.remove(place))
   proof {
@@ -120,7 +128,10 @@ pub fn Block.remove(edit self, place: Size) {
 
 // Returns a copy of the entries whose ranks are from `low` up to `high`.
 pub fn Block.part(self, low: Size, high: Size) -> Block {
-  claim result.keys.size == high - low
+  proved require low <= high <= @keys.size
+  claim never panics
+  claim result.keys.size == high - low and result.keys.places.used == high - low
+  claim result.keys.places.end <= @keys.places.end
   claim every rank in 0..high - low { result.keys.bytes_at(rank) == @keys.bytes_at(low + rank) }
   claim every key: [u8] {
     result.value_of(key)
@@ -134,6 +145,9 @@ pub fn Block.part(self, low: Size, high: Size) -> Block {
 // Adds the entries of `upper`, which all come after these.
 pub fn Block.append(edit self, upper: Block) {
   proved require @comes_before(upper)
+  proved require @keys.size + upper.keys.size <= most_keys,
+    @keys.places.is_short_with(upper.keys.places)
+  claim never panics
   claim @keys.size == old @keys.size + upper.keys.size
   claim every key: [u8] {
     @value_of(key) == (upper.value_of(key) else (old self).value_of(key))
@@ -141,7 +155,9 @@ pub fn Block.append(edit self, upper: Block) {
 
   self = @part(0, @keys.size)
   for rank in 0..upper.keys.size {
-    invariant @keys.size == old @keys.size + rank
+    invariant @keys.size == old @keys.size + rank and @keys.places.used == @keys.size
+    invariant @keys.places.end
+      <= old @keys.places.end + upper.keys.bytes_below(rank, upper.keys.places.used)
     invariant every key: [u8] {
       @value_of(key)
         == if upper.keys.rank_of(key) is some(at) and at < rank {
@@ -152,6 +168,7 @@ pub fn Block.append(edit self, upper: Block) {
     }
 
     prove every at in 0..@keys.size { @has(@keys.bytes_at(at)) }
+    proof block_keys.one_more_rank(upper.keys.value, rank, upper.keys.places.used)
     prove upper.has(upper.keys.bytes_at(rank))
     @insert(@keys.size, upper.keys.key_at(rank), upper.values.at(upper.keys.place_of(rank)))
   }

@@ -3,7 +3,7 @@
 import ./blocks { Block, any_holds, are_in_order, overhang_only_at_ends }
 import ./fences { Fences }
 import ./keys { Key, Probe, Span }
-import ./places { most_keys }
+import ./places { Place, most_keys }
 
 // A block is cut in two before it would have more entries than this, or than `most_keys`. Two is
 // the least that leaves both halves with something in them.
@@ -29,7 +29,7 @@ pub spec fn value_after(request: Request, previous: Int?) -> Int? {
 }
 
 // A place in one of a leaf's blocks.
-pub data Spot { block: Size, place: Size }
+pub data Spot { block: Size, place: Place }
 
 // No leaf has this spot.
 pub inline fn Spot.unknown() -> Spot { Spot { block: 1 << 56, place: 0 } }
@@ -39,7 +39,8 @@ pub data Outcome { previous: Int?, found: Spot? }
 
 // A B-tree of two levels, in which `blocks[i]` has the keys in part `i` of `fences`.
 pub type Entries { capacity: BlockCapacity, fences: Fences = Fences.new(), blocks: List<Block> }
-  claim @blocks.size == @fences.parts()
+  claim @blocks.size == @fences.parts() and @capacity <= most_keys
+  claim every block in @blocks { block.keys.size > 0 or block.keys.places.used == 0 }
   claim every index, block in @blocks {
     every key: [u8] {
       if block.has(key) { @fences.part_for(key) == index }
@@ -78,6 +79,7 @@ pub fn Entries.new(capacity: BlockCapacity) -> Entries {
 // Carries out the request. It looks for the key at `guess` first, which may be anywhere.
 pub inline fn Entries.apply(edit self, key: Probe, guess: Spot, request: Request) -> Outcome {
   proved require @is_tidy()
+  claim never panics except [Probe.lend_text]
   claim @is_tidy() and result.previous == (old self).value_of(key.bytes())
   claim @is_update_of(old self, key.bytes(), value_after(request, result.previous))
 
@@ -91,6 +93,7 @@ pub inline fn Entries.apply(edit self, key: Probe, guess: Spot, request: Request
 // As a `simd` function it's never inlined, which keeps the path of a right guess short.
 simd fn Entries.search_and_apply(edit self, key: Probe, request: Request) -> Outcome {
   proved require @is_tidy()
+  claim never panics except [Probe.lend_text]
   claim @is_tidy() and result.previous == (old self).value_of(key.bytes())
   claim @is_update_of(old self, key.bytes(), value_after(request, result.previous))
 
@@ -110,6 +113,7 @@ inline fn Entries.apply_at(edit self, spot: Spot, request: Request) -> Int {
 
   proved require @is_tidy(), spot.block < @blocks.size
   proved require @blocks[spot.block].keys.places.is_held(spot.place)
+  claim never panics
   claim @is_tidy() and (old self).value_of(key) == result
   claim @is_update_of(old self, key, value_after(request, result))
 
@@ -126,6 +130,7 @@ inline fn Entries.apply_at(edit self, spot: Spot, request: Request) -> Int {
 pub fn Entries.size(self) -> Int { @blocks.sum(block => block.keys.size) }
 
 pub fn Entries.has_two_keys(self) -> Bool {
+  claim never panics
   claim if @is_tidy() {
     result == any key: [u8] {
       any later: [u8] { key < later and @has(key) and @has(later) }
@@ -149,6 +154,7 @@ pub fn Entries.has_two_keys(self) -> Bool {
 pub fn Entries.split_near(edit self, key: Probe) -> (Key, Entries) {
   require @has_two_keys()
   proved require @is_tidy()
+  claim never panics
   claim @is_tidy() and result.1.is_tidy()
   claim result.1.has(result.0.bytes()) and any kept: [u8] { @has(kept) }
   claim every other: [u8] {
@@ -206,6 +212,7 @@ pub fn Entries.append(edit self, fence: Key, take upper: Entries) {
     if upper.has(key) { key >= fence.bytes() }
   }
 
+  claim never panics
   claim @is_tidy()
   claim every key: [u8] {
     @value_of(key) == (upper.value_of(key) else (old self).value_of(key))
@@ -221,6 +228,8 @@ pub fn Entries.append(edit self, fence: Key, take upper: Entries) {
 
 // Starts to load the first blocks that `blocks_for` will copy.
 pub fn Entries.prefetch_for(self, span: Span) {
+  claim never panics
+
   first = @fences.part_of(span.low.probe())
   for block in @blocks[first..].first_items(lookahead) { block.prefetch_for_copy() }
 }
@@ -229,6 +238,7 @@ pub fn Entries.prefetch_for(self, span: Span) {
 // below it, and the last some that are above it.
 pub fn Entries.blocks_for(self, span: Span) -> List<Block> {
   require not span.is_empty()
+  claim never panics
   claim not result.is_empty() and are_in_order(result) and overhang_only_at_ends(result, span)
   claim every key: [u8] {
     every value: Int {
@@ -261,6 +271,7 @@ pub fn Entries.blocks_for(self, span: Span) -> List<Block> {
 // Adds a new key, which belongs in the block at `first_index`.
 fn Entries.insert(edit self, first_index: Size, key: Str, value: Int) {
   proved require @is_tidy(), first_index == @fences.part_for(key.bytes), not @has(key.bytes)
+  claim never panics
   claim @is_tidy() and @is_update_of(old self, key.bytes, value)
 
   var index = first_index, at = @blocks[first_index].keys.count_before(Probe.of(key))
@@ -284,6 +295,7 @@ fn Entries.insert(edit self, first_index: Size, key: Str, value: Int) {
 fn Entries.insert_beside(edit self, index: Size, at: Size, key: Str, value: Int) {
   proved require @is_tidy(), index == @fences.part_for(key.bytes), @blocks[index].keys.size == 1
   proved require at <= 1, @blocks[index].keys.has_gap_for(at, key.bytes)
+  claim never panics
   claim @is_tidy() and @is_update_of(old self, key.bytes, value)
 
   other = @blocks[index].keys.key_at(0)
@@ -296,6 +308,7 @@ fn Entries.insert_beside(edit self, index: Size, at: Size, key: Str, value: Int)
 // Returns the shortest key that's above `lower` and isn't above `upper`.
 fn fence_between(lower: [u8], upper: [u8]) -> Key {
   proved require lower < upper
+  claim never panics
   claim lower < result.bytes() <= upper
 
   Key.of(upper[..lower.common_prefix(upper).size + 1])
@@ -303,6 +316,7 @@ fn fence_between(lower: [u8], upper: [u8]) -> Key {
 
 fn Entries.remove(edit self, index: Size, place: Size) {
   proved require @is_tidy(), index < @blocks.size, @blocks[index].keys.places.is_held(place)
+  claim never panics
   claim @is_tidy()
   claim @is_update_of(old self, (old @blocks)[index].keys.places.bytes_in(place), none)
 
@@ -317,6 +331,7 @@ fn Entries.cut_block(edit self, index: Size, at: Size) {
   spec whole = (old @blocks)[index].keys
 
   require index < @blocks.size, 0 < at < @blocks[index].keys.size
+  claim never panics
   claim @is_same_as(old self) and @blocks.size == old @blocks.size + 1
   claim if (old self).is_tidy() { @is_tidy() }
   claim @blocks[index].keys.size == at and @blocks[index + 1].keys.size == whole.size - at
@@ -344,7 +359,9 @@ fn Entries.cut_block(edit self, index: Size, at: Size) {
 fn Entries.merge_if_sparse(edit self, index: Size) {
   spec was = old @blocks
 
-  claim @is_same_as(old self) and index + 1 < was.size
+  proved require index + 1 < @blocks.size
+  claim never panics
+  claim @is_same_as(old self)
   claim if @blocks.size == was.size {
     identical(self, old self) and was[index].keys.size > 0 and was[index + 1].keys.size > 0
   } else {

@@ -52,6 +52,7 @@ pub fn Fences.start_of(self, part: Size) -> read Key { @starts[part] }
 
 // Each round reads its heads side by side, and no branch depends on them.
 pub inline fn Fences.part_of(self, key: Probe) -> Size {
+  claim never panics
   claim result == @part_for(key.bytes())
 
   prove every start in @starts {
@@ -78,6 +79,8 @@ pub inline fn Fences.part_of(self, key: Probe) -> Size {
 
 // Returns how many of the seven heads after `low`, at intervals of `step`, aren't above `head`.
 inline fn Fences.count_passed(self, low: Size, step: Size, head: u64) -> Size {
+  proved require step >= 1, low + (ways - 1) * step < @heads.size
+  claim never panics
   claim result < ways
   claim result == 0 or @heads[low + result * step] <= head
   claim result == ways - 1 or head < @heads[low + (result + 1) * step]
@@ -111,6 +114,7 @@ proof fn heads_rise(fences: Fences) {
 // Returns the first and last of the parts that `span` touches.
 pub fn Fences.parts_touched(self, span: Span) -> (Size, Size) {
   require not span.is_empty()
+  claim never panics
   claim result.0 == @part_for(span.low.bytes()) and result.0 <= result.1 < @parts()
   claim span.ends_after(@starts[result.1].bytes()) or span.high == @starts[result.1]
   claim result.1 + 1 == @parts() or not span.ends_after(@starts[result.1 + 1].bytes())
@@ -124,6 +128,7 @@ pub fn Fences.parts_touched(self, span: Span) -> (Size, Size) {
 // Cuts a part in two, so that the one after it begins at `start`.
 pub fn Fences.cut(edit self, part: Size, take start: Key) {
   proved require part == @part_for(start.bytes())
+  claim never panics
   claim every key: [u8] {
     @part_for(key) == (old self).part_for(key) + Int(key >= start.bytes())
   }
@@ -136,6 +141,8 @@ pub fn Fences.cut(edit self, part: Size, take start: Key) {
 
 // Makes one part of `part` and the one after it.
 pub fn Fences.merge(edit self, part: Size) {
+  proved require part + 1 < @parts()
+  claim never panics
   claim part + 1 < old @starts.size and @starts == (old @starts).without(part + 1)
   claim every key: [u8] {
     was = (old self).part_for(key)
@@ -149,6 +156,7 @@ pub fn Fences.merge(edit self, part: Size) {
 // Removes and returns the parts from `part` on. The first of those then starts at the lowest key.
 pub fn Fences.split_off(edit self, part: Size) -> Fences {
   require 0 < part < @parts()
+  claim never panics
   claim @starts == (old @starts)[..part]
   claim result.starts[1..] == (old @starts)[part + 1..]
   claim every key: [u8] {
@@ -170,6 +178,7 @@ pub fn Fences.split_off(edit self, part: Size) -> Fences {
 pub fn Fences.append(edit self, take start: Key, take upper: Fences) {
   proved require @starts[@starts.size - 1].bytes() <= start.bytes()
   proved require upper.parts() == 1 or start.bytes() <= upper.starts[1].bytes()
+  claim never panics
   claim every key: [u8] {
     @part_for(key)
       == if key < start.bytes() {

@@ -30,7 +30,7 @@ pub inline fn Hints.get(self, hash: u64) -> Hint? {
 
 // A key that's too far into a large leaf for a cell to say where goes without a hint.
 pub inline fn Hints.remember(edit self, hash: u64, found: Hint) {
-  require 0 <= found.slot <= 0xff, found.spot.place <= 0x7f
+  require 0 <= found.slot <= 0xff
 
   if @cells.is_empty() {
     @calls += 1

@@ -144,6 +144,8 @@ pub proof fn tag_follows_bytes(key: Probe) {
 
 // The high bits are the best mixed.
 pub inline fn Probe.hash(self) -> u64 {
+  claim never panics
+
   var hash = @head *% head_factor +% @rest *% rest_factor
   if @is_long() {
     last = @whole.size - 8
@@ -233,6 +235,7 @@ pub spec fn are_sorted(keys: [Key]) -> Bool {
 // Returns how many of the sorted `keys` come before `key` or equal it.
 pub inline fn count_through(keys: [Key], key: Probe) -> Size {
   proved require are_sorted(keys)
+  claim never panics
   claim result <= keys.size
   claim every at, each in keys { (at < result) == (each.bytes() <= key.bytes()) }
 
@@ -250,6 +253,7 @@ pub inline fn count_through(keys: [Key], key: Probe) -> Size {
 // probes seven keys at once, so that their cache misses overlap, and no branch depends on them.
 inline fn count_packed_below(keys: [Key], head: u64, rest: u64) -> Size {
   proved require keys.is_partitioned(each => each.packs_below(head, rest))
+  claim never panics
   claim result <= keys.size
   claim every at, each in keys { (at < result) == each.packs_below(head, rest) }
 

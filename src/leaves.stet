@@ -37,6 +37,7 @@ pub fn Leaf.new(tuning: Tuning) -> Leaf {
 
 pub inline fn Leaf.serve(edit self, key: Probe, guess: Spot, request: Request) -> Outcome {
   proved require @span.has(key)
+  claim never panics except [Probe.lend_text]
   claim result.previous == (old @entries).value_of(key.bytes()) and @span == old @span
   claim @entries.is_update_of(old @entries, key.bytes(), value_after(request, result.previous))
 
@@ -144,6 +145,7 @@ pub spec fn are_halves_of(one: Leaf, other: Leaf, whole: Leaf) -> Bool {
 
 // If this leaf is crowded, moves its keys from about `key` on into a new leaf, and returns that.
 pub fn Leaf.split_if_crowded(edit self, key: Probe) -> Leaf? {
+  claim never panics
   claim (result is not none)
     == ((old self).score() > old @tuning.threshold and (old @entries).has_two_keys())
   claim if result is none { identical(self, old self) }
@@ -168,6 +170,7 @@ pub fn Leaf.split_if_crowded(edit self, key: Probe) -> Leaf? {
 // Takes over the keys of a leaf that has retired next to this one.
 pub fn Leaf.absorb(edit self, take retired: Leaf) {
   require @span.high == retired.span.low or retired.span.high == @span.low
+  claim never panics
   claim @score() == 0 and are_halves_of(old self, retired, self)
 
   var upper = retired

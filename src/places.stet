@@ -13,7 +13,7 @@ pub const most_keys = 128
 
 // Several keys share a block only if they fit in this many bytes, so that their offsets fit in a
 // u16. One key by itself may have any size.
-const most_shared_bytes = 65_535
+pub const most_shared_bytes = 65_535
 
 // This covers a block of words. Longer keys are seldom read to their ends.
 const most_prefetched_bytes = 2048
@@ -21,6 +21,7 @@ const most_prefetched_bytes = 2048
 const zeros = "\0".repeat(256)
 
 pub type Count = Int where 0 <= it <= most_keys
+pub type Place = Int where 0 <= it < most_keys
 
 // The key in a place has `tags[place]`, and starts at `starts[place]`. The last one ends at `end`,
 // and after it come enough zeros to read any key as 16 bytes. A place that's unused, or whose key
@@ -29,12 +30,19 @@ pub type Places {
   pub readonly used: Count = 0,
   // A hint is checked against this, which is beside `text`, to save reading a line of tags.
   held: [u64; most_keys / 64] = [0; most_keys / 64],
-  end: Size = 0,
+  pub readonly end: Size = 0,
   text: Text = "",
   tags: [u16; most_keys] = [0; most_keys],
   starts: [u16; most_keys + 1] = [0; most_keys + 1],
 }
-  claim @end <= @text.size
+  claim if @used == 0 {
+    @end == 0
+  } else {
+    @starts[0] == 0 and @end + keys.packed_size <= @text.size
+  }
+  claim @used <= 1 or @end <= most_shared_bytes
+  claim every at in @end..@text.size { @text.bytes[at] == 0 }
+  claim every place in 0..@used { not is_continuation_byte(@text.bytes, @starts[place]) }
   claim every later in 0..@used {
     every place in 0..=later { @starts[place] <= @starts[later] <= @end }
   }
@@ -60,6 +68,17 @@ pub spec fn Places.bytes_in(self, place: Int) -> [u8] {
   if @starts[place] <= end <= @text.size { @text.bytes[@starts[place]..end] } else { [] }
 }
 
+// How many bytes the keys in the first `count` places take, including any that were removed.
+pub spec fn Places.bytes_before(self, count: Int) -> Int {
+  require 0 <= count <= @used
+  claim 0 <= result <= @end
+  claim count == @used
+    or result + @bytes_in(count).size
+      == if count + 1 == @used { @end } else { Int(@starts[count + 1]) }
+
+  if count == @used { @end } else { Int(@starts[count]) }
+}
+
 pub spec fn Places.holds(self, place: Int, key: [u8]) -> Bool {
   @is_held(place) and @bytes_in(place) == key
 }
@@ -80,12 +99,15 @@ pub inline fn Places.new() -> Places {
 
 // Returns places that can take keys of `bytes` bytes in all, without growing.
 pub inline fn Places.with_room(bytes: Size) -> Places {
+  claim never panics
   claim result.used == 0
 
   Places { text: padded("", bytes) }
 }
 
 pub inline fn Places.key_in(self, place: Size) -> Str {
+  proved require place < @used
+  claim never panics
   claim if @is_held(place) { result.bytes == @bytes_in(place) }
 
   @text[@starts[place]..@end_of(place)]
@@ -97,19 +119,23 @@ inline fn Places.end_of(self, place: Size) -> Size {
 }
 
 pub inline fn Places.probe_in(self, place: Size) -> Probe {
+  proved require place < @used
+  claim never panics
   claim if @is_held(place) { result.bytes() == @bytes_in(place) }
 
   Probe.within(@text.bytes, @starts[place], @end_of(place))
 }
 
-pub inline fn Places.has_in(self, place: Size, key: Probe) -> Bool {
+pub inline fn Places.has_in(self, place: Place, key: Probe) -> Bool {
+  claim never panics
   claim result == @holds(place, key.bytes())
 
   (@held[place / 64] >> (place % 64)) & 1 == 1 and @probe_in(place).equals(key)
 }
 
 // Returns the place of `key`, or none if it isn't here.
-pub inline fn Places.find(self, key: Probe) -> Size? {
+pub inline fn Places.find(self, key: Probe) -> Place? {
+  claim never panics
   claim if result is some(found) {
     @holds(found, key.bytes())
   } else {
@@ -159,7 +185,9 @@ pub fn Places.is_short_with(self, other: Places) -> Bool {
 
 // Puts a key in the next place, and returns that.
 pub inline fn Places.add(edit self, key: Str) -> Size {
-  claim result == old @used and @used == result + 1
+  proved require @has_room_for(key)
+  claim never panics
+  claim result == old @used and @used == result + 1 and @end == old @end + key.size
   claim @holds(result, key.bytes) and @agrees_except_in(old self, result)
 
   proof keys.tag_follows_bytes(Probe.of(key))
@@ -169,7 +197,10 @@ pub inline fn Places.add(edit self, key: Str) -> Size {
 // Like `add`, for the key that `source` has in `place`.
 pub inline fn Places.add_from(edit self, source: Places, place: Size) -> Size {
   proved require source.is_held(place)
+  proved require @has_room_for(source.key_in(place))
+  claim never panics
   claim result == old @used and @used == result + 1
+  claim @end == old @end + source.bytes_in(place).size
   claim @holds(result, source.bytes_in(place)) and @agrees_except_in(old self, result)
 
   @append(source.key_in(place), source.tags[place])
@@ -178,7 +209,9 @@ pub inline fn Places.add_from(edit self, source: Places, place: Size) -> Size {
 // The key goes over some of the zeros.
 inline fn Places.append(edit self, key: Str, tag: u16) -> Size {
   proved require tag != 0 and tag == keys.tag_of(key.bytes)
-  claim result == old @used and @used == result + 1
+  proved require @has_room_for(key)
+  claim never panics
+  claim result == old @used and @used == result + 1 and @end == old @end + key.size
   claim @holds(result, key.bytes) and @agrees_except_in(old self, result)
 
   if @text.size < @end + key.size + keys.packed_size { @text = padded(@text[..@end], key.size) }
@@ -194,7 +227,10 @@ inline fn Places.append(edit self, key: Str, tag: u16) -> Size {
 
 // The key's place and its bytes stay in use, unless it was the last to arrive.
 pub inline fn Places.remove(edit self, place: Size) {
+  proved require @is_held(place)
+  claim never panics
   claim not @is_held(place) and @agrees_except_in(old self, place) and @used <= old @used
+  claim @used >= old @used - 1
 
   @tags[place] = 0
   @held[place / 64] &= ~(1 << (place % 64))
@@ -208,8 +244,10 @@ pub inline fn Places.remove(edit self, place: Size) {
 
 // Returns a copy of `text`, followed by zeros that leave room for at least `more` bytes.
 fn padded(text: Str, more: Size) -> Text {
+  claim never panics
   claim result.size >= text.size + more + keys.packed_size
     and result.bytes[..text.size] == text.bytes
+  claim every at in text.size..result.size { result.bytes[at] == 0 }
 
   // It grows by a quarter at most, since doubling would leave a third of it unused.
   needed = text.size + more + keys.packed_size

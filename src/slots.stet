@@ -79,6 +79,9 @@ inline fn Slot.serve(
       and now.entries.is_update_of(was.entries, key.bytes(), value_after(request, outcome.previous))
   }
 
+  // Only a key that isn't text, or a score that overflows, could end the process.
+  claim never panics except [Probe.lend_text, Leaf.record]
+
   edit leaf = @leaf else return :retry
   if not leaf.span.has(key) { return :retry }
   :served(leaf.serve(key, guess, request), leaf.record(event))
@@ -117,6 +120,7 @@ fn Slot.age(edit self, _slot: Int) -> Pressure {
 }
 
 fn Slot.split(edit self, _slot: Int, key: Probe) -> Leaf? {
+  claim never panics
   claim if result is not none {
     old @leaf is some(was) and was.score() > was.tuning.threshold
   }
@@ -140,6 +144,7 @@ fn Slot.install(edit self, _slot: Int, take leaf: Leaf) {
 
 // If the leaf is quiet, takes it out of the slot and returns it.
 fn Slot.retire(edit self, _slot: Int) -> Leaf? {
+  claim never panics
   claim (result is not none)
     == (old @leaf is some(was) and was.score() < -Int(was.tuning.threshold))
   claim if result is none {

@@ -102,6 +102,7 @@ pub fn of(take blocks: List<Block>, span: Span) -> Snapshot {
   require not blocks.is_empty()
   proved require are_in_order(blocks), overhang_only_at_ends(blocks, span)
   proved require span.ends_after(span.low.bytes())
+  claim never panics
   claim every pair: Pair {
     result.pairs().has(pair) == (span.covers(pair.key) and any_holds(blocks, pair.key, pair.value))
   }
@@ -167,6 +168,7 @@ proof fn first_pairs_come_first(snapshot: Snapshot, fewer: Int, count: Int) {
 // Returns a copy of the entries. It has its own loops, since a proof can't follow those of `each`
 // into a closure.
 pub fn Snapshot.entries(self) -> List<Entry> {
+  claim never panics
   claim pairs_of(result) == @pairs()
 
   var entries = List<Entry>()

@@ -18,6 +18,8 @@ pub spec fn Values.items(self) -> [Int] {
 pub fn Values.new() -> Values { Values {} }
 
 pub inline fn Values.at(self, at: Size) -> Int {
+  proved require at < @items().size
+  claim never panics
   claim @items().get(at) == result
 
   if at < @narrow.size { return @narrow[at] }
@@ -26,6 +28,8 @@ pub inline fn Values.at(self, at: Size) -> Int {
 }
 
 pub fn Values.set(edit self, at: Size, value: Int) {
+  proved require at < @items().size
+  claim never panics
   claim at < @items().size and @items() == (old self).items().with_item_at(at, value)
 
   if @wide is none and i32.of(value) is none { @wide = Box.of(@narrow.take().map(n => Int(n))) }
@@ -38,6 +42,8 @@ pub fn Values.set(edit self, at: Size, value: Int) {
 // that core, one to share the line and one to own it. So this adds in place, works back to the old
 // value, and only then checks whether the sum wrapped, in which case it starts again.
 pub inline fn Values.add(edit self, at: Size, amount: Int) -> Int {
+  proved require at < @items().size
+  claim never panics
   claim (old self).items().get(at) == result
   claim if Int.min_value() <= result + amount <= Int.max_value() {
     @items() == (old self).items().with_item_at(at, result + amount)
@@ -68,6 +74,8 @@ pub inline fn Values.prefetch(self) {
 
 // Sets the value of a new key, whose place may be the next after the last.
 pub fn Values.start(edit self, at: Size, value: Int) {
+  proved require at < 256
+  claim never panics
   claim @items().get(at) == value
   claim every other, was in (old self).items() { other == at or @items().get(other) == was }
 
@@ -86,6 +94,8 @@ fn Values.make_room(edit self, size: Size) {
 
 // Returns a copy of the values in `places`, in that order.
 pub fn Values.gather(self, places: [u8]) -> Values {
+  proved require every place in places { place < @items().size }
+  claim never panics
   claim result.items().size >= places.size
   claim every at, place in places { @items().get(place) == result.items()[at] }
 
