@@ -36,7 +36,8 @@ pub type BlockCapacity = entries.BlockCapacity
 // Provide this around the call that starts the threads. The map lasts until the `with` ends.
 pub port SplitMap {}
 
-// Nothing else reads or changes an entry, so the claims on these functions cover every call.
+// Nothing else returns, changes or moves an entry, so the claims on these functions cover every
+// call.
 claim never uses Slots.serve except [Handle.call]
 claim never uses Slots.scan except [scans.try_read]
 claim never uses Slots.split except [reshaping.split]

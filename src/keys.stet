@@ -305,7 +305,7 @@ pub spec fn Span.ends_after(self, key: [u8]) -> Bool {
 }
 
 pub fn Span.everything() -> Span {
-  claim every key: List<u8> { result.covers(key) }
+  claim every key: [u8] { result.covers(key) }
 
   Span { low: Key.lowest(), high: none }
 }
@@ -319,7 +319,7 @@ pub inline fn Span.has(self, key: Probe) -> Bool {
 pub fn Span.is_empty(self) -> Bool {
   claim result == not @ends_after(@low.bytes())
   claim if result {
-    every key: List<u8> { not @covers(key) }
+    every key: [u8] { not @covers(key) }
   }
 
   not @has(@low.probe())
@@ -350,7 +350,7 @@ pub fn Span.is_tiled_by(self, parts: [Span]) -> Bool {
 
   // So no key of the span is left out.
   claim if result {
-    every key: List<u8> {
+    every key: [u8] {
       if @covers(key) {
         any part in parts { part.covers(key) }
       }
@@ -363,7 +363,7 @@ pub fn Span.is_tiled_by(self, parts: [Span]) -> Bool {
   }
 
   last = parts[parts.size - 1]
-  prove every key: List<u8> {
+  prove every key: [u8] {
     if first.low.bytes() <= key and last.ends_after(key) {
       any part in parts { part.covers(key) }
     }

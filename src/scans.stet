@@ -58,6 +58,7 @@ fn check_and_copy(span: Span, path: [Int], event: Event?) -> Copies? {
   }
 
   claim Slots.scan.calls.size == if result is none { 0 } else { path.size }
+  claim (result is none) == (Slots.span returned none or Span.is_tiled_by returned false)
 
   // It returns all that it read and nothing else, and that leaves out no key of the span.
   claim if result is some(copies) { identical(copies.blocks, scanned_blocks()) }

@@ -42,6 +42,11 @@ pub type Reply = retry | served(Outcome, Pressure)
 
 // Returns the slots of an empty map.
 pub fn new(tuning: Tuning) -> List<Slot> {
+  // One empty leaf has every key.
+  claim every at, slot in result { (slot.leaf is not none) == (at == first_leaf_slot) }
+  claim result[first_leaf_slot].leaf is some(only)
+    and every key: [u8] { only.span.covers(key) and not only.entries.has(key) }
+
   var slots = List.filled_by(first_leaf_slot + tuning.max_leaves, _ => Slot { tuning })
   slots[root_slot].tree = Frozen.of(Routes.new())
   slots[first_leaf_slot].leaf = Leaf.new(tuning)
