@@ -132,46 +132,19 @@ pub fn Handle.with_prefix(edit self, prefix: Str) -> Snapshot uses Slots, Clock 
 
   // UTF-8 has no byte 0xff, so this comes after all of those keys, and before any later one.
   end = concat([prefix, [0xff]])
-  prove end == prefix.bytes + [0xff]
-  prove every key: [u8] {
-    if prefix.bytes <= key < end { prefix.bytes.is_prefix_of(key) }
-  } by {
-    prefix_bounds(prefix.bytes, key)
-  }
 
   prove every key: Str {
     if prefix.bytes.is_prefix_of(key.bytes) { prefix.bytes <= key.bytes < end }
   } by {
-    prefix_bounds(prefix.bytes, key.bytes)
     has_no_0xff(key.bytes, prefix.size)
   }
 
   @read(Span { low: Key.of(prefix), high: Key.of(end) })
 }
 
-proof fn prefix_bounds(prefix: [u8], key: [u8]) {
-  claim (prefix <= key < prefix + [0xff])
-    == (prefix.is_prefix_of(key) and key.get(prefix.size) != 0xff)
-
-  if prefix.size <= key.size and key[..prefix.size] == prefix {
-    less_past(key, prefix, prefix.size)
-    less_past(key, prefix + [0xff], prefix.size)
-  } else {
-    shared = min(key.size, prefix.size)
-    if key[..shared] == prefix[..shared] {
-      less_past(key, prefix, shared)
-    } else {
-      less_before(key, prefix, shared)
-      less_before(key, prefix + [0xff], shared)
-    }
-  }
-}
-
 proof fn has_no_0xff(text: [u8], at: Int) {
   require is_utf8(text)
   claim text.get(at) != 0xff
-
-  if 0 <= at < text.size { prove is_continuation_byte(text, at) or utf8_whole(text, at) }
 }
 
 // How the map is divided, and how many splits and joins brought it there.

@@ -75,10 +75,7 @@ pub fn Block.insert(edit self, rank: Size, key: Str, value: Int) {
     and @keys.places.end == old @keys.places.end + key.size
 
   @values.start(@keys.edit_value(held => held.insert(rank, key)), value)
-  proof {
-    found_by_place(old self)
-    found_by_place(self)
-  }
+  proof { found_by_place(self) }
 }
 
 pub inline fn Block.set(edit self, place: Size, value: Int) {
@@ -87,10 +84,6 @@ pub inline fn Block.set(edit self, place: Size, value: Int) {
   claim @is_update_of(old self, @keys.places.bytes_in(place), value) and identical(@keys, old @keys)
 
   @values.set(place, value)
-  proof {
-    found_by_place(old self)
-    found_by_place(self)
-  }
 }
 
 // Adds to a value unless the sum doesn't fit in an Int, and returns what it was before.
@@ -102,13 +95,7 @@ pub inline fn Block.add(edit self, place: Size, amount: Int) -> Int {
   claim (old self).value_of(key) == result and identical(@keys, old @keys)
   claim @is_update_of(old self, key, result.checked_add(amount) else result)
 
-  previous = @values.add(place, amount)
-  proof {
-    found_by_place(old self)
-    found_by_place(self)
-  }
-
-  previous
+  @values.add(place, amount)
 }
 
 pub fn Block.remove(edit self, place: Size) {

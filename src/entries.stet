@@ -258,12 +258,6 @@ pub fn Entries.blocks_for(self, span: Span) -> List<Block> {
   })
 
   prove every index, block in copies { identical(block, @blocks[first + index]) }
-  prove every key: [u8] {
-    if span.covers(key) {
-      first <= @fences.part_for(key) <= last
-        and copies[@fences.part_for(key) - first].value_of(key) == @value_of(key)
-    }
-  }
 
   copies
 }

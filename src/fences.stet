@@ -55,6 +55,7 @@ pub inline fn Fences.part_of(self, key: Probe) -> Size {
   claim never panics
   claim result == @part_for(key.bytes())
 
+  // A head that differs from the key's decides their order.
   prove every start in @starts {
     (start.head >= key.head or start.bytes() < key.bytes())
       and (start.head <= key.head or key.bytes() < start.bytes())
@@ -64,6 +65,7 @@ pub inline fn Fences.part_of(self, key: Probe) -> Size {
 
   var low = 0, size = @starts.size
   while size > ways {
+    // The last head that isn't above the key's is in this window.
     invariant 0 <= low and 1 <= size and low + size <= @starts.size
     invariant @heads[low] <= key.head
     invariant low + size == @starts.size or key.head < @heads[low + size]
@@ -89,8 +91,6 @@ inline fn Fences.count_passed(self, low: Size, step: Size, head: u64) -> Size {
   var passed = 0
   proof heads_rise(self)
   for way in 1..ways {
-    invariant 0 <= passed < way
-    invariant passed == 0 or @heads[low + passed * step] <= head
     invariant passed == way - 1 or head < @heads[low + (passed + 1) * step]
 
     passed += Int(window[way * step] <= head)

@@ -44,7 +44,6 @@ pub spec fn Probe.bytes(self) -> [u8] { packing.unpacked(@head, @rest, @whole) }
 pub fn Key.lowest() -> Key {
   claim result.bytes().is_empty()
 
-  proof packing.unpacks([], 0, 0, [])
   Key { head: 0, rest: 0, whole: none }
 }
 
@@ -80,14 +79,11 @@ pub inline fn Probe.of(bytes: [u8]) -> Probe {
     }
 
     prove head == head_of(bytes) and size == rest_of(bytes)
-    proof packing.unpacks(bytes, head, u64(size), bytes)
     return Probe { head, rest: u64(size), whole: bytes }
   }
 
   head = (u64(bytes.load_be32(0)) << 32) | four_at(bytes, 4)
   rest = (four_at(bytes, 8) << 32) | (four_at(bytes, 12) & ~0xff) | u64(min(size, packed_size))
-  prove head == head_of(bytes)
-  prove rest == rest_of(bytes)
   proof packing.unpacks(bytes, head, rest, bytes)
   Probe { head, rest, whole: bytes }
 }
@@ -117,7 +113,7 @@ pub inline fn Probe.within(text: [u8], start: Size, end: Size) -> Probe {
   head = text.load_be64(start) & head_mask
   rest = (text.load_be64(start + 8) & rest_mask) | u64(size)
   prove head == head_of(text[start..end]) by { cases size }
-  prove rest == rest_of(text[start..end]) by { cases size }
+  prove rest == rest_of(text[start..end])
   proof packing.unpacks(text[start..end], head, rest, text[start..end])
   Probe { head, rest, whole: text[start..end] }
 }
@@ -136,10 +132,6 @@ pub proof fn tag_follows_bytes(key: Probe) {
   claim key.tag() == tag_of(key.bytes()) and key.tag() != 0
 
   unfold tag_of(key.bytes())
-  fresh = Probe.of(key.bytes())
-  prove fresh.head == key.head and fresh.rest == key.rest
-  if key.is_long() { prove identical(fresh, key) }
-  prove fresh.hash() == key.hash()
 }
 
 // The high bits are the best mixed.
@@ -212,7 +204,7 @@ pub inline fn Probe.precedes(self, other: Probe) -> Bool {
 }
 
 pub inline fn Probe.equals(self, other: Probe) -> Bool {
-  claim result == (@bytes() == other.bytes()) by { packing.keeps_order(@bytes(), other.bytes()) }
+  claim result == (@bytes() == other.bytes())
 
   prove ((@head ^ other.head) | (@rest ^ other.rest) == 0)
     == (@head == other.head and @rest == other.rest) by bits
@@ -259,14 +251,12 @@ inline fn count_packed_below(keys: [Key], head: u64, rest: u64) -> Size {
 
   var low = 0, size = keys.size
   while size >= search_ways {
-    invariant 0 <= low and 0 <= size and low + size <= keys.size
     invariant every at in 0..low { keys[at].packs_below(head, rest) }
     invariant every at in low + size..keys.size { not keys[at].packs_below(head, rest) }
 
     step = size / search_ways
     var passed = 0
     for way in 1..search_ways {
-      invariant 0 <= passed < way
       invariant passed == 0 or keys[low + passed * step - 1].packs_below(head, rest)
       invariant passed == way - 1 or not keys[low + (passed + 1) * step - 1].packs_below(head, rest)
 
@@ -329,15 +319,6 @@ pub spec fn are_adjacent(parts: [Span]) -> Bool {
   every i in 1..parts.size { parts[i - 1].high == parts[i].low }
 }
 
-proof fn one_part_covers(parts: [Span], key: [u8]) {
-  require not parts.is_empty(), are_adjacent(parts)
-  require parts[0].low.bytes() <= key, parts[parts.size - 1].ends_after(key)
-  decreases parts.size
-  claim any part in parts { part.covers(key) }
-
-  if not parts[parts.size - 1].covers(key) { one_part_covers(parts[..parts.size - 1], key) }
-}
-
 // Returns whether `parts` follow each other with no gap or overlap, the first has the start of
 // `span`, and the last has its end.
 pub fn Span.is_tiled_by(self, parts: [Span]) -> Bool {
@@ -367,8 +348,6 @@ pub fn Span.is_tiled_by(self, parts: [Span]) -> Bool {
     if first.low.bytes() <= key and last.ends_after(key) {
       any part in parts { part.covers(key) }
     }
-  } by {
-    one_part_covers(parts, key)
   }
 
   first.has(@low.probe()) and @has_start_of(last) and @ends_by(last.high)

@@ -73,14 +73,7 @@ pub spec fn Excerpt.is_of(self, leaf: Leaf, span: Span) -> Bool {
 pub fn Leaf.excerpt(self, span: Span) -> Excerpt {
   claim result.is_of(self, span)
 
-  blocks = @entries.blocks_for(span)
-  prove every block in blocks {
-    every key: [u8] {
-      if block.value_of(key) is some(value) { any_holds(blocks, key, value) and @span.covers(key) }
-    }
-  }
-
-  Excerpt { blocks, source: @span, wanted: span }
+  Excerpt { blocks: @entries.blocks_for(span), source: @span, wanted: span }
 }
 
 pub fn Excerpt.into_blocks(take self) -> List<Block> { @blocks }

@@ -78,6 +78,7 @@ pub proof fn keeps_order(a: [u8], b: [u8]) {
   claim if packs_below(b, a) { b < a }
   claim if packs_alike(a, b) and a.size < 16 { a == b }
 
+  // Two keys that differ are in one order or the other.
   if a < b { lower_packs_lower(a, b) }
   if b < a { lower_packs_lower(b, a) }
 }
@@ -85,25 +86,4 @@ pub proof fn keeps_order(a: [u8], b: [u8]) {
 proof fn lower_packs_lower(a: [u8], b: [u8]) {
   require a < b
   claim packs_below(a, b) or (packs_alike(a, b) and a.size >= 16)
-
-  shared = shared_size(a, b, 0)
-  less_past(a, b, shared)
-  unfold head_of(a)
-  unfold head_of(b)
-  unfold rest_of(a)
-  unfold rest_of(b)
-  prove every at in 0..shared { byte_at(a, at) == byte_at(b, at) }
-  prove shared == a.size < b.size or byte_at(a, shared) < byte_at(b, shared)
-  cases min(shared, 16)
-}
-
-// Where two keys first differ or one of them ends, from `at` on.
-spec fn shared_size(a: [u8], b: [u8], at: Int) -> Int {
-  require 0 <= at <= min(a.size, b.size)
-  decreases a.size - at
-  claim at <= result <= min(a.size, b.size)
-  claim every i in at..result { a[i] == b[i] }
-  claim result == min(a.size, b.size) or a[result] != b[result]
-
-  if at < min(a.size, b.size) and a[at] == b[at] { shared_size(a, b, at + 1) } else { at }
 }

@@ -190,7 +190,6 @@ pub inline fn Places.add(edit self, key: Str) -> Size {
   claim result == old @used and @used == result + 1 and @end == old @end + key.size
   claim @holds(result, key.bytes) and @agrees_except_in(old self, result)
 
-  proof keys.tag_follows_bytes(Probe.of(key))
   @append(key, Probe.of(key).tag())
 }
 

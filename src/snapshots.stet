@@ -122,8 +122,6 @@ pub fn Snapshot.size(self) -> Int {
 
   var size = 0
   for index in 0..@blocks.size {
-    invariant size == @pairs_in_first(index).size
-
     (low, high) = @ranks_in(index)
     size += high - low
   }
@@ -173,14 +171,11 @@ pub fn Snapshot.entries(self) -> List<Entry> {
 
   var entries = List<Entry>()
   for index, block in @blocks {
-    invariant pairs_of(entries) == @pairs_in_first(index)
-
     @prefetch_after(index)
     (low, high) = @ranks_in(index)
     for rank in low..high {
       invariant pairs_of(entries) == @pairs_in_first(index) + @pairs_in(index)[..rank - low]
 
-      prove @pairs_in(index)[rank - low] == pair_at(block, rank)
       value = block.values.at(block.keys.place_of(rank))
       entries.push(Entry { key: block.keys.key_at(rank), value })
     }
