@@ -20,6 +20,7 @@ pub type Leaf {
 
   // Nothing but an event moves a score, except back to 0.
   claim every method except [record] { @score() == (old self).score() or @score() == 0 }
+  claim every method except [absorb] { @tuning == old @tuning }
 
 // The score has a cache line to itself. Otherwise each timed call would take away the line that all
 // other threads read to find the entries.
@@ -29,7 +30,7 @@ pub fn Leaf.score(self) -> Int { @tally.score }
 
 // Returns the only leaf of an empty map.
 pub fn Leaf.new(tuning: Tuning) -> Leaf {
-  claim result.span == Span.everything() and result.score() == 0
+  claim result.span == Span.everything() and result.score() == 0 and result.tuning == tuning
   claim every key: [u8] { not result.entries.has(key) }
 
   Leaf { span: Span.everything(), entries: Entries.new(tuning.block_capacity), tuning }
@@ -142,7 +143,10 @@ pub fn Leaf.split_if_crowded(edit self, key: Probe) -> Leaf? {
   claim (result is not none)
     == ((old self).score() > old @tuning.threshold and (old @entries).has_two_keys())
   claim if result is none { identical(self, old self) }
-  claim if result is some(upper) { @score() == 0 and upper.score() == 0 }
+  claim if result is some(upper) {
+    @score() == 0 and upper.score() == 0 and upper.tuning == @tuning
+  }
+
   claim if result is some(upper) {
     @span.low == old @span.low
       and @span.high == upper.span.low
@@ -165,6 +169,7 @@ pub fn Leaf.absorb(edit self, take retired: Leaf) {
   require @span.high == retired.span.low or retired.span.high == @span.low
   claim never panics
   claim @score() == 0 and are_halves_of(old self, retired, self)
+  claim @tuning == old @tuning or @tuning == retired.tuning
 
   var upper = retired
   if upper.span.low.is_before(@span.low) { swap(edit self, edit upper) }

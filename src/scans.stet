@@ -16,7 +16,7 @@ data Copies { blocks: List<Block>, pressures: List<Pressure> }
 pub fn try_read(span: Span, path: [Int], edit sampler: Sampler) -> Snapshot? {
   proved require span.ends_after(span.low.bytes())
 
-  // Every entry is read during one hold of the locks.
+  // Every entry is read in one call of the function that holds the locks.
   claim never uses Slots.scan except [copy_under_locks]
   claim copy_under_locks.calls.size <= 1
 

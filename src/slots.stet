@@ -45,6 +45,7 @@ pub fn new(tuning: Tuning) -> List<Slot> {
   // One empty leaf has every key.
   claim every at, slot in result { (slot.leaf is not none) == (at == first_leaf_slot) }
   claim result[first_leaf_slot].leaf is some(only)
+    and only.tuning == tuning
     and every key: [u8] { only.span.covers(key) and not only.entries.has(key) }
 
   var slots = List.filled_by(first_leaf_slot + tuning.max_leaves, _ => Slot { tuning })
