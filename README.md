@@ -67,12 +67,26 @@ The table has millions of words counted a second, with a vocabulary of a million
     tmp/bench 4 1000000
 
 ## What's proved, and what's tested
-These are proved, each about one step at one leaf:
-- A lookup or an update is served exactly when it reaches a live leaf whose span has its key. Otherwise it's told to retry, and nothing there changes. Comparing a key with a span is only tested.
-- A leaf splits only if its score is above the threshold, and retires into a neighbor only if its score is below minus the threshold. Working out the score is only tested.
-- The two halves of a split meet, and have the old leaf's two ends. A split or a join that takes a leaf out of a slot goes on to put one in or merge one.
-- A range read takes no entry until its check of the leaves has passed, and none at all if it found one retired. That check itself is only tested.
+The proofs cover what happens at one leaf under its lock, and the steps of one call. What ties the threads and the leaves together is tested.
 
-The rest is only tested: that a search or a hint finds the right key, that no update is lost, that a range is sorted, distinct and from one instant, that splits and joins keep the contents, and that the locks follow the traffic. The tests compare the map with plain models, look for a single order that explains the answers of simulated threads, and run real threads through many splits and joins.
+### Proved
+- **Lookups and updates.** A leaf serves a call exactly when it's live and its span has the key. Otherwise the call is told to retry, and nothing there changes. A call is served once, and returns its key's value as the table above says. No other entry changes. That holds whatever the hint says, and in four bytes or eight: an `add` gives the exact sum, or fails and changes nothing.
+- **Order.** Keys compare as their bytes do, and a leaf never holds a key twice, or one that's outside its span.
+- **Splits and joins keep the contents.** Each entry of the whole leaf, and each key of its span, is in just one of the two halves, and they have nothing else. The leaf that's cut off or retired is the very one that's then put in or merged.
+- **Thresholds.** A leaf splits only if its score is above the threshold, and retires into a neighbor only if its score is below minus the threshold. An event moves a score by the points in the tuning, and only a wait can raise it, apart from a return to 0.
+- **A range's keys are sorted, distinct and within its bounds.** A prefix's keys all start with it. `each`, `entries` and `size` agree on what a snapshot has.
+- **A range leaves nothing out.** It takes no entry until it has seen that its leaves are live, and that they cover the range with no gap or overlap. It then reads just those leaves, each once, and returns exactly the entries in the range that each had when it was read.
+- **A leaf's storage doesn't panic** as it looks up, updates, splits, joins or copies its entries, given keys that are text and enough memory.
 
-Indexes and a few conditions, such as that only neighbors join, are checked at run time. If one failed with a lock held, it would end the process.
+### Where the proofs stop
+- **Locks.** The proofs assume that a lock gives one thread sole use of its leaf. No claim can see an `atomic` block, so it's only tested that a range read, a split or a join holds all of its locks throughout. That's what makes a range come from *one instant*, and hides entries that are on their way between leaves. A range read is proved to take all of its entries in one call of `copy_under_locks`, whose body is that block and nothing else.
+- **The whole map.** It's only tested that the leaves together cover every key once, and that the current tree leads to them. So it's also only tested that no update is lost among threads, and that a call's retries come to an end.
+- **The `Slots` port** carries no claims. A leaf's side and its caller's side are each proved, and Stet passes the calls between them.
+
+### Checked at run time
+A leaf that a range reads still has the span that was checked. Only neighbors join, a new leaf goes in an empty slot, and the tree names only live leaves. A new key is valid text, and scores and counts don't overflow. The indexes outside a leaf's storage are checked too. If one of these failed with a lock held, it would end the process.
+
+### Only tested
+Besides the above: noticing a wait, passing it to the score and acting on the result, where a leaf splits, which neighbor it joins, that the locks follow the traffic, that hints save searches, and `shape`.
+
+The tests compare the map with plain models, look for a single order that explains the answers of simulated threads, and run real threads through many splits and joins. With the default tuning, they check that busy leaves split, that scanned and quiet ones join, and that the locks move on once all are in use.
