@@ -67,7 +67,7 @@ The table has millions of words counted a second, with a vocabulary of a million
     tmp/bench 4 1000000
 
 ## What's proved, and what's tested
-The proofs cover what happens at one leaf under its lock, and the steps of one call. What ties the threads and the leaves together is tested.
+The proofs cover what happens at one leaf under its lock, and the steps of one call that returns. What ties the threads and the leaves together is tested.
 
 ### Proved
 - **Lookups and updates.** A leaf serves a call exactly when it's live and its span has the key. Otherwise the call is told to retry, and nothing there changes. A call is served once, and returns its key's value as the table above says. No other entry changes. That holds whatever the hint says, and in four bytes or eight: an `add` gives the exact sum, or fails and changes nothing.
@@ -84,7 +84,7 @@ The proofs cover what happens at one leaf under its lock, and the steps of one c
 - **The `Slots` port** carries no claims. A leaf's side and its caller's side are each proved, and Stet passes the calls between them.
 
 ### Checked at run time
-A leaf that a range reads still has the span that was checked. Only neighbors join, a new leaf goes in an empty slot, and the tree names only live leaves. A new key is valid text, and scores and counts don't overflow. The indexes outside a leaf's storage are checked too. If one of these failed with a lock held, it would end the process.
+Every range read checks that each leaf that it copies still has the span that it saw before, and the claims about ranges rest on that. It's also checked that only neighbors join, a new leaf goes in an empty slot, the current tree names only live leaves, a new key is valid text, scores and counts don't overflow, and indexes outside a leaf's storage are in range. If one of these failed with a lock held, it would end the process.
 
 ### Only tested
 Besides the above: noticing a wait, passing it to the score and acting on the result, where a leaf splits, which neighbor it joins, that the locks follow the traffic, that hints save searches, and `shape`.
