@@ -2,7 +2,7 @@
 //
 // It only compares times with each other, so it doesn't depend on how fast the machine is.
 
-import splitmap { Handle, SplitMap }
+import splitmap { Handle, SplitMap, Tuning }
 
 fn micros_for(work: fn()) -> Int {
   start = Clock.monotonic()
@@ -21,7 +21,7 @@ fn remove_from(edit words: Handle, low: Int, count: Int) {
 // The two ends take turns, so that a busy machine slows them alike.
 fn check_emptying_from_both_ends() {
   (size, batch) = (8_000_000, 10_000)
-  with SplitMap = splitmap.new(splitmap.Tuning { max_leaves: 1 }) {
+  with SplitMap = splitmap.new(Tuning { max_leaves: 1 }) {
     var words = Handle.new(), firsts = List<Int>(), lasts = List<Int>()
     for number in 0..size { _ = words.put(number.zero_pad(9), number) }
     for done in 0..size / 2 by batch {
@@ -38,4 +38,83 @@ fn check_emptying_from_both_ends() {
   }
 }
 
-fn main() { check_emptying_from_both_ends() }
+// With a step of 2 every call seems to wait, and with 0 none does.
+type SteppingClock { step: u32, micros: u32 = 0 }
+
+SteppingClock is Clock {
+  forward now, monotonic
+
+  fn monotonic_micros(edit self) -> Int {
+    @micros += @step
+    @micros
+  }
+}
+
+// Small blocks make a map large with few keys. One wait splits a leaf, and one call that doesn't
+// wait joins it again.
+const touchy = Tuning { block_capacity: 4, sample_every: 1, threshold: 0 }
+
+const small_size = 4000
+const large_size = 256_000
+const new_keys = 500
+
+type Job = insert | look_up | scan | reshape | remove
+
+fn work_on(edit words: Handle, job: Job, key: Str) {
+  match job {
+    :insert => _ = words.put(key, 1)
+    :look_up => if words.get(key) != 1 { panic("{key} was lost") }
+    :scan => if words.with_prefix(key).size() != 1 { panic("a range left out {key}") }
+    :reshape => {
+      with Clock = SteppingClock { step: 2 } { _ = words.get(key) }
+      _ = words.get(key)
+    }
+    :remove => if words.remove(key) != 1 { panic("{key} was lost") }
+  }
+}
+
+// Returns the least time that each job takes, on new keys that are `percent` of the way through a
+// map of `size` others.
+fn best_times(size: Int, percent: Int, stride: Int) -> List<Int> {
+  keys = List.filled_by(new_keys, n => {
+    "{(size * percent / 100).zero_pad(9)} {(n * stride % new_keys).zero_pad(3)}"
+  })
+
+  with SplitMap = splitmap.new(touchy), Clock = SteppingClock { step: 0 } {
+    var words = Handle.new(), best = List.filled(Job.all.size, Int.max_value())
+    for number in 0..size { _ = words.put(number.zero_pad(9), 0) }
+    for _ in 0..5 {
+      for at, job in Job.all {
+        micros = micros_for(() => {
+          for key in keys { work_on(edit words, job, key) }
+        })
+
+        best[at] = min(best[at], micros)
+      }
+    }
+
+    if splitmap.shape().joins != 5 * new_keys { panic("the map wasn't split and joined each time") }
+    best
+  }
+}
+
+// Whatever a call does, and wherever its key is, it doesn't take time in proportion to the map.
+fn check_every_job() {
+  for percent in [0, 50, 100] {
+    for stride in [1, new_keys - 1, 137] {
+      small = best_times(small_size, percent, stride)
+      large = best_times(large_size, percent, stride)
+      for at, job in Job.all {
+        if large[at] > 10 * small[at] {
+          Log.line("{job} at {percent}% took {large[at]} µs, and {small[at]} in a small map")
+          panic("a map that's 64 times as large was over 10 times as slow")
+        }
+      }
+    }
+  }
+}
+
+fn main() {
+  check_every_job()
+  check_emptying_from_both_ends()
+}
