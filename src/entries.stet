@@ -129,6 +129,13 @@ inline fn Entries.apply_at(edit self, spot: Spot, request: Request) -> Int {
 // The size is counted and not stored, since a split would have to visit every block to mend it.
 pub fn Entries.size(self) -> Int { @blocks.sum(block => block.keys.size) }
 
+pub fn Entries.block_count(self) -> Size { @blocks.size }
+
+pub fn Entries.is_empty(self) -> Bool { @blocks.size == 1 and @blocks[0].keys.size == 0 }
+
+// Returns a key that has half of the blocks below it.
+pub fn Entries.middle(self) -> Key { @fences.start_of(@blocks.size / 2) }
+
 pub fn Entries.has_two_keys(self) -> Bool {
   claim never panics
   claim if @is_tidy() {

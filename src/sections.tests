@@ -1,0 +1,67 @@
+// Few keys, so that steps often meet. Every third is too long to be packed.
+type Number = Int where 0 <= it < 40
+
+fn key_of(number: Int) -> Key {
+  Key.of(if number % 3 == 0 { "{number.zero_pad(3)} is a long key" } else { number.zero_pad(3) })
+}
+
+fn Sections.carry_out(edit self, number: Int, request: Request) -> Int? {
+  @apply(key_of(number).probe(), Spot.unknown(), request).previous
+}
+
+fn filled(most_blocks: Size, numbers: [Int]) -> Sections {
+  var sections = Sections.new(2, most_blocks)
+  for number in numbers { _ = sections.carry_out(number, :put(number)) }
+  sections
+}
+
+fn Sections.expect_sound(self) {
+  expect @sections.all(section => section.block_count() <= @most_blocks)
+  expect @sections.size == 1 or @sections.all(section => section.size() > 0)
+}
+
+data Step { number: Number, request: Request, is_hinted: Bool }
+
+test "sections agree with a plain array, and stay small" (steps: List<Step>) {
+  var sections = filled(each(2, 4), List.filled_by(20, i => 2 * i))
+  var model = List.filled_by(40, i => if i % 2 == 0 { some(i) } else { none })
+  var spots = List.filled(40, Spot.unknown())
+  for Step { number, request, is_hinted } in steps {
+    previous = model[number]
+    guess = if is_hinted { spots[number] } else { Spot.unknown() }
+    outcome = sections.apply(key_of(number).probe(), guess, request)
+    expect outcome.previous == previous
+    if outcome.found is some(spot) { spots[number] = spot }
+    model[number] = match request {
+      :get => previous
+      :put(value) => value
+      :add(amount) => (previous else 0).checked_add(amount) else previous
+      :remove => none
+    }
+
+    sections.expect_sound()
+    expect sections.size() == model.count(value => value is not none)
+  }
+
+  for number, value in model { expect sections.carry_out(number, :get) == value }
+}
+
+test "a spot saves a search in any section" {
+  var sections = filled(4, List.filled_by(40, i => i))
+  key = key_of(each(0, 20, 39))
+  spot = sections.apply(key.probe(), Spot.unknown(), :get).found else panic("it was there")
+  expect sections.apply(key.probe(), spot, :get).found is none
+}
+
+test "sections go away as their keys are removed" {
+  var sections = filled(8, List.filled_by(200, i => i * 37 % 200))
+  expect sections.sections.size >= 12
+
+  stride = each(1, 199, 73)
+  for i in 0..200 {
+    number = i * stride % 200
+    expect sections.carry_out(number, :remove) == number
+    sections.expect_sound()
+    expect sections.sections.size <= sections.size() / 2 + 1
+  }
+}
