@@ -3,9 +3,10 @@
 // A leaf only splits where threads wait, so it can grow without limit. Adding or removing a block
 // moves those after it, and this keeps that within one section. Most leaves have just one.
 
+import ./blocks { Block, any_holds, are_in_order, overhang_only_at_ends }
 import ./entries { BlockCapacity, Entries, Outcome, Request, Spot, value_after }
 import ./fences { Fences }
-import ./keys { Key, Probe }
+import ./keys { Key, Probe, Span }
 
 // `sections[i]` has the keys in part `i` of `fences`. One with more than `most_blocks` is cut.
 pub type Sections { most_blocks: Size, fences: Fences = Fences.new(), sections: List<Entries> }
@@ -68,6 +69,108 @@ pub inline fn Sections.apply(edit self, key: Probe, guess: Spot, request: Reques
 }
 
 pub fn Sections.size(self) -> Int { @sections.sum(section => section.size()) }
+
+pub fn Sections.has_two_keys(self) -> Bool {
+  claim never panics
+  claim if @is_tidy() {
+    result == any key: [u8] {
+      any later: [u8] { key < later and @has(key) and @has(later) }
+    }
+  }
+
+  @sections.size > 1 or @sections[0].has_two_keys()
+}
+
+// Removes and returns the entries from `key` on, with the first of their keys. The cut moves by one
+// entry if it would leave either side empty.
+pub fn Sections.split_near(edit self, key: Probe) -> (Key, Sections) {
+  proved require @is_tidy(), @has_two_keys()
+  claim never panics
+  claim @is_tidy() and result.1.is_tidy()
+  claim result.1.has(result.0.bytes()) and any kept: [u8] { @has(kept) }
+  claim every other: [u8] {
+    (@value_of(other), result.1.value_of(other))
+      == if other < result.0.bytes() {
+        ((old self).value_of(other), none)
+      } else {
+        (none, (old self).value_of(other))
+      }
+  }
+
+  // Once it has taken in its neighbors, the key's section has the entries on both sides of the cut.
+  var index = @fences.part_of(key)
+  if index < @sections.size - 1 { @merge(index) }
+  if index > 0 {
+    index -= 1
+    @merge(index)
+  }
+
+  @cut(index, key)
+  fence = copy @fences.start_of(index + 1)
+  var upper = Sections {
+    most_blocks: @most_blocks,
+    fences: @fences.split_off(index + 1),
+    sections: @sections.split_off(index + 1),
+  }
+
+  // Otherwise each small leaf that's split off a large one would keep room for all of its sections.
+  @sections.shrink_to_fit()
+  @cut_if_large(index)
+  upper.cut_if_large(0)
+  (fence, upper)
+}
+
+// Adds the entries of `upper`. None of them is below `fence`, and all of these are.
+pub fn Sections.append(edit self, fence: Key, take upper: Sections) {
+  proved require @is_tidy(), upper.is_tidy()
+  proved require every key: [u8] {
+    if @has(key) { key < fence.bytes() }
+  }
+
+  proved require every key: [u8] {
+    if upper.has(key) { key >= fence.bytes() }
+  }
+
+  claim never panics
+  claim @is_tidy()
+  claim every key: [u8] {
+    @value_of(key) == (upper.value_of(key) else (old self).value_of(key))
+  }
+
+  seam = @sections.size - 1
+  @fences.append(fence, take upper.fences)
+  @sections.append(take upper.sections)
+  @merge_if_sparse(seam)
+}
+
+// Starts to load the first blocks that `blocks_for` will copy.
+pub fn Sections.prefetch_for(self, span: Span) {
+  claim never panics
+
+  @sections[@fences.part_of(span.low.probe())].prefetch_for(span)
+}
+
+// Returns copies of the blocks that have the entries in `span`. The first may have some that are
+// below it, and the last some that are above it.
+pub fn Sections.blocks_for(self, span: Span) -> List<Block> {
+  require not span.is_empty()
+  claim never panics
+  claim not result.is_empty() and are_in_order(result) and overhang_only_at_ends(result, span)
+  claim every key: [u8] {
+    every value: Int {
+      if any_holds(result, key, value) {
+        @value_of(key) == value
+      } else {
+        not span.covers(key) or @value_of(key) != value
+      }
+    }
+  }
+
+  (first, last) = @fences.parts_touched(span)
+  var blocks = @sections[first].blocks_for(span)
+  for index in first + 1..last + 1 { blocks.append(@sections[index].blocks_for(span)) }
+  blocks
+}
 
 fn Sections.cut_if_large(edit self, index: Size) {
   proved require @is_tidy(), index < @sections.size

@@ -1,3 +1,5 @@
+import ./snapshots
+
 // Few keys, so that steps often meet. Every third is too long to be packed.
 type Number = Int where 0 <= it < 40
 
@@ -64,4 +66,50 @@ test "sections go away as their keys are removed" {
     sections.expect_sound()
     expect sections.sections.size <= sections.size() / 2 + 1
   }
+}
+
+fn Sections.numbers_in(self, span: Span = Span.everything()) -> List<Int> {
+  snapshots.of(@blocks_for(span), span).entries().map(entry => entry.value)
+}
+
+test "a split and a join keep every entry" (numbers: List<Number>, near: Number) {
+  var lower = filled(each(2, 3, 8), numbers.map(number => number))
+  all = Set.of(numbers.map(number => Int(number))).keys().sorted()
+  expect lower.has_two_keys() == (all.size >= 2)
+  if all.size < 2 { return }
+
+  (fence, upper) = lower.split_near(key_of(near).probe())
+  lower.expect_sound()
+  upper.expect_sound()
+  kept = all.count(number => number < near).clamp(1, all.size - 1)
+  expect lower.numbers_in() == all[..kept] and upper.numbers_in() == all[kept..]
+  expect fence == key_of(all[kept])
+
+  lower.append(fence, upper)
+  lower.expect_sound()
+  expect lower.numbers_in() == all
+  for number in all { expect lower.carry_out(number, :get) == number }
+}
+
+test "either side of a join may be empty" {
+  (lows, highs) =
+    (List.filled_by(each(0, 1, 9), i => i), List.filled_by(each(0, 1, 9), i => 20 + i))
+  var lower = filled(2, lows)
+  lower.append(key_of(15), filled(2, highs))
+  lower.expect_sound()
+  expect lower.numbers_in() == lows + highs
+}
+
+test "a range has its entries from every section" (
+  numbers: List<Number>,
+  low: Number,
+  high: Number?,
+) {
+  sections = filled(each(2, 4), numbers.map(number => number))
+  span = Span { low: key_of(low), high: high.map(number => key_of(number)) }
+  if span.is_empty() { return }
+
+  expect sections.numbers_in(span) == List
+    .filled_by(40, i => i)
+    .filter(i => low <= i < (high else 40) and numbers.any(n => n == i))
 }
