@@ -1,4 +1,4 @@
-// The sorted entries of one leaf, for one thread at a time.
+// The sorted entries of one section of a leaf, for one thread at a time.
 
 import ./blocks { Block, any_holds, are_in_order, overhang_only_at_ends }
 import ./fences { Fences }
@@ -28,10 +28,10 @@ pub spec fn value_after(request: Request, previous: Int?) -> Int? {
   }
 }
 
-// A place in one of a leaf's blocks.
+// A place in one of a section's blocks.
 pub data Spot { block: Size, place: Place }
 
-// No leaf has this spot.
+// No section has this spot.
 pub inline fn Spot.unknown() -> Spot { Spot { block: 1 << 56, place: 0 } }
 
 // The value that a key had before a request, and where the key was found, if that took a search.
@@ -47,7 +47,7 @@ pub type Entries { capacity: BlockCapacity, fences: Fences = Fences.new(), block
     }
   }
 
-// The value of a key, or none if it isn't here. The claims about contents are all in terms of this.
+// The value of a key, or none if it isn't here.
 pub spec fn Entries.value_of(self, key: [u8]) -> Int? {
   @blocks[@fences.part_for(key)].value_of(key)
 }

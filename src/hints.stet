@@ -28,7 +28,7 @@ pub inline fn Hints.get(self, hash: u64) -> Hint? {
   Hint { slot: cell & 0xff, spot: Spot { place: (cell >> 8) & 0x7f, block: (cell >> 15) & 0x3ff } }
 }
 
-// A key that's too far into a large leaf for a cell to say where goes without a hint.
+// A key whose block a cell can't number goes without a hint.
 pub inline fn Hints.remember(edit self, hash: u64, found: Hint) {
   require 0 <= found.slot <= 0xff
 

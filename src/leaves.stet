@@ -1,13 +1,14 @@
 // A leaf, which holds all of the map's entries in one span of keys, and scores the calls on them.
 
 import ./blocks { Block, any_holds, are_in_order, overhang_only_at_ends }
-import ./entries { Entries, Outcome, Request, Spot, value_after }
+import ./entries { Outcome, Request, Spot, value_after }
 import ./keys { Probe, Span }
+import ./sections { Sections }
 import ./tuning { Event, Pressure, Tuning }
 
 pub type Leaf {
   pub readonly span: Span,
-  pub readonly entries: Entries,
+  pub readonly entries: Sections,
   tally: Box<Tally> = Box.of(Tally {}),
   pub readonly tuning: Tuning,
 }
@@ -33,7 +34,7 @@ pub fn Leaf.new(tuning: Tuning) -> Leaf {
   claim result.span == Span.everything() and result.score() == 0 and result.tuning == tuning
   claim every key: [u8] { not result.entries.has(key) }
 
-  Leaf { span: Span.everything(), entries: Entries.new(tuning.block_capacity), tuning }
+  Leaf { span: Span.everything(), entries: Sections.new(tuning.block_capacity), tuning }
 }
 
 pub inline fn Leaf.serve(edit self, key: Probe, guess: Spot, request: Request) -> Outcome {

@@ -63,3 +63,10 @@ test "generated words get a plain map's answers" with SplitMap = splitmap.new() 
 
   expect_same_answers(words, seed)
 }
+
+// Small blocks give each leaf several sections.
+test "large leaves get a plain map's answers" {
+  with SplitMap = splitmap.new(splitmap.Tuning { block_capacity: 2, max_leaves: each(1, 3) }) {
+    expect_same_answers(List.filled_by(20_000, n => "{n * 7919 % 20_000}"), 1)
+  }
+}
