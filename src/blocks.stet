@@ -189,3 +189,29 @@ pub spec fn overhang_only_at_ends(blocks: [Block], span: Span) -> Bool {
     }
   }
 }
+
+// What holds of the blocks on each side of a fence in `span` holds of all of them together.
+pub proof fn follow_each_other(lower: [Block], upper: [Block], span: Span, fence: [u8]) {
+  require are_in_order(lower), overhang_only_at_ends(lower, span)
+  require are_in_order(upper), overhang_only_at_ends(upper, span)
+  require span.low.bytes() <= fence, span.ends_after(fence) or span.high?.bytes() == fence
+  require every block in lower {
+    every key: [u8] {
+      if block.has(key) { key < fence }
+    }
+  }
+
+  require every block in upper {
+    every key: [u8] {
+      if block.has(key) { fence <= key }
+    }
+  }
+
+  claim are_in_order(lower + upper) and overhang_only_at_ends(lower + upper, span)
+  claim every key: [u8] {
+    every value: Int {
+      any_holds(lower + upper, key, value)
+        == (any_holds(lower, key, value) or any_holds(upper, key, value))
+    }
+  }
+}

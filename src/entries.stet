@@ -131,7 +131,18 @@ pub fn Entries.size(self) -> Int { @blocks.sum(block => block.keys.size) }
 
 pub fn Entries.block_count(self) -> Size { @blocks.size }
 
-pub fn Entries.is_empty(self) -> Bool { @blocks.size == 1 and @blocks[0].keys.size == 0 }
+pub fn Entries.is_empty(self) -> Bool {
+  claim never panics
+  claim if result {
+    every key: [u8] { not @has(key) }
+  }
+
+  claim if @is_tidy() and not result { @has(@first_key()) }
+
+  @blocks.size == 1 and @blocks[0].keys.size == 0
+}
+
+pub spec fn Entries.first_key(self) -> [u8] { @blocks[0].keys.bytes_at(0) }
 
 // Returns a key that has half of the blocks below it.
 pub fn Entries.middle(self) -> Key { @fences.start_of(@blocks.size / 2) }
@@ -254,6 +265,12 @@ pub fn Entries.blocks_for(self, span: Span) -> List<Block> {
       } else {
         not span.covers(key) or @value_of(key) != value
       }
+    }
+  }
+
+  claim every block in result {
+    every key: [u8] {
+      if block.has(key) { @value_of(key) == block.value_of(key) }
     }
   }
 

@@ -3,7 +3,7 @@
 // A leaf only splits where threads wait, so it can grow without limit. Adding or removing a block
 // moves those after it, and this keeps that within one section. Most leaves have just one.
 
-import ./blocks { Block, any_holds, are_in_order, overhang_only_at_ends }
+import ./blocks { Block, any_holds, are_in_order, follow_each_other, overhang_only_at_ends }
 import ./entries { BlockCapacity, Entries, Outcome, Request, Spot, value_after }
 import ./fences { Fences }
 import ./keys { Key, Probe, Span }
@@ -78,6 +78,8 @@ pub fn Sections.has_two_keys(self) -> Bool {
     }
   }
 
+  prove every section in @sections { section.is_empty() or @has(section.first_key()) }
+  prove if @sections.size > 1 and @is_tidy() { @sections[0].first_key() < @sections[1].first_key() }
   @sections.size > 1 or @sections[0].has_two_keys()
 }
 
@@ -98,26 +100,53 @@ pub fn Sections.split_near(edit self, key: Probe) -> (Key, Sections) {
   }
 
   // Once it has taken in its neighbors, the key's section has the entries on both sides of the cut.
-  var index = @fences.part_of(key)
-  if index < @sections.size - 1 { @merge(index) }
-  if index > 0 {
-    index -= 1
-    @merge(index)
-  }
-
+  index = @merge_with_neighbors(@fences.part_of(key))
   @cut(index, key)
   fence = copy @fences.start_of(index + 1)
-  var upper = Sections {
+  var upper = @split_off(index + 1)
+  prove @has(@sections[index].first_key())
+  @cut_if_large(index)
+  upper.cut_if_large(0)
+  (fence, upper)
+}
+
+// Makes one section of the one at `index` and those on each side, and returns where that is.
+fn Sections.merge_with_neighbors(edit self, index: Size) -> Size {
+  proved require @is_tidy(), @has_two_keys(), index < @sections.size
+  claim never panics
+  claim @is_tidy() and @is_same_as(old self)
+  claim result < @sections.size and @sections[result].has_two_keys()
+
+  if index < @sections.size - 1 { @merge(index) }
+  if index == 0 { return 0 }
+  @merge(index - 1)
+  index - 1
+}
+
+// Removes and returns the sections from `index` on.
+fn Sections.split_off(edit self, index: Size) -> Sections {
+  proved require @is_tidy(), 0 < index < @sections.size
+  claim never panics
+  claim @is_tidy() and result.is_tidy() and @sections.size == index
+  claim not @sections[index - 1].is_empty()
+  claim every key: [u8] {
+    (@value_of(key), result.value_of(key))
+      == if key < (old @fences).starts[index].bytes() {
+        ((old self).value_of(key), none)
+      } else {
+        (none, (old self).value_of(key))
+      }
+  }
+
+  upper = Sections {
     most_blocks: @most_blocks,
-    fences: @fences.split_off(index + 1),
-    sections: @sections.split_off(index + 1),
+    fences: @fences.split_off(index),
+    sections: @sections.split_off(index),
   }
 
   // Otherwise each small leaf that's split off a large one would keep room for all of its sections.
   @sections.shrink_to_fit()
-  @cut_if_large(index)
-  upper.cut_if_large(0)
-  (fence, upper)
+  upper
 }
 
 // Adds the entries of `upper`. None of them is below `fence`, and all of these are.
@@ -138,6 +167,10 @@ pub fn Sections.append(edit self, fence: Key, take upper: Sections) {
   }
 
   seam = @sections.size - 1
+  prove seam == 0 or @has(@sections[seam].first_key())
+  spec first = upper.sections[0].first_key()
+  prove upper.sections.size == 1 or upper.sections[0].has(first)
+  prove upper.sections.size == 1 or (upper.has(first) and upper.fences.part_for(first) == 0)
   @fences.append(fence, take upper.fences)
   @sections.append(take upper.sections)
   @merge_if_sparse(seam)
@@ -166,9 +199,41 @@ pub fn Sections.blocks_for(self, span: Span) -> List<Block> {
     }
   }
 
+  claim every block in result {
+    every key: [u8] {
+      if block.has(key) { @value_of(key) == block.value_of(key) }
+    }
+  }
+
   (first, last) = @fences.parts_touched(span)
   var blocks = @sections[first].blocks_for(span)
-  for index in first + 1..last + 1 { blocks.append(@sections[index].blocks_for(span)) }
+  for index in first + 1..last + 1 {
+    invariant not blocks.is_empty() and are_in_order(blocks) and overhang_only_at_ends(blocks, span)
+    invariant every block in blocks {
+      every key: [u8] {
+        if block.has(key) {
+          @fences.part_for(key) < index and @value_of(key) == block.value_of(key)
+        }
+      }
+    }
+
+    invariant every key: [u8] {
+      if span.covers(key) and @fences.part_for(key) < index and @value_of(key) is some(value) {
+        any_holds(blocks, key, value)
+      }
+    }
+
+    more = @sections[index].blocks_for(span)
+    prove every block in more {
+      every key: [u8] {
+        if block.has(key) { @sections[index].has(key) and @fences.part_for(key) == index }
+      }
+    }
+
+    proof follow_each_other(blocks, more, span, @fences.starts[index].bytes())
+    blocks.append(more)
+  }
+
   blocks
 }
 
@@ -187,6 +252,7 @@ fn Sections.cut(edit self, index: Size, key: Probe) {
   proved require @is_tidy(), index < @sections.size, @sections[index].has_two_keys()
   claim never panics
   claim @is_tidy() and @is_same_as(old self) and @sections.size == old @sections.size + 1
+  claim @has(@fences.starts[index + 1].bytes())
 
   (fence, upper) = @sections[index].split_near(key)
   @fences.cut(index, fence)
@@ -198,18 +264,40 @@ fn Sections.merge_if_sparse(edit self, index: Size) {
   proved require index + 1 < @sections.size
   claim never panics
   claim @is_same_as(old self)
+  claim if @sections.size == old @sections.size {
+    identical(self, old self)
+      and not @sections[index].is_empty()
+      and not @sections[index + 1].is_empty()
+  } else {
+    @is_merge_of(old self, index)
+  }
 
   (lower, upper) = (@sections[index], @sections[index + 1])
   blocks = lower.block_count() + upper.block_count()
   if lower.is_empty() or upper.is_empty() or blocks <= @most_blocks / 2 { @merge(index) }
 }
 
+// Whether the section at `index` stands for two of `was`, and the others are as they were.
+spec fn Sections.is_merge_of(self, was: Sections, index: Int) -> Bool {
+  0 <= index < @sections.size
+    and @sections.size == was.sections.size - 1
+    and @sections[index].is_empty()
+      == (was.sections[index].is_empty() and was.sections[index + 1].is_empty())
+    and every at, section in @sections {
+      at == index or identical(section, was.sections[at + Int(at > index)])
+    }
+}
+
 // Makes one section of the one at `index` and the next.
 fn Sections.merge(edit self, index: Size) {
   proved require index + 1 < @sections.size
   claim never panics
-  claim @is_same_as(old self) and @sections.size == old @sections.size - 1
+  claim @is_same_as(old self) and @is_merge_of(old self, index)
+  claim if (old self).is_tidy() { @is_tidy() and @sections[index].has_two_keys() }
 
+  spec one = @sections[index].first_key()
+  spec other = @sections[index + 1].first_key()
+  prove if @is_tidy() { @has(one) and @has(other) and one < other }
   upper = @sections.remove(index + 1)
   @sections[index].append(@fences.start_of(index + 1), upper)
   @fences.merge(index)
