@@ -60,6 +60,7 @@ pub inline fn Fences.part_of(self, key: Probe) -> Size {
     (start.head >= key.head or start.bytes() < key.bytes())
       and (start.head <= key.head or key.bytes() < start.bytes())
   } by {
+    // Packing keeps the order of keys.
     packing.keeps_order(start.bytes(), key.bytes())
   }
 
