@@ -53,3 +53,12 @@ test "later updates don't change a snapshot" with SplitMap = splitmap.new() {
   _ = words.put("gull", 1)
   expect snapshot.entries() == [splitmap.Entry { key: "heron", value: 1 }]
 }
+
+fn count_once(word: Str) -> Int uses splitmap.Slots, Clock {
+  var words = Handle.new()
+  words.add(word, 1)
+}
+
+test "a caller can list the ports that the map uses" with SplitMap = splitmap.new() {
+  expect count_once("heron") == 1
+}
