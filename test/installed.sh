@@ -1,0 +1,45 @@
+#!/bin/sh
+# Adds this package to another, as README.md says to. That one has to be able to offer each of the
+# map's calls, and mustn't be able to reach a leaf.
+set -eu
+
+splitmap=$PWD
+caller=$(mktemp -d)
+trap 'rm -rf "$caller"' EXIT
+cd "$caller"
+
+stet new . package empty --name tally
+# This reports a failure until the package is trusted.
+stet add "$splitmap" local/splitmap || true
+sed 's/^package local\/splitmap .*/& trusted/' package.stet > trusted
+mv trusted package.stet
+
+cat > tally.stet <<'END'
+pub module
+
+import local/splitmap { Handle, Overflow, Shape, Snapshot }
+
+pub fn get(edit words: Handle) -> Int? { words.get("a") }
+
+pub fn put(edit words: Handle) -> Int? { words.put("a", 1) }
+
+pub fn add(edit words: Handle) -> Int fails Overflow { words.add("a", 1) }
+
+pub fn remove(edit words: Handle) -> Int? { words.remove("a") }
+
+pub fn range(edit words: Handle) -> Snapshot { words.range("a") }
+
+pub fn with_prefix(edit words: Handle) -> Snapshot { words.with_prefix("a") }
+
+pub fn shape() -> Shape { splitmap.shape() }
+END
+
+# This writes the `uses` lists that a package's functions need.
+stet check --fix
+
+echo 'pub fn meddle() uses splitmap.Slots { splitmap.Slots.reset_score(1) }' >> tally.stet
+if stet check > refusal 2>&1 || ! grep -q not-listed refusal; then
+  cat refusal
+  echo "a caller wasn't refused the use of a leaf"
+  exit 1
+fi
