@@ -21,7 +21,7 @@ fn main() {
   }
 }
 ```
-That prints `still 1`, `stood 2` and `tern 1`. Put the `with` around the call that starts the threads. A handle leads to the map of the nearest `with`.
+That prints `still 1`, `stood 2` and `tern 1`. Put the `with` around the call that starts the threads. A handle leads to the map of the nearest `with`. A function that lists its ports writes `uses splitmap.Slots, Clock`.
 
 | Call on a handle | What it does |
 |-|-|

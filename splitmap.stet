@@ -16,7 +16,7 @@ import ./src/keys { Key, Probe, Span }
 import ./src/reshaping
 import ./src/routes { Routes, root_slot }
 import ./src/scans
-import ./src/slots { Slots }
+import ./src/slots { Slot }
 import ./src/snapshots
 import ./src/tuning
 import ./src/waits { Sampler }
@@ -35,6 +35,27 @@ pub type BlockCapacity = entries.BlockCapacity
 
 // Provide this around the call that starts the threads. The map lasts until the `with` ends.
 pub port SplitMap {}
+
+// The map's locks. This is here so that a caller can write `uses splitmap.Slots, Clock`, though
+// only this package can call it.
+internal locked port Slots = Slot {
+  routes,
+  publish,
+  spare_slot,
+  knock,
+  serve,
+  span,
+  prefetch,
+  scan,
+  size,
+  score,
+  reset_score,
+  age,
+  split,
+  install,
+  retire,
+  absorb,
+}
 
 // Nothing else returns, changes or moves an entry, so the claims on these functions cover every
 // call.

@@ -5,9 +5,9 @@
 // on their way between leaves, or a tree that disagrees with them. If the choice is out of date, it
 // does nothing, and the leaf's next timed caller tries again.
 
+import ../splitmap { Slots }
 import ./keys { Probe }
 import ./routes { Routes, root_slot }
-import ./slots { Slots }
 import ./tuning { Pressure }
 
 // Acts on the pressure that a call for `key` found at the leaf in `slot`.

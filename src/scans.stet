@@ -1,9 +1,9 @@
 // Reading a span of keys at one instant.
 
+import ../splitmap { Slots }
 import ./blocks { Block, any_holds, are_in_order, overhang_only_at_ends }
 import ./keys { Span }
 import ./reshaping
-import ./slots { Slots }
 import ./snapshots { Pair, Snapshot }
 import ./tuning { Event, Pressure }
 import ./waits { Sampler }

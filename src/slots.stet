@@ -1,32 +1,14 @@
 // All that threads share: a fixed list of slots, each behind its own lock.
 //
-// Each method runs with its slot's lock held. Its first argument only picks the slot. The routing
-// tree is in the same list as the leaves, so that one `atomic` block can hold both.
+// Each method is an operation of the `Slots` port, and runs with its slot's lock held. Its first
+// argument only picks the slot. The routing tree is in the same list as the leaves, so that one
+// `atomic` block can hold both.
 
 import ./entries { Outcome, Request, Spot, value_after }
 import ./keys { Probe, Span }
 import ./leaves { Excerpt, Leaf, are_halves_of }
 import ./routes { Routes, first_leaf_slot, root_slot }
 import ./tuning { Event, Pressure, SampleGap, Tuning }
-
-pub locked port Slots = Slot {
-  routes,
-  publish,
-  spare_slot,
-  knock,
-  serve,
-  span,
-  prefetch,
-  scan,
-  size,
-  score,
-  reset_score,
-  age,
-  split,
-  install,
-  retire,
-  absorb,
-}
 
 // The root slot has the `tree`. Any other has a leaf, or nothing once its leaf has retired.
 pub type Slot { tuning: Tuning, tree: Frozen<Routes>? = none, leaf: Leaf? = none }
@@ -54,19 +36,19 @@ pub fn new(tuning: Tuning) -> List<Slot> {
   slots
 }
 
-fn Slot.routes(self, _slot: Int) -> Frozen<Routes> {
+pub fn Slot.routes(self, _slot: Int) -> Frozen<Routes> {
   @tree else panic("only the root slot is asked about routes")
 }
 
-fn Slot.publish(edit self, _slot: Int, take routes: Routes) { @tree = Frozen.of(routes) }
+pub fn Slot.publish(edit self, _slot: Int, take routes: Routes) { @tree = Frozen.of(routes) }
 
-fn Slot.spare_slot(self, slot: Int) -> Int? { @routes(slot).spare_slot(@tuning.max_leaves) }
+pub fn Slot.spare_slot(self, slot: Int) -> Int? { @routes(slot).spare_slot(@tuning.max_leaves) }
 
 // This edits nothing, but says `edit` so that it waits for the same lock as `serve` does.
-fn Slot.knock(edit self, _slot: Int) -> SampleGap { @tuning.sample_every }
+pub fn Slot.knock(edit self, _slot: Int) -> SampleGap { @tuning.sample_every }
 
 // A call that wasn't timed has no event, and so doesn't write to the score's cache line.
-inline fn Slot.serve(
+pub inline fn Slot.serve(
   edit self,
   _slot: Int,
   event: Event?,
@@ -94,38 +76,38 @@ inline fn Slot.serve(
 }
 
 // Returns the keys that this slot's leaf is for, or none if it has retired.
-fn Slot.span(self, _slot: Int) -> Span? {
+pub fn Slot.span(self, _slot: Int) -> Span? {
   claim result == @leaf?.span
 
   @leaf?.span
 }
 
-fn Slot.prefetch(self, _slot: Int, span: Span) {
+pub fn Slot.prefetch(self, _slot: Int, span: Span) {
   if @leaf is some(leaf) { leaf.entries.prefetch_for(span) }
 }
 
 // Returns copies of the leaf's blocks that `span` touches.
-fn Slot.scan(edit self, _slot: Int, event: Event?, span: Span) -> (Excerpt, Pressure) {
+pub fn Slot.scan(edit self, _slot: Int, event: Event?, span: Span) -> (Excerpt, Pressure) {
   claim old @leaf is some(was) and result.0.is_of(was, span)
 
   edit leaf = @leaf else panic("a scan checks its leaves, under the same locks")
   (leaf.excerpt(span), leaf.record(event))
 }
 
-fn Slot.size(self, _slot: Int) -> Int? { @leaf?.entries.size() }
+pub fn Slot.size(self, _slot: Int) -> Int? { @leaf?.entries.size() }
 
-fn Slot.score(self, _slot: Int) -> Int? { @leaf?.score() }
+pub fn Slot.score(self, _slot: Int) -> Int? { @leaf?.score() }
 
-fn Slot.reset_score(edit self, _slot: Int) {
+pub fn Slot.reset_score(edit self, _slot: Int) {
   if edit @leaf is some(leaf) { leaf.reset_score() }
 }
 
-fn Slot.age(edit self, _slot: Int) -> Pressure {
+pub fn Slot.age(edit self, _slot: Int) -> Pressure {
   edit leaf = @leaf else return :steady
   leaf.record(:aged)
 }
 
-fn Slot.split(edit self, _slot: Int, key: Probe) -> Leaf? {
+pub fn Slot.split(edit self, _slot: Int, key: Probe) -> Leaf? {
   claim never panics
   claim if result is not none {
     old @leaf is some(was) and was.score() > was.tuning.threshold
@@ -141,7 +123,7 @@ fn Slot.split(edit self, _slot: Int, key: Probe) -> Leaf? {
   leaf.split_if_crowded(key)
 }
 
-fn Slot.install(edit self, _slot: Int, take leaf: Leaf) {
+pub fn Slot.install(edit self, _slot: Int, take leaf: Leaf) {
   require @leaf is none
   claim identical(@leaf, some(leaf))
 
@@ -149,7 +131,7 @@ fn Slot.install(edit self, _slot: Int, take leaf: Leaf) {
 }
 
 // If the leaf is quiet, takes it out of the slot and returns it.
-fn Slot.retire(edit self, _slot: Int) -> Leaf? {
+pub fn Slot.retire(edit self, _slot: Int) -> Leaf? {
   claim never panics
   claim (result is not none)
     == (old @leaf is some(was) and was.score() < -Int(was.tuning.threshold))
@@ -162,7 +144,7 @@ fn Slot.retire(edit self, _slot: Int) -> Leaf? {
   if @leaf?.pressure() == :quiet { @leaf.take() } else { none }
 }
 
-fn Slot.absorb(edit self, _slot: Int, take retired: Leaf) {
+pub fn Slot.absorb(edit self, _slot: Int, take retired: Leaf) {
   claim old @leaf is some(heir) and @leaf is some(joined) and are_halves_of(heir, retired, joined)
 
   edit leaf = @leaf else panic("a join checks its heir, under the same locks")

@@ -1,3 +1,5 @@
+import ../splitmap { Slots }
+
 const touchy = Tuning { threshold: 10, wait_points: 20 }
 const new_key = Outcome { previous: none, found: none }
 

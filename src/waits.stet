@@ -4,7 +4,7 @@
 // at once, and sees how long that took. That costs about as much as the call itself, so only a
 // sample of the calls do it, and only those are scored.
 
-import ./slots { Slots }
+import ../splitmap { Slots }
 import ./tuning { Event }
 
 // The clock counts whole microseconds, so a knock of any length may see one tick. Two ticks take

@@ -1,3 +1,4 @@
+import ./slots
 import ./tuning { Tuning }
 import /tests/clocks { TickingClock }
 
