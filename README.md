@@ -33,7 +33,7 @@ That prints `still 1`, `stood 2` and `tern 1`. Put the `with` around the call th
 
 A snapshot has `each(visit)`, `entries()` and `size()`. It holds no lock and never changes. `splitmap.shape()` lists the leaves, and `splitmap.new(splitmap.Tuning { … })` changes the scoring (src/tuning.stet).
 
-The demo counts the words of some files, and lists those that start with a prefix:
+The demo counts the words of some files, and lists those that start with a prefix. It ignores case, and a word is a run of letters with their accents, so "don't" counts as two.
 
     stet build demo/main.stet -o tmp/demo
     tmp/demo sto demo/transcripts/*.txt

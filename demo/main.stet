@@ -5,12 +5,21 @@ import io
 import splitmap { Handle, SplitMap }
 import unicode
 
+// Words and the prefix both go through this, so that neither case nor encoding sets them apart.
+fn normalized(text: Str) -> Text { unicode.nfc(unicode.lower(text)) }
+
+// Accents, vowel signs and joiners belong to the letter before them.
+fn is_attached(char: Char) -> Bool {
+  unicode.category(char) is :nonspacing_mark | :spacing_mark | :enclosing_mark
+    or char is '\u{200c}' | '\u{200d}'
+}
+
 fn count_words(transcript: Str) {
   // Each thread has a handle of its own, and they all lead to the same map.
   var counts = Handle.new(), word = ""
-  for letter in "{unicode.lower(transcript)} ".chars {
-    if unicode.is_letter(letter) {
-      word.push_char(letter)
+  for char in "{normalized(transcript)} ".chars {
+    if unicode.is_letter(char) or (is_attached(char) and not word.is_empty()) {
+      word.push_char(char)
     } else if not word.is_empty() {
       _ = counts.add(word, 1)
       word.clear()
@@ -29,7 +38,8 @@ fn main() -> u8 {
     _ = cores.map(args[1..], path => count_words(io.read_text("{path}")))
 
     var counts = Handle.new()
-    counts.with_prefix(args[0]).each((word, count) => Console.print("{word} {count}"))
+    prefix = normalized(args[0])
+    counts.with_prefix(prefix).each((word, count) => Console.print("{word} {count}"))
   }
 
   0
