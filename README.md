@@ -41,7 +41,7 @@ The demo counts the words of some files, and lists those that start with a prefi
 ## How it works
 - **Routing.** Each handle searches the last tree that it saw, with no lock. If the leaf that it reaches has retired or given up the key, it retries, with the current tree if its own is out of date.
 - **Hints.** Once a handle has found 2,000 keys, it takes 128 KB to remember where it finds them, so a common word needs no search. The leaf checks each hint under its lock.
-- **Leaves** keep their entries in blocks of up to 128. A block's keys are in one text, and are found by short hashes. Its values take four bytes each until one needs eight.
+- **Leaves** keep their entries in blocks of up to 128, and their blocks in sections of up to 1,024, so a change moves little even in a leaf of millions of keys. A block's keys are in one text, and are found by short hashes. Its values take four bytes each until one needs eight.
 - **Scoring.** About one call in 64 times how long its leaf's lock takes. A wait adds 4,000 to the leaf's score, and no wait subtracts 1. A range read of several leaves subtracts 25 from each.
 - **Reshaping.** Above 2,000, a leaf splits at the key where threads collided. Below -2,000, it joins its quieter neighbor. There are at most 255 leaves, and when a crowded one finds no room, the others lose points until idle ones join.
 - **Range reads** lock all of their leaves together, for just long enough to copy the values and share the keys.
@@ -53,6 +53,8 @@ In bench/dictionary, four threads count 40 million words from a vocabulary of a 
 
     stet build bench/dictionary/main.stet -o tmp/dictionary
     tmp/dictionary 3
+
+One thread adds 16 million keys in about 4 seconds if they're in order, and 16 if they're scattered.
 
 The table has millions of words counted a second, with a vocabulary of a million. "One lock" is Stet's `SortedMap` behind a lock. Each figure is the middle of three runs.
 
@@ -74,7 +76,7 @@ The proofs cover what happens at one leaf under its lock, and the steps of one c
 - **Order.** Keys compare as their bytes do, and a leaf never holds a key twice, or one that's outside its span.
 - **Splits and joins keep the contents.** Each entry of the whole leaf, and each key of its span, is in just one of the two halves, and they have nothing else. The leaf that's cut off or retired is the very one that's then put in or merged.
 - **Thresholds.** A leaf splits only if its score is above the threshold, and retires into a neighbor only if its score is below minus the threshold. An event moves a score by the points in the tuning, and only a wait can raise it, apart from a return to 0.
-- **A range's keys are sorted, distinct and within its bounds.** A prefix's keys all start with it. `each`, `entries` and `size` agree on what a snapshot has.
+- **A range's keys are sorted, distinct and within its bounds.** A prefix's keys all start with it. `entries` and `size` agree on what a snapshot has, and `each` goes through the same entries.
 - **A range leaves nothing out.** It takes no entry until it has seen that its leaves are live, and that they cover the range with no gap or overlap. It then reads just those leaves, each once, and returns exactly the entries in the range that each had when it was read.
 - **A leaf's storage doesn't panic** as it looks up, updates, splits, joins or copies its entries, given keys that are text and enough memory.
 
@@ -82,11 +84,12 @@ The proofs cover what happens at one leaf under its lock, and the steps of one c
 - **Locks.** The proofs assume that a lock gives one thread sole use of its leaf. No claim can see an `atomic` block, so it's only tested that a range read, a split or a join holds all of its locks throughout. That's what makes a range come from *one instant*, and hides entries that are on their way between leaves. A range read is proved to take all of its entries in one call of `copy_under_locks`, whose body is that block and nothing else.
 - **The whole map.** It's only tested that the leaves together cover every key once, and that the current tree leads to them. So it's also only tested that no update is lost among threads, and that a call's retries come to an end.
 - **The `Slots` port** carries no claims. A leaf's side and its caller's side are each proved, and Stet passes the calls between them.
+- **Two handovers,** of one line each, are only tested: that a new map gets your tuning, and that `each` gives each entry to your function.
 
 ### Checked at run time
 Every range read checks that each leaf that it copies still has the span that it saw before, and the claims about ranges rest on that. It's also checked that only neighbors join, a new leaf goes in an empty slot, the current tree names only live leaves, a new key is valid text, scores and counts don't overflow, and indexes outside a leaf's storage are in range. If one of these failed with a lock held, it would end the process.
 
 ### Only tested
-Besides the above: noticing a wait, passing it to the score and acting on the result, where a leaf splits, which neighbor it joins, that the locks follow the traffic, that hints save searches, and `shape`.
+Besides the above: noticing a wait, passing it to the score and acting on the result, where a leaf splits, which neighbor it joins, that the locks follow the traffic, that hints save searches, that sections stay small, and `shape`.
 
-The tests compare the map with plain models, look for a single order that explains the answers of simulated threads, and run real threads through many splits and joins. With the default tuning, they check that busy leaves split, that scanned and quiet ones join, and that the locks move on once all are in use.
+The tests compare the map with plain models, look for a single order that explains the answers of simulated threads, and run real threads through many splits and joins. With the default tuning, they check that busy leaves split, that scanned and quiet ones join, and that the locks move on once all are in use. Scripts check that calls stay quick in a large map, and that another package can build on this one.
