@@ -5,7 +5,7 @@
 - SPEC.md doesn't give the types of keys and values. They're text and Int, as its word counts need, because an `atomic` block can't hold a generic port.
 - Is one map at a time enough? A handle that was made for an outer map silently reads and writes the inner one under a second `with`. The alternative is to tie each handle to its map, and panic elsewhere.
 - Should a leaf that nobody visits count as quiet? Today it only joins when the locks run out, so some 250 leaves can outlast a burst, which slows the next wide range reads a little. The alternative is to age leaves by the clock.
-- May reads of the whole map slow the counting this much? With two threads reading all of a million keys back to back, each counting thread ran about 13 times slower than with none. The alternative is to share values with snapshots, which makes updates dearer.
+- May reads of the whole map slow the counting this much? If one thread does nothing but take snapshots of a million keys, counting runs 3 to 4 times slower. If two do, it runs about 250 times slower, since one of them nearly always has the locks. The alternative is to share values with snapshots, which makes updates dearer.
 
 ## Rules that must always hold
 1. No update is lost or applied twice, however many threads make them at once.
