@@ -4,6 +4,7 @@ import runtime
 import sim
 import splitmap { Entry, Handle, SplitMap }
 import tasks
+import ./clocks { TickingClock }
 
 type Call = get | put | add | remove | whole_range | empty_range | prefix
 
@@ -68,4 +69,68 @@ test "a snapshot goes anywhere, and a handle works again under its own map"
 test "a handle that outlives its map panics under the next" {
   kept = with SplitMap = splitmap.new() { Handle.new() }
   with SplitMap = splitmap.new() { expect is_refused(kept, :add) }
+}
+
+type Owned { map: Int, words: Handle }
+
+// Makes a call with one of the handles so far, or with a new one.
+type Step { handle: u8, call: Call, seems_to_wait: Bool }
+type Steps = List<Step> where it.size <= 5
+
+// Takes the steps under the map that's numbered `map`, whose "heron" has the value `heron`.
+fn take_steps(steps: Steps, map: Int, edit heron: Int?, edit handles: List<Owned>) {
+  for step in steps {
+    at = step.handle % (handles.size + 1)
+    if at == handles.size {
+      handles.push(Owned { map, words: Handle.new() })
+      _ = handles[at].words.put("gull", 0)
+    }
+
+    with Clock = TickingClock { step: if step.seems_to_wait { 2 } else { 0 } } {
+      if handles[at].map == map {
+        make(edit handles[at].words, step.call)
+        if step.call is :put { heron = 9 }
+        if step.call is :add { heron = (heron else 0) + 1 }
+        if step.call is :remove { heron = none }
+      } else {
+        expect is_refused(handles[at].words, step.call)
+      }
+    }
+
+    expect contents().first_where(entry => entry.key == "heron")?.value == heron
+  }
+}
+
+// The maps are as alike as they can be: one value provides them all, and the clock doesn't move.
+test "a handle works under its own map, and touches no other" (
+  before: Steps,
+  inside: Steps,
+  inside_again: Steps,
+  after: Steps,
+  later: Steps,
+) {
+  provider = splitmap.new(splitmap.Tuning { sample_every: 1 })
+  var handles = List<Owned>(), herons = List<Int?>.filled(4, none)
+  with SplitMap = provider {
+    take_steps(before, 0, edit herons[0], edit handles)
+    with SplitMap = provider { take_steps(inside, 1, edit herons[1], edit handles) }
+    with SplitMap = provider { take_steps(inside_again, 2, edit herons[2], edit handles) }
+    take_steps(after, 0, edit herons[0], edit handles)
+  }
+
+  with SplitMap = provider { take_steps(later, 3, edit herons[3], edit handles) }
+}
+
+test "a handle whose tree and hints lead to slots that another map lacks is refused there"
+    with SplitMap = splitmap.new() {
+  var words = Handle.new()
+  with Clock = TickingClock { step: 2 } {
+    for n in 0..3000 { _ = words.add(["gull", "heron", "tern"][n % 3], 1) }
+  }
+
+  expect splitmap.shape().leaves.size == 3
+  with SplitMap = splitmap.new(splitmap.Tuning { max_leaves: each(1, 2, 255) }) {
+    if each(false, true) { expect contents() == [] }
+    expect is_refused(words, each(Call.all)) and contents() == []
+  }
 }
