@@ -1,10 +1,6 @@
 # Notes
 
 ## Open questions
-- Is it acceptable that a program has to add this package as `trusted`? Range reads, splits and joins hold several locks in an `atomic` block, which Stet refuses in any other package. The alternative is locks built from flags, which threads would spin on, and which a stopped task could leave held.
-- SPEC.md doesn't give the types of keys and values. They're text and Int, as its word counts need, because an `atomic` block can't hold a generic port.
-- Is one map at a time enough? A handle that was made for an outer map silently reads and writes the inner one under a second `with`. The alternative is to tie each handle to its map, and panic elsewhere.
-- Should a leaf that nobody visits count as quiet? Today it only joins when the locks run out, so some 250 leaves can outlast a burst, which slows the next wide range reads a little. The alternative is to age leaves by the clock.
 - May reads of the whole map slow the counting this much? If one thread does nothing but take snapshots of a million keys, counting runs 3 to 4 times slower. If two do, it runs about 250 times slower, since one of them nearly always has the locks. The alternative is to share values with snapshots, which makes updates dearer.
 
 ## Rules that must always hold
@@ -14,6 +10,7 @@
 4. A leaf splits or joins only when its score has crossed its threshold.
 5. If my call reaches a retired leaf, it retries before it touches any data.
 6. The map keeps adapting: when the busy keys move, the locks follow them.
+7. A handle never reads or changes a map other than its own.
 
 ## Other rules
 - Keys are in the order of their UTF-8 bytes, so "Zebra" comes before "apple". The empty text is a key.
@@ -26,4 +23,4 @@
 - A range read holds up calls to its leaves while it copies their values. Reading nine million keys during updates took 8 to 32 ms.
 - A `block_capacity` above 128 is the same as 128.
 - A call retries as often as its leaves are reshaped under it, with no limit.
-- Code can use one map at a time, since an inner `with` hides an outer one. A snapshot can be carried between them.
+- Each `with` makes a different map, even if one result of `splitmap.new` provides several.

@@ -2,7 +2,7 @@
 An ordered map from text to Int that many threads use at once, as when they count words. Its keys are kept in separately locked leaves beneath a routing tree. A leaf splits where threads have to wait, and joins a neighbor when it's quiet or often scanned with others, so the locks follow the busy keys as they move.
 
 ## Using it
-Add it with `stet add DIR local/splitmap`, and write `trusted` at the end of its line in your package.stet. Stet only lets a trusted package hold several locks at once, as a range read does. Its only other access is to the clock.
+Add it with `stet add DIR local/splitmap`, and write `trusted` at the end of its line in your package.stet. Stet only lets a trusted package hold several locks at once, as a range read does. Otherwise it only reads the clock, and takes a unique id for each map from `tasks`.
 
 ```stet
 import cores
@@ -21,7 +21,9 @@ fn main() {
   }
 }
 ```
-That prints `still 1`, `stood 2` and `tern 1`. Put the `with` around the call that starts the threads. A handle leads to the map of the nearest `with`. A function that lists its ports writes `uses splitmap.Slots, Clock`.
+That prints `still 1`, `stood 2` and `tern 1`. Put the `with` around the call that starts the threads. A function that lists its ports writes `uses splitmap.Slots, Clock`, and the one that has the `with` lists `tasks` in place of `Slots`.
+
+A handle belongs to the map whose `with` is nearest where it's made, so it can't be made outside a map. Any call on it under another map panics with "a handle was used under another map than its own", before it reads or changes an entry of either. That holds whether the other map is inside its own or comes after it. Back under its own map, it works as before. Snapshots can be carried anywhere.
 
 | Call on a handle | What it does |
 |-|-|
@@ -72,7 +74,8 @@ The table has millions of words counted a second, with a vocabulary of a million
 The proofs cover what happens at one leaf under its lock, and the steps of one call that returns. What ties the threads and the leaves together is tested.
 
 ### Proved
-- **Lookups and updates.** A leaf serves a call exactly when it's live and its span has the key. Otherwise the call is told to retry, and nothing there changes. A call is served once, and returns its key's value as the table above says. No other entry changes. That holds whatever the hint says, and in four bytes or eight: an `add` gives the exact sum, or fails and changes nothing.
+- **Lookups and updates.** A leaf serves a call exactly when it's live, it has the handle's map id, and its span has the key. Otherwise the call is told to retry, and nothing there changes. A call is served once, and returns its key's value as the table above says. No other entry changes. That holds whatever the hint says, and in four bytes or eight: an `add` gives the exact sum, or fails and changes nothing.
+- **A handle keeps to its map's id.** Every call passes on the id that the handle was made with. A range takes no entry unless its first leaf has that id.
 - **Order.** Keys compare as their bytes do, and a leaf never holds a key twice, or one that's outside its span.
 - **Splits and joins keep the contents.** Each entry of the whole leaf, and each key of its span, is in just one of the two halves, and they have nothing else. The leaf that's cut off or retired is the very one that's then put in or merged.
 - **Thresholds.** A leaf splits only if its score is above the threshold, and retires into a neighbor only if its score is below minus the threshold. An event moves a score by the points in the tuning, and only a wait can raise it, apart from a return to 0.
@@ -90,6 +93,6 @@ The proofs cover what happens at one leaf under its lock, and the steps of one c
 Every range read checks that each leaf that it copies still has the span that it saw before, and the claims about ranges rest on that. It's also checked that only neighbors join, a new leaf goes in an empty slot, the current tree names only live leaves, a new key is valid text, scores and counts don't overflow, and indexes outside a leaf's storage are in range. If one of these failed with a lock held, it would end the process.
 
 ### Only tested
-Besides the above: noticing a wait, passing it to the score and acting on the result, where a leaf splits, which neighbor it joins, that the locks follow the traffic, that hints save searches, that sections stay small, and `shape`.
+Besides the above: that no two maps have the same id, that a call under another map ends in a panic, noticing a wait, passing it to the score and acting on the result, where a leaf splits, which neighbor it joins, that the locks follow the traffic, that hints save searches, that sections stay small, and `shape`.
 
 The tests compare the map with plain models, look for a single order that explains the answers of simulated threads, and run real threads through many splits and joins. With the default tuning, they check that busy leaves split, that scanned and quiet ones join, and that the locks move on once all are in use. Scripts check that calls stay quick in a large map, and that another package can build on this one.

@@ -14,11 +14,11 @@ import ./src/entries { Outcome, Request, Spot }
 import ./src/hints { Hint, Hints }
 import ./src/keys { Key, Probe, Span }
 import ./src/reshaping
-import ./src/routes { Routes, root_slot }
+import ./src/routes { Routes, first_leaf_slot, root_slot }
 import ./src/scans
-import ./src/slots { Slot }
+import ./src/slots { MapId, Slot }
 import ./src/snapshots
-import ./src/tuning
+import ./src/tuning { most_leaves }
 import ./src/waits { Sampler }
 
 pub type Entry = snapshots.Entry
@@ -39,6 +39,8 @@ pub port SplitMap {}
 // The map's locks. This is here so that a caller can write `uses splitmap.Slots, Clock`, though
 // only this package can call it.
 internal locked port Slots = Slot {
+  map_id,
+  identify,
   routes,
   publish,
   spare_slot,
@@ -74,16 +76,31 @@ pub NewMap is SplitMap { with Slots = slots.new(@tuning) }
 // Returns a provider of `SplitMap` that starts out empty.
 pub fn new(tuning: Tuning = Tuning {}) -> NewMap { NewMap { tuning } }
 
-// One thread's way into the map of the nearest `with`. It remembers the routing tree and where it
-// found its keys, so keep it for many calls. It holds no data and no lock, and is never too old to
-// use.
+// One thread's way into a map. It remembers the routing tree and where it found its keys, so keep
+// it for many calls. It holds no data and no lock, and is never too old to use. Any call on it
+// panics if the nearest `with` is another map's.
 pub type Handle {
+  map: MapId,
   routes: Frozen<Routes>,
   hints: Hints = Hints.new(),
   sampler: Sampler = Sampler.new(),
 }
+  claim every method { @map == old @map }
 
-pub fn Handle.new() -> Handle { Handle { routes: Frozen.of(Routes.new()) } }
+// Returns a handle that belongs to the map of the nearest `with`.
+pub fn Handle.new() -> Handle uses Slots {
+  Handle { map: Slots.map_id(root_slot) else identify_map(), routes: Frozen.of(Routes.new()) }
+}
+
+// The `with` can't make the id, since it may use no port. Nor can `new`, since one result of that
+// may provide several maps.
+fn identify_map() -> MapId {
+  atomic Slots {
+    map = Slots.identify(root_slot, none)
+    for slot in first_leaf_slot..=most_leaves { _ = Slots.identify(slot, map) }
+    map
+  }
+}
 
 // The sum of an `add` doesn't fit in an Int.
 pub data Overflow {}
@@ -195,8 +212,11 @@ spec fn is_one_call(key: Str, request: Request) -> Bool {
 // Takes a request to the key's leaf, and returns the value that the key had before.
 inline fn Handle.call(edit self, text: Str, request: Request) -> Int? {
   // It asks until a leaf serves it, and never again, so the request is carried out just once.
-  claim before Slots.serve(_, _, probe, _, asked) {
-    probe.bytes() == text.bytes and asked == request and Slots.serve never returned :served(_, _)
+  claim before Slots.serve(_, map, _, probe, _, asked) {
+    map == old @map
+      and probe.bytes() == text.bytes
+      and asked == request
+      and Slots.serve never returned :served(_, _)
   }
 
   claim last Slots.serve returned :served(outcome, _) and outcome.previous == result
@@ -206,7 +226,7 @@ inline fn Handle.call(edit self, text: Str, request: Request) -> Int? {
   var hint = @hints.get(hash) else Hint { slot: @routes.slot_of(key), spot: Spot.unknown() }
   loop {
     slot = hint.slot
-    match Slots.serve(slot, @sampler.observe(slot), key, hint.spot, request) {
+    match Slots.serve(slot, @map, @sampler.observe(slot), key, hint.spot, request) {
       :served(Outcome { previous, found }, pressure) => {
         if found is some(spot) { @hints.remember(hash, Hint { slot, spot }) }
         reshaping.relieve(slot, key, pressure)
@@ -219,8 +239,21 @@ inline fn Handle.call(edit self, text: Str, request: Request) -> Int? {
 
 // Returns another slot to try. If the tree leads to the one that was wrong, it's out of date.
 fn Handle.reroute(edit self, key: Probe, wrong_slot: Int) -> Int {
-  if @routes.slot_of(key) == wrong_slot { @routes = Slots.routes(root_slot) }
+  if @routes.slot_of(key) == wrong_slot { @refresh_routes() }
   @routes.slot_of(key)
+}
+
+// Another map's leaves turn every call away, so one that's made there ends up here. A panic at the
+// leaf would end the whole process, since it would hold a lock.
+fn Handle.refresh_routes(edit self) {
+  @check_map()
+  @routes = Slots.routes(root_slot)
+}
+
+fn Handle.check_map(self) {
+  claim last Slots.map_id returned some(map) and map == @map
+
+  if Slots.map_id(root_slot) != @map { panic("a handle was used under another map than its own") }
 }
 
 fn Handle.read(edit self, span: Span) -> Snapshot {
@@ -228,16 +261,24 @@ fn Handle.read(edit self, span: Span) -> Snapshot {
 
   // It keeps nothing from an attempt that had to be made again.
   claim if span.ends_after(span.low.bytes()) {
-    last scans.try_read(span, _, _) returned some(snapshot) and identical(snapshot, result)
+    last scans.try_read(_, span, _, _) returned some(snapshot) and identical(snapshot, result)
   }
 
-  if span.is_empty() { return snapshots.empty() }
+  // Even a range that's empty is only read under the handle's own map.
+  claim before scans.try_read(map, _, _, _) { map == old @map }
+  claim scans.try_read called or Handle.check_map called
+
+  if span.is_empty() {
+    @check_map()
+    return snapshots.empty()
+  }
+
   loop {
-    if scans.try_read(span, @routes.slots_of(span), edit @sampler) is some(snapshot) {
+    if scans.try_read(@map, span, @routes.slots_of(span), edit @sampler) is some(snapshot) {
       prove every pair in snapshot.pairs() { snapshot.pairs().has(pair) and span.covers(pair.key) }
       return snapshot
     }
 
-    @routes = Slots.routes(root_slot)
+    @refresh_routes()
   }
 }

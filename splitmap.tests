@@ -24,9 +24,11 @@ fn filled() -> Handle {
 // Returns a handle that uses hints from its first call.
 fn hinted() -> Handle { Handle { ..Handle.new(), hints: Hints.with_table() } }
 
+fn up_to_date() -> Handle { Handle { ..Handle.new(), routes: Slots.routes(root_slot) } }
+
 // Makes a lookup that has to wait, which adds 5 to the score.
 fn collide_at(text: Str) {
-  var words = Handle { routes: Slots.routes(root_slot) }
+  var words = up_to_date()
   with Clock = TickingClock { step: 2 } { _ = words.get(text) }
 }
 
@@ -79,15 +81,15 @@ test "a handle with an old tree still finds a key that has moved" with SplitMap 
   expect shape().leaves.map(leaf => leaf.size) == [2, 6]
 }
 
-test "a handle from one map works in another" with SplitMap = new(touchy) {
+test "a handle's tree is still right after another map has split" with SplitMap = new(touchy) {
   var words = filled()
   crowd("c")
   expect has_every_letter(edit words)
 
   with SplitMap = new(touchy) {
-    _ = filled()
+    var inner = filled()
     crowd("f")
-    expect words.put("d", 30) == 3 and words.range("d", "e").entries()[0].value == 30
+    expect inner.put("d", 30) == 3 and inner.range("d", "e").entries()[0].value == 30
   }
 
   expect has_every_letter(edit words)
@@ -98,7 +100,7 @@ fn three_leaves() -> Handle {
   _ = filled()
   crowd("c")
   crowd("f")
-  Handle { routes: Slots.routes(root_slot) }
+  up_to_date()
 }
 
 test "a quiet leaf joins its quieter neighbor, once its score crosses" with SplitMap = new(touchy) {
@@ -162,30 +164,17 @@ test "a map that has used all of its locks still follows the traffic" with Split
   expect words.range("").entries().map(entry => entry.key) == names
 }
 
-test "a handle from a map with more slots works in a smaller one" with SplitMap = new(touchy) {
-  var words = three_leaves()
-  with SplitMap = new(Tuning { ..touchy, max_leaves: each(1, 2) }) {
-    _ = filled()
-    if each(false, true) { expect has_every_letter(edit words) }
-    for at in reverse 0..8 { expect words.add(letters[at], 0) == at }
-  }
-}
+test "hints that are out of date still lead to the right key" with SplitMap = new(touchy) {
+  var words = hinted(), other = filled()
+  for at, letter in letters { expect words.get(letter) == at }
+  crowd("c")
+  crowd("f")
+  for at, letter in letters { expect words.add(letter, 0) == at }
+  expect words.hints.get(Probe.of("g").hash())?.slot == words.routes.slot_of(Probe.of("g"))
 
-test "hints that are out of date, or from another map, still lead to the right key" {
-  var words = hinted()
-  with SplitMap = new(touchy) {
-    _ = filled()
-    for at, letter in letters { expect words.get(letter) == at }
-    crowd("c")
-    crowd("f")
-    for at, letter in letters { expect words.add(letter, 0) == at }
-    expect words.hints.get(Probe.of("g").hash())?.slot == words.routes.slot_of(Probe.of("g"))
-  }
-
-  with SplitMap = new(Tuning { ..touchy, max_leaves: each(1, 2, 8) }) {
-    for at in reverse 0..8 { expect words.put(letters[at], at) is none }
-    expect has_every_letter(edit words)
-  }
+  for letter in letters { _ = other.remove(letter) }
+  for at in reverse 0..8 { expect words.put(letters[at], at) is none }
+  expect has_every_letter(edit words)
 }
 
 test "threads that follow hints lose no update as leaves split and join" {

@@ -1,7 +1,7 @@
 // Where one thread last found its keys, so that a common word needs no search at all.
 //
-// A hint is only a guess. The key may have moved or gone since, or the hint may be for another key
-// or another map, so the leaf checks it under its lock and searches if it's wrong.
+// A hint is only a guess. The key may have moved or gone since, or the hint may be for another
+// key, so the leaf checks it under its lock and searches if it's wrong.
 
 import ./entries { Spot }
 

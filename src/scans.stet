@@ -4,6 +4,7 @@ import ../splitmap { Slots }
 import ./blocks { Block, any_holds, are_in_order, overhang_only_at_ends }
 import ./keys { Span }
 import ./reshaping
+import ./slots { MapId }
 import ./snapshots { Pair, Snapshot }
 import ./tuning { Event, Pressure }
 import ./waits { Sampler }
@@ -12,37 +13,39 @@ import ./waits { Sampler }
 data Copies { blocks: List<Block>, pressures: List<Pressure> }
 
 // Reads `span` from the leaves in `path`, while holding all of their locks. Returns none, without
-// reading any entry, if those aren't the span's leaves any more.
-pub fn try_read(span: Span, path: [Int], edit sampler: Sampler) -> Snapshot? {
+// reading any entry, if those aren't the span's leaves any more, or aren't in `map`.
+pub fn try_read(map: MapId, span: Span, path: [Int], edit sampler: Sampler) -> Snapshot? {
   proved require span.ends_after(span.low.bytes())
 
   // Every entry is read in one call of the function that holds the locks.
   claim never uses Slots.scan except [copy_under_locks]
   claim copy_under_locks.calls.size <= 1
+  claim before copy_under_locks(asked, _, _, _) { asked == map }
 
   claim if result is some(snapshot) {
-    last copy_under_locks(span, path, _) returned some(copies) and every pair: Pair {
+    last copy_under_locks(map, span, path, _) returned some(copies) and every pair: Pair {
       snapshot.pairs().has(pair)
         == (span.covers(pair.key) and any_holds(copies.blocks, pair.key, pair.value))
     }
   }
 
   event = if path is [only] { sampler.observe(only) } else { some(Event.scanned_with_others) }
-  Copies { blocks, pressures } = try copy_under_locks(span, path, event)
+  Copies { blocks, pressures } = try copy_under_locks(map, span, path, event)
   for at, pressure in pressures { reshaping.relieve(path[at], span.low.probe(), pressure) }
   snapshots.of(blocks, span)
 }
 
 // No claim can see an `atomic` block, so this one has a function to itself.
-inline fn copy_under_locks(span: Span, path: [Int], event: Event?) -> Copies? {
+inline fn copy_under_locks(map: MapId, span: Span, path: [Int], event: Event?) -> Copies? {
   claim never uses Slots.scan except [check_and_copy]
   claim check_and_copy.calls.size <= 1
-  claim last check_and_copy(span, path, _) returned copied and identical(result, copied)
+  claim last check_and_copy(map, span, path, _) returned copied and identical(result, copied)
 
-  atomic Slots[..path] { check_and_copy(span, path, event) }
+  atomic Slots[..path] { check_and_copy(map, span, path, event) }
 }
 
-fn check_and_copy(span: Span, path: [Int], event: Event?) -> Copies? {
+fn check_and_copy(map: MapId, span: Span, path: [Int], event: Event?) -> Copies? {
+  claim before Slots.scan { last Slots.map_id returned some(found) and found == map }
   claim before Slots.scan {
     Span.is_tiled_by returned true and Slots.span never returned none
   }
@@ -58,7 +61,10 @@ fn check_and_copy(span: Span, path: [Int], event: Event?) -> Copies? {
   }
 
   claim Slots.scan.calls.size == if result is none { 0 } else { path.size }
-  claim (result is none) == (Slots.span returned none or Span.is_tiled_by returned false)
+  claim (result is none)
+    == (last Slots.map_id returned found and found != map
+      or Slots.span returned none
+      or Span.is_tiled_by returned false)
 
   // It returns all that it read and nothing else, and that leaves out no key of the span.
   claim if result is some(copies) { identical(copies.blocks, scanned_blocks()) }
@@ -73,6 +79,8 @@ fn check_and_copy(span: Span, path: [Int], event: Event?) -> Copies? {
   claim if result is some(copies) {
     are_in_order(copies.blocks) and overhang_only_at_ends(copies.blocks, span)
   }
+
+  if Slots.map_id(path[0]) != map { return none }
 
   var spans = List<Span>()
   for at, slot in path {

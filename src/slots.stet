@@ -4,14 +4,26 @@
 // argument only picks the slot. The routing tree is in the same list as the leaves, so that one
 // `atomic` block can hold both.
 
+import tasks
 import ./entries { Outcome, Request, Spot, value_after }
 import ./keys { Probe, Span }
 import ./leaves { Excerpt, Leaf, are_halves_of }
 import ./routes { Routes, first_leaf_slot, root_slot }
 import ./tuning { Event, Pressure, SampleGap, Tuning }
 
-// The root slot has the `tree`. Any other has a leaf, or nothing once its leaf has retired.
-pub type Slot { tuning: Tuning, tree: Frozen<Routes>? = none, leaf: Leaf? = none }
+// Tells a map from every other. Nothing waits on one: it's just the key that std never repeats.
+pub type MapId = tasks.Notify
+
+// The root slot has the `tree`. Any other has a leaf, or nothing once its leaf has retired. All
+// have the map's id, from when its first handle is made.
+pub type Slot {
+  tuning: Tuning,
+  map: MapId? = none,
+  tree: Frozen<Routes>? = none,
+  leaf: Leaf? = none,
+}
+  claim every method { old @map is none or @map == old @map }
+
   // Only a request, a split or a join changes a leaf's entries, and only the last two its span.
   claim every method except [serve, split, install, retire, absorb] {
     identical(@leaf?.entries, old @leaf?.entries)
@@ -19,7 +31,8 @@ pub type Slot { tuning: Tuning, tree: Frozen<Routes>? = none, leaf: Leaf? = none
 
   claim every method except [split, install, retire, absorb] { @leaf?.span == old @leaf?.span }
 
-// `retry` means that the leaf which the caller was routed to has retired or given up the key.
+// `retry` means that the leaf which the caller was routed to has retired or given up the key, or
+// isn't in the caller's map.
 pub type Reply = retry | served(Outcome, Pressure)
 
 // Returns the slots of an empty map.
@@ -34,6 +47,21 @@ pub fn new(tuning: Tuning) -> List<Slot> {
   slots[root_slot].tree = Frozen.of(Routes.new())
   slots[first_leaf_slot].leaf = Leaf.new(tuning)
   slots
+}
+
+pub fn Slot.map_id(self, _slot: Int) -> MapId? {
+  claim result == @map
+
+  @map
+}
+
+// Returns the slot's id. If it had none, that's `given`, or else a new one.
+pub fn Slot.identify(edit self, _slot: Int, given: MapId?) -> MapId {
+  claim @map == result
+
+  map = @map else given else MapId.new()
+  @map = map
+  map
 }
 
 pub fn Slot.routes(self, _slot: Int) -> Frozen<Routes> {
@@ -51,12 +79,14 @@ pub fn Slot.knock(edit self, _slot: Int) -> SampleGap { @tuning.sample_every }
 pub inline fn Slot.serve(
   edit self,
   _slot: Int,
+  map: MapId,
   event: Event?,
   key: Probe,
   guess: Spot,
   request: Request,
 ) -> Reply {
-  claim (result is not :retry) == (old @leaf is some(reached) and reached.span.covers(key.bytes()))
+  claim (result is not :retry)
+    == (old @map == map and old @leaf is some(reached) and reached.span.covers(key.bytes()))
   claim if result is :retry { identical(self, old self) }
 
   // Whatever the guess is, it answers from the key's own entry, and changes no other.
@@ -71,7 +101,7 @@ pub inline fn Slot.serve(
   claim never panics except [Probe.lend_text, Leaf.record]
 
   edit leaf = @leaf else return :retry
-  if not leaf.span.has(key) { return :retry }
+  if @map != map or not leaf.span.has(key) { return :retry }
   :served(leaf.serve(key, guess, request), leaf.record(event))
 }
 

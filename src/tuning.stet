@@ -3,7 +3,9 @@
 import ./entries { BlockCapacity }
 
 // The runtime gives a list of providers 256 locks, and the routing tree takes one.
-pub type LeafLimit = Int where 1 <= it <= 255
+pub const most_leaves = 255
+
+pub type LeafLimit = Int where 1 <= it <= most_leaves
 
 pub type SampleGap = Int where 1 <= it <= 1 << 32
 

@@ -1,6 +1,6 @@
 #!/bin/sh
 # Adds this package to another, as README.md says to. That one has to be able to offer each of the
-# map's calls, and mustn't be able to reach a leaf.
+# map's calls, and mustn't be able to reach a leaf or make a handle outside a map.
 set -eu
 
 splitmap=$PWD
@@ -19,6 +19,8 @@ pub module
 
 import local/splitmap { Handle, Overflow, Shape, Snapshot }
 
+pub fn handle() -> Handle { Handle.new() }
+
 pub fn get(edit words: Handle) -> Int? { words.get("a") }
 
 pub fn put(edit words: Handle) -> Int? { words.put("a", 1) }
@@ -36,6 +38,21 @@ END
 
 # This writes the `uses` lists that a package's functions need.
 stet check --fix
+
+mkdir stray
+cat > stray/main.stet <<'END'
+import local/splitmap { Handle }
+
+fn main() { _ = Handle.new() }
+END
+
+if stet build stray/main.stet --dev -o tmp/stray > refusal 2>&1 || ! grep -q no-provider refusal; then
+  cat refusal
+  echo "a handle could be made outside any map"
+  exit 1
+fi
+
+rm -r stray
 
 echo 'pub fn meddle() uses splitmap.Slots { splitmap.Slots.reset_score(1) }' >> tally.stet
 if stet check > refusal 2>&1 || ! grep -q not-listed refusal; then
