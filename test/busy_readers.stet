@@ -1,0 +1,169 @@
+// Checks that counting and wide reads both keep going when they want the same keys.
+//
+// Its argument is how many milliseconds a run lasts. It compares runs with and without readers, so
+// it doesn't depend on how fast the machine is, but it does need a core for each thread.
+
+import cores
+import io
+import random
+import splitmap { Handle, SplitMap }
+
+const map_size = 1_000_000
+const most_threads = 4
+const least_reads_a_second = 20
+
+// The gate runs other scripts beside this one at first, so a load that misses is measured again.
+const time_for_retries = 90s
+
+// The first tenth of the keys start with "st", and the rest come after them.
+fn key_of(number: Int) -> Text {
+  "{if number < map_size / 10 { "st" } else { "t" }}{number.zero_pad(6)}"
+}
+
+type Read = everything | everything_sized | prefix
+
+// The counters add to the first `keys` keys, and have to keep one `part` in so many of their rate.
+table Load      | counters: Int | keys: Int | readers: Int | read: Read        | part: Int {
+  three_readers | 1             | 1_000_000 | 3            | :everything       | 5
+  two_of_each   | 2             | 1_000_000 | 2            | :everything_sized | 5
+  one_prefix    | 1             | 100_000   | 3            | :prefix           | 10
+}
+
+fn read_once(edit words: Handle, read: Read) {
+  match read {
+    :everything => _ = words.range("")
+    :everything_sized => if words.range("").size() != map_size { panic("a range left out a key") }
+    :prefix => _ = words.with_prefix("st")
+  }
+}
+
+// Returns how many reads it finished.
+fn keep_reading(read: Read, end: MonotonicTime) -> Int {
+  var words = Handle.new(), reads = 0
+  loop {
+    read_once(edit words, read)
+    if Clock.monotonic() > end { return reads }
+    reads += 1
+  }
+}
+
+// Returns how many adds it made.
+fn keep_counting(keys: [Text], seed: Int, end: MonotonicTime) -> Int {
+  var words = Handle.new(), rng = random.new(seed), adds = 0
+  while Clock.monotonic() < end {
+    for _ in 0..100 { _ = words.add(keys[rng.below(keys.size)], 1) }
+    adds += 100
+  }
+
+  adds
+}
+
+// How many calls each thread of a run has finished.
+locked port Finished = Calls { report, by_thread }
+
+type Calls { counts: List<Int> }
+
+fn Calls.report(edit self, thread: Int, count: Int) { @counts[thread] = count }
+
+fn Calls.by_thread(self) -> List<Int> { @counts }
+
+fn total() -> Int {
+  var words = Handle.new(), sum = 0
+  words.range("").each((_, count) => { sum += count })
+  sum
+}
+
+// Returns how many adds were made, and how many reads the slowest reader finished.
+fn run(keys: [Text], load: Load, readers: Int, time: Duration) -> (Int, Int?) {
+  threads = load.counters + readers
+  before = total()
+  counts = with Finished = Calls { counts: List.filled(threads, 0) } {
+    end = Clock.monotonic() + time
+    cores.each(
+      threads,
+      n => Finished.report(
+        n,
+        if n < load.counters {
+          keep_counting(keys[..load.keys], n, end)
+        } else {
+          keep_reading(load.read, end)
+        },
+      ),
+    )
+
+    Finished.by_thread()
+  }
+
+  adds = counts[..load.counters].sum()
+  if total() != before + adds { panic("the values don't sum to the number of adds") }
+  (adds, counts[load.counters..].min())
+}
+
+fn median(counts: [Int]) -> Int { counts.sorted()[counts.size / 2] }
+
+fn keeps_going(keys: [Text], load: Load, time: Duration) -> Bool {
+  var alone = List<Int>(), beside = List<Int>(), reads = List<Int>()
+  for _ in 0..5 {
+    alone.push(run(keys, load, 0, time).0)
+    (adds, fewest_reads) = run(keys, load, load.readers, time)
+    beside.push(adds)
+    reads.push(fewest_reads else panic("every load has readers"))
+  }
+
+  Console.print(
+    "{load}: {median(alone)} adds alone, {median(beside)} beside {median(reads)} reads by each"
+  )
+
+  load.part * median(beside) >= median(alone)
+    and 1000 * median(reads) >= least_reads_a_second * time.ms()
+}
+
+fn check_own_updates_are_seen() {
+  cores.each(most_threads, n => {
+    var words = Handle.new()
+    if n > 0 {
+      while words.get("heron") != 100 { _ = words.range("") }
+      return
+    }
+
+    for count in 1..=100 {
+      _ = words.add("heron", 1)
+      var seen = 0
+      words.range("").each((key, value) => if key == "heron" { seen = value })
+      if seen != count { panic("snapshot {count} has a heron at {seen}") }
+    }
+  })
+}
+
+fn main() -> u8 {
+  time = match Env.args().map(arg => arg.to_int()) {
+    [] => 200ms
+    [some(ms)] => Duration.from_ms(ms)
+    else => {
+      Log.line("usage: busy_readers [MILLISECONDS]")
+      return 2
+    }
+  }
+
+  if cores.count() < most_threads {
+    skip_file = Env.get("SKIP_FILE") else panic("it needs four cores")
+    io.save("{skip_file}", "it needs four cores")
+    return 0
+  }
+
+  keys = List.filled_by(map_size, key_of)
+  give_up = Clock.monotonic() + time_for_retries
+  with SplitMap = splitmap.new() {
+    var words = Handle.new()
+    for n in 0..map_size { _ = words.put(keys[n * 7919 % map_size], 0) }
+    for load in Load.all {
+      while not keeps_going(keys, load, time) {
+        if Clock.monotonic() > give_up { panic("the counting or the reads nearly stopped") }
+      }
+    }
+
+    check_own_updates_are_seen()
+  }
+
+  0
+}
