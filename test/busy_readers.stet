@@ -20,28 +20,58 @@ fn key_of(number: Int) -> Text {
   "{if number < map_size / 10 { "st" } else { "t" }}{number.zero_pad(6)}"
 }
 
-type Read = everything | everything_sized | prefix
+type Read =
+  | everything
+  | everything_sized
+  | by_new_handle
+  | prefix
+  | small_prefix
+  | any_half
+  | own_part
+  | mixed
 
 // The counters add to the first `keys` keys, and have to keep one `part` in so many of their rate.
 table Load      | counters: Int | keys: Int | readers: Int | read: Read        | part: Int {
   three_readers | 1             | 1_000_000 | 3            | :everything       | 5
   two_of_each   | 2             | 1_000_000 | 2            | :everything_sized | 5
   one_prefix    | 1             | 100_000   | 3            | :prefix           | 10
+  one_reader    | 3             | 1_000_000 | 1            | :everything       | 5
+  new_handles   | 1             | 1_000_000 | 3            | :by_new_handle    | 5
+  drawn_ranges  | 1             | 1_000_000 | 3            | :any_half         | 5
+  a_part_each   | 1             | 1_000_000 | 3            | :own_part         | 5
+  all_widths    | 1             | 1_000_000 | 3            | :mixed            | 5
+  part_is_read  | 1             | 1_000_000 | 3            | :prefix           | 5
+  part_counted  | 1             | 100_000   | 3            | :everything       | 10
+  small_prefix  | 1             | 10_000    | 3            | :small_prefix     | 10
 }
 
-fn read_once(edit words: Handle, read: Read) {
+fn read_some(edit words: Handle, first: Int, count: Int) {
+  if words.range(key_of(first), key_of(first + count)).size() != count {
+    panic("a range had the wrong keys")
+  }
+}
+
+fn read_once(edit words: Handle, edit rng: random.Rng, read: Read, reader: Int) {
   match read {
     :everything => _ = words.range("")
     :everything_sized => if words.range("").size() != map_size { panic("a range left out a key") }
+    :by_new_handle => {
+      words = Handle.new()
+      _ = words.range("")
+    }
     :prefix => _ = words.with_prefix("st")
+    :small_prefix => _ = words.with_prefix("st00")
+    :any_half => read_some(edit words, rng.below(map_size / 2), map_size / 2)
+    :own_part => read_some(edit words, reader * (map_size / 3), map_size / 3)
+    :mixed => read_some(edit words, 0, [map_size - 1, 20_000, 10][reader])
   }
 }
 
 // Returns how many reads it finished.
-fn keep_reading(read: Read, end: MonotonicTime) -> Int {
-  var words = Handle.new(), reads = 0
+fn keep_reading(read: Read, reader: Int, end: MonotonicTime) -> Int {
+  var words = Handle.new(), rng = random.new(reader), reads = 0
   loop {
-    read_once(edit words, read)
+    read_once(edit words, edit rng, read, reader)
     if Clock.monotonic() > end { return reads }
     reads += 1
   }
@@ -86,7 +116,7 @@ fn run(keys: [Text], load: Load, readers: Int, time: Duration) -> (Int, Int?) {
         if n < load.counters {
           keep_counting(keys[..load.keys], n, end)
         } else {
-          keep_reading(load.read, end)
+          keep_reading(load.read, n - load.counters, end)
         },
       ),
     )
@@ -156,10 +186,10 @@ fn main() -> u8 {
   with SplitMap = splitmap.new() {
     var words = Handle.new()
     for n in 0..map_size { _ = words.put(keys[n * 7919 % map_size], 0) }
-    for load in Load.all {
-      while not keeps_going(keys, load, time) {
-        if Clock.monotonic() > give_up { panic("the counting or the reads nearly stopped") }
-      }
+    var missed = Load.all.filter(load => not keeps_going(keys, load, time))
+    while not missed.is_empty() {
+      if Clock.monotonic() > give_up { panic("the counting or the reads nearly stopped") }
+      missed = missed.filter(load => not keeps_going(keys, load, time))
     }
 
     check_own_updates_are_seen()
