@@ -1,16 +1,17 @@
 # Notes
 
 ## Open questions
-- May reads of the whole map slow the counting this much? If one thread does nothing but take snapshots of a million keys, counting runs 3 to 4 times slower. If two do, it runs about 250 times slower, since one of them nearly always has the locks. The alternative is to share values with snapshots, which makes updates dearer.
+- May a read spin while it pauses for the counting? It does today, so it keeps its core busy, and with more threads than cores it takes time from the others. The alternative is to sleep, but then a function that reads a range would have to list another port, and couldn't be called where waits aren't allowed.
 
 ## Rules that must always hold
 1. No update is lost or applied twice, however many threads make them at once.
-2. A range read gives me sorted, distinct keys, exactly as they stood at one instant.
+2. A range read gives me sorted, distinct keys, exactly as they stood at one instant during my call, with every update that had returned before I called.
 3. A split or a join never changes what's in the map.
 4. A leaf splits or joins only when its score has crossed its threshold.
 5. If my call reaches a retired leaf, it retries before it touches any data.
 6. The map keeps adapting: when the busy keys move, the locks follow them.
 7. A handle never reads or changes a map other than its own.
+8. However many editors read, my counting keeps going, and so do their reads. With the default tuning and a core for each thread, counting keeps a fifth of its rate on a million keys and a tenth on 100,000, and each reader of those keys finishes 20 reads a second.
 
 ## Other rules
 - Keys are in the order of their UTF-8 bytes, so "Zebra" comes before "apple". The empty text is a key.
@@ -21,6 +22,8 @@
 - A leaf with fewer than two keys doesn't split, so threads that all count one word still take turns.
 - A leaf that nobody visits stays as it is, until the map runs out of locks.
 - A range read holds up calls to its leaves while it copies their values. Reading nine million keys during updates took 8 to 32 ms.
+- A read of fewer than 32 blocks (2,000 to 4,000 keys) never pauses. It competes for its locks as any other call does.
+- A lookup counts as an update does in making wide reads take turns. Reads don't take turns just for other reads.
 - A `block_capacity` above 128 is the same as 128.
 - A call retries as often as its leaves are reshaped under it, with no limit.
 - Each `with` makes a different map, even if one result of `splitmap.new` provides several.

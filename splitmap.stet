@@ -49,6 +49,12 @@ internal locked port Slots = Slot {
   span,
   prefetch,
   scan,
+  width,
+  note_call,
+  are_reads_in_the_way,
+  note_start,
+  note_hold,
+  start_pause,
   size,
   score,
   reset_score,
@@ -216,10 +222,10 @@ inline fn Handle.call(edit self, text: Str, request: Request) -> Int? {
     map == old @map
       and probe.bytes() == text.bytes
       and asked == request
-      and Slots.serve never returned :served(_, _)
+      and Slots.serve never returned :served(_, _, _)
   }
 
-  claim last Slots.serve returned :served(outcome, _) and outcome.previous == result
+  claim last Slots.serve returned :served(outcome, _, _) and outcome.previous == result
 
   key = Probe.of(text)
   hash = key.hash()
@@ -227,7 +233,8 @@ inline fn Handle.call(edit self, text: Str, request: Request) -> Int? {
   loop {
     slot = hint.slot
     match Slots.serve(slot, @map, @sampler.observe(slot), key, hint.spot, request) {
-      :served(Outcome { previous, found }, pressure) => {
+      :served(Outcome { previous, found }, pressure, read_ended) => {
+        @sampler.watch(slot, read_ended)
         if found is some(spot) { @hints.remember(hash, Hint { slot, spot }) }
         reshaping.relieve(slot, key, pressure)
         return previous
@@ -275,7 +282,6 @@ fn Handle.read(edit self, span: Span) -> Snapshot {
 
   loop {
     if scans.try_read(@map, span, @routes.slots_of(span), edit @sampler) is some(snapshot) {
-      prove every pair in snapshot.pairs() { snapshot.pairs().has(pair) and span.covers(pair.key) }
       return snapshot
     }
 

@@ -244,6 +244,12 @@ pub fn Entries.append(edit self, fence: Key, take upper: Entries) {
   @merge_if_sparse(seam)
 }
 
+// Returns how many blocks `blocks_for` would copy.
+pub fn Entries.width_of(self, span: Span) -> Int {
+  (first, last) = @fences.parts_touched(span)
+  last + 1 - first
+}
+
 // Starts to load the first blocks that `blocks_for` will copy.
 pub fn Entries.prefetch_for(self, span: Span) {
   claim never panics

@@ -2,46 +2,87 @@
 
 import ../splitmap { Slots }
 import ./blocks { Block, any_holds, are_in_order, overhang_only_at_ends }
+import ./holds { wide_read }
 import ./keys { Span }
 import ./reshaping
+import ./routes { root_slot }
 import ./slots { MapId }
 import ./snapshots { Pair, Snapshot }
 import ./tuning { Event, Pressure }
+import ./turns { Pause }
 import ./waits { Sampler }
 
 // The blocks that were copied from some leaves, and the pressure at each of those leaves.
 data Copies { blocks: List<Block>, pressures: List<Pressure> }
 
+type Attempt = copied(Copies, Pause?) | moved | in_the_way
+
 // Reads `span` from the leaves in `path`, while holding all of their locks. Returns none, without
-// reading any entry, if those aren't the span's leaves any more, or aren't in `map`.
+// reading any entry, if those aren't the span's leaves any more, or aren't in `map`. A read that's
+// in the way of other calls pauses afterward.
 pub fn try_read(map: MapId, span: Span, path: [Int], edit sampler: Sampler) -> Snapshot? {
   proved require span.ends_after(span.low.bytes())
 
-  // Every entry is read in one call of the function that holds the locks.
-  claim never uses Slots.scan except [copy_under_locks]
-  claim copy_under_locks.calls.size <= 1
-  claim before copy_under_locks(asked, _, _, _) { asked == map }
+  // Every entry is read in one call of `check_and_copy`, by one of the functions that hold the
+  // locks.
+  claim never uses Slots.scan except [copy_at_once, copy_in_turn]
+  claim check_and_copy.calls.size <= 1
 
   claim if result is some(snapshot) {
-    last copy_under_locks(map, span, path, _) returned some(copies) and every pair: Pair {
+    last check_and_copy(map, span, path, _) returned some(copies) and every pair: Pair {
       snapshot.pairs().has(pair)
         == (span.covers(pair.key) and any_holds(copies.blocks, pair.key, pair.value))
     }
   }
 
+  claim if result is some(snapshot) {
+    every pair in snapshot.pairs() { span.covers(pair.key) }
+  }
+
   event = if path is [only] { sampler.observe(only) } else { some(Event.scanned_with_others) }
-  Copies { blocks, pressures } = try copy_under_locks(map, span, path, event)
+  var attempt = copy_at_once(map, span, path, event)
+  if attempt is :in_the_way { attempt = copy_in_turn(map, span, path, event) }
+  :copied(Copies { blocks, pressures }, pause) = take attempt else return none
   for at, pressure in pressures { reshaping.relieve(path[at], span.low.probe(), pressure) }
+  if pause is some(due) { due.sit_out() }
   snapshots.of(blocks, span)
 }
 
-// No claim can see an `atomic` block, so this one has a function to itself.
-inline fn copy_under_locks(map: MapId, span: Span, path: [Int], event: Event?) -> Copies? {
+// No claim can see an `atomic` block, so each of these two has a function to itself.
+inline fn copy_at_once(map: MapId, span: Span, path: [Int], event: Event?) -> Attempt {
   claim never uses Slots.scan except [check_and_copy]
-  claim check_and_copy.calls.size <= 1
-  claim last check_and_copy(map, span, path, _) returned copied and identical(result, copied)
 
-  atomic Slots[..path] { check_and_copy(map, span, path, event) }
+  atomic Slots[..path] {
+    if is_in_the_way(span, path) { return :in_the_way }
+    copies = check_and_copy(map, span, path, event) else return :moved
+    note_if_back_to_back(path, copies.blocks.size)
+    :copied(copies, none)
+  }
+}
+
+inline fn copy_in_turn(map: MapId, span: Span, path: [Int], event: Event?) -> Attempt {
+  claim never uses Slots.scan except [check_and_copy]
+
+  atomic Slots[root_slot, ..path] {
+    began = Clock.monotonic_micros()
+    copies = check_and_copy(map, span, path, event) else return :moved
+    (blocks, now) = (copies.blocks.size, Clock.monotonic_micros())
+    for slot in path { Slots.note_hold(slot, blocks, now) }
+    :copied(copies, Slots.start_pause(root_slot, blocks, began, now))
+  }
+}
+
+inline fn is_in_the_way(span: Span, path: [Int]) -> Bool {
+  path.any(slot => Slots.are_reads_in_the_way(slot))
+    and path.sum(slot => Slots.width(slot, span)) >= wide_read
+}
+
+// A read that stands alone isn't worth a write to a cache line that each leaf's callers read.
+inline fn note_if_back_to_back(path: [Int], blocks: Size) {
+  if blocks < wide_read { return }
+  now = Clock.monotonic_micros()
+  if not Slots.note_start(path[0], blocks, now) { return }
+  for slot in path { Slots.note_hold(slot, blocks, now) }
 }
 
 fn check_and_copy(map: MapId, span: Span, path: [Int], event: Event?) -> Copies? {

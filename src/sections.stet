@@ -176,6 +176,12 @@ pub fn Sections.append(edit self, fence: Key, take upper: Sections) {
   @merge_if_sparse(seam)
 }
 
+// Returns how many blocks `blocks_for` would copy.
+pub fn Sections.width_of(self, span: Span) -> Int {
+  (first, last) = @fences.parts_touched(span)
+  @sections[first..last + 1].sum(section => section.width_of(span))
+}
+
 // Starts to load the first blocks that `blocks_for` will copy.
 pub fn Sections.prefetch_for(self, span: Span) {
   claim never panics

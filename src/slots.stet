@@ -6,20 +6,24 @@
 
 import tasks
 import ./entries { Outcome, Request, Spot, value_after }
+import ./holds { Holds, Look }
 import ./keys { Probe, Span }
 import ./leaves { Excerpt, Leaf, are_halves_of }
 import ./routes { Routes, first_leaf_slot, root_slot }
 import ./tuning { Event, Pressure, SampleGap, Tuning }
+import ./turns { Pause, Turns }
 
 // Tells a map from every other. Nothing waits on one: it's just the key that std never repeats.
 pub type MapId = tasks.Notify
 
-// The root slot has the `tree`. Any other has a leaf, or nothing once its leaf has retired. All
-// have the map's id, from when its first handle is made.
+// The root slot has the `tree` and the `turns`. Any other has a leaf, or nothing once its leaf has
+// retired. All have the map's id, from when its first handle is made.
 pub type Slot {
   tuning: Tuning,
-  map: MapId? = none,
   tree: Frozen<Routes>? = none,
+  turns: Turns = Turns.new(),
+  holds: Holds = Holds.new(),
+  map: MapId? = none,
   leaf: Leaf? = none,
 }
   claim every method { old @map is none or @map == old @map }
@@ -32,8 +36,9 @@ pub type Slot {
   claim every method except [split, install, retire, absorb] { @leaf?.span == old @leaf?.span }
 
 // `retry` means that the leaf which the caller was routed to has retired or given up the key, or
-// isn't in the caller's map.
-pub type Reply = retry | served(Outcome, Pressure)
+// isn't in the caller's map. One that's served also learns when a wide read last let go of the
+// leaf.
+pub type Reply = retry | served(Outcome, Pressure, Int)
 
 // Returns the slots of an empty map.
 pub fn new(tuning: Tuning) -> List<Slot> {
@@ -90,7 +95,7 @@ pub inline fn Slot.serve(
   claim if result is :retry { identical(self, old self) }
 
   // Whatever the guess is, it answers from the key's own entry, and changes no other.
-  claim if result is :served(outcome, _) {
+  claim if result is :served(outcome, _, _) {
     old @leaf is some(was)
       and @leaf is some(now)
       and outcome.previous == was.entries.value_of(key.bytes())
@@ -102,7 +107,7 @@ pub inline fn Slot.serve(
 
   edit leaf = @leaf else return :retry
   if @map != map or not leaf.span.has(key) { return :retry }
-  :served(leaf.serve(key, guess, request), leaf.record(event))
+  :served(leaf.serve(key, guess, request), leaf.record(event), @holds.ended)
 }
 
 // Returns the keys that this slot's leaf is for, or none if it has retired.
@@ -122,6 +127,25 @@ pub fn Slot.scan(edit self, _slot: Int, event: Event?, span: Span) -> (Excerpt, 
 
   edit leaf = @leaf else panic("a scan checks its leaves, under the same locks")
   (leaf.excerpt(span), leaf.record(event))
+}
+
+// Returns how many blocks a scan of `span` would copy.
+pub fn Slot.width(self, _slot: Int, span: Span) -> Int { @leaf?.entries.width_of(span) else 0 }
+
+pub fn Slot.note_call(edit self, _slot: Int, look: Look) -> Int { @holds.note_call(look) }
+
+pub fn Slot.are_reads_in_the_way(self, _slot: Int) -> Bool { @holds.are_in_the_way() }
+
+pub fn Slot.note_start(edit self, _slot: Int, blocks: Size, now: Int) -> Bool {
+  @holds.note_start(blocks, now)
+}
+
+pub fn Slot.note_hold(edit self, _slot: Int, blocks: Size, now: Int) {
+  @holds.note_hold(blocks, now)
+}
+
+pub fn Slot.start_pause(edit self, _slot: Int, blocks: Size, began: Int, now: Int) -> Pause {
+  @turns.start_pause(blocks, began, now)
 }
 
 pub fn Slot.size(self, _slot: Int) -> Int? { @leaf?.entries.size() }

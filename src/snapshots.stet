@@ -107,6 +107,8 @@ pub fn of(take blocks: List<Block>, span: Span) -> Snapshot {
     result.pairs().has(pair) == (span.covers(pair.key) and any_holds(blocks, pair.key, pair.value))
   }
 
+  claim every pair in result.pairs() { span.covers(pair.key) } by { prove result.pairs().has(pair) }
+
   last = blocks[blocks.size - 1].keys.value
   end = if span.high is some(high) { last.count_before(high.probe()) } else { last.size }
   Snapshot { start: blocks[0].keys.count_before(span.low.probe()), end, blocks }

@@ -5,14 +5,16 @@
 // sample of the calls do it, and only those are scored.
 
 import ../splitmap { Slots }
+import ./holds { Look }
 import ./tuning { Event }
 
 // The clock counts whole microseconds, so a knock of any length may see one tick. Two ticks take
 // far longer than a free lock does, even if another core's cache has it.
 const shortest_wait_micros = 2
 
-// Chooses which of one thread's calls are timed. The first one is.
-pub type Sampler { calls_to_skip: Int = 0 }
+// Chooses which of one thread's calls are timed. The first one is. A call that's only watched
+// doesn't knock and isn't scored, but notes when it arrived.
+pub type Sampler { calls_to_skip: Int = 0, calls_to_watch: Int = 0, look: Look = Look {} }
 
 pub fn Sampler.new() -> Sampler { Sampler {} }
 
@@ -21,6 +23,12 @@ pub fn Sampler.new() -> Sampler { Sampler {} }
 pub inline fn Sampler.observe(edit self, slot: Int) -> Event? {
   if @calls_to_skip > 0 {
     @calls_to_skip -= 1
+    @look.is_arrival = @calls_to_watch > 0
+    if @look.is_arrival {
+      @calls_to_watch -= 1
+      @look.micros = Clock.monotonic_micros()
+    }
+
     return none
   }
 
@@ -28,8 +36,16 @@ pub inline fn Sampler.observe(edit self, slot: Int) -> Event? {
   sample_every = Slots.knock(slot)
   admitted = Clock.monotonic_micros()
 
+  @look = Look { micros: arrived, is_arrival: true }
   @calls_to_skip = scrambled(admitted) % (2 * sample_every - 1)
   if admitted - arrived >= shortest_wait_micros { :waited } else { :went_straight_in }
+}
+
+// Follows a call at a leaf that a wide read let go of at `read_ended`, which may have held it up.
+pub inline fn Sampler.watch(edit self, slot: Int, read_ended: Int) {
+  if read_ended > @look.micros {
+    @calls_to_watch = max(@calls_to_watch, Slots.note_call(slot, @look))
+  }
 }
 
 // The gaps between timed calls have to be irregular even if the calls aren't, or a thread that goes

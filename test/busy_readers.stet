@@ -148,6 +148,32 @@ fn keeps_going(keys: [Text], load: Load, time: Duration) -> Bool {
     and 1000 * median(reads) >= least_reads_a_second * time.ms()
 }
 
+// Makes `between` and a wide read in turns, and returns how many times.
+fn read_between(time: Duration, between: fn()) -> Int {
+  var words = Handle.new(), reads = 0
+  end = Clock.monotonic() + time
+  while Clock.monotonic() < end {
+    between()
+    _ = words.with_prefix("st")
+    reads += 1
+  }
+
+  reads
+}
+
+// A read that paused would take four times as long.
+fn keeps_pace(title: Str, time: Duration, read: fn() -> Int) -> Bool {
+  rounds = List.filled_by(5, _ => (read_between(time, () => {}), read()))
+  (alone, beside) = (median(rounds.map(round => round.0)), median(rounds.map(round => round.1)))
+  Console.print("{title}: {alone} reads alone, and {beside} then")
+  4 * beside >= 3 * alone
+}
+
+fn reads_in_nobodys_way_keep_pace(keys: [Text], time: Duration) -> Bool {
+  var own = Handle.new()
+  keeps_pace("after its own updates", time, () => read_between(time, () => _ = own.put(keys[0], 1)))
+}
+
 fn check_own_updates_are_seen() {
   cores.each(most_threads, n => {
     var words = Handle.new()
@@ -190,6 +216,10 @@ fn main() -> u8 {
     while not missed.is_empty() {
       if Clock.monotonic() > give_up { panic("the counting or the reads nearly stopped") }
       missed = missed.filter(load => not keeps_going(keys, load, time))
+    }
+
+    while not reads_in_nobodys_way_keep_pace(keys, time) {
+      if Clock.monotonic() > give_up { panic("reads that were in nobody's way were slowed") }
     }
 
     check_own_updates_are_seen()

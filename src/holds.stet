@@ -1,0 +1,60 @@
+// Finding out whether wide reads are in the way of other calls.
+//
+// A read can't see who's waiting for its locks, so the calls that waited have to say so. When wide
+// reads of a slot follow each other closely, it tells its callers when the last one ended, and a
+// call that had arrived by then was held up. Reading the clock on every call would slow the
+// counting, so a handle only does that for a while after it has come upon such a read.
+
+// A read that copies fewer blocks than this holds its locks for about as long as any other call.
+pub const wide_read = 32
+
+// Copying a block takes about a twentieth of this.
+pub const most_micros_per_block = 2
+
+// A handle that was held up watches the clock for this many calls for each block of that read. That
+// has to outlast the pause before the next one.
+const calls_watched_per_block = 8
+
+// One call that's held up makes this many wide reads of its leaf take turns, since a thread that's
+// counting may happen to miss a few of them.
+const turns_per_holdup = 4
+
+// When a thread last read the clock, and whether that was as its current call arrived.
+pub data Look { micros: Int = 0, is_arrival: Bool = false }
+
+// Every call reads `ended`, so it comes last, next to the rest of what they read in a slot.
+pub type Holds {
+  // A wide read that starts at this slot, and ends before this time, has followed another closely.
+  recent_until: Int = 0,
+  // How many more wide reads have to take turns.
+  turns: Size = 0,
+  // The last wide read of this slot that followed another closely or took a turn.
+  blocks: Size = 0,
+  pub readonly ended: Int = 0,
+}
+
+pub fn Holds.new() -> Holds { Holds {} }
+
+pub fn Holds.are_in_the_way(self) -> Bool { @turns > 0 }
+
+// Notes a wide read that starts at this slot, and returns whether it closely follows another.
+pub fn Holds.note_start(edit self, blocks: Size, now: Int) -> Bool {
+  follows_closely = now < @recent_until
+  @recent_until = max(@recent_until, now + most_micros_per_block * blocks)
+  follows_closely
+}
+
+// Notes a wide read that callers are to be told of.
+pub fn Holds.note_hold(edit self, blocks: Size, now: Int) {
+  (@blocks, @ended) = (blocks, now)
+  if @turns > 0 { @turns -= 1 }
+}
+
+// Notes a call whose thread last looked at the clock before a read `ended`, and returns for how
+// many more calls it should watch the clock. Unless it looked as it arrived, it may not have waited
+// at all, and that read may even have been its own.
+pub fn Holds.note_call(edit self, look: Look) -> Int {
+  if not look.is_arrival { return @blocks }
+  @turns = turns_per_holdup
+  calls_watched_per_block * @blocks
+}

@@ -1,0 +1,45 @@
+import /tests/clocks { TickingClock }
+
+type Hold = Int where 10 <= it <= 5000
+
+test "a long read counts the readers that it has kept waiting" {
+  var turns = Turns.new()
+  _ = turns.start_pause(10, 0, 10)
+  expect turns.start_pause(1000, 10, 1010).micros == wake_micros + 7000
+}
+
+// The readers all start at once, read back to back, and get the locks in the order that they ask.
+test "any number of readers leave the locks free most of the time, and each gets its turn" (
+  drawn: List<Hold>,
+) {
+  holds = List.filled_by(each(1, 3, 255), at => drawn.get(at % max(drawn.size, 1)) else 1000)
+  var turns = Turns.new(), asks_at = List.filled(holds.size, 0), now = 0, held = 0
+  for _ in 0..2000 {
+    reader = asks_at.find_min_by(at => at) else panic("there are readers")
+    began = max(now, asks_at[reader])
+    now = began + holds[reader]
+    pause = turns.start_pause(holds[reader], began, now)
+    expect pause.micros <= wake_micros + parts * holds.size * holds[reader]
+    asks_at[reader] = now + pause.micros
+    held += holds[reader]
+  }
+
+  // Each reader's last pause is still to come, and its first didn't know of all the others.
+  expect 3 * (held - 2 * holds.sum()) <= now
+}
+
+test "a hold that's far too long for its blocks doesn't make a long pause" {
+  var turns = Turns.new()
+  expect turns.start_pause(1000, 0, 1h.micros()).micros < 10_000
+}
+
+test "a pause lasts its time" with Clock = TickingClock { micros: 100 } {
+  Pause { start: 100, micros: 70 }.sit_out()
+  expect Clock.micros == 170
+}
+
+test "a pause ends even if the clock stands still, or has gone back" {
+  with Clock = each(TickingClock { step: 0, micros: 1 << 40 }, TickingClock {}) {
+    expect Pause { start: 1 << 40, micros: 70 }.sit_out() succeeds
+  }
+}

@@ -1,0 +1,54 @@
+// When a read pauses. A call can be made to wait for a read on one thread, by setting its clock
+// back.
+
+import splitmap { Handle, SplitMap, Tuning }
+import ./clocks { TickingClock }
+
+// These small blocks make a read of all 100 keys a wide one.
+with SplitMap = splitmap.new(Tuning { block_capacity: 2 }), Clock = TickingClock {}
+
+fn filled() -> Handle {
+  var words = Handle.new()
+  for number in 0..100 { _ = words.put(number.zero_pad(2), 0) }
+  words
+}
+
+// A read that doesn't pause looks at the clock just a few times.
+fn pauses(prefix: Str) -> Bool {
+  var words = Handle.new()
+  start = Clock.monotonic_micros()
+  _ = words.with_prefix(prefix)
+  Clock.monotonic_micros() - start > 50
+}
+
+// Makes two reads back to back, and an add that arrived before the second had ended.
+fn hold_up(key: Str) {
+  _ = pauses("")
+  arrival = Clock.monotonic_micros()
+  _ = pauses("")
+  var words = Handle.new()
+  with Clock = TickingClock { micros: arrival } { _ = words.add(key, 1) }
+}
+
+test "wide reads pause once they've held up a call, and stop when they no longer do" {
+  _ = filled()
+  for _ in 0..10 { expect not pauses("") }
+
+  hold_up("50")
+  expect List.filled_by(6, _ => pauses("")) == [true, true, true, true, false, false]
+}
+
+test "a narrow read never pauses, and doesn't use up the wide ones' turns" {
+  _ = filled()
+  hold_up("50")
+  for _ in 0..10 { expect not pauses("5") }
+  expect pauses("")
+}
+
+test "a thread's reads aren't in the way of its own calls" {
+  var words = filled()
+  for _ in 0..200 {
+    _ = words.add("50", 1)
+    expect not pauses("")
+  }
+}
