@@ -44,7 +44,7 @@ The demo counts the words of some files, and lists those that start with a prefi
 - **Routing.** Each handle searches the last tree that it saw, with no lock. If the leaf that it reaches has retired or given up the key, it retries, with the current tree if its own is out of date.
 - **Hints.** Once a handle has found 2,000 keys, it takes 128 KB to remember where it finds them, so a common word needs no search. The leaf checks each hint under its lock.
 - **Leaves** keep their entries in blocks of up to 128, and their blocks in sections of up to 1,024, so a change moves little even in a leaf of millions of keys. A block's keys are in one text, and are found by short hashes. Its values take four bytes each until one needs eight.
-- **Scoring.** About one call in 64 times how long its leaf's lock takes. A wait adds 4,000 to the leaf's score, and no wait subtracts 1. A range read of several leaves subtracts 25 from each.
+- **Scoring.** About one call in 64 times how long its leaf's lock takes. A wait adds 4,000 to the leaf's score, and no wait subtracts 1. A range read of several leaves subtracts 25 from each. A call that's seen to be held up by a wide read of other keys is always scored as a wait, so the two soon have separate leaves.
 - **Reshaping.** Above 2,000, a leaf splits at the key where threads collided. Below -2,000, it joins its quieter neighbor. There are at most 255 leaves, and when a crowded one finds no room, the others lose points until idle ones join.
 - **Range reads** lock all of their leaves together, for just long enough to copy the values and share the keys.
 - **Taking turns.** If wide reads of a leaf come back to back, its callers time their arrivals, and mark the leaf when a read has held them up. The next few wide reads of that leaf then pause before they return, so that between them all such reads hold their locks for about a quarter of the time. A pause spins on the clock. A read that holds nobody up doesn't pause.

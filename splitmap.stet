@@ -234,7 +234,7 @@ inline fn Handle.call(edit self, text: Str, request: Request) -> Int? {
     slot = hint.slot
     match Slots.serve(slot, @map, @sampler.observe(slot), key, hint.spot, request) {
       :served(Outcome { previous, found }, pressure, read_ended) => {
-        @sampler.watch(slot, read_ended)
+        @sampler.watch(slot, key, read_ended)
         if found is some(spot) { @hints.remember(hash, Hint { slot, spot }) }
         reshaping.relieve(slot, key, pressure)
         return previous

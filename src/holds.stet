@@ -5,6 +5,8 @@
 // call that had arrived by then was held up. Reading the clock on every call would slow the
 // counting, so a handle only does that for a while after it has come upon such a read.
 
+import ./keys { Probe, Span }
+
 // A read that copies fewer blocks than this holds its locks for about as long as any other call.
 pub const wide_read = 32
 
@@ -29,6 +31,7 @@ pub type Holds {
   // How many more wide reads have to take turns.
   turns: Size = 0,
   // The last wide read of this slot that followed another closely or took a turn.
+  span: Span = Span.everything(),
   blocks: Size = 0,
   pub readonly ended: Int = 0,
 }
@@ -45,8 +48,8 @@ pub fn Holds.note_start(edit self, blocks: Size, now: Int) -> Bool {
 }
 
 // Notes a wide read that callers are to be told of.
-pub fn Holds.note_hold(edit self, blocks: Size, now: Int) {
-  (@blocks, @ended) = (blocks, now)
+pub fn Holds.note_hold(edit self, span: Span, blocks: Size, now: Int) {
+  (@span, @blocks, @ended) = (span, blocks, now)
   if @turns > 0 { @turns -= 1 }
 }
 
@@ -57,4 +60,9 @@ pub fn Holds.note_call(edit self, look: Look) -> Int {
   if not look.is_arrival { return @blocks }
   @turns = turns_per_holdup
   calls_watched_per_block * @blocks
+}
+
+// Whether such a call waited just because its key shares a leaf with the keys that were read.
+pub fn Holds.was_needless(self, look: Look, key: Probe) -> Bool {
+  look.is_arrival and not @span.has(key)
 }

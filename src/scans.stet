@@ -55,7 +55,7 @@ inline fn copy_at_once(map: MapId, span: Span, path: [Int], event: Event?) -> At
   atomic Slots[..path] {
     if is_in_the_way(span, path) { return :in_the_way }
     copies = check_and_copy(map, span, path, event) else return :moved
-    note_if_back_to_back(path, copies.blocks.size)
+    note_if_back_to_back(span, path, copies.blocks.size)
     :copied(copies, none)
   }
 }
@@ -67,7 +67,7 @@ inline fn copy_in_turn(map: MapId, span: Span, path: [Int], event: Event?) -> At
     began = Clock.monotonic_micros()
     copies = check_and_copy(map, span, path, event) else return :moved
     (blocks, now) = (copies.blocks.size, Clock.monotonic_micros())
-    for slot in path { Slots.note_hold(slot, blocks, now) }
+    for slot in path { Slots.note_hold(slot, span, blocks, now) }
     :copied(copies, Slots.start_pause(root_slot, blocks, began, now))
   }
 }
@@ -78,11 +78,11 @@ inline fn is_in_the_way(span: Span, path: [Int]) -> Bool {
 }
 
 // A read that stands alone isn't worth a write to a cache line that each leaf's callers read.
-inline fn note_if_back_to_back(path: [Int], blocks: Size) {
+inline fn note_if_back_to_back(span: Span, path: [Int], blocks: Size) {
   if blocks < wide_read { return }
   now = Clock.monotonic_micros()
   if not Slots.note_start(path[0], blocks, now) { return }
-  for slot in path { Slots.note_hold(slot, blocks, now) }
+  for slot in path { Slots.note_hold(slot, span, blocks, now) }
 }
 
 fn check_and_copy(map: MapId, span: Span, path: [Int], event: Event?) -> Copies? {

@@ -132,7 +132,13 @@ pub fn Slot.scan(edit self, _slot: Int, event: Event?, span: Span) -> (Excerpt, 
 // Returns how many blocks a scan of `span` would copy.
 pub fn Slot.width(self, _slot: Int, span: Span) -> Int { @leaf?.entries.width_of(span) else 0 }
 
-pub fn Slot.note_call(edit self, _slot: Int, look: Look) -> Int { @holds.note_call(look) }
+// A wait for a read of other keys is scored whether or not it was in the sample, so that the leaf
+// soon splits and the reads can stop pausing.
+pub fn Slot.note_call(edit self, _slot: Int, look: Look, key: Probe) -> (Int, Pressure) {
+  calls_to_watch = @holds.note_call(look)
+  edit leaf = @leaf else return (calls_to_watch, :steady)
+  (calls_to_watch, leaf.record(if @holds.was_needless(look, key) { :waited } else { none }))
+}
 
 pub fn Slot.are_reads_in_the_way(self, _slot: Int) -> Bool { @holds.are_in_the_way() }
 
@@ -140,8 +146,8 @@ pub fn Slot.note_start(edit self, _slot: Int, blocks: Size, now: Int) -> Bool {
   @holds.note_start(blocks, now)
 }
 
-pub fn Slot.note_hold(edit self, _slot: Int, blocks: Size, now: Int) {
-  @holds.note_hold(blocks, now)
+pub fn Slot.note_hold(edit self, _slot: Int, span: Span, blocks: Size, now: Int) {
+  @holds.note_hold(span, blocks, now)
 }
 
 pub fn Slot.start_pause(edit self, _slot: Int, blocks: Size, began: Int, now: Int) -> Pause {

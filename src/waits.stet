@@ -6,6 +6,8 @@
 
 import ../splitmap { Slots }
 import ./holds { Look }
+import ./keys { Probe }
+import ./reshaping
 import ./tuning { Event }
 
 // The clock counts whole microseconds, so a knock of any length may see one tick. Two ticks take
@@ -41,11 +43,13 @@ pub inline fn Sampler.observe(edit self, slot: Int) -> Event? {
   if admitted - arrived >= shortest_wait_micros { :waited } else { :went_straight_in }
 }
 
-// Follows a call at a leaf that a wide read let go of at `read_ended`, which may have held it up.
-pub inline fn Sampler.watch(edit self, slot: Int, read_ended: Int) {
-  if read_ended > @look.micros {
-    @calls_to_watch = max(@calls_to_watch, Slots.note_call(slot, @look))
-  }
+// Follows a call for `key` at a leaf that a wide read let go of at `read_ended`, which may have
+// held it up.
+pub inline fn Sampler.watch(edit self, slot: Int, key: Probe, read_ended: Int) {
+  if read_ended <= @look.micros { return }
+  (calls, pressure) = Slots.note_call(slot, @look, key)
+  @calls_to_watch = max(@calls_to_watch, calls)
+  reshaping.relieve(slot, key, pressure)
 }
 
 // The gaps between timed calls have to be irregular even if the calls aren't, or a thread that goes

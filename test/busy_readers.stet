@@ -161,6 +161,27 @@ fn read_between(time: Duration, between: fn()) -> Int {
   reads
 }
 
+// The counted keys are the next after those that are read.
+fn read_beside_count(keys: [Text], time: Duration) -> Int {
+  with Finished = Calls { counts: [0, 0] } {
+    cores.each(
+      2,
+      n => Finished.report(
+        n,
+        if n == 0 {
+          read_between(time, () => {})
+        } else {
+          keep_counting(keys[100_000..101_000], n, Clock.monotonic() + time) catch _ {
+            panic("the counts are small")
+          }
+        },
+      ),
+    )
+
+    Finished.by_thread()[0]
+  }
+}
+
 // A read that paused would take four times as long.
 fn keeps_pace(title: Str, time: Duration, read: fn() -> Int) -> Bool {
   rounds = List.filled_by(5, _ => (read_between(time, () => {}), read()))
@@ -172,6 +193,7 @@ fn keeps_pace(title: Str, time: Duration, read: fn() -> Int) -> Bool {
 fn reads_in_nobodys_way_keep_pace(keys: [Text], time: Duration) -> Bool {
   var own = Handle.new()
   keeps_pace("after its own updates", time, () => read_between(time, () => _ = own.put(keys[0], 1)))
+    and keeps_pace("beside a count of other keys", time, () => read_beside_count(keys, time))
 }
 
 fn check_own_updates_are_seen() {

@@ -9,7 +9,7 @@ with SplitMap = splitmap.new(Tuning { block_capacity: 2 }), Clock = TickingClock
 
 fn filled() -> Handle {
   var words = Handle.new()
-  for number in 0..100 { _ = words.put(number.zero_pad(2), 0) }
+  for number in 0..100 { _ = words.put("k{number.zero_pad(2)}", 0) }
   words
 }
 
@@ -23,32 +23,42 @@ fn pauses(prefix: Str) -> Bool {
 
 // Makes two reads back to back, and an add that arrived before the second had ended.
 fn hold_up(key: Str) {
-  _ = pauses("")
+  _ = pauses("k")
   arrival = Clock.monotonic_micros()
-  _ = pauses("")
+  _ = pauses("k")
   var words = Handle.new()
   with Clock = TickingClock { micros: arrival } { _ = words.add(key, 1) }
 }
 
 test "wide reads pause once they've held up a call, and stop when they no longer do" {
   _ = filled()
-  for _ in 0..10 { expect not pauses("") }
+  for _ in 0..10 { expect not pauses("k") }
 
-  hold_up("50")
-  expect List.filled_by(6, _ => pauses("")) == [true, true, true, true, false, false]
+  hold_up("k50")
+  expect List.filled_by(6, _ => pauses("k")) == [true, true, true, true, false, false]
 }
 
 test "a narrow read never pauses, and doesn't use up the wide ones' turns" {
   _ = filled()
-  hold_up("50")
-  for _ in 0..10 { expect not pauses("5") }
-  expect pauses("")
+  hold_up("k50")
+  for _ in 0..10 { expect not pauses("k5") }
+  expect pauses("k")
 }
 
 test "a thread's reads aren't in the way of its own calls" {
   var words = filled()
   for _ in 0..200 {
-    _ = words.add("50", 1)
-    expect not pauses("")
+    _ = words.add("k50", 1)
+    expect not pauses("k")
   }
+}
+
+test "a leaf splits at once if a read holds up a call for a key that it didn't want" {
+  var words = filled()
+  _ = words.put("tern", 0)
+  hold_up("k50")
+  expect splitmap.shape().splits == 0
+
+  hold_up("tern")
+  expect splitmap.shape().leaves.map(leaf => leaf.start) == ["", "tern"]
 }
