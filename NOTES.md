@@ -24,6 +24,7 @@
 - A range read holds up calls to its leaves while it copies their values. Reading nine million keys during updates took 8 to 32 ms.
 - A read of fewer than 32 blocks (2,000 to 4,000 keys) never pauses. It competes for its locks as any other call does.
 - A lookup counts as an update does in making wide reads take turns. Reads don't take turns just for other reads.
+- Reads only share a snapshot if their bounds are the same. Those with different bounds each need a turn, so they slow in proportion to their number. A shared read adds nothing to any score.
 - A `block_capacity` above 128 is the same as 128.
 - A call retries as often as its leaves are reshaped under it, with no limit.
 - Each `with` makes a different map, even if one result of `splitmap.new` provides several.

@@ -48,6 +48,7 @@ The demo counts the words of some files, and lists those that start with a prefi
 - **Reshaping.** Above 2,000, a leaf splits at the key where threads collided. Below -2,000, it joins its quieter neighbor. There are at most 255 leaves, and when a crowded one finds no room, the others lose points until idle ones join.
 - **Range reads** lock all of their leaves together, for just long enough to copy the values and share the keys.
 - **Taking turns.** If wide reads of a leaf come back to back, its callers time their arrivals, and mark the leaf when a read has held them up. The next few wide reads of that leaf then pause before they return, so that between them all such reads hold their locks for about a quarter of the time. A pause spins on the clock. A read that holds nobody up doesn't pause.
+- **Sharing.** Reads that take turns with the same bounds wait out a pause together, and then share one snapshot, which is taken after each of their calls began. So a turn serves any number of them.
 
 ## Speed
 These were measured on a virtual machine with four cores, where runs differ by up to half. With several threads, most of the time goes on passing locks and counts between the cores' caches.
@@ -81,11 +82,12 @@ The proofs cover what happens at one leaf under its lock, and the steps of one c
 - **Splits and joins keep the contents.** Each entry of the whole leaf, and each key of its span, is in just one of the two halves, and they have nothing else. The leaf that's cut off or retired is the very one that's then put in or merged.
 - **Thresholds.** A leaf splits only if its score is above the threshold, and retires into a neighbor only if its score is below minus the threshold. An event moves a score by the points in the tuning, and only a wait can raise it, apart from a return to 0.
 - **A range's keys are sorted, distinct and within its bounds.** A prefix's keys all start with it. `entries` and `size` agree on what a snapshot has, and `each` goes through the same entries.
-- **A range leaves nothing out.** It takes no entry until it has seen that its leaves are live, and that they cover the range with no gap or overlap. It then reads just those leaves, each once, and returns exactly the entries in the range that each had when it was read.
+- **A range leaves nothing out.** A read that makes its own copy takes no entry until it has seen that its leaves are live, and that they cover the range with no gap or overlap. It then reads just those leaves, each once, and returns exactly the entries in the range that each had when it was read.
+- **A shared snapshot** was made in that way, for the same bounds, in a turn that was numbered after the sharing call had queued.
 - **A leaf's storage doesn't panic** as it looks up, updates, splits, joins or copies its entries, given keys that are text and enough memory.
 
 ### Where the proofs stop
-- **Locks.** The proofs assume that a lock gives one thread sole use of its leaf. No claim can see an `atomic` block, so it's only tested that a range read, a split or a join holds all of its locks throughout. That's what makes a range come from *one instant*, and hides entries that are on their way between leaves. A range read is proved to take all of its entries in one call of `check_and_copy`, made by `copy_at_once` or `copy_in_turn`, whose bodies are such a block and nothing else.
+- **Locks.** The proofs assume that a lock gives one thread sole use of its leaf. No claim can see an `atomic` block, so it's only tested that a range read, a split or a join holds all of its locks throughout. That's what makes a range come from *one instant*, and hides entries that are on their way between leaves. A range read is proved to take all of its entries in one call of `check_and_copy`, made by `copy_at_once` or `share_or_copy`, whose bodies are such a block and nothing else.
 - **The whole map.** It's only tested that the leaves together cover every key once, and that the current tree leads to them. So it's also only tested that no update is lost among threads, and that a call's retries come to an end.
 - **The `Slots` port** carries no claims. A leaf's side and its caller's side are each proved, and Stet passes the calls between them.
 - **Two handovers,** of one line each, are only tested: that a new map gets your tuning, and that `each` gives each entry to your function.

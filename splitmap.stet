@@ -54,7 +54,10 @@ internal locked port Slots = Slot {
   are_reads_in_the_way,
   note_start,
   note_hold,
-  start_pause,
+  queue,
+  reading_since,
+  offer,
+  withdraw,
   size,
   score,
   reset_score,
@@ -69,6 +72,8 @@ internal locked port Slots = Slot {
 // call.
 claim never uses Slots.serve except [Handle.call]
 claim never uses Slots.scan except [scans.try_read]
+claim never uses Slots.reading_since except [scans.try_read]
+claim never uses Slots.offer except [scans.try_read]
 claim never uses Slots.split except [reshaping.split]
 claim never uses Slots.install except [reshaping.split]
 claim never uses Slots.retire except [reshaping.join]

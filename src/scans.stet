@@ -7,7 +7,7 @@ import ./keys { Span }
 import ./reshaping
 import ./routes { root_slot }
 import ./slots { MapId }
-import ./snapshots { Pair, Snapshot }
+import ./snapshots { Pair, Reading, Snapshot }
 import ./tuning { Event, Pressure }
 import ./turns { Pause }
 import ./waits { Sampler }
@@ -15,24 +15,24 @@ import ./waits { Sampler }
 // The blocks that were copied from some leaves, and the pressure at each of those leaves.
 data Copies { blocks: List<Block>, pressures: List<Pressure> }
 
-type Attempt = copied(Copies, Pause?) | moved | in_the_way
+type Attempt = copied(Copies) | moved | in_the_way
+
+// A read that takes a turn either shares another's snapshot, or makes its own and has to pause.
+type Turn = shared(Snapshot) | taken(Snapshot, List<Pressure>, Int, Pause)
 
 // Reads `span` from the leaves in `path`, while holding all of their locks. Returns none, without
-// reading any entry, if those aren't the span's leaves any more, or aren't in `map`. A read that's
-// in the way of other calls pauses afterward.
+// reading any entry, if those aren't the span's leaves any more, or aren't in `map`.
 pub fn try_read(map: MapId, span: Span, path: [Int], edit sampler: Sampler) -> Snapshot? {
   proved require span.ends_after(span.low.bytes())
 
   // Every entry is read in one call of `check_and_copy`, by one of the functions that hold the
   // locks.
-  claim never uses Slots.scan except [copy_at_once, copy_in_turn]
+  claim never uses Slots.scan except [copy_at_once, share_or_copy]
   claim check_and_copy.calls.size <= 1
 
+  // It returns exactly what it copied, or else what another read of this span offered.
   claim if result is some(snapshot) {
-    last check_and_copy(map, span, path, _) returned some(copies) and every pair: Pair {
-      snapshot.pairs().has(pair)
-        == (span.covers(pair.key) and any_holds(copies.blocks, pair.key, pair.value))
-    }
+    is_as_copied(snapshot, map, span, path) or is_shared(snapshot, map, span)
   }
 
   claim if result is some(snapshot) {
@@ -40,12 +40,50 @@ pub fn try_read(map: MapId, span: Span, path: [Int], edit sampler: Sampler) -> S
   }
 
   event = if path is [only] { sampler.observe(only) } else { some(Event.scanned_with_others) }
-  var attempt = copy_at_once(map, span, path, event)
-  if attempt is :in_the_way { attempt = copy_in_turn(map, span, path, event) }
-  :copied(Copies { blocks, pressures }, pause) = take attempt else return none
+  match copy_at_once(map, span, path, event) {
+    :copied(Copies { blocks, pressures }) => {
+      relieve(span, path, pressures)
+      snapshots.of(blocks, span)
+    }
+    :moved => none
+    :in_the_way => read_in_turn(map, span, path, event)
+  }
+}
+
+spec fn is_as_copied(snapshot: Snapshot, map: MapId, span: Span, path: [Int]) -> Bool {
+  last check_and_copy(map, span, path, _) returned some(copies) and every pair: Pair {
+    snapshot.pairs().has(pair)
+      == (span.covers(pair.key) and any_holds(copies.blocks, pair.key, pair.value))
+  }
+}
+
+// Whether this was read in the same map, in a turn that came after the call had queued.
+spec fn is_shared(snapshot: Snapshot, map: MapId, span: Span) -> Bool {
+  last Slots.map_id returned some(found)
+    and found == map
+    and last Slots.queue(root_slot, span) returned (arrived, _)
+    and last Slots.reading_since(root_slot, arrived, span) returned some(reading)
+    and identical(reading.snapshot, snapshot)
+}
+
+inline fn read_in_turn(map: MapId, span: Span, path: [Int], event: Event?) -> Snapshot? {
+  proved require span.ends_after(span.low.bytes())
+
+  (arrived, last_pause) = Slots.queue(root_slot, span)
+  if last_pause is some(pause) { pause.sit_out() }
+  match try share_or_copy(map, span, path, event, arrived) {
+    :shared(snapshot) => snapshot
+    :taken(snapshot, pressures, turn, pause) => {
+      relieve(span, path, pressures)
+      pause.sit_out()
+      Slots.withdraw(root_slot, turn)
+      snapshot
+    }
+  }
+}
+
+fn relieve(span: Span, path: [Int], pressures: [Pressure]) {
   for at, pressure in pressures { reshaping.relieve(path[at], span.low.probe(), pressure) }
-  if pause is some(due) { due.sit_out() }
-  snapshots.of(blocks, span)
 }
 
 // No claim can see an `atomic` block, so each of these two has a function to itself.
@@ -56,19 +94,34 @@ inline fn copy_at_once(map: MapId, span: Span, path: [Int], event: Event?) -> At
     if is_in_the_way(span, path) { return :in_the_way }
     copies = check_and_copy(map, span, path, event) else return :moved
     note_if_back_to_back(span, path, copies.blocks.size)
-    :copied(copies, none)
+    :copied(copies)
   }
 }
 
-inline fn copy_in_turn(map: MapId, span: Span, path: [Int], event: Event?) -> Attempt {
+// This holds the root too, so a turn that's numbered after a call has queued also began after it.
+inline fn share_or_copy(map: MapId, span: Span, path: [Int], event: Event?, arrived: Int) -> Turn? {
+  proved require span.ends_after(span.low.bytes())
   claim never uses Slots.scan except [check_and_copy]
 
+  // It only offers what it has just copied.
+  claim before Slots.offer(_, reading, _, _, _) {
+    reading.span == span and is_as_copied(reading.snapshot, map, span, path)
+  }
+
   atomic Slots[root_slot, ..path] {
+    if Slots.map_id(root_slot) != map { return none }
+    if Slots.reading_since(root_slot, arrived, span) is some(reading) {
+      if reading.span != span { panic("only a reading of the same span is shared") }
+      return :shared(reading.snapshot)
+    }
+
     began = Clock.monotonic_micros()
-    copies = check_and_copy(map, span, path, event) else return :moved
-    (blocks, now) = (copies.blocks.size, Clock.monotonic_micros())
-    for slot in path { Slots.note_hold(slot, span, blocks, now) }
-    :copied(copies, Slots.start_pause(root_slot, blocks, began, now))
+    Copies { blocks, pressures } = try check_and_copy(map, span, path, event)
+    (width, now) = (blocks.size, Clock.monotonic_micros())
+    for slot in path { Slots.note_hold(slot, span, width, now) }
+    snapshot = snapshots.of(blocks, span)
+    (turn, pause) = Slots.offer(root_slot, Reading.new(span, snapshot), width, began, now)
+    :taken(snapshot, pressures, turn, pause)
   }
 }
 

@@ -10,6 +10,7 @@ import ./holds { Holds, Look }
 import ./keys { Probe, Span }
 import ./leaves { Excerpt, Leaf, are_halves_of }
 import ./routes { Routes, first_leaf_slot, root_slot }
+import ./snapshots { Reading }
 import ./tuning { Event, Pressure, SampleGap, Tuning }
 import ./turns { Pause, Turns }
 
@@ -150,9 +151,24 @@ pub fn Slot.note_hold(edit self, _slot: Int, span: Span, blocks: Size, now: Int)
   @holds.note_hold(span, blocks, now)
 }
 
-pub fn Slot.start_pause(edit self, _slot: Int, blocks: Size, began: Int, now: Int) -> Pause {
-  @turns.start_pause(blocks, began, now)
+pub fn Slot.queue(self, _slot: Int, span: Span) -> (Int, Pause?) { @turns.queue(span) }
+
+pub fn Slot.reading_since(self, _slot: Int, arrived: Int, span: Span) -> Reading? {
+  @turns.reading_since(arrived, span)
 }
+
+pub fn Slot.offer(
+  edit self,
+  _slot: Int,
+  take reading: Reading,
+  blocks: Size,
+  began: Int,
+  now: Int,
+) -> (Int, Pause) {
+  @turns.offer(reading, blocks, began, now)
+}
+
+pub fn Slot.withdraw(edit self, _slot: Int, turn: Int) { @turns.withdraw(turn) }
 
 pub fn Slot.size(self, _slot: Int) -> Int? { @leaf?.entries.size() }
 

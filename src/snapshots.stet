@@ -6,9 +6,9 @@ import ./keys { Span }
 pub data Entry { key: Text, value: Int }
 
 // The entries of a range as they stood at one instant, in the order of their keys' bytes. It holds
-// no lock, and later updates don't change it.
+// no lock, and later updates don't change it. Its copies share its entries.
 pub type Snapshot {
-  blocks: List<Block> = [],
+  blocks: Frozen<List<Block>>,
   // The rank where the range starts in the first block, and where it ends in the last.
   start: Size = 0,
   end: Size = 0,
@@ -94,7 +94,7 @@ spec fn Snapshot.high_in(self, index: Int) -> Int {
 pub fn empty() -> Snapshot {
   claim result.pairs().is_empty()
 
-  Snapshot {}
+  Snapshot { blocks: Frozen.of([]) }
 }
 
 // Returns the entries of `blocks` that are in `span`.
@@ -111,7 +111,18 @@ pub fn of(take blocks: List<Block>, span: Span) -> Snapshot {
 
   last = blocks[blocks.size - 1].keys.value
   end = if span.high is some(high) { last.count_before(high.probe()) } else { last.size }
-  Snapshot { start: blocks[0].keys.count_before(span.low.probe()), end, blocks }
+  Snapshot { start: blocks[0].keys.count_before(span.low.probe()), end, blocks: Frozen.of(blocks) }
+}
+
+// A snapshot that other reads of the same span can share. Its bounds are on a type because a port's
+// callers don't see its methods' claims.
+pub type Reading { pub readonly span: Span, pub readonly snapshot: Snapshot }
+  claim every pair in @snapshot.pairs() { @span.covers(pair.key) }
+
+pub fn Reading.new(span: Span, take snapshot: Snapshot) -> Reading {
+  proved require every pair in snapshot.pairs() { span.covers(pair.key) }
+
+  Reading { span, snapshot }
 }
 
 inline fn Snapshot.ranks_in(self, index: Size) -> (Size, Size) {

@@ -2,8 +2,13 @@
 //
 // Such a read pauses after it has let go of its locks, for longer the more of them there are. The
 // whole map has one list of pauses, since reads of different leaves can all hold up one thread.
+//
+// If each reader needed a turn of its own, enough of them would starve. So those who want the same
+// span wait out the last one's pause together, and then one of them reads for all.
 
 import ./holds { most_micros_per_block }
+import ./keys { Span }
+import ./snapshots { Reading }
 
 // Reads that take turns hold their locks for about one part in this many of the time, between them.
 const parts = 4
@@ -13,22 +18,56 @@ const wake_micros = 50
 
 pub data Pause { start: Int, micros: Int }
 
-pub type Turns { pauses: List<Pause> = [] }
+// What a read offers to others while it pauses. Turns are numbered in the order that they're taken.
+type Offer { turn: Int, pause: Pause, reading: Reading }
+
+pub type Turns { taken: Int = 0, offers: List<Offer> = [] }
+  claim every offer in @offers { offer.turn <= @taken }
 
 pub fn Turns.new() -> Turns { Turns {} }
 
-// Returns the pause for a read that copied some blocks from `began` until `now`.
-pub fn Turns.start_pause(edit self, blocks: Size, began: Int, now: Int) -> Pause {
+// Returns the number of the last turn so far, and any pause that follows a read of `span`.
+pub fn Turns.queue(self, span: Span) -> (Int, Pause?) {
+  // Nothing that's been read by now can be shared with a caller who has this number.
+  claim @reading_since(result.0, span) is none
+
+  (@taken, @offers.last_where(offer => offer.reading.span == span)?.pause)
+}
+
+// Returns a reading of `span` from a later turn than `arrived`, if one is on offer.
+pub fn Turns.reading_since(self, arrived: Int, span: Span) -> Reading? {
+  claim if result is some(reading) {
+    reading.span == span
+      and any offer in @offers { offer.turn > arrived and identical(offer.reading, reading) }
+  }
+
+  @offers.first_where(offer => offer.turn > arrived and offer.reading.span == span)?.reading
+}
+
+// Offers what a read has copied from `began` until `now`, and returns its turn and its pause.
+pub fn Turns.offer(
+  edit self,
+  take reading: Reading,
+  blocks: Size,
+  began: Int,
+  now: Int,
+) -> (Int, Pause) {
+  claim result.0 == @taken and @taken == old @taken + 1
+
   // A pause that ended during this read still counts, since its reader is likely waiting for the
-  // locks.
-  @pauses.retain(other => began - other.start < other.micros)
+  // locks. One that ended earlier may be that of a task that was stopped.
+  @offers.retain(other => began - other.pause.start < other.pause.micros)
 
   // A longer hold means that the thread wasn't running, as when the process is suspended.
   held = min(now - began, most_micros_per_block * blocks)
-  pause = Pause { start: now, micros: wake_micros + held * (parts * (@pauses.size + 1) - 1) }
-  @pauses.push(pause)
-  pause
+  pause = Pause { start: now, micros: wake_micros + held * (parts * (@offers.size + 1) - 1) }
+  @taken += 1
+  @offers.push(Offer { turn: @taken, pause, reading })
+  (@taken, pause)
 }
+
+// Lets go of a turn's reading, so that the map doesn't keep a snapshot that nobody wants.
+pub fn Turns.withdraw(edit self, turn: Int) { @offers.retain(offer => offer.turn != turn) }
 
 // No real clock can be read this often. It ends a pause under a test's clock that stands still.
 const most_readings_per_micro = 200

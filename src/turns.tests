@@ -1,4 +1,34 @@
+import ./keys { Key }
 import /tests/clocks { TickingClock }
+
+fn span_from(start: Str) -> Span { Span { low: Key.of(start), high: none } }
+
+fn reading_from(start: Str) -> Reading { Reading.new(span_from(start), snapshots.empty()) }
+
+fn Turns.start_pause(edit self, blocks: Size, began: Int, now: Int) -> Pause {
+  @offer(reading_from(""), blocks, began, now).1
+}
+
+test "a reading is only shared with reads of its span that queued before its turn" {
+  var turns = Turns.new()
+  (early, no_pause) = turns.queue(span_from("a"))
+  (turn, pause) = turns.offer(reading_from("a"), 10, 0, 10)
+  (late, last_pause) = turns.queue(span_from("a"))
+  expect no_pause is none and last_pause == pause and turns.queue(span_from("b")).1 is none
+  expect turns.reading_since(early, span_from("a")) is not none
+  expect turns.reading_since(early, span_from("b")) is none
+  expect turns.reading_since(late, span_from("a")) is none
+
+  turns.withdraw(turn)
+  expect turns.offers.is_empty()
+}
+
+test "an offer that's never withdrawn goes at a later turn" {
+  var turns = Turns.new()
+  _ = turns.start_pause(10, 0, 10)
+  _ = turns.start_pause(10, 1000, 1010)
+  expect turns.offers.size == 1
+}
 
 type Hold = Int where 10 <= it <= 5000
 

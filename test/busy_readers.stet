@@ -148,52 +148,55 @@ fn keeps_going(keys: [Text], load: Load, time: Duration) -> Bool {
     and 1000 * median(reads) >= least_reads_a_second * time.ms()
 }
 
-// Makes `between` and a wide read in turns, and returns how many times.
-fn read_between(time: Duration, between: fn()) -> Int {
-  var words = Handle.new(), reads = 0
-  end = Clock.monotonic() + time
-  while Clock.monotonic() < end {
-    between()
-    _ = words.with_prefix("st")
-    reads += 1
-  }
+// What goes on beside a reader of "st", without waiting for it.
+type Beside = nothing | its_own_updates | a_count_of_the_next_keys
 
-  reads
-}
+// Returns how many reads it finished. A second core is always busy, so that runs are comparable.
+fn read_beside(keys: [Text], beside: Beside, time: Duration) -> Int {
+  with Finished = Calls { counts: [0] } {
+    end = Clock.monotonic() + time
+    cores.each(2, n => if n == 0 {
+      var words = Handle.new(), other = Handle.new(), reads = 0
+      while Clock.monotonic() < end {
+        if beside is :its_own_updates { _ = other.add(keys[0], 1) }
+        _ = words.with_prefix("st")
+        reads += 1
+      }
 
-// The counted keys are the next after those that are read.
-fn read_beside_count(keys: [Text], time: Duration) -> Int {
-  with Finished = Calls { counts: [0, 0] } {
-    cores.each(
-      2,
-      n => Finished.report(
-        n,
-        if n == 0 {
-          read_between(time, () => {})
-        } else {
-          keep_counting(keys[100_000..101_000], n, Clock.monotonic() + time) catch _ {
-            panic("the counts are small")
-          }
-        },
-      ),
-    )
+      Finished.report(0, reads)
+    } else if beside is :a_count_of_the_next_keys {
+      _ = keep_counting(keys[100_000..101_000], n, end)
+    } else {
+      while Clock.monotonic() < end {}
+    })
 
     Finished.by_thread()[0]
   }
 }
 
 // A read that paused would take four times as long.
-fn keeps_pace(title: Str, time: Duration, read: fn() -> Int) -> Bool {
-  rounds = List.filled_by(5, _ => (read_between(time, () => {}), read()))
-  (alone, beside) = (median(rounds.map(round => round.0)), median(rounds.map(round => round.1)))
-  Console.print("{title}: {alone} reads alone, and {beside} then")
-  4 * beside >= 3 * alone
+fn keeps_pace(keys: [Text], beside: Beside, time: Duration) -> Bool {
+  runs =
+    List.filled_by(5, _ => (read_beside(keys, :nothing, time), read_beside(keys, beside, time)))
+  (alone, then) = (median(runs.map(pair => pair.0)), median(runs.map(pair => pair.1)))
+  Console.print("{beside}: {alone} reads alone, and {then} beside this")
+  4 * then >= 3 * alone
 }
 
-fn reads_in_nobodys_way_keep_pace(keys: [Text], time: Duration) -> Bool {
-  var own = Handle.new()
-  keeps_pace("after its own updates", time, () => read_between(time, () => _ = own.put(keys[0], 1)))
-    and keeps_pace("beside a count of other keys", time, () => read_beside_count(keys, time))
+fn retry_until<E>(is_met: fn() -> Bool fails E) -> Bool fails E {
+  give_up = Clock.monotonic() + time_for_retries
+  while not is_met() {
+    if Clock.monotonic() > give_up { return false }
+  }
+
+  true
+}
+
+fn check_update_is_seen(edit words: Handle, own_key: Str, prefix: Str) {
+  count = words.add(own_key, 1)
+  var seen = 0
+  words.with_prefix(prefix).each((key, value) => if key == own_key { seen = value })
+  if seen != count { panic("snapshot {count} has {own_key} at {seen}") }
 }
 
 fn check_own_updates_are_seen() {
@@ -204,11 +207,23 @@ fn check_own_updates_are_seen() {
       return
     }
 
-    for count in 1..=100 {
-      _ = words.add("heron", 1)
-      var seen = 0
-      words.range("").each((key, value) => if key == "heron" { seen = value })
-      if seen != count { panic("snapshot {count} has a heron at {seen}") }
+    for _ in 0..100 { check_update_is_seen(edit words, "heron", "") }
+  })
+}
+
+// There are too many readers for a core each, so this only asks that everyone keeps going. Most of
+// their snapshots are shared, and each still has to have the reader's own last update.
+fn check_many_readers(keys: [Text]) {
+  readers = 40
+  cores.each(readers + 1, n => {
+    var words = Handle.new()
+    if n == readers {
+      while words.get("done") != readers {
+        _ = keep_counting(keys[..map_size / 10], n, Clock.monotonic() + 10ms)
+      }
+    } else {
+      for _ in 0..20 { check_update_is_seen(edit words, "st {n}", "st") }
+      _ = words.add("done", 1)
     }
   })
 }
@@ -230,21 +245,23 @@ fn main() -> u8 {
   }
 
   keys = List.filled_by(map_size, key_of)
-  give_up = Clock.monotonic() + time_for_retries
   with SplitMap = splitmap.new() {
     var words = Handle.new()
     for n in 0..map_size { _ = words.put(keys[n * 7919 % map_size], 0) }
-    var missed = Load.all.filter(load => not keeps_going(keys, load, time))
-    while not missed.is_empty() {
-      if Clock.monotonic() > give_up { panic("the counting or the reads nearly stopped") }
-      missed = missed.filter(load => not keeps_going(keys, load, time))
+    for load in Load.all {
+      if not retry_until(() => keeps_going(keys, load, time)) {
+        panic("the counting or the reads nearly stopped")
+      }
     }
 
-    while not reads_in_nobodys_way_keep_pace(keys, time) {
-      if Clock.monotonic() > give_up { panic("reads that were in nobody's way were slowed") }
+    for beside in [Beside.its_own_updates, Beside.a_count_of_the_next_keys] {
+      if not retry_until(() => keeps_pace(keys, beside, time)) {
+        panic("reads that were in nobody's way were slowed")
+      }
     }
 
     check_own_updates_are_seen()
+    check_many_readers(keys)
   }
 
   0

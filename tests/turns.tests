@@ -1,7 +1,10 @@
 // When a read pauses. A call can be made to wait for a read on one thread, by setting its clock
 // back.
 
+import cores
+import sim
 import splitmap { Handle, SplitMap, Tuning }
+import tasks
 import ./clocks { TickingClock }
 
 // These small blocks make a read of all 100 keys a wide one.
@@ -61,4 +64,40 @@ test "a leaf splits at once if a read holds up a call for a key that it didn't w
 
   hold_up("tern")
   expect splitmap.shape().leaves.map(leaf => leaf.start) == ["", "tern"]
+}
+
+// Adds to a key and then reads, a few times. Another thread's add may come between the two.
+fn expect_fresh_reads(start: Int) {
+  var words = Handle.new()
+  for _ in 0..3 {
+    sum = words.add("k50", 1)
+    entries = words.range("k{start.zero_pad(2)}").entries()
+    expect entries.size == 100 - start and entries[50 - start].key == "k50"
+    expect sum <= entries[50 - start].value <= (words.get("k50") else 0)
+  }
+}
+
+test "reads that take turns get their own range, with every update that came before" {
+  _ = filled()
+  hold_up("k50")
+  _ = simulate(only: [], () => cores.map([0, 0, 0, 1], expect_fresh_reads))
+}
+
+test "a read can't share a snapshot from another map" {
+  stray = filled()
+  with SplitMap = splitmap.new(Tuning { block_capacity: 2 }) {
+    _ = filled()
+    hold_up("k50")
+    sim.allow_panics(1)
+    were_read = simulate(only: [], () => cores.map([true, true, false], is_own => {
+      tasks.isolated(() => {
+        var words = if is_own { Handle.new() } else { copy stray }
+        words.range("").size() == 100
+      }) catch _ {
+        false
+      }
+    }))
+
+    expect were_read == [true, true, false]
+  }
 }
