@@ -13,8 +13,8 @@ import ./snapshots { Reading }
 // Reads that take turns hold their locks for about one part in this many of the time, between them.
 const parts = 4
 
-// A thread that has slept on a lock takes about this long to wake, which a pause has to allow for.
-const wake_micros = 50
+// A thread that has slept on a lock can take this long to wake, which a pause has to allow for.
+const wake_micros = 150
 
 pub data Pause { start: Int, micros: Int }
 
