@@ -77,7 +77,7 @@ The proofs cover what happens at one leaf under its lock, and the steps of one c
 
 ### Proved
 - **Lookups and updates.** A leaf serves a call exactly when it's live, it has the handle's map id, and its span has the key. Otherwise the call is told to retry, and nothing there changes. A call is served once, and returns its key's value as the table above says. No other entry changes. That holds whatever the hint says, and in four bytes or eight: an `add` gives the exact sum, or fails and changes nothing.
-- **A handle keeps to its map's id.** Every call passes on the id that the handle was made with. A range takes no entry unless its first leaf has that id.
+- **A handle keeps to its map's id.** Every call passes on the id that the handle was made with. A range takes no entry, and shares no snapshot, until it has seen that the map has that id.
 - **Order.** Keys compare as their bytes do, and a leaf never holds a key twice, or one that's outside its span.
 - **Splits and joins keep the contents.** Each entry of the whole leaf, and each key of its span, is in just one of the two halves, and they have nothing else. The leaf that's cut off or retired is the very one that's then put in or merged.
 - **Thresholds.** A leaf splits only if its score is above the threshold, and retires into a neighbor only if its score is below minus the threshold. An event moves a score by the points in the tuning, and only a wait can raise it, apart from a return to 0.
@@ -87,15 +87,15 @@ The proofs cover what happens at one leaf under its lock, and the steps of one c
 - **A leaf's storage doesn't panic** as it looks up, updates, splits, joins or copies its entries, given keys that are text and enough memory.
 
 ### Where the proofs stop
-- **Locks.** The proofs assume that a lock gives one thread sole use of its leaf. No claim can see an `atomic` block, so it's only tested that a range read, a split or a join holds all of its locks throughout. That's what makes a range come from *one instant*, and hides entries that are on their way between leaves. A range read is proved to take all of its entries in one call of `check_and_copy`, made by `copy_at_once` or `share_or_copy`, whose bodies are such a block and nothing else.
+- **Locks.** The proofs assume that a lock gives one thread sole use of its leaf. No claim can see an `atomic` block, so it's only tested that a range read, a split or a join holds all of its locks throughout. That's what makes a range come from *one instant*, makes a shared snapshot no older than the call that shares it, and hides entries that are on their way between leaves. A range read is proved to take all of its entries in one call of `check_and_copy`, made by `copy_at_once` or `share_or_copy`, whose bodies are such a block and nothing else.
 - **The whole map.** It's only tested that the leaves together cover every key once, and that the current tree leads to them. So it's also only tested that no update is lost among threads, and that a call's retries come to an end.
 - **The `Slots` port** carries no claims. A leaf's side and its caller's side are each proved, and Stet passes the calls between them.
-- **Two handovers,** of one line each, are only tested: that a new map gets your tuning, and that `each` gives each entry to your function.
+- **Some handovers,** of one line each, are only tested: that a new map gets your tuning, that `each` gives each entry to your function, and that the root slot passes its calls on to the list of turns.
 
 ### Checked at run time
-Every range read checks that each leaf that it copies still has the span that it saw before, and the claims about ranges rest on that. It's also checked that only neighbors join, a new leaf goes in an empty slot, the current tree names only live leaves, a new key is valid text, scores and counts don't overflow, and indexes outside a leaf's storage are in range. If one of these failed with a lock held, it would end the process.
+Every range read checks that each leaf that it copies still has the span that it saw before, or that a snapshot which it shares has its own bounds, and the claims about ranges rest on that. It's also checked that only neighbors join, a new leaf goes in an empty slot, the current tree names only live leaves, a new key is valid text, scores and counts don't overflow, and indexes outside a leaf's storage are in range. If one of these failed with a lock held, it would end the process.
 
 ### Only tested
-Besides the above: that no two maps have the same id, that a call under another map ends in a panic, noticing a wait, passing it to the score and acting on the result, where a leaf splits, which neighbor it joins, that the locks follow the traffic, that hints save searches, that sections stay small, and `shape`.
+Besides the above: that no two maps have the same id, that a call under another map ends in a panic, noticing a wait, passing it to the score and acting on the result, where a leaf splits, which neighbor it joins, that the locks follow the traffic, when reads pause and for how long, that counting and reading both keep going, that hints save searches, that sections stay small, and `shape`.
 
-The tests compare the map with plain models, look for a single order that explains the answers of simulated threads, and run real threads through many splits and joins. With the default tuning, they check that busy leaves split, that scanned and quiet ones join, and that the locks move on once all are in use. Scripts check that calls stay quick in a large map, and that another package can build on this one.
+The tests compare the map with plain models, look for a single order that explains the answers of simulated threads, and run real threads through many splits and joins. With the default tuning, they check that busy leaves split, that scanned and quiet ones join, and that the locks move on once all are in use. Scripts check that calls stay quick in a large map, that counting and busy readers keep their rates (if there are four cores), and that another package can build on this one.

@@ -156,6 +156,7 @@ pub fn Handle.remove(edit self, key: Str) -> Int? uses Slots, Clock {
 
 // Returns the entries from `start` up to `end`, which is left out, as they stood at one instant
 // during the call. With no `end` it reads to the last key, so `range("")` reads the whole map.
+// A wide read takes longer while such reads are holding up other calls.
 pub fn Handle.range(edit self, start: Str, end: Str? = none) -> Snapshot uses Slots, Clock {
   // Its keys are within the bounds, and it asks for all that are. Any snapshot is sorted.
   claim every pair in result.pairs() { is_between(pair.key, start, end) }

@@ -21,6 +21,10 @@ pub data Pause { start: Int, micros: Int }
 // What a read offers to others while it pauses. Turns are numbered in the order that they're taken.
 type Offer { turn: Int, pause: Pause, reading: Reading }
 
+spec fn Offer.is_in(self, offers: [Offer]) -> Bool {
+  any other in offers { identical(other, self) }
+}
+
 pub type Turns { taken: Int = 0, offers: List<Offer> = [] }
   claim every offer in @offers { offer.turn <= @taken }
 
@@ -53,6 +57,9 @@ pub fn Turns.offer(
   now: Int,
 ) -> (Int, Pause) {
   claim result.0 == @taken and @taken == old @taken + 1
+  claim every offer in @offers {
+    offer.is_in(old @offers) or (offer.turn == @taken and identical(offer.reading, reading))
+  }
 
   // A pause that ended during this read still counts, since its reader is likely waiting for the
   // locks. One that ended earlier may be that of a task that was stopped.
@@ -67,7 +74,11 @@ pub fn Turns.offer(
 }
 
 // Lets go of a turn's reading, so that the map doesn't keep a snapshot that nobody wants.
-pub fn Turns.withdraw(edit self, turn: Int) { @offers.retain(offer => offer.turn != turn) }
+pub fn Turns.withdraw(edit self, turn: Int) {
+  claim @taken == old @taken and every offer in @offers { offer.is_in(old @offers) }
+
+  @offers.retain(offer => offer.turn != turn)
+}
 
 // No real clock can be read this often. It ends a pause under a test's clock that stands still.
 const most_readings_per_micro = 200

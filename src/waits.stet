@@ -2,7 +2,7 @@
 //
 // A lock doesn't say whether it was free, so a call knocks first: it takes the leaf's lock, lets go
 // at once, and sees how long that took. That costs about as much as the call itself, so only a
-// sample of the calls do it, and only those are scored.
+// sample of the calls do it, and those are scored.
 
 import ../splitmap { Slots }
 import ./holds { Look }
@@ -15,7 +15,7 @@ import ./tuning { Event }
 const shortest_wait_micros = 2
 
 // Chooses which of one thread's calls are timed. The first one is. A call that's only watched
-// doesn't knock and isn't scored, but notes when it arrived.
+// doesn't knock, but notes when it arrived, in case a wide read holds it up.
 pub type Sampler { calls_to_skip: Int = 0, calls_to_watch: Int = 0, look: Look = Look {} }
 
 pub fn Sampler.new() -> Sampler { Sampler {} }
