@@ -23,6 +23,7 @@
 - A leaf that nobody visits stays as it is, until the map runs out of locks.
 - A range read holds up calls to its leaves while it copies their values. Reading nine million keys during updates took 8 to 32 ms.
 - A read of fewer than 32 blocks (2,000 to 4,000 keys) never pauses. It competes for its locks as any other call does.
+- A pause lasts a few times as long as its read held the locks, times the number of reads that are pausing, plus up to a millisecond.
 - A lookup counts as an update does in making wide reads take turns. Reads don't take turns just for other reads.
 - Reads only share a snapshot if their bounds are the same. Those with different bounds each need a turn, so they slow in proportion to their number. A shared read adds nothing to any score.
 - A `block_capacity` above 128 is the same as 128.

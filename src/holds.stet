@@ -18,7 +18,8 @@ pub const most_micros_per_block = 2
 const calls_watched_per_block = 8
 
 // One call that's held up makes this many wide reads of its leaf take turns, since a thread that's
-// counting may happen to miss a few of them.
+// counting may happen to miss a few of them. If the read didn't want its key, it's just one, since
+// the leaf is about to split.
 const turns_per_holdup = 4
 
 // When a thread last read the clock, and whether that was as its current call arrived.
@@ -56,9 +57,9 @@ pub fn Holds.note_hold(edit self, span: Span, blocks: Size, now: Int) {
 // Notes a call whose thread last looked at the clock before a read `ended`, and returns for how
 // many more calls it should watch the clock. Unless it looked as it arrived, it may not have waited
 // at all, and that read may even have been its own.
-pub fn Holds.note_call(edit self, look: Look) -> Int {
+pub fn Holds.note_call(edit self, look: Look, key: Probe) -> Int {
   if not look.is_arrival { return @blocks }
-  @turns = turns_per_holdup
+  @turns = if @was_needless(look, key) { max(@turns, 1) } else { turns_per_holdup }
   calls_watched_per_block * @blocks
 }
 

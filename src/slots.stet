@@ -136,7 +136,7 @@ pub fn Slot.width(self, _slot: Int, span: Span) -> Int { @leaf?.entries.width_of
 // A wait for a read of other keys is scored whether or not it was in the sample, so that the leaf
 // soon splits and the reads can stop pausing.
 pub fn Slot.note_call(edit self, _slot: Int, look: Look, key: Probe) -> (Int, Pressure) {
-  calls_to_watch = @holds.note_call(look)
+  calls_to_watch = @holds.note_call(look, key)
   edit leaf = @leaf else return (calls_to_watch, :steady)
   (calls_to_watch, leaf.record(if @holds.was_needless(look, key) { :waited } else { none }))
 }

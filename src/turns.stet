@@ -13,8 +13,11 @@ import ./snapshots { Reading }
 // Reads that take turns hold their locks for about one part in this many of the time, between them.
 const parts = 4
 
-// A thread that has slept on a lock can take this long to wake, which a pause has to allow for.
-const wake_micros = 150
+// A pause also allows for a thread that has slept on a lock to wake, which on a busy machine can
+// take a millisecond. That's too long for a read that's seldom in the way, so the allowance grows
+// by a step with each turn that follows another.
+const wake_step_micros = 50
+const most_wake_micros = 1000
 
 pub data Pause { start: Int, micros: Int }
 
@@ -25,7 +28,12 @@ spec fn Offer.is_in(self, offers: [Offer]) -> Bool {
   any other in offers { identical(other, self) }
 }
 
-pub type Turns { taken: Int = 0, offers: List<Offer> = [] }
+pub type Turns {
+  taken: Int = 0,
+  offers: List<Offer> = [],
+  wake_micros: Int = 0,
+  paused_until: Int = 0,
+}
   claim every offer in @offers { offer.turn <= @taken }
 
 pub fn Turns.new() -> Turns { Turns {} }
@@ -65,9 +73,13 @@ pub fn Turns.offer(
   // locks. One that ended earlier may be that of a task that was stopped.
   @offers.retain(other => began - other.pause.start < other.pause.micros)
 
+  if began - @paused_until > most_wake_micros { @wake_micros = 0 }
+  @wake_micros = min(@wake_micros + wake_step_micros, most_wake_micros)
+
   // A longer hold means that the thread wasn't running, as when the process is suspended.
   held = min(now - began, most_micros_per_block * blocks)
-  pause = Pause { start: now, micros: wake_micros + held * (parts * (@offers.size + 1) - 1) }
+  pause = Pause { start: now, micros: @wake_micros + held * (parts * (@offers.size + 1) - 1) }
+  @paused_until = now + pause.micros
   @taken += 1
   @offers.push(Offer { turn: @taken, pause, reading })
   (@taken, pause)

@@ -35,7 +35,7 @@ type Hold = Int where 10 <= it <= 5000
 test "a long read counts the readers that it has kept waiting" {
   var turns = Turns.new()
   _ = turns.start_pause(10, 0, 10)
-  expect turns.start_pause(1000, 10, 1010).micros == wake_micros + 7000
+  expect turns.start_pause(1000, 10, 1010).micros == 2 * wake_step_micros + 7000
 }
 
 // The readers all start at once, read back to back, and get the locks in the order that they ask.
@@ -49,13 +49,24 @@ test "any number of readers leave the locks free most of the time, and each gets
     began = max(now, asks_at[reader])
     now = began + holds[reader]
     pause = turns.start_pause(holds[reader], began, now)
-    expect pause.micros <= wake_micros + parts * holds.size * holds[reader]
+    expect pause.micros <= most_wake_micros + parts * holds.size * holds[reader]
     asks_at[reader] = now + pause.micros
     held += holds[reader]
   }
 
   // Each reader's last pause is still to come, and its first didn't know of all the others.
   expect 3 * (held - 2 * holds.sum()) <= now
+}
+
+test "the allowance for waking grows while turns follow each other, and then starts again" {
+  var turns = Turns.new(), now = 0
+  for turn in 1..=30 {
+    pause = turns.start_pause(10, now, now)
+    expect pause.micros == min(50 * turn, 1000)
+    now += pause.micros
+  }
+
+  expect turns.start_pause(10, now + 2000, now + 2000).micros == 50
 }
 
 test "a hold that's far too long for its blocks doesn't make a long pause" {
