@@ -58,7 +58,7 @@ In bench/dictionary, four threads count 40 million words from a vocabulary of a 
     stet build bench/dictionary/main.stet -o tmp/dictionary
     tmp/dictionary 3
 
-While three threads read a million keys back to back, one that counts them keeps about half of its rate, and each reader finishes about 130 reads a second. On 100,000 keys it's about half too, and 500 reads. That needs a core for each thread. The argument here is how many milliseconds each run lasts.
+While three threads read a million keys back to back, one that counts them keeps about half of its rate, and each reader finishes 100 reads a second or more. On 100,000 keys it keeps about half too, and each finishes 400 or more. That needs a core for each thread. The argument here is how many milliseconds each run lasts.
 
     stet build test/busy_readers.stet -o tmp/busy_readers
     tmp/busy_readers 2000
