@@ -1,17 +1,20 @@
 # Notes
 
 ## Open questions
-- May a read spin while it pauses for the counting? It does today, so it keeps its core busy, and with more threads than cores it takes time from the others. The alternative is to sleep, but then a function that reads a range would have to list another port, and couldn't be called where waits aren't allowed.
+None.
 
 ## Rules that must always hold
-1. No update is lost or applied twice, however many threads make them at once.
+1. No update is lost or applied twice, however many threads make them at once, and whether it's in a batch or not.
 2. A range read gives me sorted, distinct keys, exactly as they stood at one instant during my call, with every update that had returned before I called.
 3. A split or a join never changes what's in the map.
 4. A leaf splits or joins only when its score has crossed its threshold.
 5. If my call reaches a retired leaf, it retries before it touches any data.
-6. The map keeps adapting: when the busy keys move, the locks follow them.
+6. The map keeps adapting: when the busy keys move, the locks follow them, even if the traffic is all batches.
 7. A handle never reads or changes a map other than its own.
 8. However many editors read, my counting keeps going, and so do their reads. With the default tuning and a core for each thread, counting keeps a fifth of its rate on a million keys and a tenth on 100,000, and each reader of those keys finishes 20 reads a second.
+9. Everyone sees all of my batch or none of it, and nobody sees any of one that failed. It takes effect, or fails, at one instant during my call.
+10. My batch's steps run in order, and it fails only at the first wrong check or sum that doesn't fit. A split or a join never makes it fail, it never deadlocks, and it may be of any size.
+11. Counting, batches and reads all keep going beside each other. With the default tuning, a core for each thread and a million keys, counting by batches of 1,000 adds is at least a third as quick as by single adds, and keeps a fifth of its rate beside three readers of the whole map. Beside two threads that apply such batches, single adds keep a tenth of their rate. Each of those readers and threads finishes 20 a second.
 
 ## Other rules
 - Keys are in the order of their UTF-8 bytes, so "Zebra" comes before "apple". The empty text is a key.
