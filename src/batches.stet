@@ -1,6 +1,6 @@
 // A batch, and what its steps do to the values of their keys. Nothing here touches a map.
 
-import ./entries { Request }
+import ./entries { Request, value_after }
 
 // A step names a key by its number in the batch. A merge's own key is the one that's added to.
 data Step { key: Size, action: Action }
@@ -112,13 +112,88 @@ pub type Verdict = succeeded(Effect) | failed(BatchFailure)
 
 pub data Effect { answers: List<Int?>, values: List<Int?> }
 
+// The sum that an add or a merge would make, even if it doesn't fit in an Int.
+spec fn Step.sum(self, values: [Int?]) -> Int? {
+  match @action {
+    :request(:add(amount)) => (value_in(values, @key) else 0) + amount
+    :merge_from(source) if source != @key and value_in(values, source) is some(amount) =>
+      (value_in(values, @key) else 0) + amount
+    else => none
+  }
+}
+
+spec fn value_in(values: [Int?], key: Int) -> Int? { values.get(key) else none }
+
+spec fn Step.overflows(self, values: [Int?]) -> Bool {
+  @sum(values) is some(sum) and not (Int.min_value() <= sum <= Int.max_value())
+}
+
+spec fn Step.is_wrong_check(self, values: [Int?]) -> Bool {
+  @action is :check(expected) and value_in(values, @key) != expected
+}
+
+spec fn Step.is_failed_by(self, values: [Int?], reason: FailureReason) -> Bool {
+  match reason {
+    :overflow => @overflows(values)
+    :wrong_check(found) => @is_wrong_check(values) and found == value_in(values, @key)
+  }
+}
+
+spec fn Step.passes(self, values: [Int?]) -> Bool {
+  not @overflows(values) and not @is_wrong_check(values)
+}
+
+spec fn Step.passes_with(self, values: [Int?], answer: Int?) -> Bool {
+  @passes(values) and answer == (@sum(values) else value_in(values, @key))
+}
+
+// The value that a step which passes leaves `key` with.
+spec fn Step.leaves(self, values: [Int?], key: Int) -> Int? {
+  match @action {
+    :request(request) if key == @key => value_after(request, value_in(values, key))
+    :merge_from(_) if key == @key => @sum(values) else value_in(values, key)
+    :merge_from(source) if key == source => none
+    else => value_in(values, key)
+  }
+}
+
+// The values once the first `count` steps have passed.
+spec fn Batch.values_at(self, start: [Int?], count: Int) -> [Int?] {
+  claim result.size == start.size
+
+  step = @steps.get(count - 1) else return start
+  before = @values_at(start, count - 1)
+  range_list(0, start.size).map(key => step.leaves(before, key))
+}
+
+// Whether this is what should come of the batch, if its keys have the values in `start`.
+pub spec fn Verdict.is_due(self, batch: Batch, start: [Int?]) -> Bool {
+  match self {
+    :succeeded(effect) => effect.values == batch.values_at(start, batch.steps.size)
+      and effect.answers.size == batch.steps.size
+      and every at, step in batch.steps {
+        step.passes_with(batch.values_at(start, at), effect.answers[at])
+      }
+    :failed(failure) => batch.steps.get(failure.position) is some(step)
+      and step.is_failed_by(batch.values_at(start, failure.position), failure.reason)
+      and every at in 0..failure.position { batch.steps[at].passes(batch.values_at(start, at)) }
+  }
+}
+
 // Works out what the batch does if its keys have the values in `start`.
 pub fn run(batch: Batch, start: [Int?]) -> Verdict {
   require start.size == batch.keys.size
+  claim never panics
+  claim result.is_due(batch, start)
 
   var values = copy start, answers = List<Int?>()
   answers.reserve(batch.steps.size)
   for position, step in batch.steps {
+    invariant values == batch.values_at(start, position) and answers.size == position
+    invariant every at in 0..position {
+      batch.steps[at].passes_with(batch.values_at(start, at), answers[at])
+    }
+
     answers.push(step.carry_out(edit values) catch reason {
       return :failed(BatchFailure { position, reason })
     })
@@ -129,6 +204,17 @@ pub fn run(batch: Batch, start: [Int?]) -> Verdict {
 
 // Returns the step's answer.
 inline fn Step.carry_out(self, edit values: [Int?]) -> Int? fails FailureReason {
+  proved require @is_within(values.size)
+  claim if succeeds {
+    @passes_with(old values, result)
+      and every key, value in values { value == @leaves(old values, key) }
+  }
+
+  claim if fails FailureReason(reason) { @is_failed_by(old values, reason) }
+
+  // A merge neither loses a count nor makes one up.
+  claim if succeeds and @action is :merge_from(_) { total(values) == total(old values) }
+
   previous = values[@key]
   match @action {
     :request(:get) => previous
@@ -143,6 +229,8 @@ inline fn Step.carry_out(self, edit values: [Int?]) -> Int? fails FailureReason 
     }
   }
 }
+
+spec fn total(values: [Int?]) -> Int { values.sum(value => value else 0) }
 
 inline fn add_to(edit value: Int?, amount: Int) -> Int fails FailureReason {
   sum = (value else 0).checked_add(amount) else fail :overflow
