@@ -10,6 +10,8 @@
 
 pub module
 
+import ./src/batches
+import ./src/commits
 import ./src/entries { Outcome, Request, Spot }
 import ./src/hints { Hint, Hints }
 import ./src/keys { Key, Probe, Span }
@@ -21,6 +23,9 @@ import ./src/snapshots
 import ./src/tuning { most_leaves }
 import ./src/waits { Sampler }
 
+pub type Batch = batches.Batch
+pub type BatchFailure = batches.BatchFailure
+pub type FailureReason = batches.FailureReason
 pub type Entry = snapshots.Entry
 pub type Snapshot = snapshots.Snapshot
 pub type Tuning = tuning.Tuning
@@ -70,7 +75,7 @@ internal locked port Slots = Slot {
 
 // Nothing else returns, changes or moves an entry, so the claims on these functions cover every
 // call.
-claim never uses Slots.serve except [Handle.call]
+claim never uses Slots.serve except [Handle.call, commits.apply]
 claim never uses Slots.scan except [scans.try_read]
 claim never uses Slots.reading_since except [scans.try_read]
 claim never uses Slots.offer except [scans.try_read]
@@ -122,36 +127,52 @@ Overflow is Shown {
 
 // Returns the key's value, or none if it isn't in the map.
 pub fn Handle.get(edit self, key: Str) -> Int? uses Slots, Clock {
-  claim is_one_call(key, :get) and last Handle.call returned previous and previous == result
+  claim is_one_call(key, :get) and last Handle.call returned (previous, _) and previous == result
 
-  @call(key, :get)
+  @call(key, :get).0
 }
 
 // Sets the key's value, and returns the one that it replaces.
 pub fn Handle.put(edit self, key: Str, value: Int) -> Int? uses Slots, Clock {
-  claim is_one_call(key, :put(value)) and last Handle.call returned previous and previous == result
+  claim is_one_call(key, :put(value))
+    and last Handle.call returned (previous, _)
+    and previous == result
 
-  @call(key, :put(value))
+  @call(key, :put(value)).0
 }
 
 // Adds to the key's value in one step, and returns the sum. A new key starts from 0. If the sum
 // doesn't fit, the value stays as it was.
 pub fn Handle.add(edit self, key: Str, amount: Int) -> Int fails Overflow uses Slots, Clock {
   claim is_one_call(key, :add(amount))
-  claim any Handle.call returned previous {
+  claim any Handle.call returned (previous, _) {
     sum = (previous else 0) + amount
     if Int.min_value() <= sum <= Int.max_value() { succeeds and result == sum } else { fails }
   }
 
-  previous = @call(key, :add(amount)) else 0
+  previous = @call(key, :add(amount)).0 else 0
   previous.checked_add(amount) else fail Overflow {}
 }
 
 // Removes the key, and returns the value that it had.
 pub fn Handle.remove(edit self, key: Str) -> Int? uses Slots, Clock {
-  claim is_one_call(key, :remove) and last Handle.call returned previous and previous == result
+  claim is_one_call(key, :remove) and last Handle.call returned (previous, _) and previous == result
 
-  @call(key, :remove)
+  @call(key, :remove).0
+}
+
+// Carries out all of the batch's steps at one instant during the call, and returns an answer for
+// each. If a check is wrong or a sum doesn't fit, it fails and changes nothing.
+pub fn Handle.apply(edit self, batch: Batch) -> List<Int?> fails BatchFailure uses Slots, Clock {
+  // Each key is looked up as by `get`, before the batch holds any lock. That does the slow part of
+  // the work while others can still get in, and it scores the batch's waits.
+  lookups = batches.keys_of(batch).map(key => @call(key, :get).1)
+  if lookups.is_empty() { @check_map() }
+
+  match commits.apply(@map, batch, lookups) {
+    :succeeded(effect) => effect.answers
+    :failed(failure) => fail failure
+  }
 }
 
 // Returns the entries from `start` up to `end`, which is left out, as they stood at one instant
@@ -221,8 +242,8 @@ spec fn is_one_call(key: Str, request: Request) -> Bool {
   Handle.call.calls.size == 1 and Handle.call(_, key, request) called
 }
 
-// Takes a request to the key's leaf, and returns the value that the key had before.
-inline fn Handle.call(edit self, text: Str, request: Request) -> Int? {
+// Takes a request to the key's leaf, and returns the value that the key had before, and where.
+inline fn Handle.call(edit self, text: Str, request: Request) -> (Int?, Hint) {
   // It asks until a leaf serves it, and never again, so the request is carried out just once.
   claim before Slots.serve(_, map, _, probe, _, asked) {
     map == old @map
@@ -231,7 +252,7 @@ inline fn Handle.call(edit self, text: Str, request: Request) -> Int? {
       and Slots.serve never returned :served(_, _, _)
   }
 
-  claim last Slots.serve returned :served(outcome, _, _) and outcome.previous == result
+  claim last Slots.serve returned :served(outcome, _, _) and outcome.previous == result.0
 
   key = Probe.of(text)
   hash = key.hash()
@@ -243,7 +264,7 @@ inline fn Handle.call(edit self, text: Str, request: Request) -> Int? {
         @sampler.watch(slot, key, read_ended)
         if found is some(spot) { @hints.remember(hash, Hint { slot, spot }) }
         reshaping.relieve(slot, key, pressure)
-        return previous
+        return (previous, Hint { slot, spot: found else hint.spot })
       }
       :retry => hint = Hint { slot: @reroute(key, slot), spot: Spot.unknown() }
     }

@@ -204,7 +204,7 @@ test "the map agrees with a plain Map, however it's reshaped" (steps: List<Step>
       match step {
         :call(at, request) => {
           (key, previous) = (letters[at], copy model.get(letters[at]))
-          expect words.call(key, request) == previous
+          expect words.call(key, request).0 == previous
           match request {
             :get => {}
             :put(value) => model[key] = value

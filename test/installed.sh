@@ -17,7 +17,7 @@ mv trusted package.stet
 cat > tally.stet <<'END'
 pub module
 
-import local/splitmap { Handle, Overflow, Shape, Snapshot }
+import local/splitmap { Batch, BatchFailure, Handle, Overflow, Shape, Snapshot }
 
 pub fn handle() -> Handle { Handle.new() }
 
@@ -28,6 +28,12 @@ pub fn put(edit words: Handle) -> Int? { words.put("a", 1) }
 pub fn add(edit words: Handle) -> Int fails Overflow { words.add("a", 1) }
 
 pub fn remove(edit words: Handle) -> Int? { words.remove("a") }
+
+pub fn apply(edit words: Handle) -> List<Int?> fails BatchFailure {
+  var batch = Batch.new()
+  batch.merge("a", "b")
+  words.apply(batch)
+}
 
 pub fn range(edit words: Handle) -> Snapshot { words.range("a") }
 

@@ -2,11 +2,11 @@
 
 import runtime
 import sim
-import splitmap { Entry, Handle, SplitMap }
+import splitmap { Batch, Entry, Handle, SplitMap }
 import tasks
 import ./clocks { TickingClock }
 
-type Call = get | put | add | remove | whole_range | empty_range | prefix
+type Call = get | put | add | remove | whole_range | empty_range | prefix | batch | empty_batch
 
 fn make(edit words: Handle, call: Call) {
   match call {
@@ -17,7 +17,15 @@ fn make(edit words: Handle, call: Call) {
     :whole_range => _ = words.range("")
     :empty_range => _ = words.range("b", "a")
     :prefix => _ = words.with_prefix("h")
+    :batch => _ = words.apply(one_more_heron()) catch _ { panic("the counts are small") }
+    :empty_batch => _ = words.apply(Batch.new()) catch _ { panic("it has no step to fail") }
   }
+}
+
+fn one_more_heron() -> Batch {
+  var batch = Batch.new()
+  batch.add("heron", 1)
+  batch
 }
 
 fn is_refused(words: Handle, call: Call) -> Bool {
@@ -66,6 +74,20 @@ test "a snapshot goes anywhere, and a handle works again under its own map"
   expect words.add("heron", 1) == 6
 }
 
+test "a batch is built outside any map, and applies under each" {
+  batch = one_more_heron()
+  with SplitMap = splitmap.new() {
+    var words = Handle.new()
+    expect words.apply(batch) == [1]
+    with SplitMap = splitmap.new() {
+      var inner = Handle.new()
+      expect is_refused(words, :batch) and inner.apply(batch) == [1]
+    }
+
+    expect words.apply(batch) == [2]
+  }
+}
+
 test "a handle that outlives its map panics under the next" {
   kept = with SplitMap = splitmap.new() { Handle.new() }
   with SplitMap = splitmap.new() { expect is_refused(kept, :add) }
@@ -90,7 +112,7 @@ fn take_steps(steps: Steps, map: Int, edit heron: Int?, edit handles: List<Owned
       if handles[at].map == map {
         make(edit handles[at].words, step.call)
         if step.call is :put { heron = 9 }
-        if step.call is :add { heron = (heron else 0) + 1 }
+        if step.call is :add | :batch { heron = (heron else 0) + 1 }
         if step.call is :remove { heron = none }
       } else {
         expect is_refused(handles[at].words, step.call)

@@ -1,0 +1,87 @@
+// Batches on one thread, as a user sees them.
+
+import splitmap { Batch, BatchFailure, Handle, SplitMap }
+
+with SplitMap = splitmap.new()
+
+const most = Int.max_value()
+
+fn filled(entries: List<(Text, Int)>) -> Handle {
+  var words = Handle.new()
+  for (key, value) in entries { _ = words.put(key, value) }
+  words
+}
+
+fn contents() -> List<(Text, Int)> {
+  var words = Handle.new()
+  words.range("").entries().map(entry => (entry.key, entry.value))
+}
+
+test "steps answer as the single calls do, each time that a batch is applied" {
+  var words = filled([("heron", 5), ("tern", 2)]), batch = Batch.new()
+  batch.add("heron", 1)
+  batch.put("gull", 7)
+  batch.remove("tern")
+  batch.get("tern")
+  batch.add("heron", 10)
+  batch.add("ibis", 0)
+  expect words.apply(batch) == [6, none, 2, none, 16, 0]
+  expect contents() == [("gull", 7), ("heron", 16), ("ibis", 0)]
+  expect words.apply(batch) == [17, 7, none, none, 27, 0]
+}
+
+test "a merge moves one key's count to another" {
+  var words = filled([("receive", 10), ("recieve", 3), ("zero", 0)]), batch = Batch.new()
+  batch.merge("recieve", "receive")
+  batch.merge("recieve", "receive")
+  batch.merge("receive", "receive")
+  batch.merge("teh", "the")
+  batch.merge("zero", "nought")
+  expect words.apply(batch) == [13, 13, 13, none, 0]
+  expect contents() == [("nought", 0), ("receive", 13)]
+}
+
+test "a batch fails at the first sum that doesn't fit, and changes nothing" {
+  var words = filled([("big", most), ("heron", 5)]), long = Batch.new()
+  long.put("new", 1)
+  long.remove("heron")
+  long.add("big", 1)
+  long.add("big", -1)
+  long.check("heron", 99)
+  expect words.apply(long) fails BatchFailure { position: 2, reason: :overflow }
+  expect contents() == [("big", most), ("heron", 5)]
+
+  var merge = Batch.new()
+  merge.merge("heron", "big")
+  expect words.apply(merge) fails BatchFailure { position: 0, reason: :overflow }
+  expect contents() == [("big", most), ("heron", 5)]
+
+  var down_and_up = Batch.new()
+  down_and_up.add("big", -1)
+  down_and_up.add("big", 1)
+  expect words.apply(down_and_up) == [most - 1, most]
+}
+
+test "a batch fails at a wrong check, and says what it found" {
+  var words = filled([("heron", 2), ("ibis", 0)]), prune = Batch.new()
+  prune.check("heron", 1)
+  prune.remove("heron")
+  expect words.apply(prune) fails BatchFailure { position: 0, reason: :wrong_check(2) }
+
+  var late = Batch.new()
+  late.remove("heron")
+  late.check("ibis", none)
+  expect words.apply(late) fails BatchFailure { position: 1, reason: :wrong_check(0) }
+  expect words.get("heron") == 2
+
+  var claim_key = Batch.new()
+  claim_key.check("gull", none)
+  claim_key.put("gull", 1)
+  claim_key.check("gull", 1)
+  expect words.apply(claim_key) == [none, none, 1]
+}
+
+test "an empty batch gives no answers" {
+  var words = Handle.new()
+  expect words.apply(Batch.new()) == []
+}
