@@ -231,3 +231,39 @@ test "the map agrees with a plain Map, however it's reshaped" (steps: List<Step>
     for key in letters { expect handles[0].get(key) == model.get(key) }
   }
 }
+
+fn adding_one_to(keys: [Str]) -> Batch {
+  var batch = Batch.new()
+  for key in keys { batch.add(key, 1) }
+  batch
+}
+
+test "a batch is scored as a lookup of each of its keys" with SplitMap = new(touchy) {
+  var words = three_leaves(), batch = adding_one_to(["a", "g", "a", "h"])
+  if each(false, true) { batch.check("a", none) }
+  (step, scores) = each((0, [-1, 0, -2]), (2, [5, 0, 10]))
+  with Clock = TickingClock { step } {
+    _ = words.apply(batch) catch _ { [] }
+  }
+
+  expect words.routes.slots.map(slot => Slots.score(slot) else 0) == scores
+}
+
+test "a batch whose own waits split its leaf still takes effect once" with SplitMap = new(touchy) {
+  var words = filled()
+  with Clock = TickingClock { step: 2 } {
+    expect words.apply(adding_one_to(["h", "a", "c"])) == [8, 1, 3]
+  }
+
+  expect starts() == ["", "c"]
+  expect letters.map(letter => words.get(letter)) == [1, 1, 3, 3, 4, 5, 6, 8]
+}
+
+test "a batch whose own lookups retire its leaf still takes effect once"
+    with SplitMap = new(touchy) {
+  var words = three_leaves()
+  for _ in 0..9 { _ = words.get("g") }
+  expect words.apply(adding_one_to(["a", "g", "h"])) == [1, 7, 8]
+  expect starts() == ["", "c"]
+  expect letters.map(letter => words.get(letter)) == [1, 1, 2, 3, 4, 5, 7, 8]
+}

@@ -1,6 +1,8 @@
 // Batches on one thread, as a user sees them.
 
-import splitmap { Batch, BatchFailure, Handle, SplitMap }
+import splitmap { Batch, BatchFailure, Handle, SplitMap, Tuning }
+import ./clocks { TickingClock }
+import ./plain_batches { BatchStep, apply_plainly, apply_steps, letters }
 
 with SplitMap = splitmap.new()
 
@@ -84,4 +86,26 @@ test "a batch fails at a wrong check, and says what it found" {
 test "an empty batch gives no answers" {
   var words = Handle.new()
   expect words.apply(Batch.new()) == []
+}
+
+// Drawn steps are cut into short batches, since most long ones fail.
+type Drawn { step: BatchStep, ends_batch: Bool, seems_to_wait: Bool }
+
+test "batches get a plain list's answers, however the map is reshaped" (drawn: List<Drawn>) {
+  tuning = Tuning { sample_every: 1, threshold: 1, wait_points: 2, max_leaves: each(2, 4) }
+  with SplitMap = splitmap.new(Tuning { ..tuning, block_capacity: 2 }) {
+    // The handles take turns, so that each often has an old tree.
+    var handles = [Handle.new(), Handle.new()]
+    var values = List<Int?>.filled(4, none), steps = List<BatchStep>()
+    for turn, next in drawn {
+      steps.push(next.step)
+      if not next.ends_batch { continue }
+      with Clock = TickingClock { step: if next.seems_to_wait { 2 } else { 0 } } {
+        expect apply_steps(edit handles[turn % 2], steps) == apply_plainly(edit values, steps)
+      }
+
+      expect contents() == [0, 1, 2, 3].filter_map(at => (Text(letters[at]), try values[at]))
+      steps.clear()
+    }
+  }
 }

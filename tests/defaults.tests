@@ -1,7 +1,7 @@
 // The locks follow the traffic with the tuning that users get. The limits here are two or three
 // times what that tuning needs, so it can be adjusted but not switched off.
 
-import splitmap { Handle, SplitMap }
+import splitmap { Batch, Handle, SplitMap }
 import ./clocks { TickingClock }
 
 with Clock = TickingClock {}
@@ -37,6 +37,18 @@ test "a leaf splits where its callers wait, and only there" with SplitMap = spli
   expect splitmap.shape().splits == 0
 
   crowd(edit words, 400, 500, 2000)
+  expect leaves_in(400, 500) >= 10
+  expect splitmap.shape().leaves.size == 1 + leaves_in(400, 500)
+}
+
+test "a leaf splits where batches wait, and only there" with SplitMap = splitmap.new() {
+  var words = filled()
+  for round in 0..200 {
+    var batch = Batch.new()
+    for step in 0..10 { batch.add(word(400 + (10 * round + step) * 37 % 100), 1) }
+    with Clock = TickingClock { step: 2, micros: 1000 * round } { _ = words.apply(batch) }
+  }
+
   expect leaves_in(400, 500) >= 10
   expect splitmap.shape().leaves.size == 1 + leaves_in(400, 500)
 }

@@ -5,24 +5,31 @@ import concurrency_check { Call, Timing }
 import cores
 import splitmap { Entry, Handle, SplitMap, Tuning }
 import ./clocks { TickingClock }
+import ./plain_batches { BatchStep, Ending, Letter, apply_plainly, apply_steps, letters }
 
 with Clock = TickingClock {}
 
-const letters = ["a", "b", "c", "d"]
+type Step =
+  | get(Letter)
+  | put(Letter, u8)
+  | add(Letter)
+  | remove(Letter)
+  | range(Letter, Letter?)
+  | batch(BatchSteps)
 
-type Letter = Int where 0 <= it < 4
-type Step = get(Letter) | put(Letter, u8) | add(Letter) | remove(Letter) | range(Letter, Letter?)
+type BatchSteps = List<BatchStep> where it.size <= 4
 type Steps = List<Step> where it.size <= 6
-type Answer = value(Int?) | entries(List<Entry>)
+type Answer = value(Int?) | entries(List<Entry>) | overflow | batch(Ending)
 
 fn run(step: Step) -> Answer {
   var words = Handle.new()
   match step {
     :get(at) => :value(words.get(letters[at]))
     :put(at, value) => :value(words.put(letters[at], value))
-    :add(at) => :value(words.add(letters[at], 1) catch _ { panic("the counts are small") })
+    :add(at) => :value(words.add(letters[at], 1) catch _ { return :overflow })
     :remove(at) => :value(words.remove(letters[at]))
     :range(low, high) => :entries(words.range(letters[low], high.map(at => letters[at])).entries())
+    :batch(steps) => :batch(apply_steps(edit words, steps))
   }
 }
 
@@ -31,7 +38,7 @@ fn run_plainly(edit values: List<Int?>, step: Step) -> Answer {
     :get(at) => :value(values[at])
     :put(at, value) => :value(replace(edit values[at], value))
     :add(at) => {
-      values[at] = (values[at] else 0) + 1
+      values[at] = (values[at] else 0).checked_add(1) else return :overflow
       :value(values[at])
     }
     :remove(at) => :value(values[at].take())
@@ -43,6 +50,7 @@ fn run_plainly(edit values: List<Int?>, step: Step) -> Answer {
 
       :entries(entries)
     }
+    :batch(steps) => :batch(apply_plainly(edit values, steps))
   }
 }
 

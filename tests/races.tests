@@ -1,7 +1,7 @@
 // Several threads at once, in the many orders that the simulator tries.
 
 import cores
-import splitmap { Handle, SplitMap, Tuning }
+import splitmap { Batch, BatchFailure, Handle, SplitMap, Tuning }
 import ./clocks { TickingClock }
 
 with Clock = TickingClock {}
@@ -63,5 +63,47 @@ test "a range read never sees a later update without an earlier one" {
       1 => keep_looking_up()
       else => expect_whole_rounds()
     }))
+  }
+}
+
+fn move_counts(from: Str, to: Str) {
+  var words = Handle.new(), batch = Batch.new()
+  batch.add(from, -1)
+  batch.add(to, 1)
+  for _ in 0..4 { expect words.apply(batch) succeeds }
+}
+
+fn keep_failing() {
+  var words = Handle.new(), batch = Batch.new()
+  batch.put("ghost", 1)
+  batch.add("b", 1)
+  batch.check("ghost", none)
+  for _ in 0..4 {
+    expect words.apply(batch) fails BatchFailure { position: 2, reason: :wrong_check(1) }
+  }
+}
+
+fn expect_whole_batches() {
+  var words = Handle.new(), batch = Batch.new()
+  for letter in letters { batch.get(letter) }
+  for _ in 0..3 {
+    expect words.get("ghost") is none
+    expect words.range("").entries().sum(entry => entry.value) == 0
+    expect words.apply(batch).sum(value => value else 1) == 0
+  }
+}
+
+test "nobody sees part of a batch, whatever order batches name their keys in" {
+  with SplitMap = splitmap.new(Tuning { ..restless, threshold: each(1, 3), wait_points: 8 }) {
+    var words = Handle.new()
+    for letter in letters { _ = words.put(letter, 0) }
+    _ = simulate(only: [], () => cores.map([0, 1, 2, 3], role => match role {
+      0 => move_counts("a", "d")
+      1 => move_counts("d", "b")
+      2 => keep_failing()
+      else => expect_whole_batches()
+    }))
+
+    expect letters.map(letter => words.get(letter)) == [-4, 4, 0, 0]
   }
 }
