@@ -1,8 +1,9 @@
 // Checks that calls stay quick in a large map that no thread waits for, and so has one leaf.
 //
-// It only compares times with each other, so it doesn't depend on how fast the machine is.
+// Apart from the ten seconds that a large batch is allowed, it only compares times with each other,
+// so it doesn't depend on how fast the machine is.
 
-import splitmap { Handle, SplitMap, Tuning }
+import splitmap { Batch, Handle, SplitMap, Tuning }
 
 fn micros_for(work: fn()) -> Int {
   start = Clock.monotonic()
@@ -114,7 +115,43 @@ fn check_every_job() {
   }
 }
 
+const steps = 1_000_000
+
+// Builds and applies a batch that adds 1 to each of the keys, and then fails if it's told to.
+fn count_at_once(edit words: Handle, keys: [Text], should_fail: Bool) -> List<Int?>? {
+  start = Clock.monotonic()
+  var batch = Batch.new()
+  for key in keys { batch.add(key, 1) }
+  if should_fail { batch.check(keys[0], none) }
+  answers = some(words.apply(batch)) catch _ { none }
+
+  time = Clock.monotonic() - start
+  if time > 10s { panic("a batch of a million steps took {time}") }
+  answers
+}
+
+// A stride of 0 makes every step name one key.
+fn check_large_batch(stride: Int) {
+  keys = List.filled_by(steps, n => (n * stride % steps).zero_pad(9))
+  with SplitMap = splitmap.new() {
+    var words = Handle.new()
+    if count_at_once(edit words, keys, true) is not none or words.range("").size() != 0 {
+      panic("a large batch with a wrong check took effect")
+    }
+
+    answers = count_at_once(edit words, keys, false) else panic("a large batch failed")
+    for at, answer in answers {
+      if answer != if stride == 0 { at + 1 } else { 1 } { panic("step {at} had the wrong answer") }
+    }
+
+    var total = 0
+    words.range("").each((_, count) => { total += count })
+    if answers.size != steps or total != steps { panic("a large batch lost a step") }
+  }
+}
+
 fn main() {
+  for stride in [0, 1, steps - 1, 7919] { check_large_batch(stride) }
   check_every_job()
   check_emptying_from_both_ends()
 }
