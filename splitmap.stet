@@ -14,6 +14,7 @@ import ./src/batches
 import ./src/commits
 import ./src/entries { Outcome, Request, Spot }
 import ./src/hints { Hint, Hints }
+import ./src/holds { wide_batch }
 import ./src/keys { Key, Probe, Span }
 import ./src/reshaping
 import ./src/routes { Routes, first_leaf_slot, root_slot }
@@ -59,6 +60,7 @@ internal locked port Slots = Slot {
   are_reads_in_the_way,
   note_start,
   note_hold,
+  note_batch,
   queue,
   reading_since,
   offer,
@@ -162,11 +164,13 @@ pub fn Handle.remove(edit self, key: Str) -> Int? uses Slots, Clock {
 }
 
 // Carries out all of the batch's steps at one instant during the call, and returns an answer for
-// each. If a check is wrong or a sum doesn't fit, it fails and changes nothing.
+// each. If a check is wrong or a sum doesn't fit, it fails and changes nothing. A wide batch
+// takes longer while such batches are holding up other calls.
 pub fn Handle.apply(edit self, batch: Batch) -> List<Int?> fails BatchFailure uses Slots, Clock {
   // Each key is looked up as by `get`, before the batch holds any lock. That does the slow part of
   // the work while others can still get in, and it scores the batch's waits.
-  lookups = batches.keys_of(batch).map(key => @call(key, :get).1)
+  is_wide = batches.width_of(batch) >= wide_batch
+  lookups = batches.keys_of(batch).map(key => @call(key, :get, is_wide).1)
   if lookups.is_empty() { @check_map() }
 
   match commits.apply(@map, batch, lookups) {
@@ -243,7 +247,12 @@ spec fn is_one_call(key: Str, request: Request) -> Bool {
 }
 
 // Takes a request to the key's leaf, and returns the value that the key had before, and where.
-inline fn Handle.call(edit self, text: Str, request: Request) -> (Int?, Hint) {
+inline fn Handle.call(
+  edit self,
+  text: Str,
+  request: Request,
+  is_for_wide_batch: Bool = false,
+) -> (Int?, Hint) {
   // It asks until a leaf serves it, and never again, so the request is carried out just once.
   claim before Slots.serve(_, map, _, probe, _, asked) {
     map == old @map
@@ -260,8 +269,8 @@ inline fn Handle.call(edit self, text: Str, request: Request) -> (Int?, Hint) {
   loop {
     slot = hint.slot
     match Slots.serve(slot, @map, @sampler.observe(slot), key, hint.spot, request) {
-      :served(Outcome { previous, found }, pressure, read_ended) => {
-        @sampler.watch(slot, key, read_ended)
+      :served(Outcome { previous, found }, pressure, hold_ended) => {
+        @sampler.watch(slot, key, hold_ended, is_for_wide_batch)
         if found is some(spot) { @hints.remember(hash, Hint { slot, spot }) }
         reshaping.relieve(slot, key, pressure)
         return (previous, Hint { slot, spot: found else hint.spot })

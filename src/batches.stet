@@ -2,6 +2,9 @@
 
 import ./entries { Request, value_after }
 
+// Working out this many steps takes about as long as reading and writing one key.
+const steps_per_key = 32
+
 // A step names a key by its number in the batch. A merge's own key is the one that's added to.
 data Step { key: Size, action: Action }
 
@@ -106,6 +109,10 @@ fn Batch.number(edit self, key: Str) -> Size {
 
 // Returns each key that the batch names, once. A key's position there is its number.
 pub fn keys_of(batch: Batch) -> read Set<Text> { batch.keys }
+
+// About how long the batch holds its locks, counted in keys. A key takes about as long to read and
+// write as a range read takes to copy a block.
+pub fn width_of(batch: Batch) -> Size { max(batch.keys.size, batch.steps.size / steps_per_key) }
 
 // What comes of a batch. One that succeeds leaves its keys with `values`.
 pub type Verdict = succeeded(Effect) | failed(BatchFailure)

@@ -56,3 +56,11 @@ test "a failure says where and why" {
   expect "{BatchFailure { position: 1, reason: :wrong_check(none) }}"
     == "the check at step 1 found that its key is missing"
 }
+
+test "a batch's width counts its keys, or else its steps" {
+  var batch = Batch.new()
+  for key in ["a", "b", "c"] { batch.get(key) }
+  expect width_of(batch) == 3
+  for _ in 0..3200 { batch.get("a") }
+  expect width_of(batch) == 100
+}

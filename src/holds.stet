@@ -1,14 +1,18 @@
-// Finding out whether wide reads are in the way of other calls.
+// Finding out whether wide reads or wide batches are in the way of other calls.
 //
 // A read can't see who's waiting for its locks, so the calls that waited have to say so. When wide
 // reads of a slot follow each other closely, it tells its callers when the last one ended, and a
 // call that had arrived by then was held up. Reading the clock on every call would slow the
-// counting, so a handle only does that for a while after it has come upon such a read.
+// counting, so a handle only does that for a while after it has come upon such a read. A wide
+// batch tells a slot's callers when it ended in the same way.
 
 import ./keys { Probe, Span }
 
 // A read that copies fewer blocks than this holds its locks for about as long as any other call.
 pub const wide_read = 32
+
+// A batch that's narrower than this is over before those who wait for its locks fall asleep.
+pub const wide_batch = 32
 
 // Copying a block takes about a twentieth of this.
 pub const most_micros_per_block = 2
@@ -31,7 +35,10 @@ pub type Holds {
   recent_until: Int = 0,
   // How many more wide reads have to take turns.
   turns: Size = 0,
-  // The last wide read of this slot that followed another closely or took a turn.
+  // The same, of wide batches.
+  batch_turns: Size = 0,
+  // The last wide batch at this slot, or wide read that followed another closely or took a turn.
+  is_batch: Bool = false,
   span: Span = Span.everything(),
   blocks: Size = 0,
   pub readonly ended: Int = 0,
@@ -50,16 +57,31 @@ pub fn Holds.note_start(edit self, blocks: Size, now: Int) -> Bool {
 
 // Notes a wide read that callers are to be told of.
 pub fn Holds.note_hold(edit self, span: Span, blocks: Size, now: Int) {
-  (@span, @blocks, @ended) = (span, blocks, now)
+  (@is_batch, @span, @blocks, @ended) = (false, span, blocks, now)
   if @turns > 0 { @turns -= 1 }
+}
+
+// Notes a wide batch that callers are to be told of, and returns whether it has to take a turn.
+pub fn Holds.note_batch(edit self, width: Size, now: Int) -> Bool {
+  (@is_batch, @span, @blocks, @ended) = (true, Span.everything(), width, now)
+  if @batch_turns == 0 { return false }
+  @batch_turns -= 1
+  true
 }
 
 // Notes a call whose thread last looked at the clock before a read `ended`, and returns for how
 // many more calls it should watch the clock. Unless it looked as it arrived, it may not have waited
 // at all, and that read may even have been its own.
-pub fn Holds.note_call(edit self, look: Look, key: Probe) -> Int {
+pub fn Holds.note_call(edit self, look: Look, key: Probe, is_for_wide_batch: Bool) -> Int {
+  // Wide batches that paused for each other would get less done than one alone.
+  if @is_batch and is_for_wide_batch { return 0 }
   if not look.is_arrival { return @blocks }
-  @turns = if @was_needless(look, key) { max(@turns, 1) } else { turns_per_holdup }
+  if @is_batch {
+    @batch_turns = turns_per_holdup
+  } else {
+    @turns = if @was_needless(look, key) { max(@turns, 1) } else { turns_per_holdup }
+  }
+
   calls_watched_per_block * @blocks
 }
 

@@ -37,8 +37,8 @@ pub type Slot {
   claim every method except [split, install, retire, absorb] { @leaf?.span == old @leaf?.span }
 
 // `retry` means that the leaf which the caller was routed to has retired or given up the key, or
-// isn't in the caller's map. One that's served also learns when a wide read last let go of the
-// leaf.
+// isn't in the caller's map. One that's served also learns when a wide read or batch last let
+// go of the leaf.
 pub type Reply = retry | served(Outcome, Pressure, Int)
 
 // Returns the slots of an empty map.
@@ -135,8 +135,14 @@ pub fn Slot.width(self, _slot: Int, span: Span) -> Int { @leaf?.entries.width_of
 
 // A wait for a read of other keys is scored whether or not it was in the sample, so that the leaf
 // soon splits and the reads can stop pausing.
-pub fn Slot.note_call(edit self, _slot: Int, look: Look, key: Probe) -> (Int, Pressure) {
-  calls_to_watch = @holds.note_call(look, key)
+pub fn Slot.note_call(
+  edit self,
+  _slot: Int,
+  look: Look,
+  key: Probe,
+  is_for_wide_batch: Bool,
+) -> (Int, Pressure) {
+  calls_to_watch = @holds.note_call(look, key, is_for_wide_batch)
   edit leaf = @leaf else return (calls_to_watch, :steady)
   (calls_to_watch, leaf.record(if @holds.was_needless(look, key) { :waited } else { none }))
 }
@@ -149,6 +155,10 @@ pub fn Slot.note_start(edit self, _slot: Int, blocks: Size, now: Int) -> Bool {
 
 pub fn Slot.note_hold(edit self, _slot: Int, span: Span, blocks: Size, now: Int) {
   @holds.note_hold(span, blocks, now)
+}
+
+pub fn Slot.note_batch(edit self, _slot: Int, width: Size, now: Int) -> Bool {
+  @holds.note_batch(width, now)
 }
 
 pub fn Slot.queue(self, _slot: Int, span: Span) -> (Int, Pause?) { @turns.queue(span) }

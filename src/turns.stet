@@ -1,4 +1,4 @@
-// How wide reads take turns with the calls that they'd otherwise stall.
+// How wide reads and wide batches take turns with the calls that they'd otherwise stall.
 //
 // Such a read pauses after it has let go of its locks, for longer the more of them there are. The
 // whole map has one list of pauses, since reads of different leaves can all hold up one thread.
@@ -90,6 +90,21 @@ pub fn Turns.withdraw(edit self, turn: Int) {
   claim @taken == old @taken and every offer in @offers { offer.is_in(old @offers) }
 
   @offers.retain(offer => offer.turn != turn)
+}
+
+// A batch that holds its locks for longer than this has so many keys that looking them up leaves
+// the locks free for long enough, and one of a million steps mustn't pause for seconds.
+const longest_batch_hold_micros = 10_000
+
+// The allowance for waking would dwarf a batch of a few dozen keys, so it grows with the width.
+const wake_micros_per_key = 2
+
+// Returns the pause for a batch that was in the way from `began` until `now`. It isn't in the map's
+// list, since it has nothing to share.
+pub fn Pause.after_batch(width: Size, began: Int, now: Int) -> Pause {
+  held = min(now - began, longest_batch_hold_micros)
+  wake = min(wake_micros_per_key * width, most_wake_micros)
+  Pause { start: now, micros: wake + held * (parts - 1) }
 }
 
 // No real clock can be read this often. It ends a pause under a test's clock that stands still.

@@ -74,6 +74,12 @@ test "a hold that's far too long for its blocks doesn't make a long pause" {
   expect turns.start_pause(1000, 0, 1h.micros()).micros < 10_000
 }
 
+test "a batch's pause grows with its width and its hold, but never lasts long" {
+  expect Pause.after_batch(100, 5, 15) == Pause { start: 15, micros: 230 }
+  expect Pause.after_batch(1000, 0, 100).micros == 1300
+  expect Pause.after_batch(1_000_000, 0, 1h.micros()).micros == 31_000
+}
+
 test "a pause lasts its time" with Clock = TickingClock { micros: 100 } {
   Pause { start: 100, micros: 70 }.sit_out()
   expect Clock.micros == 170

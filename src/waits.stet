@@ -43,11 +43,17 @@ pub inline fn Sampler.observe(edit self, slot: Int) -> Event? {
   if admitted - arrived >= shortest_wait_micros { :waited } else { :went_straight_in }
 }
 
-// Follows a call for `key` at a leaf that a wide read let go of at `read_ended`, which may have
-// held it up.
-pub inline fn Sampler.watch(edit self, slot: Int, key: Probe, read_ended: Int) {
-  if read_ended <= @look.micros { return }
-  (calls, pressure) = Slots.note_call(slot, @look, key)
+// Follows a call for `key` at a leaf that a wide read or batch let go of at `hold_ended`, which may
+// have held it up.
+pub inline fn Sampler.watch(
+  edit self,
+  slot: Int,
+  key: Probe,
+  hold_ended: Int,
+  is_for_wide_batch: Bool,
+) {
+  if hold_ended <= @look.micros { return }
+  (calls, pressure) = Slots.note_call(slot, @look, key, is_for_wide_batch)
   @calls_to_watch = max(@calls_to_watch, calls)
   reshaping.relieve(slot, key, pressure)
 }

@@ -1,4 +1,4 @@
-// Checks that counting and wide reads both keep going when they want the same keys.
+// Checks that counting, batches and wide reads all keep going when they want the same keys.
 //
 // Its argument is how many milliseconds a run lasts. It compares runs with and without readers, so
 // it doesn't depend on how fast the machine is, but it does need a core for each thread.
@@ -6,11 +6,11 @@
 import cores
 import io
 import random
-import splitmap { Handle, SplitMap }
+import splitmap { Batch, Handle, SplitMap }
 
 const map_size = 1_000_000
 const most_threads = 4
-const least_reads_a_second = 20
+const least_a_second = 20  // Reads or batches, by each of the threads that go on beside a count.
 
 // The gate runs other scripts beside this one at first, so a load that misses is measured again.
 const time_for_retries = 90s
@@ -144,8 +144,7 @@ fn keeps_going(keys: [Text], load: Load, time: Duration) -> Bool {
     "{load}: {median(alone)} adds alone, {median(beside)} beside {median(reads)} reads by each"
   )
 
-  load.part * median(beside) >= median(alone)
-    and 1000 * median(reads) >= least_reads_a_second * time.ms()
+  load.part * median(beside) >= median(alone) and 1000 * median(reads) >= least_a_second * time.ms()
 }
 
 // What goes on beside a reader of "st", without waiting for it.
@@ -181,6 +180,80 @@ fn keeps_pace(keys: [Text], beside: Beside, time: Duration) -> Bool {
   (alone, then) = (median(runs.map(pair => pair.0)), median(runs.map(pair => pair.1)))
   Console.print("{beside}: {alone} reads alone, and {then} beside this")
   4 * then >= 3 * alone
+}
+
+// What a thread does over and over, and how many words it counts each time. A `hot` job counts just
+// one key. `transcripts` and `tens` build each batch anew, and the other batches are built once.
+table Job     | words: Int {
+  adds        | 100
+  transcripts | 1000
+  repeats     | 1000
+  tens        | 10
+  forties     | 40
+  hot_adds    | 100
+  hot_batches | 100_000
+  reads       | 0
+}
+
+// The first of the `jobs` has to keep one `part` in so many of the rate that `alone` has by itself.
+table Mix        | part: Int | alone: Job   | jobs: List<Job> {
+  by_transcripts | 3         | :adds        | [:transcripts]
+  beside_readers | 5         | :transcripts | [:transcripts, :reads, :reads, :reads]
+  beside_batches | 10        | :adds        | [:adds, :transcripts, :transcripts]
+  beside_repeats | 10        | :adds        | [:adds, :repeats, :repeats]
+  beside_forties | 10        | :adds        | [:adds, :forties, :forties]
+  short_and_long | 10        | :tens        | [:tens, :repeats, :repeats]
+  all_at_once    | 10        | :adds        | [:adds, :transcripts, :reads, :reads]
+  mostly_batches | 20        | :transcripts | [:transcripts, :repeats, :repeats, :reads]
+  on_one_key     | 10        | :hot_adds    | [:hot_adds, :hot_batches]
+}
+
+fn draw_batch(keys: [Text], steps: Int, edit rng: random.Rng) -> Batch {
+  var batch = Batch.new()
+  for _ in 0..steps { batch.add(keys[rng.below(keys.size)], 1) }
+  batch
+}
+
+// Returns how many times it did the job. The last of those ended late.
+fn keep_doing(job: Job, all_keys: [Text], seed: Int, end: MonotonicTime) -> Int {
+  keys = if job is :hot_batches | :hot_adds { all_keys[..1] } else { all_keys }
+  var words = Handle.new(), rng = random.new(seed), done = 0
+  kept = draw_batch(keys, job.words, edit rng)
+  loop {
+    match job {
+      :adds | :hot_adds => for _ in 0..job.words { _ = words.add(keys[rng.below(keys.size)], 1) }
+      :transcripts | :tens => _ = words.apply(draw_batch(keys, job.words, edit rng))
+      :repeats | :forties | :hot_batches => _ = words.apply(kept)
+      :reads => _ = words.range("")
+    }
+
+    done += 1
+    if Clock.monotonic() > end { return done }
+  }
+}
+
+// Returns how many times each job was finished in time.
+fn run_jobs(keys: [Text], jobs: [Job], time: Duration) -> List<Int> {
+  before = total()
+  counts = with Finished = Calls { counts: List.filled(jobs.size, 0) } {
+    end = Clock.monotonic() + time
+    cores.each(jobs.size, n => Finished.report(n, keep_doing(jobs[n], keys, n, end)))
+    Finished.by_thread()
+  }
+
+  adds = List.filled_by(jobs.size, n => counts[n] * jobs[n].words).sum()
+  if total() != before + adds { panic("the values don't sum to the number of adds") }
+  counts.map(done => done - 1)
+}
+
+fn all_keep_going(keys: [Text], mix: Mix, time: Duration) -> Bool {
+  runs = List.filled_by(5, _ => (run_jobs(keys, [mix.alone], time), run_jobs(keys, mix.jobs, time)))
+  alone = mix.alone.words * median(runs.map(pair => pair.0[0]))
+  beside = mix.jobs[0].words * median(runs.map(pair => pair.1[0]))
+  others = List.filled_by(mix.jobs.size - 1, n => median(runs.map(pair => pair.1[n + 1])))
+  Console.print("{mix}: {alone} words alone, and {beside} while the others finished {others}")
+
+  mix.part * beside >= alone and others.all(done => 1000 * done >= least_a_second * time.ms())
 }
 
 fn retry_until<E>(is_met: fn() -> Bool fails E) -> Bool fails E {
@@ -257,6 +330,12 @@ fn main() -> u8 {
     for beside in [Beside.its_own_updates, Beside.a_count_of_the_next_keys] {
       if not retry_until(() => keeps_pace(keys, beside, time)) {
         panic("reads that were in nobody's way were slowed")
+      }
+    }
+
+    for mix in Mix.all {
+      if not retry_until(() => all_keep_going(keys, mix, time)) {
+        panic("batches, or the calls beside them, nearly stopped")
       }
     }
 

@@ -1,9 +1,9 @@
-// When a read pauses. A call can be made to wait for a read on one thread, by setting its clock
-// back.
+// When a read or a batch pauses. A call can be made to wait for one on a single thread, by setting
+// its clock back.
 
 import cores
 import sim
-import splitmap { Handle, SplitMap, Tuning }
+import splitmap { Batch, Handle, SplitMap, Tuning }
 import tasks
 import ./clocks { TickingClock }
 
@@ -100,4 +100,62 @@ test "a read can't share a snapshot from another map" {
 
     expect were_read == [true, true, false]
   }
+}
+
+fn batch_of(keys: Int) -> Batch {
+  var batch = Batch.new()
+  for number in 0..keys { batch.add("k{number.zero_pad(2)}", 1) }
+  batch
+}
+
+// A batch that doesn't pause looks at the clock at most about once for each key.
+fn batch_pauses(keys: Int) -> Bool {
+  var words = Handle.new()
+  start = Clock.monotonic_micros()
+  _ = words.apply(batch_of(keys)) catch _ { panic("the counts are small") }
+  Clock.monotonic_micros() - start > 2 * keys
+}
+
+// Applies a wide batch, and then one of `keys` keys that arrived before that had ended.
+fn hold_up_by_batch(keys: Int) {
+  arrival = Clock.monotonic_micros()
+  _ = batch_pauses(100)
+  with Clock = TickingClock { micros: arrival } { _ = batch_pauses(keys) }
+}
+
+test "wide batches pause once they've held up a call, and stop when they no longer do" {
+  _ = filled()
+  for _ in 0..10 { expect not batch_pauses(100) }
+
+  arrival = Clock.monotonic_micros()
+  _ = batch_pauses(100)
+  var other = Handle.new()
+  with Clock = TickingClock { micros: arrival } { _ = other.add("k50", 1) }
+  expect not pauses("k")
+  expect List.filled_by(6, _ => batch_pauses(100)) == [true, true, true, true, false, false]
+}
+
+test "a narrow batch never pauses, and makes wide ones take turns" {
+  _ = filled()
+  hold_up_by_batch(31)
+  for _ in 0..10 { expect not batch_pauses(31) }
+  expect batch_pauses(32)
+}
+
+test "wide batches don't pause for each other, or for their own thread's calls" {
+  var words = filled()
+  hold_up_by_batch(32)
+  for _ in 0..100 {
+    expect not batch_pauses(100)
+    _ = words.add("k50", 1)
+  }
+}
+
+test "wide reads pause once they've held up a batch of any width" {
+  _ = filled()
+  _ = pauses("k")
+  arrival = Clock.monotonic_micros()
+  _ = pauses("k")
+  with Clock = TickingClock { micros: arrival } { _ = batch_pauses(each(1, 100)) }
+  expect pauses("k")
 }
