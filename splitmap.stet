@@ -167,6 +167,20 @@ pub fn Handle.remove(edit self, key: Str) -> Int? uses Slots, Clock {
 // each. If a check is wrong or a sum doesn't fit, it fails and changes nothing. A wide batch
 // takes longer while such batches are holding up other calls.
 pub fn Handle.apply(edit self, batch: Batch) -> List<Int?> fails BatchFailure uses Slots, Clock {
+  claim before Handle.call(_, _, request) { request is :get }
+  claim before commits.apply(map, applied, _) { map == old @map and identical(applied, batch) }
+  claim commits.apply.calls.size == 1
+
+  // Even a batch that's empty is only applied under the handle's own map.
+  claim before commits.apply { Handle.call called or Handle.check_map called }
+  claim if succeeds {
+    last commits.apply returned :succeeded(effect) and effect.answers == result
+  }
+
+  claim if fails BatchFailure(failure) {
+    last commits.apply returned :failed(found) and found == failure
+  }
+
   // Each key is looked up as by `get`, before the batch holds any lock. That does the slow part of
   // the work while others can still get in, and it scores the batch's waits.
   is_wide = batches.width_of(batch) >= wide_batch

@@ -36,6 +36,14 @@ fn Path.of(hints: [Hint]) -> Path {
 // Applies a batch whose keys were last seen where `hints` say. If one has moved to another leaf,
 // it takes every lock, since a large batch that just tried again might never be in time.
 pub fn apply(map: MapId, batch: Batch, hints: [Hint]) -> Verdict {
+  claim never uses Slots.serve except [serve]
+  claim never uses serve except [read_and_write]
+  claim never uses read_and_write except [apply_along, apply_anywhere]
+
+  // Its steps are worked out once, however many times it takes locks.
+  claim batches.run.calls.size == 1
+  claim last batches.run returned worked_out and identical(worked_out, result)
+
   (verdict, pause) = apply_along(map, batch, Path.of(hints)) else apply_anywhere(map, batch, hints)
   if pause is some(owed) { owed.sit_out() }
   verdict
@@ -77,15 +85,46 @@ inline fn commit(map: MapId, batch: Batch, held: [Int], stops: [Stop]) -> (Verdi
 
 // Returns none, and changes nothing, if a key isn't in the leaf that the path has for it.
 inline fn read_and_write(map: MapId, batch: Batch, held: [Int], stops: [Stop]) -> Verdict? {
+  // The steps start from what was just read of each key, and they decide the result.
+  claim before batches.run(applied, start) {
+    identical(applied, batch) and every at, value in start { was_read(at, value) }
+  }
+
+  claim batches.run.calls.size == if result is none { 0 } else { 1 }
+  claim if result is some(returned) {
+    last batches.run returned worked_out and identical(worked_out, returned)
+  }
+
+  // Nothing is written until every step has passed, and then only what the steps left.
+  claim before serve(_, _, _, _, at, request) {
+    request is :get
+      or (last batches.run returned :succeeded(left)
+        and at < left.values.size
+        and sets(request, left.values[at]))
+  }
+
+  // No change is left out.
+  claim if result is some(:succeeded(left)) {
+    every at, value in left.values { was_read(at, value) or was_written(at, value) }
+  }
+
   var found = List<Int?>()
   found.reserve(keys_of(batch).size)
   for at in 0..keys_of(batch).size {
+    invariant found.size == at and every done, value in found { was_read(done, value) }
+
     found.push((try serve(map, batch, held, stops, at, :get)).previous)
   }
 
   verdict = batches.run(batch, found)
   :succeeded(effect) = verdict else return verdict
   for at, value in effect.values {
+    invariant every done in 0..at {
+      was_read(done, effect.values[done]) or was_written(done, effect.values[done])
+    }
+
+    invariant every done, seen in found { was_read(done, seen) }
+
     if value == found[at] { continue }
     request: Request = if value is some(number) { :put(number) } else { :remove }
     if serve(map, batch, held, stops, at, request) is none {
@@ -94,6 +133,20 @@ inline fn read_and_write(map: MapId, batch: Batch, held: [Int], stops: [Stop]) -
   }
 
   verdict
+}
+
+spec fn was_read(key: Int, value: Int?) -> Bool {
+  any serve(_, _, _, _, at, request) returned some(outcome) {
+    at == key and request is :get and outcome.previous == value
+  }
+}
+
+spec fn was_written(key: Int, value: Int?) -> Bool {
+  any serve(_, _, _, _, at, request) returned some(_) { at == key and sets(request, value) }
+}
+
+spec fn sets(request: Request, value: Int?) -> Bool {
+  if value is some(number) { request == :put(number) } else { request is :remove }
 }
 
 inline fn key_at(batch: Batch, at: Size) -> Probe { Probe.of(keys_of(batch).key_at(at)) }
@@ -107,6 +160,17 @@ inline fn serve(
   at: Size,
   request: Request,
 ) -> Outcome? {
+  claim before Slots.serve(_, asked_map, _, probe, _, asked) {
+    asked_map == map and probe.bytes() == keys_of(batch).key_at(at).bytes and asked == request
+  }
+
+  claim Slots.serve.calls.size == 1
+  claim if result is some(outcome) {
+    last Slots.serve returned :served(served, _, _) and served == outcome
+  } else {
+    last Slots.serve returned :retry
+  }
+
   Stop { leaf, spot } = stops[at]
   match Slots.serve(held[leaf], map, none, key_at(batch, at), spot, request) {
     :served(outcome, _, _) => outcome
