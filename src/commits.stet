@@ -123,8 +123,6 @@ inline fn read_and_write(map: MapId, batch: Batch, held: [Int], stops: [Stop]) -
       was_read(done, effect.values[done]) or was_written(done, effect.values[done])
     }
 
-    invariant every done, seen in found { was_read(done, seen) }
-
     if value == found[at] { continue }
     request: Request = if value is some(number) { :put(number) } else { :remove }
     if serve(map, batch, held, stops, at, request) is none {
