@@ -26,9 +26,12 @@ None.
 - A leaf that nobody visits stays as it is, until the map runs out of locks.
 - A range read holds up calls to its leaves while it copies their values. Reading nine million keys during updates took 8 to 32 ms.
 - A read of fewer than 32 blocks (2,000 to 4,000 keys) never pauses. It competes for its locks as any other call does.
-- A pause lasts a few times as long as its read held the locks, times the number of reads that are pausing, plus up to a millisecond.
+- A read's pause lasts a few times as long as its read held the locks, times the number of reads that are pausing, plus up to a millisecond.
 - A lookup counts as an update does in making wide reads take turns. Reads don't take turns just for other reads.
 - Reads only share a snapshot if their bounds are the same. Those with different bounds each need a turn, so they slow in proportion to their number. A shared read adds nothing to any score.
+- A batch's width is the number of its distinct keys, or a 32nd of its steps if that's more. One that's narrower than 32 never pauses.
+- A wider batch pauses after it has taken effect or failed, for three times as long as it held its locks, plus two microseconds for each key of its width up to a millisecond. That's never over 31 ms. Batches don't pause for range reads.
+- A batch holds up every call to its leaves while it reads and writes, which takes a second or two for a million keys. If one of those leaves has just split or joined, it may hold up the whole map.
 - A `block_capacity` above 128 is the same as 128.
-- A call retries as often as its leaves are reshaped under it, with no limit.
+- A call retries as often as its leaves are reshaped under it, with no limit. A batch's lookups do too, but it takes its locks twice at most.
 - Each `with` makes a different map, even if one result of `splitmap.new` provides several.

@@ -2,7 +2,7 @@
 An ordered map from text to Int that many threads use at once, as when they count words. Its keys are kept in separately locked leaves beneath a routing tree. A leaf splits where threads have to wait, and joins a neighbor when it's quiet or often scanned with others, so the locks follow the busy keys as they move.
 
 ## Using it
-Add it with `stet add DIR local/splitmap`, and write `trusted` at the end of its line in your package.stet. Stet only lets a trusted package hold several locks at once, as a range read does. Otherwise it only reads the clock, and takes a unique id for each map from `tasks`.
+Add it with `stet add DIR local/splitmap`, and write `trusted` at the end of its line in your package.stet. Stet only lets a trusted package hold several locks at once, as a range read or a batch does. Otherwise it only reads the clock, and takes a unique id for each map from `tasks`.
 
 ```stet
 import cores
@@ -23,7 +23,7 @@ fn main() {
 ```
 That prints `still 1`, `stood 2` and `tern 1`. Put the `with` around the call that starts the threads. A function that lists its ports writes `uses splitmap.Slots, Clock`, and the one that has the `with` lists `tasks` in place of `Slots`.
 
-A handle belongs to the map whose `with` is nearest where it's made, so it can't be made outside a map. Any call on it under another map panics with "a handle was used under another map than its own", before it reads or changes an entry of either. That holds whether the other map is inside its own or comes after it. Back under its own map, it works as before. Snapshots can be carried anywhere.
+A handle belongs to the map whose `with` is nearest where it's made, so it can't be made outside a map. Any call on it under another map panics with "a handle was used under another map than its own", before it reads or changes an entry of either. That holds whether the other map is inside its own or comes after it. Back under its own map, it works as before. Snapshots and batches can be carried anywhere.
 
 | Call on a handle | What it does |
 |-|-|
@@ -32,6 +32,7 @@ A handle belongs to the map whose `with` is nearest where it's made, so it can't
 | `add(key, amount)` | Adds in one step, and returns the sum. If that doesn't fit, it fails with `Overflow` and changes nothing. |
 | `range(start, end)` | Returns a snapshot of the keys from `start` up to but not including `end`, at one instant. Leave out `end` to read to the last key. |
 | `with_prefix(prefix)` | The same, for the keys that start with `prefix`. |
+| `apply(batch)` | Takes all of a batch's steps at one instant, or none of them. |
 
 A snapshot has `each(visit)`, `entries()` and `size()`. It holds no lock and never changes. `splitmap.shape()` lists the leaves, and `splitmap.new(splitmap.Tuning { … })` changes the scoring (src/tuning.stet).
 
@@ -40,14 +41,57 @@ The demo counts the words of some files, and lists those that start with a prefi
     stet build demo/main.stet -o tmp/demo
     tmp/demo sto demo/transcripts/*.txt
 
+## Changing several words in one step
+A `Batch` is a list of steps, of any length. Building one needs no map, and it can be applied any number of times. This merges a misspelling into its word, and then prunes the words that were seen once. Both are safe while other threads are counting.
+
+```stet
+import local/splitmap { Batch, BatchFailure, Handle, SplitMap }
+
+fn main() {
+  with SplitMap = splitmap.new() {
+    var counts = Handle.new(), transcript = Batch.new()
+    for word in "we receive what we recieve".words() { transcript.add(word, 1) }
+    _ = counts.apply(transcript)
+
+    // No read sees the count in both words, or in neither.
+    var correction = Batch.new()
+    correction.merge("recieve", "receive")
+    _ = counts.apply(correction)
+
+    for entry in counts.range("").entries() {
+      if entry.value != 1 { continue }
+
+      // If the word has been counted again since the snapshot, the check fails and the word stays.
+      var pruning = Batch.new()
+      pruning.check(entry.key, 1)
+      pruning.remove(entry.key)
+      _ = counts.apply(pruning) catch BatchFailure { reason: :wrong_check(_), .. } { continue }
+    }
+
+    counts.range("").each((word, count) => Console.print("{word} {count}"))
+  }
+}
+```
+That prints `receive 2` and `we 2`. Steps run in order, and each sees what the earlier ones did. `apply` returns a `List<Int?>` with one answer for each.
+
+| Step | What it does |
+|-|-|
+| `get(key)`, `put(key, value)`, `add(key, amount)`, `remove(key)` | Acts and answers as the single call does. |
+| `check(key, value)` | Fails the batch unless the key has that value, or is missing if you pass `none`. A key at 0 isn't missing. It answers with the value, or none. |
+| `merge(source, target)` | Removes `source` and adds its value to `target`, which starts from 0 if it's new. Nothing changes if `source` is missing or is `target`. It answers with the value of `target` afterwards, or none. |
+
+At the first wrong check, or sum that doesn't fit, `apply` fails with `BatchFailure { position, reason }`. The position counts from 0, and the reason is `:overflow` or `:wrong_check(found)`. The map is then as it was, and no other call has seen any of that batch. A split or a join never makes a batch fail, and batches never deadlock.
+
 ## How it works
 - **Routing.** Each handle searches the last tree that it saw, with no lock. If the leaf that it reaches has retired or given up the key, it retries, with the current tree if its own is out of date.
 - **Hints.** Once a handle has found 2,000 keys, it takes 128 KB to remember where it finds them, so a common word needs no search. The leaf checks each hint under its lock.
 - **Leaves** keep their entries in blocks of up to 128, and their blocks in sections of up to 1,024, so a change moves little even in a leaf of millions of keys. A block's keys are in one text, and are found by short hashes. Its values take four bytes each until one needs eight.
 - **Scoring.** About one call in 64 times how long its leaf's lock takes. A wait adds 4,000 to the leaf's score, and no wait subtracts 1. A range read of several leaves subtracts 25 from each. A call that's seen to be held up by a wide read of other keys is always scored as a wait, so the two soon have separate leaves.
+- **A batch is scored** as one `get` of each distinct key that it names, whether it succeeds or fails. So about one of its keys in 64 is timed, a wait there adds 4,000 to that key's leaf, and a split is at that key. Taking its locks together isn't scored again, and it loses no points for touching several leaves.
 - **Reshaping.** Above 2,000, a leaf splits at the key where threads collided. Below -2,000, it joins its quieter neighbor. There are at most 255 leaves, and when a crowded one finds no room, the others lose points until idle ones join.
 - **Range reads** lock all of their leaves together, for just long enough to copy the values and share the keys.
-- **Taking turns.** If wide reads of a leaf come back to back, its callers time their arrivals, and mark the leaf when a read has held them up. The next few wide reads of that leaf then pause before they return, so that between them all such reads hold their locks for about a quarter of the time or less. A pause spins on the clock, so it keeps its core busy, and with more threads than cores it takes time from the others. A read that holds nobody up doesn't pause.
+- **Batches** first look up each key by itself, which is the slow part and lets other calls in. Then they lock all of their leaves together, read the keys again, work out the steps, and write what has changed if every step passed. If a key has moved to another leaf in between, the batch takes all of the map's locks instead.
+- **Taking turns.** If wide reads of a leaf come back to back, its callers time their arrivals, and mark the leaf when a read has held them up. The next few wide reads of that leaf then pause before they return, so that between them all such reads hold their locks for about a quarter of the time or less. A pause spins on the clock, so it keeps its core busy, and with more threads than cores it takes time from the others. A read that holds nobody up doesn't pause. A wide batch, of 32 keys or 1,024 steps or more, pauses and spins in the same way once such batches have held up a single call or a narrower batch. Wide batches don't pause for each other.
 - **Sharing.** Reads that take turns with the same bounds wait out a pause together, and then share one snapshot, which is taken after each of their calls began. So a turn serves any number of them.
 
 ## Speed
@@ -58,7 +102,11 @@ In bench/dictionary, four threads count 40 million words from a vocabulary of a 
     stet build bench/dictionary/main.stet -o tmp/dictionary
     tmp/dictionary 3
 
-While three threads read a million keys back to back, one that counts them keeps about half of its rate, and each reader finishes 100 reads a second or more. On 100,000 keys it keeps about half too, and each finishes 400 or more. That needs a core for each thread. The argument here is how many milliseconds each run lasts.
+While three threads read a million keys back to back, one that counts them keeps about half of its rate, and each reader finishes 100 reads a second or more. On 100,000 keys it keeps about half too, and each finishes 400 or more.
+
+Counting a million keys by batches of 1,000 adds, building included, is about 60% as quick as by single adds, and keeps about 60% of that rate beside the three readers. Beside two threads that apply such batches, single adds keep about 60% of their rate, and each of the two finishes about 300 batches a second. Batches that share leaves commit one at a time, so several threads of such batches count little more than one does. A batch of a million new keys takes a second or two.
+
+Those rates need a core for each thread. The argument here is how many milliseconds each run lasts.
 
     stet build test/busy_readers.stet -o tmp/busy_readers
     tmp/busy_readers 2000
@@ -89,18 +137,20 @@ The proofs cover what happens at one leaf under its lock, and the steps of one c
 - **A range's keys are sorted, distinct and within its bounds.** A prefix's keys all start with it. `entries` and `size` agree on what a snapshot has, and `each` goes through the same entries.
 - **A range leaves nothing out.** A read that makes its own copy takes no entry until it has seen that its leaves are live, and that they cover the range with no gap or overlap. It then reads just those leaves, each once, and returns exactly the entries in the range that each had when it was read.
 - **A shared snapshot** was made in that way, for the same bounds, in a turn that was numbered after the sharing call had queued.
+- **A batch's steps.** Each call that builds a batch adds just that step, and leaves the earlier ones alone. Given its keys' values, a batch gets the answers and the new values that the table above says, or fails at the first wrong check or sum that doesn't fit, with that position and reason. A merge never changes the total.
+- **A batch writes all or nothing.** Its steps are worked out once, from values that it has just read under the handle's map id. It writes nothing unless every step has passed. Then it writes every key that changed, and only with the value that the steps left. `apply` returns those answers, or that failure.
 - **A leaf's storage doesn't panic** as it looks up, updates, splits, joins or copies its entries, given keys that are text and enough memory.
 
 ### Where the proofs stop
-- **Locks.** The proofs assume that a lock gives one thread sole use of its leaf. No claim can see an `atomic` block, so it's only tested that a range read, a split or a join holds all of its locks throughout. That's what makes a range come from *one instant*, makes a shared snapshot no older than the call that shares it, and hides entries that are on their way between leaves. A range read is proved to take all of its entries in one call of `check_and_copy`, made by `copy_at_once` or `share_or_copy`, whose bodies are such a block and nothing else.
+- **Locks.** The proofs assume that a lock gives one thread sole use of its leaf. No claim can see an `atomic` block, so it's only tested that a range read, a batch, a split or a join holds all of its locks throughout. That's what makes a range come from *one instant*, keeps other calls from coming between a batch's reads and its writes or seeing part of them, makes a shared snapshot no older than the call that shares it, and hides entries that are on their way between leaves. A range read is proved to take all of its entries in one call of `check_and_copy`, made by `copy_at_once` or `share_or_copy`, whose bodies are such a block and nothing else. A batch does its reading and writing in one call of `read_and_write`, which only `apply_along` and `apply_anywhere` reach, from such a block. That blocks can't deadlock is Stet's promise.
 - **The whole map.** It's only tested that the leaves together cover every key once, and that the current tree leads to them. So it's also only tested that no update is lost among threads, and that a call's retries come to an end.
 - **The `Slots` port** carries no claims. A leaf's side and its caller's side are each proved, and Stet passes the calls between them.
 - **Some handovers,** of one line each, are only tested: that a new map gets your tuning, that `each` gives each entry to your function, and that the root slot passes its calls on to the list of turns.
 
 ### Checked at run time
-Every range read checks that each leaf that it copies still has the span that it saw before, or that a snapshot which it shares has its own bounds, and the claims about ranges rest on that. It's also checked that only neighbors join, a new leaf goes in an empty slot, the current tree names only live leaves, a new key is valid text, scores and counts don't overflow, and indexes outside a leaf's storage are in range. If one of these failed with a lock held, it would end the process.
+Every range read checks that each leaf that it copies still has the span that it saw before, or that a snapshot which it shares has its own bounds, and the claims about ranges rest on that. It's also checked that only neighbors join, a new leaf goes in an empty slot, the current tree names only live leaves and leads a batch to its keys, no key moves between a batch's read and its write, a new key is valid text, scores and counts don't overflow, and indexes outside a leaf's storage are in range. If one of these failed with a lock held, it would end the process.
 
 ### Only tested
-Besides the above: that no two maps have the same id, that a call under another map ends in a panic, noticing a wait, passing it to the score and acting on the result, where a leaf splits, which neighbor it joins, that the locks follow the traffic, when reads pause and for how long, that counting and reading both keep going, that hints save searches, that sections stay small, and `shape`.
+Besides the above: that no two maps have the same id, that a call under another map ends in a panic, noticing a wait, passing it to the score and acting on the result, where a leaf splits, which neighbor it joins, that the locks follow the traffic, how a batch is scored, when reads and batches pause and for how long, that counting, batches and reading all keep going, that hints save searches, that sections stay small, and `shape`.
 
-The tests compare the map with plain models, look for a single order that explains the answers of simulated threads, and run real threads through many splits and joins. With the default tuning, they check that busy leaves split, that scanned and quiet ones join, and that the locks move on once all are in use. Scripts check that calls stay quick in a large map, that counting and busy readers keep their rates (if there are four cores), and that another package can build on this one.
+The tests compare the map with plain models, look for a single order that explains the answers of simulated threads, and run real threads through many splits and joins. With the default tuning, they check that busy leaves split, that scanned and quiet ones join, and that the locks move on once all are in use. Scripts check that calls stay quick in a large map, that a batch can have a million steps, that counting, batches and busy readers keep their rates (if there are four cores), that another package can build on this one, and that the example of batches above runs.

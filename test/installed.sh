@@ -1,6 +1,7 @@
 #!/bin/sh
 # Adds this package to another, as README.md says to. That one has to be able to offer each of the
-# map's calls, and mustn't be able to reach a leaf or make a handle outside a map.
+# map's calls, and mustn't be able to reach a leaf or make a handle outside a map. It also
+# runs the README's example of batches.
 set -eu
 
 splitmap=$PWD
@@ -44,6 +45,19 @@ END
 
 # This writes the `uses` lists that a package's functions need.
 stet check --fix
+
+mkdir example
+awk '/^## Changing several words/ { in_section = 1 }
+  is_code && /^```/ { exit }
+  is_code { print }
+  in_section && /^```stet/ { is_code = 1 }' "$splitmap/README.md" > example/main.stet
+stet build example/main.stet --dev -o tmp/example
+if [ "$(tmp/example)" != "$(printf 'receive 2\nwe 2')" ]; then
+  echo "README.md's example of batches doesn't print what it says"
+  exit 1
+fi
+
+rm -r example
 
 mkdir stray
 cat > stray/main.stet <<'END'
