@@ -5,7 +5,7 @@ None.
 
 ## Rules that must always hold
 1. No update is lost or applied twice, however many threads make them at once, and whether it's in a batch or not.
-2. A range read gives me sorted, distinct keys, exactly as they stood at one instant during my call, with every update that had returned before I called.
+2. A range read, with or without a limit, gives me sorted, distinct keys, exactly as they stood at one instant during my call, with every update that had returned before I called.
 3. A split or a join never changes what's in the map.
 4. A leaf splits or joins only when its score has crossed its threshold.
 5. If my call reaches a retired leaf, it retries before it touches any data.
@@ -15,11 +15,14 @@ None.
 9. Everyone sees all of my batch or none of it, and nobody sees any of one that failed. It takes effect, or fails, at one instant during my call.
 10. My batch's steps run in order, and it fails only at the first wrong check or sum that doesn't fit. A split or a join never makes it fail, it never deadlocks, and it may be of any size.
 11. Counting, batches and reads all keep going beside each other. With the default tuning, a core for each thread and a million keys, counting by batches of 1,000 adds is at least a third as quick as by single adds, and keeps a fifth of its rate beside three readers of the whole map. Beside two threads that apply such batches, single adds keep a tenth of their rate. Each of those readers and threads finishes 20 a second.
+12. A page, which is a read with a limit, has the first keys of its range. It never has more than I asked for, and has fewer only if its range has no more.
+13. Going page by page through a map that nobody is changing shows me every key once, in order.
+14. A page doesn't pay for the keys that come after it, or get in the way of counting them. With the default tuning, a core for each thread and 500,000 keys under each of "a" and "t", two editors each get 50,000 pages of 50 a second from "a", and a thread that counts under "t" keeps half of its rate.
 
 ## Other rules
 - Keys are in the order of their UTF-8 bytes, so "Zebra" comes before "apple". The empty text is a key.
 - `add` counts a new key from 0, and a key whose value returns to 0 stays in the map.
-- A range whose end isn't after its start is empty.
+- A range whose end isn't after its start is empty. So is a page whose limit is 0 or less.
 - A call has waited if the clock ticks two microseconds while it takes the lock, so shorter waits don't count.
 - In a join, it's the quiet leaf's score that has to cross, whatever its neighbor's is. The leaves that come out of a split or a join start from 0.
 - A leaf with fewer than two keys doesn't split, so threads that all count one word still take turns.
