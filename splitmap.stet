@@ -195,15 +195,17 @@ pub fn Handle.apply(edit self, batch: Batch) -> List<Int?> fails BatchFailure us
 
 // Returns the entries from `start` up to `end`, which is left out, as they stood at one instant
 // during the call. With no `end` it reads to the last key, so `range("")` reads the whole map.
+// With a `limit` it returns a page, which has just the first so many, and none if that's 0 or less.
 // A wide read takes longer while such reads are holding up other calls.
-pub fn Handle.range(edit self, start: Str, end: Str? = none) -> Snapshot uses Slots, Clock {
+pub fn Handle.range(edit self, start: Str, end: Str? = none, limit: Int? = none) -> Snapshot
+    uses Slots, Clock {
   // Its keys are within the bounds, and it asks for all that are. Any snapshot is sorted.
   claim every pair in result.pairs() { is_between(pair.key, start, end) }
   claim last Handle.read(_, span) returned snapshot
     and identical(snapshot, result)
     and every key: [u8] { span.covers(key) == is_between(key, start, end) }
 
-  @read(Span { low: Key.of(start), high: end.map(text => Key.of(text)) })
+  @read_up_to(Span { low: Key.of(start), high: end.map(text => Key.of(text)) }, limit)
 }
 
 spec fn is_between(key: [u8], start: Str, end: Str?) -> Bool {
@@ -211,7 +213,8 @@ spec fn is_between(key: [u8], start: Str, end: Str?) -> Bool {
 }
 
 // Like `range`, for the keys that start with `prefix`.
-pub fn Handle.with_prefix(edit self, prefix: Str) -> Snapshot uses Slots, Clock {
+pub fn Handle.with_prefix(edit self, prefix: Str, limit: Int? = none) -> Snapshot
+    uses Slots, Clock {
   claim every pair in result.pairs() { prefix.bytes.is_prefix_of(pair.key) }
   claim last Handle.read(_, span) returned snapshot
     and identical(snapshot, result)
@@ -228,7 +231,7 @@ pub fn Handle.with_prefix(edit self, prefix: Str) -> Snapshot uses Slots, Clock 
     has_no_0xff(key.bytes, prefix.size)
   }
 
-  @read(Span { low: Key.of(prefix), high: Key.of(end) })
+  @read_up_to(Span { low: Key.of(prefix), high: Key.of(end) }, limit)
 }
 
 proof fn has_no_0xff(text: [u8], at: Int) {
@@ -311,6 +314,19 @@ fn Handle.check_map(self) {
   claim last Slots.map_id returned some(map) and map == @map
 
   if Slots.map_id(root_slot) != @map { panic("a handle was used under another map than its own") }
+}
+
+inline fn Handle.read_up_to(edit self, span: Span, limit: Int?) -> Snapshot {
+  if limit is some(most) { @read_page(span, most) } else { @read(span) }
+}
+
+fn Handle.read_page(edit self, span: Span, limit: Int) -> Snapshot {
+  if limit <= 0 {
+    @check_map()
+    return snapshots.empty()
+  }
+
+  snapshots.first_of(@read(span), limit)
 }
 
 fn Handle.read(edit self, span: Span) -> Snapshot {

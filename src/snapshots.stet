@@ -142,6 +142,26 @@ pub fn Snapshot.size(self) -> Int {
   size
 }
 
+// Returns the first `count` entries of `whole`, or all of them if there are fewer. It isn't a
+// method, since the package's users could call one.
+pub fn first_of(take whole: Snapshot, count: Int) -> Snapshot {
+  require count > 0
+
+  var left = count
+  for index in 0..whole.blocks.size {
+    (low, high) = whole.ranks_in(index)
+    if left <= high - low { return whole.ending_at(index, low + left) }
+    left -= high - low
+  }
+
+  whole
+}
+
+fn Snapshot.ending_at(take self, index: Size, end: Size) -> Snapshot {
+  if index == @blocks.size - 1 { return Snapshot { ..self, end } }
+  Snapshot { blocks: Frozen.of(copy @blocks[..index + 1]), start: @start, end }
+}
+
 // Lends each entry to `visit`, without allocating. It stops if `visit` fails.
 pub fn Snapshot.each<E>(self, visit: fn(Str, Int) fails E) fails E {
   // It lends every pair, once and in order.

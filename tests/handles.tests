@@ -6,7 +6,20 @@ import splitmap { Batch, Entry, Handle, SplitMap }
 import tasks
 import ./clocks { TickingClock }
 
-type Call = get | put | add | remove | whole_range | empty_range | prefix | batch | empty_batch
+type Call =
+  | get
+  | put
+  | add
+  | remove
+  | whole_range
+  | empty_range
+  | prefix
+  | page
+  | page_of_none
+  | page_of_empty_range
+  | page_of_prefix
+  | batch
+  | empty_batch
 
 fn make(edit words: Handle, call: Call) {
   match call {
@@ -17,6 +30,10 @@ fn make(edit words: Handle, call: Call) {
     :whole_range => _ = words.range("")
     :empty_range => _ = words.range("b", "a")
     :prefix => _ = words.with_prefix("h")
+    :page => _ = words.range("", limit: 2)
+    :page_of_none => _ = words.range("", limit: 0)
+    :page_of_empty_range => _ = words.range("b", "a", limit: 2)
+    :page_of_prefix => _ = words.with_prefix("h", limit: 2)
     :batch => _ = words.apply(one_more_heron()) catch _ { panic("the counts are small") }
     :empty_batch => _ = words.apply(Batch.new()) catch _ { panic("it has no step to fail") }
   }
