@@ -56,6 +56,7 @@ internal locked port Slots = Slot {
   prefetch,
   scan,
   width,
+  measure,
   note_call,
   are_reads_in_the_way,
   note_start,
@@ -320,13 +321,42 @@ inline fn Handle.read_up_to(edit self, span: Span, limit: Int?) -> Snapshot {
   if limit is some(most) { @read_page(span, most) } else { @read(span) }
 }
 
+// Finds out where the page will end, and then makes an ordinary read up to there. So it comes from
+// one instant as any read does, and never locks the leaves that come after it.
 fn Handle.read_page(edit self, span: Span, limit: Int) -> Snapshot {
-  if limit <= 0 {
+  if limit <= 0 or span.is_empty() {
     @check_map()
     return snapshots.empty()
   }
 
-  snapshots.first_of(@read(span), limit)
+  var spare = 0
+  loop {
+    front = @front_of(span, limit + spare)
+    page = snapshots.first_of(@read(front), limit)
+    if page.size() == limit or front == span { return page }
+
+    // Keys were removed after they'd been counted. It allows for over twice as many each time, so
+    // that a thread which keeps removing them can't starve it.
+    spare = 2 * (spare + limit - page.size())
+  }
+}
+
+// Returns a first part of `span` that has `wanted` keys, or else all of it. That's only a guess,
+// since it counts them a leaf at a time while other threads carry on.
+fn Handle.front_of(edit self, span: Span, wanted: Int) -> Span {
+  var rest = span, missing = wanted
+  while missing > 0 {
+    stretch = Slots.measure(@routes.slot_of(rest.low.probe()), @map, rest, missing) else {
+      @refresh_routes()
+      continue
+    }
+
+    rest.low = stretch.end else return span
+    if rest.is_empty() { return span }
+    missing -= stretch.keys
+  }
+
+  Span { low: span.low, high: rest.low }
 }
 
 fn Handle.read(edit self, span: Span) -> Snapshot {

@@ -124,6 +124,37 @@ test "leaves that are often scanned together join" with SplitMap = new(touchy) {
   expect starts() == ["", "c"]
 }
 
+test "a page leaves alone the leaves that come after it" with SplitMap = new(touchy) {
+  var words = three_leaves()
+  (start, limit, scores) = each(
+    ("a", 2, [-1, 0, 0]),
+    ("c", 3, [0, -1, 0]),
+    ("a", 3, [-4, -4, 0]),
+    ("bb", 3, [-4, -4, 0]),
+    ("e", 2, [0, -4, -4]),
+  )
+
+  expect words.range(start, limit: limit).size() == limit
+  expect words.routes.slots.map(slot => Slots.score(slot) else 0) == scores
+}
+
+test "pages split their leaf if they have to wait" with SplitMap = new(touchy) {
+  var words = filled()
+  with Clock = TickingClock { step: 2 } {
+    for _ in 0..3 { expect words.range("e", limit: 2).size() == 2 }
+  }
+
+  expect starts() == ["", "e"]
+}
+
+test "a page that reaches a retired leaf retries at its heir" with SplitMap = new(touchy) {
+  var words = three_leaves(), reader = copy words
+  for _ in 0..11 { _ = words.get("g") }
+  if each(false, true) { crowd("b") }
+  at = each(0, 4, 6)
+  expect reader.range(letters[at], limit: 2).entries().map(entry => entry.value) == [at, at + 1]
+}
+
 test "a call that reaches a retired leaf retries at its heir" with SplitMap = new(touchy) {
   var words = three_leaves()
   var (writer, reader) = (copy words, copy words)
@@ -192,7 +223,7 @@ test "threads that follow hints lose no update as leaves split and join" {
 }
 
 type Letter = Int where 0 <= it < 8
-type Step = call(Letter, Request) | scan(Letter, Letter) | collide(Letter)
+type Step = call(Letter, Request) | scan(Letter, Letter) | page(Letter, Letter) | collide(Letter)
 
 test "the map agrees with a plain Map, however it's reshaped" (steps: List<Step>) {
   with SplitMap = new(Tuning { ..touchy, threshold: 2, max_leaves: each(2, 8) }) {
@@ -218,6 +249,11 @@ test "the map agrees with a plain Map, however it's reshaped" (steps: List<Step>
           (start, end) = (letters[low], letters[high])
           expected = model.keys().sorted().filter(key => start <= key < end)
           expect words.range(start, end).entries()
+            == expected.map(key => Entry { key, value: model.get(key) else panic("it was listed") })
+        }
+        :page(low, limit) => {
+          expected = model.keys().sorted().filter(key => letters[low] <= key).first_items(limit)
+          expect words.range(letters[low], limit: limit).entries()
             == expected.map(key => Entry { key, value: model.get(key) else panic("it was listed") })
         }
         :collide(at) => collide_at(letters[at])

@@ -37,6 +37,9 @@ pub inline fn Spot.unknown() -> Spot { Spot { block: 1 << 56, place: 0 } }
 // The value that a key had before a request, and where the key was found, if that took a search.
 pub data Outcome { previous: Int?, found: Spot? }
 
+// How many keys were counted, and where the count stopped. With no `end`, it passed the last block.
+pub data Stretch { keys: Int, end: Key? }
+
 // A B-tree of two levels, in which `blocks[i]` has the keys in part `i` of `fences`.
 pub type Entries { capacity: BlockCapacity, fences: Fences = Fences.new(), blocks: List<Block> }
   claim @blocks.size == @fences.parts() and @capacity <= most_keys
@@ -248,6 +251,20 @@ pub fn Entries.append(edit self, fence: Key, take upper: Entries) {
 pub fn Entries.width_of(self, span: Span) -> Int {
   (first, last) = @fences.parts_touched(span)
   last + 1 - first
+}
+
+// Counts keys from the start of `span`, a block at a time, until it has `wanted` or has passed the
+// span's end.
+pub fn Entries.measure(self, span: Span, wanted: Int) -> Stretch {
+  (first, last) = @fences.parts_touched(span)
+  var index = first
+  var counted = @blocks[first].keys.size - @blocks[first].keys.count_before(span.low.probe())
+  while counted < wanted and index < last {
+    index += 1
+    counted += @blocks[index].keys.size
+  }
+
+  Stretch { keys: counted, end: @fences.end_of(index) }
 }
 
 // Starts to load the first blocks that `blocks_for` will copy.

@@ -50,6 +50,9 @@ pub inline fn Fences.parts(self) -> Size { @starts.size }
 
 pub fn Fences.start_of(self, part: Size) -> read Key { @starts[part] }
 
+// Returns where the next part starts, or none if this is the last.
+pub fn Fences.end_of(self, part: Size) -> Key? { @starts.get(part + 1) }
+
 // Each round reads its heads side by side, and no branch depends on them.
 pub inline fn Fences.part_of(self, key: Probe) -> Size {
   claim never panics

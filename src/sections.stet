@@ -4,7 +4,7 @@
 // moves those after it, and this keeps that within one section. Most leaves have just one.
 
 import ./blocks { Block, any_holds, are_in_order, follow_each_other, overhang_only_at_ends }
-import ./entries { BlockCapacity, Entries, Outcome, Request, Spot, value_after }
+import ./entries { BlockCapacity, Entries, Outcome, Request, Spot, Stretch, value_after }
 import ./fences { Fences }
 import ./keys { Key, Probe, Span }
 
@@ -180,6 +180,14 @@ pub fn Sections.append(edit self, fence: Key, take upper: Sections) {
 pub fn Sections.width_of(self, span: Span) -> Int {
   (first, last) = @fences.parts_touched(span)
   @sections[first..last + 1].sum(section => section.width_of(span))
+}
+
+// Counts keys from the start of `span` until it has `wanted`. It stops at the end of a section, so
+// that it never holds the leaf's lock for long.
+pub fn Sections.measure(self, span: Span, wanted: Int) -> Stretch {
+  index = @fences.part_of(span.low.probe())
+  stretch = @sections[index].measure(span, wanted)
+  Stretch { ..stretch, end: stretch.end else @fences.end_of(index) }
 }
 
 // Starts to load the first blocks that `blocks_for` will copy.

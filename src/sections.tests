@@ -113,3 +113,16 @@ test "a range has its entries from every section" (
     .filled_by(40, i => i)
     .filter(i => low <= i < (high else 40) and numbers.any(n => n == i))
 }
+
+test "a count stops within a block of what's wanted, or at the end of a section" (
+  numbers: List<Number>,
+  low: Number,
+  more: Number,
+) {
+  sections = filled(each(2, 4), numbers.map(number => number))
+  (rest, wanted) = (Span { low: key_of(low), high: none }, 1 + more)
+  Stretch { keys, end } = sections.measure(rest, wanted)
+  expect keys == sections.numbers_in(Span { ..rest, high: end }).size
+  expect keys <= wanted + 1 and keys <= 2 * sections.most_blocks
+  expect keys >= wanted or end == sections.fences.end_of(sections.fences.part_of(rest.low.probe()))
+}

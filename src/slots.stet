@@ -5,7 +5,7 @@
 // `atomic` block can hold both.
 
 import tasks
-import ./entries { Outcome, Request, Spot, value_after }
+import ./entries { Outcome, Request, Spot, Stretch, value_after }
 import ./holds { Holds, Look }
 import ./keys { Probe, Span }
 import ./leaves { Excerpt, Leaf, are_halves_of }
@@ -132,6 +132,15 @@ pub fn Slot.scan(edit self, _slot: Int, event: Event?, span: Span) -> (Excerpt, 
 
 // Returns how many blocks a scan of `span` would copy.
 pub fn Slot.width(self, _slot: Int, span: Span) -> Int { @leaf?.entries.width_of(span) else 0 }
+
+// Counts some of the leaf's keys from the start of `span`, as far as the block that makes `wanted`.
+// Returns none if the leaf has retired or given up that start, or isn't in the caller's map.
+pub fn Slot.measure(self, _slot: Int, map: MapId, span: Span, wanted: Int) -> Stretch? {
+  leaf = @leaf else return none
+  if @map != map or not leaf.span.has(span.low.probe()) { return none }
+  stretch = leaf.entries.measure(span, wanted)
+  Stretch { ..stretch, end: stretch.end else leaf.span.high }
+}
 
 // A wait for a read of other keys is scored whether or not it was in the sample, so that the leaf
 // soon splits and the reads can stop pausing.

@@ -32,6 +32,12 @@ fn expect_same_answers(words: [Text], seed: Int) {
       prefix = word.first_bytes(rng.below(20))
       expect map.with_prefix(prefix).entries() == listed(plain, key => key.starts_with(prefix))
       expect map.range(prefix, word).entries() == listed(plain, key => prefix <= key < word)
+
+      limit = call / 20
+      expect map.range(prefix, limit: limit).entries()
+        == listed(plain, key => prefix <= key).first_items(limit)
+      expect map.with_prefix(prefix, limit).entries()
+        == listed(plain, key => key.starts_with(prefix)).first_items(limit)
     }
   }
 

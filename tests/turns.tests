@@ -48,6 +48,20 @@ test "a narrow read never pauses, and doesn't use up the wide ones' turns" {
   expect pauses("k")
 }
 
+fn page_pauses(limit: Int) -> Bool {
+  var words = Handle.new()
+  start = Clock.monotonic_micros()
+  _ = words.range("", limit: limit)
+  Clock.monotonic_micros() - start > 50
+}
+
+test "a page takes turns only if it's wide itself, however long its range is" {
+  _ = filled()
+  hold_up("k50")
+  for _ in 0..10 { expect not page_pauses(10) }
+  expect page_pauses(each(90, Int.max_value()))
+}
+
 test "a thread's reads aren't in the way of its own calls" {
   var words = filled()
   for _ in 0..200 {
