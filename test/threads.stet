@@ -237,6 +237,49 @@ fn check_splitting_by_batches() {
   }
 }
 
+const queue_size = 1000
+const queue_moves = 200_000
+
+// Each batch takes ten keys off the front of the queue, and puts ten on its end.
+fn move_queue() {
+  var words = Handle.new()
+  for first in 0..queue_moves by 10 {
+    var batch = Batch.new()
+    for number in first..first + 10 {
+      batch.remove(number.zero_pad(6))
+      batch.put((number + queue_size).zero_pad(6), number + queue_size)
+    }
+
+    _ = words.apply(batch)
+  }
+}
+
+fn watch_queue(limit: Int) {
+  var words = Handle.new(), first = 0
+  while first < queue_moves {
+    numbers = words.range("", limit: limit).entries().map(entry => entry.value)
+    if numbers.size != min(limit, queue_size) { panic("a page of {limit} had {numbers.size} keys") }
+    if numbers[0] < first or numbers[0] % 10 != 0 { panic("a page had the wrong start") }
+    first = numbers[0]
+    if numbers != List.filled_by(numbers.size, n => first + n) { panic("a page left out a key") }
+  }
+}
+
+fn check_pages_while_reshaping(max_leaves: splitmap.LeafLimit) {
+  with SplitMap = splitmap.new(Tuning { ..restless, max_leaves }) {
+    var words = Handle.new()
+    for number in 0..queue_size { _ = words.put(number.zero_pad(6), number) }
+    limits = [1, 50, queue_size, queue_size + 1]
+    cores.each(limits.size + 1, n => if limits.get(n) is some(limit) {
+      watch_queue(limit)
+    } else {
+      move_queue()
+    })
+
+    check_was_reshaped(max_leaves)
+  }
+}
+
 fn main() {
   check_ranges_while_reshaping(255)
   check_ranges_while_reshaping(4)
@@ -246,4 +289,6 @@ fn main() {
   check_batches_while_reshaping(4)
   check_pruning_while_counting()
   check_splitting_by_batches()
+  check_pages_while_reshaping(255)
+  check_pages_while_reshaping(4)
 }

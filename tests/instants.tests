@@ -15,6 +15,7 @@ type Step =
   | add(Letter)
   | remove(Letter)
   | range(Letter, Letter?)
+  | page(Letter, Letter)
   | batch(BatchSteps)
 
 type BatchSteps = List<BatchStep> where it.size <= 4
@@ -29,8 +30,18 @@ fn run(step: Step) -> Answer {
     :add(at) => :value(words.add(letters[at], 1) catch _ { return :overflow })
     :remove(at) => :value(words.remove(letters[at]))
     :range(low, high) => :entries(words.range(letters[low], high.map(at => letters[at])).entries())
+    :page(low, limit) => :entries(words.range(letters[low], limit: limit).entries())
     :batch(steps) => :batch(apply_steps(edit words, steps))
   }
+}
+
+fn entries_in(values: [Int?], low: Int, high: Int) -> List<Entry> {
+  var entries = List<Entry>()
+  for at in low..high {
+    if values[at] is some(value) { entries.push(Entry { key: letters[at], value }) }
+  }
+
+  entries
 }
 
 fn run_plainly(edit values: List<Int?>, step: Step) -> Answer {
@@ -42,14 +53,8 @@ fn run_plainly(edit values: List<Int?>, step: Step) -> Answer {
       :value(values[at])
     }
     :remove(at) => :value(values[at].take())
-    :range(low, high) => {
-      var entries = List<Entry>()
-      for at in low..(high else 4) {
-        if values[at] is some(value) { entries.push(Entry { key: letters[at], value }) }
-      }
-
-      :entries(entries)
-    }
+    :range(low, high) => :entries(entries_in(values, low, high else 4))
+    :page(low, limit) => :entries(entries_in(values, low, 4).first_items(limit))
     :batch(steps) => :batch(apply_plainly(edit values, steps))
   }
 }

@@ -107,3 +107,34 @@ test "nobody sees part of a batch, whatever order batches name their keys in" {
     expect letters.map(letter => words.get(letter)) == [-4, 4, 0, 0]
   }
 }
+
+fn ticket(number: Int) -> Text { number.zero_pad(2) }
+
+// Keeps a queue of six or seven keys moving on, so a page's first keys go while it's being read.
+fn move_queue() {
+  var words = Handle.new()
+  for number in 0..12 {
+    _ = words.put(ticket(number + 6), number + 6)
+    _ = words.remove(ticket(number))
+  }
+}
+
+fn expect_full_pages(limit: Int) {
+  var words = Handle.new()
+  for _ in 0..4 {
+    numbers = words.range("", limit: limit).entries().map(entry => entry.value)
+    expect numbers.size == limit and numbers == List.filled_by(limit, n => numbers[0] + n)
+  }
+}
+
+test "a page is full even if keys are removed as it's read" {
+  with SplitMap = splitmap.new(Tuning { ..restless, max_leaves: each(1, 8) }) {
+    var words = Handle.new()
+    for number in 0..6 { _ = words.put(ticket(number), number) }
+    _ = simulate(only: [], () => cores.map([0, 1, 2], role => match role {
+      0 => move_queue()
+      1 => expect_full_pages(2)
+      else => expect_full_pages(5)
+    }))
+  }
+}
