@@ -29,6 +29,8 @@ type Read =
   | any_half
   | own_part
   | mixed
+  | endless_page
+  | long_page
 
 // The counters add to the first `keys` keys, and have to keep one `part` in so many of their rate.
 table Load      | counters: Int | keys: Int | readers: Int | read: Read        | part: Int {
@@ -43,11 +45,19 @@ table Load      | counters: Int | keys: Int | readers: Int | read: Read        |
   part_is_read  | 1             | 1_000_000 | 3            | :prefix           | 5
   part_counted  | 1             | 100_000   | 3            | :everything       | 10
   small_prefix  | 1             | 10_000    | 3            | :small_prefix     | 10
+  endless_pages | 1             | 1_000_000 | 3            | :endless_page     | 5
+  long_pages    | 1             | 1_000_000 | 3            | :long_page        | 5
 }
 
 fn read_some(edit words: Handle, first: Int, count: Int) {
   if words.range(key_of(first), key_of(first + count)).size() != count {
     panic("a range had the wrong keys")
+  }
+}
+
+fn read_page(edit words: Handle, start: Str, limit: Int) {
+  if words.range(start, limit: limit).size() != min(limit, map_size) {
+    panic("a page had the wrong size")
   }
 }
 
@@ -64,6 +74,8 @@ fn read_once(edit words: Handle, edit rng: random.Rng, read: Read, reader: Int) 
     :any_half => read_some(edit words, rng.below(map_size / 2), map_size / 2)
     :own_part => read_some(edit words, reader * (map_size / 3), map_size / 3)
     :mixed => read_some(edit words, 0, [map_size - 1, 20_000, 10][reader])
+    :endless_page => read_page(edit words, "", Int.max_value())
+    :long_page => read_page(edit words, key_of(rng.below(map_size / 2)), map_size / 2)
   }
 }
 
@@ -256,6 +268,58 @@ fn all_keep_going(keys: [Text], mix: Mix, time: Duration) -> Bool {
   mix.part * beside >= alone and others.all(done => 1000 * done >= least_a_second * time.ms())
 }
 
+const page_size = 50
+const least_pages_a_second = 50_000
+
+// Returns how many pages it read.
+fn keep_paging(starts: [Text], seed: Int, end: MonotonicTime) -> Int {
+  var words = Handle.new(), rng = random.new(seed), pages = 0
+  while Clock.monotonic() < end {
+    read_page(edit words, starts[rng.below(starts.size)], page_size)
+    pages += 1
+  }
+
+  pages
+}
+
+// Returns how many adds were made, and then how many pages each editor read.
+fn run_pages(paged: [Text], counted: [Text], editors: Int, time: Duration) -> List<Int> {
+  with Finished = Calls { counts: List.filled(1 + editors, 0) } {
+    end = Clock.monotonic() + time
+    cores.each(
+      1 + editors,
+      n => Finished.report(
+        n,
+        if n == 0 { keep_counting(counted, n, end) } else { keep_paging(paged, n, end) },
+      ),
+    )
+
+    Finished.by_thread()
+  }
+}
+
+fn pages_keep_going(paged: [Text], counted: [Text], time: Duration) -> Bool {
+  runs =
+    List.filled_by(5, _ => (run_pages(paged, counted, 0, time), run_pages(paged, counted, 2, time)))
+  (alone, beside) = (median(runs.map(pair => pair.0[0])), median(runs.map(pair => pair.1[0])))
+  pages = [1, 2].map(editor => median(runs.map(pair => pair.1[editor])))
+  Console.print("pages: {alone} adds alone, and {beside} while the editors read {pages}")
+
+  2 * beside >= alone and pages.all(read => 1000 * read >= least_pages_a_second * time.ms())
+}
+
+fn check_pages_before_counted_keys(time: Duration) {
+  half = map_size / 2
+  keys = List.filled_by(map_size, n => "{if n < half { "a" } else { "t" }}{n.zero_pad(6)}")
+  with SplitMap = splitmap.new() {
+    var words = Handle.new()
+    for n in 0..map_size { _ = words.put(keys[n * 7919 % map_size], 0) }
+    if not retry_until(() => pages_keep_going(keys[..half], keys[half..], time)) {
+      panic("pages paid for the keys after them, or got in the way of counting those")
+    }
+  }
+}
+
 fn retry_until<E>(is_met: fn() -> Bool fails E) -> Bool fails E {
   give_up = Clock.monotonic() + time_for_retries
   while not is_met() {
@@ -316,6 +380,8 @@ fn main() -> u8 {
     io.save("{skip_file}", "it needs four cores")
     return 0
   }
+
+  check_pages_before_counted_keys(time)
 
   keys = List.filled_by(map_size, key_of)
   with SplitMap = splitmap.new() {
