@@ -202,7 +202,8 @@ pub fn Handle.range(edit self, start: Str, end: Str? = none, limit: Int? = none)
     uses Slots, Clock {
   // Its keys are within the bounds, and it asks for all that are. Any snapshot is sorted.
   claim every pair in result.pairs() { is_between(pair.key, start, end) }
-  claim last Handle.read(_, span) returned snapshot
+  claim if limit is some(most) { result.pairs().size <= max(most, 0) }
+  claim last Handle.read_up_to(_, span, limit) returned snapshot
     and identical(snapshot, result)
     and every key: [u8] { span.covers(key) == is_between(key, start, end) }
 
@@ -217,7 +218,8 @@ spec fn is_between(key: [u8], start: Str, end: Str?) -> Bool {
 pub fn Handle.with_prefix(edit self, prefix: Str, limit: Int? = none) -> Snapshot
     uses Slots, Clock {
   claim every pair in result.pairs() { prefix.bytes.is_prefix_of(pair.key) }
-  claim last Handle.read(_, span) returned snapshot
+  claim if limit is some(most) { result.pairs().size <= max(most, 0) }
+  claim last Handle.read_up_to(_, span, limit) returned snapshot
     and identical(snapshot, result)
     and every key: Str {
       span.covers(key.bytes) == prefix.bytes.is_prefix_of(key.bytes)
@@ -318,13 +320,42 @@ fn Handle.check_map(self) {
 }
 
 inline fn Handle.read_up_to(edit self, span: Span, limit: Int?) -> Snapshot {
+  claim every pair in result.pairs() { span.covers(pair.key) }
+  claim if limit is some(most) { result.pairs().size <= max(most, 0) }
+  claim if limit is some(most) {
+    last Handle.read_page(_, span, most) returned page and identical(page, result)
+  } else {
+    last Handle.read(_, span) returned snapshot and identical(snapshot, result)
+  }
+
   if limit is some(most) { @read_page(span, most) } else { @read(span) }
 }
 
 // Finds out where the page will end, and then makes an ordinary read up to there. So it comes from
-// one instant as any read does, and never locks the leaves that come after it.
+// one instant as any read does, and needn't lock the leaves that come after it.
 fn Handle.read_page(edit self, span: Span, limit: Int) -> Snapshot {
-  if limit <= 0 or span.is_empty() {
+  claim result.pairs().size <= max(limit, 0)
+  claim every pair in result.pairs() { span.covers(pair.key) }
+
+  // It has the first entries of one read, and as many of them as it may.
+  claim if limit > 0 {
+    last Handle.read returned snapshot
+      and result.pairs() == snapshot.pairs()[..min(limit, snapshot.pairs().size)]
+  }
+
+  // That read leaves out no key of the span, unless the page is full before it gets to that key.
+  claim if limit > 0 {
+    last Handle.read(_, asked) returned _ and every key: [u8] {
+      if span.covers(key) and not asked.covers(key) {
+        result.pairs().size == limit and every pair in result.pairs() { pair.key < key }
+      }
+    }
+  }
+
+  // Even a page of no keys is only read under the handle's own map.
+  claim Handle.read called or Handle.check_map called
+
+  if limit <= 0 {
     @check_map()
     return snapshots.empty()
   }
@@ -333,30 +364,35 @@ fn Handle.read_page(edit self, span: Span, limit: Int) -> Snapshot {
   loop {
     front = @front_of(span, limit + spare)
     page = snapshots.first_of(@read(front), limit)
-    if page.size() == limit or front == span { return page }
+    size = page.size()
+    if size == limit or front == span { return page }
 
     // Keys were removed after they'd been counted. It allows for over twice as many each time, so
     // that a thread which keeps removing them can't starve it.
-    spare = 2 * (spare + limit - page.size())
+    spare = 2 * (spare + limit - size)
   }
 }
 
 // Returns a first part of `span` that has `wanted` keys, or else all of it. That's only a guess,
 // since it counts them a leaf at a time while other threads carry on.
 fn Handle.front_of(edit self, span: Span, wanted: Int) -> Span {
+  claim result == span
+    or (result.low == span.low and result.high is some(end) and span.ends_after(end.bytes()))
+  claim before Slots.measure(_, map, _, _) { map == old @map }
+
   var rest = span, missing = wanted
-  while missing > 0 {
+  while not rest.is_empty() {
+    if missing <= 0 { return Span { low: span.low, high: rest.low } }
     stretch = Slots.measure(@routes.slot_of(rest.low.probe()), @map, rest, missing) else {
       @refresh_routes()
       continue
     }
 
-    rest.low = stretch.end else return span
-    if rest.is_empty() { return span }
+    rest.low = stretch.end else break
     missing -= stretch.keys
   }
 
-  Span { low: span.low, high: rest.low }
+  span
 }
 
 fn Handle.read(edit self, span: Span) -> Snapshot {

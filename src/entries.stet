@@ -256,6 +256,9 @@ pub fn Entries.width_of(self, span: Span) -> Int {
 // Counts keys from the start of `span`, a block at a time, until it has `wanted` or has passed the
 // span's end.
 pub fn Entries.measure(self, span: Span, wanted: Int) -> Stretch {
+  require not span.is_empty()
+  claim never panics
+
   (first, last) = @fences.parts_touched(span)
   var index = first
   var counted = @blocks[first].keys.size - @blocks[first].keys.count_before(span.low.probe())

@@ -185,6 +185,9 @@ pub fn Sections.width_of(self, span: Span) -> Int {
 // Counts keys from the start of `span` until it has `wanted`. It stops at the end of a section, so
 // that it never holds the leaf's lock for long.
 pub fn Sections.measure(self, span: Span, wanted: Int) -> Stretch {
+  require not span.is_empty()
+  claim never panics
+
   index = @fences.part_of(span.low.probe())
   stretch = @sections[index].measure(span, wanted)
   Stretch { ..stretch, end: stretch.end else @fences.end_of(index) }

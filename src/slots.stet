@@ -136,6 +136,9 @@ pub fn Slot.width(self, _slot: Int, span: Span) -> Int { @leaf?.entries.width_of
 // Counts some of the leaf's keys from the start of `span`, as far as the block that makes `wanted`.
 // Returns none if the leaf has retired or given up that start, or isn't in the caller's map.
 pub fn Slot.measure(self, _slot: Int, map: MapId, span: Span, wanted: Int) -> Stretch? {
+  claim (result is not none)
+    == (@map == map and @leaf is some(reached) and reached.span.covers(span.low.bytes()))
+
   leaf = @leaf else return none
   if @map != map or not leaf.span.has(span.low.probe()) { return none }
   stretch = leaf.entries.measure(span, wanted)

@@ -146,10 +146,14 @@ pub fn Snapshot.size(self) -> Int {
 // method, since the package's users could call one.
 pub fn first_of(take whole: Snapshot, count: Int) -> Snapshot {
   require count > 0
+  claim result.pairs() == whole.pairs()[..min(count, whole.pairs().size)]
 
   var left = count
   for index in 0..whole.blocks.size {
+    invariant left > 0 and left == count - whole.pairs_in_first(index).size
+
     (low, high) = whole.ranks_in(index)
+    proof first_pairs_come_first(whole, index + 1, whole.blocks.size)
     if left <= high - low { return whole.ending_at(index, low + left) }
     left -= high - low
   }
@@ -158,8 +162,29 @@ pub fn first_of(take whole: Snapshot, count: Int) -> Snapshot {
 }
 
 fn Snapshot.ending_at(take self, index: Size, end: Size) -> Snapshot {
-  if index == @blocks.size - 1 { return Snapshot { ..self, end } }
-  Snapshot { blocks: Frozen.of(copy @blocks[..index + 1]), start: @start, end }
+  spec whole = old self
+
+  proved require index < @blocks.size, @low_in(index) <= end <= @high_in(index)
+  claim result.pairs()
+    == whole.pairs_in_first(index) + whole.pairs_in(index)[..end - whole.low_in(index)]
+
+  start = @start
+  blocks = if index == @blocks.size - 1 { @blocks } else { Frozen.of(copy @blocks[..index + 1]) }
+  shorter = Snapshot { blocks, start, end }
+  proof begin_alike(whole, shorter, index)
+  prove shorter.pairs_in(index) == whole.pairs_in(index)[..end - whole.low_in(index)]
+  shorter
+}
+
+proof fn begin_alike(one: Snapshot, other: Snapshot, count: Int) {
+  require 0 <= count < one.blocks.size, count < other.blocks.size, one.start == other.start
+  require every index in 0..count { identical(one.blocks[index], other.blocks[index]) }
+  claim one.pairs_in_first(count) == other.pairs_in_first(count)
+
+  if count > 0 {
+    begin_alike(one, other, count - 1)
+    prove one.pairs_in(count - 1) == other.pairs_in(count - 1)
+  }
 }
 
 // Lends each entry to `visit`, without allocating. It stops if `visit` fails.
