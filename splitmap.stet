@@ -234,7 +234,22 @@ pub fn Handle.with_prefix(edit self, prefix: Str, limit: Int? = none) -> Snapsho
     has_no_0xff(key.bytes, prefix.size)
   }
 
+  prove every key: [u8] {
+    if prefix.bytes <= key < end { prefix.bytes.is_prefix_of(key) }
+  } by {
+    shares_prefix(prefix.bytes, key, end)
+  }
+
   @read_up_to(Span { low: Key.of(prefix), high: Key.of(end) }, limit)
+}
+
+// A key that's between a prefix and something longer that starts with it also starts with it.
+proof fn shares_prefix(prefix: [u8], key: [u8], end: [u8]) {
+  claim if prefix.is_prefix_of(end) and prefix <= key < end { prefix.is_prefix_of(key) }
+
+  if not prefix.is_empty() and not key.is_empty() and not end.is_empty() {
+    shares_prefix(prefix[1..], key[1..], end[1..])
+  }
 }
 
 proof fn has_no_0xff(text: [u8], at: Int) {
