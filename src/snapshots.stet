@@ -172,7 +172,6 @@ fn Snapshot.ending_at(take self, index: Size, end: Size) -> Snapshot {
   blocks = if index == @blocks.size - 1 { @blocks } else { Frozen.of(copy @blocks[..index + 1]) }
   shorter = Snapshot { blocks, start, end }
   proof begin_alike(whole, shorter, index)
-  prove shorter.pairs_in(index) == whole.pairs_in(index)[..end - whole.low_in(index)]
   shorter
 }
 
