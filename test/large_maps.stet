@@ -59,13 +59,14 @@ const small_size = 4000
 const large_size = 256_000
 const new_keys = 500
 
-type Job = insert | look_up | scan | reshape | remove
+type Job = insert | look_up | scan | page | reshape | remove
 
 fn work_on(edit words: Handle, job: Job, key: Str) {
   match job {
     :insert => _ = words.put(key, 1)
     :look_up => if words.get(key) != 1 { panic("{key} was lost") }
     :scan => if words.with_prefix(key).size() != 1 { panic("a range left out {key}") }
+    :page => if words.range(key, limit: 1).size() != 1 { panic("a page left out {key}") }
     :reshape => {
       with Clock = SteppingClock { step: 2 } { _ = words.get(key) }
       _ = words.get(key)
@@ -150,8 +151,30 @@ fn check_large_batch(stride: Int) {
   }
 }
 
+fn check_paging_through_a_large_map() {
+  size = 1_000_000
+  with SplitMap = splitmap.new() {
+    var words = Handle.new()
+    for number in 0..size { _ = words.put(number.zero_pad(9), number) }
+    for limit in [1, 50, size - 1, Int.max_value()] {
+      var start = "", seen = 0
+      while seen < size {
+        page = words.range(start, limit: limit)
+        if page.size() != min(limit, size - seen) { panic("a page of {limit} had the wrong size") }
+        page.each((key, value) => {
+          if value != seen { panic("pages of {limit} left out or repeated a key") }
+          (start, seen) = ("{key}\0", seen + 1)
+        })
+      }
+
+      if words.range(start, limit: limit).size() != 0 { panic("a page came after the last key") }
+    }
+  }
+}
+
 fn main() {
   for stride in [0, 1, steps - 1, 7919] { check_large_batch(stride) }
   check_every_job()
+  check_paging_through_a_large_map()
   check_emptying_from_both_ends()
 }
