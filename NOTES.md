@@ -32,6 +32,8 @@ None.
 - A read's pause lasts a few times as long as its read held the locks, times the number of reads that are pausing, plus up to a millisecond.
 - A lookup counts as an update does in making wide reads take turns. Reads don't take turns just for other reads.
 - Reads only share a snapshot if their bounds are the same. Those with different bounds each need a turn, so they slow in proportion to their number. A shared read adds nothing to any score.
+- A page counts as a read from its start to the end of the block that has its last key, so it may lock and copy up to 127 keys after that one. Those bounds decide whether it pauses, which reads it shares with and which leaves it scores.
+- If keys are removed from a page as it's being read, it may read again, and further, so it can then touch a later leaf.
 - A batch's width is the number of its distinct keys, or a 32nd of its steps if that's more. One that's narrower than 32 never pauses.
 - A wider batch pauses after it has taken effect or failed, for three times as long as it held its locks, plus two microseconds for each key of its width up to a millisecond. That's never over 31 ms. Batches don't pause for range reads.
 - A batch holds up every call to its leaves while it reads and writes, which takes a second or two for a million keys. If one of those leaves has just split or joined, it may hold up the whole map.

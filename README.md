@@ -32,6 +32,7 @@ A handle belongs to the map whose `with` is nearest where it's made, so it can't
 | `add(key, amount)` | Adds in one step, and returns the sum. If that doesn't fit, it fails with `Overflow` and changes nothing. |
 | `range(start, end)` | Returns a snapshot of the keys from `start` up to but not including `end`, at one instant. Leave out `end` to read to the last key. |
 | `with_prefix(prefix)` | The same, for the keys that start with `prefix`. |
+| `range(start, end, limit)`, `with_prefix(prefix, limit)` | Returns a *page*: a snapshot of the first `limit` of those keys, or all of them if there are fewer. It's empty if `limit` is 0 or less. With no end, write `range(start, limit: 50)`. |
 | `apply(batch)` | Takes all of a batch's steps at one instant, or none of them. |
 
 A snapshot has `each(visit)`, `entries()` and `size()`. It holds no lock and never changes. `splitmap.shape()` lists the leaves, and `splitmap.new(splitmap.Tuning { … })` changes the scoring (src/tuning.stet).
@@ -40,6 +41,29 @@ The demo counts the words of some files, and lists those that start with a prefi
 
     stet build demo/main.stet -o tmp/demo
     tmp/demo sto demo/transcripts/*.txt
+
+## Reading page by page
+A page doesn't pay for the keys that come after it. To get the next one, start from the last key followed by the character U+0000, since no key can come between those two. This goes through the whole dictionary, two words at a time.
+
+```stet
+import local/splitmap { Handle, SplitMap }
+
+fn main() {
+  with SplitMap = splitmap.new() {
+    var counts = Handle.new()
+    for word in "tern gull wren heron ibis".words() { _ = counts.add(word, 1) }
+
+    var start = ""
+    loop {
+      page = counts.range(start, limit: 2).entries()
+      last = page.last() else break
+      Console.print(page.map(entry => entry.key).join(" "))
+      start = "{last.key}\0"
+    }
+  }
+}
+```
+That prints `gull heron`, `ibis tern` and `wren`. Each page comes from its own instant. So if other threads are changing the map, you still see keys in order and never twice, but may miss one that's added or removed meanwhile.
 
 ## Changing several words in one step
 A `Batch` is a list of steps, of any length. Building one needs no map, and it can be applied any number of times. This merges a misspelling into its word, and then prunes the words that were seen once. Both are safe while other threads are counting.
@@ -90,6 +114,7 @@ At the first wrong check, or sum that doesn't fit, `apply` fails with `BatchFail
 - **A batch is scored** as one `get` of each distinct key that it names, whether it succeeds or fails. So about one of its keys in 64 is timed, a wait there adds 4,000 to that key's leaf, and a split is at that key. Taking its locks together isn't scored again, and it loses no points for touching several leaves.
 - **Reshaping.** Above 2,000, a leaf splits at the key where threads collided. Below -2,000, it joins its quieter neighbor. There are at most 255 leaves, and when a crowded one finds no room, the others lose points until idle ones join.
 - **Range reads** lock all of their leaves together, for just long enough to copy the values and share the keys.
+- **Pages** first count keys from their start, a leaf at a time, to find the block where they'll end. Then they make an ordinary range read to the end of that block, and cut it short. That read is scored, takes turns and is shared as any other is. If keys were removed in between and it falls short, they count further and read again.
 - **Batches** first look up each key by itself, which is the slow part and lets other calls in. Then they lock all of their leaves together, read the keys again, work out the steps, and write what has changed if every step passed. If a key has moved to another leaf in between, the batch takes all of the map's locks instead.
 - **Taking turns.** If wide reads of a leaf come back to back, its callers time their arrivals, and mark the leaf when a read has held them up. The next few wide reads of that leaf then pause before they return, so that between them all such reads hold their locks for about a quarter of the time or less. A pause spins on the clock, so it keeps its core busy, and with more threads than cores it takes time from the others. A read that holds nobody up doesn't pause. A wide batch, of 32 keys or 1,024 steps or more, pauses and spins in the same way once such batches have held up a single call or a narrower batch. Wide batches don't pause for each other.
 - **Sharing.** Reads that take turns with the same bounds wait out a pause together, and then share one snapshot, which is taken after each of their calls began. So a turn serves any number of them.
@@ -105,6 +130,8 @@ In bench/dictionary, four threads count 40 million words from a vocabulary of a 
 While three threads read a million keys back to back, one that counts them keeps about half of its rate, and each reader finishes 100 reads a second or more. On 100,000 keys it keeps about half too, and each finishes 400 or more.
 
 Counting a million keys by batches of 1,000 adds, building included, is about 60% as quick as by single adds, and keeps about 60% of that rate beside the three readers. Beside two threads that apply such batches, single adds keep about 60% of their rate, and each of the two finishes about 300 batches a second. Batches that share leaves commit one at a time, so several threads of such batches count little more than one does. A batch of a million new keys takes a second or two.
+
+With 500,000 keys under "a" and as many under "t", two editors each read about 500,000 pages of 50 a second from "a", with no end, while a thread that counts under "t" keeps about three quarters of its rate.
 
 Those rates need a core for each thread. The argument here is how many milliseconds each run lasts.
 
@@ -136,10 +163,11 @@ The proofs cover what happens at one leaf under its lock, and the steps of one c
 - **Thresholds.** A leaf splits only if its score is above the threshold, and retires into a neighbor only if its score is below minus the threshold. An event moves a score by the points in the tuning, and only a wait can raise it, apart from a return to 0.
 - **A range's keys are sorted, distinct and within its bounds.** A prefix's keys all start with it. `entries` and `size` agree on what a snapshot has, and `each` goes through the same entries.
 - **A range leaves nothing out.** A read that makes its own copy takes no entry until it has seen that its leaves are live, and that they cover the range with no gap or overlap. It then reads just those leaves, each once, and returns exactly the entries in the range that each had when it was read.
+- **A page never has more keys than you asked for, and skips none.** It has the first entries of one range read, as many as the limit allows, and all are in its range. That read covers every key of the range, unless the page is full and the key comes after all of the page's. So a page is short only if its range has no more.
 - **A shared snapshot** was made in that way, for the same bounds, in a turn that was numbered after the sharing call had queued.
 - **A batch's steps.** Each call that builds a batch adds just that step, and leaves the earlier ones alone. Given its keys' values, a batch gets the answers and the new values that the table above says, or fails at the first wrong check or sum that doesn't fit, with that position and reason. A merge never changes the total.
 - **A batch writes all or nothing.** Its steps are worked out once, from values that it has just read under the handle's map id. It writes nothing unless every step has passed. Then it writes every key that changed, and only with the value that the steps left. `apply` returns those answers, or that failure.
-- **A leaf's storage doesn't panic** as it looks up, updates, splits, joins or copies its entries, given keys that are text and enough memory.
+- **A leaf's storage doesn't panic** as it looks up, updates, splits, joins or copies its entries, or counts them for a page, given keys that are text and enough memory.
 
 ### Where the proofs stop
 - **Locks.** The proofs assume that a lock gives one thread sole use of its leaf. No claim can see an `atomic` block, so it's only tested that a range read, a batch, a split or a join holds all of its locks throughout. That's what makes a range come from *one instant*, keeps other calls from coming between a batch's reads and its writes or seeing part of them, makes a shared snapshot no older than the call that shares it, and hides entries that are on their way between leaves. A range read is proved to take all of its entries in one call of `check_and_copy`, made by `copy_at_once` or `share_or_copy`, whose bodies are such a block and nothing else. A batch does its reading and writing in one call of `read_and_write`, which only `apply_along` and `apply_anywhere` reach, from such a block. That blocks can't deadlock is Stet's promise.
@@ -151,6 +179,6 @@ The proofs cover what happens at one leaf under its lock, and the steps of one c
 Every range read checks that each leaf that it copies still has the span that it saw before, or that a snapshot which it shares has its own bounds, and the claims about ranges rest on that. It's also checked that only neighbors join, a new leaf goes in an empty slot, the current tree names only live leaves and leads a batch to its keys, no key moves between a batch's read and its write, a new key is valid text, scores and counts don't overflow, and indexes outside a leaf's storage are in range. If one of these failed with a lock held, it would end the process.
 
 ### Only tested
-Besides the above: that no two maps have the same id, that a call under another map ends in a panic, noticing a wait, passing it to the score and acting on the result, where a leaf splits, which neighbor it joins, that the locks follow the traffic, how a batch is scored, when reads and batches pause and for how long, that counting, batches and reading all keep going, that hints save searches, that sections stay small, and `shape`.
+Besides the above: that no two maps have the same id, that a call under another map ends in a panic, noticing a wait, passing it to the score and acting on the result, where a leaf splits, which neighbor it joins, that the locks follow the traffic, how a batch is scored, that a page reads little beyond its last key, that going page by page shows every key once, when reads and batches pause and for how long, that counting, batches and reading all keep going, that hints save searches, that sections stay small, and `shape`.
 
-The tests compare the map with plain models, look for a single order that explains the answers of simulated threads, and run real threads through many splits and joins. With the default tuning, they check that busy leaves split, that scanned and quiet ones join, and that the locks move on once all are in use. Scripts check that calls stay quick in a large map, that a batch can have a million steps, that counting, batches and busy readers keep their rates (if there are four cores), that another package can build on this one, and that the example of batches above runs.
+The tests compare the map with plain models, look for a single order that explains the answers of simulated threads, and run real threads through many splits and joins. With the default tuning, they check that busy leaves split, that scanned and quiet ones join, and that the locks move on once all are in use. Scripts check that calls stay quick in a large map, that a batch can have a million steps, that a million keys can be read page by page, that counting, batches, pages and busy readers keep their rates (if there are four cores), that another package can build on this one, and that the examples of pages and batches above run.

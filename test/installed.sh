@@ -1,7 +1,7 @@
 #!/bin/sh
 # Adds this package to another, as README.md says to. That one has to be able to offer each of the
 # map's calls, and mustn't be able to reach a leaf or make a handle outside a map. It also
-# runs the README's example of batches.
+# runs the README's examples of pages and batches.
 set -eu
 
 splitmap=$PWD
@@ -40,24 +40,32 @@ pub fn range(edit words: Handle) -> Snapshot { words.range("a") }
 
 pub fn with_prefix(edit words: Handle) -> Snapshot { words.with_prefix("a") }
 
+pub fn page(edit words: Handle) -> Snapshot { words.range("a", limit: 50) }
+
 pub fn shape() -> Shape { splitmap.shape() }
 END
 
 # This writes the `uses` lists that a package's functions need.
 stet check --fix
 
-mkdir example
-awk '/^## Changing several words/ { in_section = 1 }
-  is_code && /^```/ { exit }
-  is_code { print }
-  in_section && /^```stet/ { is_code = 1 }' "$splitmap/README.md" > example/main.stet
-stet build example/main.stet --dev -o tmp/example
-if [ "$(tmp/example)" != "$(printf 'receive 2\nwe 2')" ]; then
-  echo "README.md's example of batches doesn't print what it says"
-  exit 1
-fi
+# Runs the first example under a heading, and compares what it prints.
+check_example() {
+  mkdir example
+  awk -v heading="## $1" '$0 == heading { in_section = 1 }
+    is_code && /^```/ { exit }
+    is_code { print }
+    in_section && /^```stet/ { is_code = 1 }' "$splitmap/README.md" > example/main.stet
+  stet build example/main.stet --dev -o tmp/example
+  if [ "$(tmp/example)" != "$(printf "$2")" ]; then
+    echo "README.md's example under '$1' doesn't print what it says"
+    exit 1
+  fi
 
-rm -r example
+  rm -r example
+}
+
+check_example "Reading page by page" 'gull heron\nibis tern\nwren'
+check_example "Changing several words in one step" 'receive 2\nwe 2'
 
 mkdir stray
 cat > stray/main.stet <<'END'
