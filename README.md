@@ -153,32 +153,38 @@ The table has millions of words counted a second, with a vocabulary of a million
     tmp/bench 4 1000000
 
 ## What's proved, and what's tested
-The proofs cover what happens at one leaf under its lock, and the steps of one call that returns. What ties the threads and the leaves together is tested.
+The proofs cover what happens at one leaf under its lock, and the steps of one call that returns. What ties the threads and the leaves together is only tested. That includes three things you rely on: that no update is lost among threads, that a read comes from one instant, and that nobody sees part of a batch.
 
 ### Proved
-- **Lookups and updates.** A leaf serves a call exactly when it's live, it has the handle's map id, and its span has the key. Otherwise the call is told to retry, and nothing there changes. A call is served once, and returns its key's value as the table above says. No other entry changes. That holds whatever the hint says, and in four bytes or eight: an `add` gives the exact sum, or fails and changes nothing.
-- **A handle keeps to its map's id.** Every call passes on the id that the handle was made with. A range takes no entry, and shares no snapshot, until it has seen that the map has that id.
-- **Order.** Keys compare as their bytes do, and a leaf never holds a key twice, or one that's outside its span.
-- **Splits and joins keep the contents.** Each entry of the whole leaf, and each key of its span, is in just one of the two halves, and they have nothing else. The leaf that's cut off or retired is the very one that's then put in or merged.
-- **Thresholds.** A leaf splits only if its score is above the threshold, and retires into a neighbor only if its score is below minus the threshold. An event moves a score by the points in the tuning, and only a wait can raise it, apart from a return to 0.
-- **A range's keys are sorted, distinct and within its bounds.** A prefix's keys all start with it. `entries` and `size` agree on what a snapshot has, and `each` goes through the same entries.
-- **A range leaves nothing out.** A read that makes its own copy takes no entry until it has seen that its leaves are live, and that they cover the range with no gap or overlap. It then reads just those leaves, each once, and returns exactly the entries in the range that each had when it was read.
-- **A page never has more keys than you asked for, and skips none.** It has the first entries of one range read, as many as the limit allows, and all are in its range. That read covers every key of the range, unless the page is full and the key comes after all of the page's. So a page is short only if its range has no more.
-- **A shared snapshot** was made in that way, for the same bounds, in a turn that was numbered after the sharing call had queued.
-- **A batch's steps.** Each call that builds a batch adds just that step, and leaves the earlier ones alone. Given its keys' values, a batch gets the answers and the new values that the table above says, or fails at the first wrong check or sum that doesn't fit, with that position and reason. A merge never changes the total.
-- **A batch writes all or nothing.** Its steps are worked out once, from values that it has just read under the handle's map id. It writes nothing unless every step has passed. Then it writes every key that changed, and only with the value that the steps left. `apply` returns those answers, or that failure.
-- **A leaf's storage doesn't panic** as it looks up, updates, splits, joins or copies its entries, or counts them for a page, given keys that are text and enough memory.
+- **Lookups and updates.** A call is carried out once, answers as the table of calls says, and changes no other key. An `add` gives the exact sum, or fails and changes nothing.
+- **A call only acts at the right leaf.** A leaf serves a call exactly when it hasn't retired, is in the call's map, and is the leaf for that key. Otherwise nothing there changes, and the call is told to retry.
+- **A handle keeps to its map.** A lookup, an update or a read only reaches entries in a map that has the handle's id.
+- **Order.** Keys compare as their bytes do. A leaf never holds a key twice, or one that's outside its bounds.
+- **Splits and joins keep the contents.** No entry is lost, doubled or changed, and each key still belongs to just one of the leaves involved.
+- **Thresholds.** A leaf splits only if its score is above the threshold, and retires into a neighbor only if its score is below minus the threshold. A score moves by the points in the tuning, or goes back to 0. Only a wait adds points.
+- **A range's keys are sorted, distinct and within its bounds.** A prefix's keys all start with it. A snapshot's `entries`, `size` and `each` agree.
+- **A range leaves nothing out.** It reads leaves that cover the range with no gap or overlap, none of them retired. It returns exactly the entries in the range that each had when it was read.
+- **A shared snapshot** was made in that same way, for the same bounds. It comes from a turn that was taken after the call that shares it had joined the queue.
+- **A page has the first keys of its range.** They come from one range read, and none is skipped. It never has more than you asked for, and has fewer only if its range has no more.
+- **A batch's steps.** Each call that builds a batch adds just that step. Given its keys' values, a batch gets the answers and the new values that the table of steps says. Or it fails at the first wrong check or sum that doesn't fit, with that position and reason. A merge never changes the total.
+- **A batch writes all or nothing.** Its steps are worked out once, from values that it has just read. It writes nothing unless every step has passed. Then it writes every key that changed, with the value that the steps left. `apply` returns those answers, or that failure.
+- **A leaf's storage doesn't panic** as it looks up, updates, splits, joins or copies its entries, or counts them for a page. That assumes enough memory, and that the run-time checks below pass.
 
 ### Where the proofs stop
-- **Locks.** The proofs assume that a lock gives one thread sole use of its leaf. No claim can see an `atomic` block, so it's only tested that a range read, a batch, a split or a join holds all of its locks throughout. That's what makes a range come from *one instant*, keeps other calls from coming between a batch's reads and its writes or seeing part of them, makes a shared snapshot no older than the call that shares it, and hides entries that are on their way between leaves. A range read is proved to take all of its entries in one call of `check_and_copy`, made by `copy_at_once` or `share_or_copy`, whose bodies are such a block and nothing else. A batch does its reading and writing in one call of `read_and_write`, which only `apply_along` and `apply_anywhere` reach, from such a block. That blocks can't deadlock is Stet's promise.
-- **The whole map.** It's only tested that the leaves together cover every key once, and that the current tree leads to them. So it's also only tested that no update is lost among threads, and that a call's retries come to an end.
-- **The `Slots` port** carries no claims. A leaf's side and its caller's side are each proved, and Stet passes the calls between them.
-- **Some handovers,** of one line each, are only tested: that a new map gets your tuning, that `each` gives each entry to your function, and that the root slot passes its calls on to the list of turns.
+- **Locks.** The proofs assume that a lock gives one thread sole use of its leaf, and Stet promises that taking several together can't deadlock. It's only tested that a read, a batch, a split or a join holds all of its locks from start to finish. That's what makes a read come from one instant, makes a shared snapshot no older than your call, and hides a batch, a split or a join that's half done.
+- **The whole map.** It's only tested that the leaves together cover every key once, that the routing tree leads to them, and that a call's retries come to an end.
+- **The way to a leaf.** A leaf and its caller are proved separately, and neither proof uses the other. Stet's `Slots` port passes the calls between them.
+- **Passing things on.** It's only tested that a new map gets your tuning, that a new handle gets its map's id, that `each` gives each entry to your function, and that the queue for turns gets the calls meant for it. The same goes for part of `apply`: that the batch which is worked out and written is the one you gave, and that it goes to your handle's map.
 
 ### Checked at run time
-Every range read checks that each leaf that it copies still has the span that it saw before, or that a snapshot which it shares has its own bounds, and the claims about ranges rest on that. It's also checked that only neighbors join, a new leaf goes in an empty slot, the current tree names only live leaves and leads a batch to its keys, no key moves between a batch's read and its write, a new key is valid text, scores and counts don't overflow, and indexes outside a leaf's storage are in range. If one of these failed with a lock held, it would end the process.
+The proofs about ranges rest on two checks that every read makes: a leaf that it copies still has the bounds that it saw before, and a snapshot that it shares has the bounds that it asked for. It's also checked that a leaf is never asked for an empty range, only neighbors join, a new leaf goes in an empty slot, the current tree names only live leaves and leads a batch to its keys, no key moves between a batch's read and its write, a new key is valid text, scores and counts don't overflow, and indexes outside a leaf's storage are in range. If one of these failed with a lock held, it would end the process.
 
 ### Only tested
-Besides the above: that no two maps have the same id, that a call under another map ends in a panic, noticing a wait, passing it to the score and acting on the result, where a leaf splits, which neighbor it joins, that the locks follow the traffic, how a batch is scored, that a page reads little beyond its last key, that going page by page shows every key once, when reads and batches pause and for how long, that counting, batches and reading all keep going, that hints save searches, that sections stay small, and `shape`.
+Besides the above:
+- **Handles:** that no two maps have the same id, and that a call under another map ends in a panic.
+- **Adapting:** noticing a wait, scoring it and acting on the score, how a batch is scored, where a leaf splits, which neighbor it joins, and that the locks follow the traffic.
+- **Pages:** that going page by page shows every key once, and that a page reads little beyond its last key.
+- **Speed:** when reads and batches pause and for how long, that hints save searches, that sections stay small, and that counting, batches and reading all keep going. REVIEWS.md has loads under which they don't.
+- **The answer of `shape`.**
 
 The tests compare the map with plain models, look for a single order that explains the answers of simulated threads, and run real threads through many splits and joins. With the default tuning, they check that busy leaves split, that scanned and quiet ones join, and that the locks move on once all are in use. Scripts check that calls stay quick in a large map, that a batch can have a million steps, that a million keys can be read page by page, that counting, batches, pages and busy readers keep their rates (if there are four cores), that another package can build on this one, and that the examples of pages and batches above run.
