@@ -33,3 +33,30 @@ README.md, NOTES.md or a comment allows each of these. All are on a million keys
 - About 80 mixes of adds, removals, batches, ranges and pages, for rates and longest waits. The rates in rule 14 held, as did those that I tried from rules 8 and 11 with evenly drawn keys and a kept handle.
 - The demo, with a byte order mark, CR LF, a pipe, one file 3,000 times, a missing file and one that isn't UTF-8.
 - What README.md calls proved, against the claims. In a scratch copy I had `apply_along` pass on an empty batch in place of the caller's, and the leaf's map id in place of the handle's, and `stet prove` still passed. The committed code passes on the right ones, and README.md now says that this is only tested.
+
+## 2027-01-09, a second review, at 0a80ef9
+I looked where the review above didn't, and found two more bugs. Each is close to one of its own, but could outlast a fix for that one. The map gave no wrong answer, lost no update and didn't panic. Rates were measured as above, in runs of two seconds.
+
+### Bugs, worst first
+**4. Batches of 1,000 adds to a few busy words nearly stop single adds to those words.**
+- Input: a million keys, "w0000000" to "w0999999". One thread adds 1 to keys drawn from the first 30. Two others each build one batch of 1,000 adds drawn from those 30, and apply it back to back.
+- Right answer: the single adds keep a tenth of their rate, which rule 11 promises beside two threads that apply batches of 1,000 adds. Its ticket measured evenly drawn keys, but the rule doesn't say so, and test/busy_readers.stet asks for the same tenth when longer batches share one key with a counter. NOTES.md does say that such a narrow batch never pauses, so either the code or rule 11 has to change.
+- What it did: they fell from 29 million a second to 360,000, which is **1%**, in every run. Just one thread of batches did the same, and so did 10 busy keys. With 1,024 adds in each batch, or 32 busy keys, they kept about 40%. Beside two more threads of single adds they kept 15%. If each batch was built anew, they kept 10% or more.
+
+**5. The demo counts one Greek word as two.**
+- Input: a file with the lines `ΠΡΟΕΔΡΟΣ: Ναι` and `ΠΡΟΕΔΡΟΣ:Ναι`, and `tmp/demo π FILE`.
+- Right answer: one word, with a count of 2. README.md says that a word is a run of letters, and these two runs are the same letter for letter.
+- What it did: it printed `προεδρος 1` and `προεδροσ 1`. With the prefix `προεδρος` it printed only the first, so the count was silently short. A full stop in place of the colon splits the count too. Unlike bug 3, this doesn't depend on the prefix.
+
+### For the owner to decide
+- **Is rule 8's tenth meant to hold on a quicker machine?** On 100,000 evenly drawn keys, three editors who read drawn ranges or pages of 750 to 800 keys left a counter about a million adds a second. That was 11 to 19% of its rate, which varied alone from 5 to 9 million. In one set of shorter runs it made 11.7 million alone, and kept 9%. I couldn't repeat that, so I don't call it a bug. Ranges of 2,000 keys left it 35%.
+- **Should the demo take "Straße" and "STRASSE" as one word?** It says that it ignores case, but it counts them apart, and the prefix `STRASS` doesn't find "Straße".
+
+### What I tried
+- Stopping calls partway: 2,880 tasks on four threads, each run until a limit on CPU time or memory stopped it, during batches, merges, pages and whole-map reads. Every total was right, and no lock was left held.
+- Memory over time: 72 million keys through a moving window beside a reader, a map that was filled with a million keys and pruned eight times, and 320,000 short-lived maps. It leveled off each time.
+- 256 threads with two tasks each, with 1, 2, 3, 254 and 255 as `max_leaves`, which also changed the map while walking a snapshot. The totals were right, and `shape()` agreed with the contents.
+- From another package: README.md's first example and its `uses` lists, and 2,000 handles from maps made on several threads, which another map all refused.
+- About 130 mixes for rates, with values over four bytes, keys of 1,000 bytes, long shared starts, sorted loading, Zipf's law and busy keys that move. Apart from the above, the rates in rules 8, 11 and 14 held in the runs of a second or more.
+- Batches that add, remove or merge a million keys, beside three threads of reads, pages, adds or other batches. All finished in under ten seconds. The slowest took 8.6 s, beside batches of 1,000 adds.
+- The demo, with a 300 MB file, 800,000 accents on one letter, a link, a folder, an empty file and its own output.
