@@ -7,13 +7,11 @@ import cores
 import io
 import random
 import splitmap { Batch, Handle, SplitMap }
+import ./rates { Calls, Finished, median, retry_until, total }
 
 const map_size = 1_000_000
 const most_threads = 4
 const least_a_second = 20  // Reads or batches, by each of the threads that go on beside a count.
-
-// The gate runs other scripts beside this one at first, so a load that misses is measured again.
-const time_for_retries = 90s
 
 // The first tenth of the keys start with "st", and the rest come after them.
 fn key_of(number: Int) -> Text {
@@ -100,21 +98,6 @@ fn keep_counting(keys: [Text], seed: Int, end: MonotonicTime) -> Int {
   adds
 }
 
-// How many calls each thread of a run has finished.
-locked port Finished = Calls { report, by_thread }
-
-type Calls { counts: List<Int> }
-
-fn Calls.report(edit self, thread: Int, count: Int) { @counts[thread] = count }
-
-fn Calls.by_thread(self) -> List<Int> { @counts }
-
-fn total() -> Int {
-  var words = Handle.new(), sum = 0
-  words.range("").each((_, count) => { sum += count })
-  sum
-}
-
 // Returns how many adds were made, and how many reads the slowest reader finished.
 fn run(keys: [Text], load: Load, readers: Int, time: Duration) -> (Int, Int?) {
   threads = load.counters + readers
@@ -140,8 +123,6 @@ fn run(keys: [Text], load: Load, readers: Int, time: Duration) -> (Int, Int?) {
   if total() != before + adds { panic("the values don't sum to the number of adds") }
   (adds, counts[load.counters..].min())
 }
-
-fn median(counts: [Int]) -> Int { counts.sorted()[counts.size / 2] }
 
 fn keeps_going(keys: [Text], load: Load, time: Duration) -> Bool {
   var alone = List<Int>(), beside = List<Int>(), reads = List<Int>()
@@ -318,15 +299,6 @@ fn check_pages_before_counted_keys(time: Duration) {
       panic("pages paid for the keys after them, or got in the way of counting those")
     }
   }
-}
-
-fn retry_until<E>(is_met: fn() -> Bool fails E) -> Bool fails E {
-  give_up = Clock.monotonic() + time_for_retries
-  while not is_met() {
-    if Clock.monotonic() > give_up { return false }
-  }
-
-  true
 }
 
 fn check_update_is_seen(edit words: Handle, own_key: Str, prefix: Str) {
