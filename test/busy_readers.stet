@@ -7,6 +7,7 @@ import cores
 import io
 import random
 import splitmap { Batch, Handle, SplitMap }
+import ./busy_words
 import ./rates { Calls, Finished, median, retry_until, total }
 
 const map_size = 1_000_000
@@ -353,6 +354,8 @@ fn main() -> u8 {
     return 0
   }
 
+  // Its calls are all short, so its runs can be too.
+  busy_words.check(time / 8)
   check_pages_before_counted_keys(time)
 
   keys = List.filled_by(map_size, key_of)

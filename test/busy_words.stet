@@ -1,0 +1,112 @@
+// Checks that everyone keeps going when the traffic is on a few busy words.
+//
+// It needs a core for each thread, so busy_readers.stet runs it. As a script of its own, it would
+// run beside that one.
+
+import cores
+import random { Rng }
+import splitmap { Handle, SplitMap }
+import ./rates { Calls, Finished, median, retry_until, total }
+
+// What a thread does over and over. A read has the given number of keys.
+type Job = adds | pages(Int) | ranges(Int) | whole_map
+
+// Counting has to keep one `part` in so many of its rate beside the `others`. The busy words are
+// the map's first. They're what the others work on, and `busy_percent` of what's counted.
+data Load {
+  busy_words: Int,
+  busy_percent: Int,
+  counting: Job = :adds,
+  others: List<Job>,
+  part: Int,
+}
+
+fn Load.draw_word(self, job: Job, keys: [Text], edit rng: Rng) -> Int {
+  is_busy = job != @counting or @busy_percent == 100 or rng.below(100) < @busy_percent
+  rng.below(if is_busy { @busy_words } else { keys.size })
+}
+
+// How many words the job counts each time.
+fn Job.words(self) -> Int {
+  match self {
+    :adds => 100
+    :pages(_) | :ranges(_) | :whole_map => 0
+  }
+}
+
+const least_reads_a_second = 1000
+
+// Returns how many times it did the job. The last of those ended late.
+fn keep_doing(job: Job, load: Load, keys: [Text], seed: Int, end: MonotonicTime) -> Int {
+  var words = Handle.new(), rng = random.new(seed), done = 0
+  loop {
+    start = load.draw_word(job, keys, edit rng)
+    match job {
+      :adds => for _ in 0..job.words() {
+        _ = words.add(keys[load.draw_word(job, keys, edit rng)], 1)
+      }
+      :pages(size) => check_size(words.range(keys[start], limit: size), size)
+      :ranges(size) => check_size(words.range(keys[start], keys[start + size]), size)
+      :whole_map => check_size(words.range(""), keys.size)
+    }
+
+    done += 1
+    if Clock.monotonic() > end { return done }
+  }
+}
+
+fn check_size(snapshot: splitmap.Snapshot, size: Int) {
+  if snapshot.size() != size { panic("a read of {size} keys had {snapshot.size()}") }
+}
+
+// Returns how many times each job was finished in time.
+fn run(jobs: [Job], load: Load, keys: [Text], time: Duration) -> List<Int> {
+  before = total()
+  counts = with Finished = Calls { counts: List.filled(jobs.size, 0) } {
+    end = Clock.monotonic() + time
+    cores.each(jobs.size, n => Finished.report(n, keep_doing(jobs[n], load, keys, n, end)))
+    Finished.by_thread()
+  }
+
+  adds = List.filled_by(jobs.size, n => counts[n] * jobs[n].words()).sum()
+  if total() != before + adds { panic("the values don't sum to the number of adds") }
+  counts.map(done => done - 1)
+}
+
+fn all_keep_going(load: Load, keys: [Text], time: Duration) -> Bool {
+  jobs = [load.counting] + load.others
+  runs = List.filled_by(5, _ => (run(jobs[..1], load, keys, time), run(jobs, load, keys, time)))
+  alone = median(runs.map(pair => pair.0[0]))
+  beside = List.filled_by(jobs.size, n => median(runs.map(pair => pair.1[n])))
+  Console.print(
+    "{jobs} on {load.busy_words} of {keys.size} words: {alone} alone, and then {beside}"
+  )
+
+  load.part * beside[0] >= alone
+    and beside[1..].all(done => 1000 * done >= least_reads_a_second * time.ms())
+}
+
+fn check_loads(map_size: Int, loads: [Load], time: Duration) {
+  keys = List.filled_by(map_size, n => "w{n.zero_pad(7)}")
+  with SplitMap = splitmap.new() {
+    var words = Handle.new()
+    for key in keys { _ = words.put(key, 0) }
+    for load in loads {
+      if not retry_until(() => all_keep_going(load, keys, time)) {
+        panic("a thread nearly stopped on the busy words")
+      }
+    }
+  }
+}
+
+fn beside_editors(read: Job, part: Int) -> Load {
+  Load { busy_words: 1000, busy_percent: 90, others: List.filled(3, read), part }
+}
+
+// Each run lasts for `time`.
+pub fn check(time: Duration) {
+  reads = [Job.pages(50), Job.ranges(50), Job.ranges(1000)]
+  check_loads(1_000_000, reads.map(read => beside_editors(read, 5)), time)
+  check_loads(100_000, [beside_editors(:pages(50), 10)], time)
+  check_loads(1000, [Load { ..beside_editors(:whole_map, 10), busy_percent: 100 }], time)
+}
