@@ -355,7 +355,7 @@ fn main() -> u8 {
   }
 
   // Its calls are all short, so its runs can be too.
-  busy_words.check(time / 8)
+  busy_words.check(time / 8, draws: 10)
   check_pages_before_counted_keys(time)
 
   keys = List.filled_by(map_size, key_of)

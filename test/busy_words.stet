@@ -5,11 +5,11 @@
 
 import cores
 import random { Rng }
-import splitmap { Handle, SplitMap }
+import splitmap { Batch, Handle, SplitMap }
 import ./rates { Calls, Finished, median, retry_until, total }
 
-// What a thread does over and over. A read has the given number of keys.
-type Job = adds | pages(Int) | ranges(Int) | whole_map
+// What a thread does over and over. A read has the given number of keys, and a batch that many adds.
+type Job = adds | batches(Int) | pages(Int) | ranges(Int) | whole_map
 
 // Counting has to keep one `part` in so many of its rate beside the `others`. The busy words are
 // the map's first. They're what the others work on, and `busy_percent` of what's counted.
@@ -30,21 +30,31 @@ fn Load.draw_word(self, job: Job, keys: [Text], edit rng: Rng) -> Int {
 fn Job.words(self) -> Int {
   match self {
     :adds => 100
+    :batches(steps) => steps
     :pages(_) | :ranges(_) | :whole_map => 0
   }
 }
 
-const least_reads_a_second = 1000
+// How often a thread has to finish the job, beside the counting.
+fn Job.least_a_second(self) -> Int {
+  match self {
+    :pages(size) | :ranges(size) if size > 1000 => 20
+    :adds | :batches(_) => 20
+    :pages(_) | :ranges(_) | :whole_map => 1000
+  }
+}
 
 // Returns how many times it did the job. The last of those ended late.
 fn keep_doing(job: Job, load: Load, keys: [Text], seed: Int, end: MonotonicTime) -> Int {
-  var words = Handle.new(), rng = random.new(seed), done = 0
+  var words = Handle.new(), rng = random.new(seed), done = 0, batch = Batch.new()
+  for _ in 0..job.words() { batch.add(keys[load.draw_word(job, keys, edit rng)], 1) }
   loop {
     start = load.draw_word(job, keys, edit rng)
     match job {
       :adds => for _ in 0..job.words() {
         _ = words.add(keys[load.draw_word(job, keys, edit rng)], 1)
       }
+      :batches(_) => _ = words.apply(batch)
       :pages(size) => check_size(words.range(keys[start], limit: size), size)
       :ranges(size) => check_size(words.range(keys[start], keys[start + size]), size)
       :whole_map => check_size(words.range(""), keys.size)
@@ -82,8 +92,11 @@ fn all_keep_going(load: Load, keys: [Text], time: Duration) -> Bool {
     "{jobs} on {load.busy_words} of {keys.size} words: {alone} alone, and then {beside}"
   )
 
+  for n, job in jobs {
+    if 1000 * beside[n] < job.least_a_second() * time.ms() { return false }
+  }
+
   load.part * beside[0] >= alone
-    and beside[1..].all(done => 1000 * done >= least_reads_a_second * time.ms())
 }
 
 fn check_loads(map_size: Int, loads: [Load], time: Duration) {
@@ -103,10 +116,34 @@ fn beside_editors(read: Job, part: Int) -> Load {
   Load { busy_words: 1000, busy_percent: 90, others: List.filled(3, read), part }
 }
 
-// Each run lasts for `time`.
-pub fn check(time: Duration) {
+// Returns a number from 1 up to two to the power `bits`, with every scale as likely as the others.
+fn draw_size(edit rng: Rng, bits: Int) -> Int {
+  least = 1 << rng.below(bits)
+  least + rng.below(least)
+}
+
+fn draw_read(edit rng: Rng) -> Job {
+  size = draw_size(edit rng, 14)
+  if rng.below(2) == 0 { :pages(size) } else { :ranges(size) }
+}
+
+// However few the busy words are, and whatever is read from them, counting keeps a fifth.
+fn draw_editors(edit rng: Rng) -> Load {
+  Load {
+    busy_words: draw_size(edit rng, 14),
+    busy_percent: 90 + 10 * rng.below(2),
+    counting: if rng.below(3) == 0 { :batches(draw_size(edit rng, 10)) } else { :adds },
+    others: List.filled(1 + rng.below(3), draw_read(edit rng)),
+    part: 5,
+  }
+}
+
+// Each run lasts for `time`, and each kind of load is drawn `draws` times.
+pub fn check(time: Duration, draws: Int) {
+  var rng = random.new(1)
+  drawn = List.filled_by(draws, _ => draw_editors(edit rng))
   reads = [Job.pages(50), Job.ranges(50), Job.ranges(1000)]
-  check_loads(1_000_000, reads.map(read => beside_editors(read, 5)), time)
+  check_loads(1_000_000, drawn + reads.map(read => beside_editors(read, 5)), time)
   check_loads(100_000, [beside_editors(:pages(50), 10)], time)
   check_loads(1000, [Load { ..beside_editors(:whole_map, 10), busy_percent: 100 }], time)
 }
