@@ -11,7 +11,7 @@ None.
 5. If my call reaches a retired leaf, it retries before it touches any data.
 6. The map keeps adapting: when the busy keys move, the locks follow them, even if the traffic is all batches.
 7. A handle never reads or changes a map other than its own.
-8. However many editors read, my counting keeps going, and so do their reads. With the default tuning and a core for each thread, counting keeps a fifth of its rate on a million keys and a tenth on 100,000, and each reader of those keys finishes 20 reads a second.
+8. However many editors read, my counting keeps going, and so do their reads. That holds even if we're all on a few busy words. With the default tuning and a core for each thread, counting keeps a fifth of its rate on a million keys and a tenth on 100,000 or on 1,000. Each reader of those keys finishes 20 reads a second, and each of three editors who read up to 1,000 keys at a time finishes 1,000.
 9. Everyone sees all of my batch or none of it, and nobody sees any of one that failed. It takes effect, or fails, at one instant during my call.
 10. My batch's steps run in order, and it fails only at the first wrong check or sum that doesn't fit. A split or a join never makes it fail, it never deadlocks, and it may be of any size.
 11. Counting, batches and reads all keep going beside each other. With the default tuning, a core for each thread and a million keys, counting by batches of 1,000 adds is at least a third as quick as by single adds, and keeps a fifth of its rate beside three readers of the whole map. Beside two threads that apply such batches, single adds keep a tenth of their rate. Each of those readers and threads finishes 20 a second.
@@ -28,9 +28,10 @@ None.
 - A leaf with fewer than two keys doesn't split, so threads that all count one word still take turns.
 - A leaf that nobody visits stays as it is, until the map runs out of locks.
 - A range read holds up calls to its leaves while it copies their values. Reading nine million keys during updates took 8 to 32 ms.
-- A read of fewer than 32 blocks (2,000 to 4,000 keys) never pauses. It competes for its locks as any other call does.
-- A read's pause lasts a few times as long as its read held the locks, times the number of reads that are pausing, plus up to a millisecond.
-- A lookup counts as an update does in making wide reads take turns. Reads don't take turns just for other reads.
+- A read of fewer than 32 blocks (1,000 to 4,000 keys) is short, and takes breaks in place of turns. For 5 ms after a timed lookup or update has waited at a leaf, a short read that follows another there within 50 microseconds sits out the last three quarters of the clock's millisecond, if it ends in that part.
+- A handle that has lately made more timed calls than reads, which is about 64 calls for each read, asks for breaks and takes none. Any other takes them and doesn't ask.
+- A wide read's pause lasts a few times as long as its read held the locks, times the number of reads that are pausing, plus up to a millisecond.
+- A lookup counts as an update does in making reads take turns or breaks. Reads take neither just for other reads.
 - Reads only share a snapshot if their bounds are the same. Those with different bounds each need a turn, so they slow in proportion to their number. A shared read adds nothing to any score.
 - A page counts as a read from its start to the end of the block that has its last key, so it may lock and copy up to 127 keys after that one. Those bounds decide whether it pauses, which reads it shares with and which leaves it scores.
 - If keys are removed from a page as it's being read, it may read again, and further, so it can then touch a later leaf.

@@ -62,6 +62,9 @@ internal locked port Slots = Slot {
   note_start,
   note_hold,
   note_batch,
+  ask_for_breaks,
+  are_breaks_asked_for,
+  note_short_hold,
   queue,
   reading_since,
   offer,
@@ -197,7 +200,7 @@ pub fn Handle.apply(edit self, batch: Batch) -> List<Int?> fails BatchFailure us
 // Returns the entries from `start` up to `end`, which is left out, as they stood at one instant
 // during the call. With no `end` it reads to the last key, so `range("")` reads the whole map.
 // With a `limit` it returns a page, which has just the first so many, and none if that's 0 or less.
-// A wide read takes longer while such reads are holding up other calls.
+// A read takes longer while such reads are holding up other calls.
 pub fn Handle.range(edit self, start: Str, end: Str? = none, limit: Int? = none) -> Snapshot
     uses Slots, Clock {
   // Its keys are within the bounds, and it asks for all that are. Any snapshot is sorted.
@@ -303,7 +306,7 @@ inline fn Handle.call(
   var hint = @hints.get(hash) else Hint { slot: @routes.slot_of(key), spot: Spot.unknown() }
   loop {
     slot = hint.slot
-    match Slots.serve(slot, @map, @sampler.observe(slot), key, hint.spot, request) {
+    match Slots.serve(slot, @map, @sampler.observe_call(slot), key, hint.spot, request) {
       :served(Outcome { previous, found }, pressure, hold_ended) => {
         @sampler.watch(slot, key, hold_ended, is_for_wide_batch)
         if found is some(spot) { @hints.remember(hash, Hint { slot, spot }) }

@@ -8,7 +8,7 @@
 
 import ./keys { Probe, Span }
 
-// A read that copies fewer blocks than this holds its locks for about as long as any other call.
+// A read that copies fewer blocks than this is short, and takes breaks in place of turns.
 pub const wide_read = 32
 
 // A batch that's narrower than this is over before those who wait for its locks fall asleep.

@@ -15,7 +15,7 @@ import ./waits { Sampler }
 // The blocks that were copied from some leaves, and the pressure at each of those leaves.
 data Copies { blocks: List<Block>, pressures: List<Pressure> }
 
-type Attempt = copied(Copies) | moved | in_the_way
+type Attempt = copied(Copies, Pause?) | moved | in_the_way
 
 // A read that takes a turn either shares another's snapshot, or makes its own and has to pause.
 type Turn = shared(Snapshot) | taken(Snapshot, List<Pressure>, Int, Pause)
@@ -41,8 +41,9 @@ pub fn try_read(map: MapId, span: Span, path: [Int], edit sampler: Sampler) -> S
 
   event = if path is [only] { sampler.observe(only) } else { some(Event.scanned_with_others) }
   match copy_at_once(map, span, path, event) {
-    :copied(Copies { blocks, pressures }) => {
+    :copied(Copies { blocks, pressures }, pause) => {
       relieve(span, path, pressures)
+      sampler.give_way(pause)
       snapshots.of(blocks, span)
     }
     :moved => none
@@ -93,8 +94,9 @@ inline fn copy_at_once(map: MapId, span: Span, path: [Int], event: Event?) -> At
   atomic Slots[..path] {
     if is_in_the_way(span, path) { return :in_the_way }
     copies = check_and_copy(map, span, path, event) else return :moved
+    if copies.blocks.size < wide_read { return :copied(copies, waits.break_after(path)) }
     note_if_back_to_back(span, path, copies.blocks.size)
-    :copied(copies)
+    :copied(copies, none)
   }
 }
 
@@ -132,7 +134,6 @@ inline fn is_in_the_way(span: Span, path: [Int]) -> Bool {
 
 // A read that stands alone isn't worth a write to a cache line that each leaf's callers read.
 inline fn note_if_back_to_back(span: Span, path: [Int], blocks: Size) {
-  if blocks < wide_read { return }
   now = Clock.monotonic_micros()
   if not Slots.note_start(path[0], blocks, now) { return }
   for slot in path { Slots.note_hold(slot, span, blocks, now) }

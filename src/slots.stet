@@ -5,6 +5,7 @@
 // `atomic` block can hold both.
 
 import tasks
+import ./breaks { Breaks }
 import ./entries { Outcome, Request, Spot, Stretch, value_after }
 import ./holds { Holds, Look }
 import ./keys { Probe, Span }
@@ -23,6 +24,7 @@ pub type Slot {
   tuning: Tuning,
   tree: Frozen<Routes>? = none,
   turns: Turns = Turns.new(),
+  breaks: Breaks = Breaks.new(),
   holds: Holds = Holds.new(),
   map: MapId? = none,
   leaf: Leaf? = none,
@@ -172,6 +174,12 @@ pub fn Slot.note_hold(edit self, _slot: Int, span: Span, blocks: Size, now: Int)
 pub fn Slot.note_batch(edit self, _slot: Int, width: Size, now: Int) -> Bool {
   @holds.note_batch(width, now)
 }
+
+pub fn Slot.ask_for_breaks(edit self, _slot: Int, now: Int) { @breaks.ask(now) }
+
+pub fn Slot.are_breaks_asked_for(self, _slot: Int) -> Bool { @breaks.are_asked_for() }
+
+pub fn Slot.note_short_hold(edit self, _slot: Int, now: Int) -> Pause? { @breaks.note_hold(now) }
 
 pub fn Slot.queue(self, _slot: Int, span: Span) -> (Int, Pause?) { @turns.queue(span) }
 

@@ -5,10 +5,12 @@
 // sample of the calls do it, and those are scored.
 
 import ../splitmap { Slots }
+import ./breaks { Habits }
 import ./holds { Look }
 import ./keys { Probe }
 import ./reshaping
 import ./tuning { Event }
+import ./turns { Pause }
 
 // The clock counts whole microseconds, so a knock of any length may see one tick. Two ticks take
 // far longer than a free lock does, even if another core's cache has it.
@@ -16,7 +18,12 @@ const shortest_wait_micros = 2
 
 // Chooses which of one thread's calls are timed. The first one is. A call that's only watched
 // doesn't knock, but notes when it arrived, in case a wide read holds it up.
-pub type Sampler { calls_to_skip: Int = 0, calls_to_watch: Int = 0, look: Look = Look {} }
+pub type Sampler {
+  calls_to_skip: Int = 0,
+  calls_to_watch: Int = 0,
+  look: Look = Look {},
+  habits: Habits = Habits.new(),
+}
 
 pub fn Sampler.new() -> Sampler { Sampler {} }
 
@@ -41,6 +48,32 @@ pub inline fn Sampler.observe(edit self, slot: Int) -> Event? {
   @look = Look { micros: arrived, is_arrival: true }
   @calls_to_skip = scrambled(admitted) % (2 * sample_every - 1)
   if admitted - arrived >= shortest_wait_micros { :waited } else { :went_straight_in }
+}
+
+// Like `observe`, for a lookup or an update. If that had to wait, it asks the leaf for breaks.
+pub inline fn Sampler.observe_call(edit self, slot: Int) -> Event? {
+  event = try @observe(slot)
+  if event is :waited and not @habits.takes_breaks() { Slots.ask_for_breaks(slot, @look.micros) }
+  @habits.note_timed_call()
+  event
+}
+
+// Follows a hold that has let go of its locks, and takes any break that's `due`.
+pub inline fn Sampler.give_way(edit self, due: Pause?) {
+  @habits.note_hold()
+  if due is some(pause) and @habits.takes_breaks() { pause.sit_out() }
+}
+
+// Returns the break that's due after a short hold of these slots, which are still held.
+pub inline fn break_after(held: [Int]) -> Pause? {
+  for slot in held {
+    if Slots.are_breaks_asked_for(slot)
+        and Slots.note_short_hold(slot, Clock.monotonic_micros()) is some(pause) {
+      return pause
+    }
+  }
+
+  none
 }
 
 // Follows a call for `key` at a leaf that a wide read or batch let go of at `hold_ended`, which may

@@ -8,7 +8,8 @@ import random { Rng }
 import splitmap { Batch, Handle, SplitMap }
 import ./rates { Calls, Finished, median, retry_until, total }
 
-// What a thread does over and over. A read has the given number of keys, and a batch that many adds.
+// What a thread does over and over. A read has the given number of keys, and a batch that many
+// adds.
 type Job = adds | batches(Int) | pages(Int) | ranges(Int) | whole_map
 
 // Counting has to keep one `part` in so many of its rate beside the `others`. The busy words are

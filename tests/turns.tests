@@ -41,7 +41,7 @@ test "wide reads pause once they've held up a call, and stop when they no longer
   expect List.filled_by(6, _ => pauses("k")) == [true, true, true, true, false, false]
 }
 
-test "a narrow read never pauses, and doesn't use up the wide ones' turns" {
+test "a short read takes no turns, and doesn't use up the wide ones'" {
   _ = filled()
   hold_up("k50")
   for _ in 0..10 { expect not pauses("k5") }

@@ -1,0 +1,69 @@
+// How short reads leave room for the calls that they'd otherwise stall.
+//
+// One such read holds nobody up for long, but a stream of them keeps a busy leaf's lock and cache
+// lines from those who count. They're too brief to be timed and to take turns one by one. So a call
+// that has waited asks its leaf for breaks, and for a while, those that come back to back there
+// stay away for part of each millisecond. Breaks go by the clock, so any number of threads take
+// them together, and they keep the rest of the time for themselves.
+
+import ./turns { Pause }
+
+// Each cycle ends with a break, which has to be long enough for a thread that slept on a lock to
+// wake, and to win back its cache lines.
+const cycle_micros = 1000
+const break_micros = 750
+
+// A thread that's being stalled asks again well within this time.
+const request_micros = 5000
+
+// Holds that are further apart than this leave the leaf free for long enough as it is.
+const back_to_back_micros = 50
+
+// What one slot has been asked for. The clock isn't read for a hold unless there's a request.
+pub type Breaks { asked_until: Int? = none, last_hold: Int = 0 }
+
+pub fn Breaks.new() -> Breaks { Breaks {} }
+
+pub fn Breaks.ask(edit self, now: Int) { @asked_until = now + request_micros }
+
+pub fn Breaks.are_asked_for(self) -> Bool { @asked_until is not none }
+
+// Notes a short hold that ends `now`, and returns the rest of any break that it should take.
+pub fn Breaks.note_hold(edit self, now: Int) -> Pause? {
+  // A break is only taken on request, and never runs into the next cycle's working time.
+  claim if result is some(pause) {
+    (old self).are_asked_for()
+      and pause.start == now
+      and pause.micros <= break_micros
+      and (now + pause.micros) % cycle_micros == 0
+  }
+
+  if now >= try @asked_until {
+    @asked_until = none
+    return none
+  }
+
+  gap = now - replace(edit @last_hold, now)
+  left = cycle_micros - now % cycle_micros
+  if gap >= back_to_back_micros or left > break_micros { return none }
+  Pause { start: now, micros: left }
+}
+
+// A thread that changes its habits is treated accordingly after this many timed calls or holds.
+const most_lead = 8
+
+// Whether a thread mostly makes single calls or mostly short holds. It only asks for breaks in the
+// first case, and only takes them in the second. Otherwise threads that all do some of each would
+// stop together, for nobody's benefit.
+pub type Habits {
+  // How many more timed calls than holds it has made lately.
+  lead: Int = 0,
+}
+
+pub fn Habits.new() -> Habits { Habits {} }
+
+pub fn Habits.takes_breaks(self) -> Bool { @lead < 0 }
+
+pub fn Habits.note_timed_call(edit self) { @lead = min(@lead + 1, most_lead) }
+
+pub fn Habits.note_hold(edit self) { @lead = max(@lead - 1, -most_lead) }

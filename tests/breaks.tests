@@ -1,0 +1,78 @@
+// When a short read takes a break. A call can be made to wait on a single thread, by giving it a
+// clock that moves by two.
+
+import splitmap { Handle, SplitMap, Tuning }
+import ./clocks { TickingClock }
+
+// Every call is timed, and waits don't split the leaf.
+with SplitMap = splitmap.new(Tuning { sample_every: 1, max_leaves: 1 }), Clock = TickingClock {}
+
+fn wait_at(edit words: Handle, micros: Int) {
+  with Clock = TickingClock { step: 2, micros } { _ = words.put("heron", 1) }
+}
+
+fn make_a_counter_wait() {
+  var counter = Handle.new()
+  wait_at(edit counter, 0)
+}
+
+// Returns the time at which a page that's read from `micros` on comes back.
+fn read_at(edit words: Handle, micros: Int) -> Int {
+  with Clock = TickingClock { micros } {
+    _ = words.range("", limit: 50)
+    Clock.monotonic_micros()
+  }
+}
+
+// Whether the second of two reads that come back to back pauses.
+fn reads_pause(edit words: Handle, micros: Int) -> Bool {
+  start = read_at(edit words, micros)
+  read_at(edit words, start) - start > 50
+}
+
+test "short reads take breaks for a while after a call has waited, and at no other time" {
+  var editor = Handle.new()
+  expect not reads_pause(edit editor, 500)
+
+  make_a_counter_wait()
+  expect [1100, 1500, 2100, 2800, 4500, 5500].map(micros => reads_pause(edit editor, micros))
+    == [false, true, false, true, true, false]
+}
+
+test "every editor's break ends at the same time" {
+  make_a_counter_wait()
+  var first = Handle.new(), second = Handle.new()
+  start = read_at(edit first, 500)
+  expect read_at(edit second, start) == 1001 and read_at(edit first, start + 10) == 1001
+}
+
+test "reads that aren't back to back take no breaks" {
+  make_a_counter_wait()
+  var editor = Handle.new()
+  for micros in 100..5000 by 100 { expect read_at(edit editor, micros) < micros + 10 }
+}
+
+test "reads take no breaks for each other, or for a thread that mostly reads" {
+  var editor = Handle.new(), other = Handle.new()
+  for _ in 0..20 {
+    with Clock = TickingClock { step: 2 } { _ = other.range("") }
+    _ = other.range("")
+    wait_at(edit other, 0)
+  }
+
+  expect not reads_pause(edit editor, 500)
+}
+
+test "a thread that mostly counts takes no breaks, until it turns to reading" {
+  var words = Handle.new()
+  for _ in 0..1000 { wait_at(edit words, 0) }
+  expect List.filled_by(5, n => reads_pause(edit words, 1000 * n + 500))
+    == [false, false, false, false, true]
+}
+
+test "a thread that turns from reading to counting soon asks for breaks" {
+  var editor = Handle.new(), words = Handle.new()
+  for _ in 0..1000 { _ = words.range("") }
+  for _ in 0..9 { wait_at(edit words, 0) }
+  expect reads_pause(edit editor, 500)
+}
