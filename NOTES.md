@@ -30,7 +30,7 @@ None.
 - A range read holds up calls to its leaves while it copies their values. Reading nine million keys during updates took 8 to 32 ms.
 - A read of fewer than 32 blocks (1,000 to 4,000 keys) is short, and takes breaks in place of turns. For 5 ms after a timed lookup or update has waited at a leaf, a short read that follows another there within 50 microseconds sits out the last three quarters of the clock's millisecond, if it ends in that part.
 - A handle that has lately made more timed calls than reads, which is about 64 calls for each read, asks for breaks and takes none. Any other takes them and doesn't ask.
-- A wide read's pause lasts a few times as long as its read held the locks, times the number of reads that are pausing, plus up to a millisecond.
+- A wide read's pause lasts a few times as long as its read held the locks, times the number of reads that are pausing, plus up to 16 microseconds for each block and a millisecond in all.
 - A lookup counts as an update does in making reads take turns or breaks. Reads take neither just for other reads.
 - Reads only share a snapshot if their bounds are the same. Those with different bounds each need a turn, so they slow in proportion to their number. A shared read adds nothing to any score.
 - A page counts as a read from its start to the end of the block that has its last key, so it may lock and copy up to 127 keys after that one. Those bounds decide whether it pauses, which reads it shares with and which leaves it scores.

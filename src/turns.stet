@@ -19,6 +19,10 @@ const parts = 4
 const wake_step_micros = 50
 const most_wake_micros = 1000
 
+// Splits and removals can spread a thousand keys over enough blocks to make a read of them wide,
+// and its editor should still finish one every millisecond.
+const most_wake_micros_per_block = 16
+
 pub data Pause { start: Int, micros: Int }
 
 // What a read offers to others while it pauses. Turns are numbered in the order that they're taken.
@@ -78,7 +82,8 @@ pub fn Turns.offer(
 
   // A longer hold means that the thread wasn't running, as when the process is suspended.
   held = min(now - began, most_micros_per_block * blocks)
-  pause = Pause { start: now, micros: @wake_micros + held * (parts * (@offers.size + 1) - 1) }
+  wake = min(@wake_micros, most_wake_micros_per_block * blocks)
+  pause = Pause { start: now, micros: wake + held * (parts * (@offers.size + 1) - 1) }
   @paused_until = now + pause.micros
   @taken += 1
   @offers.push(Offer { turn: @taken, pause, reading })

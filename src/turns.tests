@@ -61,12 +61,24 @@ test "any number of readers leave the locks free most of the time, and each gets
 test "the allowance for waking grows while turns follow each other, and then starts again" {
   var turns = Turns.new(), now = 0
   for turn in 1..=30 {
-    pause = turns.start_pause(10, now, now)
+    pause = turns.start_pause(100, now, now)
     expect pause.micros == min(50 * turn, 1000)
     now += pause.micros
   }
 
-  expect turns.start_pause(10, now + 2000, now + 2000).micros == 50
+  expect turns.start_pause(100, now + 2000, now + 2000).micros == 50
+}
+
+test "three readers of a thousand keys in sparse blocks each get a turn every millisecond" {
+  (blocks, held) = (each(32..=48), 15)
+  var turns = Turns.new(), asks_at = [0, 0, 0], now = 0
+  for turn in 0..300 {
+    began = max(now, asks_at[turn % 3])
+    now = began + held
+    pause = turns.start_pause(blocks, began, now)
+    expect held + pause.micros <= 1000
+    asks_at[turn % 3] = now + pause.micros
+  }
 }
 
 test "a hold that's far too long for its blocks doesn't make a long pause" {
