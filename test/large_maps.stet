@@ -1,9 +1,13 @@
-// Checks that calls stay quick in a large map that no thread waits for, and so has one leaf.
+// Checks that calls stay quick in a large map that no thread waits for, and so has one leaf, and
+// that a large batch gets through while others keep its leaves locked.
 //
 // Apart from the ten seconds that a large batch is allowed, it only compares times with each other,
 // so it doesn't depend on how fast the machine is.
 
+import cores
 import splitmap { Batch, Handle, SplitMap, Tuning }
+import tasks
+import ./rates { Calls, Finished }
 
 fn micros_for(work: fn()) -> Int {
   start = Clock.monotonic()
@@ -151,6 +155,57 @@ fn check_large_batch(stride: Int) {
   }
 }
 
+fn word(number: Int) -> Text { "w{number.zero_pad(7)}" }
+
+// Some threads that each apply one batch back to back, whose adds go round the map's first keys.
+data Rivals { threads: Int, steps: Int, keys: Int }
+
+// Applies a batch that adds 1 to each of `size` keys in a new map, once the rivals are under way.
+// Returns whether that took under ten microseconds a key.
+fn gets_through(size: Int, rivals: Rivals) -> Bool {
+  var large = Batch.new(), repeated = Batch.new()
+  for n in 0..size { large.add(word(n * 7919 % size), 1) }
+  for n in 0..rivals.steps { repeated.add(word(n % rivals.keys), 1) }
+
+  with SplitMap = splitmap.new(), Finished = Calls { counts: List.filled(1 + rivals.threads, 0) } {
+    start = Clock.monotonic() + 20ms
+    end = start + 10us * size
+    cores.each(1 + rivals.threads, n => {
+      var words = Handle.new(), done = 0
+      if n == 0 {
+        _ = tasks.sleep(start - Clock.monotonic())
+        _ = words.apply(large)
+        done = Int(Clock.monotonic() < end)
+      } else {
+        while Finished.by_thread()[0] == 0 and Clock.monotonic() < end {
+          _ = words.apply(repeated)
+          done += 1
+        }
+      }
+
+      Finished.report(n, done)
+    })
+
+    counts = Finished.by_thread()
+    Console.print("{size} keys beside {rivals}: {Clock.monotonic() - start}")
+    var words = Handle.new(), expected = List.filled(size, 1)
+    for n in 0..rivals.steps { expected[n % rivals.keys] += counts[1..].sum() }
+    if words.range("").entries().map(entry => entry.value) != expected {
+      panic("an update was lost beside a large batch")
+    }
+
+    counts[0] == 1
+  }
+}
+
+fn check_large_batch_among_others() {
+  for keys in [1, 10, 100] {
+    if not gets_through(steps, Rivals { threads: 1, steps, keys }) {
+      panic("a batch of a million keys took over ten seconds beside long batches")
+    }
+  }
+}
+
 fn check_paging_through_a_large_map() {
   size = 1_000_000
   with SplitMap = splitmap.new() {
@@ -174,6 +229,7 @@ fn check_paging_through_a_large_map() {
 
 fn main() {
   for stride in [0, 1, steps - 1, 7919] { check_large_batch(stride) }
+  check_large_batch_among_others()
   check_every_job()
   check_paging_through_a_large_map()
   check_emptying_from_both_ends()
