@@ -5,9 +5,10 @@
 // so it doesn't depend on how fast the machine is.
 
 import cores
+import random
 import splitmap { Batch, Handle, SplitMap, Tuning }
 import tasks
-import ./rates { Calls, Finished }
+import ./rates { Calls, Finished, retry_until }
 
 fn micros_for(work: fn()) -> Int {
   start = Clock.monotonic()
@@ -203,6 +204,19 @@ fn check_large_batch_among_others() {
     if not gets_through(steps, Rivals { threads: 1, steps, keys }) {
       panic("a batch of a million keys took over ten seconds beside long batches")
     }
+  }
+
+  // Whatever the others' batches are like, the time goes by the large one's own size.
+  var rng = random.new(1)
+  for _ in 0..20 {
+    size = 100_000 + rng.below(100_000)
+    rivals = Rivals {
+      threads: 1 + rng.below(3),
+      steps: steps >> rng.below(12),
+      keys: 1 << rng.below(14),
+    }
+
+    if not retry_until(() => gets_through(size, rivals)) { panic("a large batch was starved") }
   }
 }
 
