@@ -22,7 +22,7 @@ import ./src/scans
 import ./src/slots { MapId, Slot }
 import ./src/snapshots
 import ./src/tuning { most_leaves }
-import ./src/waits { Sampler }
+import ./src/waits { Pace, Sampler }
 
 pub type Batch = batches.Batch
 pub type BatchFailure = batches.BatchFailure
@@ -185,16 +185,35 @@ pub fn Handle.apply(edit self, batch: Batch) -> List<Int?> fails BatchFailure us
     last commits.apply returned :failed(found) and found == failure
   }
 
-  // Each key is looked up as by `get`, before the batch holds any lock. That does the slow part of
-  // the work while others can still get in, and it scores the batch's waits.
-  is_wide = batches.width_of(batch) >= wide_batch
-  lookups = batches.keys_of(batch).map(key => @call(key, :get, is_wide).1)
-  if lookups.is_empty() { @check_map() }
-
-  match commits.apply(@map, batch, lookups) {
+  hints = @look_up(batch)
+  match commits.apply(@map, batch, hints) {
     :succeeded(effect) => effect.answers
     :failed(failure) => fail failure
   }
+}
+
+// Looks up each key as by `get`, before the batch holds any lock. That does the slow part of the
+// work while others can still get in, and it scores the batch's waits.
+inline fn Handle.look_up(edit self, batch: Batch) -> List<Hint> {
+  keys = batches.keys_of(batch)
+  is_wide = batches.width_of(batch) >= wide_batch
+  var hints = List<Hint>(), pace = Pace.new()
+  hints.reserve(keys.size)
+  for key in keys {
+    hints.push(@call(key, :get, is_wide).1)
+    if not pace.keeps_up(hints.size) { break }
+  }
+
+  if hints.is_empty() { @check_map() }
+
+  // Every lookup may have to wait for someone's long hold, where the batch itself waits just once.
+  // So if they've fallen behind, it leaves the other keys to be found under its locks.
+  if hints.size < keys.size { @refresh_routes() }
+  for at in hints.size..keys.size {
+    hints.push(Hint { slot: @routes.slot_of(Probe.of(keys.key_at(at))), spot: Spot.unknown() })
+  }
+
+  hints
 }
 
 // Returns the entries from `start` up to `end`, which is left out, as they stood at one instant

@@ -109,3 +109,20 @@ test "batches get a plain list's answers, however the map is reshaped" (drawn: L
     }
   }
 }
+
+test "a batch whose lookups are held up skips most of them, and still takes every step" {
+  with SplitMap = splitmap.new(Tuning { sample_every: 1, max_leaves: each(1, 255) }) {
+    var words = filled([("500", 10), ("999", 10)]), batch = Batch.new()
+    keys = List.filled_by(1000, n => (n * 37 % 1000).zero_pad(3))
+    for key in keys { batch.add(key, 1) }
+
+    // Every lookup waits for a millisecond, and splits its leaf if there's room.
+    with Clock = TickingClock { step: 500 } {
+      expect words.apply(batch) == keys.map(key => some(if key is "500" | "999" { 11 } else { 1 }))
+      expect Clock.micros < 100_000
+    }
+
+    expect contents().map(entry => entry.0) == keys.sorted()
+    expect contents().sum(entry => entry.1) == 1020
+  }
+}
