@@ -117,6 +117,10 @@ fn beside_editors(read: Job, part: Int) -> Load {
   Load { busy_words: 1000, busy_percent: 90, others: List.filled(3, read), part }
 }
 
+fn beside_batches(busy_words: Int, threads: Int, steps: Int) -> Load {
+  Load { busy_words, busy_percent: 100, others: List.filled(threads, :batches(steps)), part: 10 }
+}
+
 // Returns a number from 1 up to two to the power `bits`, with every scale as likely as the others.
 fn draw_size(edit rng: Rng, bits: Int) -> Int {
   least = 1 << rng.below(bits)
@@ -144,7 +148,9 @@ pub fn check(time: Duration, draws: Int) {
   var rng = random.new(1)
   drawn = List.filled_by(draws, _ => draw_editors(edit rng))
   reads = [Job.pages(50), Job.ranges(50), Job.ranges(1000)]
-  check_loads(1_000_000, drawn + reads.map(read => beside_editors(read, 5)), time)
+  editors = reads.map(read => beside_editors(read, 5))
+  batches = [beside_batches(30, 2, 1000), beside_batches(30, 1, 1000), beside_batches(10, 2, 1000)]
+  check_loads(1_000_000, editors + batches + drawn, time)
   check_loads(100_000, [beside_editors(:pages(50), 10)], time)
   check_loads(1000, [Load { ..beside_editors(:whole_map, 10), busy_percent: 100 }], time)
 }
