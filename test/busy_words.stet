@@ -143,10 +143,17 @@ fn draw_editors(edit rng: Rng) -> Load {
   }
 }
 
+// Single adds keep a tenth beside batches of any shape, even if there's an editor too.
+fn draw_batches(edit rng: Rng) -> Load {
+  var load = beside_batches(draw_size(edit rng, 8), 1 + rng.below(2), draw_size(edit rng, 14))
+  if rng.below(2) == 0 { load.others.push(draw_read(edit rng)) }
+  load
+}
+
 // Each run lasts for `time`, and each kind of load is drawn `draws` times.
 pub fn check(time: Duration, draws: Int) {
   var rng = random.new(1)
-  drawn = List.filled_by(draws, _ => draw_editors(edit rng))
+  drawn = List.filled_by(draws, _ => draw_editors(edit rng)) + List.filled_by(draws, _ => draw_batches(edit rng))
   reads = [Job.pages(50), Job.ranges(50), Job.ranges(1000)]
   editors = reads.map(read => beside_editors(read, 5))
   batches = [beside_batches(30, 2, 1000), beside_batches(30, 1, 1000), beside_batches(10, 2, 1000)]
