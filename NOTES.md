@@ -14,7 +14,7 @@ None.
 8. However many editors read, my counting keeps going, and so do their reads. That holds even if we're all on a few busy words. With the default tuning and a core for each thread, counting keeps a fifth of its rate on a million keys and a tenth on 100,000 or on 1,000. Each reader of those keys finishes 20 reads a second, and each of three editors who read up to 1,000 keys at a time finishes 1,000.
 9. Everyone sees all of my batch or none of it, and nobody sees any of one that failed. It takes effect, or fails, at one instant during my call.
 10. My batch's steps run in order, and it fails only at the first wrong check or sum that doesn't fit. A split or a join never makes it fail, it never deadlocks, and it may be of any size. One of a million keys finishes within ten seconds, even while other threads apply long batches back to back.
-11. Counting, batches and reads all keep going beside each other. With the default tuning, a core for each thread and a million keys, counting by batches of 1,000 adds is at least a third as quick as by single adds, and keeps a fifth of its rate beside three readers of the whole map. Beside two threads that apply such batches, single adds keep a tenth of their rate. Each of those readers and threads finishes 20 a second.
+11. Counting, batches and reads all keep going beside each other. With the default tuning, a core for each thread and a million keys, counting by batches of 1,000 adds is at least a third as quick as by single adds, and keeps a fifth of its rate beside three readers of the whole map. Beside two threads that apply such batches, single adds keep a tenth of their rate, even if they're all on a few busy words. Each of those readers and threads finishes 20 a second.
 12. A page, which is a read with a limit, has the first keys of its range. It never has more than I asked for, and has fewer only if its range has no more.
 13. Going page by page through a map that nobody is changing shows me every key once, in order.
 14. A page doesn't pay for the keys that come after it, or get in the way of counting them. With the default tuning, a core for each thread and 500,000 keys under each of "a" and "t", two editors each get 50,000 pages of 50 a second from "a", and a thread that counts under "t" keeps half of its rate.
@@ -35,7 +35,7 @@ None.
 - Reads only share a snapshot if their bounds are the same. Those with different bounds each need a turn, so they slow in proportion to their number. A shared read adds nothing to any score.
 - A page counts as a read from its start to the end of the block that has its last key, so it may lock and copy up to 127 keys after that one. Those bounds decide whether it pauses, which reads it shares with and which leaves it scores.
 - If keys are removed from a page as it's being read, it may read again, and further, so it can then touch a later leaf.
-- A batch's width is the number of its distinct keys, or a 32nd of its steps if that's more. One that's narrower than 32 never pauses.
+- A batch's width is the number of its distinct keys, or a 32nd of its steps if that's more. One that's narrower than 32 takes breaks as a short read does, even if it failed, but only for single calls. A handle's narrow batches and single calls decide in the same way whether it asks for those or takes them.
 - A wider batch pauses after it has taken effect or failed, for three times as long as it held its locks, plus two microseconds for each key of its width up to a millisecond. That's never over 31 ms. Batches don't pause for range reads.
 - A batch whose lookups have taken over 10 ms, plus three microseconds each, skips the rest of them. Those keys add nothing to any score, and it holds its locks for longer to find them.
 - A batch holds up every call to its leaves while it reads and writes, which takes a second or two for a million keys. If one of those leaves has just split or joined, it may hold up the whole map.

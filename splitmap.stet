@@ -63,7 +63,7 @@ internal locked port Slots = Slot {
   note_hold,
   note_batch,
   ask_for_breaks,
-  are_breaks_asked_for,
+  are_breaks_asked_of,
   note_short_hold,
   queue,
   reading_since,
@@ -168,11 +168,11 @@ pub fn Handle.remove(edit self, key: Str) -> Int? uses Slots, Clock {
 }
 
 // Carries out all of the batch's steps at one instant during the call, and returns an answer for
-// each. If a check is wrong or a sum doesn't fit, it fails and changes nothing. A wide batch
-// takes longer while such batches are holding up other calls.
+// each. If a check is wrong or a sum doesn't fit, it fails and changes nothing. A batch takes
+// longer while such batches are holding up other calls.
 pub fn Handle.apply(edit self, batch: Batch) -> List<Int?> fails BatchFailure uses Slots, Clock {
   claim before Handle.call(_, _, request) { request is :get }
-  claim before commits.apply(map, applied, _) { map == old @map and identical(applied, batch) }
+  claim before commits.apply(map, applied, _, _) { map == old @map and identical(applied, batch) }
   claim commits.apply.calls.size == 1
 
   // Even a batch that's empty is only applied under the handle's own map.
@@ -186,7 +186,7 @@ pub fn Handle.apply(edit self, batch: Batch) -> List<Int?> fails BatchFailure us
   }
 
   hints = @look_up(batch)
-  match commits.apply(@map, batch, hints) {
+  match commits.apply(@map, batch, hints, edit @sampler) {
     :succeeded(effect) => effect.answers
     :failed(failure) => fail failure
   }
@@ -196,11 +196,11 @@ pub fn Handle.apply(edit self, batch: Batch) -> List<Int?> fails BatchFailure us
 // work while others can still get in, and it scores the batch's waits.
 inline fn Handle.look_up(edit self, batch: Batch) -> List<Hint> {
   keys = batches.keys_of(batch)
-  is_wide = batches.width_of(batch) >= wide_batch
+  width = batches.width_of(batch)
   var hints = List<Hint>(), pace = Pace.new()
   hints.reserve(keys.size)
   for key in keys {
-    hints.push(@call(key, :get, is_wide).1)
+    hints.push(@call(key, :get, width).1)
     if not pace.keeps_up(hints.size) { break }
   }
 
@@ -303,12 +303,13 @@ spec fn is_one_call(key: Str, request: Request) -> Bool {
   Handle.call.calls.size == 1 and Handle.call(_, key, request) called
 }
 
-// Takes a request to the key's leaf, and returns the value that the key had before, and where.
+// Takes a request to the key's leaf, and returns the value that the key had before, and where. A
+// lookup for a batch comes with that batch's width.
 inline fn Handle.call(
   edit self,
   text: Str,
   request: Request,
-  is_for_wide_batch: Bool = false,
+  batch_width: Size = 0,
 ) -> (Int?, Hint) {
   // It asks until a leaf serves it, and never again, so the request is carried out just once.
   claim before Slots.serve(_, map, _, probe, _, asked) {
@@ -325,9 +326,16 @@ inline fn Handle.call(
   var hint = @hints.get(hash) else Hint { slot: @routes.slot_of(key), spot: Spot.unknown() }
   loop {
     slot = hint.slot
-    match Slots.serve(slot, @map, @sampler.observe_call(slot), key, hint.spot, request) {
+    match Slots.serve(
+      slot,
+      @map,
+      @sampler.observe_call(slot, batch_width > 0),
+      key,
+      hint.spot,
+      request,
+    ) {
       :served(Outcome { previous, found }, pressure, hold_ended) => {
-        @sampler.watch(slot, key, hold_ended, is_for_wide_batch)
+        @sampler.watch(slot, key, hold_ended, batch_width >= wide_batch)
         if found is some(spot) { @hints.remember(hash, Hint { slot, spot }) }
         reshaping.relieve(slot, key, pressure)
         return (previous, Hint { slot, spot: found else hint.spot })

@@ -1,10 +1,10 @@
-// How short reads leave room for the calls that they'd otherwise stall.
+// How short reads and narrow batches leave room for the calls that they'd otherwise stall.
 //
-// One such read holds nobody up for long, but a stream of them keeps a busy leaf's lock and cache
-// lines from those who count. They're too brief to be timed and to take turns one by one. So a call
-// that has waited asks its leaf for breaks, and for a while, those that come back to back there
-// stay away for part of each millisecond. Breaks go by the clock, so any number of threads take
-// them together, and they keep the rest of the time for themselves.
+// One such hold keeps nobody waiting for long, but a stream of them keeps a busy leaf's lock and
+// cache lines from those who count. They're too brief to be timed and to take turns one by one. So
+// a call that has waited asks its leaf for breaks, and for a while, those that come back to back
+// there stay away for part of each millisecond. Breaks go by the clock, so any number of threads
+// take them together, and they keep the rest of the time for themselves.
 
 import ./turns { Pause }
 
@@ -19,27 +19,32 @@ const request_micros = 5000
 // Holds that are further apart than this leave the leaf free for long enough as it is.
 const back_to_back_micros = 50
 
+// What makes a short hold. Each is asked separately, since batches ask for breaks only of reads.
+pub type Holder = read | batch
+
 // What one slot has been asked for. The clock isn't read for a hold unless there's a request.
-pub type Breaks { asked_until: Int? = none, last_hold: Int = 0 }
+pub type Breaks { asked_until: [Int?; 2] = [none; 2], last_hold: Int = 0 }
 
 pub fn Breaks.new() -> Breaks { Breaks {} }
 
-pub fn Breaks.ask(edit self, now: Int) { @asked_until = now + request_micros }
+pub fn Breaks.ask(edit self, holder: Holder, now: Int) {
+  @asked_until[Int(holder)] = now + request_micros
+}
 
-pub fn Breaks.are_asked_for(self) -> Bool { @asked_until is not none }
+pub fn Breaks.are_asked_of(self, holder: Holder) -> Bool { @asked_until[Int(holder)] is not none }
 
 // Notes a short hold that ends `now`, and returns the rest of any break that it should take.
-pub fn Breaks.note_hold(edit self, now: Int) -> Pause? {
+pub fn Breaks.note_hold(edit self, holder: Holder, now: Int) -> Pause? {
   // A break is only taken on request, and never runs into the next cycle's working time.
   claim if result is some(pause) {
-    (old self).are_asked_for()
+    (old self).are_asked_of(holder)
       and pause.start == now
       and pause.micros <= break_micros
       and (now + pause.micros) % cycle_micros == 0
   }
 
-  if now >= try @asked_until {
-    @asked_until = none
+  if now >= try @asked_until[Int(holder)] {
+    @asked_until[Int(holder)] = none
     return none
   }
 
@@ -52,18 +57,22 @@ pub fn Breaks.note_hold(edit self, now: Int) -> Pause? {
 // A thread that changes its habits is treated accordingly after this many timed calls or holds.
 const most_lead = 8
 
-// Whether a thread mostly makes single calls or mostly short holds. It only asks for breaks in the
-// first case, and only takes them in the second. Otherwise threads that all do some of each would
-// stop together, for nobody's benefit.
+// Whether a thread mostly makes calls or mostly holds, for each holder. It only asks for breaks in
+// the first case, and only takes them in the second. Otherwise threads that all do some of each
+// would stop together, for nobody's benefit.
 pub type Habits {
   // How many more timed calls than holds it has made lately.
-  lead: Int = 0,
+  leads: [Int; 2] = [0; 2],
 }
 
 pub fn Habits.new() -> Habits { Habits {} }
 
-pub fn Habits.takes_breaks(self) -> Bool { @lead < 0 }
+pub fn Habits.takes_breaks(self, holder: Holder) -> Bool { @leads[Int(holder)] < 0 }
 
-pub fn Habits.note_timed_call(edit self) { @lead = min(@lead + 1, most_lead) }
+pub fn Habits.note_timed_call(edit self, holder: Holder) {
+  @leads[Int(holder)] = min(@leads[Int(holder)] + 1, most_lead)
+}
 
-pub fn Habits.note_hold(edit self) { @lead = max(@lead - 1, -most_lead) }
+pub fn Habits.note_hold(edit self, holder: Holder) {
+  @leads[Int(holder)] = max(@leads[Int(holder)] - 1, -most_lead)
+}

@@ -13,6 +13,7 @@ import ./routes { root_slot }
 import ./slots { MapId }
 import ./tuning { most_leaves }
 import ./turns { Pause }
+import ./waits { Sampler }
 
 // The slots that a batch locks, each once, and a stop for each of its keys.
 data Path { slots: List<Int>, stops: List<Stop> }
@@ -35,7 +36,7 @@ fn Path.of(hints: [Hint]) -> Path {
 
 // Applies a batch whose keys were last seen where `hints` say. If one has moved to another leaf,
 // it takes every lock, since a large batch that just tried again might never be in time.
-pub fn apply(map: MapId, batch: Batch, hints: [Hint]) -> Verdict {
+pub fn apply(map: MapId, batch: Batch, hints: [Hint], edit sampler: Sampler) -> Verdict {
   claim never uses Slots.serve except [serve]
   claim never uses serve except [read_and_write]
   claim never uses read_and_write except [apply_along, apply_anywhere]
@@ -45,7 +46,12 @@ pub fn apply(map: MapId, batch: Batch, hints: [Hint]) -> Verdict {
   claim last batches.run returned worked_out and identical(worked_out, result)
 
   (verdict, pause) = apply_along(map, batch, Path.of(hints)) else apply_anywhere(map, batch, hints)
-  if pause is some(owed) { owed.sit_out() }
+  if batches.width_of(batch) < wide_batch {
+    sampler.give_way(:batch, pause)
+  } else if pause is some(owed) {
+    owed.sit_out()
+  }
+
   verdict
 }
 
@@ -68,11 +74,12 @@ fn apply_anywhere(map: MapId, batch: Batch, hints: [Hint]) -> (Verdict, Pause?) 
 }
 
 // A wide batch has to pause afterwards if such batches have held up a call at one of its leaves.
+// A narrow one may be due a break.
 inline fn commit(map: MapId, batch: Batch, held: [Int], stops: [Stop]) -> (Verdict, Pause?)? {
   width = batches.width_of(batch)
   began = if width >= wide_batch { some(Clock.monotonic_micros()) } else { none }
   verdict = try read_and_write(map, batch, held, stops)
-  start = began else return (verdict, none)
+  start = began else return (verdict, waits.break_after(:batch, held))
 
   now = Clock.monotonic_micros()
   var pause: Pause? = none

@@ -11,7 +11,8 @@ import ./keys { Probe, Span }
 // A read that copies fewer blocks than this is short, and takes breaks in place of turns.
 pub const wide_read = 32
 
-// A batch that's narrower than this is over before those who wait for its locks fall asleep.
+// A batch that's narrower than this is over before those who wait for its locks fall asleep, so it
+// takes breaks in place of turns.
 pub const wide_batch = 32
 
 // Copying a block takes about a twentieth of this.

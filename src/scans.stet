@@ -43,7 +43,7 @@ pub fn try_read(map: MapId, span: Span, path: [Int], edit sampler: Sampler) -> S
   match copy_at_once(map, span, path, event) {
     :copied(Copies { blocks, pressures }, pause) => {
       relieve(span, path, pressures)
-      sampler.give_way(pause)
+      sampler.give_way(:read, pause)
       snapshots.of(blocks, span)
     }
     :moved => none
@@ -94,7 +94,7 @@ inline fn copy_at_once(map: MapId, span: Span, path: [Int], event: Event?) -> At
   atomic Slots[..path] {
     if is_in_the_way(span, path) { return :in_the_way }
     copies = check_and_copy(map, span, path, event) else return :moved
-    if copies.blocks.size < wide_read { return :copied(copies, waits.break_after(path)) }
+    if copies.blocks.size < wide_read { return :copied(copies, waits.break_after(:read, path)) }
     note_if_back_to_back(span, path, copies.blocks.size)
     :copied(copies, none)
   }

@@ -5,7 +5,7 @@
 // `atomic` block can hold both.
 
 import tasks
-import ./breaks { Breaks }
+import ./breaks { Breaks, Holder }
 import ./entries { Outcome, Request, Spot, Stretch, value_after }
 import ./holds { Holds, Look }
 import ./keys { Probe, Span }
@@ -175,11 +175,17 @@ pub fn Slot.note_batch(edit self, _slot: Int, width: Size, now: Int) -> Bool {
   @holds.note_batch(width, now)
 }
 
-pub fn Slot.ask_for_breaks(edit self, _slot: Int, now: Int) { @breaks.ask(now) }
+pub fn Slot.ask_for_breaks(edit self, _slot: Int, holder: Holder, now: Int) {
+  @breaks.ask(holder, now)
+}
 
-pub fn Slot.are_breaks_asked_for(self, _slot: Int) -> Bool { @breaks.are_asked_for() }
+pub fn Slot.are_breaks_asked_of(self, _slot: Int, holder: Holder) -> Bool {
+  @breaks.are_asked_of(holder)
+}
 
-pub fn Slot.note_short_hold(edit self, _slot: Int, now: Int) -> Pause? { @breaks.note_hold(now) }
+pub fn Slot.note_short_hold(edit self, _slot: Int, holder: Holder, now: Int) -> Pause? {
+  @breaks.note_hold(holder, now)
+}
 
 pub fn Slot.queue(self, _slot: Int, span: Span) -> (Int, Pause?) { @turns.queue(span) }
 

@@ -5,7 +5,7 @@
 // sample of the calls do it, and those are scored.
 
 import ../splitmap { Slots }
-import ./breaks { Habits }
+import ./breaks { Habits, Holder }
 import ./holds { Look }
 import ./keys { Probe }
 import ./reshaping
@@ -51,24 +51,34 @@ pub inline fn Sampler.observe(edit self, slot: Int) -> Event? {
 }
 
 // Like `observe`, for a lookup or an update. If that had to wait, it asks the leaf for breaks.
-pub inline fn Sampler.observe_call(edit self, slot: Int) -> Event? {
+pub inline fn Sampler.observe_call(edit self, slot: Int, is_for_batch: Bool) -> Event? {
   event = try @observe(slot)
-  if event is :waited and not @habits.takes_breaks() { Slots.ask_for_breaks(slot, @look.micros) }
-  @habits.note_timed_call()
+  @weigh_against(:read, slot, event)
+
+  // Batches that took breaks for each other would all stop together.
+  if not is_for_batch { @weigh_against(:batch, slot, event) }
   event
 }
 
+fn Sampler.weigh_against(edit self, holder: Holder, slot: Int, event: Event) {
+  if event is :waited and not @habits.takes_breaks(holder) {
+    Slots.ask_for_breaks(slot, holder, @look.micros)
+  }
+
+  @habits.note_timed_call(holder)
+}
+
 // Follows a hold that has let go of its locks, and takes any break that's `due`.
-pub inline fn Sampler.give_way(edit self, due: Pause?) {
-  @habits.note_hold()
-  if due is some(pause) and @habits.takes_breaks() { pause.sit_out() }
+pub inline fn Sampler.give_way(edit self, holder: Holder, due: Pause?) {
+  @habits.note_hold(holder)
+  if due is some(pause) and @habits.takes_breaks(holder) { pause.sit_out() }
 }
 
 // Returns the break that's due after a short hold of these slots, which are still held.
-pub inline fn break_after(held: [Int]) -> Pause? {
+pub inline fn break_after(holder: Holder, held: [Int]) -> Pause? {
   for slot in held {
-    if Slots.are_breaks_asked_for(slot)
-        and Slots.note_short_hold(slot, Clock.monotonic_micros()) is some(pause) {
+    if Slots.are_breaks_asked_of(slot, holder)
+        and Slots.note_short_hold(slot, holder, Clock.monotonic_micros()) is some(pause) {
       return pause
     }
   }

@@ -153,7 +153,8 @@ fn draw_batches(edit rng: Rng) -> Load {
 // Each run lasts for `time`, and each kind of load is drawn `draws` times.
 pub fn check(time: Duration, draws: Int) {
   var rng = random.new(1)
-  drawn = List.filled_by(draws, _ => draw_editors(edit rng)) + List.filled_by(draws, _ => draw_batches(edit rng))
+  drawn = List.filled_by(draws, _ => draw_editors(edit rng))
+    + List.filled_by(draws, _ => draw_batches(edit rng))
   reads = [Job.pages(50), Job.ranges(50), Job.ranges(1000)]
   editors = reads.map(read => beside_editors(read, 5))
   batches = [beside_batches(30, 2, 1000), beside_batches(30, 1, 1000), beside_batches(10, 2, 1000)]

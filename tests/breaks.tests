@@ -1,7 +1,7 @@
-// When a short read takes a break. A call can be made to wait on a single thread, by giving it a
-// clock that moves by two.
+// When a short read or a narrow batch takes a break. A call can be made to wait on a single thread,
+// by giving it a clock that moves by two.
 
-import splitmap { Handle, SplitMap, Tuning }
+import splitmap { Batch, Handle, SplitMap, Tuning }
 import ./clocks { TickingClock }
 
 // Every call is timed, and waits don't split the leaf.
@@ -75,4 +75,54 @@ test "a thread that turns from reading to counting soon asks for breaks" {
   for _ in 0..1000 { _ = words.range("") }
   for _ in 0..9 { wait_at(edit words, 0) }
   expect reads_pause(edit editor, 500)
+}
+
+// Returns the time at which a batch of 100 adds to one word comes back.
+fn apply_at(edit words: Handle, micros: Int, step: Int = 1) -> Int {
+  var batch = Batch.new()
+  for _ in 0..100 { batch.add("heron", 1) }
+  with Clock = TickingClock { step, micros } {
+    _ = words.apply(batch) catch _ { panic("the counts are small") }
+    Clock.monotonic_micros()
+  }
+}
+
+fn batches_pause(edit words: Handle, micros: Int) -> Bool {
+  start = apply_at(edit words, micros)
+  apply_at(edit words, start) - start > 50
+}
+
+test "narrow batches take breaks for a while after a single call has waited" {
+  var words = Handle.new()
+  expect not batches_pause(edit words, 500)
+
+  make_a_counter_wait()
+  expect [1100, 1500, 2100, 2800, 4500, 5500].map(micros => batches_pause(edit words, micros))
+    == [false, true, false, true, true, false]
+}
+
+test "reads take breaks for a batch that has waited, and other batches don't" {
+  var waiting = Handle.new(), other = Handle.new(), editor = Handle.new()
+  for _ in 0..20 { _ = apply_at(edit waiting, 0, step: 2) }
+  expect not batches_pause(edit other, 500)
+  expect reads_pause(edit editor, 1500)
+}
+
+test "batches take no breaks for reads, or for a thread that mostly applies them" {
+  var words = Handle.new(), other = Handle.new()
+  with Clock = TickingClock { step: 2 } { _ = other.range("") }
+  for _ in 0..20 {
+    _ = batches_pause(edit other, 0)
+    wait_at(edit other, 0)
+  }
+
+  expect not batches_pause(edit words, 500)
+}
+
+test "a thread that mostly counts takes no breaks for its own batches" {
+  var words = Handle.new()
+  for round in 0..20 {
+    for _ in 0..3 { wait_at(edit words, 1000 * round) }
+    expect not batches_pause(edit words, 1000 * round + 500)
+  }
 }

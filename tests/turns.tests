@@ -149,7 +149,7 @@ test "wide batches pause once they've held up a call, and stop when they no long
   expect List.filled_by(6, _ => batch_pauses(100)) == [true, true, true, true, false, false]
 }
 
-test "a narrow batch never pauses, and makes wide ones take turns" {
+test "a narrow batch takes no turns, and makes wide ones take turns" {
   _ = filled()
   hold_up_by_batch(31)
   for _ in 0..10 { expect not batch_pauses(31) }
