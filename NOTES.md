@@ -28,7 +28,7 @@ None.
 - A leaf with fewer than two keys doesn't split, so threads that all count one word still take turns.
 - A leaf that nobody visits stays as it is, until the map runs out of locks.
 - A range read holds up calls to its leaves while it copies their values. Reading nine million keys during updates took 8 to 32 ms.
-- A read of fewer than 32 blocks (1,000 to 4,000 keys) is short, and takes breaks in place of turns. For 5 ms after a timed lookup or update has waited at a leaf, a short read that follows another there within 50 microseconds sits out the last three quarters of the clock's millisecond, if it ends in that part.
+- A read of fewer than 32 blocks (1,000 to 4,000 keys) is short, and takes breaks in place of turns. A handle asks for them at the leaf where a timed lookup or update has waited, once it has had over six such waits, of which it forgets one every 5 ms. For the next 10 ms, a short read that follows another there within 50 microseconds sits out the last three quarters of the clock's millisecond, if it ends in that part.
 - A handle that has lately made more timed calls than reads, which is about 64 calls for each read, asks for breaks and takes none. Any other takes them and doesn't ask.
 - A wide read's pause lasts a few times as long as its read held the locks, times the number of reads that are pausing, plus up to 16 microseconds for each block and a millisecond in all.
 - A lookup counts as an update does in making reads take turns or breaks. Reads take neither just for other reads.

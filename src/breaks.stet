@@ -2,9 +2,9 @@
 //
 // One such hold keeps nobody waiting for long, but a stream of them keeps a busy leaf's lock and
 // cache lines from those who count. They're too brief to be timed and to take turns one by one. So
-// a call that has waited asks its leaf for breaks, and for a while, those that come back to back
-// there stay away for part of each millisecond. Breaks go by the clock, so any number of threads
-// take them together, and they keep the rest of the time for themselves.
+// a thread whose calls keep waiting asks their leaves for breaks, and for a while, holds that come
+// back to back there stay away for part of each millisecond. Breaks go by the clock, so any number
+// of threads take them together, and they keep the rest of the time for themselves.
 
 import ./turns { Pause }
 
@@ -14,7 +14,7 @@ const cycle_micros = 1000
 const break_micros = 750
 
 // A thread that's being stalled asks again well within this time.
-const request_micros = 5000
+const request_micros = 10_000
 
 // Holds that are further apart than this leave the leaf free for long enough as it is.
 const back_to_back_micros = 50
@@ -75,4 +75,23 @@ pub fn Habits.note_timed_call(edit self, holder: Holder) {
 
 pub fn Habits.note_hold(edit self, holder: Holder) {
   @leads[Int(holder)] = max(@leads[Int(holder)] - 1, -most_lead)
+}
+
+// A thread forgets one of its waits in this time.
+const micros_per_wait = 5000
+
+// A leaf that has joined one that's being read splits off again after fewer waits than this, and
+// then breaks would help nobody.
+const waits_borne = 6
+
+// Whether a thread's timed calls keep having to wait. It only asks for breaks if they do.
+pub type Strain { forgotten_at: Int = 0 }
+
+pub fn Strain.new() -> Strain { Strain {} }
+
+// Returns whether this wait is one too many.
+pub fn Strain.note_wait(edit self, now: Int) -> Bool {
+  remembered = (@forgotten_at - now).clamp(0, 2 * waits_borne * micros_per_wait)
+  @forgotten_at = now + remembered + micros_per_wait
+  remembered >= waits_borne * micros_per_wait
 }

@@ -5,7 +5,7 @@
 // sample of the calls do it, and those are scored.
 
 import ../splitmap { Slots }
-import ./breaks { Habits, Holder }
+import ./breaks { Habits, Holder, Strain }
 import ./holds { Look }
 import ./keys { Probe }
 import ./reshaping
@@ -23,6 +23,7 @@ pub type Sampler {
   calls_to_watch: Int = 0,
   look: Look = Look {},
   habits: Habits = Habits.new(),
+  strain: Strain = Strain.new(),
 }
 
 pub fn Sampler.new() -> Sampler { Sampler {} }
@@ -50,18 +51,19 @@ pub inline fn Sampler.observe(edit self, slot: Int) -> Event? {
   if admitted - arrived >= shortest_wait_micros { :waited } else { :went_straight_in }
 }
 
-// Like `observe`, for a lookup or an update. If that had to wait, it asks the leaf for breaks.
+// Like `observe`, for a lookup or an update. If those keep waiting, it asks the leaf for breaks.
 pub inline fn Sampler.observe_call(edit self, slot: Int, is_for_batch: Bool) -> Event? {
   event = try @observe(slot)
-  @weigh_against(:read, slot, event)
+  is_strained = event is :waited and @strain.note_wait(@look.micros)
+  @weigh_against(:read, slot, is_strained)
 
   // Batches that took breaks for each other would all stop together.
-  if not is_for_batch { @weigh_against(:batch, slot, event) }
+  if not is_for_batch { @weigh_against(:batch, slot, is_strained) }
   event
 }
 
-fn Sampler.weigh_against(edit self, holder: Holder, slot: Int, event: Event) {
-  if event is :waited and not @habits.takes_breaks(holder) {
+fn Sampler.weigh_against(edit self, holder: Holder, slot: Int, is_strained: Bool) {
+  if is_strained and not @habits.takes_breaks(holder) {
     Slots.ask_for_breaks(slot, holder, @look.micros)
   }
 

@@ -9,38 +9,40 @@ import splitmap { Batch, Handle, SplitMap }
 import ./rates { Calls, Finished, median, retry_until, total }
 
 // What a thread does over and over. A read has the given number of keys, and a batch that many
-// adds.
-type Job = adds | batches(Int) | pages(Int) | ranges(Int) | whole_map
+// adds. `later_adds` count words that come a little after the busy ones.
+type Job = adds | later_adds | batches(Int) | pages(Int) | ranges(Int) | whole_map
 
-// Counting has to keep one `part` in so many of its rate beside the `others`. The busy words are
-// the map's first. They're what the others work on, and `busy_percent` of what's counted.
+// The `measured` job has to keep one `part` in so many of its rate beside the `others`. The busy
+// words are the map's first. The others work only on those, and that job does for
+// `busy_percent` of its calls.
 data Load {
   busy_words: Int,
   busy_percent: Int,
-  counting: Job = :adds,
+  measured: Job = :adds,
   others: List<Job>,
   part: Int,
 }
 
 fn Load.draw_word(self, job: Job, keys: [Text], edit rng: Rng) -> Int {
-  is_busy = job != @counting or @busy_percent == 100 or rng.below(100) < @busy_percent
+  if job is :later_adds { return @busy_words + 200 + rng.below(@busy_words) }
+  is_busy = job != @measured or @busy_percent == 100 or rng.below(100) < @busy_percent
   rng.below(if is_busy { @busy_words } else { keys.size })
 }
 
 // How many words the job counts each time.
 fn Job.words(self) -> Int {
   match self {
-    :adds => 100
+    :adds | :later_adds => 100
     :batches(steps) => steps
     :pages(_) | :ranges(_) | :whole_map => 0
   }
 }
 
-// How often a thread has to finish the job, beside the counting.
+// How often a thread has to finish the job, beside the others.
 fn Job.least_a_second(self) -> Int {
   match self {
     :pages(size) | :ranges(size) if size > 1000 => 20
-    :adds | :batches(_) => 20
+    :adds | :later_adds | :batches(_) => 20
     :pages(_) | :ranges(_) | :whole_map => 1000
   }
 }
@@ -52,7 +54,7 @@ fn keep_doing(job: Job, load: Load, keys: [Text], seed: Int, end: MonotonicTime)
   loop {
     start = load.draw_word(job, keys, edit rng)
     match job {
-      :adds => for _ in 0..job.words() {
+      :adds | :later_adds => for _ in 0..job.words() {
         _ = words.add(keys[load.draw_word(job, keys, edit rng)], 1)
       }
       :batches(_) => _ = words.apply(batch)
@@ -85,7 +87,7 @@ fn run(jobs: [Job], load: Load, keys: [Text], time: Duration) -> List<Int> {
 }
 
 fn all_keep_going(load: Load, keys: [Text], time: Duration) -> Bool {
-  jobs = [load.counting] + load.others
+  jobs = [load.measured] + load.others
   runs = List.filled_by(5, _ => (run(jobs[..1], load, keys, time), run(jobs, load, keys, time)))
   alone = median(runs.map(pair => pair.0[0]))
   beside = List.filled_by(jobs.size, n => median(runs.map(pair => pair.1[n])))
@@ -121,6 +123,11 @@ fn beside_batches(busy_words: Int, threads: Int, steps: Int) -> Load {
   Load { busy_words, busy_percent: 100, others: List.filled(threads, :batches(steps)), part: 10 }
 }
 
+// A read or a batch that took breaks would keep about a quarter of its rate.
+fn in_nobodys_way(measured: Job, busy_words: Int) -> Load {
+  Load { busy_words, busy_percent: 100, measured, others: [:later_adds], part: 2 }
+}
+
 // Returns a number from 1 up to two to the power `bits`, with every scale as likely as the others.
 fn draw_size(edit rng: Rng, bits: Int) -> Int {
   least = 1 << rng.below(bits)
@@ -137,7 +144,7 @@ fn draw_editors(edit rng: Rng) -> Load {
   Load {
     busy_words: draw_size(edit rng, 14),
     busy_percent: 90 + 10 * rng.below(2),
-    counting: if rng.below(3) == 0 { :batches(draw_size(edit rng, 10)) } else { :adds },
+    measured: if rng.below(3) == 0 { :batches(draw_size(edit rng, 10)) } else { :adds },
     others: List.filled(1 + rng.below(3), draw_read(edit rng)),
     part: 5,
   }
@@ -158,7 +165,8 @@ pub fn check(time: Duration, draws: Int) {
   reads = [Job.pages(50), Job.ranges(50), Job.ranges(1000)]
   editors = reads.map(read => beside_editors(read, 5))
   batches = [beside_batches(30, 2, 1000), beside_batches(30, 1, 1000), beside_batches(10, 2, 1000)]
-  check_loads(1_000_000, editors + batches + drawn, time)
+  harmless = [in_nobodys_way(:pages(50), 1000), in_nobodys_way(:batches(1000), 30)]
+  check_loads(1_000_000, editors + batches + harmless + drawn, time)
   check_loads(100_000, [beside_editors(:pages(50), 10)], time)
   check_loads(1000, [Load { ..beside_editors(:whole_map, 10), busy_percent: 100 }], time)
 }

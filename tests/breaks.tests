@@ -11,9 +11,9 @@ fn wait_at(edit words: Handle, micros: Int) {
   with Clock = TickingClock { step: 2, micros } { _ = words.put("heron", 1) }
 }
 
-fn make_a_counter_wait() {
+fn make_a_counter_wait(times: Int = 7) {
   var counter = Handle.new()
-  wait_at(edit counter, 0)
+  for _ in 0..times { wait_at(edit counter, 0) }
 }
 
 // Returns the time at which a page that's read from `micros` on comes back.
@@ -30,13 +30,24 @@ fn reads_pause(edit words: Handle, micros: Int) -> Bool {
   read_at(edit words, start) - start > 50
 }
 
-test "short reads take breaks for a while after a call has waited, and at no other time" {
+test "short reads take breaks for a while after calls have waited, and at no other time" {
   var editor = Handle.new()
   expect not reads_pause(edit editor, 500)
 
   make_a_counter_wait()
-  expect [1100, 1500, 2100, 2800, 4500, 5500].map(micros => reads_pause(edit editor, micros))
+  expect [1100, 1500, 2100, 2800, 9500, 10_500].map(micros => reads_pause(edit editor, micros))
     == [false, true, false, true, true, false]
+}
+
+test "a few waits bring no breaks, and nor do waits that are far apart" {
+  var editor = Handle.new(), counter = Handle.new()
+  make_a_counter_wait(times: 6)
+  expect not reads_pause(edit editor, 500)
+
+  for micros in 0..1_000_000 by 5000 {
+    wait_at(edit counter, micros)
+    expect not reads_pause(edit editor, micros + 500)
+  }
 }
 
 test "every editor's break ends at the same time" {
@@ -92,12 +103,12 @@ fn batches_pause(edit words: Handle, micros: Int) -> Bool {
   apply_at(edit words, start) - start > 50
 }
 
-test "narrow batches take breaks for a while after a single call has waited" {
+test "narrow batches take breaks for a while after single calls have waited" {
   var words = Handle.new()
   expect not batches_pause(edit words, 500)
 
   make_a_counter_wait()
-  expect [1100, 1500, 2100, 2800, 4500, 5500].map(micros => batches_pause(edit words, micros))
+  expect [1100, 1500, 2100, 2800, 9500, 10_500].map(micros => batches_pause(edit words, micros))
     == [false, true, false, true, true, false]
 }
 
@@ -122,7 +133,7 @@ test "batches take no breaks for reads, or for a thread that mostly applies them
 test "a thread that mostly counts takes no breaks for its own batches" {
   var words = Handle.new()
   for round in 0..20 {
-    for _ in 0..3 { wait_at(edit words, 1000 * round) }
+    for _ in 0..7 { wait_at(edit words, 1000 * round) }
     expect not batches_pause(edit words, 1000 * round + 500)
   }
 }
