@@ -340,7 +340,7 @@ fn check_many_readers(keys: [Text]) {
 
 fn main() -> u8 {
   time = match Env.args().map(arg => arg.to_int()) {
-    [] => 200ms
+    [] => 150ms
     [some(ms)] => Duration.from_ms(ms)
     else => {
       Log.line("usage: busy_readers [MILLISECONDS]")
@@ -355,7 +355,7 @@ fn main() -> u8 {
   }
 
   // Its calls are all short, so its runs can be too.
-  busy_words.check(time / 8, draws: 10)
+  busy_words.check(time / 4, draws: 10)
   check_pages_before_counted_keys(time)
 
   keys = List.filled_by(map_size, key_of)

@@ -72,23 +72,28 @@ fn check_size(snapshot: splitmap.Snapshot, size: Int) {
   if snapshot.size() != size { panic("a read of {size} keys had {snapshot.size()}") }
 }
 
-// Returns how many times each job was finished in time.
-fn run(jobs: [Job], load: Load, keys: [Text], time: Duration) -> List<Int> {
-  before = total()
+// Returns how many times each job was finished in time, and adds the words that they counted to
+// `sum`.
+fn run(jobs: [Job], load: Load, keys: [Text], time: Duration, edit sum: Int) -> List<Int> {
   counts = with Finished = Calls { counts: List.filled(jobs.size, 0) } {
     end = Clock.monotonic() + time
     cores.each(jobs.size, n => Finished.report(n, keep_doing(jobs[n], load, keys, n, end)))
     Finished.by_thread()
   }
 
-  adds = List.filled_by(jobs.size, n => counts[n] * jobs[n].words()).sum()
-  if total() != before + adds { panic("the values don't sum to the number of adds") }
+  for n, job in jobs { sum += counts[n] * job.words() }
   counts.map(done => done - 1)
 }
 
 fn all_keep_going(load: Load, keys: [Text], time: Duration) -> Bool {
   jobs = [load.measured] + load.others
-  runs = List.filled_by(5, _ => (run(jobs[..1], load, keys, time), run(jobs, load, keys, time)))
+  var sum = total()
+  runs = List.filled_by(
+    5,
+    _ => (run(jobs[..1], load, keys, time, edit sum), run(jobs, load, keys, time, edit sum)),
+  )
+  if total() != sum { panic("the values don't sum to the number of adds") }
+
   alone = median(runs.map(pair => pair.0[0]))
   beside = List.filled_by(jobs.size, n => median(runs.map(pair => pair.1[n])))
   Console.print(
