@@ -56,3 +56,25 @@ test "a word is found by its own start, however each is encoded" (
   listed = listing(prefix, [unicode.nfc(word), unicode.nfd(word)])
   expect listed.lines().size == 1 and listed.ends_with(" 2\n")
 }
+
+test "a Greek word is one word before a colon or a full stop" {
+  transcript = "ΠΡΟΕΔΡΟΣ: Ναι\nΠΡΟΕΔΡΟΣ:Ναι\nΠΡΟΕΔΡΟΣ.Ναι\n"
+  expect listing(each("π", "ΠΡΟΕΔΡΟΣ", "προεδρος", "προεδροσ"), [transcript]) == "προεδρος 3\n"
+}
+
+test "a prefix may end in any sigma" {
+  expect listing("ΚΟΣ", ["ΚΟΣΜΟΣ"]) == "κοσμος 1\n"
+  expect listing(each("ΚΟΣ", "Κοσ", "κος"), ["ΚΟΣΜΟΣ Κόσμος ΚΟΣ"]) == "κος 1\nκοσμος 1\n"
+  expect listing("ΚΌΣ", ["ΚΟΣΜΟΣ Κόσμος ΚΟΣ"]) == "κόσμος 1\n"
+}
+
+test "a final sigma is listed only as the last of several letters" {
+  expect listing("", ["ΟΔΟΣ.ΟΔΟΣ οδος οδοσ σ' Σ"]) == "οδος 4\nσ 2\n"
+  expect listing("", ["ς ςα ας\u{301} Σ\u{301}"]) == "ας\u{301} 1\nσ 1\nσ\u{301} 1\nσα 1\n"
+}
+
+test "ß and ss stay apart" {
+  transcript = "Straße STRASSE straße Maße Masse"
+  expect listing("", [transcript]) == "masse 1\nmaße 1\nstrasse 1\nstraße 2\n"
+  expect listing("STRASS", [transcript]) == "strasse 1\n"
+}
