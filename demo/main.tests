@@ -43,7 +43,9 @@ test "no mark or joiner cuts a word in two" {
   expect counts.sum() == words.size
 }
 
-const letters = ["s", "T", "é", "Å", "İ", "ệ", "ß", "Ά", "й", "स्", "ते", "น้ำ", "が", "한"]
+const letters = [
+  "s", "T", "é", "Å", "İ", "ệ", "ß", "Ά", "й", "स्", "ते", "น้ำ", "が", "한", "Σ", "σ", "ς",
+]
 
 type Letter = Int where 0 <= it < letters.size
 
@@ -77,4 +79,21 @@ test "ß and ss stay apart" {
   transcript = "Straße STRASSE straße Maße Masse"
   expect listing("", [transcript]) == "masse 1\nmaße 1\nstrasse 1\nstraße 2\n"
   expect listing("STRASS", [transcript]) == "strasse 1\n"
+}
+
+// Unicode's rules of case look past some of these, and not past others.
+const gaps = ["\n", ".", ":", "'", "’", "·", "-", "1", "^", "\u{ad}"]
+
+test "a word is counted alike whatever stands around it, for every letter that has a case" {
+  cased = unicode.case_pairs().chunks(2).map(pair => Char(u32(pair[0]))).filter(unicode.is_letter)
+  words = cased.flat_map(letter => ["{letter}", "a{letter}"])
+  expect listing("", [words.join(each(gaps))]) == listing("", [words.join(" ")])
+}
+
+test "a word is found by any of its first letters" (word: List<Letter>) {
+  spelled = word.map(at => letters[at])
+  whole = listing("", [spelled.join("")])
+  for size in 0..=spelled.size {
+    expect listing(spelled[..size].join(""), [spelled.join("")]) == whole
+  }
 }
