@@ -37,7 +37,7 @@ A handle belongs to the map whose `with` is nearest where it's made, so it can't
 
 A snapshot has `each(visit)`, `entries()` and `size()`. It holds no lock and never changes. `splitmap.shape()` lists the leaves, and `splitmap.new(splitmap.Tuning { … })` changes the scoring (src/tuning.stet).
 
-The demo counts the words of some files, and lists those that start with a prefix. It ignores case, and a word is a run of letters with their accents, so "don't" counts as two.
+The demo counts the words of some files, and lists those that start with a prefix. It ignores case, and a word is a run of letters with their accents, so "don't" counts as two. Σ, σ and ς are one letter, which is listed as ς where it's the last of several, and as σ elsewhere. But "ß" and "ss" stay apart, as "Maße" and "Masse" must, so "Straße" and "STRASSE" count as two words.
 
     stet build demo/main.stet -o tmp/demo
     tmp/demo sto demo/transcripts/*.txt

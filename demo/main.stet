@@ -6,7 +6,19 @@ import splitmap { Handle, SplitMap }
 import unicode
 
 // Words and the prefix both go through this, so that neither case nor encoding sets them apart.
-fn normalized(text: Str) -> Text { unicode.nfc(unicode.lower(text)) }
+// `lower` picks a sigma by what stands around it, so every one is counted as σ. Folding case would
+// do that too, but would also join other words that are spelled differently.
+fn normalized(text: Str) -> Text { unicode.nfc(unicode.lower(text).replace("ς", "σ")) }
+
+// A word is listed with ς where that's the last of several letters.
+fn spelled(word: Str) -> Text {
+  (letters, attached) = unicode.split_suffix_where(word, is_attached)
+  if letters.strip_suffix("σ") is some(stem) and not stem.is_empty() {
+    "{stem}ς{attached}"
+  } else {
+    word
+  }
+}
 
 // Accents, vowel signs and joiners belong to the letter before them.
 fn is_attached(char: Char) -> Bool {
@@ -39,7 +51,7 @@ fn main() -> u8 {
 
     var counts = Handle.new()
     prefix = normalized(args[0])
-    counts.with_prefix(prefix).each((word, count) => Console.print("{word} {count}"))
+    counts.with_prefix(prefix).each((word, count) => Console.print("{spelled(word)} {count}"))
   }
 
   0

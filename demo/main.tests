@@ -91,9 +91,9 @@ test "a word is counted alike whatever stands around it, for every letter that h
 }
 
 test "a word is found by any of its first letters" (word: List<Letter>) {
-  spelled = word.map(at => letters[at])
-  whole = listing("", [spelled.join("")])
-  for size in 0..=spelled.size {
-    expect listing(spelled[..size].join(""), [spelled.join("")]) == whole
+  parts = word.map(at => letters[at])
+  whole = listing("", [parts.join("")])
+  for size in 0..=parts.size {
+    expect listing(parts[..size].join(""), [parts.join("")]) == whole
   }
 }
