@@ -18,6 +18,7 @@ None.
 12. A page, which is a read with a limit, has the first keys of its range. It never has more than I asked for, and has fewer only if its range has no more.
 13. Going page by page through a map that nobody is changing shows me every key once, in order.
 14. A page doesn't pay for the keys that come after it, or get in the way of counting them. With the default tuning, a core for each thread and 500,000 keys under each of "a" and "t", two editors each get 50,000 pages of 50 a second from "a", and a thread that counts under "t" keeps half of its rate.
+15. The demo counts a word as one whatever stands around it, and finds it by its first letters.
 
 ## Other rules
 - Keys are in the order of their UTF-8 bytes, so "Zebra" comes before "apple". The empty text is a key.

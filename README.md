@@ -115,8 +115,9 @@ At the first wrong check, or sum that doesn't fit, `apply` fails with `BatchFail
 - **Reshaping.** Above 2,000, a leaf splits at the key where threads collided. Below -2,000, it joins its quieter neighbor. There are at most 255 leaves, and when a crowded one finds no room, the others lose points until idle ones join.
 - **Range reads** lock all of their leaves together, for just long enough to copy the values and share the keys.
 - **Pages** first count keys from their start, a leaf at a time, to find the block where they'll end. Then they make an ordinary range read to the end of that block, and cut it short. That read is scored, takes turns and is shared as any other is. If keys were removed in between and it falls short, they count further and read again.
-- **Batches** first look up each key by itself, which is the slow part and lets other calls in. Then they lock all of their leaves together, read the keys again, work out the steps, and write what has changed if every step passed. If a key has moved to another leaf in between, the batch takes all of the map's locks instead.
+- **Batches** first look up each key by itself, which is the slow part and lets other calls in. If other threads' holds make those lookups fall far behind, the batch skips the rest, and they aren't scored. Then they lock all of their leaves together, read the keys again, work out the steps, and write what has changed if every step passed. If a key has moved to another leaf in between, the batch takes all of the map's locks instead.
 - **Taking turns.** If wide reads of a leaf come back to back, its callers time their arrivals, and mark the leaf when a read has held them up. The next few wide reads of that leaf then pause before they return, so that between them all such reads hold their locks for about a quarter of the time or less. A pause spins on the clock, so it keeps its core busy, and with more threads than cores it takes time from the others. A read that holds nobody up doesn't pause. A wide batch, of 32 keys or 1,024 steps or more, pauses and spins in the same way once such batches have held up a single call or a narrower batch. Wide batches don't pause for each other.
+- **Breaks.** Shorter reads and narrower batches are too brief for turns. If a thread's timed calls keep having to wait, it asks their leaves for breaks. For the next 10 ms, the short reads and narrow batches that come back to back there spin through the last three quarters of each millisecond, all together. Reads take breaks for single calls and for batches, and batches only for single calls. Those that are in nobody's way take none.
 - **Sharing.** Reads that take turns with the same bounds wait out a pause together, and then share one snapshot, which is taken after each of their calls began. So a turn serves any number of them.
 
 ## Speed
@@ -129,14 +130,24 @@ In bench/dictionary, four threads count 40 million words from a vocabulary of a 
 
 While three threads read a million keys back to back, one that counts them keeps about half of its rate, and each reader finishes 100 reads a second or more. On 100,000 keys it keeps about half too, and each finishes 400 or more.
 
-Counting a million keys by batches of 1,000 adds, building included, is about 60% as quick as by single adds, and keeps about 60% of that rate beside the three readers. Beside two threads that apply such batches, single adds keep about 60% of their rate, and each of the two finishes about 300 batches a second. Batches that share leaves commit one at a time, so several threads of such batches count little more than one does. A batch of a million new keys takes a second or two.
+Counting a million keys by batches of 1,000 adds, building included, is about 60% as quick as by single adds, and keeps about 60% of that rate beside the three readers. Beside two threads that apply such batches, single adds keep about 60% of their rate, and each of the two finishes about 300 batches a second. Batches that share leaves commit one at a time, so several threads of such batches count little more than one does. A batch of a million new keys takes a second or two, even beside a thread that applies long batches back to back.
 
 With 500,000 keys under "a" and as many under "t", two editors each read about 500,000 pages of 50 a second from "a", with no end, while a thread that counts under "t" keeps about three quarters of its rate.
 
-Those rates need a core for each thread. The argument here is how many milliseconds each run lasts.
+When nine adds in ten go to 1,000 busy words, counting keeps about half of its rate beside three editors who read 50 or 1,000 of those words back to back, and each editor finishes 30,000 reads a second or more. Single adds to 30 busy words also keep about half, beside two threads that each apply 10,000 batches a second of 1,000 adds to those words.
+
+The argument here is how many milliseconds each run lasts, and those on busy words last a quarter of that. slow/busy_words.stet runs them for two seconds.
 
     stet build test/busy_readers.stet -o tmp/busy_readers
     tmp/busy_readers 2000
+
+Those rates have limits:
+- They need a core for each thread, since pauses and breaks spin.
+- They need each thread to keep its handle, and not make one for each call.
+- They need nobody to be calling `shape()` back to back, since it holds every lock and never pauses.
+- Wide reads don't give way to pages, so pages can be hundreds of times slower beside readers of the whole map.
+- A huge batch may hold up other calls while it takes effect, which is a second or two for a million keys.
+- Breaks are for threads that mostly count. A handle that reads at least once in about 64 calls takes breaks as an editor does, and gets none from other editors. The same goes for one that often applies narrow batches.
 
 One thread adds 16 million keys in about 4 seconds if they're in order, and 16 if they're scattered.
 
@@ -184,7 +195,7 @@ Besides the above:
 - **Handles:** that no two maps have the same id, and that a call under another map ends in a panic.
 - **Adapting:** noticing a wait, scoring it and acting on the score, how a batch is scored, where a leaf splits, which neighbor it joins, and that the locks follow the traffic.
 - **Pages:** that going page by page shows every key once, and that a page reads little beyond its last key.
-- **Speed:** when reads and batches pause and for how long, that hints save searches, that sections stay small, and that counting, batches and reading all keep going. REVIEWS.md has loads under which they don't.
+- **Speed:** when reads and batches pause and for how long, when a batch skips its lookups, that hints save searches, that sections stay small, and that counting, batches and reading all keep going.
 - **The answer of `shape`.**
 
-The tests compare the map with plain models, look for a single order that explains the answers of simulated threads, and run real threads through many splits and joins. With the default tuning, they check that busy leaves split, that scanned and quiet ones join, and that the locks move on once all are in use. Scripts check that calls stay quick in a large map, that a batch can have a million steps, that a million keys can be read page by page, that counting, batches, pages and busy readers keep their rates (if there are four cores), that another package can build on this one, and that the examples of pages and batches above run.
+The tests compare the map with plain models, look for a single order that explains the answers of simulated threads, and run real threads through many splits and joins. With the default tuning, they check that busy leaves split, that scanned and quiet ones join, and that the locks move on once all are in use. Scripts check that calls stay quick in a large map, that a batch can have a million steps and gets through beside long ones, that a million keys can be read page by page, that counting, batches, pages and busy readers keep their rates, also on a few busy words (if there are four cores), that another package can build on this one, and that the examples of pages and batches above run.

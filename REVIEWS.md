@@ -1,5 +1,7 @@
 # Reviews
 
+Bugs 1 to 5 below have been mended, and README.md gives the limits that the owner decided on.
+
 ## 2027-01-09, at e139da6
 I found three bugs. Two are stalls in the map, and one is in the demo. The map itself gave no wrong answer, lost no update and didn't panic. Times are from `stet build`, with the default tuning and a core for each thread, on four cores. Rates are the middle of five runs.
 

@@ -1,5 +1,5 @@
 // The checks of test/busy_words.stet, at full length and with more drawn loads. It needs four cores
-// to itself, and takes about six minutes.
+// to itself, and takes about five minutes.
 
 import /test/busy_words
 
