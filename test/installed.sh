@@ -1,7 +1,7 @@
 #!/bin/sh
 # Adds this package to another, as README.md says to. That one has to be able to offer each of the
 # map's calls, and mustn't be able to reach a leaf or make a handle outside a map. It also
-# runs the README's examples of pages and batches.
+# runs the README's examples.
 set -eu
 
 splitmap=$PWD
@@ -64,6 +64,7 @@ check_example() {
   rm -r example
 }
 
+check_example "Using it" 'still 1\nstood 2\ntern 1'
 check_example "Reading page by page" 'gull heron\nibis tern\nwren'
 check_example "Changing several words in one step" 'receive 2\nwe 2'
 

@@ -83,6 +83,18 @@ test "a batch fails at a wrong check, and says what it found" {
   expect words.apply(claim_key) == [none, none, 1]
 }
 
+test "a copy of a batch doesn't get the original's later steps" {
+  var words = Handle.new(), original = Batch.new()
+  original.add("heron", 2)
+  expect words.apply(original) == [2]
+
+  earlier = copy original
+  original.merge("heron", "tern")
+  expect words.apply(original) == [4, 4]
+  expect words.apply(earlier) == [2]
+  expect contents() == [("heron", 2), ("tern", 4)]
+}
+
 test "an empty batch gives no answers" {
   var words = Handle.new()
   expect words.apply(Batch.new()) == []

@@ -22,6 +22,20 @@ test "a sum that doesn't fit changes nothing" with SplitMap = splitmap.new() {
   expect words.get("heron") == limit
 }
 
+test "an overflow says what went wrong, and the key can still be added to"
+    with SplitMap = splitmap.new() {
+  var words = Handle.new(), shown = ""
+  _ = words.put("big", Int.max_value())
+  _ = words.add("big", 1) catch splitmap.Overflow(overflow) { shown = "{overflow}" }
+  expect shown == "the sum doesn't fit in an Int"
+  expect words.add("big", Int.min_value()) == -1
+}
+
+test "a new map has one empty leaf" with SplitMap = splitmap.new() {
+  expect splitmap.shape()
+    == splitmap.Shape { leaves: [splitmap.LeafShape { start: "", size: 0 }], splits: 0, joins: 0 }
+}
+
 fn keys_of(snapshot: splitmap.Snapshot) -> List<Text> { snapshot.entries().map(entry => entry.key) }
 
 test "a range has its start and not its end" with SplitMap = splitmap.new() {

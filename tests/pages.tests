@@ -87,6 +87,18 @@ test "no key can come between one page and the next" with SplitMap = splitmap.ne
   expect pages_of(edit words, 2) == [["", "a"], ["a\0", "ab"], ["b"]]
 }
 
+test "a block capacity may be more than a block can hold"
+    with SplitMap = splitmap.new(Tuning { block_capacity: 1000 }) {
+  var words = Handle.new()
+  for number in List.filled_by(1000, n => n * 37 % 1000) {
+    _ = words.put(number.zero_pad(3), number)
+  }
+
+  expect words.range("").size() == 1000
+  expect listed(words.range("126", limit: 4))
+    == [("126", 126), ("127", 127), ("128", 128), ("129", 129)]
+}
+
 fn numbered(number: Int) -> Text { "w{number.zero_pad(4)}" }
 
 test "a page goes on past leaves that have been emptied" with SplitMap = splitmap.new() {
