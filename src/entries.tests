@@ -1,13 +1,10 @@
+import ./keys { key_of }
 import ./snapshots
 
-// Few keys, so that steps often meet. Every third is too long to be packed.
+// Few keys, so that steps often meet.
 type Number = Int where 0 <= it < 24
 
 data Step { number: Number, request: Request }
-
-fn key_of(number: Int) -> Key {
-  Key.of(if number % 3 == 0 { "{number.zero_pad(3)} is a long key" } else { number.zero_pad(3) })
-}
 
 fn Entries.carry_out(edit self, key: Probe, request: Request) -> Int? {
   @apply(key, Spot.unknown(), request).previous

@@ -1,3 +1,5 @@
+import ./keys { span_of }
+
 fn fences_of(starts: [List<u8>]) -> Fences {
   var fences = Fences.new()
   for part, start in starts { fences.cut(part, Key.of(start)) }
@@ -21,8 +23,6 @@ test "a key's part agrees with counting, for any keys" (all: List<List<u8>>, sou
     expect fences.part_of(Probe.of(key)) == all.count(start => start <= key)
   }
 }
-
-fn span_of(low: Str, high: Str) -> Span { Span { low: Key.of(low), high: Key.of(high) } }
 
 fn fences_at(starts: [Str]) -> Fences { fences_of(starts.map(start => copy start.bytes)) }
 

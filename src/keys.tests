@@ -1,3 +1,10 @@
+// These keys are in the order of their numbers, and every third is too long to be packed.
+pub fn key_of(number: Int) -> Key {
+  Key.of(if number % 3 == 0 { "{number.zero_pad(3)} is a long key" } else { number.zero_pad(3) })
+}
+
+pub fn span_of(low: Str, high: Str) -> Span { Span { low: Key.of(low), high: Key.of(high) } }
+
 fn unpacked(key: Key) -> List<u8> {
   var bytes = List<u8>()
   key.probe().lend_bytes(lent => bytes.extend(lent))
@@ -38,8 +45,6 @@ test "searches count the keys on one side" {
     == [0, 1, 1, 3, 3]
   expect Key.lowest() == Key.of("")
 }
-
-fn span_of(low: Str, high: Str) -> Span { Span { low: Key.of(low), high: Key.of(high) } }
 
 test "a span has its low end and not its high end" {
   found = ["a", "b", "c", "d", "e"].filter(word => span_of("b", "d").has(Probe.of(word)))

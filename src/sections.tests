@@ -1,11 +1,8 @@
+import ./keys { key_of }
 import ./snapshots
 
-// Few keys, so that steps often meet. Every third is too long to be packed.
+// Few keys, so that steps often meet.
 type Number = Int where 0 <= it < 40
-
-fn key_of(number: Int) -> Key {
-  Key.of(if number % 3 == 0 { "{number.zero_pad(3)} is a long key" } else { number.zero_pad(3) })
-}
 
 fn Sections.carry_out(edit self, number: Int, request: Request) -> Int? {
   @apply(key_of(number).probe(), Spot.unknown(), request).previous

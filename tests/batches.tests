@@ -2,22 +2,12 @@
 
 import splitmap { Batch, BatchFailure, Handle, SplitMap, Tuning }
 import ./clocks { TickingClock }
+import ./contents { contents, filled }
 import ./plain_batches { BatchStep, apply_plainly, apply_steps, letters }
 
 with SplitMap = splitmap.new()
 
 const most = Int.max_value()
-
-fn filled(entries: List<(Text, Int)>) -> Handle {
-  var words = Handle.new()
-  for (key, value) in entries { _ = words.put(key, value) }
-  words
-}
-
-fn contents() -> List<(Text, Int)> {
-  var words = Handle.new()
-  words.range("").entries().map(entry => (entry.key, entry.value))
-}
 
 test "steps answer as the single calls do, each time that a batch is applied" {
   var words = filled([("heron", 5), ("tern", 2)]), batch = Batch.new()

@@ -1,6 +1,7 @@
 // The package's calls on one thread, as a user sees them.
 
 import splitmap { Handle, SplitMap }
+import ./contents { keys_of }
 
 test "each call returns what the key held" with SplitMap = splitmap.new() {
   var words = Handle.new()
@@ -35,8 +36,6 @@ test "a new map has one empty leaf" with SplitMap = splitmap.new() {
   expect splitmap.shape()
     == splitmap.Shape { leaves: [splitmap.LeafShape { start: "", size: 0 }], splits: 0, joins: 0 }
 }
-
-fn keys_of(snapshot: splitmap.Snapshot) -> List<Text> { snapshot.entries().map(entry => entry.key) }
 
 test "a range has its start and not its end" with SplitMap = splitmap.new() {
   var words = Handle.new()

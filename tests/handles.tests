@@ -5,6 +5,7 @@ import sim
 import splitmap { Batch, Entry, Handle, SplitMap }
 import tasks
 import ./clocks { TickingClock }
+import ./contents { contents }
 
 type Call =
   | get
@@ -59,11 +60,6 @@ fn is_refused(words: Handle, call: Call) -> Bool {
   false
 }
 
-fn contents() -> List<Entry> {
-  var words = Handle.new()
-  words.range("").entries()
-}
-
 test "each call panics under a map inside the handle's own" with SplitMap = splitmap.new() {
   var words = Handle.new()
   unused = Handle.new()
@@ -74,7 +70,7 @@ test "each call panics under a map inside the handle's own" with SplitMap = spli
     expect contents() == []
   }
 
-  expect contents() == [Entry { key: "heron", value: 5 }]
+  expect contents() == [("heron", 5)]
 }
 
 test "a snapshot goes anywhere, and a handle works again under its own map"
@@ -136,7 +132,7 @@ fn take_steps(steps: Steps, map: Int, edit heron: Int?, edit handles: List<Owned
       }
     }
 
-    expect contents().first_where(entry => entry.key == "heron")?.value == heron
+    expect Map.of_pairs(contents()).get("heron") == heron
   }
 }
 

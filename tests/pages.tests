@@ -1,26 +1,10 @@
 // Reads with a limit, as a user sees them.
 
-import splitmap { Entry, Handle, Snapshot, SplitMap, Tuning }
+import splitmap { Handle, SplitMap, Tuning }
 import ./clocks { TickingClock }
+import ./contents { filled, keys_of, listed }
 
 const birds: List<(Text, Int)> = [("gull", 7), ("heron", 5), ("ibis", 0), ("tern", 2), ("wren", 1)]
-
-fn with_birds() -> Handle {
-  var words = Handle.new()
-  for (bird, count) in birds { _ = words.put(bird, count) }
-  words
-}
-
-// Returns a snapshot's entries, once its size and a walk through it have agreed with them.
-fn listed(snapshot: Snapshot) -> List<(Text, Int)> {
-  var walked = List<(Text, Int)>()
-  snapshot.each((key, value) => walked.push((key, value)))
-  expect snapshot.size() == walked.size
-  expect snapshot.entries() == walked.map(((key, value)) => Entry { key, value })
-  walked
-}
-
-fn keys_of(snapshot: Snapshot) -> List<Text> { listed(snapshot).map(((key, _)) => key) }
 
 // Goes through the whole map as README.md shows, and returns the keys of each page.
 fn pages_of(edit words: Handle, limit: Int) -> List<List<Text>> {
@@ -40,7 +24,7 @@ fn split_at(key: Str) {
 }
 
 test "a page has the first keys of its range" with SplitMap = splitmap.new() {
-  var words = with_birds()
+  var words = filled(birds)
   expect listed(words.range("h", limit: 2)) == [("heron", 5), ("ibis", 0)]
   expect keys_of(words.range("heron", limit: 1)) == ["heron"]
   expect keys_of(words.range("h", "tern", limit: 3)) == ["heron", "ibis"]
@@ -49,7 +33,7 @@ test "a page has the first keys of its range" with SplitMap = splitmap.new() {
 
 test "a page is empty if its limit isn't above 0, or its range has no keys"
     with SplitMap = splitmap.new() {
-  var words = with_birds()
+  var words = filled(birds)
   limit = each(0, -1, Int.min_value())
   expect listed(words.range("h", limit: limit)) == []
   expect listed(words.with_prefix("h", limit: limit)) == []
@@ -65,7 +49,7 @@ test "any page of a new map is empty" (start: Text, end: Text?, limit: Int)
 }
 
 test "later updates don't change a page" with SplitMap = splitmap.new() {
-  var words = with_birds()
+  var words = filled(birds)
   page = words.range("h", limit: 2)
   _ = words.put("hobby", 9)
   _ = words.remove("heron")

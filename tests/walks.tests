@@ -1,21 +1,16 @@
 // Walking through a snapshot with `each`.
 
-import splitmap { Entry, Handle, SplitMap }
+import splitmap { SplitMap }
+import ./contents { contents, filled }
 
 with SplitMap = splitmap.new()
 
 const birds: List<(Text, Int)> = [("gull", 7), ("heron", 5), ("ibis", 0), ("tern", 2)]
 
-fn with_birds() -> Handle {
-  var words = Handle.new()
-  for (bird, count) in birds { _ = words.put(bird, count) }
-  words
-}
-
 data Unwanted { key: Text }
 
 test "a walk stops at its function's first failure, and passes that on" {
-  var words = with_birds(), visited = List<Text>()
+  var words = filled(birds), visited = List<Text>()
   snapshot = words.range("")
   expect snapshot.each((key, _) => {
     visited.push(key)
@@ -27,7 +22,7 @@ test "a walk stops at its function's first failure, and passes that on" {
 }
 
 test "a walk may change the map, and doesn't see its own changes" {
-  var words = with_birds(), visited = List<(Text, Int)>(), removed = List<Int?>()
+  var words = filled(birds), visited = List<(Text, Int)>(), removed = List<Int?>()
   snapshot = words.range("")
   snapshot.each((key, value) => {
     visited.push((key, value))
@@ -36,6 +31,5 @@ test "a walk may change the map, and doesn't see its own changes" {
   })
 
   expect visited == birds and removed == [7, 5, 0, 2]
-  expect words.range("").entries().map(entry => (entry.key, entry.value))
-    == [("gulls", 7), ("herons", 5), ("ibiss", 0), ("terns", 2)]
+  expect contents() == [("gulls", 7), ("herons", 5), ("ibiss", 0), ("terns", 2)]
 }
