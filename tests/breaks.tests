@@ -1,8 +1,9 @@
 // When a short read or a narrow batch takes a break. A call can be made to wait on a single thread,
 // by giving it a clock that moves by two.
 
-import splitmap { Batch, Handle, SplitMap, Tuning }
+import splitmap { Handle, SplitMap, Tuning }
 import ./clocks { TickingClock }
+import ./pauses { Hold }
 
 // Every call is timed, and waits don't split the leaf.
 with SplitMap = splitmap.new(Tuning { sample_every: 1, max_leaves: 1 }), Clock = TickingClock {}
@@ -16,37 +17,43 @@ fn make_a_counter_wait(times: Int = 7) {
   for _ in 0..times { wait_at(edit counter, 0) }
 }
 
-// Returns the time at which a page that's read from `micros` on comes back.
+const short_read = Hold.page(limit: 50)
+const narrow_batch = Hold.batch(List.filled(100, "heron"))
+
+// Returns the time at which a short read that's made from `micros` on comes back.
 fn read_at(edit words: Handle, micros: Int) -> Int {
   with Clock = TickingClock { micros } {
-    _ = words.range("", limit: 50)
+    short_read.make(edit words)
     Clock.monotonic_micros()
   }
 }
 
-// Whether the second of two reads that come back to back pauses.
-fn reads_pause(edit words: Handle, micros: Int) -> Bool {
-  start = read_at(edit words, micros)
-  read_at(edit words, start) - start > 50
+// Makes a hold twice, back to back from `micros` on, and returns whether the second paused.
+fn takes_break(hold: Hold, edit words: Handle, micros: Int) -> Bool {
+  with Clock = TickingClock { micros } {
+    hold.make(edit words)
+    hold.pauses(edit words)
+  }
 }
 
 test "short reads take breaks for a while after calls have waited, and at no other time" {
   var editor = Handle.new()
-  expect not reads_pause(edit editor, 500)
+  expect not takes_break(short_read, edit editor, 500)
 
   make_a_counter_wait()
-  expect [1100, 1500, 2100, 2800, 9500, 10_500].map(micros => reads_pause(edit editor, micros))
-    == [false, true, false, true, true, false]
+  expect [1100, 1500, 2100, 2800, 9500, 10_500].map(
+    micros => takes_break(short_read, edit editor, micros)
+  ) == [false, true, false, true, true, false]
 }
 
 test "a few waits bring no breaks, and nor do waits that are far apart" {
   var editor = Handle.new(), counter = Handle.new()
   make_a_counter_wait(times: 6)
-  expect not reads_pause(edit editor, 500)
+  expect not takes_break(short_read, edit editor, 500)
 
   for micros in 0..1_000_000 by 5000 {
     wait_at(edit counter, micros)
-    expect not reads_pause(edit editor, micros + 500)
+    expect not takes_break(short_read, edit editor, micros + 500)
   }
 }
 
@@ -71,13 +78,13 @@ test "reads take no breaks for each other, or for a thread that mostly reads" {
     wait_at(edit other, 0)
   }
 
-  expect not reads_pause(edit editor, 500)
+  expect not takes_break(short_read, edit editor, 500)
 }
 
 test "a thread that mostly counts takes no breaks, until it turns to reading" {
   var words = Handle.new()
   for _ in 0..1000 { wait_at(edit words, 0) }
-  expect List.filled_by(5, n => reads_pause(edit words, 1000 * n + 500))
+  expect List.filled_by(5, n => takes_break(short_read, edit words, 1000 * n + 500))
     == [false, false, false, false, true]
 }
 
@@ -85,55 +92,44 @@ test "a thread that turns from reading to counting soon asks for breaks" {
   var editor = Handle.new(), words = Handle.new()
   for _ in 0..1000 { _ = words.range("") }
   for _ in 0..9 { wait_at(edit words, 0) }
-  expect reads_pause(edit editor, 500)
-}
-
-// Returns the time at which a batch of 100 adds to one word comes back.
-fn apply_at(edit words: Handle, micros: Int, step: Int = 1) -> Int {
-  var batch = Batch.new()
-  for _ in 0..100 { batch.add("heron", 1) }
-  with Clock = TickingClock { step, micros } {
-    _ = words.apply(batch) catch _ { panic("the counts are small") }
-    Clock.monotonic_micros()
-  }
-}
-
-fn batches_pause(edit words: Handle, micros: Int) -> Bool {
-  start = apply_at(edit words, micros)
-  apply_at(edit words, start) - start > 50
+  expect takes_break(short_read, edit editor, 500)
 }
 
 test "narrow batches take breaks for a while after single calls have waited" {
   var words = Handle.new()
-  expect not batches_pause(edit words, 500)
+  expect not takes_break(narrow_batch, edit words, 500)
 
   make_a_counter_wait()
-  expect [1100, 1500, 2100, 2800, 9500, 10_500].map(micros => batches_pause(edit words, micros))
-    == [false, true, false, true, true, false]
+  expect [1100, 1500, 2100, 2800, 9500, 10_500].map(
+    micros => takes_break(narrow_batch, edit words, micros)
+  ) == [false, true, false, true, true, false]
 }
 
 test "reads take breaks for a batch that has waited, and other batches don't" {
   var waiting = Handle.new(), other = Handle.new(), editor = Handle.new()
-  for _ in 0..20 { _ = apply_at(edit waiting, 0, step: 2) }
-  expect not batches_pause(edit other, 500)
-  expect reads_pause(edit editor, 1500)
+  for _ in 0..20 {
+    with Clock = TickingClock { step: 2 } { narrow_batch.make(edit waiting) }
+  }
+
+  expect not takes_break(narrow_batch, edit other, 500)
+  expect takes_break(short_read, edit editor, 1500)
 }
 
 test "batches take no breaks for reads, or for a thread that mostly applies them" {
   var words = Handle.new(), other = Handle.new()
   with Clock = TickingClock { step: 2 } { _ = other.range("") }
   for _ in 0..20 {
-    _ = batches_pause(edit other, 0)
+    _ = takes_break(narrow_batch, edit other, 0)
     wait_at(edit other, 0)
   }
 
-  expect not batches_pause(edit words, 500)
+  expect not takes_break(narrow_batch, edit words, 500)
 }
 
 test "a thread that mostly counts takes no breaks for its own batches" {
   var words = Handle.new()
   for round in 0..20 {
     for _ in 0..7 { wait_at(edit words, 1000 * round) }
-    expect not batches_pause(edit words, 1000 * round + 500)
+    expect not takes_break(narrow_batch, edit words, 1000 * round + 500)
   }
 }

@@ -3,9 +3,10 @@
 
 import cores
 import sim
-import splitmap { Batch, Handle, SplitMap, Tuning }
+import splitmap { Handle, SplitMap, Tuning }
 import tasks
 import ./clocks { TickingClock }
+import ./pauses { Hold }
 
 // These small blocks make a read of all 100 keys a wide one.
 with SplitMap = splitmap.new(Tuning { block_capacity: 2 }), Clock = TickingClock {}
@@ -16,57 +17,50 @@ fn filled() -> Handle {
   words
 }
 
-// A read that doesn't pause looks at the clock just a few times.
-fn pauses(prefix: Str) -> Bool {
+const wide_read = Hold.prefix("k")
+
+// Each hold comes from a new handle, as if from another thread.
+fn pauses(hold: Hold) -> Bool {
   var words = Handle.new()
-  start = Clock.monotonic_micros()
-  _ = words.with_prefix(prefix)
-  Clock.monotonic_micros() - start > 50
+  hold.pauses(edit words)
 }
 
 // Makes two reads back to back, and an add that arrived before the second had ended.
 fn hold_up(key: Str) {
-  _ = pauses("k")
+  _ = pauses(wide_read)
   arrival = Clock.monotonic_micros()
-  _ = pauses("k")
+  _ = pauses(wide_read)
   var words = Handle.new()
   with Clock = TickingClock { micros: arrival } { _ = words.add(key, 1) }
 }
 
 test "wide reads pause once they've held up a call, and stop when they no longer do" {
   _ = filled()
-  for _ in 0..10 { expect not pauses("k") }
+  for _ in 0..10 { expect not pauses(wide_read) }
 
   hold_up("k50")
-  expect List.filled_by(6, _ => pauses("k")) == [true, true, true, true, false, false]
+  expect List.filled_by(6, _ => pauses(wide_read)) == [true, true, true, true, false, false]
 }
 
 test "a short read takes no turns, and doesn't use up the wide ones'" {
   _ = filled()
   hold_up("k50")
-  for _ in 0..10 { expect not pauses("k5") }
-  expect pauses("k")
-}
-
-fn page_pauses(limit: Int) -> Bool {
-  var words = Handle.new()
-  start = Clock.monotonic_micros()
-  _ = words.range("", limit: limit)
-  Clock.monotonic_micros() - start > 50
+  for _ in 0..10 { expect not pauses(:prefix("k5")) }
+  expect pauses(wide_read)
 }
 
 test "a page takes turns only if it's wide itself, however long its range is" {
   _ = filled()
   hold_up("k50")
-  for _ in 0..10 { expect not page_pauses(10) }
-  expect page_pauses(each(90, Int.max_value()))
+  for _ in 0..10 { expect not pauses(:page(10)) }
+  expect pauses(:page(each(90, Int.max_value())))
 }
 
 test "a thread's reads aren't in the way of its own calls" {
   var words = filled()
   for _ in 0..200 {
     _ = words.add("k50", 1)
-    expect not pauses("k")
+    expect not pauses(wide_read)
   }
 }
 
@@ -116,60 +110,50 @@ test "a read can't share a snapshot from another map" {
   }
 }
 
-fn batch_of(keys: Int) -> Batch {
-  var batch = Batch.new()
-  for number in 0..keys { batch.add("k{number.zero_pad(2)}", 1) }
-  batch
-}
-
-// A batch that doesn't pause looks at the clock at most about once for each key.
-fn batch_pauses(keys: Int) -> Bool {
-  var words = Handle.new()
-  start = Clock.monotonic_micros()
-  _ = words.apply(batch_of(keys)) catch _ { panic("the counts are small") }
-  Clock.monotonic_micros() - start > 2 * keys
+fn batch_of(keys: Int) -> Hold {
+  :batch(List.filled_by(keys, number => "k{number.zero_pad(2)}"))
 }
 
 // Applies a wide batch, and then one of `keys` keys that arrived before that had ended.
 fn hold_up_by_batch(keys: Int) {
   arrival = Clock.monotonic_micros()
-  _ = batch_pauses(100)
-  with Clock = TickingClock { micros: arrival } { _ = batch_pauses(keys) }
+  _ = pauses(batch_of(100))
+  with Clock = TickingClock { micros: arrival } { _ = pauses(batch_of(keys)) }
 }
 
 test "wide batches pause once they've held up a call, and stop when they no longer do" {
   _ = filled()
-  for _ in 0..10 { expect not batch_pauses(100) }
+  for _ in 0..10 { expect not pauses(batch_of(100)) }
 
   arrival = Clock.monotonic_micros()
-  _ = batch_pauses(100)
+  _ = pauses(batch_of(100))
   var other = Handle.new()
   with Clock = TickingClock { micros: arrival } { _ = other.add("k50", 1) }
-  expect not pauses("k")
-  expect List.filled_by(6, _ => batch_pauses(100)) == [true, true, true, true, false, false]
+  expect not pauses(wide_read)
+  expect List.filled_by(6, _ => pauses(batch_of(100))) == [true, true, true, true, false, false]
 }
 
 test "a narrow batch takes no turns, and makes wide ones take turns" {
   _ = filled()
   hold_up_by_batch(31)
-  for _ in 0..10 { expect not batch_pauses(31) }
-  expect batch_pauses(32)
+  for _ in 0..10 { expect not pauses(batch_of(31)) }
+  expect pauses(batch_of(32))
 }
 
 test "wide batches don't pause for each other, or for their own thread's calls" {
   var words = filled()
   hold_up_by_batch(32)
   for _ in 0..100 {
-    expect not batch_pauses(100)
+    expect not pauses(batch_of(100))
     _ = words.add("k50", 1)
   }
 }
 
 test "wide reads pause once they've held up a batch of any width" {
   _ = filled()
-  _ = pauses("k")
+  _ = pauses(wide_read)
   arrival = Clock.monotonic_micros()
-  _ = pauses("k")
-  with Clock = TickingClock { micros: arrival } { _ = batch_pauses(each(1, 100)) }
-  expect pauses("k")
+  _ = pauses(wide_read)
+  with Clock = TickingClock { micros: arrival } { _ = pauses(batch_of(each(1, 100))) }
+  expect pauses(wide_read)
 }
