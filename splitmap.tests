@@ -1,6 +1,5 @@
 // Splits and joins on one thread, where a test can stage each collision.
 
-import cores
 import ./tests/clocks { TickingClock }
 
 const touchy = Tuning {
@@ -22,7 +21,7 @@ fn filled() -> Handle {
 }
 
 // Returns a handle that uses hints from its first call.
-fn hinted() -> Handle { Handle { ..Handle.new(), hints: Hints.with_table() } }
+pub fn hinted() -> Handle { Handle { ..Handle.new(), hints: Hints.with_table() } }
 
 fn up_to_date() -> Handle { Handle { ..Handle.new(), routes: Slots.routes(root_slot) } }
 
@@ -206,20 +205,6 @@ test "hints that are out of date still lead to the right key" with SplitMap = ne
   for letter in letters { _ = other.remove(letter) }
   for at in reverse 0..8 { expect words.put(letters[at], at) is none }
   expect has_every_letter(edit words)
-}
-
-test "threads that follow hints lose no update as leaves split and join" {
-  restless = Tuning { sample_every: 1, threshold: 1, wait_points: 4, block_capacity: 2 }
-  with SplitMap = new(restless), Clock = TickingClock {} {
-    sums = simulate(only: [], () => cores.map([1, 2, 3], _ => {
-      var words = hinted()
-      List.filled_by(12, i => words.add(letters[i % 4], 1))
-    })).flatten()
-
-    for letter in 0..4 {
-      expect List.filled_by(9, i => sums[4 * i + letter]).sorted() == [1, 2, 3, 4, 5, 6, 7, 8, 9]
-    }
-  }
 }
 
 type Letter = Int where 0 <= it < 8

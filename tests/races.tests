@@ -1,7 +1,7 @@
 // Several threads at once, in the many orders that the simulator tries.
 
 import cores
-import splitmap { Batch, BatchFailure, Handle, SplitMap, Tuning }
+import splitmap { Batch, BatchFailure, Handle, SplitMap, Tuning, hinted }
 import ./clocks { TickingClock }
 
 with Clock = TickingClock {}
@@ -17,10 +17,11 @@ const restless = Tuning {
 
 const letters = ["a", "b", "c", "d"]
 
-test "threads that count the same words each get their own totals"
+test "threads that count the same words each get their own totals, with hints or without"
     with SplitMap = splitmap.new(restless) {
+  has_hints = each(false, true)
   totals = simulate(only: [], () => cores.map([1, 2, 3], _ => {
-    var words = Handle.new()
+    var words = if has_hints { hinted() } else { Handle.new() }
     List.filled_by(12, i => words.add(letters[i % 4], 1))
   })).flatten()
 
