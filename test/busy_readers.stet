@@ -8,7 +8,7 @@ import io
 import random
 import splitmap { Batch, Handle, SplitMap }
 import ./busy_words
-import ./rates { Calls, Finished, median, retry_until, total }
+import ./helpers { Calls, Finished, median, retry_until, total }
 
 const map_size = 1_000_000
 const most_threads = 4
@@ -102,7 +102,8 @@ fn keep_counting(keys: [Text], seed: Int, end: MonotonicTime) -> Int {
 // Returns how many adds were made, and how many reads the slowest reader finished.
 fn run(keys: [Text], load: Load, readers: Int, time: Duration) -> (Int, Int?) {
   threads = load.counters + readers
-  before = total()
+  var words = Handle.new()
+  before = total(edit words)
   counts = with Finished = Calls { counts: List.filled(threads, 0) } {
     end = Clock.monotonic() + time
     cores.each(
@@ -121,7 +122,7 @@ fn run(keys: [Text], load: Load, readers: Int, time: Duration) -> (Int, Int?) {
   }
 
   adds = counts[..load.counters].sum()
-  if total() != before + adds { panic("the values don't sum to the number of adds") }
+  if total(edit words) != before + adds { panic("the values don't sum to the number of adds") }
   (adds, counts[load.counters..].min())
 }
 
@@ -228,7 +229,8 @@ fn keep_doing(job: Job, all_keys: [Text], seed: Int, end: MonotonicTime) -> Int 
 
 // Returns how many times each job was finished in time.
 fn run_jobs(keys: [Text], jobs: [Job], time: Duration) -> List<Int> {
-  before = total()
+  var words = Handle.new()
+  before = total(edit words)
   counts = with Finished = Calls { counts: List.filled(jobs.size, 0) } {
     end = Clock.monotonic() + time
     cores.each(jobs.size, n => Finished.report(n, keep_doing(jobs[n], keys, n, end)))
@@ -236,7 +238,7 @@ fn run_jobs(keys: [Text], jobs: [Job], time: Duration) -> List<Int> {
   }
 
   adds = List.filled_by(jobs.size, n => counts[n] * jobs[n].words).sum()
-  if total() != before + adds { panic("the values don't sum to the number of adds") }
+  if total(edit words) != before + adds { panic("the values don't sum to the number of adds") }
   counts.map(done => done - 1)
 }
 

@@ -6,7 +6,7 @@
 import cores
 import random { Rng }
 import splitmap { Batch, Handle, SplitMap }
-import ./rates { Calls, Finished, median, retry_until, total }
+import ./helpers { Calls, Finished, median, retry_until, total }
 
 // What a thread does over and over. A read has the given number of keys, and a batch that many
 // adds. `later_adds` count words that come a little after the busy ones.
@@ -87,12 +87,13 @@ fn run(jobs: [Job], load: Load, keys: [Text], time: Duration, edit sum: Int) -> 
 
 fn all_keep_going(load: Load, keys: [Text], time: Duration) -> Bool {
   jobs = [load.measured] + load.others
-  var sum = total()
+  var words = Handle.new()
+  var sum = total(edit words)
   runs = List.filled_by(
     5,
     _ => (run(jobs[..1], load, keys, time, edit sum), run(jobs, load, keys, time, edit sum)),
   )
-  if total() != sum { panic("the values don't sum to the number of adds") }
+  if total(edit words) != sum { panic("the values don't sum to the number of adds") }
 
   alone = median(runs.map(pair => pair.0[0]))
   beside = List.filled_by(jobs.size, n => median(runs.map(pair => pair.1[n])))

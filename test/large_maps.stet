@@ -8,15 +8,13 @@ import cores
 import random
 import splitmap { Batch, Handle, SplitMap, Tuning }
 import tasks
-import ./rates { Calls, Finished, retry_until }
+import ./helpers { Calls, Finished, median, retry_until, total }
 
 fn micros_for(work: fn()) -> Int {
   start = Clock.monotonic()
   work()
   (Clock.monotonic() - start).micros()
 }
-
-fn median(times: [Int]) -> Int { times.sorted()[times.size / 2] }
 
 fn remove_from(edit words: Handle, low: Int, count: Int) {
   for number in low..low + count {
@@ -150,9 +148,7 @@ fn check_large_batch(stride: Int) {
       if answer != if stride == 0 { at + 1 } else { 1 } { panic("step {at} had the wrong answer") }
     }
 
-    var total = 0
-    words.range("").each((_, count) => { total += count })
-    if answers.size != steps or total != steps { panic("a large batch lost a step") }
+    if answers.size != steps or total(edit words) != steps { panic("a large batch lost a step") }
   }
 }
 

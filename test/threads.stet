@@ -3,6 +3,7 @@
 import cores
 import random
 import splitmap { Batch, BatchFailure, Handle, SplitMap, Tuning }
+import ./helpers { total }
 
 const writers = 6
 const readers = 2
@@ -102,12 +103,6 @@ fn check_default_tuning() {
     for _ in 0..5000 { _ = words.range("") }
     if splitmap.shape().leaves.size > 1 { panic("leaves that were scanned together didn't join") }
   }
-}
-
-fn total(edit words: Handle) -> Int {
-  var sum = 0
-  words.range("").each((_, count) => { sum += count })
-  sum
 }
 
 fn move_counts(keys: [Text], seed: Int) {

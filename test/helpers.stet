@@ -1,4 +1,4 @@
-// Helpers for the checks that measure rates on real threads.
+// Helpers that the scripts share.
 
 import splitmap { Handle }
 
@@ -14,13 +14,14 @@ pub fn Calls.report(edit self, thread: Int, count: Int) { @counts[thread] = coun
 
 pub fn Calls.by_thread(self) -> List<Int> { @counts }
 
-pub fn total() -> Int {
-  var words = Handle.new(), sum = 0
+// Returns the sum of all of the map's values.
+pub fn total(edit words: Handle) -> Int {
+  var sum = 0
   words.range("").each((_, count) => { sum += count })
   sum
 }
 
-pub fn median(counts: [Int]) -> Int { counts.sorted()[counts.size / 2] }
+pub fn median(numbers: [Int]) -> Int { numbers.sorted()[numbers.size / 2] }
 
 pub fn retry_until<E>(is_met: fn() -> Bool fails E) -> Bool fails E {
   give_up = Clock.monotonic() + time_for_retries
