@@ -138,8 +138,8 @@ When nine adds in ten go to 1,000 busy words, counting keeps about half of its r
 
 The argument here is how many milliseconds each run lasts, and those on busy words last a quarter of that. slow/busy_words.stet runs them for two seconds.
 
-    stet build test/busy_readers.stet -o tmp/busy_readers
-    tmp/busy_readers 2000
+    stet build test/busy_maps.stet -o tmp/busy_maps
+    tmp/busy_maps 2000
 
 Those rates have limits:
 - They need a core for each thread, since pauses and breaks spin.

@@ -1,6 +1,6 @@
 // Checks that everyone keeps going when the traffic is on a few busy words.
 //
-// It needs a core for each thread, so busy_readers.stet runs it. As a script of its own, it would
+// It needs a core for each thread, so busy_maps.stet runs it. As a script of its own, it would
 // run beside that one.
 
 import random { Rng }

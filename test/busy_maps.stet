@@ -1,7 +1,8 @@
-// Checks that counting, batches and wide reads all keep going when they want the same keys.
+// Checks that counting, batches, ranges and pages all keep going beside each other, and that
+// snapshots stay fresh meanwhile.
 //
-// Its argument is how many milliseconds a run lasts. It compares runs with and without readers, so
-// it doesn't depend on how fast the machine is, but it does need a core for each thread.
+// Its argument is how many milliseconds a run lasts. rates.stet does the measuring, which needs a
+// core for each thread, so these checks are all in one script.
 
 import cores
 import io
@@ -173,7 +174,7 @@ fn main() -> u8 {
     [] => 150ms
     [some(ms)] => Duration.from_ms(ms)
     else => {
-      Log.line("usage: busy_readers [MILLISECONDS]")
+      Log.line("usage: busy_maps [MILLISECONDS]")
       return 2
     }
   }
