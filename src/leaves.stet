@@ -3,12 +3,12 @@
 import ./blocks { Block, any_holds, are_in_order, overhang_only_at_ends }
 import ./entries { Outcome, Request, Spot, value_after }
 import ./keys { Probe, Span }
-import ./sections { Sections }
+import ./leaf_entries { LeafEntries }
 import ./tuning { Event, Pressure, Tuning }
 
 pub type Leaf {
   pub readonly span: Span,
-  pub readonly entries: Sections,
+  pub readonly entries: LeafEntries,
   tally: Box<Tally> = Box.of(Tally {}),
   pub readonly tuning: Tuning,
 }
@@ -34,7 +34,7 @@ pub fn Leaf.new(tuning: Tuning) -> Leaf {
   claim result.span == Span.everything() and result.score() == 0 and result.tuning == tuning
   claim every key: [u8] { not result.entries.has(key) }
 
-  Leaf { span: Span.everything(), entries: Sections.new(tuning.block_capacity), tuning }
+  Leaf { span: Span.everything(), entries: LeafEntries.new(tuning.block_capacity), tuning }
 }
 
 pub inline fn Leaf.serve(edit self, key: Probe, guess: Spot, request: Request) -> Outcome {

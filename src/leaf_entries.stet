@@ -9,7 +9,7 @@ import ./fences { Fences }
 import ./keys { Key, Probe, Span }
 
 // `sections[i]` has the keys in part `i` of `fences`. One with more than `most_blocks` is cut.
-pub type Sections { most_blocks: Size, fences: Fences = Fences.new(), sections: List<Entries> }
+pub type LeafEntries { most_blocks: Size, fences: Fences = Fences.new(), sections: List<Entries> }
   claim @sections.size == @fences.parts() and @most_blocks >= 2
   claim every section in @sections { section.is_tidy() }
   claim every index, section in @sections {
@@ -19,38 +19,38 @@ pub type Sections { most_blocks: Size, fences: Fences = Fences.new(), sections: 
   }
 
 // The value of a key, or none if it isn't here. A leaf's claims are all in terms of this.
-pub spec fn Sections.value_of(self, key: [u8]) -> Int? {
+pub spec fn LeafEntries.value_of(self, key: [u8]) -> Int? {
   @sections[@fences.part_for(key)].value_of(key)
 }
 
-pub spec fn Sections.has(self, key: [u8]) -> Bool { @value_of(key) is not none }
+pub spec fn LeafEntries.has(self, key: [u8]) -> Bool { @value_of(key) is not none }
 
 // Whether these are `was`, except that `key` now has `value`.
-pub spec fn Sections.is_update_of(self, was: Sections, key: [u8], value: Int?) -> Bool {
+pub spec fn LeafEntries.is_update_of(self, was: LeafEntries, key: [u8], value: Int?) -> Bool {
   every other: [u8] {
     @value_of(other) == if other == key { value } else { was.value_of(other) }
   }
 }
 
-spec fn Sections.is_same_as(self, was: Sections) -> Bool {
+spec fn LeafEntries.is_same_as(self, was: LeafEntries) -> Bool {
   every key: [u8] { @value_of(key) == was.value_of(key) }
 }
 
 // A section can be empty only if it's the only one. That's false partway through a merge.
-pub spec fn Sections.is_tidy(self) -> Bool {
+pub spec fn LeafEntries.is_tidy(self) -> Bool {
   @sections.size == 1 or every section in @sections { not section.is_empty() }
 }
 
 // The default is as many blocks as a hint can tell apart.
-pub fn Sections.new(capacity: BlockCapacity, most_blocks: Size = 1024) -> Sections {
+pub fn LeafEntries.new(capacity: BlockCapacity, most_blocks: Size = 1024) -> LeafEntries {
   proved require most_blocks >= 2
   claim result.is_tidy() and every key: [u8] { not result.has(key) }
 
-  Sections { most_blocks, sections: [Entries.new(capacity)] }
+  LeafEntries { most_blocks, sections: [Entries.new(capacity)] }
 }
 
 // Carries out the request. `guess`, and the spot that's found, are within the key's section.
-pub inline fn Sections.apply(edit self, key: Probe, guess: Spot, request: Request) -> Outcome {
+pub inline fn LeafEntries.apply(edit self, key: Probe, guess: Spot, request: Request) -> Outcome {
   proved require @is_tidy()
   claim never panics except [Probe.lend_text]
   claim @is_tidy() and result.previous == (old self).value_of(key.bytes())
@@ -68,9 +68,9 @@ pub inline fn Sections.apply(edit self, key: Probe, guess: Spot, request: Reques
   outcome
 }
 
-pub fn Sections.size(self) -> Int { @sections.sum(section => section.size()) }
+pub fn LeafEntries.size(self) -> Int { @sections.sum(section => section.size()) }
 
-pub fn Sections.has_two_keys(self) -> Bool {
+pub fn LeafEntries.has_two_keys(self) -> Bool {
   claim never panics
   claim if @is_tidy() {
     result == any key: [u8] {
@@ -85,7 +85,7 @@ pub fn Sections.has_two_keys(self) -> Bool {
 
 // Removes and returns the entries from `key` on, with the first of their keys. The cut moves by one
 // entry if it would leave either side empty.
-pub fn Sections.split_near(edit self, key: Probe) -> (Key, Sections) {
+pub fn LeafEntries.split_near(edit self, key: Probe) -> (Key, LeafEntries) {
   proved require @is_tidy(), @has_two_keys()
   claim never panics
   claim @is_tidy() and result.1.is_tidy()
@@ -111,7 +111,7 @@ pub fn Sections.split_near(edit self, key: Probe) -> (Key, Sections) {
 }
 
 // Makes one section of the one at `index` and those on each side, and returns where that is.
-fn Sections.merge_with_neighbors(edit self, index: Size) -> Size {
+fn LeafEntries.merge_with_neighbors(edit self, index: Size) -> Size {
   proved require @is_tidy(), @has_two_keys(), index < @sections.size
   claim never panics
   claim @is_tidy() and @is_same_as(old self)
@@ -124,7 +124,7 @@ fn Sections.merge_with_neighbors(edit self, index: Size) -> Size {
 }
 
 // Removes and returns the sections from `index` on.
-fn Sections.split_off(edit self, index: Size) -> Sections {
+fn LeafEntries.split_off(edit self, index: Size) -> LeafEntries {
   proved require @is_tidy(), 0 < index < @sections.size
   claim never panics
   claim @is_tidy() and result.is_tidy() and @sections.size == index
@@ -138,7 +138,7 @@ fn Sections.split_off(edit self, index: Size) -> Sections {
       }
   }
 
-  upper = Sections {
+  upper = LeafEntries {
     most_blocks: @most_blocks,
     fences: @fences.split_off(index),
     sections: @sections.split_off(index),
@@ -150,7 +150,7 @@ fn Sections.split_off(edit self, index: Size) -> Sections {
 }
 
 // Adds the entries of `upper`. None of them is below `fence`, and all of these are.
-pub fn Sections.append(edit self, fence: Key, take upper: Sections) {
+pub fn LeafEntries.append(edit self, fence: Key, take upper: LeafEntries) {
   proved require @is_tidy(), upper.is_tidy()
   proved require every key: [u8] {
     if @has(key) { key < fence.bytes() }
@@ -177,14 +177,14 @@ pub fn Sections.append(edit self, fence: Key, take upper: Sections) {
 }
 
 // Returns how many blocks `blocks_for` would copy.
-pub fn Sections.width_of(self, span: Span) -> Int {
+pub fn LeafEntries.width_of(self, span: Span) -> Int {
   (first, last) = @fences.parts_touched(span)
   @sections[first..last + 1].sum(section => section.width_of(span))
 }
 
 // Counts keys from the start of `span` until it has `wanted`. It stops at the end of a section, so
 // that it never holds the leaf's lock for long.
-pub fn Sections.measure(self, span: Span, wanted: Int) -> Stretch {
+pub fn LeafEntries.measure(self, span: Span, wanted: Int) -> Stretch {
   require not span.is_empty()
   claim never panics
 
@@ -194,7 +194,7 @@ pub fn Sections.measure(self, span: Span, wanted: Int) -> Stretch {
 }
 
 // Starts to load the first blocks that `blocks_for` will copy.
-pub fn Sections.prefetch_for(self, span: Span) {
+pub fn LeafEntries.prefetch_for(self, span: Span) {
   claim never panics
 
   @sections[@fences.part_of(span.low.probe())].prefetch_for(span)
@@ -202,7 +202,7 @@ pub fn Sections.prefetch_for(self, span: Span) {
 
 // Returns copies of the blocks that have the entries in `span`. The first may have some that are
 // below it, and the last some that are above it.
-pub fn Sections.blocks_for(self, span: Span) -> List<Block> {
+pub fn LeafEntries.blocks_for(self, span: Span) -> List<Block> {
   require not span.is_empty()
   claim never panics
   claim not result.is_empty() and are_in_order(result) and overhang_only_at_ends(result, span)
@@ -254,7 +254,7 @@ pub fn Sections.blocks_for(self, span: Span) -> List<Block> {
   blocks
 }
 
-fn Sections.cut_if_large(edit self, index: Size) {
+fn LeafEntries.cut_if_large(edit self, index: Size) {
   proved require @is_tidy(), index < @sections.size
   claim never panics
   claim @is_tidy() and @is_same_as(old self)
@@ -265,7 +265,7 @@ fn Sections.cut_if_large(edit self, index: Size) {
 }
 
 // Moves a section's entries from about `key` on into a new section after it.
-fn Sections.cut(edit self, index: Size, key: Probe) {
+fn LeafEntries.cut(edit self, index: Size, key: Probe) {
   proved require @is_tidy(), index < @sections.size, @sections[index].has_two_keys()
   claim never panics
   claim @is_tidy() and @is_same_as(old self) and @sections.size == old @sections.size + 1
@@ -277,7 +277,7 @@ fn Sections.cut(edit self, index: Size, key: Probe) {
 }
 
 // Merges a section with the next if either is empty, or if together they'd be at most half full.
-fn Sections.merge_if_sparse(edit self, index: Size) {
+fn LeafEntries.merge_if_sparse(edit self, index: Size) {
   proved require index + 1 < @sections.size
   claim never panics
   claim @is_same_as(old self)
@@ -295,7 +295,7 @@ fn Sections.merge_if_sparse(edit self, index: Size) {
 }
 
 // Whether the section at `index` stands for two of `was`, and the others are as they were.
-spec fn Sections.is_merge_of(self, was: Sections, index: Int) -> Bool {
+spec fn LeafEntries.is_merge_of(self, was: LeafEntries, index: Int) -> Bool {
   0 <= index < @sections.size
     and @sections.size == was.sections.size - 1
     and @sections[index].is_empty()
@@ -306,7 +306,7 @@ spec fn Sections.is_merge_of(self, was: Sections, index: Int) -> Bool {
 }
 
 // Makes one section of the one at `index` and the next.
-fn Sections.merge(edit self, index: Size) {
+fn LeafEntries.merge(edit self, index: Size) {
   proved require index + 1 < @sections.size
   claim never panics
   claim @is_same_as(old self) and @is_merge_of(old self, index)

@@ -4,17 +4,17 @@ import ./snapshots
 // Few keys, so that steps often meet.
 type Number = Int where 0 <= it < 40
 
-fn Sections.carry_out(edit self, number: Int, request: Request) -> Int? {
+fn LeafEntries.carry_out(edit self, number: Int, request: Request) -> Int? {
   @apply(key_of(number).probe(), Spot.unknown(), request).previous
 }
 
-fn filled(most_blocks: Size, numbers: [Int]) -> Sections {
-  var sections = Sections.new(2, most_blocks)
-  for number in numbers { _ = sections.carry_out(number, :put(number)) }
-  sections
+fn filled(most_blocks: Size, numbers: [Int]) -> LeafEntries {
+  var entries = LeafEntries.new(2, most_blocks)
+  for number in numbers { _ = entries.carry_out(number, :put(number)) }
+  entries
 }
 
-fn Sections.expect_sound(self) {
+fn LeafEntries.expect_sound(self) {
   expect @sections.all(section => section.block_count() <= @most_blocks)
   expect @sections.size == 1 or @sections.all(section => section.size() > 0)
 }
@@ -22,13 +22,13 @@ fn Sections.expect_sound(self) {
 data Step { number: Number, request: Request, is_hinted: Bool }
 
 test "sections agree with a plain array, and stay small" (steps: List<Step>) {
-  var sections = filled(each(2, 4), List.filled_by(20, i => 2 * i))
+  var entries = filled(each(2, 4), List.filled_by(20, i => 2 * i))
   var model = List.filled_by(40, i => if i % 2 == 0 { some(i) } else { none })
   var spots = List.filled(40, Spot.unknown())
   for Step { number, request, is_hinted } in steps {
     previous = model[number]
     guess = if is_hinted { spots[number] } else { Spot.unknown() }
-    outcome = sections.apply(key_of(number).probe(), guess, request)
+    outcome = entries.apply(key_of(number).probe(), guess, request)
     expect outcome.previous == previous
     if outcome.found is some(spot) { spots[number] = spot }
     model[number] = match request {
@@ -38,34 +38,34 @@ test "sections agree with a plain array, and stay small" (steps: List<Step>) {
       :remove => none
     }
 
-    sections.expect_sound()
-    expect sections.size() == model.count(value => value is not none)
+    entries.expect_sound()
+    expect entries.size() == model.count(value => value is not none)
   }
 
-  for number, value in model { expect sections.carry_out(number, :get) == value }
+  for number, value in model { expect entries.carry_out(number, :get) == value }
 }
 
 test "a spot saves a search in any section" {
-  var sections = filled(4, List.filled_by(40, i => i))
+  var entries = filled(4, List.filled_by(40, i => i))
   key = key_of(each(0, 20, 39))
-  spot = sections.apply(key.probe(), Spot.unknown(), :get).found else panic("it was there")
-  expect sections.apply(key.probe(), spot, :get).found is none
+  spot = entries.apply(key.probe(), Spot.unknown(), :get).found else panic("it was there")
+  expect entries.apply(key.probe(), spot, :get).found is none
 }
 
 test "sections go away as their keys are removed" {
-  var sections = filled(8, List.filled_by(200, i => i * 37 % 200))
-  expect sections.sections.size >= 12
+  var entries = filled(8, List.filled_by(200, i => i * 37 % 200))
+  expect entries.sections.size >= 12
 
   stride = each(1, 199, 73)
   for i in 0..200 {
     number = i * stride % 200
-    expect sections.carry_out(number, :remove) == number
-    sections.expect_sound()
-    expect sections.sections.size <= sections.size() / 2 + 1
+    expect entries.carry_out(number, :remove) == number
+    entries.expect_sound()
+    expect entries.sections.size <= entries.size() / 2 + 1
   }
 }
 
-fn Sections.numbers_in(self, span: Span = Span.everything()) -> List<Int> {
+fn LeafEntries.numbers_in(self, span: Span = Span.everything()) -> List<Int> {
   snapshots.of(@blocks_for(span), span).entries().map(entry => entry.value)
 }
 
@@ -102,11 +102,11 @@ test "a range has its entries from every section" (
   low: Number,
   high: Number?,
 ) {
-  sections = filled(each(2, 4), numbers.map(number => number))
+  entries = filled(each(2, 4), numbers.map(number => number))
   span = Span { low: key_of(low), high: high.map(number => key_of(number)) }
   if span.is_empty() { return }
 
-  expect sections.numbers_in(span) == List
+  expect entries.numbers_in(span) == List
     .filled_by(40, i => i)
     .filter(i => low <= i < (high else 40) and numbers.any(n => n == i))
 }
@@ -116,10 +116,10 @@ test "a count stops within a block of what's wanted, or at the end of a section"
   low: Number,
   more: Number,
 ) {
-  sections = filled(each(2, 4), numbers.map(number => number))
+  entries = filled(each(2, 4), numbers.map(number => number))
   (rest, wanted) = (Span { low: key_of(low), high: none }, 1 + more)
-  Stretch { keys, end } = sections.measure(rest, wanted)
-  expect keys == sections.numbers_in(Span { ..rest, high: end }).size
-  expect keys <= wanted + 1 and keys <= 2 * sections.most_blocks
-  expect keys >= wanted or end == sections.fences.end_of(sections.fences.part_of(rest.low.probe()))
+  Stretch { keys, end } = entries.measure(rest, wanted)
+  expect keys == entries.numbers_in(Span { ..rest, high: end }).size
+  expect keys <= wanted + 1 and keys <= 2 * entries.most_blocks
+  expect keys >= wanted or end == entries.fences.end_of(entries.fences.part_of(rest.low.probe()))
 }
