@@ -12,13 +12,13 @@ pub module
 
 import ./src/batches
 import ./src/commits
-import ./src/entries { Outcome, Request, Spot }
 import ./src/hints { Hint, Hints }
 import ./src/holds { wide_batch }
 import ./src/keys { Key, Probe, Span }
 import ./src/reshaping
 import ./src/routes { Routes, first_leaf_slot, root_slot }
 import ./src/scans
+import ./src/sections { Outcome, Request, Spot }
 import ./src/slots { MapId, Slot }
 import ./src/snapshots
 import ./src/tuning { most_leaves }
@@ -37,7 +37,7 @@ pub type Pair = snapshots.Pair
 // The types of Tuning's fields.
 pub type SampleGap = tuning.SampleGap
 pub type LeafLimit = tuning.LeafLimit
-pub type BlockCapacity = entries.BlockCapacity
+pub type BlockCapacity = sections.BlockCapacity
 
 // Provide this around the call that starts the threads. The map lasts until the `with` ends.
 pub port SplitMap {}

@@ -1,6 +1,6 @@
 // A batch, and what its steps do to the values of their keys. Nothing here touches a map.
 
-import ./entries { Request, value_after }
+import ./sections { Request, value_after }
 
 // Working out this many steps takes about as long as reading and writing one key.
 const steps_per_key = 32

@@ -5,11 +5,11 @@
 
 import ../splitmap { Slots }
 import ./batches { Batch, Verdict, keys_of }
-import ./entries { Outcome, Request, Spot }
 import ./hints { Hint }
 import ./holds { wide_batch }
 import ./keys { Probe }
 import ./routes { root_slot }
+import ./sections { Outcome, Request, Spot }
 import ./slots { MapId }
 import ./tuning { most_leaves }
 import ./turns { Pause }

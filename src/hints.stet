@@ -3,7 +3,7 @@
 // A hint is only a guess. The key may have moved or gone since, or the hint may be for another
 // key, so the leaf checks it under its lock and searches if it's wrong.
 
-import ./entries { Spot }
+import ./sections { Spot }
 
 // This many cells are enough for the busy words, and small enough to stay in a core's own cache.
 const index_bits = 15

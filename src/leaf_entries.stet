@@ -4,12 +4,12 @@
 // moves those after it, and this keeps that within one section. Most leaves have just one.
 
 import ./blocks { Block, any_holds, are_in_order, follow_each_other, overhang_only_at_ends }
-import ./entries { BlockCapacity, Entries, Outcome, Request, Spot, Stretch, value_after }
 import ./fences { Fences }
 import ./keys { Key, Probe, Span }
+import ./sections { BlockCapacity, Outcome, Request, Section, Spot, Stretch, value_after }
 
 // `sections[i]` has the keys in part `i` of `fences`. One with more than `most_blocks` is cut.
-pub type LeafEntries { most_blocks: Size, fences: Fences = Fences.new(), sections: List<Entries> }
+pub type LeafEntries { most_blocks: Size, fences: Fences = Fences.new(), sections: List<Section> }
   claim @sections.size == @fences.parts() and @most_blocks >= 2
   claim every section in @sections { section.is_tidy() }
   claim every index, section in @sections {
@@ -46,7 +46,7 @@ pub fn LeafEntries.new(capacity: BlockCapacity, most_blocks: Size = 1024) -> Lea
   proved require most_blocks >= 2
   claim result.is_tidy() and every key: [u8] { not result.has(key) }
 
-  LeafEntries { most_blocks, sections: [Entries.new(capacity)] }
+  LeafEntries { most_blocks, sections: [Section.new(capacity)] }
 }
 
 // Carries out the request. `guess`, and the spot that's found, are within the key's section.

@@ -1,9 +1,9 @@
 // A leaf, which holds all of the map's entries in one span of keys, and scores the calls on them.
 
 import ./blocks { Block, any_holds, are_in_order, overhang_only_at_ends }
-import ./entries { Outcome, Request, Spot, value_after }
 import ./keys { Probe, Span }
 import ./leaf_entries { LeafEntries }
+import ./sections { Outcome, Request, Spot, value_after }
 import ./tuning { Event, Pressure, Tuning }
 
 pub type Leaf {

@@ -6,11 +6,11 @@
 
 import tasks
 import ./breaks { Breaks, Holder }
-import ./entries { Outcome, Request, Spot, Stretch, value_after }
 import ./holds { Holds, Look }
 import ./keys { Probe, Span }
 import ./leaves { Excerpt, Leaf, are_halves_of }
 import ./routes { Routes, first_leaf_slot, root_slot }
+import ./sections { Outcome, Request, Spot, Stretch, value_after }
 import ./snapshots { Reading }
 import ./tuning { Event, Pressure, SampleGap, Tuning }
 import ./turns { Pause, Turns }

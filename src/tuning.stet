@@ -1,6 +1,6 @@
 // The numbers that decide how a map adapts, and the rules that read them.
 
-import ./entries { BlockCapacity }
+import ./sections { BlockCapacity }
 
 // The runtime gives a list of providers 256 locks, and the routing tree takes one.
 pub const most_leaves = 255

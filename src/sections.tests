@@ -6,11 +6,11 @@ type Number = Int where 0 <= it < 24
 
 data Step { number: Number, request: Request }
 
-fn Entries.carry_out(edit self, key: Probe, request: Request) -> Int? {
+fn Section.carry_out(edit self, key: Probe, request: Request) -> Int? {
   @apply(key, Spot.unknown(), request).previous
 }
 
-fn Entries.pairs(self) -> List<(Key, Int)> {
+fn Section.pairs(self) -> List<(Key, Int)> {
   @blocks.flat_map(
     block => List.filled_by(
       block.keys.size,
@@ -19,7 +19,7 @@ fn Entries.pairs(self) -> List<(Key, Int)> {
   )
 }
 
-fn Entries.expect_sound(self) {
+fn Section.expect_sound(self) {
   expect @blocks.size == @fences.parts()
   for index, block in @blocks {
     expect block.keys.size <= @capacity
@@ -33,17 +33,17 @@ fn Entries.expect_sound(self) {
   }
 }
 
-fn filled(capacity: BlockCapacity, numbers: [Int]) -> Entries {
-  var entries = Entries.new(capacity)
-  for number in numbers { _ = entries.carry_out(key_of(number).probe(), :put(number)) }
-  entries
+fn filled(capacity: BlockCapacity, numbers: [Int]) -> Section {
+  var section = Section.new(capacity)
+  for number in numbers { _ = section.carry_out(key_of(number).probe(), :put(number)) }
+  section
 }
 
-test "entries agree with a plain array" (steps: List<Step>) {
-  var entries = Entries.new(each(2, 4)), model = List<Int?>.filled(24, none)
+test "a section agrees with a plain array" (steps: List<Step>) {
+  var section = Section.new(each(2, 4)), model = List<Int?>.filled(24, none)
   for step in steps {
     previous = model[step.number]
-    expect entries.carry_out(key_of(step.number).probe(), step.request) == previous
+    expect section.carry_out(key_of(step.number).probe(), step.request) == previous
     model[step.number] = match step.request {
       :get => previous
       :put(value) => value
@@ -51,13 +51,13 @@ test "entries agree with a plain array" (steps: List<Step>) {
       :remove => none
     }
 
-    entries.expect_sound()
+    section.expect_sound()
     var expected = List<(Key, Int)>()
     for number, held in model {
       if held is some(value) { expected.push((key_of(number), value)) }
     }
 
-    expect entries.pairs() == expected
+    expect section.pairs() == expected
   }
 }
 
@@ -66,54 +66,54 @@ type Small = Int where 0 <= it < 5
 data Guessed { step: Step, block: Small, place: Small, is_remembered: Bool }
 
 test "no guess changes what a request does" (steps: List<Guessed>) {
-  var entries = filled(each(2, 4, 128), [0, 1, 2, 3]), spots = List.filled(24, Spot.unknown())
-  var plain = copy entries
+  var section = filled(each(2, 4, 128), [0, 1, 2, 3]), spots = List.filled(24, Spot.unknown())
+  var plain = copy section
   for Guessed { step, block, place, is_remembered } in steps {
     key = key_of(step.number)
     guess = if is_remembered { spots[step.number] } else { Spot { block, place } }
-    outcome = entries.apply(key.probe(), guess, step.request)
+    outcome = section.apply(key.probe(), guess, step.request)
     if outcome.found is some(spot) { spots[step.number] = spot }
     expect outcome.previous == plain.carry_out(key.probe(), step.request)
-    expect entries.pairs() == plain.pairs()
+    expect section.pairs() == plain.pairs()
   }
 }
 
 test "a spot saves a search until its key is removed" {
-  var entries = filled(128, [1, 2, 4])
+  var section = filled(128, [1, 2, 4])
   key = key_of(each(2, 4))
-  spot = entries.apply(key.probe(), Spot.unknown(), :put(7)).found else panic("it was there")
-  _ = entries.carry_out(key_of(0).probe(), each(Request.get, Request.put(0)))
-  expect entries.apply(key.probe(), spot, :remove) == Outcome { previous: 7, found: none }
-  expect entries.apply(key.probe(), spot, :get) == Outcome { previous: none, found: none }
+  spot = section.apply(key.probe(), Spot.unknown(), :put(7)).found else panic("it was there")
+  _ = section.carry_out(key_of(0).probe(), each(Request.get, Request.put(0)))
+  expect section.apply(key.probe(), spot, :remove) == Outcome { previous: 7, found: none }
+  expect section.apply(key.probe(), spot, :get) == Outcome { previous: none, found: none }
 }
 
 test "keys of any size are kept, among short ones" (steps: List<Step>) {
   words = List.filled_by(24, n => n.zero_pad(2) + "x".repeat([0, 25_000, 0, 40_000, 70_000][n % 5]))
-  var entries = Entries.new(64), model = List<Int?>.filled(24, none)
+  var section = Section.new(64), model = List<Int?>.filled(24, none)
   for turn, step in steps {
     value: Int? = if step.request is :remove { none } else { turn }
     request: Request = if value is none { :remove } else { :put(turn) }
-    expect entries.carry_out(Probe.of(words[step.number]), request)
+    expect section.carry_out(Probe.of(words[step.number]), request)
       == replace(edit model[step.number], value)
   }
 
-  entries.expect_sound()
-  expect entries.size() == model.count(value => value is not none)
+  section.expect_sound()
+  expect section.size() == model.count(value => value is not none)
   for number, word in words {
-    expect entries.carry_out(Probe.of(word), :get) == model[number]
+    expect section.carry_out(Probe.of(word), :get) == model[number]
   }
 }
 
 test "blocks go away as their keys are removed" {
-  var entries = filled(8, List.filled_by(200, i => i * 37 % 200))
-  expect entries.blocks.size >= 25
+  var section = filled(8, List.filled_by(200, i => i * 37 % 200))
+  expect section.blocks.size >= 25
 
   stride = each(1, 199, 73)
   for i in 0..200 {
     number = i * stride % 200
-    expect entries.carry_out(key_of(number).probe(), :remove) == number
-    entries.expect_sound()
-    expect entries.blocks.size <= entries.size() / 2 + 1
+    expect section.carry_out(key_of(number).probe(), :remove) == number
+    section.expect_sound()
+    expect section.blocks.size <= section.size() / 2 + 1
   }
 }
 
@@ -152,14 +152,14 @@ test "a snapshot holds a span's entries as they were" (
   high: Number?,
   later: List<Step>,
 ) {
-  var entries = filled(each(2, 4), numbers.map(number => number))
+  var section = filled(each(2, 4), numbers.map(number => number))
   span = Span { low: key_of(low), high: high.map(number => key_of(number)) }
   if span.is_empty() { return }
 
-  expected = entries.pairs().filter(((_, number)) => low <= number < (high else 24))
-  snapshot = snapshots.of(entries.blocks_for(span), span)
+  expected = section.pairs().filter(((_, number)) => low <= number < (high else 24))
+  snapshot = snapshots.of(section.blocks_for(span), span)
   for step in later {
-    _ = entries.carry_out(key_of(step.number).probe(), step.request)
+    _ = section.carry_out(key_of(step.number).probe(), step.request)
   }
 
   var found = List<(Key, Int)>()

@@ -41,7 +41,7 @@ pub data Outcome { previous: Int?, found: Spot? }
 pub data Stretch { keys: Int, end: Key? }
 
 // A B-tree of two levels, in which `blocks[i]` has the keys in part `i` of `fences`.
-pub type Entries { capacity: BlockCapacity, fences: Fences = Fences.new(), blocks: List<Block> }
+pub type Section { capacity: BlockCapacity, fences: Fences = Fences.new(), blocks: List<Block> }
   claim @blocks.size == @fences.parts() and @capacity <= most_keys
   claim every block in @blocks { block.keys.size > 0 or block.keys.places.used == 0 }
   claim every index, block in @blocks {
@@ -51,36 +51,36 @@ pub type Entries { capacity: BlockCapacity, fences: Fences = Fences.new(), block
   }
 
 // The value of a key, or none if it isn't here.
-pub spec fn Entries.value_of(self, key: [u8]) -> Int? {
+pub spec fn Section.value_of(self, key: [u8]) -> Int? {
   @blocks[@fences.part_for(key)].value_of(key)
 }
 
-pub spec fn Entries.has(self, key: [u8]) -> Bool { @value_of(key) is not none }
+pub spec fn Section.has(self, key: [u8]) -> Bool { @value_of(key) is not none }
 
-// Whether these are `was`, except that `key` now has `value`.
-pub spec fn Entries.is_update_of(self, was: Entries, key: [u8], value: Int?) -> Bool {
+// Whether this is `was`, except that `key` now has `value`.
+pub spec fn Section.is_update_of(self, was: Section, key: [u8], value: Int?) -> Bool {
   every other: [u8] {
     @value_of(other) == if other == key { value } else { was.value_of(other) }
   }
 }
 
-pub spec fn Entries.is_same_as(self, was: Entries) -> Bool {
+pub spec fn Section.is_same_as(self, was: Section) -> Bool {
   every key: [u8] { @value_of(key) == was.value_of(key) }
 }
 
 // A block can be empty only if it's the only one. That's false partway through a merge.
-pub spec fn Entries.is_tidy(self) -> Bool {
+pub spec fn Section.is_tidy(self) -> Bool {
   @blocks.size == 1 or every block in @blocks { block.keys.size > 0 }
 }
 
-pub fn Entries.new(capacity: BlockCapacity) -> Entries {
+pub fn Section.new(capacity: BlockCapacity) -> Section {
   claim result.is_tidy() and every key: [u8] { not result.has(key) }
 
-  Entries { capacity: min(capacity, most_keys), blocks: [Block.new()] }
+  Section { capacity: min(capacity, most_keys), blocks: [Block.new()] }
 }
 
 // Carries out the request. It looks for the key at `guess` first, which may be anywhere.
-pub inline fn Entries.apply(edit self, key: Probe, guess: Spot, request: Request) -> Outcome {
+pub inline fn Section.apply(edit self, key: Probe, guess: Spot, request: Request) -> Outcome {
   proved require @is_tidy()
   claim never panics except [Probe.lend_text]
   claim @is_tidy() and result.previous == (old self).value_of(key.bytes())
@@ -94,7 +94,7 @@ pub inline fn Entries.apply(edit self, key: Probe, guess: Spot, request: Request
 }
 
 // As a `simd` function it's never inlined, which keeps the path of a right guess short.
-simd fn Entries.search_and_apply(edit self, key: Probe, request: Request) -> Outcome {
+simd fn Section.search_and_apply(edit self, key: Probe, request: Request) -> Outcome {
   proved require @is_tidy()
   claim never panics except [Probe.lend_text]
   claim @is_tidy() and result.previous == (old self).value_of(key.bytes())
@@ -111,7 +111,7 @@ simd fn Entries.search_and_apply(edit self, key: Probe, request: Request) -> Out
 }
 
 // Returns the value that was at `spot`.
-inline fn Entries.apply_at(edit self, spot: Spot, request: Request) -> Int {
+inline fn Section.apply_at(edit self, spot: Spot, request: Request) -> Int {
   spec key = (old @blocks)[spot.block].keys.places.bytes_in(spot.place)
 
   proved require @is_tidy(), spot.block < @blocks.size
@@ -130,11 +130,11 @@ inline fn Entries.apply_at(edit self, spot: Spot, request: Request) -> Int {
 }
 
 // The size is counted and not stored, since a split would have to visit every block to mend it.
-pub fn Entries.size(self) -> Int { @blocks.sum(block => block.keys.size) }
+pub fn Section.size(self) -> Int { @blocks.sum(block => block.keys.size) }
 
-pub fn Entries.block_count(self) -> Size { @blocks.size }
+pub fn Section.block_count(self) -> Size { @blocks.size }
 
-pub fn Entries.is_empty(self) -> Bool {
+pub fn Section.is_empty(self) -> Bool {
   claim never panics
   claim if result {
     every key: [u8] { not @has(key) }
@@ -145,12 +145,12 @@ pub fn Entries.is_empty(self) -> Bool {
   @blocks.size == 1 and @blocks[0].keys.size == 0
 }
 
-pub spec fn Entries.first_key(self) -> [u8] { @blocks[0].keys.bytes_at(0) }
+pub spec fn Section.first_key(self) -> [u8] { @blocks[0].keys.bytes_at(0) }
 
 // Returns a key that has half of the blocks below it.
-pub fn Entries.middle(self) -> Key { @fences.start_of(@blocks.size / 2) }
+pub fn Section.middle(self) -> Key { @fences.start_of(@blocks.size / 2) }
 
-pub fn Entries.has_two_keys(self) -> Bool {
+pub fn Section.has_two_keys(self) -> Bool {
   claim never panics
   claim if @is_tidy() {
     result == any key: [u8] {
@@ -172,7 +172,7 @@ pub fn Entries.has_two_keys(self) -> Bool {
 
 // Removes and returns the entries from `key` on, with the first of their keys. The cut moves by one
 // entry if it would leave either side empty.
-pub fn Entries.split_near(edit self, key: Probe) -> (Key, Entries) {
+pub fn Section.split_near(edit self, key: Probe) -> (Key, Section) {
   require @has_two_keys()
   proved require @is_tidy()
   claim never panics
@@ -196,7 +196,7 @@ pub fn Entries.split_near(edit self, key: Probe) -> (Key, Entries) {
   if at > 0 { index += 1 }
 
   spec whole = self
-  upper = Entries {
+  upper = Section {
     capacity: @capacity,
     fences: @fences.split_off(index),
     blocks: @blocks.split_off(index),
@@ -222,8 +222,8 @@ pub fn Entries.split_near(edit self, key: Probe) -> (Key, Entries) {
   (Key.of(upper.blocks[0].keys.key_at(0)), upper)
 }
 
-// Adds the entries of `upper`. None of them is below `fence`, and all of these are.
-pub fn Entries.append(edit self, fence: Key, take upper: Entries) {
+// Adds the entries of `upper`. None of them is below `fence`, and all of this section's are.
+pub fn Section.append(edit self, fence: Key, take upper: Section) {
   proved require @is_tidy(), upper.is_tidy()
   proved require every key: [u8] {
     if @has(key) { key < fence.bytes() }
@@ -248,14 +248,14 @@ pub fn Entries.append(edit self, fence: Key, take upper: Entries) {
 }
 
 // Returns how many blocks `blocks_for` would copy.
-pub fn Entries.width_of(self, span: Span) -> Int {
+pub fn Section.width_of(self, span: Span) -> Int {
   (first, last) = @fences.parts_touched(span)
   last + 1 - first
 }
 
 // Counts keys from the start of `span`, a block at a time, until it has `wanted` or has passed the
 // span's end.
-pub fn Entries.measure(self, span: Span, wanted: Int) -> Stretch {
+pub fn Section.measure(self, span: Span, wanted: Int) -> Stretch {
   require not span.is_empty()
   claim never panics
 
@@ -271,7 +271,7 @@ pub fn Entries.measure(self, span: Span, wanted: Int) -> Stretch {
 }
 
 // Starts to load the first blocks that `blocks_for` will copy.
-pub fn Entries.prefetch_for(self, span: Span) {
+pub fn Section.prefetch_for(self, span: Span) {
   claim never panics
 
   first = @fences.part_of(span.low.probe())
@@ -280,7 +280,7 @@ pub fn Entries.prefetch_for(self, span: Span) {
 
 // Returns copies of the blocks that have the entries in `span`. The first may have some that are
 // below it, and the last some that are above it.
-pub fn Entries.blocks_for(self, span: Span) -> List<Block> {
+pub fn Section.blocks_for(self, span: Span) -> List<Block> {
   require not span.is_empty()
   claim never panics
   claim not result.is_empty() and are_in_order(result) and overhang_only_at_ends(result, span)
@@ -313,7 +313,7 @@ pub fn Entries.blocks_for(self, span: Span) -> List<Block> {
 }
 
 // Adds a new key, which belongs in the block at `first_index`.
-fn Entries.insert(edit self, first_index: Size, key: Str, value: Int) {
+fn Section.insert(edit self, first_index: Size, key: Str, value: Int) {
   proved require @is_tidy(), first_index == @fences.part_for(key.bytes), not @has(key.bytes)
   claim never panics
   claim @is_tidy() and @is_update_of(old self, key.bytes, value)
@@ -336,7 +336,7 @@ fn Entries.insert(edit self, first_index: Size, key: Str, value: Int) {
 }
 
 // Gives a key a block of its own, before or after a block of one key that it can't share.
-fn Entries.insert_beside(edit self, index: Size, at: Size, key: Str, value: Int) {
+fn Section.insert_beside(edit self, index: Size, at: Size, key: Str, value: Int) {
   proved require @is_tidy(), index == @fences.part_for(key.bytes), @blocks[index].keys.size == 1
   proved require at <= 1, @blocks[index].keys.has_gap_for(at, key.bytes)
   claim never panics
@@ -358,7 +358,7 @@ fn fence_between(lower: [u8], upper: [u8]) -> Key {
   Key.of(upper[..lower.common_prefix(upper).size + 1])
 }
 
-fn Entries.remove(edit self, index: Size, place: Size) {
+fn Section.remove(edit self, index: Size, place: Size) {
   proved require @is_tidy(), index < @blocks.size, @blocks[index].keys.places.is_held(place)
   claim never panics
   claim @is_tidy()
@@ -371,7 +371,7 @@ fn Entries.remove(edit self, index: Size, place: Size) {
 }
 
 // Moves a block's entries from `at` on into a new block after it.
-fn Entries.cut_block(edit self, index: Size, at: Size) {
+fn Section.cut_block(edit self, index: Size, at: Size) {
   spec whole = (old @blocks)[index].keys
 
   require index < @blocks.size, 0 < at < @blocks[index].keys.size
@@ -400,7 +400,7 @@ fn Entries.cut_block(edit self, index: Size, at: Size) {
 }
 
 // Merges a block with the next if either is empty, or if together they fill at most half a block.
-fn Entries.merge_if_sparse(edit self, index: Size) {
+fn Section.merge_if_sparse(edit self, index: Size) {
   spec was = old @blocks
 
   proved require index + 1 < @blocks.size
