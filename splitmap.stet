@@ -15,6 +15,7 @@ import ./src/commits
 import ./src/hints { Hint, Hints }
 import ./src/holds { wide_batch }
 import ./src/keys { Key, Probe, Span }
+import ./src/prefixes
 import ./src/reshaping
 import ./src/routes { Routes, first_leaf_slot, root_slot }
 import ./src/scans
@@ -247,36 +248,7 @@ pub fn Handle.with_prefix(edit self, prefix: Str, limit: Int? = none) -> Snapsho
       span.covers(key.bytes) == prefix.bytes.is_prefix_of(key.bytes)
     }
 
-  // UTF-8 has no byte 0xff, so this comes after all of those keys, and before any later one.
-  end = concat([prefix, [0xff]])
-
-  prove every key: Str {
-    if prefix.bytes.is_prefix_of(key.bytes) { prefix.bytes <= key.bytes < end }
-  } by {
-    has_no_0xff(key.bytes, prefix.size)
-  }
-
-  prove every key: [u8] {
-    if prefix.bytes <= key < end { prefix.bytes.is_prefix_of(key) }
-  } by {
-    shares_prefix(prefix.bytes, key, end)
-  }
-
-  @read_up_to(Span { low: Key.of(prefix), high: Key.of(end) }, limit)
-}
-
-// A key that's between a prefix and something longer that starts with it also starts with it.
-proof fn shares_prefix(prefix: [u8], key: [u8], end: [u8]) {
-  claim if prefix.is_prefix_of(end) and prefix <= key < end { prefix.is_prefix_of(key) }
-
-  if not prefix.is_empty() and not key.is_empty() and not end.is_empty() {
-    shares_prefix(prefix[1..], key[1..], end[1..])
-  }
-}
-
-proof fn has_no_0xff(text: [u8], at: Int) {
-  require is_utf8(text)
-  claim text.get(at) != 0xff
+  @read_up_to(prefixes.span_of(prefix), limit)
 }
 
 // How the map is divided, and how many splits and joins brought it there.
