@@ -10,6 +10,8 @@
 
 pub module
 
+part src/handle/calls, src/handle/lookups, src/handle/reads
+
 import ./src/batches
 import ./src/commits
 import ./src/hints { Hint, Hints }
@@ -23,7 +25,7 @@ import ./src/sections { Outcome, Request, Spot }
 import ./src/slots { MapId, Slot }
 import ./src/snapshots
 import ./src/tuning { most_leaves }
-import ./src/waits { Pace, Sampler }
+import ./src/waits { Sampler }
 
 pub type Batch = batches.Batch
 pub type BatchFailure = batches.BatchFailure
@@ -115,16 +117,6 @@ pub fn Handle.new() -> Handle uses Slots {
   Handle { map: Slots.map_id(root_slot) else identify_map(), routes: Frozen.of(Routes.new()) }
 }
 
-// The `with` can't make the id, since it may use no port. Nor can `new`, since one result of that
-// may provide several maps.
-fn identify_map() -> MapId {
-  atomic Slots {
-    map = Slots.identify(root_slot, none)
-    for slot in first_leaf_slot..=most_leaves { _ = Slots.identify(slot, map) }
-    map
-  }
-}
-
 // The sum of an `add` doesn't fit in an Int.
 pub data Overflow {}
 
@@ -193,30 +185,6 @@ pub fn Handle.apply(edit self, batch: Batch) -> List<Int?> fails BatchFailure us
   }
 }
 
-// Looks up each key as by `get`, before the batch holds any lock. That does the slow part of the
-// work while others can still get in, and it scores the batch's waits.
-inline fn Handle.look_up(edit self, batch: Batch) -> List<Hint> {
-  keys = batches.keys_of(batch)
-  width = batches.width_of(batch)
-  var hints = List<Hint>(), pace = Pace.new()
-  hints.reserve(keys.size)
-  for key in keys {
-    hints.push(@call(key, :get, width).1)
-    if not pace.keeps_up(hints.size) { break }
-  }
-
-  if hints.is_empty() { @check_map() }
-
-  // Every lookup may have to wait for someone's long hold, where the batch itself waits just once.
-  // So if they've fallen behind, it leaves the other keys to be found under its locks.
-  if hints.size < keys.size { @refresh_routes() }
-  for at in hints.size..keys.size {
-    hints.push(Hint { slot: @routes.slot_of(Probe.of(keys.key_at(at))), spot: Spot.unknown() })
-  }
-
-  hints
-}
-
 // Returns the entries from `start` up to `end`, which is left out, as they stood at one instant
 // during the call. With no `end` it reads to the last key, so `range("")` reads the whole map.
 // With a `limit` it returns a page, which has just the first so many, and none if that's 0 or less.
@@ -268,172 +236,5 @@ pub fn shape() -> Shape uses Slots {
     })
 
     Shape { leaves, splits: routes.splits, joins: routes.joins }
-  }
-}
-
-spec fn is_one_call(key: Str, request: Request) -> Bool {
-  Handle.call.calls.size == 1 and Handle.call(_, key, request) called
-}
-
-// Takes a request to the key's leaf, and returns the value that the key had before, and where. A
-// lookup for a batch comes with that batch's width.
-inline fn Handle.call(
-  edit self,
-  text: Str,
-  request: Request,
-  batch_width: Size = 0,
-) -> (Int?, Hint) {
-  // It asks until a leaf serves it, and never again, so the request is carried out just once.
-  claim before Slots.serve(_, map, _, probe, _, asked) {
-    map == old @map
-      and probe.bytes() == text.bytes
-      and asked == request
-      and Slots.serve never returned :served(_, _, _)
-  }
-
-  claim last Slots.serve returned :served(outcome, _, _) and outcome.previous == result.0
-
-  key = Probe.of(text)
-  hash = key.hash()
-  var hint = @hints.get(hash) else Hint { slot: @routes.slot_of(key), spot: Spot.unknown() }
-  loop {
-    slot = hint.slot
-    match Slots.serve(
-      slot,
-      @map,
-      @sampler.observe_call(slot, batch_width > 0),
-      key,
-      hint.spot,
-      request,
-    ) {
-      :served(Outcome { previous, found }, pressure, hold_ended) => {
-        @sampler.watch(slot, key, hold_ended, batch_width >= wide_batch)
-        if found is some(spot) { @hints.remember(hash, Hint { slot, spot }) }
-        reshaping.relieve(slot, key, pressure)
-        return (previous, Hint { slot, spot: found else hint.spot })
-      }
-      :retry => hint = Hint { slot: @reroute(key, slot), spot: Spot.unknown() }
-    }
-  }
-}
-
-// Returns another slot to try. If the tree leads to the one that was wrong, it's out of date.
-fn Handle.reroute(edit self, key: Probe, wrong_slot: Int) -> Int {
-  if @routes.slot_of(key) == wrong_slot { @refresh_routes() }
-  @routes.slot_of(key)
-}
-
-// Another map's leaves turn every call away, so one that's made there ends up here. A panic at the
-// leaf would end the whole process, since it would hold a lock.
-fn Handle.refresh_routes(edit self) {
-  @check_map()
-  @routes = Slots.routes(root_slot)
-}
-
-fn Handle.check_map(self) {
-  claim last Slots.map_id returned some(map) and map == @map
-
-  if Slots.map_id(root_slot) != @map { panic("a handle was used under another map than its own") }
-}
-
-inline fn Handle.read_up_to(edit self, span: Span, limit: Int?) -> Snapshot {
-  claim every pair in result.pairs() { span.covers(pair.key) }
-  claim if limit is some(most) { result.pairs().size <= max(most, 0) }
-  claim if limit is some(most) {
-    last Handle.read_page(_, span, most) returned page and identical(page, result)
-  } else {
-    last Handle.read(_, span) returned snapshot and identical(snapshot, result)
-  }
-
-  if limit is some(most) { @read_page(span, most) } else { @read(span) }
-}
-
-// Finds out where the page will end, and then makes an ordinary read up to there. So it comes from
-// one instant as any read does, and needn't lock the leaves that come after it.
-fn Handle.read_page(edit self, span: Span, limit: Int) -> Snapshot {
-  claim result.pairs().size <= max(limit, 0)
-  claim every pair in result.pairs() { span.covers(pair.key) }
-
-  // It has the first entries of one read, and as many of them as it may.
-  claim if limit > 0 {
-    last Handle.read returned snapshot
-      and result.pairs() == snapshot.pairs()[..min(limit, snapshot.pairs().size)]
-  }
-
-  // That read leaves out no key of the span, unless the page is full before it gets to that key.
-  claim if limit > 0 {
-    last Handle.read(_, asked) returned _ and every key: [u8] {
-      if span.covers(key) and not asked.covers(key) {
-        result.pairs().size == limit and every pair in result.pairs() { pair.key < key }
-      }
-    }
-  }
-
-  // Even a page of no keys is only read under the handle's own map.
-  claim Handle.read called or Handle.check_map called
-
-  if limit <= 0 {
-    @check_map()
-    return snapshots.empty()
-  }
-
-  var spare = 0
-  loop {
-    front = @front_of(span, limit + spare)
-    page = snapshots.first_of(@read(front), limit)
-    size = page.size()
-    if size == limit or front == span { return page }
-
-    // Keys were removed after they'd been counted. It allows for over twice as many each time, so
-    // that a thread which keeps removing them can't starve it.
-    spare = 2 * (spare + limit - size)
-  }
-}
-
-// Returns a first part of `span` that has `wanted` keys, or else all of it. That's only a guess,
-// since it counts them a leaf at a time while other threads carry on.
-fn Handle.front_of(edit self, span: Span, wanted: Int) -> Span {
-  claim result == span
-    or (result.low == span.low and result.high is some(end) and span.ends_after(end.bytes()))
-  claim before Slots.measure(_, map, _, _) { map == old @map }
-
-  var rest = span, missing = wanted
-  while not rest.is_empty() {
-    if missing <= 0 { return Span { low: span.low, high: rest.low } }
-    stretch = Slots.measure(@routes.slot_of(rest.low.probe()), @map, rest, missing) else {
-      @refresh_routes()
-      continue
-    }
-
-    rest.low = stretch.end else break
-    missing -= stretch.keys
-  }
-
-  span
-}
-
-fn Handle.read(edit self, span: Span) -> Snapshot {
-  claim every pair in result.pairs() { span.covers(pair.key) }
-
-  // It keeps nothing from an attempt that had to be made again.
-  claim if span.ends_after(span.low.bytes()) {
-    last scans.try_read(_, span, _, _) returned some(snapshot) and identical(snapshot, result)
-  }
-
-  // Even a range that's empty is only read under the handle's own map.
-  claim before scans.try_read(map, _, _, _) { map == old @map }
-  claim scans.try_read called or Handle.check_map called
-
-  if span.is_empty() {
-    @check_map()
-    return snapshots.empty()
-  }
-
-  loop {
-    if scans.try_read(@map, span, @routes.slots_of(span), edit @sampler) is some(snapshot) {
-      return snapshot
-    }
-
-    @refresh_routes()
   }
 }

@@ -103,28 +103,6 @@ pub inline fn Sampler.watch(
   reshaping.relieve(slot, key, pressure)
 }
 
-// A lookup that doesn't wait takes a fraction of this, even in a map of millions of keys.
-const most_micros_per_lookup = 3
-
-// This allows for a few waits, or for the thread to lose its core.
-const spare_micros = 10_000
-
-const lookups_per_reading = 32
-
-// Times one batch's lookups, from the first time that it reads the clock.
-pub type Pace { began: Int? = none }
-
-pub fn Pace.new() -> Pace { Pace {} }
-
-// Follows each lookup, and returns false if the `done` so far have been held up for too long.
-pub inline fn Pace.keeps_up(edit self, done: Size) -> Bool {
-  if done % lookups_per_reading > 0 { return true }
-  now = Clock.monotonic_micros()
-  began = @began else now
-  @began = began
-  now - began <= spare_micros + most_micros_per_lookup * done
-}
-
 // The gaps between timed calls have to be irregular even if the calls aren't, or a thread that goes
 // around a few leaves in turn would time some of them more than others. This is Fibonacci hashing.
 fn scrambled(micros: Int) -> Int { Int((u64(micros) *% 0x9e37_79b9_7f4a_7c15) >> 16) }
