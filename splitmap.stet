@@ -15,8 +15,9 @@ part src/handle/calls, src/handle/lookups, src/handle/reads
 import ./src/batches
 import ./src/commits
 import ./src/hints { Hint, Hints }
-import ./src/holds { wide_batch }
 import ./src/keys { Key, Probe, Span }
+import ./src/pacing/holds { wide_batch }
+import ./src/pacing/waits { Sampler }
 import ./src/prefixes
 import ./src/reshaping
 import ./src/routes { Routes, first_leaf_slot, root_slot }
@@ -25,7 +26,6 @@ import ./src/sections { Outcome, Request, Spot }
 import ./src/slots { MapId, Slot }
 import ./src/snapshots
 import ./src/tuning { most_leaves }
-import ./src/waits { Sampler }
 
 pub type Batch = batches.Batch
 pub type BatchFailure = batches.BatchFailure

@@ -6,14 +6,14 @@
 import ../splitmap { Slots }
 import ./batches { Batch, Verdict, keys_of }
 import ./hints { Hint }
-import ./holds { wide_batch }
 import ./keys { Probe }
+import ./pacing/holds { wide_batch }
+import ./pacing/turns { Pause }
+import ./pacing/waits { Sampler }
 import ./routes { root_slot }
 import ./sections { Outcome, Request, Spot }
 import ./slots { MapId }
 import ./tuning { most_leaves }
-import ./turns { Pause }
-import ./waits { Sampler }
 
 // The slots that a batch locks, each once, and a stop for each of its keys.
 data Path { slots: List<Int>, stops: List<Stop> }

@@ -2,15 +2,15 @@
 
 import ../splitmap { Slots }
 import ./blocks { Block, any_holds, are_in_order, overhang_only_at_ends }
-import ./holds { wide_read }
 import ./keys { Span }
+import ./pacing/holds { wide_read }
+import ./pacing/turns { Pause }
+import ./pacing/waits { Sampler }
 import ./reshaping
 import ./routes { root_slot }
 import ./slots { MapId }
 import ./snapshots { Pair, Reading, Snapshot }
 import ./tuning { Event, Pressure }
-import ./turns { Pause }
-import ./waits { Sampler }
 
 // The blocks that were copied from some leaves, and the pressure at each of those leaves.
 data Copies { blocks: List<Block>, pressures: List<Pressure> }

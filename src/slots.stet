@@ -5,15 +5,15 @@
 // `atomic` block can hold both.
 
 import tasks
-import ./breaks { Breaks, Holder }
-import ./holds { Holds, Look }
 import ./keys { Probe, Span }
 import ./leaves { Excerpt, Leaf, are_halves_of }
+import ./pacing/breaks { Breaks, Holder }
+import ./pacing/holds { Holds, Look }
+import ./pacing/turns { Pause, Turns }
 import ./routes { Routes, first_leaf_slot, root_slot }
 import ./sections { Outcome, Request, Spot, Stretch, value_after }
 import ./snapshots { Reading }
 import ./tuning { Event, Pressure, SampleGap, Tuning }
-import ./turns { Pause, Turns }
 
 // Tells a map from every other. Nothing waits on one: it's just the key that std never repeats.
 pub type MapId = tasks.Notify

@@ -6,7 +6,7 @@
 // counting, so a handle only does that for a while after it has come upon such a read. A wide
 // batch tells a slot's callers when it ended in the same way.
 
-import ./keys { Probe, Span }
+import ../keys { Probe, Span }
 
 // A read that copies fewer blocks than this is short, and takes breaks in place of turns.
 pub const wide_read = 32

@@ -1,4 +1,4 @@
-import ./keys { Key }
+import ../keys { Key }
 import /tests/clocks { TickingClock }
 
 fn span_from(start: Str) -> Span { Span { low: Key.of(start), high: none } }

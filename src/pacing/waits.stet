@@ -4,12 +4,12 @@
 // at once, and sees how long that took. That costs about as much as the call itself, so only a
 // sample of the calls do it, and those are scored.
 
-import ../splitmap { Slots }
+import ../../splitmap { Slots }
+import ../keys { Probe }
+import ../reshaping
+import ../tuning { Event }
 import ./breaks { Habits, Holder, Strain }
 import ./holds { Look }
-import ./keys { Probe }
-import ./reshaping
-import ./tuning { Event }
 import ./turns { Pause }
 
 // The clock counts whole microseconds, so a knock of any length may see one tick. Two ticks take

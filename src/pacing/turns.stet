@@ -6,9 +6,9 @@
 // If each reader needed a turn of its own, enough of them would starve. So those who want the same
 // span wait out the last one's pause together, and then one of them reads for all.
 
+import ../keys { Span }
+import ../snapshots { Reading }
 import ./holds { most_micros_per_block }
-import ./keys { Span }
-import ./snapshots { Reading }
 
 // Reads that take turns hold their locks for about one part in this many of the time, between them.
 const parts = 4

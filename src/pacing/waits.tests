@@ -1,5 +1,5 @@
-import ./slots
-import ./tuning { Tuning }
+import ../slots
+import ../tuning { Tuning }
 import /tests/clocks { TickingClock }
 
 test "a knock has waited if it saw two ticks" with Slots = slots.new(Tuning {}) {
