@@ -16,8 +16,8 @@ import ./src/batches
 import ./src/commits
 import ./src/hints { Hint, Hints }
 import ./src/keys { Key, Probe, Span }
+import ./src/pacing { Pacer }
 import ./src/pacing/holds { wide_batch }
-import ./src/pacing/waits { Sampler }
 import ./src/prefixes
 import ./src/reshaping
 import ./src/routes { Routes, first_leaf_slot, root_slot }
@@ -108,7 +108,7 @@ pub type Handle {
   map: MapId,
   routes: Frozen<Routes>,
   hints: Hints = Hints.new(),
-  sampler: Sampler = Sampler.new(),
+  pacer: Pacer = Pacer.new(),
 }
   claim every method { @map == old @map }
 
@@ -179,7 +179,7 @@ pub fn Handle.apply(edit self, batch: Batch) -> List<Int?> fails BatchFailure us
   }
 
   hints = @look_up(batch)
-  match commits.apply(@map, batch, hints, edit @sampler) {
+  match commits.apply(@map, batch, hints, edit @pacer) {
     :succeeded(effect) => effect.answers
     :failed(failure) => fail failure
   }

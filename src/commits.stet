@@ -7,9 +7,9 @@ import ../splitmap { Slots }
 import ./batches { Batch, Verdict, keys_of }
 import ./hints { Hint }
 import ./keys { Probe }
+import ./pacing { Pacer }
 import ./pacing/holds { wide_batch }
 import ./pacing/turns { Pause }
-import ./pacing/waits { Sampler }
 import ./routes { root_slot }
 import ./sections { Outcome, Request, Spot }
 import ./slots { MapId }
@@ -36,7 +36,7 @@ fn Path.of(hints: [Hint]) -> Path {
 
 // Applies a batch whose keys were last seen where `hints` say. If one has moved to another leaf,
 // it takes every lock, since a large batch that just tried again might never be in time.
-pub fn apply(map: MapId, batch: Batch, hints: [Hint], edit sampler: Sampler) -> Verdict {
+pub fn apply(map: MapId, batch: Batch, hints: [Hint], edit pacer: Pacer) -> Verdict {
   claim never uses Slots.serve except [serve]
   claim never uses serve except [read_and_write]
   claim never uses read_and_write except [apply_along, apply_anywhere]
@@ -47,7 +47,7 @@ pub fn apply(map: MapId, batch: Batch, hints: [Hint], edit sampler: Sampler) -> 
 
   (verdict, pause) = apply_along(map, batch, Path.of(hints)) else apply_anywhere(map, batch, hints)
   if batches.width_of(batch) < wide_batch {
-    sampler.give_way(:batch, pause)
+    pacer.give_way(:batch, pause)
   } else if pause is some(owed) {
     owed.sit_out()
   }
@@ -79,7 +79,7 @@ inline fn commit(map: MapId, batch: Batch, held: [Int], stops: [Stop]) -> (Verdi
   width = batches.width_of(batch)
   began = if width >= wide_batch { some(Clock.monotonic_micros()) } else { none }
   verdict = try read_and_write(map, batch, held, stops)
-  start = began else return (verdict, waits.break_after(:batch, held))
+  start = began else return (verdict, pacing.break_after(:batch, held))
 
   now = Clock.monotonic_micros()
   var pause: Pause? = none

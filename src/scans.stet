@@ -3,9 +3,9 @@
 import ../splitmap { Slots }
 import ./blocks { Block, any_holds, are_in_order, overhang_only_at_ends }
 import ./keys { Span }
+import ./pacing { Pacer }
 import ./pacing/holds { wide_read }
 import ./pacing/turns { Pause }
-import ./pacing/waits { Sampler }
 import ./reshaping
 import ./routes { root_slot }
 import ./slots { MapId }
@@ -22,7 +22,7 @@ type Turn = shared(Snapshot) | taken(Snapshot, List<Pressure>, Int, Pause)
 
 // Reads `span` from the leaves in `path`, while holding all of their locks. Returns none, without
 // reading any entry, if those aren't the span's leaves any more, or aren't in `map`.
-pub fn try_read(map: MapId, span: Span, path: [Int], edit sampler: Sampler) -> Snapshot? {
+pub fn try_read(map: MapId, span: Span, path: [Int], edit pacer: Pacer) -> Snapshot? {
   proved require span.ends_after(span.low.bytes())
 
   // Every entry is read in one call of `check_and_copy`, by one of the functions that hold the
@@ -39,11 +39,11 @@ pub fn try_read(map: MapId, span: Span, path: [Int], edit sampler: Sampler) -> S
     every pair in snapshot.pairs() { span.covers(pair.key) }
   }
 
-  event = if path is [only] { sampler.observe(only) } else { some(Event.scanned_with_others) }
+  event = if path is [only] { pacer.arrive_at(only) } else { some(Event.scanned_with_others) }
   match copy_at_once(map, span, path, event) {
     :copied(Copies { blocks, pressures }, pause) => {
       relieve(span, path, pressures)
-      sampler.give_way(:read, pause)
+      pacer.give_way(:read, pause)
       snapshots.of(blocks, span)
     }
     :moved => none
@@ -94,7 +94,7 @@ inline fn copy_at_once(map: MapId, span: Span, path: [Int], event: Event?) -> At
   atomic Slots[..path] {
     if is_in_the_way(span, path) { return :in_the_way }
     copies = check_and_copy(map, span, path, event) else return :moved
-    if copies.blocks.size < wide_read { return :copied(copies, waits.break_after(:read, path)) }
+    if copies.blocks.size < wide_read { return :copied(copies, pacing.break_after(:read, path)) }
     note_if_back_to_back(span, path, copies.blocks.size)
     :copied(copies, none)
   }

@@ -32,13 +32,13 @@ inline fn Handle.call(
     match Slots.serve(
       slot,
       @map,
-      @sampler.observe_call(slot, batch_width > 0),
+      @pacer.before_call(slot, batch_width > 0),
       key,
       hint.spot,
       request,
     ) {
       :served(Outcome { previous, found }, pressure, hold_ended) => {
-        @sampler.watch(slot, key, hold_ended, batch_width >= wide_batch)
+        @pacer.after_call(slot, key, hold_ended, batch_width >= wide_batch)
         if found is some(spot) { @hints.remember(hash, Hint { slot, spot }) }
         reshaping.relieve(slot, key, pressure)
         return (previous, Hint { slot, spot: found else hint.spot })

@@ -96,7 +96,7 @@ fn Handle.read(edit self, span: Span) -> Snapshot {
   }
 
   loop {
-    if scans.try_read(@map, span, @routes.slots_of(span), edit @sampler) is some(snapshot) {
+    if scans.try_read(@map, span, @routes.slots_of(span), edit @pacer) is some(snapshot) {
       return snapshot
     }
 

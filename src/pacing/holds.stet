@@ -30,6 +30,28 @@ const turns_per_holdup = 4
 // When a thread last read the clock, and whether that was as its current call arrived.
 pub data Look { micros: Int = 0, is_arrival: Bool = false }
 
+// Keeps one thread's last look at the clock. A call that's watched looks as it arrives, even if it
+// isn't timed, in case a wide hold is about to hold it up.
+pub type Watch { calls_to_watch: Int = 0, pub readonly look: Look = Look {} }
+
+pub fn Watch.new() -> Watch { Watch {} }
+
+// Notes that a call has arrived. One that's timed has read the clock already, at `timed_at`.
+pub inline fn Watch.note_arrival(edit self, timed_at: Int?) {
+  if timed_at is some(micros) {
+    @look = Look { micros, is_arrival: true }
+  } else if @calls_to_watch > 0 {
+    @calls_to_watch -= 1
+    @look = Look { micros: Clock.monotonic_micros(), is_arrival: true }
+  } else {
+    @look.is_arrival = false
+  }
+}
+
+pub inline fn Watch.keep_up_for(edit self, calls: Int) {
+  @calls_to_watch = max(@calls_to_watch, calls)
+}
+
 // Every call reads `ended`, so it comes last, next to the rest of what they read in a slot.
 pub type Holds {
   // A wide read that starts at this slot, and ends before this time, has followed another closely.

@@ -6,7 +6,7 @@ test "a knock has waited if it saw two ticks" with Slots = slots.new(Tuning {}) 
   (step, expected) =
     each((0, Event.went_straight_in), (1, Event.went_straight_in), (2, Event.waited))
   var sampler = Sampler.new()
-  with Clock = TickingClock { step } { expect sampler.observe(1) == expected }
+  with Clock = TickingClock { step } { expect sampler.observe(1)?.event == expected }
 }
 
 test "the sample is as large as asked for, and has calls of both turns" {

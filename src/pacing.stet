@@ -1,0 +1,93 @@
+// How reads and batches give way to the calls that they'd otherwise stall. This module is each
+// thread's side of that, and puts together those in pacing/.
+//
+// A read or a batch makes a *hold* on its leaves' locks, and can't see who's waiting for them. So
+// the callers notice, they leave word in the leaf's slot, and later holds there pause once they've
+// let go. A hold that's in nobody's way never pauses. The rest depends on how large it is:
+//
+// - A *wide* hold lasts long enough to be timed. Callers find out that it held them up by comparing
+//   their arrival with its end (holds.stet). Each of the next few then takes a *turn*, which ends
+//   with a pause in proportion to its own length (turns.stet).
+// - A *short* hold doesn't. Callers only find out that their timed calls keep waiting (waits.stet),
+//   and ask for *breaks*, which all short holds at that leaf take together (breaks.stet).
+//
+// Those timed calls also score the leaf, which is what makes it split or join.
+
+import ../splitmap { Slots }
+import ./keys { Probe }
+import ./pacing/breaks { Habits, Holder, Strain }
+import ./pacing/holds { Watch }
+import ./pacing/turns { Pause }
+import ./pacing/waits { Sampler }
+import ./reshaping
+import ./tuning { Event }
+
+// All that one handle remembers about waiting and giving way.
+pub type Pacer {
+  sampler: Sampler = Sampler.new(),
+  watch: Watch = Watch.new(),
+  habits: Habits = Habits.new(),
+  strain: Strain = Strain.new(),
+}
+
+pub fn Pacer.new() -> Pacer { Pacer {} }
+
+// Comes before a visit to one leaf. Returns whether that leaf kept this thread waiting, or none if
+// the visit isn't timed.
+pub inline fn Pacer.arrive_at(edit self, slot: Int) -> Event? {
+  knock = @sampler.observe(slot)
+  @watch.note_arrival(knock?.arrived)
+  knock?.event
+}
+
+// Like `arrive_at`, for a lookup or an update. If those keep waiting, it asks the leaf for breaks.
+pub inline fn Pacer.before_call(edit self, slot: Int, is_for_batch: Bool) -> Event? {
+  event = try @arrive_at(slot)
+  is_strained = event is :waited and @strain.note_wait(@watch.look.micros)
+  @weigh_against(:read, slot, is_strained)
+
+  // Batches that took breaks for each other would all stop together.
+  if not is_for_batch { @weigh_against(:batch, slot, is_strained) }
+  event
+}
+
+fn Pacer.weigh_against(edit self, holder: Holder, slot: Int, is_strained: Bool) {
+  if is_strained and not @habits.takes_breaks(holder) {
+    Slots.ask_for_breaks(slot, holder, @watch.look.micros)
+  }
+
+  @habits.note_timed_call(holder)
+}
+
+// Follows a call for `key`, at a leaf whose last wide hold may have held it up. If so, such holds
+// there start to take turns.
+pub inline fn Pacer.after_call(
+  edit self,
+  slot: Int,
+  key: Probe,
+  wide_hold_ended: Int,
+  is_for_wide_batch: Bool,
+) {
+  if wide_hold_ended <= @watch.look.micros { return }
+  (calls, pressure) = Slots.note_call(slot, @watch.look, key, is_for_wide_batch)
+  @watch.keep_up_for(calls)
+  reshaping.relieve(slot, key, pressure)
+}
+
+// Follows a hold that has let go of its locks, and takes any break that's `due`.
+pub inline fn Pacer.give_way(edit self, holder: Holder, due: Pause?) {
+  @habits.note_hold(holder)
+  if due is some(pause) and @habits.takes_breaks(holder) { pause.sit_out() }
+}
+
+// Returns the break that's due after a short hold of these slots, which are still held.
+pub inline fn break_after(holder: Holder, held: [Int]) -> Pause? {
+  for slot in held {
+    if Slots.are_breaks_asked_of(slot, holder)
+        and Slots.note_short_hold(slot, holder, Clock.monotonic_micros()) is some(pause) {
+      return pause
+    }
+  }
+
+  none
+}
