@@ -17,7 +17,7 @@ import ./src/commits
 import ./src/hints { Hint, Hints }
 import ./src/keys { Key, Probe, Span }
 import ./src/pacing { Pacer }
-import ./src/pacing/holds { wide_batch }
+import ./src/pacing/holds { Caller }
 import ./src/prefixes
 import ./src/reshaping
 import ./src/routes { Routes, first_leaf_slot, root_slot }

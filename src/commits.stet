@@ -8,7 +8,7 @@ import ./batches { Batch, Verdict, keys_of }
 import ./hints { Hint }
 import ./keys { Probe }
 import ./pacing { Pacer }
-import ./pacing/holds { wide_batch }
+import ./pacing/holds { is_wide_batch }
 import ./pacing/turns { Pause }
 import ./routes { root_slot }
 import ./sections { Outcome, Request, Spot }
@@ -46,7 +46,7 @@ pub fn apply(map: MapId, batch: Batch, hints: [Hint], edit pacer: Pacer) -> Verd
   claim last batches.run returned worked_out and identical(worked_out, result)
 
   (verdict, pause) = apply_along(map, batch, Path.of(hints)) else apply_anywhere(map, batch, hints)
-  if batches.width_of(batch) < wide_batch {
+  if not is_wide_batch(batches.width_of(batch)) {
     pacer.give_way(:batch, pause)
   } else if pause is some(owed) {
     owed.sit_out()
@@ -77,7 +77,7 @@ fn apply_anywhere(map: MapId, batch: Batch, hints: [Hint]) -> (Verdict, Pause?) 
 // A narrow one may be due a break.
 inline fn commit(map: MapId, batch: Batch, held: [Int], stops: [Stop]) -> (Verdict, Pause?)? {
   width = batches.width_of(batch)
-  began = if width >= wide_batch { some(Clock.monotonic_micros()) } else { none }
+  began = if is_wide_batch(width) { some(Clock.monotonic_micros()) } else { none }
   verdict = try read_and_write(map, batch, held, stops)
   start = began else return (verdict, pacing.break_after(:batch, held))
 

@@ -16,7 +16,7 @@
 import ../splitmap { Slots }
 import ./keys { Probe }
 import ./pacing/breaks { Habits, Holder, Strain }
-import ./pacing/holds { Watch }
+import ./pacing/holds { Caller, Watch }
 import ./pacing/turns { Pause }
 import ./pacing/waits { Sampler }
 import ./reshaping
@@ -41,13 +41,13 @@ pub inline fn Pacer.arrive_at(edit self, slot: Int) -> Event? {
 }
 
 // Like `arrive_at`, for a lookup or an update. If those keep waiting, it asks the leaf for breaks.
-pub inline fn Pacer.before_call(edit self, slot: Int, is_for_batch: Bool) -> Event? {
+pub inline fn Pacer.before_call(edit self, slot: Int, caller: Caller) -> Event? {
   event = try @arrive_at(slot)
   is_strained = event is :waited and @strain.note_wait(@watch.look.micros)
   @weigh_against(:read, slot, is_strained)
 
   // Batches that took breaks for each other would all stop together.
-  if not is_for_batch { @weigh_against(:batch, slot, is_strained) }
+  if caller is :single_call { @weigh_against(:batch, slot, is_strained) }
   event
 }
 
@@ -66,10 +66,10 @@ pub inline fn Pacer.after_call(
   slot: Int,
   key: Probe,
   wide_hold_ended: Int,
-  is_for_wide_batch: Bool,
+  caller: Caller,
 ) {
   if wide_hold_ended <= @watch.look.micros { return }
-  (calls, pressure) = Slots.note_call(slot, @watch.look, key, is_for_wide_batch)
+  (calls, pressure) = Slots.note_call(slot, @watch.look, key, caller)
   @watch.keep_up_for(calls)
   reshaping.relieve(slot, key, pressure)
 }

@@ -4,7 +4,7 @@ import ../splitmap { Slots }
 import ./blocks { Block, any_holds, are_in_order, overhang_only_at_ends }
 import ./keys { Span }
 import ./pacing { Pacer }
-import ./pacing/holds { wide_read }
+import ./pacing/holds { is_wide_read }
 import ./pacing/turns { Pause }
 import ./reshaping
 import ./routes { root_slot }
@@ -94,7 +94,10 @@ inline fn copy_at_once(map: MapId, span: Span, path: [Int], event: Event?) -> At
   atomic Slots[..path] {
     if is_in_the_way(span, path) { return :in_the_way }
     copies = check_and_copy(map, span, path, event) else return :moved
-    if copies.blocks.size < wide_read { return :copied(copies, pacing.break_after(:read, path)) }
+    if not is_wide_read(copies.blocks.size) {
+      return :copied(copies, pacing.break_after(:read, path))
+    }
+
     note_if_back_to_back(span, path, copies.blocks.size)
     :copied(copies, none)
   }
@@ -129,7 +132,7 @@ inline fn share_or_copy(map: MapId, span: Span, path: [Int], event: Event?, arri
 
 inline fn is_in_the_way(span: Span, path: [Int]) -> Bool {
   path.any(slot => Slots.are_reads_in_the_way(slot))
-    and path.sum(slot => Slots.width(slot, span)) >= wide_read
+    and is_wide_read(path.sum(slot => Slots.width(slot, span)))
 }
 
 // A read that stands alone isn't worth a write to a cache line that each leaf's callers read.

@@ -8,7 +8,7 @@ import tasks
 import ./keys { Probe, Span }
 import ./leaves { Excerpt, Leaf, are_halves_of }
 import ./pacing/breaks { Breaks, Holder }
-import ./pacing/holds { Holds, Look }
+import ./pacing/holds { Caller, Holds, Look }
 import ./pacing/turns { Pause, Turns }
 import ./routes { Routes, first_leaf_slot, root_slot }
 import ./sections { Outcome, Request, Spot, Stretch, value_after }
@@ -154,9 +154,9 @@ pub fn Slot.note_call(
   _slot: Int,
   look: Look,
   key: Probe,
-  is_for_wide_batch: Bool,
+  caller: Caller,
 ) -> (Int, Pressure) {
-  calls_to_watch = @holds.note_call(look, key, is_for_wide_batch)
+  calls_to_watch = @holds.note_call(look, key, caller)
   edit leaf = @leaf else return (calls_to_watch, :steady)
   (calls_to_watch, leaf.record(if @holds.was_needless(look, key) { :waited } else { none }))
 }

@@ -6,13 +6,12 @@ spec fn is_one_call(key: Str, request: Request) -> Bool {
   Handle.call.calls.size == 1 and Handle.call(_, key, request) called
 }
 
-// Takes a request to the key's leaf, and returns the value that the key had before, and where. A
-// lookup for a batch comes with that batch's width.
+// Takes a request to the key's leaf, and returns the value that the key had before, and where.
 inline fn Handle.call(
   edit self,
   text: Str,
   request: Request,
-  batch_width: Size = 0,
+  caller: Caller = :single_call,
 ) -> (Int?, Hint) {
   // It asks until a leaf serves it, and never again, so the request is carried out just once.
   claim before Slots.serve(_, map, _, probe, _, asked) {
@@ -29,16 +28,10 @@ inline fn Handle.call(
   var hint = @hints.get(hash) else Hint { slot: @routes.slot_of(key), spot: Spot.unknown() }
   loop {
     slot = hint.slot
-    match Slots.serve(
-      slot,
-      @map,
-      @pacer.before_call(slot, batch_width > 0),
-      key,
-      hint.spot,
-      request,
-    ) {
+    event = @pacer.before_call(slot, caller)
+    match Slots.serve(slot, @map, event, key, hint.spot, request) {
       :served(Outcome { previous, found }, pressure, hold_ended) => {
-        @pacer.after_call(slot, key, hold_ended, batch_width >= wide_batch)
+        @pacer.after_call(slot, key, hold_ended, caller)
         if found is some(spot) { @hints.remember(hash, Hint { slot, spot }) }
         reshaping.relieve(slot, key, pressure)
         return (previous, Hint { slot, spot: found else hint.spot })

@@ -6,11 +6,11 @@ part of splitmap
 // work while others can still get in, and it scores the batch's waits.
 inline fn Handle.look_up(edit self, batch: Batch) -> List<Hint> {
   keys = batches.keys_of(batch)
-  width = batches.width_of(batch)
+  caller = Caller.for_batch(batches.width_of(batch))
   var hints = List<Hint>(), timer = LookupTimer {}
   hints.reserve(keys.size)
   for key in keys {
-    hints.push(@call(key, :get, width).1)
+    hints.push(@call(key, :get, caller).1)
     if not timer.keeps_up(hints.size) { break }
   }
 

@@ -9,11 +9,22 @@
 import ../keys { Probe, Span }
 
 // A read that copies fewer blocks than this is short, and takes breaks in place of turns.
-pub const wide_read = 32
+const least_wide_read = 32
 
 // A batch that's narrower than this is over before those who wait for its locks fall asleep, so it
 // takes breaks in place of turns.
-pub const wide_batch = 32
+const least_wide_batch = 32
+
+pub fn is_wide_read(blocks: Int) -> Bool { blocks >= least_wide_read }
+
+pub fn is_wide_batch(width: Size) -> Bool { width >= least_wide_batch }
+
+// Who a lookup or an update is for. A batch looks up each of its keys before it takes its locks.
+pub type Caller = single_call | narrow_batch | wide_batch
+
+pub fn Caller.for_batch(width: Size) -> Caller {
+  if is_wide_batch(width) { :wide_batch } else { :narrow_batch }
+}
 
 // Copying a block takes about a twentieth of this.
 pub const most_micros_per_block = 2
@@ -95,9 +106,9 @@ pub fn Holds.note_batch(edit self, width: Size, now: Int) -> Bool {
 // Notes a call whose thread last looked at the clock before a read `ended`, and returns for how
 // many more calls it should watch the clock. Unless it looked as it arrived, it may not have waited
 // at all, and that read may even have been its own.
-pub fn Holds.note_call(edit self, look: Look, key: Probe, is_for_wide_batch: Bool) -> Int {
+pub fn Holds.note_call(edit self, look: Look, key: Probe, caller: Caller) -> Int {
   // Wide batches that paused for each other would get less done than one alone.
-  if @is_batch and is_for_wide_batch { return 0 }
+  if @is_batch and caller is :wide_batch { return 0 }
   if not look.is_arrival { return @blocks }
   if @is_batch {
     @batch_turns = turns_per_holdup
