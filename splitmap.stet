@@ -62,9 +62,9 @@ internal locked port Slots = Slot {
   measure,
   note_call,
   are_reads_in_the_way,
-  note_start,
-  note_hold,
-  note_batch,
+  note_read_start,
+  note_wide_read,
+  note_wide_batch,
   ask_for_breaks,
   are_breaks_asked_of,
   note_short_hold,

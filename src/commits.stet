@@ -84,7 +84,7 @@ inline fn commit(map: MapId, batch: Batch, held: [Int], stops: [Stop]) -> (Verdi
   now = Clock.monotonic_micros()
   var pause: Pause? = none
   for slot in held {
-    if Slots.note_batch(slot, width, now) { pause = Pause.after_batch(width, start, now) }
+    if Slots.note_wide_batch(slot, width, now) { pause = Pause.after_batch(width, start, now) }
   }
 
   (verdict, pause)

@@ -56,7 +56,7 @@ fn Pacer.weigh_against(edit self, holder: Holder, slot: Int, is_strained: Bool) 
     Slots.ask_for_breaks(slot, holder, @watch.look.micros)
   }
 
-  @habits.note_timed_call(holder)
+  @habits.count_timed_call(holder)
 }
 
 // Follows a call for `key`, at a leaf whose last wide hold may have held it up. If so, such holds
@@ -76,7 +76,7 @@ pub inline fn Pacer.after_call(
 
 // Follows a hold that has let go of its locks, and takes any break that's `due`.
 pub inline fn Pacer.give_way(edit self, holder: Holder, due: Pause?) {
-  @habits.note_hold(holder)
+  @habits.count_hold(holder)
   if due is some(pause) and @habits.takes_breaks(holder) { pause.sit_out() }
 }
 

@@ -123,7 +123,7 @@ inline fn share_or_copy(map: MapId, span: Span, path: [Int], event: Event?, arri
     began = Clock.monotonic_micros()
     Copies { blocks, pressures } = try check_and_copy(map, span, path, event)
     (width, now) = (blocks.size, Clock.monotonic_micros())
-    for slot in path { Slots.note_hold(slot, span, width, now) }
+    for slot in path { Slots.note_wide_read(slot, span, width, now) }
     snapshot = snapshots.of(blocks, span)
     (turn, pause) = Slots.offer(root_slot, Reading.new(span, snapshot), width, began, now)
     :taken(snapshot, pressures, turn, pause)
@@ -138,8 +138,8 @@ inline fn is_in_the_way(span: Span, path: [Int]) -> Bool {
 // A read that stands alone isn't worth a write to a cache line that each leaf's callers read.
 inline fn note_if_back_to_back(span: Span, path: [Int], blocks: Size) {
   now = Clock.monotonic_micros()
-  if not Slots.note_start(path[0], blocks, now) { return }
-  for slot in path { Slots.note_hold(slot, span, blocks, now) }
+  if not Slots.note_read_start(path[0], blocks, now) { return }
+  for slot in path { Slots.note_wide_read(slot, span, blocks, now) }
 }
 
 fn check_and_copy(map: MapId, span: Span, path: [Int], event: Event?) -> Copies? {

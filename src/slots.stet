@@ -161,18 +161,18 @@ pub fn Slot.note_call(
   (calls_to_watch, leaf.record(if @holds.was_needless(look, key) { :waited } else { none }))
 }
 
-pub fn Slot.are_reads_in_the_way(self, _slot: Int) -> Bool { @holds.are_in_the_way() }
+pub fn Slot.are_reads_in_the_way(self, _slot: Int) -> Bool { @holds.are_reads_in_the_way() }
 
-pub fn Slot.note_start(edit self, _slot: Int, blocks: Size, now: Int) -> Bool {
-  @holds.note_start(blocks, now)
+pub fn Slot.note_read_start(edit self, _slot: Int, blocks: Size, now: Int) -> Bool {
+  @holds.note_read_start(blocks, now)
 }
 
-pub fn Slot.note_hold(edit self, _slot: Int, span: Span, blocks: Size, now: Int) {
-  @holds.note_hold(span, blocks, now)
+pub fn Slot.note_wide_read(edit self, _slot: Int, span: Span, blocks: Size, now: Int) {
+  @holds.note_wide_read(span, blocks, now)
 }
 
-pub fn Slot.note_batch(edit self, _slot: Int, width: Size, now: Int) -> Bool {
-  @holds.note_batch(width, now)
+pub fn Slot.note_wide_batch(edit self, _slot: Int, width: Size, now: Int) -> Bool {
+  @holds.note_wide_batch(width, now)
 }
 
 pub fn Slot.ask_for_breaks(edit self, _slot: Int, holder: Holder, now: Int) {
@@ -184,7 +184,7 @@ pub fn Slot.are_breaks_asked_of(self, _slot: Int, holder: Holder) -> Bool {
 }
 
 pub fn Slot.note_short_hold(edit self, _slot: Int, holder: Holder, now: Int) -> Pause? {
-  @breaks.note_hold(holder, now)
+  @breaks.note_short_hold(holder, now)
 }
 
 pub fn Slot.queue(self, _slot: Int, span: Span) -> (Int, Pause?) { @turns.queue(span) }

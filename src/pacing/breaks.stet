@@ -34,7 +34,7 @@ pub fn Breaks.ask(edit self, holder: Holder, now: Int) {
 pub fn Breaks.are_asked_of(self, holder: Holder) -> Bool { @asked_until[Int(holder)] is not none }
 
 // Notes a short hold that ends `now`, and returns the rest of any break that it should take.
-pub fn Breaks.note_hold(edit self, holder: Holder, now: Int) -> Pause? {
+pub fn Breaks.note_short_hold(edit self, holder: Holder, now: Int) -> Pause? {
   // A break is only taken on request, and never runs into the next cycle's working time.
   claim if result is some(pause) {
     (old self).are_asked_of(holder)
@@ -69,11 +69,11 @@ pub fn Habits.new() -> Habits { Habits {} }
 
 pub fn Habits.takes_breaks(self, holder: Holder) -> Bool { @leads[Int(holder)] < 0 }
 
-pub fn Habits.note_timed_call(edit self, holder: Holder) {
+pub fn Habits.count_timed_call(edit self, holder: Holder) {
   @leads[Int(holder)] = min(@leads[Int(holder)] + 1, most_lead)
 }
 
-pub fn Habits.note_hold(edit self, holder: Holder) {
+pub fn Habits.count_hold(edit self, holder: Holder) {
   @leads[Int(holder)] = max(@leads[Int(holder)] - 1, -most_lead)
 }
 

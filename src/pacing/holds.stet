@@ -1,10 +1,9 @@
 // Finding out whether wide reads or wide batches are in the way of other calls.
 //
-// A read can't see who's waiting for its locks, so the calls that waited have to say so. When wide
-// reads of a slot follow each other closely, it tells its callers when the last one ended, and a
-// call that had arrived by then was held up. Reading the clock on every call would slow the
-// counting, so a handle only does that for a while after it has come upon such a read. A wide
-// batch tells a slot's callers when it ended in the same way.
+// A slot tells its callers when its last wide hold ended, and a call that had arrived by then was
+// held up. It's told of every wide batch, but only of the wide reads that follow another closely or
+// take a turn. Reading the clock on every call would slow the counting, so a handle only does that
+// for a while after it has come upon such a hold.
 
 import ../keys { Probe, Span }
 
@@ -29,13 +28,13 @@ pub fn Caller.for_batch(width: Size) -> Caller {
 // Copying a block takes about a twentieth of this.
 pub const most_micros_per_block = 2
 
-// A handle that was held up watches the clock for this many calls for each block of that read. That
-// has to outlast the pause before the next one.
-const calls_watched_per_block = 8
+// A handle that was held up watches the clock for this many calls for each block of that read, or
+// each key of that batch's width. That has to outlast the pause before the next one.
+const calls_watched_per_unit = 8
 
-// One call that's held up makes this many wide reads of its leaf take turns, since a thread that's
-// counting may happen to miss a few of them. If the read didn't want its key, it's just one, since
-// the leaf is about to split.
+// One call that's held up makes this many wide holds of that kind take turns at its leaf, since a
+// thread that's counting may happen to miss a few of them. If it was a read that didn't want its
+// key, it's just one, since the leaf is about to split.
 const turns_per_holdup = 4
 
 // When a thread last read the clock, and whether that was as its current call arrived.
@@ -63,63 +62,76 @@ pub inline fn Watch.keep_up_for(edit self, calls: Int) {
   @calls_to_watch = max(@calls_to_watch, calls)
 }
 
-// Every call reads `ended`, so it comes last, next to the rest of what they read in a slot.
+type WideHold = read(span: Span, blocks: Size) | batch(width: Size)
+
+// About how long it lasted. A batch takes about as long over a key as a read does over a block.
+fn WideHold.units(self) -> Size {
+  match self {
+    :read(_, blocks) => blocks
+    :batch(width) => width
+  }
+}
+
+// What one slot knows of its wide holds. Every call reads `ended`, so it comes last, next to the
+// rest of what they read in a slot.
 pub type Holds {
   // A wide read that starts at this slot, and ends before this time, has followed another closely.
   recent_until: Int = 0,
-  // How many more wide reads have to take turns.
-  turns: Size = 0,
-  // The same, of wide batches.
+  // How many more wide reads, and wide batches, have to take turns.
+  read_turns: Size = 0,
   batch_turns: Size = 0,
-  // The last wide batch at this slot, or wide read that followed another closely or took a turn.
-  is_batch: Bool = false,
-  span: Span = Span.everything(),
-  blocks: Size = 0,
+  // The last one that callers are to be told of, and when that let go of its locks.
+  last: WideHold? = none,
   pub readonly ended: Int = 0,
 }
 
 pub fn Holds.new() -> Holds { Holds {} }
 
-pub fn Holds.are_in_the_way(self) -> Bool { @turns > 0 }
+pub fn Holds.are_reads_in_the_way(self) -> Bool { @read_turns > 0 }
 
 // Notes a wide read that starts at this slot, and returns whether it closely follows another.
-pub fn Holds.note_start(edit self, blocks: Size, now: Int) -> Bool {
+pub fn Holds.note_read_start(edit self, blocks: Size, now: Int) -> Bool {
   follows_closely = now < @recent_until
   @recent_until = max(@recent_until, now + most_micros_per_block * blocks)
   follows_closely
 }
 
 // Notes a wide read that callers are to be told of.
-pub fn Holds.note_hold(edit self, span: Span, blocks: Size, now: Int) {
-  (@is_batch, @span, @blocks, @ended) = (false, span, blocks, now)
-  if @turns > 0 { @turns -= 1 }
+pub fn Holds.note_wide_read(edit self, span: Span, blocks: Size, now: Int) {
+  @last = :read(span, blocks)
+  @ended = now
+  if @read_turns > 0 { @read_turns -= 1 }
 }
 
-// Notes a wide batch that callers are to be told of, and returns whether it has to take a turn.
-pub fn Holds.note_batch(edit self, width: Size, now: Int) -> Bool {
-  (@is_batch, @span, @blocks, @ended) = (true, Span.everything(), width, now)
+// Notes a wide batch, and returns whether it has to take a turn.
+pub fn Holds.note_wide_batch(edit self, width: Size, now: Int) -> Bool {
+  @last = :batch(width)
+  @ended = now
   if @batch_turns == 0 { return false }
   @batch_turns -= 1
   true
 }
 
-// Notes a call whose thread last looked at the clock before a read `ended`, and returns for how
+// Notes a call whose thread last looked at the clock before a hold `ended`, and returns for how
 // many more calls it should watch the clock. Unless it looked as it arrived, it may not have waited
-// at all, and that read may even have been its own.
+// at all, and that hold may even have been its own.
 pub fn Holds.note_call(edit self, look: Look, key: Probe, caller: Caller) -> Int {
+  last = @last else return 0
+
   // Wide batches that paused for each other would get less done than one alone.
-  if @is_batch and caller is :wide_batch { return 0 }
-  if not look.is_arrival { return @blocks }
-  if @is_batch {
-    @batch_turns = turns_per_holdup
-  } else {
-    @turns = if @was_needless(look, key) { max(@turns, 1) } else { turns_per_holdup }
+  if last is :batch(_) and caller is :wide_batch { return 0 }
+  if not look.is_arrival { return last.units() }
+  match last {
+    :read(_, _) if @was_needless(look, key) => @read_turns = max(@read_turns, 1)
+    :read(_, _) => @read_turns = turns_per_holdup
+    :batch(_) => @batch_turns = turns_per_holdup
   }
 
-  calls_watched_per_block * @blocks
+  calls_watched_per_unit * last.units()
 }
 
-// Whether such a call waited just because its key shares a leaf with the keys that were read.
+// Whether such a call waited just because its key shares a leaf with the keys that were read. A
+// batch's keys aren't kept, and may be anywhere in the leaf, so no wait for one counts as needless.
 pub fn Holds.was_needless(self, look: Look, key: Probe) -> Bool {
-  look.is_arrival and not @span.has(key)
+  look.is_arrival and @last is some(:read(span, _)) and not span.has(key)
 }
