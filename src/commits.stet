@@ -7,8 +7,7 @@ import ../splitmap { Slots }
 import ./batches { Batch, Verdict, keys_of }
 import ./hints { Hint }
 import ./keys { Probe }
-import ./pacing { Pacer }
-import ./pacing/holds { is_wide_batch }
+import ./pacing { BatchHold, Pacer }
 import ./pacing/turns { Pause }
 import ./routes { root_slot }
 import ./sections { Outcome, Request, Spot }
@@ -45,49 +44,41 @@ pub fn apply(map: MapId, batch: Batch, hints: [Hint], edit pacer: Pacer) -> Verd
   claim batches.run.calls.size == 1
   claim last batches.run returned worked_out and identical(worked_out, result)
 
-  (verdict, pause) = apply_along(map, batch, Path.of(hints)) else apply_anywhere(map, batch, hints)
-  if not is_wide_batch(batches.width_of(batch)) {
-    pacer.give_way(:batch, pause)
-  } else if pause is some(owed) {
-    owed.sit_out()
-  }
-
+  (verdict, pause) = apply_along(map, batch, Path.of(hints), edit pacer)
+    else apply_anywhere(map, batch, hints, edit pacer)
+  if pause is some(owed) { owed.sit_out() }
   verdict
 }
 
 // No claim can see an `atomic` block, so each of these two has a function to itself.
-fn apply_along(map: MapId, batch: Batch, path: Path) -> (Verdict, Pause?)? {
+fn apply_along(map: MapId, batch: Batch, path: Path, edit pacer: Pacer) -> (Verdict, Pause?)? {
   held = path.slots[..]  // The proof that each slot is held needs this to be a local.
-  atomic Slots[..held] { commit(map, batch, held, path.stops) }
+  atomic Slots[..held] { commit(map, batch, held, path.stops, edit pacer) }
 }
 
-fn apply_anywhere(map: MapId, batch: Batch, hints: [Hint]) -> (Verdict, Pause?) {
+fn apply_anywhere(map: MapId, batch: Batch, hints: [Hint], edit pacer: Pacer) -> (Verdict, Pause?) {
   atomic Slots {
     routes = Slots.routes(root_slot)
     path = Path.of(List.filled_by(hints.size, at => {
       Hint { ..hints[at], slot: routes.slot_of(key_at(batch, at)) }
     }))
 
-    commit(map, batch, path.slots, path.stops)
+    commit(map, batch, path.slots, path.stops, edit pacer)
       else panic("the current tree leads to each key's leaf")
   }
 }
 
-// A wide batch has to pause afterwards if such batches have held up a call at one of its leaves.
-// A narrow one may be due a break.
-inline fn commit(map: MapId, batch: Batch, held: [Int], stops: [Stop]) -> (Verdict, Pause?)? {
-  width = batches.width_of(batch)
-  began = if is_wide_batch(width) { some(Clock.monotonic_micros()) } else { none }
+// Returns the verdict, and any pause that the batch owes to the calls that it's in the way of.
+inline fn commit(
+  map: MapId,
+  batch: Batch,
+  held: [Int],
+  stops: [Stop],
+  edit pacer: Pacer,
+) -> (Verdict, Pause?)? {
+  hold = BatchHold.begin(batches.width_of(batch))
   verdict = try read_and_write(map, batch, held, stops)
-  start = began else return (verdict, pacing.break_after(:batch, held))
-
-  now = Clock.monotonic_micros()
-  var pause: Pause? = none
-  for slot in held {
-    if Slots.note_wide_batch(slot, width, now) { pause = Pause.after_batch(width, start, now) }
-  }
-
-  (verdict, pause)
+  (verdict, pacer.end_batch(hold, held))
 }
 
 // Returns none, and changes nothing, if a key isn't in the leaf that the path has for it.

@@ -14,9 +14,9 @@
 // Those timed calls also score the leaf, which is what makes it split or join.
 
 import ../splitmap { Slots }
-import ./keys { Probe }
+import ./keys { Probe, Span }
 import ./pacing/breaks { Habits, Holder, Strain }
-import ./pacing/holds { Caller, Watch }
+import ./pacing/holds { Caller, Watch, is_wide_batch, is_wide_read }
 import ./pacing/turns { Pause }
 import ./pacing/waits { Sampler }
 import ./reshaping
@@ -74,18 +74,65 @@ pub inline fn Pacer.after_call(
   reshaping.relieve(slot, key, pressure)
 }
 
-// Follows a hold that has let go of its locks, and takes any break that's `due`.
-pub inline fn Pacer.give_way(edit self, holder: Holder, due: Pause?) {
-  @habits.count_hold(holder)
-  if due is some(pause) and @habits.takes_breaks(holder) { pause.sit_out() }
+// The rest is called with the locks of the slots in `held`. A pause that's returned is to be sat
+// out once those have been let go.
+
+// Whether a read of `span` has to take a turn, which scans.stet then does.
+pub inline fn is_read_in_the_way(span: Span, held: [Int]) -> Bool {
+  held.any(slot => Slots.are_reads_in_the_way(slot))
+    and is_wide_read(held.sum(slot => Slots.width(slot, span)))
 }
 
-// Returns the break that's due after a short hold of these slots, which are still held.
-pub inline fn break_after(holder: Holder, held: [Int]) -> Pause? {
+// Ends a read that needed no turn and has copied `blocks`, and returns any break that it owes.
+pub inline fn Pacer.end_read(edit self, span: Span, blocks: Size, held: [Int]) -> Pause? {
+  @habits.count_hold(:read)
+  if not is_wide_read(blocks) { return @break_after(:read, held) }
+
+  // A read that stands alone isn't worth a write to a cache line that each leaf's callers read.
+  now = Clock.monotonic_micros()
+  if Slots.note_read_start(held[0], blocks, now) {
+    for slot in held { Slots.note_wide_read(slot, span, blocks, now) }
+  }
+
+  none
+}
+
+// A batch that has just taken its locks. Only a wide one is timed.
+pub type BatchHold = narrow | wide(width: Size, began: Int)
+
+pub inline fn BatchHold.begin(width: Size) -> BatchHold {
+  if is_wide_batch(width) { :wide(width, began: Clock.monotonic_micros()) } else { :narrow }
+}
+
+// Ends a batch, whether it took effect or failed, and returns any pause that it owes.
+pub inline fn Pacer.end_batch(edit self, hold: BatchHold, held: [Int]) -> Pause? {
+  match hold {
+    :narrow => {
+      @habits.count_hold(:batch)
+      @break_after(:batch, held)
+    }
+    :wide(width, began) => turn_after_batch(width, began, held)
+  }
+}
+
+// A wide batch takes a turn if such batches have held up a call at one of its leaves.
+inline fn turn_after_batch(width: Size, began: Int, held: [Int]) -> Pause? {
+  now = Clock.monotonic_micros()
+  var pause: Pause? = none
+  for slot in held {
+    if Slots.note_wide_batch(slot, width, now) { pause = Pause.after_batch(width, began, now) }
+  }
+
+  pause
+}
+
+// A short hold takes a break if one of its leaves has been asked for breaks, unless this thread is
+// the kind that asks.
+inline fn Pacer.break_after(self, holder: Holder, held: [Int]) -> Pause? {
   for slot in held {
     if Slots.are_breaks_asked_of(slot, holder)
         and Slots.note_short_hold(slot, holder, Clock.monotonic_micros()) is some(pause) {
-      return pause
+      return if @habits.takes_breaks(holder) { pause } else { none }
     }
   }
 

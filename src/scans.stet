@@ -4,7 +4,6 @@ import ../splitmap { Slots }
 import ./blocks { Block, any_holds, are_in_order, overhang_only_at_ends }
 import ./keys { Span }
 import ./pacing { Pacer }
-import ./pacing/holds { is_wide_read }
 import ./pacing/turns { Pause }
 import ./reshaping
 import ./routes { root_slot }
@@ -40,10 +39,10 @@ pub fn try_read(map: MapId, span: Span, path: [Int], edit pacer: Pacer) -> Snaps
   }
 
   event = if path is [only] { pacer.arrive_at(only) } else { some(Event.scanned_with_others) }
-  match copy_at_once(map, span, path, event) {
+  match copy_at_once(map, span, path, event, edit pacer) {
     :copied(Copies { blocks, pressures }, pause) => {
       relieve(span, path, pressures)
-      pacer.give_way(:read, pause)
+      if pause is some(owed) { owed.sit_out() }
       snapshots.of(blocks, span)
     }
     :moved => none
@@ -88,18 +87,20 @@ fn relieve(span: Span, path: [Int], pressures: [Pressure]) {
 }
 
 // No claim can see an `atomic` block, so each of these two has a function to itself.
-inline fn copy_at_once(map: MapId, span: Span, path: [Int], event: Event?) -> Attempt {
+inline fn copy_at_once(
+  map: MapId,
+  span: Span,
+  path: [Int],
+  event: Event?,
+  edit pacer: Pacer,
+) -> Attempt {
   claim never uses Slots.scan except [check_and_copy]
 
   atomic Slots[..path] {
-    if is_in_the_way(span, path) { return :in_the_way }
+    if pacing.is_read_in_the_way(span, path) { return :in_the_way }
     copies = check_and_copy(map, span, path, event) else return :moved
-    if not is_wide_read(copies.blocks.size) {
-      return :copied(copies, pacing.break_after(:read, path))
-    }
-
-    note_if_back_to_back(span, path, copies.blocks.size)
-    :copied(copies, none)
+    pause = pacer.end_read(span, copies.blocks.size, path)
+    :copied(copies, pause)
   }
 }
 
@@ -128,18 +129,6 @@ inline fn share_or_copy(map: MapId, span: Span, path: [Int], event: Event?, arri
     (turn, pause) = Slots.offer(root_slot, Reading.new(span, snapshot), width, began, now)
     :taken(snapshot, pressures, turn, pause)
   }
-}
-
-inline fn is_in_the_way(span: Span, path: [Int]) -> Bool {
-  path.any(slot => Slots.are_reads_in_the_way(slot))
-    and is_wide_read(path.sum(slot => Slots.width(slot, span)))
-}
-
-// A read that stands alone isn't worth a write to a cache line that each leaf's callers read.
-inline fn note_if_back_to_back(span: Span, path: [Int], blocks: Size) {
-  now = Clock.monotonic_micros()
-  if not Slots.note_read_start(path[0], blocks, now) { return }
-  for slot in path { Slots.note_wide_read(slot, span, blocks, now) }
 }
 
 fn check_and_copy(map: MapId, span: Span, path: [Int], event: Event?) -> Copies? {
