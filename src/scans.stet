@@ -4,7 +4,7 @@ import ../splitmap { Slots }
 import ./blocks { Block, any_holds, are_in_order, overhang_only_at_ends }
 import ./keys { Span }
 import ./pacing { Pacer }
-import ./pacing/turns { Pause }
+import ./pacing/turns { Pause, TurnNumber }
 import ./reshaping
 import ./routes { root_slot }
 import ./slots { MapId }
@@ -17,7 +17,7 @@ data Copies { blocks: List<Block>, pressures: List<Pressure> }
 type Attempt = copied(Copies, Pause?) | moved | in_the_way
 
 // A read that takes a turn either shares another's snapshot, or makes its own and has to pause.
-type Turn = shared(Snapshot) | taken(Snapshot, List<Pressure>, Int, Pause)
+type Turn = shared(Snapshot) | taken(Snapshot, List<Pressure>, TurnNumber, Pause)
 
 // Reads `span` from the leaves in `path`, while holding all of their locks. Returns none, without
 // reading any entry, if those aren't the span's leaves any more, or aren't in `map`.
@@ -105,7 +105,13 @@ inline fn copy_at_once(
 }
 
 // This holds the root too, so a turn that's numbered after a call has queued also began after it.
-inline fn share_or_copy(map: MapId, span: Span, path: [Int], event: Event?, arrived: Int) -> Turn? {
+inline fn share_or_copy(
+  map: MapId,
+  span: Span,
+  path: [Int],
+  event: Event?,
+  arrived: TurnNumber,
+) -> Turn? {
   proved require span.ends_after(span.low.bytes())
   claim never uses Slots.scan except [check_and_copy]
 

@@ -9,7 +9,7 @@ import ./keys { Probe, Span }
 import ./leaves { Excerpt, Leaf, are_halves_of }
 import ./pacing/breaks { Breaks, Holder }
 import ./pacing/holds { Caller, Holds, Look }
-import ./pacing/turns { Pause, Turns }
+import ./pacing/turns { Pause, TurnNumber, Turns }
 import ./routes { Routes, first_leaf_slot, root_slot }
 import ./sections { Outcome, Request, Spot, Stretch, value_after }
 import ./snapshots { Reading }
@@ -39,9 +39,9 @@ pub type Slot {
   claim every method except [split, install, retire, absorb] { @leaf?.span == old @leaf?.span }
 
 // `retry` means that the leaf which the caller was routed to has retired or given up the key, or
-// isn't in the caller's map. One that's served also learns when a wide read or batch last let
-// go of the leaf.
-pub type Reply = retry | served(Outcome, Pressure, Int)
+// isn't in the caller's map. One that's served also learns when a wide read or batch last let go of
+// the leaf, in the clock's microseconds.
+pub type Reply = retry | served(outcome: Outcome, pressure: Pressure, wide_hold_ended: Int)
 
 // Returns the slots of an empty map.
 pub fn new(tuning: Tuning) -> List<Slot> {
@@ -110,7 +110,7 @@ pub inline fn Slot.serve(
 
   edit leaf = @leaf else return :retry
   if @map != map or not leaf.span.has(key) { return :retry }
-  :served(leaf.serve(key, guess, request), leaf.record(event), @holds.ended)
+  :served(leaf.serve(key, guess, request), leaf.record(event), wide_hold_ended: @holds.ended)
 }
 
 // Returns the keys that this slot's leaf is for, or none if it has retired.
@@ -187,9 +187,9 @@ pub fn Slot.note_short_hold(edit self, _slot: Int, holder: Holder, now: Int) -> 
   @breaks.note_short_hold(holder, now)
 }
 
-pub fn Slot.queue(self, _slot: Int, span: Span) -> (Int, Pause?) { @turns.queue(span) }
+pub fn Slot.queue(self, _slot: Int, span: Span) -> (TurnNumber, Pause?) { @turns.queue(span) }
 
-pub fn Slot.reading_since(self, _slot: Int, arrived: Int, span: Span) -> Reading? {
+pub fn Slot.reading_since(self, _slot: Int, arrived: TurnNumber, span: Span) -> Reading? {
   @turns.reading_since(arrived, span)
 }
 
@@ -200,11 +200,11 @@ pub fn Slot.offer(
   blocks: Size,
   began: Int,
   now: Int,
-) -> (Int, Pause) {
+) -> (TurnNumber, Pause) {
   @turns.offer(reading, blocks, began, now)
 }
 
-pub fn Slot.withdraw(edit self, _slot: Int, turn: Int) { @turns.withdraw(turn) }
+pub fn Slot.withdraw(edit self, _slot: Int, turn: TurnNumber) { @turns.withdraw(turn) }
 
 pub fn Slot.size(self, _slot: Int) -> Int? { @leaf?.entries.size() }
 

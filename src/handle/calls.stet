@@ -30,8 +30,8 @@ inline fn Handle.call(
     slot = hint.slot
     event = @pacer.before_call(slot, caller)
     match Slots.serve(slot, @map, event, key, hint.spot, request) {
-      :served(Outcome { previous, found }, pressure, hold_ended) => {
-        @pacer.after_call(slot, key, hold_ended, caller)
+      :served(Outcome { previous, found }, pressure, wide_hold_ended) => {
+        @pacer.after_call(slot, key, wide_hold_ended, caller)
         if found is some(spot) { @hints.remember(hash, Hint { slot, spot }) }
         reshaping.relieve(slot, key, pressure)
         return (previous, Hint { slot, spot: found else hint.spot })

@@ -23,17 +23,21 @@ const most_wake_micros = 1000
 // and its editor should still finish one every millisecond.
 const most_wake_micros_per_block = 16
 
+// The rest of a turn, or of a break, in the clock's microseconds.
 pub data Pause { start: Int, micros: Int }
 
-// What a read offers to others while it pauses. Turns are numbered in the order that they're taken.
-type Offer { turn: Int, pause: Pause, reading: Reading }
+// Reads' turns are numbered from 1, in the order that they're taken.
+pub type TurnNumber = Int
+
+// What a read offers to others while it pauses.
+type Offer { turn: TurnNumber, pause: Pause, reading: Reading }
 
 spec fn Offer.is_in(self, offers: [Offer]) -> Bool {
   any other in offers { identical(other, self) }
 }
 
 pub type Turns {
-  taken: Int = 0,
+  taken: TurnNumber = 0,
   offers: List<Offer> = [],
   wake_micros: Int = 0,
   paused_until: Int = 0,
@@ -43,7 +47,7 @@ pub type Turns {
 pub fn Turns.new() -> Turns { Turns {} }
 
 // Returns the number of the last turn so far, and any pause that follows a read of `span`.
-pub fn Turns.queue(self, span: Span) -> (Int, Pause?) {
+pub fn Turns.queue(self, span: Span) -> (TurnNumber, Pause?) {
   // Nothing that's been read by now can be shared with a caller who has this number.
   claim @reading_since(result.0, span) is none
 
@@ -51,7 +55,7 @@ pub fn Turns.queue(self, span: Span) -> (Int, Pause?) {
 }
 
 // Returns a reading of `span` from a later turn than `arrived`, if one is on offer.
-pub fn Turns.reading_since(self, arrived: Int, span: Span) -> Reading? {
+pub fn Turns.reading_since(self, arrived: TurnNumber, span: Span) -> Reading? {
   claim if result is some(reading) {
     reading.span == span
       and any offer in @offers { offer.turn > arrived and identical(offer.reading, reading) }
@@ -67,7 +71,7 @@ pub fn Turns.offer(
   blocks: Size,
   began: Int,
   now: Int,
-) -> (Int, Pause) {
+) -> (TurnNumber, Pause) {
   claim result.0 == @taken and @taken == old @taken + 1
   claim every offer in @offers {
     offer.is_in(old @offers) or (offer.turn == @taken and identical(offer.reading, reading))
@@ -91,7 +95,7 @@ pub fn Turns.offer(
 }
 
 // Lets go of a turn's reading, so that the map doesn't keep a snapshot that nobody wants.
-pub fn Turns.withdraw(edit self, turn: Int) {
+pub fn Turns.withdraw(edit self, turn: TurnNumber) {
   claim @taken == old @taken and every offer in @offers { offer.is_in(old @offers) }
 
   @offers.retain(offer => offer.turn != turn)
