@@ -7,10 +7,12 @@
 //         _ = words.add("heron", 1)
 //       })
 //     }
+//
+// This file has the calls that a user makes. Its parts carry them out.
 
 pub module
 
-part src/handle/calls, src/handle/lookups, src/handle/reads
+part src/handle/calls, src/handle/lookups, src/handle/reads, src/port
 
 import ./src/batches
 import ./src/commits
@@ -44,54 +46,6 @@ pub type BlockCapacity = sections.BlockCapacity
 
 // Provide this around the call that starts the threads. The map lasts until the `with` ends.
 pub port SplitMap {}
-
-// The map's locks. This is here so that a caller can write `uses splitmap.Slots, Clock`, though
-// only this package can call it.
-internal locked port Slots = Slot {
-  map_id,
-  identify,
-  routes,
-  publish,
-  spare_slot,
-  knock,
-  serve,
-  span,
-  prefetch,
-  scan,
-  width,
-  measure,
-  note_call,
-  are_reads_in_the_way,
-  note_read_start,
-  note_wide_read,
-  note_wide_batch,
-  ask_for_breaks,
-  are_breaks_asked_of,
-  note_short_hold,
-  queue,
-  reading_since,
-  offer,
-  withdraw,
-  size,
-  score,
-  reset_score,
-  age,
-  split,
-  install,
-  retire,
-  absorb,
-}
-
-// Nothing else returns, changes or moves an entry, so the claims on these functions cover every
-// call.
-claim never uses Slots.serve except [Handle.call, commits.apply]
-claim never uses Slots.scan except [scans.try_read]
-claim never uses Slots.reading_since except [scans.try_read]
-claim never uses Slots.offer except [scans.try_read]
-claim never uses Slots.split except [reshaping.split]
-claim never uses Slots.install except [reshaping.split]
-claim never uses Slots.retire except [reshaping.join]
-claim never uses Slots.absorb except [reshaping.join]
 
 // What `new` returns, for a `with` to make a map from.
 pub type NewMap { tuning: Tuning }

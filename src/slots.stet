@@ -1,8 +1,10 @@
 // All that threads share: a fixed list of slots, each behind its own lock.
 //
-// Each method is an operation of the `Slots` port, and runs with its slot's lock held. Its first
-// argument only picks the slot. The routing tree is in the same list as the leaves, so that one
-// `atomic` block can hold both.
+// Each method is an operation of the `Slots` port (port.stet), and runs with its slot's lock held.
+// Its first argument only picks the slot. The routing tree is in the same list as the leaves, so
+// that one `atomic` block can hold both.
+
+part pacing/operations
 
 import tasks
 import ./keys { Probe, Span }
@@ -18,15 +20,21 @@ import ./tuning { Event, Pressure, SampleGap, Tuning }
 // Tells a map from every other. Nothing waits on one: it's just the key that std never repeats.
 pub type MapId = tasks.Notify
 
-// The root slot has the `tree` and the `turns`. Any other has a leaf, or nothing once its leaf has
-// retired. All have the map's id, from when its first handle is made.
+// The root slot uses `tree` and `turns`, and the others use `breaks`, `holds` and `leaf`.
 pub type Slot {
   tuning: Tuning,
+  // The current routing tree.
   tree: Frozen<Routes>? = none,
+  // The wide reads that are pausing anywhere in the map, and the snapshots that they offer.
   turns: Turns = Turns.new(),
+  // Whether this slot's callers have asked its short holds for breaks.
   breaks: Breaks = Breaks.new(),
+  // Its last wide hold, and how many more have to take turns. Like `breaks`, this stays with the
+  // slot when its leaf retires.
   holds: Holds = Holds.new(),
+  // Every slot has the map's id, from when its first handle is made.
   map: MapId? = none,
+  // This is none while the slot is spare, as it is again once its leaf has retired.
   leaf: Leaf? = none,
 }
   claim every method { old @map is none or @map == old @map }
@@ -80,8 +88,33 @@ pub fn Slot.publish(edit self, _slot: Int, take routes: Routes) { @tree = Frozen
 
 pub fn Slot.spare_slot(self, slot: Int) -> Int? { @routes(slot).spare_slot(@tuning.max_leaves) }
 
-// This edits nothing, but says `edit` so that it waits for the same lock as `serve` does.
-pub fn Slot.knock(edit self, _slot: Int) -> SampleGap { @tuning.sample_every }
+// Returns the keys that this slot's leaf is for, or none if it has retired.
+pub fn Slot.span(self, _slot: Int) -> Span? {
+  claim result == @leaf?.span
+
+  @leaf?.span
+}
+
+pub fn Slot.size(self, _slot: Int) -> Int? { @leaf?.entries.size() }
+
+// Returns how many blocks a scan of `span` would copy.
+pub fn Slot.width(self, _slot: Int, span: Span) -> Int { @leaf?.entries.width_of(span) else 0 }
+
+// Counts some of the leaf's keys from the start of `span`, as far as the block that makes `wanted`.
+// Returns none if the leaf has retired or given up that start, or isn't in the caller's map.
+pub fn Slot.measure(self, _slot: Int, map: MapId, span: Span, wanted: Int) -> Stretch? {
+  claim (result is not none)
+    == (@map == map and @leaf is some(reached) and reached.span.covers(span.low.bytes()))
+
+  leaf = @leaf else return none
+  if @map != map or not leaf.span.has(span.low.probe()) { return none }
+  stretch = leaf.entries.measure(span, wanted)
+  Stretch { ..stretch, end: stretch.end else leaf.span.high }
+}
+
+pub fn Slot.prefetch(self, _slot: Int, span: Span) {
+  if @leaf is some(leaf) { leaf.entries.prefetch_for(span) }
+}
 
 // A call that wasn't timed has no event, and so doesn't write to the score's cache line.
 pub inline fn Slot.serve(
@@ -113,17 +146,6 @@ pub inline fn Slot.serve(
   :served(leaf.serve(key, guess, request), leaf.record(event), wide_hold_ended: @holds.ended)
 }
 
-// Returns the keys that this slot's leaf is for, or none if it has retired.
-pub fn Slot.span(self, _slot: Int) -> Span? {
-  claim result == @leaf?.span
-
-  @leaf?.span
-}
-
-pub fn Slot.prefetch(self, _slot: Int, span: Span) {
-  if @leaf is some(leaf) { leaf.entries.prefetch_for(span) }
-}
-
 // Returns copies of the leaf's blocks that `span` touches.
 pub fn Slot.scan(edit self, _slot: Int, event: Event?, span: Span) -> (Excerpt, Pressure) {
   claim old @leaf is some(was) and result.0.is_of(was, span)
@@ -131,82 +153,6 @@ pub fn Slot.scan(edit self, _slot: Int, event: Event?, span: Span) -> (Excerpt, 
   edit leaf = @leaf else panic("a scan checks its leaves, under the same locks")
   (leaf.excerpt(span), leaf.record(event))
 }
-
-// Returns how many blocks a scan of `span` would copy.
-pub fn Slot.width(self, _slot: Int, span: Span) -> Int { @leaf?.entries.width_of(span) else 0 }
-
-// Counts some of the leaf's keys from the start of `span`, as far as the block that makes `wanted`.
-// Returns none if the leaf has retired or given up that start, or isn't in the caller's map.
-pub fn Slot.measure(self, _slot: Int, map: MapId, span: Span, wanted: Int) -> Stretch? {
-  claim (result is not none)
-    == (@map == map and @leaf is some(reached) and reached.span.covers(span.low.bytes()))
-
-  leaf = @leaf else return none
-  if @map != map or not leaf.span.has(span.low.probe()) { return none }
-  stretch = leaf.entries.measure(span, wanted)
-  Stretch { ..stretch, end: stretch.end else leaf.span.high }
-}
-
-// A wait for a read of other keys is scored whether or not it was in the sample, so that the leaf
-// soon splits and the reads can stop pausing.
-pub fn Slot.note_call(
-  edit self,
-  _slot: Int,
-  look: Look,
-  key: Probe,
-  caller: Caller,
-) -> (Int, Pressure) {
-  calls_to_watch = @holds.note_call(look, key, caller)
-  edit leaf = @leaf else return (calls_to_watch, :steady)
-  (calls_to_watch, leaf.record(if @holds.was_needless(look, key) { :waited } else { none }))
-}
-
-pub fn Slot.are_reads_in_the_way(self, _slot: Int) -> Bool { @holds.are_reads_in_the_way() }
-
-pub fn Slot.note_read_start(edit self, _slot: Int, blocks: Size, now: Int) -> Bool {
-  @holds.note_read_start(blocks, now)
-}
-
-pub fn Slot.note_wide_read(edit self, _slot: Int, span: Span, blocks: Size, now: Int) {
-  @holds.note_wide_read(span, blocks, now)
-}
-
-pub fn Slot.note_wide_batch(edit self, _slot: Int, width: Size, now: Int) -> Bool {
-  @holds.note_wide_batch(width, now)
-}
-
-pub fn Slot.ask_for_breaks(edit self, _slot: Int, holder: Holder, now: Int) {
-  @breaks.ask(holder, now)
-}
-
-pub fn Slot.are_breaks_asked_of(self, _slot: Int, holder: Holder) -> Bool {
-  @breaks.are_asked_of(holder)
-}
-
-pub fn Slot.note_short_hold(edit self, _slot: Int, holder: Holder, now: Int) -> Pause? {
-  @breaks.note_short_hold(holder, now)
-}
-
-pub fn Slot.queue(self, _slot: Int, span: Span) -> (TurnNumber, Pause?) { @turns.queue(span) }
-
-pub fn Slot.reading_since(self, _slot: Int, arrived: TurnNumber, span: Span) -> Reading? {
-  @turns.reading_since(arrived, span)
-}
-
-pub fn Slot.offer(
-  edit self,
-  _slot: Int,
-  take reading: Reading,
-  blocks: Size,
-  began: Int,
-  now: Int,
-) -> (TurnNumber, Pause) {
-  @turns.offer(reading, blocks, began, now)
-}
-
-pub fn Slot.withdraw(edit self, _slot: Int, turn: TurnNumber) { @turns.withdraw(turn) }
-
-pub fn Slot.size(self, _slot: Int) -> Int? { @leaf?.entries.size() }
 
 pub fn Slot.score(self, _slot: Int) -> Int? { @leaf?.score() }
 
