@@ -1,8 +1,12 @@
 # splitmap
-An ordered map from text to Int that many threads use at once, as when they count words. Its keys are kept in separately locked leaves beneath a routing tree. A leaf splits where threads have to wait, and joins a neighbor when it's quiet or often scanned with others, so the locks follow the busy keys as they move.
+splitmap is an ordered map from text to Int that many threads can use at once. It's made for counting words from many transcripts while editors read alphabetical ranges of the counts.
 
-## Using it
-Add it with `stet add DIR local/splitmap`, and write `trusted` at the end of its line in your package.stet. Stet only lets a trusted package hold several locks at once, as a range read or a batch does. Otherwise it only reads the clock, and takes a unique id for each map from `tasks`.
+Its keys are divided among *leaves*, which each have a lock. A leaf splits where threads have to wait, and joins a neighbor when it's quiet or often read with others, so the locks follow the busy words as they move.
+
+## Counting words
+Add it to your package with `stet add DIR local/splitmap`, where DIR is this folder. That reports that it isn't trusted, until you write `trusted` at the end of its line in your package.stet. Stet only lets a trusted package hold several locks at once, as a range read or a batch does. Otherwise this one only reads the clock, and takes a unique id for each map from `tasks`.
+
+This program counts three transcripts on three threads, and then reads a range of the counts.
 
 ```stet
 import cores
@@ -21,26 +25,28 @@ fn main() {
   }
 }
 ```
-That prints `still 1`, `stood 2` and `tern 1`. Put the `with` around the call that starts the threads. A function that lists its ports writes `uses splitmap.Slots, Clock`, and the one that has the `with` lists `tasks` in place of `Slots`.
+That prints `still 1`, `stood 2` and `tern 1`.
 
-A handle belongs to the map whose `with` is nearest where it's made, so it can't be made outside a map. Any call on it under another map panics with "a handle was used under another map than its own", before it reads or changes an entry of either. That holds whether the other map is inside its own or comes after it. Back under its own map, it works as before. Snapshots and batches can be carried anywhere.
+The `with` makes the map, so put it around the call that starts the threads. Each thread makes a `Handle`, and keeps it for all of its calls. If your functions list their ports, those that use a handle write `uses splitmap.Slots, Clock`, and the one that has the `with` lists `tasks` in place of `Slots`.
 
+## The calls
 | Call on a handle | What it does |
 |-|-|
 | `get(key)` | Returns the value, or none. |
 | `put(key, value)`, `remove(key)` | Changes the key, and returns the value that it had. |
-| `add(key, amount)` | Adds in one step, and returns the sum. If that doesn't fit, it fails with `Overflow` and changes nothing. |
-| `range(start, end)` | Returns a snapshot of the keys from `start` up to but not including `end`, at one instant. Leave out `end` to read to the last key. |
-| `with_prefix(prefix)` | The same, for the keys that start with `prefix`. |
+| `add(key, amount)` | Adds in one step, and returns the sum. A new key starts from 0. If the sum doesn't fit, it fails with `Overflow` and changes nothing. |
+| `range(start, end)` | Returns a snapshot of the keys from `start` up to but not including `end`, at one instant. Leave out `end` to read to the last key. It's empty if `end` isn't after `start`. |
+| `with_prefix(prefix)` | Does the same for the keys that start with `prefix`. |
 | `range(start, end, limit)`, `with_prefix(prefix, limit)` | Returns a *page*: a snapshot of the first `limit` of those keys, or all of them if there are fewer. It's empty if `limit` is 0 or less. With no end, write `range(start, limit: 50)`. |
 | `apply(batch)` | Takes all of a batch's steps at one instant, or none of them. |
 
-A snapshot has `each(visit)`, `entries()` and `size()`. It holds no lock and never changes. `splitmap.shape()` lists the leaves, and `splitmap.new(splitmap.Tuning { … })` changes the scoring (src/tuning.stet).
+Keys are in the order of their UTF-8 bytes, so "Zebra" comes before "apple". The empty text is a key, and a key whose value returns to 0 stays in the map.
 
-The demo counts the words of some files, and lists those that start with a prefix. It ignores case, and a word is a run of letters with their accents, so "don't" counts as two. Σ, σ and ς are one letter, which is listed as ς where it's the last of several, and as σ elsewhere. But "ß" and "ss" stay apart, as "Maße" and "Masse" must, so "Straße" and "STRASSE" count as two words.
+A snapshot has `each(visit)`, `entries()` and `size()`. It holds no lock and never changes, so you can change the map while you walk through one. If `visit` fails, `each` stops and fails in the same way.
 
-    stet build demo/main.stet -o tmp/demo
-    tmp/demo sto demo/transcripts/*.txt
+A handle belongs to the map whose `with` is nearest where it's made, so it can't be made outside a map. Under any other map, even one inside its own, a call on it panics with "a handle was used under another map than its own", before it reads or changes an entry of either. Back under its own map, it works as before. Snapshots and batches can be carried anywhere.
+
+`splitmap.shape()` lists the leaves, and `splitmap.new(splitmap.Tuning { … })` changes when they split and join. Its fields are in src/tuning.stet.
 
 ## Reading page by page
 A page doesn't pay for the keys that come after it. To get the next one, start from the last key followed by the character U+0000, since no key can come between those two. This goes through the whole dictionary, two words at a time.
@@ -106,96 +112,53 @@ That prints `receive 2` and `we 2`. Steps run in order, and each sees what the e
 
 At the first wrong check, or sum that doesn't fit, `apply` fails with `BatchFailure { position, reason }`. The position counts from 0, and the reason is `:overflow` or `:wrong_check(found)`. The map is then as it was, and no other call has seen any of that batch. A split or a join never makes a batch fail, and batches never deadlock.
 
-## How it works
-- **Routing.** Each handle searches the last tree that it saw, with no lock. If the leaf that it reaches has retired or given up the key, it retries, with the current tree if its own is out of date.
-- **Hints.** Once a handle has found 2,000 keys, it takes 128 KB to remember where it finds them, so a common word needs no search. The leaf checks each hint under its lock.
-- **Leaves** keep their entries in blocks of up to 128, and their blocks in sections of up to 1,024, so a change moves little even in a leaf of millions of keys. A block's keys are in one text, and are found by short hashes. Its values take four bytes each until one needs eight.
-- **Scoring.** About one call in 64 times how long its leaf's lock takes. A wait adds 4,000 to the leaf's score, and no wait subtracts 1. A range read of several leaves subtracts 25 from each. A call that's seen to be held up by a wide read of other keys is always scored as a wait, so the two soon have separate leaves.
-- **A batch is scored** as one `get` of each distinct key that it names, whether it succeeds or fails. So about one of its keys in 64 is timed, a wait there adds 4,000 to that key's leaf, and a split is at that key. Taking its locks together isn't scored again, and it loses no points for touching several leaves.
-- **Reshaping.** Above 2,000, a leaf splits at the key where threads collided. Below -2,000, it joins its quieter neighbor. There are at most 255 leaves, and when a crowded one finds no room, the others lose points until idle ones join.
-- **Range reads** lock all of their leaves together, for just long enough to copy the values and share the keys.
-- **Pages** first count keys from their start, a leaf at a time, to find the block where they'll end. Then they make an ordinary range read to the end of that block, and cut it short. That read is scored, takes turns and is shared as any other is. If keys were removed in between and it falls short, they count further and read again.
-- **Batches** first look up each key by itself, which is the slow part and lets other calls in. If other threads' holds make those lookups fall far behind, the batch skips the rest, and they aren't scored. Then they lock all of their leaves together, read the keys again, work out the steps, and write what has changed if every step passed. If a key has moved to another leaf in between, the batch takes all of the map's locks instead.
-- **Taking turns.** If wide reads of a leaf come back to back, its callers time their arrivals, and mark the leaf when a read has held them up. The next few wide reads of that leaf then pause before they return, so that between them all such reads hold their locks for about a quarter of the time or less. A pause spins on the clock, so it keeps its core busy, and with more threads than cores it takes time from the others. A read that holds nobody up doesn't pause. A wide batch, of 32 keys or 1,024 steps or more, pauses and spins in the same way once such batches have held up a single call or a narrower batch. Wide batches don't pause for each other.
-- **Breaks.** Shorter reads and narrower batches are too brief for turns. If a thread's timed calls keep having to wait, it asks their leaves for breaks. For the next 10 ms, the short reads and narrow batches that come back to back there spin through the last three quarters of each millisecond, all together. Reads take breaks for single calls and for batches, and batches only for single calls. Those that are in nobody's way take none.
-- **Sharing.** Reads that take turns with the same bounds wait out a pause together, and then share one snapshot, which is taken after each of their calls began. So a turn serves any number of them.
+## The demo
+The demo counts the words of some files, and lists those that start with a prefix.
+
+    stet build demo/main.stet -o tmp/demo
+    tmp/demo sto demo/transcripts/*.txt
+
+It ignores case, and a word is a run of letters with their accents, so "don't" counts as two. Σ, σ and ς are one letter, which is listed as ς where it's the last of several, and as σ elsewhere. But "ß" and "ss" stay apart, as "Maße" and "Masse" must, so "Straße" and "STRASSE" count as two words.
 
 ## Speed
-These were measured on a virtual machine with four cores, where runs differ by up to half. With several threads, most of the time goes on passing locks and counts between the cores' caches.
-
-In bench/dictionary, four threads count 40 million words from a vocabulary of a million, mostly on three prefixes that keep changing, while two editors walk through 47 million entries in 20,000 ranges. That takes about 2.3 seconds. A map of a million words takes about 27 MB, and a snapshot of all of it another 5 MB.
-
-    stet build bench/dictionary/main.stet -o tmp/dictionary
-    tmp/dictionary 3
-
-While three threads read a million keys back to back, one that counts them keeps about half of its rate, and each reader finishes 100 reads a second or more. On 100,000 keys it keeps about half too, and each finishes 400 or more.
-
-Counting a million keys by batches of 1,000 adds, building included, is about 60% as quick as by single adds, and keeps about 60% of that rate beside the three readers. Beside two threads that apply such batches, single adds keep about 60% of their rate, and each of the two finishes about 300 batches a second. Batches that share leaves commit one at a time, so several threads of such batches count little more than one does. A batch of a million new keys takes a second or two, even beside a thread that applies long batches back to back.
-
-With 500,000 keys under "a" and as many under "t", two editors each read about 500,000 pages of 50 a second from "a", with no end, while a thread that counts under "t" keeps about three quarters of its rate.
-
-When nine adds in ten go to 1,000 busy words, counting keeps about half of its rate beside three editors who read 50 or 1,000 of those words back to back, and each editor finishes 30,000 reads a second or more. Single adds to 30 busy words also keep about half, beside two threads that each apply 10,000 batches a second of 1,000 adds to those words.
-
-The argument here is how many milliseconds each run lasts, and those on busy words last a quarter of that. slow/busy_words.stet runs them for two seconds.
-
-    stet build test/busy_maps.stet -o tmp/busy_maps
-    tmp/busy_maps 2000
+On four cores, four threads count about 8 to 19 million words a second, which is eight to ten times as many as with one lock around a sorted map. Reads and batches that keep holding up other calls pause before they return, so a thread that counts beside them usually keeps about half of its rate. NOTES.md has the least rates that are promised, and bench/README.md has the measurements.
 
 Those rates have limits:
-- They need a core for each thread, since pauses and breaks spin.
+- They need a core for each thread, since a pause keeps its core busy.
 - They need each thread to keep its handle, and not make one for each call.
 - They need nobody to be calling `shape()` back to back, since it holds every lock and never pauses.
-- Wide reads don't give way to pages, so pages can be hundreds of times slower beside readers of the whole map.
+- Large reads don't give way to pages, so pages can be hundreds of times slower beside readers of the whole map.
 - A huge batch may hold up other calls while it takes effect, which is a second or two for a million keys.
-- Breaks are for threads that mostly count. A handle that reads at least once in about 64 calls takes breaks as an editor does, and gets none from other editors. The same goes for one that often applies narrow batches.
-
-One thread adds 16 million keys in about 4 seconds if they're in order, and 16 if they're scattered.
-
-The table has millions of words counted a second, with a vocabulary of a million. "One lock" is Stet's `SortedMap` behind a lock. Each figure is the middle of three runs.
-
-| Traffic | One lock, 1 thread | splitmap, 1 thread | One lock, 4 threads | splitmap, 4 threads |
-|-|-:|-:|-:|-:|
-| All words equally likely | 1.1 | 2.4 | 0.8 | 7.6 |
-| Zipf's law | 1.7 | 3.5 | 1.1 | 11.1 |
-| 90% on three prefixes that move | 3.8 | 8.7 | 1.9 | 19.4 |
-| The same, with a prefix read every 1000 words | 3.6 | 7.7 | 1.8 | 15.0 |
-
-    stet build bench/main.stet -o tmp/bench
-    tmp/bench 4 1000000
+- Small reads and batches only pause for threads that mostly count. A handle that reads at least once in about 64 calls pauses as an editor does, and other editors' small reads don't pause for it. The same goes for one that often applies small batches.
 
 ## What's proved, and what's tested
 The proofs cover what happens at one leaf under its lock, and the steps of one call that returns. What ties the threads and the leaves together is only tested. That includes three things you rely on: that no update is lost among threads, that a read comes from one instant, and that nobody sees part of a batch.
 
 ### Proved
-- **Lookups and updates.** A call is carried out once, answers as the table of calls says, and changes no other key. An `add` gives the exact sum, or fails and changes nothing.
-- **A call only acts at the right leaf.** A leaf serves a call exactly when it hasn't retired, is in the call's map, and is the leaf for that key. Otherwise nothing there changes, and the call is told to retry.
-- **A handle keeps to its map.** A lookup, an update or a read only reaches entries in a map that has the handle's id.
-- **Order.** Keys compare as their bytes do. A leaf never holds a key twice, or one that's outside its bounds.
-- **Splits and joins keep the contents.** No entry is lost, doubled or changed, and each key still belongs to just one of the leaves involved.
-- **Thresholds.** A leaf splits only if its score is above the threshold, and retires into a neighbor only if its score is below minus the threshold. A score moves by the points in the tuning, or goes back to 0. Only a wait adds points.
-- **A range's keys are sorted, distinct and within its bounds.** A prefix's keys all start with it. A snapshot's `entries`, `size` and `each` agree.
-- **A range leaves nothing out.** It reads leaves that cover the range with no gap or overlap, none of them retired. It returns exactly the entries in the range that each had when it was read.
-- **A shared snapshot** was made in that same way, for the same bounds. It comes from a turn that was taken after the call that shares it had joined the queue.
-- **A page has the first keys of its range.** They come from one range read, and none is skipped. It never has more than you asked for, and has fewer only if its range has no more.
-- **A batch's steps.** Each call that builds a batch adds just that step. Given its keys' values, a batch gets the answers and the new values that the table of steps says. Or it fails at the first wrong check or sum that doesn't fit, with that position and reason. A merge never changes the total.
-- **A batch writes all or nothing.** Its steps are worked out once, from values that it has just read. It writes nothing unless every step has passed. Then it writes every key that changed, with the value that the steps left. `apply` returns those answers, or that failure.
-- **A leaf's storage doesn't panic** as it looks up, updates, splits, joins or copies its entries, or counts them for a page. That assumes enough memory, and that the run-time checks below pass.
+- A lookup or an update is carried out once, answers as the table of calls says, and changes no other key. An `add` gives the exact sum, or fails and changes nothing.
+- A leaf serves a call exactly when it's in the handle's map, is the leaf for that key, and hasn't retired into a neighbor. Otherwise nothing there changes, and the call is told to retry. A read also only reaches entries in a map that has the handle's id.
+- Keys compare as their bytes do, and a leaf never holds a key twice or outside its bounds.
+- A split or a join loses, doubles and changes no entry. It only happens once the leaf's score has crossed its threshold. A score moves by the tuning's points or goes back to 0, and only a wait adds points.
+- A range's keys are sorted, distinct and within its bounds, and a prefix's keys all start with it. A snapshot's `entries`, `size` and `each` agree.
+- A range reads leaves that cover it with no gap or overlap, and returns exactly the entries in the range that each had when it was read. If reads share a snapshot, it was made in that way, for the same bounds, in a turn that came after each had queued.
+- A page has the first keys of its range, from one range read. It never has more than you asked for, and has fewer only if its range has no more.
+- A batch gets the answers and the new values that the table of steps says, or fails at the first wrong check or sum that doesn't fit. It's worked out once, from values that it has just read. It writes nothing unless every step has passed, and then writes every key that changed. A merge never changes the total.
+- A leaf's storage doesn't panic, given enough memory, if the checks below pass.
 
-### Where the proofs stop
-- **Locks.** The proofs assume that a lock gives one thread sole use of its leaf, and Stet promises that taking several together can't deadlock. It's only tested that a read, a batch, a split or a join holds all of its locks from start to finish. That's what makes a read come from one instant, makes a shared snapshot no older than your call, and hides a batch, a split or a join that's half done.
-- **The whole map.** It's only tested that the leaves together cover every key once, that the routing tree leads to them, and that a call's retries come to an end.
-- **The way to a leaf.** A leaf and its caller are proved separately, and neither proof uses the other. Stet's `Slots` port passes the calls between them.
-- **Passing things on.** It's only tested that a new map gets your tuning, that a new handle gets its map's id, that `each` gives each entry to your function, and that the queue for turns gets the calls meant for it. The same goes for part of `apply`: that the batch which is worked out and written is the one you gave, and that it goes to your handle's map.
+The proofs assume that a lock gives one thread sole use of its leaf, and Stet promises that taking several together can't deadlock. A leaf and its caller are proved separately, and Stet's `Slots` port is trusted to pass the calls between them.
 
-### Checked at run time
-The proofs about ranges rest on two checks that every read makes: a leaf that it copies still has the bounds that it saw before, and a snapshot that it shares has the bounds that it asked for. It's also checked that a leaf is never asked for an empty range, only neighbors join, a new leaf goes in an empty slot, the current tree names only live leaves and leads a batch to its keys, no key moves between a batch's read and its write, a new key is valid text, scores and counts don't overflow, and indexes outside a leaf's storage are in range. If one of these failed with a lock held, it would end the process.
+### Checked as it runs
+Every read checks that a leaf which it copies still has the bounds that it saw before, and that a snapshot which it shares has the bounds that it asked for. The proofs about ranges rest on those two checks. The map also checks its own bookkeeping: that a leaf is never asked for an empty range, only neighbors join, a new leaf goes in an empty slot, the current tree leads to the right leaves, no key moves during a batch, keys are valid text, scores and counts don't overflow, and indexes are in range. If one of these failed with a lock held, it would end the process.
 
 ### Only tested
-Besides the above:
-- **Handles:** that no two maps have the same id, and that a call under another map ends in a panic.
-- **Adapting:** noticing a wait, scoring it and acting on the score, how a batch is scored, where a leaf splits, which neighbor it joins, and that the locks follow the traffic.
-- **Pages:** that going page by page shows every key once, and that a page reads little beyond its last key.
-- **Speed:** when reads and batches pause and for how long, when a batch skips its lookups, that hints save searches, that sections stay small, and that counting, batches and reading all keep going.
-- **The answer of `shape`.**
+- A read, a batch, a split or a join holds all of its locks from start to finish. That's what makes a read come from one instant during your call, and hides a change that's half done.
+- The leaves together cover every key once, the routing tree leads to them, and a call's retries come to an end.
+- Things are passed on as they should be. A new map gets your tuning, a new handle gets its map's id, `each` gives each entry to your function, and reads queue for the right turns. The batch that `apply` works out and writes is the one you gave, and it goes to your handle's map.
+- No two maps have the same id, and a call under another map ends in a panic.
+- Waits are noticed and scored, leaves split and join in the right places, and the locks follow the traffic.
+- Going page by page shows every key once, and a page reads little beyond its last key.
+- Everything about speed is only tested, including when reads and batches pause. So are the answer of `shape`, the demo and the examples on this page.
 
-The tests compare the map with plain models, look for a single order that explains the answers of simulated threads, and run real threads through many splits and joins. With the default tuning, they check that busy leaves split, that scanned and quiet ones join, and that the locks move on once all are in use. Scripts check that calls stay quick in a large map, that a batch can have a million steps and gets through beside long ones, that a million keys can be read page by page, that counting, batches, pages and busy readers keep their rates, also on a few busy words (if there are four cores), that another package can build on this one, and that the examples of pages and batches above run.
+The tests compare the map with plain models, look for a single order that explains the answers of simulated threads, and run real threads through many splits and joins. The rates are only tested on a machine that has four cores.
+
+To change the package, start with src/README.md and NOTES.md.

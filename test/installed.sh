@@ -64,7 +64,7 @@ check_example() {
   rm -r example
 }
 
-check_example "Using it" 'still 1\nstood 2\ntern 1'
+check_example "Counting words" 'still 1\nstood 2\ntern 1'
 check_example "Reading page by page" 'gull heron\nibis tern\nwren'
 check_example "Changing several words in one step" 'receive 2\nwe 2'
 
