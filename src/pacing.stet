@@ -8,8 +8,9 @@
 // - A *wide* hold lasts long enough to be timed. Callers find out that it held them up by comparing
 //   their arrival with its end (holds.stet). Each of the next few then takes a *turn*, which ends
 //   with a pause in proportion to its own length (turns.stet).
-// - A *short* hold doesn't. Callers only find out that their timed calls keep waiting (waits.stet),
-//   and ask for *breaks*, which all short holds at that leaf take together (breaks.stet).
+// - A *short* hold is too brief for that. Callers only find out that their timed calls keep waiting
+//   (waits.stet), and ask for *breaks*, which all short holds at that leaf take together
+//   (breaks.stet).
 //
 // Those timed calls also score the leaf, which is what makes it split or join.
 
@@ -74,8 +75,8 @@ pub inline fn Pacer.after_call(
   reshaping.relieve(slot, key, pressure)
 }
 
-// The rest is called with the locks of the slots in `held`. A pause that's returned is to be sat
-// out once those have been let go.
+// The functions below run while the slots in `held` are locked. The caller sits out any pause that
+// they return, once it has let go.
 
 // Whether a read of `span` has to take a turn, which scans.stet then does.
 pub inline fn is_read_in_the_way(span: Span, held: [Int]) -> Bool {
